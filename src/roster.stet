@@ -1,0 +1,49 @@
+// The customers, each with one token of its own.
+
+// A customer's position in the list.
+pub type CustomerId = Size
+
+pub data Customer { name: Text, token: Text }
+
+pub type Roster {
+  pub readonly customers: List<Customer> = [],
+  owners: Map<List<u8>, CustomerId> = Map(),
+}
+  claim every id, customer in @customers { @owners.get(customer.token.bytes) == id }
+  claim every token, id in @owners { id < @customers.size and @customers[id].token.bytes == token }
+
+pub proof fn no_token_is_shared(roster: Roster, first: CustomerId, second: CustomerId) {
+  require first < second < roster.customers.size
+  claim roster.customers[first].token != roster.customers[second].token
+}
+
+pub fn Roster.new() -> Roster { Roster {} }
+
+// Returns false if another customer already has this token.
+pub fn Roster.add(edit self, customer: Customer) -> Bool {
+  claim result == (old @customers).all(other => other.token != customer.token)
+  claim @customers == if result { old @customers + [customer] } else { old @customers }
+
+  if @owners.has(customer.token.bytes) { return false }
+  @owners[customer.token.bytes] = @customers.size
+  @customers.push(customer)
+  true
+}
+
+// Returns the customer whose token is exactly these bytes.
+pub fn Roster.owner_of(self, bytes: [u8]) -> CustomerId? {
+  claim match result {
+    some(id) => id < @customers.size and @customers[id].token.bytes == bytes
+    none => every customer in @customers { customer.token.bytes != bytes }
+  }
+
+  @owners.get(bytes)
+}
+
+test "a token can only be given out once" {
+  var roster = Roster.new()
+  expect roster.add(Customer { name: "Acme", token: "a" })
+  expect not roster.add(Customer { name: "Globex", token: "a" })
+  expect roster.add(Customer { name: "Globex", token: "b" })
+  expect roster.owner_of("b") == 1 and roster.owner_of("B") is none
+}

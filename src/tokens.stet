@@ -1,0 +1,39 @@
+// What a token looks like: STANDIN_, a code of 18 digits and a closing underscore.
+//
+// It's one word, so it passes through grep, awk, CSV and JSON without quoting. The closing
+// underscore keeps the code apart from any digits that follow the name.
+import sha256
+
+pub const marker = "STANDIN_"
+pub const code_size = 18
+pub const token_size = 27
+const code_count: u64 = 1_000_000_000_000_000_000
+
+// The secret behind the tokens. Without one, anybody could work out the token of a guessed name.
+pub type Key = List<u8> where it.size >= 16
+
+// A token depends on nothing else, so it stays the same when the list of customers changes.
+pub fn for_name(key: Key, name: Str) -> Text {
+  number = sha256.hmac_bytes(key, name).be64(0) else panic("a digest has 32 bytes")
+  "{marker}{Int(number % code_count).zero_pad(code_size)}_"
+}
+
+// Whether the bytes could be the start of a token, or all of one.
+pub fn is_prefix(bytes: [u8]) -> Bool {
+  if bytes.size > token_size { return false }
+  for at, byte in bytes {
+    fits = if at < marker.size {
+      byte == marker[at]
+    } else if at < marker.size + code_size {
+      byte.is_digit()
+    } else {
+      byte == '_'
+    }
+
+    if not fits { return false }
+  }
+
+  true
+}
+
+pub fn is_well_formed(bytes: [u8]) -> Bool { bytes.size == token_size and is_prefix(bytes) }
