@@ -1,0 +1,72 @@
+// The names and aliases to look for, in a trie of folded characters.
+import unicode
+import ./roster { CustomerId }
+
+// The most whitespace characters that can stand for one space in a name. Without a bound, a stream
+// of blanks after half a name would have to be held back forever.
+const max_gap = 1000
+
+type NodeId = Size
+
+data Node { owner: CustomerId? = none, has_children: Bool = false }
+
+pub type Spellings { nodes: List<Node>, edges: Map<(NodeId, Char), NodeId> }
+
+const root = 0
+
+pub type Refusal = blank | taken(owner: CustomerId)
+
+pub type Match =
+  | found(owner: CustomerId, end: Size)
+  | nothing
+  | undecided  // It depends on text that hasn't arrived.
+
+pub fn Spellings.new() -> Spellings { Spellings { nodes: [Node {}], edges: Map() } }
+
+// Characters that fold to the same one match each other.
+fn fold(char: Char) -> Char {
+  if char.is_space() { ' ' } else if char == '’' { '\'' } else { unicode.fold_char(char) }
+}
+
+pub fn Spellings.add(edit self, spelling: Str, owner: CustomerId) {
+  trimmed = unicode.trim(spelling)
+  if trimmed.is_empty() { fail Refusal.blank }
+
+  // Folding a character at a time can't equate ß with SS, or é with an e and an accent.
+  for cased in [copy trimmed, unicode.upper(trimmed)] {
+    @insert(unicode.nfc(cased), owner)
+    @insert(unicode.nfd(cased), owner)
+  }
+}
+
+fn Spellings.insert(edit self, spelling: Str, owner: CustomerId) {
+  var node: NodeId = root, is_in_gap = false
+  for char in spelling.chars {
+    if is_in_gap and char.is_space() { continue }
+    is_in_gap = char.is_space()
+    @nodes[node].has_children = true
+    node = @edges.get_or_insert((node, fold(char)), @nodes.size)
+    if node == @nodes.size { @nodes.push(Node {}) }
+  }
+
+  if @nodes[node].owner is some(other) and other != owner { fail Refusal.taken(other) }
+  @nodes[node].owner = owner
+}
+
+// Finds the longest spelling that begins at `start`. `is_final` says that the text ends here, and
+// otherwise it mustn't stop in the middle of a character.
+pub fn Spellings.longest_at(self, text: [u8], start: Size, is_final: Bool) -> Match {
+  var longest = Match.nothing, node: NodeId = root, at = start, gap = 0
+  while @nodes[node].has_children {
+    if at == text.size and not is_final { return :undecided }
+    (char, size) = text.decode_char(at) else break
+    at += size
+    gap = if char.is_space() { gap + 1 } else { 0 }
+    if gap > max_gap { break }
+    if gap > 1 { continue }
+    node = @edges.get((node, fold(char))) else break
+    if @nodes[node].owner is some(owner) { longest = :found(owner, at) }
+  }
+
+  longest
+}

@@ -1,0 +1,50 @@
+fn spellings_of(names: [Str]) -> Spellings {
+  var spellings = Spellings.new()
+  for owner, name in names { spellings.add(name, owner) }
+  spellings
+}
+
+fn matches_whole(name: Str, text: Str) -> Bool {
+  spellings_of([name]).longest_at(text, 0, is_final: true) == :found(0, text.size)
+}
+
+test matches_whole {
+  "Acme Corp", "ACME corp"               => true
+  "Acme Corp", "Acme\r\n    Corp"        => true
+  " Acme   Corp ", "Acme\u{a0}Corp"      => true
+  "Acme Corp", "AcmeCorp"                => false
+  "Société Générale", "SOCIÉTÉ générale" => true
+  "Nestlé", "Nestle\u{301}"              => true
+  "Nestle\u{301}", "NESTLÉ"              => true
+  "Nestlé", "Nestle"                     => false
+  "Weiß", "WEISS"                        => true
+  "Macy's", "Macy’s"                     => true
+  "東芝", "東芝"                         => true
+}
+
+test "a space in a name matches up to 1,000 blanks" {
+  expect matches_whole("A B", "A{" ".repeat(1000)}B")
+  expect not matches_whole("A B", "A{" ".repeat(1001)}B")
+  expect spellings_of(["A B"]).longest_at("A{" ".repeat(1001)}", 0, is_final: false) == :nothing
+}
+
+test "the longest spelling wins, in whatever order they were listed" {
+  expect spellings_of(["Acme", "Acme Bank"]).longest_at("Acme Bank.", 0, true) == :found(1, 9)
+  expect spellings_of(["Acme Bank", "Acme"]).longest_at("Acme Bank.", 0, true) == :found(0, 9)
+  expect spellings_of(["Acme", "Acme Bank"]).longest_at("Acme Band.", 0, true) == :found(0, 4)
+}
+
+test "a match waits only while a longer one is possible" {
+  spellings = spellings_of(["Acme", "Acme Bank"])
+  expect spellings.longest_at("Acme Ba", 0, is_final: false) == :undecided
+  expect spellings.longest_at("Acme Ba", 0, is_final: true) == :found(0, 4)
+  expect spellings.longest_at("Acme Bank", 0, is_final: false) == :found(1, 9)
+}
+
+test "a spelling can't be blank, or belong to two customers" {
+  expect spellings_of([" \n"]) fails :blank
+  expect spellings_of(["Globex", "Acme Corp", "ACME  corp"]) fails :taken(1)
+
+  var spellings = spellings_of(["Acme"])
+  expect spellings.add("ACME", 0) succeeds
+}
