@@ -1,4 +1,5 @@
-// The customers, each with one token of its own.
+// The customers, each with one token of its own and any number of spellings.
+import ./spellings { Spellings }
 
 // A customer's position in the list.
 pub type CustomerId = Size
@@ -7,6 +8,7 @@ pub data Customer { name: Text, token: Text }
 
 pub type Roster {
   pub readonly customers: List<Customer> = [],
+  pub spellings: Spellings,
   owners: Map<List<u8>, CustomerId> = Map(),
 }
   claim every id, customer in @customers { @owners.get(customer.token.bytes) == id }
@@ -17,7 +19,7 @@ pub proof fn no_token_is_shared(roster: Roster, first: CustomerId, second: Custo
   claim roster.customers[first].token != roster.customers[second].token
 }
 
-pub fn Roster.new() -> Roster { Roster {} }
+pub fn Roster.new() -> Roster { Roster { spellings: Spellings.new() } }
 
 // Returns false if another customer already has this token.
 pub fn Roster.add(edit self, customer: Customer) -> Bool {
