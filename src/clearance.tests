@@ -1,0 +1,45 @@
+import unicode
+import ./samples { Fragment, acme, bank, listed, nestle, sample_roster, text_of }
+
+fn masked(text: Str) -> Text { mask(sample_roster(), text).utf8_lossy() }
+
+fn shown_to(sees: [CustomerId], text: Str) -> Text {
+  roster = sample_roster()
+  Clearance { sees: Set.of(sees) }.render(roster, scanner.scan_all(roster, text)).utf8_lossy()
+}
+
+test "a customer's aliases share a token" {
+  expect masked("Acme Corp, ACME, Bank Acme, Acme Corp Bank") == "{acme}, {acme}, {bank}, {bank}"
+}
+
+test "a name that's wrapped keeps its line break" {
+  expect masked("by Acme\r\n  Corp today") == "by {acme}\r\n today"
+}
+
+test "a reader gets only the names that it may see" {
+  results = "{acme}2024 {bank} {nestle}"
+  expect shown_to([], results) == results
+  expect shown_to([0], results) == "Acme Corp2024 {bank} {nestle}"
+  expect shown_to([1, 2], results) == "{acme}2024 Acme Corp Bank Nestlé"
+}
+
+test "a name that an analysis came by elsewhere is hidden too" {
+  expect shown_to([0], "ACME and Nestlé") == "ACME and {nestle}"
+}
+
+test "a token with any byte changed or missing isn't restored" {
+  at = each(0..acme.size)
+  damaged = "{acme[..at]}{each("", "x", "9")}{acme[at + 1..]}"
+  expect shown_to([0, 1, 2, 3], damaged) == damaged
+}
+
+test "no hidden name is left, before or after an analysis" (fragments: List<Fragment>) {
+  text = text_of(fragments)
+  var rest = masked(text)
+  for row in listed { rest = rest.replace(row[0], "#") }
+  for name in ["acme", "nestlé", "stan"] { expect not unicode.lower(rest).contains(name) }
+
+  for results in [text, masked(text)] {
+    expect not unicode.lower(shown_to([2, 3], results)).contains("acme")
+  }
+}
