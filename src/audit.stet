@@ -1,0 +1,86 @@
+// Finds the tokens in a stream that were damaged or invented. It only looks, and changes nothing.
+import ./roster { Roster }
+import ./tokens { code_size, marker, token_size }
+
+pub type Verdict =
+  | unknown  // It has a token's form, but is no customer's.
+  | damaged  // It has the marker or a customer's code, but not a token's form.
+
+pub data Finding { line: Int, verdict: Verdict, text: Text }
+
+// How much of a damaged token a finding shows.
+const max_shown = 40
+
+// The most bytes that it takes to judge one position.
+const lookahead = max_shown + marker.size
+
+pub type Auditor { held: List<u8> = [], line: Int = 1 }
+
+pub fn Auditor.new() -> Auditor { Auditor {} }
+
+pub fn Auditor.push(edit self, roster: Roster, chunk: [u8]) -> List<Finding> {
+  @held.extend(chunk)
+
+  // No finding spans two lines, so a whole line needs no lookahead.
+  @check_up_to(roster, max(@held.size - lookahead, @held.find_last('\n') else 0))
+}
+
+pub fn Auditor.finish(edit self, roster: Roster) -> List<Finding> {
+  @check_up_to(roster, @held.size)
+}
+
+fn Auditor.check_up_to(edit self, roster: Roster, end: Int) -> List<Finding> {
+  var findings = List<Finding>(), at = 0
+  while at < end {
+    rest = @held[at..]
+    if starts_with_marker(rest) and roster.owner_of(rest.first_items(token_size)) is not none {
+      at += token_size
+    } else if suspect_at(roster, rest) is some((verdict, size)) {
+      findings.push(Finding { line: @line, verdict, text: shown(rest[..size]) })
+      at += size
+    } else {
+      if rest[0] == '\n' { @line += 1 }
+      at += 1
+    }
+  }
+
+  @held.remove_range(0, at)
+  findings
+}
+
+// Returns the verdict and the size of what the text starts with, which isn't a customer's token.
+fn suspect_at(roster: Roster, text: [u8]) -> (Verdict, Size)? {
+  if not starts_with_marker(text) {
+    return if starts_with_code(roster, text) { (:damaged, code_size) } else { none }
+  }
+
+  if tokens.is_well_formed(text.first_items(token_size)) { return (:unknown, token_size) }
+  var size = marker.size
+  while size < min(text.size, max_shown) and is_word_byte(text[size]) {
+    if starts_with_marker(text[size..]) { break }
+    size += 1
+  }
+
+  (:damaged, size)
+}
+
+fn starts_with_marker(text: [u8]) -> Bool {
+  text.first() is some('S' | 's') and text.first_items(marker.size).equals_no_case_ascii(marker)
+}
+
+fn starts_with_code(roster: Roster, text: [u8]) -> Bool {
+  code = text.slice(0, code_size) else return false
+  code.all(byte => byte.is_digit()) and roster.owner_of(concat([marker, code, "_"])) is not none
+}
+
+fn is_word_byte(byte: u8) -> Bool { byte.is_letter() or byte.is_digit() or byte == '_' }
+
+// Letters after the marker could be part of a name, so each is shown as a question mark.
+fn shown(suspect: [u8]) -> Text {
+  var text = ""
+  for at, byte in suspect {
+    text.push_char(if at >= marker.size and byte.is_letter() { '?' } else { Char(byte) })
+  }
+
+  text
+}
