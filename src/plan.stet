@@ -1,0 +1,117 @@
+// The plan: who the customers are, what analyzes the records, and who reads the results.
+import json { Json }
+import scan
+import ./clearance { Clearance }
+import ./roster { Customer, CustomerId, Roster }
+import ./tokens
+
+// The plan as it's written. An audience sees no name unless the plan says so.
+data PlanFile {
+  customers: List<CustomerEntry>,
+  analysis: List<Text>,
+  audiences: List<AudienceEntry>,
+}
+
+data CustomerEntry { name: Text, aliases: List<Text> = [] }
+data AudienceEntry { name: Text, report: Text, sees: List<Text> = [], sees_all: Bool = false }
+
+PlanFile is Json
+
+pub data Plan { roster: Roster, analysis: List<Text>, audiences: List<Audience> }
+pub data Audience { name: Text, report: Text, clearance: Clearance }
+
+// The message gives a position and never quotes the plan, which is full of secret names.
+pub data InvalidPlan { message: Text }
+
+pub fn parse(source: Str, key: tokens.Key) -> Plan {
+  file = json.decode_strict<PlanFile>(source) catch e { fail describe_json_error(source, e) }
+  check(not file.customers.is_empty(), "there are no customers")
+  check(not file.analysis.is_empty(), "there are no analysis commands")
+  check(not file.audiences.is_empty(), "there are no audiences")
+  for at, command in file.analysis { check_command(command, "analysis {at + 1}") }
+
+  roster = roster_of(file.customers, key)
+  var audiences = List<Audience>()
+  for at, entry in file.audiences {
+    label = "audience {at + 1}"
+    check(is_audience_name(entry.name), "{label} needs a name of ASCII letters, digits, - and _")
+    check(audiences.all(other => other.name != entry.name), "{label} has another audience's name")
+    check_command(entry.report, "the report of {label}")
+    clearance = clearance_of(entry, roster, label)
+    audiences.push(Audience { name: entry.name, report: entry.report, clearance })
+  }
+
+  Plan { roster, analysis: file.analysis, audiences }
+}
+
+fn check(holds: Bool, message: Str) {
+  if not holds { fail InvalidPlan { message } }
+}
+
+fn check_command(command: Str, label: Str) {
+  check(not command.is_blank() and not command.has('\0'), "{label} isn't a command")
+}
+
+// It's used for the audience's files.
+fn is_audience_name(name: Str) -> Bool {
+  not name.is_empty()
+    and name.bytes.all(byte => byte.is_letter() or byte.is_digit() or byte is '-' | '_')
+}
+
+fn roster_of(entries: [CustomerEntry], key: tokens.Key) -> Roster {
+  var roster = Roster.new()
+  for id, entry in entries {
+    for spelling in [entry.name] + entry.aliases {
+      roster.spellings.add(spelling, id) catch refusal {
+        fail InvalidPlan {
+          message: match refusal {
+            :blank => "customer {id + 1} has a blank name or alias"
+            :taken(other) => "customers {other + 1} and {id + 1} share a name or an alias"
+          },
+        }
+      }
+    }
+
+    is_added = roster.add(Customer { name: entry.name, token: tokens.for_name(key, entry.name) })
+    check(is_added, "with this key, customer {id + 1} would get another customer's token")
+  }
+
+  roster
+}
+
+fn clearance_of(entry: AudienceEntry, roster: Roster, label: Str) -> Clearance {
+  claim if succeeds {
+    every id in result.sees {
+      id < roster.customers.size and (entry.sees_all or entry.sees.has(roster.customers[id].name))
+    }
+  }
+
+  check(not entry.sees_all or entry.sees.is_empty(), "{label} has both sees and sees_all")
+  known = Set.of(roster.customers.map(customer => customer.name))
+  for at, name in entry.sees {
+    check(known.has(name), "item {at + 1} that {label} sees isn't exactly a customer's name")
+  }
+
+  wanted = Set.of(entry.sees)
+  var sees = Set<CustomerId>()
+  for id, customer in roster.customers {
+    if entry.sees_all or wanted.has(customer.name) { _ = sees.add(id) }
+  }
+
+  Clearance { sees }
+}
+
+// The library's own message has the path of the mistake, and a misplaced name could be in that.
+fn describe_json_error(source: Str, error: json.Error) -> InvalidPlan {
+  problem = match error.cause {
+    :not_json => "this isn't valid JSON"
+    :too_large | :too_deep => "the JSON is too large or too deeply nested"
+    :duplicate_name => "a field is repeated"
+    :missing => "a required field is missing"
+    :invalid => "a field is unknown or has the wrong type"
+  }
+
+  offset = error.offset else return InvalidPlan { message: problem }
+  position = scan.position(source, offset)
+  InvalidPlan { message: "line {position.line}, column {position.column}: {problem}" }
+}

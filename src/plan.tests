@@ -1,0 +1,57 @@
+const key = "0123456789abcdef"
+
+const sample = """
+  \{"customers": [\{"name": "Acme", "aliases": ["Roadrunner"]}, \{"name": "Globex"}],
+   "analysis": ["sort"],
+   "audiences": [\{"name": "legal", "report": "cat", "sees_all": true},
+                 \{"name": "sales", "report": "wc", "sees": ["Globex"]},
+                 \{"name": "bank", "report": "head"}]}
+  """
+
+fn masked(source: Str, text: Str) -> Text {
+  clearance.mask(parse(source, key.bytes).roster, text).utf8_lossy()
+}
+
+test "an audience sees what the plan gives it, and by default nothing" {
+  audiences = parse(sample, key.bytes).audiences
+  expect audiences.map(audience => audience.clearance.sees.keys()) == [[0, 1], [1], []]
+}
+
+test "aliases share a token, and customers don't" {
+  expect masked(sample, "Acme") == masked(sample, "Roadrunner")
+  expect masked(sample, "Acme") != masked(sample, "Globex")
+}
+
+test "a token stays the same when customers and aliases come and go" {
+  edited = sample.replace(`[{"name": "Acme"`, `[{"name": "Initech"}, {"name": "Acme"`)
+  expect masked(edited.replace("Roadrunner", "Coyote"), "Coyote") == masked(sample, "Acme")
+}
+
+// The message for the sample plan after one edit.
+fn refusal(from: Str, to: Str) -> Text {
+  _ = parse(sample.replace(from, to), key.bytes) catch e { return e.message }
+  "accepted"
+}
+
+test refusal {
+  "Roadrunner", "GLOBEX"           => "customers 1 and 2 share a name or an alias"
+  "Acme", "Globex"                 => "customers 1 and 2 share a name or an alias"
+  "Roadrunner", " "                => "customer 1 has a blank name or alias"
+  `["sort"]`, "[]"                 => "there are no analysis commands"
+  "sort", ""                       => "analysis 1 isn't a command"
+  "wc", `w\u0000c`                 => "the report of audience 2 isn't a command"
+  "sales", "legal"                 => "audience 2 has another audience's name"
+  "sales", "../sales"              => "audience 2 needs a name of ASCII letters, digits, - and _"
+  `["Globex"]`, `["Roadrunner"]`   => "item 1 that audience 2 sees isn't exactly a customer's name"
+  "true", `true, "sees": ["Acme"]` => "audience 1 has both sees and sees_all"
+  `"aliases"`, `"Acme Inc"`        => "line 1, column 45: a field is unknown or has the wrong type"
+  `, "report": "head"`, ""         => "line 5, column 16: a required field is missing"
+  `"sort"`, "sort"                 => "line 2, column 15: this isn't valid JSON"
+}
+
+test "a plan needs customers and audiences" {
+  expect refusal(sample, `{"customers": [], "analysis": ["a"], "audiences": []}`)
+    == "there are no customers"
+  expect refusal(sample, `{"customers": [{"name": "A"}], "analysis": ["a"], "audiences": []}`)
+    == "there are no audiences"
+}
