@@ -2,12 +2,13 @@
 import cli
 import io
 import system
-import ./clearance { Clearance }
-import ./roster { Roster }
-import ./scanner { Scanner }
+import tasks
+import ./analysis
+import ./job { Failure }
+import ./plan { Plan }
 import ./setup
 
-// Replaces the secret names in standard input with tokens.
+// Replaces the secret names in standard input with tokens, and runs it through the analysis.
 data Options {
   plan: cli.File,  // the customers, the analysis commands and the audiences, in JSON
   key: cli.File,   // the secret that keeps tokens the same between runs, made if it's missing
@@ -15,13 +16,14 @@ data Options {
 
 Options is cli.Cli { plan as "--plan FILE", key as "--key FILE" }
 
-fn mask_input(roster: Roster) {
-  var scanner = Scanner.new()
-  while io.read_stdin_chunk() is some(chunk) {
-    io.write_stdout(Clearance.nobody().render(roster, scanner.push(roster, chunk)))
+fn run(plan: Plan) {
+  chain = analysis.start(plan.analysis)
+  analysis.run(plan.roster, chain, chunk => {
+    io.write_stdout(chunk) catch e { fail Failure { message: "output was lost: {e.reason}" } }
+  }) catch e {
+    _ = tasks.map(chain, job => job.stop())
+    fail e
   }
-
-  io.write_stdout(Clearance.nobody().render(roster, scanner.finish(roster)))
 }
 
 fn main() -> u8 {
@@ -31,6 +33,9 @@ fn main() -> u8 {
     return io.report(2, "standins: {system.unquoted_line(e.message)}")
   }
 
-  mask_input(plan.roster) catch e { return io.report(1, "standins: {e}") }
+  run(plan) catch e {
+    return io.report(1, "standins: {system.unquoted_line(e.message)}")
+  }
+
   0
 }

@@ -1,7 +1,10 @@
 // These tests run the real main on a simulated machine.
+import exec { Script, ScriptStep }
 import tasks
-import server/scenarios { CommandResult, read_file, run_command, write_file }
+import server/scenarios { CommandResult, read_file, run_command, start_command, write_file }
 import ./tokens
+
+with scenarios
 
 const key = "0123456789abcdef"
 
@@ -16,21 +19,67 @@ const arguments = "--plan plan.json --key key"
 
 fn acme() -> Text { tokens.for_name(key.bytes, "Acme Corp") }
 
+fn script(command: Str, steps: [ScriptStep], code: Int = 0) {
+  Exec.register("/bin/sh", Script { steps, code }, [command])
+}
+
+// Each command reads all of its input and prints nothing, until a test gives it another script.
 fn with_tool(scene: fn()) {
-  scenarios.run(main, autostart: false, files: [("plan.json", sample_plan), ("key", key)], scene)
+  scenarios.run(main, autostart: false, files: [("plan.json", sample_plan), ("key", key)], () => {
+    Exec.register("/bin/sh", Script { steps: [:read_to_end] })
+    scene()
+  })
+}
+
+// What a command was sent, the first time that it was run.
+fn input_of(command: Str) -> Text {
+  Exec.stdin_of(Exec.calls.find_where(words => words.has(command)) else panic("it wasn't run"))
 }
 
 fn refused(message: Str) -> CommandResult {
   CommandResult { exit_code: 2, stderr: "standins: {message}\n" }
 }
 
-test "names in the input become tokens" with scenarios {
+test "the input goes through the chain with tokens for names" {
   with_tool(() => {
-    expect run_command(arguments, input: "by Acme") == CommandResult { stdout: "by {acme()}" }
+    script("first", [:read_to_end, :stdout("one")])
+    script("second", [:read_to_end, :stdout("two")])
+    expect run_command(arguments, input: "by Acme") == CommandResult { stdout: "two" }
+    expect input_of("first") == "by {acme()}" and input_of("second") == "one"
   })
 }
 
-test "a bad plan or key is refused without naming anybody" with scenarios {
+test "a name that's divided between reads is replaced" {
+  with_tool(() => {
+    relay = start_command(arguments)
+    for (typed, sent) in [("by Ac", "by "), ("me", "by "), (" Corp.", "by {acme()}.")] {
+      relay.type_text(typed)
+      _ = tasks.sleep(1s)
+      expect input_of("first") == sent
+    }
+
+    relay.close_input()
+    expect relay.wait_for_exit(1s) == 0
+  })
+}
+
+test "after a command fails, the next one never sees its input end" {
+  with_tool(() => {
+    script("first", [:stdout("half"), :sleep(1s)], code: 7)
+    script("second", [:read_to_end, :stdout("complete")])
+    expect run_command(arguments)
+      == CommandResult { exit_code: 1, stderr: "standins: analysis 1 exited with 7\n" }
+  })
+}
+
+test "the run ends with the analysis, even if the input is still open" {
+  with_tool(() => {
+    script("first", [:sleep(1s)])
+    expect start_command(arguments).wait_for_exit(2s) == 0
+  })
+}
+
+test "a bad plan or key is refused without naming anybody" {
   with_tool(() => {
     expect run_command("--plan Acme.json --key key")
       == refused("can't read the plan: no such file or folder")
@@ -42,7 +91,7 @@ test "a bad plan or key is refused without naming anybody" with scenarios {
   })
 }
 
-test "runs that start together without a key agree on a new one" with scenarios {
+test "runs that start together without a key agree on a new one" {
   with_tool(() => {
     results = simulate(only: [], () => {
       tasks.map_index(3, _ => run_command("--plan plan.json --key new", input: "Acme"))
@@ -50,7 +99,8 @@ test "runs that start together without a key agree on a new one" with scenarios 
 
     new_key = read_file("new") else panic("the key was saved")
     token = tokens.for_name(new_key.trim().bytes, "Acme Corp")
-    expect results.all(result => result.stdout == token)
+    expect results.all(result => result.exit_code == 0)
+    expect List.filled_by(Exec.calls.size, n => Exec.stdin_of(n)).count(sent => sent == token) == 3
     expect results.count(result => result.stderr.contains("made a new key")) == 1
   })
 }

@@ -1,0 +1,105 @@
+// One running shell command, and the pipes to it.
+import exec
+import net
+
+// Something that stops the run, or spoils one report.
+pub data Failure { message: Text }
+
+pub fn interrupted() -> Failure { Failure { message: "interrupted" } }
+
+// How long a command has to clean up, between SIGTERM and SIGKILL.
+pub const stop_grace = 2s
+
+// How long a command's background processes have to finish after it exits.
+const background_grace = 5s
+
+const chunk_size = 64 << 10
+
+// A shell exits with 128 more than the number of the signal that killed its command.
+const sigpipe = 13
+
+pub type Job {
+  pub readonly label: Text,  // Messages use this, since the command's text may have a name in it.
+  child: exec.Child,
+  input: net.ConnId,
+  output: net.ConnId?,
+}
+
+pub type Ending = exited(Int) | killed(Int) | left_processes
+
+pub fn Job.start(label: Str, command: Str, output: exec.Stdio) -> Job {
+  options = exec.Start { input: :pipe, output, group: :tree(background_grace) }
+  child = match exec.start(exec.any_program("/bin/sh", ["-c", "--", command]), options) {
+    :started(started) => started
+    :not_runnable => fail Failure { message: "can't start {label}: /bin/sh isn't a program" }
+    :failed(cause) => fail Failure { message: "can't start {label}: {cause}" }
+  }
+
+  input = Exec.stream(child, :input) else panic("the input is a pipe")
+  output_pipe = Exec.stream(child, :output)
+  Job { label, child, input, output: output_pipe }
+}
+
+// Returns false if the command has stopped reading.
+pub fn Job.send(self, bytes: [u8]) -> Bool {
+  match Net.write(@input, bytes) {
+    :sent => true
+    :closed => false
+    :malformed => fail Failure { message: "can't write to {@label}" }
+    :timed_out | :canceled => fail interrupted()
+  }
+}
+
+// Tells the command that it has had all of its input.
+pub fn Job.end_input(self) { Net.close(@input) }
+
+pub fn Job.read_output(self) -> List<u8>? {
+  @read(@output else panic("only a piped output is read"))
+}
+
+// The command gets SIGPIPE if it writes again.
+pub fn Job.close_output(self) {
+  if @output is some(pipe) { Net.close(pipe) }
+}
+
+fn Job.read(self, pipe: net.ConnId) -> List<u8>? {
+  var chunk = List<u8>()
+  match Net.read(pipe, edit chunk, chunk_size) {
+    :ok(_) => chunk
+    :closed => none
+    :malformed => fail Failure { message: "can't read from {@label}" }
+    :timed_out | :canceled => fail interrupted()
+  }
+}
+
+// Returns when the command has ended or the task is canceled. Another task may be in `wait`.
+pub fn Job.wait_until_gone(self) { _ = Exec.wait_without_reaping(@child) }
+
+pub fn Job.wait(self) -> Ending {
+  had_leftovers = exec.wait_and_kill_leftovers(@child) else fail interrupted()
+  match exec.wait_for_end(@child) {
+    :exited(0) if had_leftovers => :left_processes
+    :exited(code) => :exited(code)
+    :killed(signal) => :killed(signal)
+    :timed_out => fail interrupted()
+    :gone => panic("a job is only waited for once")
+  }
+}
+
+// Its input stays open until it's gone, so that it can't take a part of that for the whole.
+pub fn Job.stop(self) { _ = exec.stop(@child, :term, stop_grace) }
+
+// Fails unless the command succeeded. `was_cut_off` means that its reader had had enough, as `head`
+// may, and SIGPIPE is then the usual way to end.
+pub fn Job.check(self, ending: Ending, was_cut_off: Bool) {
+  problem: Text = match ending {
+    :exited(0) => return
+    :exited(code) if was_cut_off and code == 128 + sigpipe => return
+    :killed(signal) if was_cut_off and signal == sigpipe => return
+    :exited(code) => "exited with {code}"
+    :killed(signal) => "was killed by signal {signal}"
+    :left_processes => "left processes running, which were killed"
+  }
+
+  fail Failure { message: "{@label} {problem}" }
+}
