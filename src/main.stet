@@ -1,41 +1,32 @@
-// standins --plan FILE --key FILE < RECORDS
+// standins --plan FILE --key FILE --out FOLDER < RECORDS
 import cli
 import io
 import system
-import tasks
-import ./analysis
-import ./job { Failure }
-import ./plan { Plan }
+import ./relay
 import ./setup
 
-// Replaces the secret names in standard input with tokens, and runs it through the analysis.
+// Runs standard input through a chain of analysis commands, with tokens in place of secret names.
+// Each audience's report command then gets the results, with the names that it may see.
 data Options {
   plan: cli.File,  // the customers, the analysis commands and the audiences, in JSON
   key: cli.File,   // the secret that keeps tokens the same between runs, made if it's missing
+  out: cli.File,   // where to save each audience's report
 }
 
-Options is cli.Cli { plan as "--plan FILE", key as "--key FILE" }
+Options is cli.Cli {
+  plan as "--plan FILE", key as "--key FILE", out as "--out FOLDER"
+}
 
-fn run(plan: Plan) {
-  chain = analysis.start(plan.analysis)
-  analysis.run(plan.roster, chain, chunk => {
-    io.write_stdout(chunk) catch e { fail Failure { message: "output was lost: {e.reason}" } }
-  }) catch e {
-    _ = tasks.map(chain, job => job.stop())
-    fail e
-  }
+fn run(plan_file: Path, key_file: Path, folder: Path) -> u8 {
+  plan = setup.load_plan(plan_file, key_file)
+  _lock = setup.claim_folder(folder, plan, [plan_file, key_file])
+  relay.run(plan, folder).exit_code
 }
 
 fn main() -> u8 {
   system.private_file_modes()
   options = cli.read<Options>("standins") catch e { return cli.report(e) }
-  plan = setup.load_plan(options.plan.path(), options.key.path()) catch e {
-    return io.report(2, "standins: {system.unquoted_line(e.message)}")
+  run(options.plan.path(), options.key.path(), options.out.path()) catch e {
+    io.report(2, "standins: {system.unquoted_line(e.message)}")
   }
-
-  run(plan) catch e {
-    return io.report(1, "standins: {system.unquoted_line(e.message)}")
-  }
-
-  0
 }

@@ -15,9 +15,11 @@ const sample_plan = """
                  \{"name": "sales", "report": "sales-report", "sees": ["Globex"]}]}
   """
 
-const arguments = "--plan plan.json --key key"
+const arguments = "--plan plan.json --key key --out out"
 
 fn acme() -> Text { tokens.for_name(key.bytes, "Acme Corp") }
+
+fn globex() -> Text { tokens.for_name(key.bytes, "Globex") }
 
 fn script(command: Str, steps: [ScriptStep], code: Int = 0) {
   Exec.register("/bin/sh", Script { steps, code }, [command])
@@ -44,8 +46,9 @@ test "the input goes through the chain with tokens for names" {
   with_tool(() => {
     script("first", [:read_to_end, :stdout("one")])
     script("second", [:read_to_end, :stdout("two")])
-    expect run_command(arguments, input: "by Acme") == CommandResult { stdout: "two" }
+    expect run_command(arguments, input: "by Acme") == CommandResult {}
     expect input_of("first") == "by {acme()}" and input_of("second") == "one"
+    expect input_of("legal-report") == "two"
   })
 }
 
@@ -63,12 +66,53 @@ test "a name that's divided between reads is replaced" {
   })
 }
 
-test "after a command fails, the next one never sees its input end" {
+test "after a command fails, no later one sees its input end" {
   with_tool(() => {
     script("first", [:stdout("half"), :sleep(1s)], code: 7)
-    script("second", [:read_to_end, :stdout("complete")])
+    script("second", [:stdout("early"), :read_to_end, :stdout("complete")])
+    script("legal-report", [:read_to_end, :stdout("complete")])
+    write_file("out/legal.out", "from an earlier run")
     expect run_command(arguments)
       == CommandResult { exit_code: 1, stderr: "standins: analysis 1 exited with 7\n" }
+    expect input_of("legal-report") == "early" and read_file("out/legal.partial") == ""
+    expect read_file("out/legal.out") is none
+  })
+}
+
+test "each report gets the names that its audience may see, even from divided tokens" {
+  with_tool(() => {
+    script("second", [:stdout(acme()[..12]), :sleep(1s), :stdout("{acme()[12..]}, {globex()}")])
+    script("sales-report", [:read_to_end, :stdout("2 customers")])
+    expect run_command(arguments) == CommandResult {}
+    expect input_of("legal-report") == "Acme Corp, Globex"
+    expect input_of("sales-report") == "{acme()}, Globex"
+    expect read_file("out/sales.out") == "2 customers" and read_file("out/sales.partial") is none
+  })
+}
+
+test "a report that fails doesn't stop the others, and isn't named after a customer" {
+  with_tool(() => {
+    write_file("plan.json", sample_plan.replace(`"legal"`, `"acme-team"`))
+    script("legal-report", [], code: 3)
+    script("second", [:sleep(1s), :stdout(globex())])
+    message = "standins: the report for {acme()}-team exited with 3\n"
+    expect run_command(arguments) == CommandResult { exit_code: 1, stderr: message }
+    expect input_of("sales-report") == "Globex"
+    expect read_file("out/sales.out") == "" and read_file("out/acme-team.out") is none
+  })
+}
+
+test "two runs can't share an output folder, and a report can't replace the key" {
+  with_tool(() => {
+    write_file("legal.out", key)
+    expect run_command("--plan plan.json --key legal.out --out .")
+      == refused("a report would replace the plan or the key")
+
+    first = start_command(arguments)
+    _ = tasks.sleep(1s)
+    expect run_command(arguments) == refused("another run is using the output folder")
+    first.close_input()
+    expect first.wait_for_exit(1s) == 0
   })
 }
 
@@ -81,7 +125,7 @@ test "the run ends with the analysis, even if the input is still open" {
 
 test "a bad plan or key is refused without naming anybody" {
   with_tool(() => {
-    expect run_command("--plan Acme.json --key key")
+    expect run_command("--plan Acme.json --key key --out out")
       == refused("can't read the plan: no such file or folder")
     write_file("plan.json", sample_plan.replace("Globex", "ACME"))
     expect run_command(arguments)
@@ -94,7 +138,7 @@ test "a bad plan or key is refused without naming anybody" {
 test "runs that start together without a key agree on a new one" {
   with_tool(() => {
     results = simulate(only: [], () => {
-      tasks.map_index(3, _ => run_command("--plan plan.json --key new", input: "Acme"))
+      tasks.map_index(3, n => run_command("--plan plan.json --key new --out out{n}", input: "Acme"))
     })
 
     new_key = read_file("new") else panic("the key was saved")

@@ -1,8 +1,10 @@
-// Reads the key and the plan. No message has a path in it, since a path can have a secret name.
+// Reads the key and the plan, and prepares the output folder. No message has a path in it, since a
+// path can have a secret name.
 import codec
 import io
 import system
 import ./plan { InvalidPlan, Plan }
+import ./report
 import ./tokens
 
 pub data BadSetup { message: Text }
@@ -35,4 +37,25 @@ fn make_key(file: Path) {
   }
 
   Log.line("standins: made a new key. Keep it to get the same tokens next time")
+}
+
+// Takes the folder for this run, and removes the files that it will write, so that an earlier run's
+// report can't be taken for this one's. `inputs` are files that it mustn't replace.
+pub fn claim_folder(folder: Path, plan: Plan, inputs: [Path]) -> io.Lock {
+  {
+    io.make_folders(folder)
+    lock = io.lock("{folder}/", 0s) catch io.Error { reason: :busy, .. } {
+      fail BadSetup { message: "another run is using the output folder" }
+    }
+
+    outputs = plan.audiences.flat_map(audience => report.files_of(folder, audience).all())
+    if outputs.any(output => inputs.any(input => io.is_same_file(output, input))) {
+      fail BadSetup { message: "a report would replace the plan or the key" }
+    }
+
+    for output in outputs { io.remove(output) }
+    lock
+  } catch io.Error(e) {
+    fail BadSetup { message: "can't use the output folder: {e.reason}" }
+  }
 }

@@ -1,11 +1,66 @@
 #!/bin/sh
-# Tests the built program, $PROGRAM. It runs in an empty folder.
+# Tests the built program, $PROGRAM, with real commands and pipes. It runs in an empty folder.
 set -eu
 
-echo '{"customers": [{"name": "Acme"}], "analysis": ["cat"],
-       "audiences": [{"name": "all", "report": "cat"}]}' > plan.json
-echo Acme | "$PROGRAM" --plan plan.json --key key > first
-echo ACME | "$PROGRAM" --plan plan.json --key key > second
-grep -q '^STANDIN_[0-9]*_$' first
-cmp first second
-test "$(stat -c %a key)" = 600
+# plan ANALYSIS [REPORT]: ANALYSIS is the items of a JSON list, and REPORT is legal's command.
+plan() {
+  cat > plan.json <<END
+{"customers": [{"name": "Acme Corp", "aliases": ["Acme"]}, {"name": "Globex"}],
+ "analysis": [$1],
+ "audiences": [{"name": "legal", "report": "${2:-cat}", "sees_all": true},
+               {"name": "sales", "report": "cat", "sees": ["Globex"]}]}
+END
+}
+
+# relay CODE: runs the plan on standard input, and checks the exit code.
+relay() {
+  code=0
+  timeout 60 "$PROGRAM" --plan plan.json --key key --out out > stdout 2> stderr || code=$?
+  [ "$code" = "$1" ] || { echo "expected exit code $1, but got $code: $(cat stderr)"; exit 1; }
+}
+
+# holds FILE TEXT
+holds() {
+  [ "$(cat "$1")" = "$2" ] || { echo "expected '$2' in $1, but got: $(cat "$1")"; exit 1; }
+}
+
+echo "a name that's divided between reads is replaced, and restored only for legal"
+plan '"tee seen", "sort -k 2"'
+(printf 'Globex 2\nAC'; sleep 0.3; printf 'ME 1\n') | relay 0
+globex=$(sed -n 's/ 2$//p' seen)
+acme=$(sed -n 's/ 1$//p' seen)
+test "$(grep -c '^STANDIN_[0-9]*_ [12]$' seen)" = 2
+holds out/legal.out "$(printf 'Acme Corp 1\nGlobex 2')"
+holds out/sales.out "$(printf '%s 1\nGlobex 2' "$acme")"
+test "$(stat -c %a key out out/legal.out | xargs)" = "600 700 600"
+
+echo "the next run has the same tokens"
+echo 'Acme Corp globex' | relay 0
+holds seen "$acme $globex"
+
+echo "a command may stop reading early"
+plan '"cat", "cat", "head -n 1"'
+yes Acme | relay 0
+holds out/legal.out 'Acme Corp'
+plan '"cat"' 'head -n 1'
+yes Globex | head -n 200000 | relay 0
+holds out/legal.out Globex
+test "$(wc -l < out/sales.out)" = 200000
+
+echo "after a failure nothing sees its input end, even if it ignores SIGTERM"
+plan "\"echo half; sleep 0.5; exit 4\", \"trap '' TERM; cat; touch finished\"" \
+  "trap '' TERM; cat; touch finished"
+relay 1 < /dev/null
+holds stderr 'standins: analysis 1 exited with 4'
+test ! -e finished
+test ! -e out/legal.out
+
+echo "SIGPIPE is a failure if the next command was still reading"
+plan '"kill -PIPE $$", "cat"'
+relay 1 < /dev/null
+holds stderr 'standins: analysis 1 was killed by signal 13'
+
+echo "input that can't be read is a failure"
+plan '"cat"'
+relay 1 < .
+test ! -e out/legal.out

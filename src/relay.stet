@@ -1,0 +1,85 @@
+// One run: the analysis, and the reports that its results fan out to.
+import system
+import tasks
+import ./analysis
+import ./clearance
+import ./job { Job }
+import ./plan { Plan }
+import ./report { Report }
+import ./roster { Roster }
+import ./scanner { Scanner }
+
+pub table Outcome | exit_code: u8 {
+  succeeded       | 0
+  failed          | 1
+}
+
+pub fn run(plan: Plan, folder: Path) -> Outcome {
+  start_and_relay(plan, folder) catch e {
+    complain(plan.roster, e.message)
+    :failed
+  }
+}
+
+// Even these messages are masked, since an audience may be named after a customer.
+fn complain(roster: Roster, message: Str) {
+  Log.line("standins: {system.unquoted_line(clearance.mask(roster, message).utf8_lossy())}")
+}
+
+fn start_and_relay(plan: Plan, folder: Path) -> Outcome {
+  chain = analysis.start(plan.analysis)
+  reports = plan.audiences.map(audience => Report.start(folder, audience))
+  relay(plan.roster, chain, reports) catch e {
+    stop_all(chain, reports)
+    fail e
+  }
+}
+
+// A report that fails doesn't stop the others, but an analysis that fails stops everything.
+fn relay(roster: Roster, chain: [Job], reports: [Report]) -> Outcome {
+  (_, successes) = tasks.all(
+    () => fan_out(roster, chain, reports),
+    () => tasks.map(reports, report => wait_for_report(roster, report)),
+  )
+
+  for at, report in reports {
+    if successes[at] { report.publish() }
+  }
+
+  if successes.has(false) { :failed } else { :succeeded }
+}
+
+fn fan_out(roster: Roster, chain: [Job], reports: [Report]) {
+  // A report is never told that its input is complete unless the whole analysis has succeeded.
+  claim before Report.end_results { analysis.run returned _ }
+
+  var scanner = Scanner.new()
+  analysis.run(roster, chain, chunk => {
+    results = scanner.push(roster, chunk)
+    for report in reports { report.send(roster, results) }
+  })
+
+  rest = scanner.finish(roster)
+  for report in reports {
+    report.send(roster, rest)
+    report.end_results()
+  }
+}
+
+// Returns whether it succeeded.
+fn wait_for_report(roster: Roster, report: Report) -> Bool {
+  ending = report.job.wait()
+  report.job.check(ending, was_cut_off: false) catch e {
+    complain(roster, e.message)
+    return false
+  }
+
+  true
+}
+
+fn stop_all(chain: [Job], reports: [Report]) {
+  _ = tasks.all(
+    () => tasks.map(chain, job => job.stop()),
+    () => tasks.map(reports, report => report.job.stop()),
+  )
+}

@@ -1,0 +1,48 @@
+// One audience's report command, and its files in the output folder.
+import io
+import ./clearance { Clearance }
+import ./job { Failure, Job }
+import ./plan { Audience }
+import ./roster { Roster }
+import ./scanner { Piece }
+
+// A report is written to `partial`, and only gets its real name once it's known to be complete.
+pub data Files { partial: Path, complete: Path }
+
+pub fn files_of(folder: Path, audience: Audience) -> Files {
+  Files { partial: "{folder}/{audience.name}.partial", complete: "{folder}/{audience.name}.out" }
+}
+
+pub fn Files.all(self) -> List<Path> { [@partial, @complete] }
+
+pub type Report { pub readonly job: Job, clearance: Clearance, files: Files }
+
+pub fn Report.start(folder: Path, audience: Audience) -> Report {
+  label = "the report for {audience.name}"
+  files = files_of(folder, audience)
+
+  // It's created here, and not by the command's start, so that it's new and private.
+  _ = io.create_new(files.partial, replacing: none) catch e { fail save_failure(label, e) }
+  job = Job.start(label, audience.report, :file(files.partial, :append))
+  Report { job, clearance: audience.clearance, files }
+}
+
+// A report may stop reading early. Its exit code then says whether it succeeded.
+pub fn Report.send(self, roster: Roster, results: [Piece]) {
+  _ = @job.send(@clearance.render(roster, results))
+}
+
+pub fn Report.end_results(self) { @job.end_input() }
+
+pub fn Report.publish(self) {
+  {
+    io.sync(@files.partial)
+    io.rename(@files.partial, @files.complete)
+  } catch e {
+    fail save_failure(@job.label, e)
+  }
+}
+
+fn save_failure(label: Str, error: io.Error) -> Failure {
+  Failure { message: "can't save {label}: {error.reason}" }
+}
