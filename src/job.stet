@@ -23,12 +23,13 @@ pub type Job {
   child: exec.Child,
   input: net.ConnId,
   output: net.ConnId?,
+  errors: net.ConnId,
 }
 
 pub type Ending = exited(Int) | killed(Int) | left_processes
 
 pub fn Job.start(label: Str, command: Str, output: exec.Stdio) -> Job {
-  options = exec.Start { input: :pipe, output, group: :tree(background_grace) }
+  options = exec.Start { input: :pipe, output, error: :pipe, group: :tree(background_grace) }
   child = match exec.start(exec.any_program("/bin/sh", ["-c", "--", command]), options) {
     :started(started) => started
     :not_runnable => fail Failure { message: "can't start {label}: /bin/sh isn't a program" }
@@ -36,8 +37,9 @@ pub fn Job.start(label: Str, command: Str, output: exec.Stdio) -> Job {
   }
 
   input = Exec.stream(child, :input) else panic("the input is a pipe")
+  errors = Exec.stream(child, :error) else panic("the error output is a pipe")
   output_pipe = Exec.stream(child, :output)
-  Job { label, child, input, output: output_pipe }
+  Job { label, child, input, output: output_pipe, errors }
 }
 
 // Returns false if the command has stopped reading.
@@ -56,6 +58,8 @@ pub fn Job.end_input(self) { Net.close(@input) }
 pub fn Job.read_output(self) -> List<u8>? {
   @read(@output else panic("only a piped output is read"))
 }
+
+pub fn Job.read_errors(self) -> List<u8>? { @read(@errors) }
 
 // The command gets SIGPIPE if it writes again.
 pub fn Job.close_output(self) {

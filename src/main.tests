@@ -102,6 +102,36 @@ test "a report that fails doesn't stop the others, and isn't named after a custo
   })
 }
 
+test "an analysis's errors reach each audience with only its names, even when it fails" {
+  with_tool(() => {
+    script("first", [:stderr("bad row: {acme()}, Glo"), :sleep(1s), :stderr("bex")], code: 1)
+    result = run_command(arguments)
+    expect result.exit_code == 1 and result.stderr.contains("bad row: {acme()}, {globex()}")
+    expect read_file("out/legal.err")?.trim() == "bad row: Acme Corp, Globex"
+    expect read_file("out/sales.err")?.trim() == "bad row: {acme()}, Globex"
+  })
+}
+
+test "a report's errors reach only its own audience" {
+  with_tool(() => {
+    script("legal-report", [:stderr("too wide: Acm...\n")])
+    script("sales-report", [:stderr("Acme isn't Globex\n")])
+    expect run_command(arguments) == CommandResult {}
+    expect read_file("out/legal.err") == "too wide: Acm...\n"
+    expect read_file("out/sales.err") == "{acme()} isn't Globex\n"
+  })
+}
+
+test "commands that write errors at the same time keep their lines whole" {
+  with_tool(() => {
+    script("first", [:stderr("a\nb"), :sleep(1s), :stderr("{globex()}\n"), :read_to_end])
+    script("second", [:stderr("c"), :sleep(1s), :stderr("d\n"), :read_to_end])
+    script("sales-report", [:stderr("e\n"), :sleep(1s), :stderr("f\n"), :read_to_end])
+    expect simulate(only: [], () => run_command(arguments)).exit_code == 0
+    expect (read_file("out/sales.err") else "").lines().sorted() == ["a", "bGlobex", "cd", "e", "f"]
+  })
+}
+
 test "two runs can't share an output folder, and a report can't replace the key" {
   with_tool(() => {
     write_file("legal.out", key)

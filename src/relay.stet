@@ -3,6 +3,7 @@ import system
 import tasks
 import ./analysis
 import ./clearance
+import ./error_output
 import ./job { Job }
 import ./plan { Plan }
 import ./report { Report }
@@ -29,10 +30,18 @@ fn complain(roster: Roster, message: Str) {
 fn start_and_relay(plan: Plan, folder: Path) -> Outcome {
   chain = analysis.start(plan.analysis)
   reports = plan.audiences.map(audience => Report.start(folder, audience))
-  relay(plan.roster, chain, reports) catch e {
-    stop_all(chain, reports)
-    fail e
-  }
+
+  // A failure mustn't cancel the reading of error output, which is what explains it.
+  (outcome, _) = tasks.all(
+    () => relay(plan.roster, chain, reports) catch e {
+      if not tasks.is_canceled() { complain(plan.roster, e.message) }
+      as_cleanup(() => stop_all(chain, reports))
+      Outcome.failed
+    },
+    () => error_output.relay(plan.roster, chain, reports),
+  )
+
+  outcome
 }
 
 // A report that fails doesn't stop the others, but an analysis that fails stops everything.

@@ -7,13 +7,17 @@ import ./roster { Roster }
 import ./scanner { Piece }
 
 // A report is written to `partial`, and only gets its real name once it's known to be complete.
-pub data Files { partial: Path, complete: Path }
+pub data Files { partial: Path, complete: Path, errors: Path }
 
 pub fn files_of(folder: Path, audience: Audience) -> Files {
-  Files { partial: "{folder}/{audience.name}.partial", complete: "{folder}/{audience.name}.out" }
+  Files {
+    partial: "{folder}/{audience.name}.partial",
+    complete: "{folder}/{audience.name}.out",
+    errors: "{folder}/{audience.name}.err",
+  }
 }
 
-pub fn Files.all(self) -> List<Path> { [@partial, @complete] }
+pub fn Files.all(self) -> List<Path> { [@partial, @complete, @errors] }
 
 pub type Report { pub readonly job: Job, clearance: Clearance, files: Files }
 
@@ -33,6 +37,12 @@ pub fn Report.send(self, roster: Roster, results: [Piece]) {
 }
 
 pub fn Report.end_results(self) { @job.end_input() }
+
+pub fn Report.log_errors(self, roster: Roster, lines: [Piece]) {
+  io.append_lines(@files.errors, @clearance.render(roster, lines)) catch e {
+    fail save_failure("the errors of {@job.label}", e)
+  }
+}
 
 pub fn Report.publish(self) {
   {

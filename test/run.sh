@@ -55,6 +55,15 @@ holds stderr 'standins: analysis 1 exited with 4'
 test ! -e finished
 test ! -e out/legal.out
 
+echo "error output follows the same rules"
+plan '"cat >&2; exit 2"' 'echo Acm >&2'
+echo 'Acme, Globex' | relay 1
+grep -qx "$acme, $globex" stderr
+grep -qx 'Acme Corp, Globex' out/legal.err
+holds out/sales.err "$acme, Globex"
+if grep -q Acm stderr; then echo "a report's errors were shown to everybody"; exit 1; fi
+test "$(stat -c %a out/legal.err)" = 600
+
 echo "SIGPIPE is a failure if the next command was still reading"
 plan '"kill -PIPE $$", "cat"'
 relay 1 < /dev/null

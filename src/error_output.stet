@@ -1,0 +1,63 @@
+// Passes the commands' error output on, under the same rules as the results.
+import tasks
+import ./clearance { Clearance }
+import ./job { Failure, Job }
+import ./report { Report }
+import ./roster { Roster }
+import ./scanner { Piece, Scanner }
+
+// A line that grows past this is passed on in parts.
+const max_held_bytes = 64 << 10
+
+// Returns when every command has closed its error output.
+pub fn relay(roster: Roster, chain: [Job], reports: [Report]) {
+  _ = tasks.all(
+    () => tasks.map(chain, job => relay_from_analysis(roster, job, reports)),
+    () => tasks.map(reports, report => relay_from_report(roster, report)),
+  )
+}
+
+// Every audience gets a copy, and the relay's own error output gets one with no names.
+fn relay_from_analysis(roster: Roster, job: Job, reports: [Report]) {
+  read_lines(roster, job, lines => {
+    if Stderr.write(Clearance.nobody().render(roster, lines)) is :failed(reason) {
+      fail Failure { message: "error output was lost: {reason}" }
+    }
+
+    for report in reports { report.log_errors(roster, lines) }
+  })
+}
+
+// Only its own audience gets this. A report has real names, and may print one in a form that no
+// scan would find, such as cut short.
+fn relay_from_report(roster: Roster, report: Report) {
+  read_lines(roster, report.job, lines => report.log_errors(roster, lines))
+}
+
+// Passes on whole lines, so that two commands' messages don't get mixed.
+fn read_lines(roster: Roster, job: Job, on_lines: fn([Piece]) fails Failure) {
+  var scanner = Scanner.new(), pending = List<Piece>()
+  while job.read_errors() is some(chunk) {
+    pending.append(scanner.push(roster, chunk))
+    lines = take_lines(edit pending)
+    if not lines.is_empty() { on_lines(lines) }
+  }
+
+  pending.append(scanner.finish(roster))
+  if not pending.is_empty() { on_lines(pending) }
+}
+
+// Removes and returns the pieces up to the last line break that isn't inside a name.
+fn take_lines(edit pending: List<Piece>) -> List<Piece> {
+  for index in reverse 0..pending.size {
+    if pending[index].kind is :plain and pending[index].written.find_last('\n') is some(at) {
+      unfinished = pending[index].written.split_off(at + 1)
+      var rest = pending.split_off(index + 1)
+      if not unfinished.is_empty() { rest.insert(0, Piece { kind: :plain, written: unfinished }) }
+      return replace(edit pending, rest)
+    }
+  }
+
+  is_too_long = pending.sum(piece => piece.written.size) > max_held_bytes
+  if is_too_long { replace(edit pending, []) } else { [] }
+}
