@@ -2,6 +2,7 @@
 import tasks
 import ./clearance { Clearance }
 import ./job { Failure, Job }
+import ./listing { Listing }
 import ./report { Report }
 import ./roster { Roster }
 import ./scanner { Piece, Scanner }
@@ -9,23 +10,30 @@ import ./scanner { Piece, Scanner }
 // A line that grows past this is passed on in parts.
 const max_held_bytes = 64 << 10
 
-// Returns when every command has closed its error output.
-pub fn relay(roster: Roster, chain: [Job], reports: [Report]) {
-  _ = tasks.all(
+// Returns when every command has closed its error output, and says whether a token was listed.
+pub fn relay(roster: Roster, chain: [Job], reports: [Report]) -> Bool {
+  (has_findings, _) = tasks.all(
     () => tasks.map(chain, job => relay_from_analysis(roster, job, reports)),
     () => tasks.map(reports, report => relay_from_report(roster, report)),
   )
+
+  has_findings.has(true)
 }
 
 // Every audience gets a copy, and the relay's own error output gets one with no names.
-fn relay_from_analysis(roster: Roster, job: Job, reports: [Report]) {
+fn relay_from_analysis(roster: Roster, job: Job, reports: [Report]) -> Bool {
+  var listing = Listing.new("errors of {job.label}")
   read_lines(roster, job, lines => {
     if Stderr.write(Clearance.nobody().render(roster, lines)) is :failed(reason) {
       fail Failure { message: "error output was lost: {reason}" }
     }
 
     for report in reports { report.log_errors(roster, lines) }
+    for piece in lines { listing.push(roster, piece.written) }
   })
+
+  listing.finish(roster)
+  listing.has_findings
 }
 
 // Only its own audience gets this. A report has real names, and may print one in a form that no

@@ -7,6 +7,7 @@ import ./setup
 
 // Runs standard input through a chain of analysis commands, with tokens in place of secret names.
 // Each audience's report command then gets the results, with the names that it may see.
+// Tokens that the analysis damaged or invented are listed on standard output.
 data Options {
   plan: cli.File,  // the customers, the analysis commands and the audiences, in JSON
   key: cli.File,   // the secret that keeps tokens the same between runs, made if it's missing

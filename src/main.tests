@@ -132,6 +132,32 @@ test "commands that write errors at the same time keep their lines whole" {
   })
 }
 
+test "damaged and invented tokens are listed, and reach the reports as they are" {
+  with_tool(() => {
+    invented = "STANDIN_123456789012345678_"
+    script("second", [:stdout("{acme()} {invented}\n{acme()[..26]}")])
+    listed =
+      "results, line 1: unknown token {invented}\nresults, line 2: damaged token {acme()[..26]}\n"
+    expect run_command(arguments) == CommandResult { exit_code: 3, stdout: listed }
+    expect input_of("legal-report") == "Acme Corp {invented}\n{acme()[..26]}"
+    expect read_file("out/legal.out") is not none
+  })
+}
+
+test "a damaged token in error output is listed, and isn't restored" {
+  with_tool(() => {
+    damaged = acme().lower_ascii()
+    script("second", [:stderr("skipped {damaged}\n")])
+    expect run_command(arguments) == CommandResult {
+      exit_code: 3,
+      stdout: "errors of analysis 2, line 1: damaged token {damaged}\n",
+      stderr: "skipped {damaged}\n",
+    }
+
+    expect read_file("out/legal.err") == "skipped {damaged}\n"
+  })
+}
+
 test "two runs can't share an output folder, and a report can't replace the key" {
   with_tool(() => {
     write_file("legal.out", key)

@@ -5,6 +5,7 @@ import ./analysis
 import ./clearance
 import ./error_output
 import ./job { Job }
+import ./listing { Listing }
 import ./plan { Plan }
 import ./report { Report }
 import ./roster { Roster }
@@ -13,6 +14,7 @@ import ./scanner { Scanner }
 pub table Outcome | exit_code: u8 {
   succeeded       | 0
   failed          | 1
+  listed_tokens   | 3  // The reports are complete, but a token was damaged or invented.
 }
 
 pub fn run(plan: Plan, folder: Path) -> Outcome {
@@ -32,7 +34,7 @@ fn start_and_relay(plan: Plan, folder: Path) -> Outcome {
   reports = plan.audiences.map(audience => Report.start(folder, audience))
 
   // A failure mustn't cancel the reading of error output, which is what explains it.
-  (outcome, _) = tasks.all(
+  (outcome, errors_have_findings) = tasks.all(
     () => relay(plan.roster, chain, reports) catch e {
       if not tasks.is_canceled() { complain(plan.roster, e.message) }
       as_cleanup(() => stop_all(chain, reports))
@@ -41,12 +43,12 @@ fn start_and_relay(plan: Plan, folder: Path) -> Outcome {
     () => error_output.relay(plan.roster, chain, reports),
   )
 
-  outcome
+  if outcome is :succeeded and errors_have_findings { :listed_tokens } else { outcome }
 }
 
 // A report that fails doesn't stop the others, but an analysis that fails stops everything.
 fn relay(roster: Roster, chain: [Job], reports: [Report]) -> Outcome {
-  (_, successes) = tasks.all(
+  (has_findings, successes) = tasks.all(
     () => fan_out(roster, chain, reports),
     () => tasks.map(reports, report => wait_for_report(roster, report)),
   )
@@ -55,24 +57,29 @@ fn relay(roster: Roster, chain: [Job], reports: [Report]) -> Outcome {
     if successes[at] { report.publish() }
   }
 
-  if successes.has(false) { :failed } else { :succeeded }
+  if successes.has(false) { :failed } else if has_findings { :listed_tokens } else { :succeeded }
 }
 
-fn fan_out(roster: Roster, chain: [Job], reports: [Report]) {
+// Returns whether a token was listed.
+fn fan_out(roster: Roster, chain: [Job], reports: [Report]) -> Bool {
   // A report is never told that its input is complete unless the whole analysis has succeeded.
   claim before Report.end_results { analysis.run returned _ }
 
-  var scanner = Scanner.new()
+  var scanner = Scanner.new(), listing = Listing.new("results")
   analysis.run(roster, chain, chunk => {
+    listing.push(roster, chunk)
     results = scanner.push(roster, chunk)
     for report in reports { report.send(roster, results) }
   })
 
+  listing.finish(roster)
   rest = scanner.finish(roster)
   for report in reports {
     report.send(roster, rest)
     report.end_results()
   }
+
+  listing.has_findings
 }
 
 // Returns whether it succeeded.

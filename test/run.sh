@@ -64,6 +64,12 @@ holds out/sales.err "$acme, Globex"
 if grep -q Acm stderr; then echo "a report's errors were shown to everybody"; exit 1; fi
 test "$(stat -c %a out/legal.err)" = 600
 
+echo "a token that's cut short is listed, and isn't restored"
+plan '"cut -c 1-25"'
+echo Acme | relay 3
+holds stdout "results, line 1: damaged token ${acme%?_}"
+holds out/legal.out "${acme%?_}"
+
 echo "SIGPIPE is a failure if the next command was still reading"
 plan '"kill -PIPE $$", "cat"'
 relay 1 < /dev/null
