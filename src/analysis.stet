@@ -11,7 +11,7 @@ import ./scanner { Scanner }
 
 pub fn start(commands: [Text]) -> List<Job> {
   var chain = List<Job>()
-  for at, command in commands { chain.push(Job.start("analysis {at + 1}", command, :pipe)) }
+  for at, command in commands { chain.push(Job.start("analysis {at + 1}", command)) }
   chain
 }
 

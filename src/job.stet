@@ -22,14 +22,14 @@ pub type Job {
   pub readonly label: Text,  // Messages use this, since the command's text may have a name in it.
   child: exec.Child,
   input: net.ConnId,
-  output: net.ConnId?,
+  output: net.ConnId,
   errors: net.ConnId,
 }
 
 pub type Ending = exited(Int) | killed(Int) | left_processes
 
-pub fn Job.start(label: Str, command: Str, output: exec.Stdio) -> Job {
-  options = exec.Start { input: :pipe, output, error: :pipe, group: :tree(background_grace) }
+pub fn Job.start(label: Str, command: Str) -> Job {
+  options = exec.Start { input: :pipe, output: :pipe, error: :pipe, group: :tree(background_grace) }
   child = match exec.start(exec.any_program("/bin/sh", ["-c", "--", command]), options) {
     :started(started) => started
     :not_runnable => fail Failure { message: "can't start {label}: /bin/sh isn't a program" }
@@ -37,9 +37,9 @@ pub fn Job.start(label: Str, command: Str, output: exec.Stdio) -> Job {
   }
 
   input = Exec.stream(child, :input) else panic("the input is a pipe")
+  output = Exec.stream(child, :output) else panic("the output is a pipe")
   errors = Exec.stream(child, :error) else panic("the error output is a pipe")
-  output_pipe = Exec.stream(child, :output)
-  Job { label, child, input, output: output_pipe, errors }
+  Job { label, child, input, output, errors }
 }
 
 // Returns false if the command has stopped reading.
@@ -55,16 +55,12 @@ pub fn Job.send(self, bytes: [u8]) -> Bool {
 // Tells the command that it has had all of its input.
 pub fn Job.end_input(self) { Net.close(@input) }
 
-pub fn Job.read_output(self) -> List<u8>? {
-  @read(@output else panic("only a piped output is read"))
-}
+pub fn Job.read_output(self) -> List<u8>? { @read(@output) }
 
 pub fn Job.read_errors(self) -> List<u8>? { @read(@errors) }
 
 // The command gets SIGPIPE if it writes again.
-pub fn Job.close_output(self) {
-  if @output is some(pipe) { Net.close(pipe) }
-}
+pub fn Job.close_output(self) { Net.close(@output) }
 
 fn Job.read(self, pipe: net.ConnId) -> List<u8>? {
   var chunk = List<u8>()

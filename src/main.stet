@@ -1,7 +1,9 @@
 // standins --plan FILE --key FILE --out FOLDER < RECORDS
 import cli
 import io
+import sockets
 import system
+import ./job
 import ./relay
 import ./setup
 
@@ -21,7 +23,13 @@ Options is cli.Cli {
 fn run(plan_file: Path, key_file: Path, folder: Path) -> u8 {
   plan = setup.load_plan(plan_file, key_file)
   _lock = setup.claim_folder(folder, plan, [plan_file, key_file])
-  relay.run(plan, folder).exit_code
+
+  // A signal cancels the relay, which then needs long enough to stop its commands.
+  (outcome, received) =
+    sockets.until_signal([:int, :term, :hup], job.stop_grace * 3, () => { relay.run(plan, folder) })
+
+  if received is some(signal) { Signals.exit_with_signal(signal) }
+  outcome.exit_code
 }
 
 fn main() -> u8 {

@@ -158,6 +158,43 @@ test "a damaged token in error output is listed, and isn't restored" {
   })
 }
 
+test "a signal stops the commands, and half a name is never sent" {
+  with_tool(() => {
+    script("legal-report", [:read_to_end, :stdout("complete")])
+    relay = start_command(arguments)
+    relay.type_text("by Glob")
+    _ = tasks.sleep(1s)
+    relay.signal(each(:int, :term, :hup))
+    expect relay.wait_for_exit(10s) is some(code) and code > 128
+    expect relay.stderr() == "standins: interrupted\n" and Exec.signals.has(:term)
+    expect input_of("first") == "by " and read_file("out/legal.partial") == ""
+    expect read_file("out/legal.out") is none
+  })
+}
+
+test "whatever fails, no name leaks and a saved report is complete" {
+  with_tool(() => {
+    script("first", [:read_to_end, :stderr("saw {acme()}\n"), :stdout("rows")])
+    script("second", [:read_to_end, :stdout("{acme()} and {globex()}")])
+    script("sales-report", [:read_to_end, :stdout("the whole report")])
+    result = simulate(() => run_command(arguments, input: "Acme and Globex"))
+
+    sales_errors = read_file("out/sales.err") else ""
+    expect not "{result.stdout}{result.stderr}{sales_errors}".contains("Acme")
+    if result.exit_code == 0 { expect read_file("out/sales.out") is not none }
+    if read_file("out/sales.out") is some(report) { expect report == "the whole report" }
+  })
+}
+
+test "a report that the disk cuts short isn't published" {
+  with_tool(() => {
+    script("sales-report", [:read_to_end, :stdout("the whole report")])
+    result = simulate(replay: "cut_short(file_write, 1)", () => run_command(arguments))
+    expect result.exit_code == 1 and result.stderr.contains("can't save the report for sales")
+    expect read_file("out/sales.out") is none
+  })
+}
+
 test "two runs can't share an output folder, and a report can't replace the key" {
   with_tool(() => {
     write_file("legal.out", key)

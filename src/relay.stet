@@ -84,7 +84,7 @@ fn fan_out(roster: Roster, chain: [Job], reports: [Report]) -> Bool {
 
 // Returns whether it succeeded.
 fn wait_for_report(roster: Roster, report: Report) -> Bool {
-  ending = report.job.wait()
+  (_, ending) = tasks.all(() => report.save_output(), () => report.job.wait())
   report.job.check(ending, was_cut_off: false) catch e {
     complain(roster, e.message)
     return false

@@ -19,16 +19,14 @@ pub fn files_of(folder: Path, audience: Audience) -> Files {
 
 pub fn Files.all(self) -> List<Path> { [@partial, @complete, @errors] }
 
-pub type Report { pub readonly job: Job, clearance: Clearance, files: Files }
+pub type Report { pub readonly job: Job, clearance: Clearance, files: Files, partial: io.File }
 
 pub fn Report.start(folder: Path, audience: Audience) -> Report {
   label = "the report for {audience.name}"
   files = files_of(folder, audience)
-
-  // It's created here, and not by the command's start, so that it's new and private.
-  _ = io.create_new(files.partial, replacing: none) catch e { fail save_failure(label, e) }
-  job = Job.start(label, audience.report, :file(files.partial, :append))
-  Report { job, clearance: audience.clearance, files }
+  partial = io.create_new(files.partial, replacing: none) catch e { fail save_failure(label, e) }
+  job = Job.start(label, audience.report)
+  Report { job, clearance: audience.clearance, files, partial }
 }
 
 // A report may stop reading early. Its exit code then says whether it succeeded.
@@ -38,6 +36,13 @@ pub fn Report.send(self, roster: Roster, results: [Piece]) {
 
 pub fn Report.end_results(self) { @job.end_input() }
 
+// The command isn't given the file itself, since it might ignore a full disk and exit with 0.
+pub fn Report.save_output(self) {
+  while @job.read_output() is some(chunk) {
+    @partial.add(chunk) catch e { fail save_failure(@job.label, e) }
+  }
+}
+
 pub fn Report.log_errors(self, roster: Roster, lines: [Piece]) {
   io.append_lines(@files.errors, @clearance.render(roster, lines)) catch e {
     fail save_failure("the errors of {@job.label}", e)
@@ -46,7 +51,7 @@ pub fn Report.log_errors(self, roster: Roster, lines: [Piece]) {
 
 pub fn Report.publish(self) {
   {
-    io.sync(@files.partial)
+    @partial.sync()
     io.rename(@files.partial, @files.complete)
   } catch e {
     fail save_failure(@job.label, e)

@@ -70,6 +70,20 @@ echo Acme | relay 3
 holds stdout "results, line 1: damaged token ${acme%?_}"
 holds out/legal.out "${acme%?_}"
 
+echo "SIGTERM lets the commands clean up, and ends what they started"
+plan '"sleep 60 & echo $! > pid; wait"' \
+  "trap 'touch cleaned; exit 1' TERM; touch ready; cat; touch finished"
+"$PROGRAM" --plan plan.json --key key --out out < /dev/null 2> stderr &
+relay_pid=$!
+for _ in $(seq 300); do [ -s pid ] && [ -e ready ] || sleep 0.1; done
+kill -TERM $relay_pid
+code=0
+wait $relay_pid || code=$?
+test $code = 143
+test -e cleaned
+test ! -e finished
+test ! -e "/proc/$(cat pid)"
+
 echo "SIGPIPE is a failure if the next command was still reading"
 plan '"kill -PIPE $$", "cat"'
 relay 1 < /dev/null
