@@ -26,7 +26,7 @@ pub type Job {
   errors: net.ConnId,
 }
 
-pub type Ending = exited(Int) | killed(Int) | left_processes
+pub type Ending = exited(Int) | killed(Int) | left_processes | needed_terminal
 
 pub fn Job.start(label: Str, command: Str) -> Job {
   options = exec.Start { input: :pipe, output: :pipe, error: :pipe, group: :tree(background_grace) }
@@ -76,13 +76,20 @@ fn Job.read(self, pipe: net.ConnId) -> List<u8>? {
 pub fn Job.wait_until_gone(self) { _ = Exec.wait_without_reaping(@child) }
 
 pub fn Job.wait(self) -> Ending {
-  had_leftovers = exec.wait_and_kill_leftovers(@child) else fail interrupted()
-  match exec.wait_for_end(@child) {
-    :exited(0) if had_leftovers => :left_processes
+  // While reaping is deferred, the only stop that's reported is one for using the terminal.
+  Exec.defer_reaping(@child, true)
+  ending = Exec.wait(@child)
+  Exec.defer_reaping(@child, false)
+  match ending {
+    :exited(0) if Exec.killed_leftovers(@child) => :left_processes
     :exited(code) => :exited(code)
     :killed(signal) => :killed(signal)
-    :timed_out => fail interrupted()
-    :gone => panic("a job is only waited for once")
+    :stopped(_) => {
+      @stop()
+      :needed_terminal
+    }
+    :timed_out | :canceled => fail interrupted()
+    :closed | :malformed => fail Failure { message: "can't tell how {@label} ended" }
   }
 }
 
@@ -99,6 +106,7 @@ pub fn Job.check(self, ending: Ending, was_cut_off: Bool) {
     :exited(code) => "exited with {code}"
     :killed(signal) => "was killed by signal {signal}"
     :left_processes => "left processes running, which were killed"
+    :needed_terminal => "tried to use the terminal"
   }
 
   fail Failure { message: "{@label} {problem}" }

@@ -12,7 +12,7 @@ data PlanFile {
   audiences: List<AudienceEntry>,
 }
 
-data CustomerEntry { name: Text, aliases: List<Text> = [] }
+data CustomerEntry { name: Text, aliases: List<Text> = [], whole_words: Bool = false }
 data AudienceEntry { name: Text, report: Text, sees: List<Text> = [], sees_all: Bool = false }
 
 PlanFile is Json
@@ -62,7 +62,7 @@ fn roster_of(entries: [CustomerEntry], key: tokens.Key) -> Roster {
   var roster = Roster.new()
   for id, entry in entries {
     for spelling in [entry.name] + entry.aliases {
-      roster.spellings.add(spelling, id) catch refusal {
+      roster.spellings.add(spelling, id, entry.whole_words) catch refusal {
         fail InvalidPlan {
           message: match refusal {
             :blank => "customer {id + 1} has a blank name or alias"

@@ -27,6 +27,12 @@ test "a token stays the same when customers and aliases come and go" {
   expect masked(edited.replace("Roadrunner", "Coyote"), "Coyote") == masked(sample, "Acme")
 }
 
+test "a name is found inside a word, unless its customer has whole_words" {
+  edited = sample.replace(`"name": "Globex"`, `"name": "Globex", "whole_words": true`)
+  expect masked(sample, "globexcorp") == "{masked(sample, "Globex")}corp"
+  expect masked(edited, "globexcorp Globex") == "globexcorp {masked(sample, "Globex")}"
+}
+
 // The message for the sample plan after one edit.
 fn refusal(from: Str, to: Str) -> Text {
   _ = parse(sample.replace(from, to), key.bytes) catch e { return e.message }

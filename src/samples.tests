@@ -4,23 +4,27 @@ import ./roster { Customer, Roster }
 pub const acme = "STANDIN_000000000000000001_"
 pub const bank = "STANDIN_000000000000000002_"
 pub const nestle = "STANDIN_000000000000000003_"
+pub const intel = "STANDIN_000000000000000005_"
 pub const stan = "STANDIN_000000000000000004_"
 
 // Each row has a customer's token, its name and then its aliases. The names overlap each other,
-// and the last is also the start of every token.
+// and Stan is also the start of every token.
 pub const listed: List<List<Text>> = [
   [acme, "Acme Corp", "Acme"],
   [bank, "Acme Corp Bank", "Bank Acme"],
   [nestle, "Nestlé"],
   [stan, "Stan"],
+  [intel, "Intel"],
 ]
+
+pub const whole_word_customer = 4
 
 pub fn sample_roster() -> Roster {
   var roster = Roster.new()
   for id, row in listed {
     _ = roster.add(Customer { name: row[1], token: row[0] })
     for spelling in row[1..] {
-      roster.spellings.add(spelling, id) catch _ { panic("a clash") }
+      roster.spellings.add(spelling, id, id == whole_word_customer) catch _ { panic("a clash") }
     }
   }
 
@@ -35,6 +39,8 @@ pub table Fragment | text: Str {
   corp             | " Corp"
   bank_word        | " Bank"
   accented         | "NESTLÉ"
+  whole_word       | "Intel"
+  letter           | "é"
   space            | " "
   newline          | "\n"
   token            | "STANDIN_000000000000000001_"

@@ -1,41 +1,51 @@
 // Cuts a stream into names, tokens and the text between them. The result doesn't depend on how the
 // stream is divided into chunks, since whatever the next chunk could change is held back.
 import ./roster { CustomerId, Roster }
+import ./spellings
 import ./tokens { marker, token_size }
+
+// Stands for a byte that isn't part of any character.
+const not_utf8: Char = '\u{fffd}'
 
 pub type Kind = plain | name(CustomerId) | token(CustomerId)
 
 pub data Piece { kind: Kind, written: List<u8> }
 
-pub type Scanner { held: List<u8> = [] }
+pub type Scanner {
+  held: List<u8> = [],
+  is_mid_word: Bool = false,  // Plain text that ends in a letter comes just before `held`.
+}
 
 pub fn Scanner.new() -> Scanner { Scanner {} }
 
 pub fn Scanner.push(edit self, roster: Roster, chunk: [u8]) -> List<Piece> {
   @held.extend(chunk)
-  (pieces, used) = scan(roster, @held, is_final: false)
+  (pieces, used) = scan(roster, @held, false, edit @is_mid_word)
   @held.remove_range(0, used)
   pieces
 }
 
 // Returns what was held back. Don't call it on a stream that broke off, which may end in half a
 // name.
-pub fn Scanner.finish(self, roster: Roster) -> List<Piece> { scan_all(roster, @held) }
+pub fn Scanner.finish(take self, roster: Roster) -> List<Piece> {
+  scan(roster, @held, true, edit @is_mid_word).0
+}
 
-pub fn scan_all(roster: Roster, text: [u8]) -> List<Piece> { scan(roster, text, is_final: true).0 }
+pub fn scan_all(roster: Roster, text: [u8]) -> List<Piece> { Scanner { held: text }.finish(roster) }
 
 // Returns the pieces, and how many bytes they cover. Tokens are found first, so that a name such as
 // Stan can't break one up.
-fn scan(roster: Roster, text: [u8], is_final: Bool) -> (List<Piece>, Size) {
+fn scan(roster: Roster, text: [u8], is_final: Bool, edit is_mid_word: Bool) -> (List<Piece>, Size) {
   var pieces = List<Piece>(), at: Size = 0
   while next_token(roster, text, at) is some((start, owner)) {
-    _ = scan_names(roster, text[at..start], true, edit pieces)
+    _ = scan_names(roster, text[at..start], true, edit is_mid_word, edit pieces)
+    is_mid_word = false
     at = start + token_size
     pieces.push(Piece { kind: :token(owner), written: text[start..at] })
   }
 
   rest = if is_final { text[at..] } else { trim_partial_token(text[at..]).trim_partial_char() }
-  at += scan_names(roster, rest, is_final, edit pieces)
+  at += scan_names(roster, rest, is_final, edit is_mid_word, edit pieces)
   (pieces, at)
 }
 
@@ -63,15 +73,26 @@ fn trim_partial_token(text: [u8]) -> [u8] {
 }
 
 // Adds the pieces of a text that has no tokens, and returns how many bytes they cover.
-fn scan_names(roster: Roster, text: [u8], is_final: Bool, edit pieces: List<Piece>) -> Size {
+fn scan_names(
+  roster: Roster,
+  text: [u8],
+  is_final: Bool,
+  edit is_mid_word: Bool,
+  edit pieces: List<Piece>,
+) -> Size {
   var plain_start: Size = 0, at: Size = 0
   while at < text.size {
-    match roster.spellings.longest_at(text, at, is_final) {
-      :nothing => at += 1
+    match roster.spellings.longest_at(text, at, is_final, is_mid_word) {
+      :nothing => {
+        (char, size) = text.decode_char(at) else (not_utf8, 1)
+        is_mid_word = spellings.continues_word(char)
+        at += size
+      }
       :undecided => break
       :found(owner, end) => {
         add_plain(text[plain_start..at], edit pieces)
         pieces.push(Piece { kind: :name(owner), written: text[at..end] })
+        is_mid_word = false
         plain_start = end
         at = end
       }

@@ -1,5 +1,5 @@
 import unicode
-import ./samples { ChunkSize, Fragment, acme, listed, sample_roster, text_of }
+import ./samples { ChunkSize, Fragment, acme, listed, sample_roster, text_of, whole_word_customer }
 
 // Shows a name as <customer:text> and a token as [customer].
 fn describe(pieces: [Piece]) -> Text {
@@ -29,6 +29,14 @@ test "names and tokens are found, however the text is divided" {
   expect scanned("", size) == ""
 }
 
+test "a whole word isn't found next to a letter" {
+  size = each(1..30)
+  expect scanned("intellectual, éIntel, Intelé", size) == "intellectual, éIntel, Intelé"
+  expect scanned("Intel's 5Intel_ 与Intel签 INTEL", size)
+    == "<4:Intel>'s 5<4:Intel>_ 与<4:Intel>签 <4:INTEL>"
+  expect scanned("AcmeIntel x{acme}Intel", size) == "<0:Acme><4:Intel> x[0]<4:Intel>"
+}
+
 test "bytes that aren't UTF-8 pass through, and don't hide a name" {
   text = concat([[0xff, 0xc3], "Acme", [0xe2, 0x80]])
   expect scanned(text, each(1..9)) == "\u{fffd}\u{fffd}<0:Acme>\u{fffd}"
@@ -53,6 +61,9 @@ fn model_names(text: Str) -> Text {
     var step = ("{chars[at]}", at + 1)
     for end in at + 1..=min(chars.size, at + 40) {
       owner = listed.find_where(row => row[1..].any(name => same_name(chars[at..end], name)))
+      follows_letter = at > 0 and unicode.is_letter(chars[at - 1]) and not output.ends_with(">")
+      precedes_letter = end < chars.size and unicode.is_letter(chars[end])
+      if owner == whole_word_customer and (follows_letter or precedes_letter) { continue }
       if owner is some(id) {
         step = ("<{id}:{chars[at..end].map(char => "{char}").join("")}>", end)
       }

@@ -8,7 +8,7 @@ const max_gap = 1000
 
 type NodeId = Size
 
-data Node { owner: CustomerId? = none, has_children: Bool = false }
+data Node { owner: CustomerId? = none, is_whole_word: Bool = false, has_children: Bool = false }
 
 pub type Spellings { nodes: List<Node>, edges: Map<(NodeId, Char), NodeId> }
 
@@ -28,18 +28,28 @@ fn fold(char: Char) -> Char {
   if char.is_space() { ' ' } else if char == '’' { '\'' } else { unicode.fold_char(char) }
 }
 
-pub fn Spellings.add(edit self, spelling: Str, owner: CustomerId) {
+// Only letters that have a case count, since Chinese and Japanese put no spaces around a name.
+pub fn continues_word(char: Char) -> Bool {
+  if Int(char) < 0x80 {
+    u8(Int(char)).is_letter()
+  } else {
+    unicode.is_lower(char) or unicode.is_upper(char)
+  }
+}
+
+// With `is_whole_word`, it doesn't match next to a letter, as Intel would in "intellectual".
+pub fn Spellings.add(edit self, spelling: Str, owner: CustomerId, is_whole_word: Bool = false) {
   trimmed = unicode.trim(spelling)
   if trimmed.is_empty() { fail Refusal.blank }
 
   // Folding a character at a time can't equate ß with SS, or é with an e and an accent.
   for cased in [copy trimmed, unicode.upper(trimmed)] {
-    @insert(unicode.nfc(cased), owner)
-    @insert(unicode.nfd(cased), owner)
+    @insert(unicode.nfc(cased), owner, is_whole_word)
+    @insert(unicode.nfd(cased), owner, is_whole_word)
   }
 }
 
-fn Spellings.insert(edit self, spelling: Str, owner: CustomerId) {
+fn Spellings.insert(edit self, spelling: Str, owner: CustomerId, is_whole_word: Bool) {
   var node: NodeId = root, is_in_gap = false
   for char in spelling.chars {
     if is_in_gap and char.is_space() { continue }
@@ -51,11 +61,18 @@ fn Spellings.insert(edit self, spelling: Str, owner: CustomerId) {
 
   if @nodes[node].owner is some(other) and other != owner { fail Refusal.taken(other) }
   @nodes[node].owner = owner
+  @nodes[node].is_whole_word = is_whole_word
 }
 
 // Finds the longest spelling that begins at `start`. `is_final` says that the text ends here, and
 // otherwise it mustn't stop in the middle of a character.
-pub fn Spellings.longest_at(self, text: [u8], start: Size, is_final: Bool) -> Match {
+pub fn Spellings.longest_at(
+  self,
+  text: [u8],
+  start: Size,
+  is_final: Bool,
+  is_mid_word: Bool = false,
+) -> Match {
   var longest = Match.nothing, node: NodeId = root, at = start, gap = 0
   while @nodes[node].has_children {
     if at == text.size and not is_final { return :undecided }
@@ -65,7 +82,14 @@ pub fn Spellings.longest_at(self, text: [u8], start: Size, is_final: Bool) -> Ma
     if gap > max_gap { break }
     if gap > 1 { continue }
     node = @edges.get((node, fold(char))) else break
-    if @nodes[node].owner is some(owner) { longest = :found(owner, at) }
+    owner = @nodes[node].owner else continue
+    if @nodes[node].is_whole_word {
+      if is_mid_word { continue }
+      if at == text.size and not is_final { return :undecided }
+      if text.decode_char(at) is some((next, _)) and continues_word(next) { continue }
+    }
+
+    longest = :found(owner, at)
   }
 
   longest

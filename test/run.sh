@@ -24,6 +24,12 @@ holds() {
   [ "$(cat "$1")" = "$2" ] || { echo "expected '$2' in $1, but got: $(cat "$1")"; exit 1; }
 }
 
+# complained TEXT: checks the error output, apart from the hints that the runtime adds.
+complained() {
+  sed '/^Exec: /d' stderr > complaint
+  holds complaint "$1"
+}
+
 echo "a name that's divided between reads is replaced, and restored only for legal"
 plan '"tee seen", "sort -k 2"'
 (printf 'Globex 2\nAC'; sleep 0.3; printf 'ME 1\n') | relay 0
@@ -83,6 +89,16 @@ test $code = 143
 test -e cleaned
 test ! -e finished
 test ! -e "/proc/$(cat pid)"
+
+echo "a command that's stopped for using the terminal fails, and doesn't hang the run"
+plan '"kill -TTIN $$"'
+relay 1 < /dev/null
+complained 'standins: analysis 1 tried to use the terminal'
+
+echo "a command whose background work has to be killed hasn't succeeded"
+plan '"sleep 60 &"'
+relay 1 < /dev/null
+complained 'standins: analysis 1 left processes running, which were killed'
 
 echo "SIGPIPE is a failure if the next command was still reading"
 plan '"kill -PIPE $$", "cat"'
