@@ -1,0 +1,32 @@
+#!/bin/sh
+# Sends 16 MB with 20,000 customers through the built program, $PROGRAM. It runs in an empty folder.
+set -eu
+
+awk 'BEGIN {
+  printf "{\"customers\": ["
+  for (n = 0; n < 20000; n++) {
+    printf "%s{\"name\": \"Firm%d Holdings\", \"aliases\": [\"Firm%d\"]}", n ? "," : "", n, n
+  }
+  print "], \"analysis\": [\"tee seen\", \"tee /dev/stderr\"], \"audiences\": ["
+  print "{\"name\": \"legal\", \"report\": \"cat\", \"sees_all\": true},"
+  print "{\"name\": \"slow\", \"report\": \"sleep 1; cat\"}]}"
+}' > plan.json
+
+# records SEPARATOR
+records() {
+  awk -v separator="$1" 'BEGIN {
+    for (n = 0; n < 200000; n++) printf "Firm%d Holdings renews for %d years%s", n % 20000, n, separator
+  }'
+}
+
+# The second half is one line of 8 MB.
+(records '\n'; records ' '; echo) > input
+"$PROGRAM" --plan plan.json --key key --out out < input 2> errors
+
+cmp input out/legal.out
+cmp seen out/slow.out
+test "$(grep -c Firm seen errors out/slow.err | xargs)" = "seen:0 errors:0 out/slow.err:0"
+test "$(head -n 200000 seen | cut -d ' ' -f 1 | sort -u | wc -l)" = 20000
+
+# An error file may break a very long line, so only the rest is compared.
+test "$(tr -d '\n' < input | cksum)" = "$(tr -d '\n' < out/legal.err | cksum)"
