@@ -11,6 +11,18 @@ pub type Kind = plain | name(CustomerId) | token(CustomerId)
 
 pub data Piece { kind: Kind, written: List<u8> }
 
+// Whatever is marked as a token is exactly that customer's token, so nothing is restored by a
+// guess.
+pub spec fn has_exact_tokens(roster: Roster, pieces: [Piece]) -> Bool {
+  every piece in pieces {
+    if piece.kind is :token(owner) {
+      owner < roster.customers.size and piece.written == roster.customers[owner].token.bytes
+    }
+  }
+}
+
+spec fn joined(pieces: [Piece]) -> [u8] { pieces.flat_map(piece => piece.written) }
+
 pub type Scanner {
   held: List<u8> = [],
   is_mid_word: Bool = false,  // Plain text that ends in a letter comes just before `held`.
@@ -19,6 +31,9 @@ pub type Scanner {
 pub fn Scanner.new() -> Scanner { Scanner {} }
 
 pub fn Scanner.push(edit self, roster: Roster, chunk: [u8]) -> List<Piece> {
+  claim has_exact_tokens(roster, result)
+  claim joined(result) + @held == old @held + chunk  // No byte is lost, added or moved.
+
   @held.extend(chunk)
   (pieces, used) = scan(roster, @held, false, edit @is_mid_word)
   @held.remove_range(0, used)
@@ -28,6 +43,9 @@ pub fn Scanner.push(edit self, roster: Roster, chunk: [u8]) -> List<Piece> {
 // Returns what was held back. Don't call it on a stream that broke off, which may end in half a
 // name.
 pub fn Scanner.finish(take self, roster: Roster) -> List<Piece> {
+  claim has_exact_tokens(roster, result)
+  claim joined(result) == old @held
+
   scan(roster, @held, true, edit @is_mid_word).0
 }
 
@@ -36,8 +54,14 @@ pub fn scan_all(roster: Roster, text: [u8]) -> List<Piece> { Scanner { held: tex
 // Returns the pieces, and how many bytes they cover. Tokens are found first, so that a name such as
 // Stan can't break one up.
 fn scan(roster: Roster, text: [u8], is_final: Bool, edit is_mid_word: Bool) -> (List<Piece>, Size) {
+  claim has_exact_tokens(roster, result.0)
+  claim result.1 <= text.size and joined(result.0) == text[..result.1]
+  claim if is_final { result.1 == text.size }
+
   var pieces = List<Piece>(), at: Size = 0
   while next_token(roster, text, at) is some((start, owner)) {
+    invariant has_exact_tokens(roster, pieces) and at <= text.size and joined(pieces) == text[..at]
+
     _ = scan_names(roster, text[at..start], true, edit is_mid_word, edit pieces)
     is_mid_word = false
     at = start + token_size
@@ -51,6 +75,11 @@ fn scan(roster: Roster, text: [u8], is_final: Bool, edit is_mid_word: Bool) -> (
 
 // Returns the start and the owner of the first customer's token at or after `from`.
 fn next_token(roster: Roster, text: [u8], from: Size) -> (Size, CustomerId)? {
+  claim if result is some((start, owner)) {
+    from <= start <= text.size - token_size
+      and roster.owner_of(text[start..start + token_size]) == owner
+  }
+
   var at = from
   while text[at..].find_bytes(marker) is some(offset) {
     start = at + offset
@@ -80,8 +109,16 @@ fn scan_names(
   edit is_mid_word: Bool,
   edit pieces: List<Piece>,
 ) -> Size {
+  claim if has_exact_tokens(roster, old pieces) { has_exact_tokens(roster, pieces) }
+  claim result <= text.size and joined(pieces) == joined(old pieces) + text[..result]
+  claim if is_final { result == text.size }
+
   var plain_start: Size = 0, at: Size = 0
   while at < text.size {
+    invariant if has_exact_tokens(roster, old pieces) { has_exact_tokens(roster, pieces) }
+    invariant plain_start <= at <= text.size
+    invariant joined(pieces) == joined(old pieces) + text[..plain_start]
+
     match roster.spellings.longest_at(text, at, is_final, is_mid_word) {
       :nothing => {
         (char, size) = text.decode_char(at) else (not_utf8, 1)

@@ -73,6 +73,9 @@ pub fn Spellings.longest_at(
   is_final: Bool,
   is_mid_word: Bool = false,
 ) -> Match {
+  claim if result is :found(_, end) { start < end <= text.size }
+  claim if is_final { result is not :undecided }
+
   var longest = Match.nothing, node: NodeId = root, at = start, gap = 0
   while @nodes[node].has_children {
     if at == text.size and not is_final { return :undecided }
