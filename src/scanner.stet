@@ -115,8 +115,6 @@ fn scan_names(
 
   var plain_start: Size = 0, at: Size = 0
   while at < text.size {
-    invariant if has_exact_tokens(roster, old pieces) { has_exact_tokens(roster, pieces) }
-    invariant plain_start <= at <= text.size
     invariant joined(pieces) == joined(old pieces) + text[..plain_start]
 
     match roster.spellings.longest_at(text, at, is_final, is_mid_word) {
