@@ -1,17 +1,56 @@
 # Notes
 
 ## Open questions
-The spec is a brief, so these were decided here. Each takes the side that hides more.
+The spec is a brief, so these were decided here.
 
-- **Is a name inside a longer word a name?** Yes, so that `acmecorp.com` doesn't give Acme away.
+- **Is a name inside a longer word a name?** By default it is, so that `acmecorp.com` doesn't give
+  Acme away. But a token in the middle of "intellectual" gives Intel away too, so a customer whose name
+  is part of common words needs `whole_words`. The plan's author has to notice that.
 - **Which is "the longest match" when two names overlap?** The one that starts first, and of those
   that start at the same place, the longest.
 - **Who reads error output?** Anyone may read the relay's own, so it has only tokens. Each audience
   gets its own copy, with the names that it may see.
+- **Should a damaged token hold the reports back?** It doesn't. They're saved, and the exit code is 3.
 
 ## Rules that must always hold
-1. No listed name or alias reaches an analysis command, however the input is divided between reads.
+1. No listed name or alias in the input reaches an analysis command, however it's divided between reads.
 2. All of a customer's names get the same token in every run, and no other customer gets it.
 3. An audience gets only the names that it may see, in its report's input and in error output.
 4. Only a customer's exact token is restored. A damaged or invented one is listed, and never guessed.
 5. Results that were cut short are never passed off as complete.
+
+## Other rules
+Names
+- A space in a name matches 1 to 1,000 whitespace characters. Line breaks and tabs among them are kept
+  after the token. ’ matches ', and an accent may be one character or two.
+- With `whole_words`, a name doesn't match next to a letter that has a case. Digits and `_` don't count.
+- Text that may be the start of a name or a token waits for more input, or for its end.
+- A plan is refused if two customers have spellings that match each other. Its errors never quote it.
+- A token depends on the key and on the customer's exact `name`. That name is what's restored, with no
+  quoting for CSV or JSON, and what `sees` has to list.
+- A name that turns up in results or error output is hidden from those who may not see it.
+- Commands are run as they're written, so `grep Acme` in the analysis finds nothing.
+
+Tokens
+- One with the right form but no customer is listed as `unknown`, even if it's a real one with a
+  changed digit. Anything else that has `STANDIN_` in any case, or a customer's 18 digits, is `damaged`.
+  A fragment with neither isn't noticed.
+- Only the last command's output and the analysis's error output are checked. Something like a token
+  that was already in the input is treated as if the analysis had written it.
+- The list shows up to 40 bytes of each, with `?` for letters after `STANDIN_`, since they may be a name.
+
+Commands
+- Any exit code but 0 is a failure, even grep's 1 for no match. SIGPIPE is fine once the next command
+  has stopped reading.
+- A command also fails if it uses the terminal, or leaves a process running for 5 s after it exits.
+- If an analysis command fails, a file can't be written or a signal arrives, every command gets SIGTERM,
+  and SIGKILL 2 s later, without seeing its input end. If the relay itself gets SIGKILL, a command may
+  see that an instant before it's killed too, but no NAME.out is saved.
+- A report that fails or stops reading doesn't stop the analysis or the other reports. A slow one holds
+  them all up.
+
+Files
+- What the relay creates is private to its user. One run at a time can use an output folder, and it
+  begins by removing its audiences' earlier files.
+- A key file needs at least 16 bytes, apart from surrounding whitespace.
+- Error output is passed on in whole lines, but one of over 64 KB may be broken in NAME.err.
