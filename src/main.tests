@@ -66,6 +66,104 @@ test "a name that's divided between reads is replaced" {
   })
 }
 
+// Checks what the analysis gets, and then what legal gets if the analysis changes nothing.
+fn check_round_trip(
+  customers: Str,
+  input: Str,
+  masked: Str,
+  restored: Str,
+  clearance: Str = `"sees_all": true`,
+) {
+  with_tool(() => {
+    audience = `{"name": "legal", "report": "legal-report", ` + clearance + "}"
+    write_file(
+      "plan.json",
+      `{"analysis": ["first"], "customers": [` + customers + `], "audiences": [` + audience + "]}",
+    )
+    script("first", [:read_to_end, :stdout(masked)])
+    expect run_command(arguments, input: input) == CommandResult {}
+    expect input_of("first") == masked
+    expect input_of("legal-report") == restored
+  })
+}
+
+const suffixed_customers = """
+  \{"name": "Siemens AG", "aliases": ["Siemens"]},
+  \{"name": "Acme Incorporated", "aliases": ["Acme", "Acme Inc"]}
+  """
+
+test "a name doesn't swallow the start of the next word" {
+  check_round_trip(
+    suffixed_customers,
+    "Siemens agrees to pay. Acme increased its order.\n",
+    "STANDIN_786335052369949700_ agrees to pay. STANDIN_189254682399151851_ increased its order.\n",
+    "Siemens AG agrees to pay. Acme Incorporated increased its order.\n",
+  )
+}
+
+test "the longer spelling still wins before a digit, a space or the end" {
+  siemens = "STANDIN_786335052369949700_"
+  check_round_trip(
+    suffixed_customers,
+    "SIEMENS AGREES. Siemens AG2024, Siemens\nAG and Acme Inc",
+    "{siemens} AGREES. {siemens}2024, {siemens}\n and STANDIN_189254682399151851_",
+    "Siemens AG AGREES. Siemens AG2024, Siemens AG\n and Acme Incorporated",
+  )
+}
+
+test "the start of a word doesn't turn one customer into another" {
+  check_round_trip(
+    `{"name": "Acme"}, {"name": "Acme Bank"}`,
+    "Acme bankruptcy hits Acme Bank's loan.\n",
+    "STANDIN_344932304547649011_ bankruptcy hits STANDIN_814791922318233050_'s loan.\n",
+    "STANDIN_344932304547649011_ bankruptcy hits Acme Bank's loan.\n",
+    clearance: `"sees": ["Acme Bank"]`,
+  )
+}
+
+test "the longest spelling that ends with a word wins, whoever's it is" {
+  check_round_trip(
+    `{"name": "Acme", "aliases": ["Acme Bank Co"]}, {"name": "Acme Bank"}`,
+    "Acme Bank contracts with Acme Bank Co.\n",
+    "STANDIN_814791922318233050_ contracts with STANDIN_344932304547649011_.\n",
+    "Acme Bank contracts with Acme.\n",
+  )
+}
+
+test "a name doesn't swallow the start of the next field or line" {
+  check_round_trip(
+    `{"name": "Acme Corp", "aliases": ["Acme"]}`,
+    "1\tAcme\tCorporate\n2\tAcme\nCorporate\t3\n",
+    "1\t{acme()}\tCorporate\n2\t{acme()}\nCorporate\t3\n",
+    "1\tAcme Corp\tCorporate\n2\tAcme Corp\nCorporate\t3\n",
+  )
+}
+
+test "a name is still hidden when letters follow it" {
+  customers = """
+    \{"name": "Acme", "aliases": ["AcmeCorp"]}, \{"name": "Morgan Stanley", "aliases": ["Morgan"]},
+    \{"name": "東芝"}, \{"name": "東芝電機"}
+    """
+  morgan = "STANDIN_924821902102874608_"
+  check_round_trip(
+    customers,
+    "acmecorpmail.com, Morgan Stanleys, 東芝電機Ltd\n",
+    "STANDIN_344932304547649011_mail.com, {morgan} Stanleys, STANDIN_588715826974992070_Ltd\n",
+    "Acmemail.com, Morgan Stanley Stanleys, 東芝電機Ltd\n",
+  )
+}
+
+test "a name in results or error output leaves the next word whole, even between reads" {
+  with_tool(() => {
+    script("first", [:stderr("Acme corp"), :sleep(1s), :stderr("ses\n")])
+    script("second", [:stdout("Acme corp"), :sleep(1s), :stdout("orate")])
+    script("sales-report", [:read_to_end, :stderr("Acme corp"), :sleep(1s), :stderr("us\n")])
+    expect run_command(arguments) == CommandResult { stderr: "{acme()} corpses\n" }
+    expect input_of("sales-report") == "{acme()} corporate"
+    expect read_file("out/sales.err") == "{acme()} corpses\n{acme()} corpus\n"
+  })
+}
+
 test "after a command fails, no later one sees its input end" {
   with_tool(() => {
     script("first", [:stdout("half"), :sleep(1s)], code: 7)
