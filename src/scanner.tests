@@ -12,11 +12,14 @@ fn describe(pieces: [Piece]) -> Text {
   parts.flat_map(part => part).utf8_lossy()
 }
 
-fn scanned(text: [u8], chunk_size: Int) -> Text {
-  roster = sample_roster()
+fn pieces_of(roster: Roster, text: [u8], chunk_size: Int) -> List<Piece> {
   var scanner = Scanner.new(), pieces = List<Piece>()
   for chunk in text.chunks(chunk_size) { pieces.append(scanner.push(roster, chunk)) }
-  describe(pieces + scanner.finish(roster))
+  pieces + scanner.finish(roster)
+}
+
+fn scanned(text: [u8], chunk_size: Int) -> Text {
+  describe(pieces_of(sample_roster(), text, chunk_size))
 }
 
 test "names and tokens are found, however the text is divided" {
@@ -53,27 +56,50 @@ fn same_name(text: [Char], spelling: Str) -> Bool {
   words == words.trim() and unicode.lower(words.words().list().join(" ")) == unicode.lower(spelling)
 }
 
-// Tries every spelling against every stretch of the text, the longest first.
-fn model_names(text: Str) -> Text {
+fn has_case(char: Char) -> Bool { unicode.upper("{char}") != unicode.lower("{char}") }
+
+fn is_inside_word(chars: [Char], at: Int) -> Bool {
+  0 < at < chars.size and has_case(chars[at - 1]) and has_case(chars[at])
+}
+
+data Name { spelling: Text, owner: CustomerId, is_whole_word: Bool }
+
+// Tries every spelling against every stretch of the text.
+fn model_names(names: [Name], text: Str) -> Text {
   chars = text.char_list()
   var output = "", at = 0
   while at < chars.size {
-    var step = ("{chars[at]}", at + 1)
+    var matches = List<(Int, CustomerId)>()
     for end in at + 1..=min(chars.size, at + 40) {
-      owner = listed.find_where(row => row[1..].any(name => same_name(chars[at..end], name)))
-      follows_letter = at > 0 and unicode.is_letter(chars[at - 1]) and not output.ends_with(">")
-      precedes_letter = end < chars.size and unicode.is_letter(chars[end])
-      if owner == whole_word_customer and (follows_letter or precedes_letter) { continue }
-      if owner is some(id) {
-        step = ("<{id}:{chars[at..end].map(char => "{char}").join("")}>", end)
-      }
+      name = names.first_where(name => same_name(chars[at..end], name.spelling)) else continue
+      follows_letter = at > 0 and has_case(chars[at - 1]) and not output.ends_with(">")
+      precedes_letter = end < chars.size and has_case(chars[end])
+      if name.is_whole_word and (follows_letter or precedes_letter) { continue }
+      matches.push((end, name.owner))
     }
 
-    output += step.0
-    at = step.1
+    best = matches.last_where(((end, _)) => not is_inside_word(chars, end)) else matches.last()
+    if best is some((end, owner)) {
+      output += "<{owner}:{chars[at..end].map(char => "{char}").join("")}>"
+      at = end
+    } else {
+      output += "{chars[at]}"
+      at += 1
+    }
   }
 
   output
+}
+
+fn sample_names() -> List<Name> {
+  var names = List<Name>()
+  for owner, row in listed {
+    for spelling in row[1..] {
+      names.push(Name { spelling, owner, is_whole_word: owner == whole_word_customer })
+    }
+  }
+
+  names
 }
 
 fn model(text: Str) -> Text {
@@ -83,7 +109,7 @@ fn model(text: Str) -> Text {
     }
   }
 
-  model_names(text)
+  model_names(sample_names(), text)
 }
 
 type Fragments = List<Fragment> where it.size <= 10
@@ -101,4 +127,66 @@ test "dividing any bytes changes nothing" (parts: List<(Fragment, u8?)>, chunk_s
   }
 
   expect scanned(text, chunk_size) == describe(scan_all(sample_roster(), text))
+}
+
+table Symbol | text: Str {
+  small      | "a"
+  capital    | "B"
+  accented   | "é"
+  caseless   | "東"
+  digit      | "7"
+  period     | "."
+  space      | " "
+}
+
+type Symbols = List<Symbol> where 3 <= it.size <= 12
+type Excerpts = List<Excerpt> where 2 <= it.size <= 6
+type Offset = Int where 0 <= it <= 2
+type Length = Int where 1 <= it <= 6
+
+// Names are cut from the text that's scanned, so that several often match at one place.
+data Excerpt { start: Offset, size: Length, is_whole_word: Bool }
+
+fn spelled(symbols: [Symbol]) -> Text { symbols.map(symbol => symbol.text).join("") }
+
+// Leaves out the names that a plan can't have, which are blank or already taken.
+fn names_in(symbols: Symbols, excerpts: [Excerpt]) -> (List<Name>, Roster) {
+  var names = List<Name>(), roster = Roster.new()
+  for owner, excerpt in excerpts {
+    words = spelled(symbols[excerpt.start..].first_items(excerpt.size))
+    spelling = words.words().list().join(" ")
+    roster.spellings.add(spelling, owner, excerpt.is_whole_word) catch _ { continue }
+    names.push(Name { spelling, owner, is_whole_word: excerpt.is_whole_word })
+  }
+
+  (names, roster)
+}
+
+test "the scanner agrees with the model on any names" (symbols: Symbols, excerpts: Excerpts) {
+  (names, roster) = names_in(symbols, excerpts)
+  text = spelled(symbols)
+  for chunk_size in 1..=text.size {
+    expect describe(pieces_of(roster, text, chunk_size)) == model_names(names, text)
+  }
+}
+
+test "no name is left, or splits a word needlessly" (symbols: Symbols, excerpts: Excerpts) {
+  (names, roster) = names_in(symbols, excerpts)
+  found_anywhere = names.filter(name => not name.is_whole_word)
+  chars = spelled(symbols).char_list()
+  var start = 0
+  for piece in scan_all(roster, spelled(symbols)) {
+    written = piece.written.utf8_lossy()
+    end = start + written.char_count()
+    if piece.kind is :plain {
+      expect not found_anywhere.any(name => written.contains(name.spelling))
+    } else if is_inside_word(chars, end) {
+      for cut in start + 1..end {
+        is_name = found_anywhere.any(name => same_name(chars[start..cut], name.spelling))
+        expect not is_name or is_inside_word(chars, cut)
+      }
+    }
+
+    start = end
+  }
 }
