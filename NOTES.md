@@ -1,16 +1,9 @@
 # Notes
 
 ## Open questions
-The spec is a brief, so these were decided here.
-
-- **Is a name inside a longer word a name?** By default it is, so that `acmecorp.com` doesn't give
-  Acme away. But a token in the middle of "intellectual" gives Intel away too, so a customer whose name
-  is part of common words needs `whole_words`. The plan's author has to notice that.
-- **Which is "the longest match" when two names overlap?** The one that starts first, and of those
-  that start at the same place, the longest.
-- **Who reads error output?** Anyone may read the relay's own, so it has only tokens. Each audience
-  gets its own copy, with the names that it may see.
-- **Should a damaged token hold the reports back?** It doesn't. They're saved, and the exit code is 3.
+- **Should an accent that's written as a separate character count as a letter, where a match ends?**
+  It doesn't, since the rule speaks only of letters that have a case. So in such text, "Total SE"
+  still takes the start of "sépare", though "Total" is listed.
 
 ## Rules that must always hold
 1. No listed name or alias in the input reaches an analysis command, however it's divided between reads.
@@ -18,13 +11,21 @@ The spec is a brief, so these were decided here.
 3. An audience gets only the names that it may see, in its report's input and in error output.
 4. Only a customer's exact token is restored. A damaged or invented one is listed, and never guessed.
 5. Results that were cut short are never passed off as complete.
+6. A longer spelling never takes part of a word when a shorter one at the same place doesn't.
+7. The names that are found are the same however the text is divided between reads.
 
 ## Other rules
 Names
+- Of overlapping names, the one that starts first wins. A match *ends inside a word* if its last
+  character and the next are both letters that have a case. Of the matches that start at one place,
+  whoever's they are, the longest that doesn't end inside a word wins. If they all do, the longest wins.
+  This holds in input, results and error output.
+- A customer's token is a word of its own, so a name just before one doesn't end inside a word.
 - A space in a name matches 1 to 1,000 whitespace characters. Line breaks and tabs among them are kept
   after the token. ’ matches ', and an accent may be one character or two.
 - With `whole_words`, a name doesn't match next to a letter that has a case. Digits and `_` don't count.
-- Text that may be the start of a name or a token waits for more input, or for its end.
+- Text that may be the start of a name or a token waits for more input, or for its end. So does a whole
+  name, if the next character could rule it out.
 - A plan is refused if two customers have spellings that match each other. Its errors never quote it.
 - A token depends on the key and on the customer's exact `name`. That name is what's restored, with no
   quoting for CSV or JSON, and what `sees` has to list.

@@ -40,6 +40,16 @@ test "a whole word isn't found next to a letter" {
   expect scanned("AcmeIntel x{acme}Intel", size) == "<0:Acme><4:Intel> x[0]<4:Intel>"
 }
 
+test "only a letter that has a case makes a longer spelling give way" {
+  size = each(1..40)
+  expect scanned("Acme Corpé", size) == "<0:Acme> Corpé"
+  expect scanned("Acme CorpIntel", size) == "<0:Acme> CorpIntel"
+  expect scanned("Acme CorpSTANDIN_", size) == "<0:Acme> Corp<3:STAN>DIN_"
+  expect scanned("Acme Corp{acme}", size) == "<0:Acme Corp>[0]"
+  expect scanned("Acme Corp与", size) == "<0:Acme Corp>与"
+  expect scanned("Acme Corp\u{301}", size) == "<0:Acme Corp>\u{301}"
+}
+
 test "bytes that aren't UTF-8 pass through, and don't hide a name" {
   text = concat([[0xff, 0xc3], "Acme", [0xe2, 0x80]])
   expect scanned(text, each(1..9)) == "\u{fffd}\u{fffd}<0:Acme>\u{fffd}"

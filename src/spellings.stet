@@ -64,8 +64,9 @@ fn Spellings.insert(edit self, spelling: Str, owner: CustomerId, is_whole_word: 
   @nodes[node].is_whole_word = is_whole_word
 }
 
-// Finds the longest spelling that begins at `start`. `is_final` says that the text ends here, and
-// otherwise it mustn't stop in the middle of a character.
+// Finds the longest spelling that begins at `start` and doesn't end inside a word, or else the
+// longest that does. `is_final` says that the text ends here, and otherwise it mustn't stop in the
+// middle of a character.
 pub fn Spellings.longest_at(
   self,
   text: [u8],
@@ -76,7 +77,8 @@ pub fn Spellings.longest_at(
   claim if result is :found(_, end) { start < end <= text.size }
   claim if is_final { result is not :undecided }
 
-  var longest = Match.nothing, node: NodeId = root, at = start, gap = 0
+  var longest = Match.nothing, longest_inside_word = Match.nothing
+  var node: NodeId = root, at = start, gap = 0
   while @nodes[node].has_children {
     if at == text.size and not is_final { return :undecided }
     (char, size) = text.decode_char(at) else break
@@ -86,14 +88,22 @@ pub fn Spellings.longest_at(
     if gap > 1 { continue }
     node = @edges.get((node, fold(char))) else break
     owner = @nodes[node].owner else continue
-    if @nodes[node].is_whole_word {
-      if is_mid_word { continue }
-      if at == text.size and not is_final { return :undecided }
-      if text.decode_char(at) is some((next, _)) and continues_word(next) { continue }
-    }
+    is_whole_word = @nodes[node].is_whole_word
+    if is_whole_word and is_mid_word { continue }
 
-    longest = :found(owner, at)
+    // The next character is only waited for if it could rule this match out.
+    ends_in_letter = continues_word(char)
+    depends_on_next = is_whole_word or (ends_in_letter and longest is not :nothing)
+    if depends_on_next and at == text.size and not is_final { return :undecided }
+
+    precedes_letter = text.decode_char(at) is some((next, _)) and continues_word(next)
+    if is_whole_word and precedes_letter { continue }
+    if ends_in_letter and precedes_letter {
+      longest_inside_word = :found(owner, at)
+    } else {
+      longest = :found(owner, at)
+    }
   }
 
-  longest
+  if longest is :nothing { longest_inside_word } else { longest }
 }

@@ -34,11 +34,16 @@ test "the longest spelling wins, in whatever order they were listed" {
   expect spellings_of(["Acme", "Acme Bank"]).longest_at("Acme Band.", 0, true) == :found(0, 4)
 }
 
-test "a match waits only while a longer one is possible" {
+test "a match waits only while more text could change it" {
   spellings = spellings_of(["Acme", "Acme Bank"])
   expect spellings.longest_at("Acme Ba", 0, is_final: false) == :undecided
   expect spellings.longest_at("Acme Ba", 0, is_final: true) == :found(0, 4)
-  expect spellings.longest_at("Acme Bank", 0, is_final: false) == :found(1, 9)
+  expect spellings.longest_at("Acme Bank", 0, is_final: false) == :undecided
+  expect spellings.longest_at("Acme Bank.", 0, is_final: false) == :found(1, 9)
+  expect spellings.longest_at("Acme Banks", 0, is_final: false) == :found(0, 4)
+  expect spellings_of(["Acme Bank"]).longest_at("Acme Bank", 0, is_final: false) == :found(0, 9)
+  expect spellings_of(["Acme", "AcmeCo"]).longest_at("AcmeCo", 0, is_final: false) == :found(1, 6)
+  expect spellings_of(["Acme", "Acme 7"]).longest_at("Acme 7", 0, is_final: false) == :found(1, 6)
 }
 
 test "a spelling can't be blank, or belong to two customers" {
