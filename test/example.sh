@@ -1,0 +1,35 @@
+#!/bin/sh
+# Runs the plan in README.md through the built program, $PROGRAM. It runs in an empty folder.
+set -eu
+
+sed -n '/^```json$/,/^```$/p' "$(dirname "$0")/../README.md" | grep -v '^```' > plan.json
+echo 0123456789abcdef > key
+
+# relay CODE [NAME=VALUE]: runs the plan on standard input, and checks the exit code.
+relay() {
+  expected=$1
+  shift
+  code=0
+  timeout 60 env "$@" "$PROGRAM" --plan plan.json --key key --out out 2> stderr || code=$?
+  [ $code = "$expected" ] || { echo "expected exit code $expected, but got $code: $(cat stderr)"; exit 1; }
+}
+
+# saved NAMES: checks whose reports were saved as complete.
+saved() {
+  names=$(ls out | sed -n 's/\.out$//p' | xargs)
+  [ "$names" = "$1" ] || { echo "expected reports for '$1', but got them for '$names'"; exit 1; }
+}
+
+records() { printf 'ACME,renews\nRoadrunner Supply,renews\nGlobex,renews\nIntel,ends\n'; }
+
+echo "the example gives the reports that README.md describes"
+records | relay 0
+saved 'bank legal sales'
+test "$(xargs < out/legal.out)" = '2 Acme Corporation 1 Globex'
+xargs < out/sales.out | grep -qx '2 STANDIN_[0-9]*_ 1 Globex'
+xargs < out/bank.out | grep -qx '2 STANDIN_[0-9]*_ 1 STANDIN_[0-9]*_'
+
+echo "a sort that can't make its temporary files fails the run"
+yes Acme,renews | head -n 3000000 | relay 1 TMPDIR="$PWD/missing"
+grep -q '^sort: ' stderr
+saved ''
