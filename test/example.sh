@@ -33,3 +33,28 @@ echo "a sort that can't make its temporary files fails the run"
 yes Acme,renews | head -n 3000000 | relay 1 TMPDIR="$PWD/missing"
 grep -q '^sort: ' stderr
 saved ''
+
+# Each program that the plan names gets a wrapper, which logs the call and fails if it's $BROKEN.
+mkdir wrappers
+for word in $(tr -cs 'a-z0-9_' '\n' < plan.json | sort -u); do
+  real=$(command -v "$word") || continue
+  cat > "wrappers/$word" <<END
+#!/bin/sh
+echo "$word \$*" >> "$PWD/calls"
+[ "$word \$*" != "\$BROKEN" ] || exit 2
+exec "$real" "\$@"
+END
+  chmod +x "wrappers/$word"
+done
+
+records | relay 0 PATH="$PWD/wrappers:$PATH" BROKEN=
+mv out complete
+sort -u calls > distinct_calls
+test -s distinct_calls
+while IFS= read -r call; do
+  echo "if '$call' fails, the run fails, and only complete reports are saved"
+  records | relay 1 PATH="$PWD/wrappers:$PATH" BROKEN="$call"
+  for report in out/*.out; do
+    [ ! -e "$report" ] || cmp "$report" "complete/${report#out/}"
+  done
+done < distinct_calls
