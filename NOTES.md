@@ -10,7 +10,9 @@
 2. All of a customer's names get the same token in every run, and no other customer gets it.
 3. An audience gets only the names that it may see, in its report's input and in error output.
 4. Only a customer's exact token is restored. A damaged or invented one is listed, and never guessed.
-5. Results that were cut short are never passed off as complete.
+5. No NAME.out is saved if an analysis command or that report failed, or if the relay lost any of the
+   records or results. A command is a shell line, and succeeds or fails as the shell says. For a
+   pipeline that's its last command, so results that an earlier stage cut short can pass as complete.
 6. A longer spelling never takes part of a word when a shorter one at the same place doesn't.
 7. The names that are found are the same however the text is divided between reads.
 

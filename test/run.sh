@@ -61,6 +61,24 @@ holds stderr 'standins: analysis 1 exited with 4'
 test ! -e finished
 test ! -e out/legal.out
 
+echo "a stage that fails is noticed if it's listed as its own command"
+plan '"cat; exit 2", "uniq -c", "sort -rn"'
+echo Acme | relay 1
+holds stdout ''
+complained 'standins: analysis 1 exited with 2'
+test ! -e out/legal.out
+
+echo "a pipeline succeeds or fails as its last command does, in a report too"
+plan '"(cat; exit 2) | cat"' '(cat; exit 2) | cat'
+echo Acme | relay 0
+holds out/legal.out 'Acme Corp'
+plan '"cat | (cat; exit 2)"'
+echo Acme | relay 1
+test ! -e out/legal.out
+plan '"cat"' 'cat | (cat; exit 2)'
+echo Acme | relay 1
+test ! -e out/legal.out
+
 echo "error output follows the same rules"
 plan '"cat >&2; exit 2"' 'echo Acm >&2'
 echo 'Acme, Globex' | relay 1
