@@ -55,5 +55,6 @@ Commands
 Files
 - What the relay creates is private to its user. One run at a time can use an output folder, and it
   begins by removing its audiences' earlier files.
-- A key file needs at least 16 bytes, apart from surrounding whitespace.
+- A key file needs at least 16 bytes, apart from surrounding whitespace. A new one has 32 random bytes,
+  in hex.
 - Error output is passed on in whole lines, but one of over 64 KB may be broken in NAME.err.

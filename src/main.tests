@@ -1,4 +1,5 @@
 // These tests run the real main on a simulated machine.
+import codec
 import exec { Script, ScriptStep }
 import tasks
 import server/scenarios { CommandResult, read_file, run_command, start_command, write_file }
@@ -230,6 +231,20 @@ test "commands that write errors at the same time keep their lines whole" {
   })
 }
 
+test "a line of error output is passed on before it ends, once it's over 64 KB" {
+  with_tool(() => {
+    long = "x".repeat(64 << 10)
+    script("first", [:stderr(long), :sleep(2s), :stderr("y Ac"), :sleep(2s), :stderr("me!\n")])
+    relay = start_command(arguments)
+    _ = tasks.sleep(1s)
+    expect relay.stderr() == ""
+    _ = tasks.sleep(2s)
+    expect relay.stderr() == "{long}y " and read_file("out/sales.err") == "{long}y "
+    expect relay.wait_for_exit(2s) == 0
+    expect relay.stderr() == "{long}y {acme()}!\n"
+  })
+}
+
 test "damaged and invented tokens are listed, and reach the reports as they are" {
   with_tool(() => {
     invented = "STANDIN_123456789012345678_"
@@ -253,6 +268,28 @@ test "a damaged token in error output is listed, and isn't restored" {
     }
 
     expect read_file("out/legal.err") == "skipped {damaged}\n"
+  })
+}
+
+test "a bad token at the very end of error output is listed" {
+  with_tool(() => {
+    damaged = acme()[..12]
+    script("first", [:stderr("ok\n{damaged}")])
+    expect run_command(arguments) == CommandResult {
+      exit_code: 3,
+      stdout: "errors of analysis 1, line 2: damaged token {damaged}\n",
+      stderr: "ok\n{damaged}",
+    }
+  })
+}
+
+test "the list of bad tokens hides a name in what it shows" {
+  with_tool(() => {
+    write_file("plan.json", sample_plan.replace(`["Acme"]`, `["4711"]`))
+    script("second", [:stdout("STANDIN_4711 STANDIN_Globex")])
+    listed = "results, line 1: damaged token STANDIN_{acme()}\n"
+      + "results, line 1: damaged token STANDIN_??????\n"
+    expect run_command(arguments) == CommandResult { exit_code: 3, stdout: listed }
   })
 }
 
@@ -293,6 +330,20 @@ test "a report that the disk cuts short isn't published" {
   })
 }
 
+test "a run removes its audiences' earlier files, and no others" {
+  with_tool(() => {
+    for name in ["sales.out", "sales.partial", "sales.err", "bank.err"] {
+      write_file("out/{name}", "Acme, from an earlier run\n")
+    }
+
+    script("sales-report", [], code: 1)
+    expect run_command(arguments).exit_code == 1
+    expect read_file("out/sales.out") is none and read_file("out/sales.err") is none
+    expect read_file("out/sales.partial") == ""
+    expect read_file("out/bank.err") == "Acme, from an earlier run\n"
+  })
+}
+
 test "two runs can't share an output folder, and a report can't replace the key" {
   with_tool(() => {
     write_file("legal.out", key)
@@ -323,6 +374,19 @@ test "a bad plan or key is refused without naming anybody" {
       == refused("in the plan, customers 1 and 2 share a name or an alias")
     write_file("key", "short\n")
     expect run_command(arguments) == refused("the key has fewer than 16 bytes")
+  })
+}
+
+test "a new key has 32 random bytes" {
+  with_tool(() => {
+    keys = List.filled_by(4, n => {
+      expect run_command("--plan plan.json --key new{n} --out out").exit_code == 0
+      saved = read_file("new{n}") else panic("the key was saved")
+      codec.from_hex(saved.trim()) else panic("the key is in hex")
+    })
+
+    expect keys.all(new_key => new_key.size == 32)
+    for at in 0..32 { expect keys.any(new_key => new_key[at] != keys[0][at]) }
   })
 }
 

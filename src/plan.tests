@@ -33,6 +33,13 @@ test "a name is found inside a word, unless its customer has whole_words" {
   expect masked(edited, "globexcorp Globex") == "globexcorp {masked(sample, "Globex")}"
 }
 
+test "whole_words applies to a customer's aliases too" {
+  edited = sample.replace(`"name": "Acme"`, `"name": "Acme", "whole_words": true`)
+  acme = masked(sample, "Acme")
+  expect masked(sample, "roadrunners") == "{acme}s"
+  expect masked(edited, "roadrunners aroadrunner Roadrunner") == "roadrunners aroadrunner {acme}"
+}
+
 // The message for the sample plan after one edit.
 fn refusal(from: Str, to: Str) -> Text {
   _ = parse(sample.replace(from, to), key.bytes) catch e { return e.message }
