@@ -1,5 +1,6 @@
 // The names and aliases to look for, in a trie of folded characters.
 import unicode
+import ./folding { fold, parts_of }
 import ./roster { CustomerId }
 
 // The most whitespace characters that can stand for one space in a name. Without a bound, a stream
@@ -23,11 +24,6 @@ pub type Match =
 
 pub fn Spellings.new() -> Spellings { Spellings { nodes: [Node {}], edges: Map() } }
 
-// Characters that fold to the same one match each other.
-fn fold(char: Char) -> Char {
-  if char.is_space() { ' ' } else if char == '’' { '\'' } else { unicode.fold_char(char) }
-}
-
 // Only letters that have a case count, since Chinese and Japanese put no spaces around a name.
 pub fn continues_word(char: Char) -> Bool {
   if Int(char) < 0x80 {
@@ -42,26 +38,43 @@ pub fn Spellings.add(edit self, spelling: Str, owner: CustomerId, is_whole_word:
   trimmed = unicode.trim(spelling)
   if trimmed.is_empty() { fail Refusal.blank }
 
-  // Folding a character at a time can't equate ß with SS, or é with an e and an accent.
-  for cased in [copy trimmed, unicode.upper(trimmed)] {
-    @insert(unicode.nfc(cased), owner, is_whole_word)
-    @insert(unicode.nfd(cased), owner, is_whole_word)
-  }
+  // These differ only if a letter has several accents, which they may put in different orders.
+  @insert(trimmed, owner, is_whole_word)
+  @insert(unicode.nfc(trimmed), owner, is_whole_word)
+  @insert(unicode.nfd(trimmed), owner, is_whole_word)
 }
 
-fn Spellings.insert(edit self, spelling: Str, owner: CustomerId, is_whole_word: Bool) {
-  var node: NodeId = root, is_in_gap = false
+// The folded characters of a spelling, with one space for each run of whitespace.
+fn key_of(spelling: Str) -> List<Char> {
+  var key = List<Char>(), is_in_gap = false
   for char in spelling.chars {
     if is_in_gap and char.is_space() { continue }
     is_in_gap = char.is_space()
+    if parts_of(char) is some(parts) { key.extend(parts) } else { key.push(fold(char)) }
+  }
+
+  key
+}
+
+fn Spellings.insert(edit self, spelling: Str, owner: CustomerId, is_whole_word: Bool) {
+  var node: NodeId = root
+  for char in key_of(spelling) {
     @nodes[node].has_children = true
-    node = @edges.get_or_insert((node, fold(char)), @nodes.size)
+    node = @edges.get_or_insert((node, char), @nodes.size)
     if node == @nodes.size { @nodes.push(Node {}) }
   }
 
   if @nodes[node].owner is some(other) and other != owner { fail Refusal.taken(other) }
   @nodes[node].owner = owner
   @nodes[node].is_whole_word = is_whole_word
+}
+
+// Returns the node that one more character of the text leads to.
+fn Spellings.follow(self, from: NodeId, char: Char) -> NodeId? {
+  parts = parts_of(char) else return @edges.get((from, fold(char)))
+  var node = from
+  for part in parts { node = try @edges.get((node, part)) }
+  node
 }
 
 // Finds the longest spelling that begins at `start` and doesn't end inside a word, or else the
@@ -86,7 +99,7 @@ pub fn Spellings.longest_at(
     gap = if char.is_space() { gap + 1 } else { 0 }
     if gap > max_gap { break }
     if gap > 1 { continue }
-    node = @edges.get((node, fold(char))) else break
+    node = @follow(node, char) else break
     owner = @nodes[node].owner else continue
     is_whole_word = @nodes[node].is_whole_word
     if is_whole_word and is_mid_word { continue }

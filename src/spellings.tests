@@ -22,6 +22,25 @@ test matches_whole {
   "東芝", "東芝"                         => true
 }
 
+test "a name is found with each of its letters written in any way" {
+  expect matches_whole("Société Générale", "Socie\u{301}té Ge\u{301}nérale")
+  expect matches_whole("WEISS", "Weiß") and matches_whole("Weiss", "WEIẞ")
+  expect matches_whole("Großstraße", "Grossstraße")
+  expect matches_whole("YAPI", "Yapı")
+  expect matches_whole("Pacific", "Paci\u{fb01}c")
+  expect matches_whole("Việt", "Vie\u{323}\u{302}t") and matches_whole("Vie\u{302}\u{323}t", "Việt")
+}
+
+test "a name that isn't in a normal form is found as it's listed" {
+  name = each("\u{fa19}戸製鋼", "\u{95b}ee", "Viê\u{323}t")
+  expect matches_whole(name, name) and matches_whole(name, unicode.nfc(name))
+}
+
+test "a match doesn't end inside a character" {
+  expect spellings_of(["Weis"]).longest_at("Weiß", 0, is_final: true) == :nothing
+  expect spellings_of(["Nestle"]).longest_at("Nestlé", 0, is_final: true) == :nothing
+}
+
 test "a space in a name matches up to 1,000 blanks" {
   expect matches_whole("A B", "A{" ".repeat(1000)}B")
   expect not matches_whole("A B", "A{" ".repeat(1001)}B")
