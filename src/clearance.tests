@@ -41,7 +41,8 @@ test "no hidden name is left, before or after an analysis" (fragments: List<Frag
   text = text_of(fragments)
   var rest = masked(text)
   for row in listed { rest = rest.replace(row[0], "#") }
-  for name in ["acme", "nestlé", "stan"] { expect not unicode.lower(rest).contains(name) }
+  rest = unicode.nfc(unicode.lower(rest))
+  for name in ["acme", "nestlé", "stan"] { expect not rest.contains(name) }
 
   for results in [text, masked(text)] {
     expect not unicode.lower(shown_to([2, 3], results)).contains("acme")

@@ -39,10 +39,12 @@ pub table Fragment | text: Str {
   corp             | " Corp"
   bank_word        | " Bank"
   accented         | "NESTLÉ"
+  decomposed       | "Nestle\u{301}"
   whole_word       | "Intel"
   letter           | "é"
   space            | " "
   newline          | "\n"
+  tab              | "\t"
   token            | "STANDIN_000000000000000001_"
   other_token      | "STANDIN_000000000000000002_"
   invented         | "STANDIN_999999999999999999_"

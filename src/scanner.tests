@@ -61,9 +61,13 @@ test "only what may become a name or a token is held back" {
   expect describe(scanner.push(sample_roster(), "an pay.\n")) == "<0:Acme> Can pay.\n"
 }
 
+fn in_capitals(text: Str) -> Text {
+  unicode.nfd(unicode.upper(text.words().list().join(" ").replace("’", "'")))
+}
+
 fn same_name(text: [Char], spelling: Str) -> Bool {
   words = text.map(char => if char.is_space() { " " } else { "{char}" }).join("")
-  words == words.trim() and unicode.lower(words.words().list().join(" ")) == unicode.lower(spelling)
+  words == words.trim() and in_capitals(words) == in_capitals(spelling)
 }
 
 fn has_case(char: Char) -> Bool { unicode.upper("{char}") != unicode.lower("{char}") }
@@ -139,34 +143,58 @@ test "dividing any bytes changes nothing" (parts: List<(Fragment, u8?)>, chunk_s
   expect scanned(text, chunk_size) == describe(scan_all(sample_roster(), text))
 }
 
-table Symbol | text: Str {
-  small      | "a"
-  capital    | "B"
-  accented   | "é"
-  caseless   | "東"
-  digit      | "7"
-  period     | "."
-  space      | " "
+// A name may have a symbol in its other form.
+table Symbol | text: Str  | other_form: Str {
+  small      | "a"        | "A"
+  capital    | "B"        | "b"
+  accented   | "é"        | "E\u{301}"
+  decomposed | "e\u{301}" | "É"
+  unaccented | "e"        | "E"
+  sharp_s    | "ß"        | "SS"
+  double_s   | "ss"       | "ß"
+  single_s   | "s"        | "S"
+  curly      | "’"        | "'"
+  straight   | "'"        | "’"
+  caseless   | "東"       | "東"
+  digit      | "7"        | "7"
+  period     | "."        | "."
+  space      | " "        | "\t"
+  tab        | "\t"       | "  "
 }
 
 type Symbols = List<Symbol> where 3 <= it.size <= 12
 type Excerpts = List<Excerpt> where 2 <= it.size <= 6
 type Offset = Int where 0 <= it <= 2
-type Length = Int where 1 <= it <= 6
+type Forms = List<Bool> where 1 <= it.size <= 6
 
-// Names are cut from the text that's scanned, so that several often match at one place.
-data Excerpt { start: Offset, size: Length, is_whole_word: Bool }
+// Names are cut from the text that's scanned, so that several often match at one place. `forms`
+// says, for each symbol that's taken, whether it's written in its other form.
+data Excerpt { start: Offset, forms: Forms, is_whole_word: Bool }
 
 fn spelled(symbols: [Symbol]) -> Text { symbols.map(symbol => symbol.text).join("") }
 
-// Leaves out the names that a plan can't have, which are blank or already taken.
+fn Excerpt.spelling(self, symbols: Symbols) -> Text {
+  var spelling = ""
+  for at, symbol in symbols[@start..].first_items(@forms.size) {
+    spelling.add(if @forms[at] { symbol.other_form } else { symbol.text })
+  }
+
+  spelling
+}
+
+// Leaves out the names that a plan can't have, and checks that those are blank or already taken.
 fn names_in(symbols: Symbols, excerpts: [Excerpt]) -> (List<Name>, Roster) {
   var names = List<Name>(), roster = Roster.new()
   for owner, excerpt in excerpts {
-    words = spelled(symbols[excerpt.start..].first_items(excerpt.size))
-    spelling = words.words().list().join(" ")
-    roster.spellings.add(spelling, owner, excerpt.is_whole_word) catch _ { continue }
-    names.push(Name { spelling, owner, is_whole_word: excerpt.is_whole_word })
+    spelling = excerpt.spelling(symbols)
+    if spelling.is_blank()
+        or names.any(name => in_capitals(name.spelling) == in_capitals(spelling)) {
+      expect roster.spellings.add(spelling, owner, excerpt.is_whole_word) fails _
+      continue
+    }
+
+    roster.spellings.add(spelling, owner, excerpt.is_whole_word)
+    names.push(Name { spelling: spelling.trim(), owner, is_whole_word: excerpt.is_whole_word })
   }
 
   (names, roster)
@@ -186,10 +214,13 @@ test "no name is left, or splits a word needlessly" (symbols: Symbols, excerpts:
   chars = spelled(symbols).char_list()
   var start = 0
   for piece in scan_all(roster, spelled(symbols)) {
-    written = piece.written.utf8_lossy()
-    end = start + written.char_count()
+    end = start + piece.written.utf8_lossy().char_count()
     if piece.kind is :plain {
-      expect not found_anywhere.any(name => written.contains(name.spelling))
+      for from in start..end {
+        for to in from + 1..=end {
+          expect not found_anywhere.any(name => same_name(chars[from..to], name.spelling))
+        }
+      }
     } else if is_inside_word(chars, end) {
       for cut in start + 1..end {
         is_name = found_anywhere.any(name => same_name(chars[start..cut], name.spelling))
