@@ -2,18 +2,13 @@
 import unicode
 import ./folding { fold, parts_of }
 import ./roster { CustomerId }
+import ./trie { Entry, NodeId, Trie, root }
 
 // The most whitespace characters that can stand for one space in a name. Without a bound, a stream
 // of blanks after half a name would have to be held back forever.
 const max_gap = 1000
 
-type NodeId = Size
-
-data Node { owner: CustomerId? = none, is_whole_word: Bool = false, has_children: Bool = false }
-
-pub type Spellings { nodes: List<Node>, edges: Map<(NodeId, Char), NodeId> }
-
-const root = 0
+pub type Spellings { trie: Trie }
 
 pub type Refusal = blank | taken(owner: CustomerId)
 
@@ -22,7 +17,7 @@ pub type Match =
   | nothing
   | undecided  // It depends on text that hasn't arrived.
 
-pub fn Spellings.new() -> Spellings { Spellings { nodes: [Node {}], edges: Map() } }
+pub fn Spellings.new() -> Spellings { Spellings { trie: Trie.new() } }
 
 // Only letters that have a case count, since Chinese and Japanese put no spaces around a name.
 pub fn continues_word(char: Char) -> Bool {
@@ -57,24 +52,18 @@ fn key_of(spelling: Str) -> List<Char> {
 }
 
 fn Spellings.insert(edit self, spelling: Str, owner: CustomerId, is_whole_word: Bool) {
-  var node: NodeId = root
-  for char in key_of(spelling) {
-    @nodes[node].has_children = true
-    node = @edges.get_or_insert((node, char), @nodes.size)
-    if node == @nodes.size { @nodes.push(Node {}) }
-  }
-
-  if @nodes[node].owner is some(other) and other != owner { fail Refusal.taken(other) }
-  @nodes[node].owner = owner
-  @nodes[node].is_whole_word = is_whole_word
+  key = key_of(spelling)
+  if @trie.get(key) is some(other) and other.owner != owner { fail Refusal.taken(other.owner) }
+  @trie.put(key, Entry { owner, is_whole_word })
 }
 
 // Returns the node that one more character of the text leads to.
 fn Spellings.follow(self, from: NodeId, char: Char) -> NodeId? {
-  parts = parts_of(char) else return @edges.get((from, fold(char)))
-  var node = from
-  for part in parts { node = try @edges.get((node, part)) }
-  node
+  proved require from < @trie.paths.size
+  claim if result is some(node) { node < @trie.paths.size }
+
+  parts = parts_of(char) else return @trie.child(from, fold(char))
+  @trie.descendant(from, parts)
 }
 
 // Finds the longest spelling that begins at `start` and doesn't end inside a word, or else the
@@ -92,7 +81,7 @@ pub fn Spellings.longest_at(
 
   var longest = Match.nothing, longest_inside_word = Match.nothing
   var node: NodeId = root, at = start, gap = 0
-  while @nodes[node].has_children {
+  while @trie.has_children(node) {
     if at == text.size and not is_final { return :undecided }
     (char, size) = text.decode_char(at) else break
     at += size
@@ -100,8 +89,7 @@ pub fn Spellings.longest_at(
     if gap > max_gap { break }
     if gap > 1 { continue }
     node = @follow(node, char) else break
-    owner = @nodes[node].owner else continue
-    is_whole_word = @nodes[node].is_whole_word
+    Entry { owner, is_whole_word } = @trie.entry_at(node) else continue
     if is_whole_word and is_mid_word { continue }
 
     // The next character is only waited for if it could rule this match out.

@@ -1,0 +1,148 @@
+// A map from lists of characters to customers, which can be searched a character at a time.
+import ./roster { CustomerId }
+
+pub data Entry { owner: CustomerId, is_whole_word: Bool }
+
+pub spec data Item { key: List<Char>, entry: Entry }
+
+// The entry of the last item that has this key.
+pub spec fn lookup(items: [Item], key: [Char]) -> Entry? {
+  claim match result {
+    some(entry) => any item in items { item.key == key and item.entry == entry }
+    none => every item in items { item.key != key }
+  }
+
+  last = try items.last()
+  if last.key == key { last.entry } else { lookup(items[..items.size - 1], key) }
+}
+
+pub type NodeId = Size
+
+pub const root: NodeId = 0
+
+data Node { entry: Entry? = none, has_children: Bool = false }
+
+pub type Trie {
+  nodes: List<Node>,
+  edges: Map<(NodeId, Char), NodeId>,
+  pub readonly items: ProofOnly<List<Item>>,        // All that was put in it.
+  pub readonly paths: ProofOnly<List<List<Char>>>,  // The characters that lead to each node.
+}
+  claim @paths.size == @nodes.size > 0 and @paths[root].is_empty()
+  claim every id, path in @paths { @nodes[id].entry == lookup(@items, path) }
+  claim every item in @items { @paths.has(item.key) }
+  claim every edge, to in @edges {
+    edge.0 < @paths.size
+      and to < @paths.size
+      and @paths[to] == @paths[edge.0] + [edge.1]
+      and @nodes[edge.0].has_children
+  }
+  // If one node's path starts another's, an edge leads toward that one.
+  claim every from, start in @paths {
+    every to, path in @paths {
+      if from != to and start.is_prefix_of(path) {
+        start.size < path.size and @edges.has((from, path[start.size]))
+      }
+    }
+  }
+
+pub fn Trie.new() -> Trie {
+  claim result.items.is_empty()
+
+  Trie { nodes: [Node {}], edges: Map(), items: proof_only([]), paths: proof_only([[]]) }
+}
+
+pub spec fn Trie.is_at(self, node: NodeId, path: [Char]) -> Bool {
+  node < @paths.size and @paths[node] == path
+}
+
+pub spec fn Trie.has_no_key_from(self, start: [Char]) -> Bool {
+  every item in @items { not start.is_prefix_of(item.key) }
+}
+
+pub fn Trie.entry_at(self, node: NodeId) -> Entry? {
+  proved require node < @paths.size
+  claim result == lookup(@items, @paths[node])
+
+  @nodes[node].entry
+}
+
+pub fn Trie.has_children(self, node: NodeId) -> Bool {
+  proved require node < @paths.size
+  claim if not result {
+    every item in @items {
+      not @paths[node].is_prefix_of(item.key) or item.key == @paths[node]
+    }
+  }
+
+  @nodes[node].has_children
+}
+
+pub fn Trie.child(self, node: NodeId, char: Char) -> NodeId? {
+  proved require node < @paths.size
+  claim match result {
+    some(next) => @is_at(next, @paths[node] + [char])
+    none => @has_no_key_from(@paths[node] + [char])
+  }
+
+  @edges.get((node, char))
+}
+
+pub fn Trie.descendant(self, from: NodeId, chars: [Char]) -> NodeId? {
+  proved require from < @paths.size
+  claim match result {
+    some(node) => @is_at(node, @paths[from] + chars)
+    none => @has_no_key_from(@paths[from] + chars)
+  }
+
+  var node = from
+  for at, char in chars {
+    invariant @is_at(node, @paths[from] + chars[..at])
+
+    node = try @child(node, char)
+  }
+
+  node
+}
+
+pub fn Trie.get(self, key: [Char]) -> Entry? {
+  claim result == lookup(@items, key)
+
+  @entry_at(try @descendant(root, key))
+}
+
+pub fn Trie.put(edit self, key: [Char], entry: Entry) {
+  claim @items == old @items + [Item { key, entry }]
+
+  var node = root
+  for at, char in key {
+    invariant @is_at(node, key[..at]) and @items == old @items
+
+    node = @child(node, char) else @add_child(node, char)
+  }
+
+  @items = proof_only(@items + [Item { key, entry }])
+  @nodes[node].entry = entry
+}
+
+fn Trie.add_child(edit self, parent: NodeId, char: Char) -> NodeId {
+  proved require parent < @paths.size and not @edges.has((parent, char))
+  claim @is_at(result, (old @paths)[parent] + [char]) and @items == old @items
+
+  node = @nodes.size
+  spec path = @paths[parent] + [char]
+  prove every other in @paths { not path.is_prefix_of(other) }
+  @nodes[parent].has_children = true
+  @nodes.push(Node {})
+  @edges[(parent, char)] = node
+  @paths = proof_only(@paths + [path])
+  node
+}
+
+test "a key is found only if all of it was put in" {
+  var trie = Trie.new()
+  entry = Entry { owner: 7, is_whole_word: false }
+  trie.put(['a', 'b'], entry)
+  expect trie.get(['a', 'b']) == entry
+  expect trie.get(['a']) is none and trie.get(['a', 'b', 'c']) is none
+}
