@@ -1,5 +1,6 @@
 // Folds characters, so that a name matches whatever its case and however its accents are written.
 import unicode
+import ./decoding { decoded }
 
 // Characters that fold to the same one match each other.
 pub fn fold(char: Char) -> Char {
@@ -11,6 +12,56 @@ pub type Parts = List<Char> where it.size > 0
 // What a character folds to where `fold` won't do, as ß does to ss, and é to an e and an accent.
 pub fn parts_of(char: Char) -> read Parts? {
   if Int(char) < 0x80 { none } else { expansions.get(char) }
+}
+
+// How many whitespace characters there are at the end.
+pub spec fn gap_at_end(chars: [Char]) -> Int {
+  claim result >= 0
+
+  if chars.last() is some(last) and last.is_space() {
+    gap_at_end(chars[..chars.size - 1]) + 1
+  } else {
+    0
+  }
+}
+
+pub spec fn folded_char(char: Char) -> [Char] {
+  claim not result.is_empty()
+
+  parts_of(char) else [fold(char)]
+}
+
+// Texts match if these are equal. A run of whitespace counts as one character.
+pub spec fn folded(chars: [Char]) -> [Char] {
+  last = chars.last() else return []
+  folded(chars[..chars.size - 1]) + if gap_at_end(chars) > 1 { [] } else { folded_char(last) }
+}
+
+pub spec fn folded_text(text: [u8]) -> [Char] { folded(decoded(text) else []) }
+
+pub fn key_of(text: Str) -> List<Char> {
+  claim result == folded_text(text)
+
+  chars = text.char_list()
+  prove decoded(text) == chars by { decoding.text_decodes(text) }
+  var key = List<Char>(), is_in_gap = false
+  for at, char in chars {
+    invariant key == folded(chars[..at]) and is_in_gap == (gap_at_end(chars[..at]) > 0)
+
+    proof folds_one_more(chars[..at], char)
+    prove chars[..at] + [char] == chars[..at + 1]
+    if is_in_gap and char.is_space() { continue }
+    is_in_gap = char.is_space()
+    if parts_of(char) is some(parts) { key.extend(parts) } else { key.push(fold(char)) }
+  }
+
+  key
+}
+
+pub proof fn folds_one_more(chars: [Char], char: Char) {
+  spec gap = if char.is_space() { gap_at_end(chars) + 1 } else { 0 }
+  claim gap_at_end(chars + [char]) == gap
+  claim folded(chars + [char]) == folded(chars) + if gap > 1 { [] } else { folded_char(char) }
 }
 
 const expansions: Map<Char, Parts> = find_expansions()

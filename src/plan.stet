@@ -3,7 +3,9 @@ import json { Json }
 import scan
 import ./clearance { Clearance }
 import ./roster { Customer, CustomerId, Roster }
+import ./spellings { items_for }
 import ./tokens
+import ./trie { Entry, Item }
 
 // The plan as it's written. An audience sees no name unless the plan says so.
 data PlanFile {
@@ -23,8 +25,52 @@ pub data Audience { name: Text, report: Text, clearance: Clearance }
 // The message gives a position and never quotes the plan, which is full of secret names.
 pub data InvalidPlan { message: Text }
 
+// Each customer's name and aliases, with its position in the list as their owner.
+spec fn items_of(entries: [CustomerEntry]) -> [Item] {
+  last = entries.last() else return []
+  entry = Entry { owner: entries.size - 1, is_whole_word: last.whole_words }
+  items_of(entries[..entries.size - 1])
+    + ([last.name] + last.aliases).flat_map(spelling => items_for(spelling, entry))
+}
+
+// The roster has just these customers and their spellings, and each token comes from the name.
+spec fn lists_customers(roster: Roster, entries: [CustomerEntry], key: tokens.Key) -> Bool {
+  roster.spellings.items() == items_of(entries)
+    and roster.customers.size == entries.size
+    and every id, customer in roster.customers {
+      customer.name == entries[id].name and customer.token == tokens.for_name(key, customer.name)
+    }
+}
+
+// The clearance is for the customers that the entry allows, and no others.
+spec fn clears_as_listed(clearance: Clearance, entry: AudienceEntry, roster: Roster) -> Bool {
+  (every id in clearance.sees { id < roster.customers.size })
+    and every id, customer in roster.customers {
+      clearance.sees.has(id) == (entry.sees_all or entry.sees.has(customer.name))
+    }
+}
+
+spec fn lists_audiences(audiences: [Audience], entries: [AudienceEntry], roster: Roster) -> Bool {
+  audiences.size == entries.size and every at, audience in audiences {
+    audience.name == entries[at].name
+      and audience.report == entries[at].report
+      and clears_as_listed(audience.clearance, entries[at], roster)
+      and every other in audiences[..at] { other.name != audience.name }
+  }
+}
+
 pub fn parse(source: Str, key: tokens.Key) -> Plan {
-  file = json.decode_strict<PlanFile>(source) catch e { fail describe_json_error(source, e) }
+  plan_of(json.decode_strict<PlanFile>(source) catch e { fail describe_json_error(source, e) }, key)
+}
+
+fn plan_of(file: PlanFile, key: tokens.Key) -> Plan {
+  claim if succeeds { lists_customers(result.roster, file.customers, key) }
+  claim if succeeds {
+    lists_audiences(result.audiences, file.audiences, result.roster)
+  }
+
+  claim if succeeds { result.analysis == file.analysis }
+
   check(not file.customers.is_empty(), "there are no customers")
   check(not file.analysis.is_empty(), "there are no analysis commands")
   check(not file.audiences.is_empty(), "there are no audiences")
@@ -33,6 +79,8 @@ pub fn parse(source: Str, key: tokens.Key) -> Plan {
   roster = roster_of(file.customers, key)
   var audiences = List<Audience>()
   for at, entry in file.audiences {
+    invariant lists_audiences(audiences, file.audiences[..at], roster)
+
     label = "audience {at + 1}"
     check(is_audience_name(entry.name), "{label} needs a name of ASCII letters, digits, - and _")
     check(audiences.all(other => other.name != entry.name), "{label} has another audience's name")
@@ -59,9 +107,18 @@ fn is_audience_name(name: Str) -> Bool {
 }
 
 fn roster_of(entries: [CustomerEntry], key: tokens.Key) -> Roster {
+  claim if succeeds { lists_customers(result, entries, key) }
+
   var roster = Roster.new()
   for id, entry in entries {
-    for spelling in [entry.name] + entry.aliases {
+    invariant lists_customers(roster, entries[..id], key)
+
+    names = [entry.name] + entry.aliases
+    spec listed_as = Entry { owner: id, is_whole_word: entry.whole_words }
+    for at, spelling in names {
+      invariant roster.spellings.items()
+        == items_of(entries[..id]) + names[..at].flat_map(name => items_for(name, listed_as))
+
       roster.spellings.add(spelling, id, entry.whole_words) catch refusal {
         fail InvalidPlan {
           message: match refusal {
@@ -80,11 +137,7 @@ fn roster_of(entries: [CustomerEntry], key: tokens.Key) -> Roster {
 }
 
 fn clearance_of(entry: AudienceEntry, roster: Roster, label: Str) -> Clearance {
-  claim if succeeds {
-    every id in result.sees {
-      id < roster.customers.size and (entry.sees_all or entry.sees.has(roster.customers[id].name))
-    }
-  }
+  claim if succeeds { clears_as_listed(result, entry, roster) }
 
   check(not entry.sees_all or entry.sees.is_empty(), "{label} has both sees and sees_all")
   known = Set.of(roster.customers.map(customer => customer.name))

@@ -1,14 +1,33 @@
 // The names and aliases to look for, in a trie of folded characters.
 import unicode
-import ./folding { fold, parts_of }
+import ./folding { fold, folded_text, key_of, parts_of }
 import ./roster { CustomerId }
-import ./trie { Entry, NodeId, Trie, root }
+import ./trie { Entry, Item, NodeId, Trie, root }
 
 // The most whitespace characters that can stand for one space in a name. Without a bound, a stream
 // of blanks after half a name would have to be held back forever.
 const max_gap = 1000
 
 pub type Spellings { trie: Trie }
+  // No two customers share a spelling.
+  claim every item in @trie.items {
+    every other in @trie.items {
+      item.key != other.key or item.entry.owner == other.entry.owner
+    }
+  }
+
+// The folded spellings, and whose they are.
+pub spec fn Spellings.items(self) -> [Item] { @trie.items }
+
+// The three differ only if a letter has several accents, which they may put in different orders.
+pub spec fn items_for(spelling: Str, entry: Entry) -> [Item] {
+  trimmed = unicode.trim(spelling)
+  [
+    Item { key: folded_text(trimmed), entry },
+    Item { key: folded_text(unicode.nfc(trimmed)), entry },
+    Item { key: folded_text(unicode.nfd(trimmed)), entry },
+  ]
+}
 
 pub type Refusal = blank | taken(owner: CustomerId)
 
@@ -17,7 +36,11 @@ pub type Match =
   | nothing
   | undecided  // It depends on text that hasn't arrived.
 
-pub fn Spellings.new() -> Spellings { Spellings { trie: Trie.new() } }
+pub fn Spellings.new() -> Spellings {
+  claim result.items().is_empty()
+
+  Spellings { trie: Trie.new() }
+}
 
 // Only letters that have a case count, since Chinese and Japanese put no spaces around a name.
 pub fn continues_word(char: Char) -> Bool {
@@ -30,28 +53,24 @@ pub fn continues_word(char: Char) -> Bool {
 
 // With `is_whole_word`, it doesn't match next to a letter, as Intel would in "intellectual".
 pub fn Spellings.add(edit self, spelling: Str, owner: CustomerId, is_whole_word: Bool = false) {
+  claim if succeeds {
+    @items() == (old self).items() + items_for(spelling, Entry { owner, is_whole_word })
+  }
+
   trimmed = unicode.trim(spelling)
   if trimmed.is_empty() { fail Refusal.blank }
-
-  // These differ only if a letter has several accents, which they may put in different orders.
   @insert(trimmed, owner, is_whole_word)
   @insert(unicode.nfc(trimmed), owner, is_whole_word)
   @insert(unicode.nfd(trimmed), owner, is_whole_word)
 }
 
-// The folded characters of a spelling, with one space for each run of whitespace.
-fn key_of(spelling: Str) -> List<Char> {
-  var key = List<Char>(), is_in_gap = false
-  for char in spelling.chars {
-    if is_in_gap and char.is_space() { continue }
-    is_in_gap = char.is_space()
-    if parts_of(char) is some(parts) { key.extend(parts) } else { key.push(fold(char)) }
+fn Spellings.insert(edit self, spelling: Str, owner: CustomerId, is_whole_word: Bool) {
+  claim if succeeds {
+    @items()
+      == (old self).items()
+        + [Item { key: folded_text(spelling), entry: Entry { owner, is_whole_word } }]
   }
 
-  key
-}
-
-fn Spellings.insert(edit self, spelling: Str, owner: CustomerId, is_whole_word: Bool) {
   key = key_of(spelling)
   if @trie.get(key) is some(other) and other.owner != owner { fail Refusal.taken(other.owner) }
   @trie.put(key, Entry { owner, is_whole_word })

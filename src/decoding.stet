@@ -1,0 +1,67 @@
+// What bytes mean as UTF-8, for the claims about names. None of this is built into the program.
+
+pub spec fn char_at(text: [u8], at: Int) -> Char? {
+  if 0 <= at < text.size and utf8_whole(text, at) { Char(utf8_point(text, at)) } else { none }
+}
+
+// It's none unless all of the bytes are whole characters.
+pub spec fn decoded(bytes: [u8]) -> List<Char>? {
+  claim if result is some(chars) { chars.is_empty() == bytes.is_empty() }
+
+  if bytes.is_empty() { return [] }
+  first = try char_at(bytes, 0)
+  [first] + try decoded(bytes[utf8_width(bytes[0])..])
+}
+
+pub proof fn decodes_in_parts(first: [u8], second: [u8]) {
+  require decoded(first) is not none
+  claim match decoded(second) {
+    some(chars) => decoded(first + second) == (decoded(first) else []) + chars
+    none => decoded(first + second) is none
+  }
+
+  if not first.is_empty() {
+    size = utf8_width(first[0])
+    decodes_in_parts(first[size..], second)
+    prove (first + second)[size..] == first[size..] + second
+    prove char_at(first + second, 0) == char_at(first, 0)
+  }
+}
+
+// Bytes that go on past `at` only decode if they have all of the character that's there.
+pub proof fn decodes_through_next_char(text: [u8], at: Int, end: Int) {
+  require 0 <= at < end <= text.size, decoded(text[..at]) is not none
+
+  spec next = at + utf8_width(text[at])
+  claim if char_at(text, at) is none or end < next { decoded(text[..end]) is none }
+  claim if char_at(text, at) is some(char) and decoded(text[..end]) is some(chars) {
+    ((decoded(text[..at]) else []) + [char]).is_prefix_of(chars)
+  }
+
+  decodes_in_parts(text[..at], text[at..end])
+  prove text[..at] + text[at..end] == text[..end]
+}
+
+pub proof fn decodes_next_char(text: [u8], at: Int) {
+  require 0 <= at < text.size, decoded(text[..at]) is not none
+  claim if char_at(text, at) is some(char) {
+    decoded(text[..at + utf8_width(text[at])]) == (decoded(text[..at]) else []) + [char]
+  }
+
+  if char_at(text, at) is some(char) {
+    next = at + utf8_width(text[at])
+    decodes_in_parts(text[..at], text[at..next])
+    prove text[..at] + text[at..next] == text[..next]
+    prove decoded(text[at..next]) == [char]
+  }
+}
+
+pub proof fn text_decodes(text: [u8]) {
+  require is_utf8(text)
+  claim decoded(text) is some(chars) and chars.map(char => Int(u32(char))) == utf8_chars(text)
+
+  if not text.is_empty() {
+    utf8_rest(text)
+    text_decodes(text[utf8_width(text[0])..])
+  }
+}
