@@ -1,7 +1,17 @@
-// What bytes mean as UTF-8, for the claims about names. None of this is built into the program.
+// What bytes mean as UTF-8, in the terms that the claims about names use.
 
 pub spec fn char_at(text: [u8], at: Int) -> Char? {
   if 0 <= at < text.size and utf8_whole(text, at) { Char(utf8_point(text, at)) } else { none }
+}
+
+// `decode_char`, with a claim that says which character it returns.
+pub fn read_char(text: [u8], at: Size) -> (Char, Size)? {
+  claim match result {
+    some((char, size)) => char_at(text, at) == char and size == utf8_width(text[at])
+    none => char_at(text, at) is none
+  }
+
+  text.decode_char(at)
 }
 
 // It's none unless all of the bytes are whole characters.

@@ -7,6 +7,15 @@ pub fn fold(char: Char) -> Char {
   if char.is_space() { ' ' } else if char == '’' { '\'' } else { unicode.fold_char(char) }
 }
 
+// Only letters that have a case count, since Chinese and Japanese put no spaces around a name.
+pub fn continues_word(char: Char) -> Bool {
+  if Int(char) < 0x80 {
+    u8(Int(char)).is_letter()
+  } else {
+    unicode.is_lower(char) or unicode.is_upper(char)
+  }
+}
+
 pub type Parts = List<Char> where it.size > 0
 
 // What a character folds to where `fold` won't do, as ß does to ss, and é to an e and an accent.

@@ -1,7 +1,7 @@
 // Cuts a stream into names, tokens and the text between them. The result doesn't depend on how the
 // stream is divided into chunks, since whatever the next chunk could change is held back.
+import ./folding { continues_word }
 import ./roster { CustomerId, Roster }
-import ./spellings
 import ./tokens { marker, token_size }
 
 // Stands for a byte that isn't part of any character.
@@ -117,14 +117,15 @@ fn scan_names(
   while at < text.size {
     invariant joined(pieces) == joined(old pieces) + text[..plain_start]
 
-    match roster.spellings.longest_at(text, at, is_final, is_mid_word) {
+    match roster.spellings.longest_at_start(text[at..], is_final, is_mid_word) {
       :nothing => {
         (char, size) = text.decode_char(at) else (not_utf8, 1)
-        is_mid_word = spellings.continues_word(char)
+        is_mid_word = continues_word(char)
         at += size
       }
       :undecided => break
-      :found(owner, end) => {
+      :found(owner, size) => {
+        end = at + size
         add_plain(text[plain_start..at], edit pieces)
         pieces.push(Piece { kind: :name(owner), written: text[at..end] })
         is_mid_word = false

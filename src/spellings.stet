@@ -1,6 +1,10 @@
 // The names and aliases to look for, in a trie of folded characters.
 import unicode
-import ./folding { fold, folded_text, key_of, parts_of }
+import ./decoding { decoded, read_char }
+import ./folding { continues_word, fold, folded, folded_text, gap_at_end, key_of, parts_of }
+import ./matching {
+  best_size, has_short_gaps, name_at_start, owner_of_first, spelled_by, splits_word,
+}
 import ./roster { CustomerId }
 import ./trie { Entry, Item, NodeId, Trie, root }
 
@@ -32,7 +36,7 @@ pub spec fn items_for(spelling: Str, entry: Entry) -> [Item] {
 pub type Refusal = blank | taken(owner: CustomerId)
 
 pub type Match =
-  | found(owner: CustomerId, end: Size)
+  | found(owner: CustomerId, size: Size)
   | nothing
   | undecided  // It depends on text that hasn't arrived.
 
@@ -40,15 +44,6 @@ pub fn Spellings.new() -> Spellings {
   claim result.items().is_empty()
 
   Spellings { trie: Trie.new() }
-}
-
-// Only letters that have a case count, since Chinese and Japanese put no spaces around a name.
-pub fn continues_word(char: Char) -> Bool {
-  if Int(char) < 0x80 {
-    u8(Int(char)).is_letter()
-  } else {
-    unicode.is_lower(char) or unicode.is_upper(char)
-  }
 }
 
 // With `is_whole_word`, it doesn't match next to a letter, as Intel would in "intellectual".
@@ -79,51 +74,92 @@ fn Spellings.insert(edit self, spelling: Str, owner: CustomerId, is_whole_word: 
 // Returns the node that one more character of the text leads to.
 fn Spellings.follow(self, from: NodeId, char: Char) -> NodeId? {
   proved require from < @trie.paths.size
-  claim if result is some(node) { node < @trie.paths.size }
+  claim match result {
+    some(node) => @trie.is_at(node, @trie.paths[from] + folding.folded_char(char))
+    none => @trie.has_no_key_from(@trie.paths[from] + folding.folded_char(char))
+  }
 
   parts = parts_of(char) else return @trie.child(from, fold(char))
   @trie.descendant(from, parts)
 }
 
-// Finds the longest spelling that begins at `start` and doesn't end inside a word, or else the
+fn is_letter_at(text: [u8], at: Size) -> Bool {
+  claim result == matching.has_letter_at(text, at)
+
+  read_char(text, at) is some((char, _)) and continues_word(char)
+}
+
+// Whether the match is the one that the rules pick for this text.
+pub spec fn Match.is_right_for(self, items: [Item], text: [u8], is_mid_word: Bool) -> Bool {
+  match self {
+    :found(owner, size) =>
+      name_at_start(items, text, is_mid_word) is some(name) and name.0 == owner and name.1 == size
+    :nothing => name_at_start(items, text, is_mid_word) is none
+    :undecided => false
+  }
+}
+
+// Finds the longest spelling at the start of the text that doesn't end inside a word, or else the
 // longest that does. `is_final` says that the text ends here, and otherwise it mustn't stop in the
 // middle of a character.
-pub fn Spellings.longest_at(
+pub fn Spellings.longest_at_start(
   self,
   text: [u8],
-  start: Size,
   is_final: Bool,
   is_mid_word: Bool = false,
 ) -> Match {
-  claim if result is :found(_, end) { start < end <= text.size }
+  claim if result is :found(_, size) { 0 < size <= text.size }
   claim if is_final { result is not :undecided }
+  claim result is :undecided or result.is_right_for(@items(), text, is_mid_word)
 
-  var longest = Match.nothing, longest_inside_word = Match.nothing
-  var node: NodeId = root, at = start, gap = 0
+  var best = Match.nothing, best_ends_word = false
+  var node = root, at: Size = 0, gap = 0
+  spec items = @items()
+  spec var chars: List<Char> = []
   while @trie.has_children(node) {
+    spec size_so_far = best_size(items, text, at, is_mid_word)
+
+    invariant at <= text.size and decoded(text[..at]) == chars
+    invariant @trie.is_at(node, folded(chars))
+      and gap == gap_at_end(chars)
+      and has_short_gaps(chars)
+    invariant match best {
+      :found(owner, size) =>
+        size == size_so_far and owner_of_first(items, text, size, is_mid_word) == owner
+      :nothing => size_so_far == 0
+      :undecided => false
+    }
+
+    invariant best_ends_word == (size_so_far > 0 and not splits_word(text, size_so_far))
+
     if at == text.size and not is_final { return :undecided }
-    (char, size) = text.decode_char(at) else break
-    at += size
+    (char, size) = read_char(text, at) else break
+    proof folding.folds_one_more(chars, char)
     gap = if char.is_space() { gap + 1 } else { 0 }
     if gap > max_gap { break }
-    if gap > 1 { continue }
-    node = @follow(node, char) else break
+    if gap <= 1 { node = @follow(node, char) else break }
+    proof decoding.decodes_next_char(text, at)
+    proof matching.best_is_kept_inside_char(items, text, at, is_mid_word)
+    at += size
+    spec chars = chars + [char]
+    prove has_short_gaps(chars)
+    if gap > 0 { continue }
+    prove spelled_by(items, text[..at]) == trie.lookup(items, folded(chars))
     Entry { owner, is_whole_word } = @trie.entry_at(node) else continue
     if is_whole_word and is_mid_word { continue }
 
     // The next character is only waited for if it could rule this match out.
     ends_in_letter = continues_word(char)
-    depends_on_next = is_whole_word or (ends_in_letter and longest is not :nothing)
+    depends_on_next = is_whole_word or (ends_in_letter and best_ends_word)
     if depends_on_next and at == text.size and not is_final { return :undecided }
 
-    precedes_letter = text.decode_char(at) is some((next, _)) and continues_word(next)
+    precedes_letter = is_letter_at(text, at)
     if is_whole_word and precedes_letter { continue }
-    if ends_in_letter and precedes_letter {
-      longest_inside_word = :found(owner, at)
-    } else {
-      longest = :found(owner, at)
-    }
+    ends_word = not (ends_in_letter and precedes_letter)
+    prove ends_word == not splits_word(text, at)
+    if ends_word or not best_ends_word { (best, best_ends_word) = (:found(owner, at), ends_word) }
   }
 
-  if longest is :nothing { longest_inside_word } else { longest }
+  proof matching.best_is_kept_after_dead_end(items, text, at, is_mid_word)
+  best
 }

@@ -5,7 +5,7 @@ fn spellings_of(names: [Str]) -> Spellings {
 }
 
 fn matches_whole(name: Str, text: Str) -> Bool {
-  spellings_of([name]).longest_at(text, 0, is_final: true) == :found(0, text.size)
+  spellings_of([name]).longest_at_start(text, is_final: true) == :found(0, text.size)
 }
 
 test matches_whole {
@@ -37,32 +37,34 @@ test "a name that isn't in a normal form is found as it's listed" {
 }
 
 test "a match doesn't end inside a character" {
-  expect spellings_of(["Weis"]).longest_at("Weiß", 0, is_final: true) == :nothing
-  expect spellings_of(["Nestle"]).longest_at("Nestlé", 0, is_final: true) == :nothing
+  expect spellings_of(["Weis"]).longest_at_start("Weiß", is_final: true) == :nothing
+  expect spellings_of(["Nestle"]).longest_at_start("Nestlé", is_final: true) == :nothing
 }
 
 test "a space in a name matches up to 1,000 blanks" {
   expect matches_whole("A B", "A{" ".repeat(1000)}B")
   expect not matches_whole("A B", "A{" ".repeat(1001)}B")
-  expect spellings_of(["A B"]).longest_at("A{" ".repeat(1001)}", 0, is_final: false) == :nothing
+  expect spellings_of(["A B"]).longest_at_start("A{" ".repeat(1001)}", is_final: false) == :nothing
 }
 
 test "the longest spelling wins, in whatever order they were listed" {
-  expect spellings_of(["Acme", "Acme Bank"]).longest_at("Acme Bank.", 0, true) == :found(1, 9)
-  expect spellings_of(["Acme Bank", "Acme"]).longest_at("Acme Bank.", 0, true) == :found(0, 9)
-  expect spellings_of(["Acme", "Acme Bank"]).longest_at("Acme Band.", 0, true) == :found(0, 4)
+  expect spellings_of(["Acme", "Acme Bank"]).longest_at_start("Acme Bank.", true) == :found(1, 9)
+  expect spellings_of(["Acme Bank", "Acme"]).longest_at_start("Acme Bank.", true) == :found(0, 9)
+  expect spellings_of(["Acme", "Acme Bank"]).longest_at_start("Acme Band.", true) == :found(0, 4)
 }
 
 test "a match waits only while more text could change it" {
   spellings = spellings_of(["Acme", "Acme Bank"])
-  expect spellings.longest_at("Acme Ba", 0, is_final: false) == :undecided
-  expect spellings.longest_at("Acme Ba", 0, is_final: true) == :found(0, 4)
-  expect spellings.longest_at("Acme Bank", 0, is_final: false) == :undecided
-  expect spellings.longest_at("Acme Bank.", 0, is_final: false) == :found(1, 9)
-  expect spellings.longest_at("Acme Banks", 0, is_final: false) == :found(0, 4)
-  expect spellings_of(["Acme Bank"]).longest_at("Acme Bank", 0, is_final: false) == :found(0, 9)
-  expect spellings_of(["Acme", "AcmeCo"]).longest_at("AcmeCo", 0, is_final: false) == :found(1, 6)
-  expect spellings_of(["Acme", "Acme 7"]).longest_at("Acme 7", 0, is_final: false) == :found(1, 6)
+  expect spellings.longest_at_start("Acme Ba", is_final: false) == :undecided
+  expect spellings.longest_at_start("Acme Ba", is_final: true) == :found(0, 4)
+  expect spellings.longest_at_start("Acme Bank", is_final: false) == :undecided
+  expect spellings.longest_at_start("Acme Bank.", is_final: false) == :found(1, 9)
+  expect spellings.longest_at_start("Acme Banks", is_final: false) == :found(0, 4)
+  expect spellings_of(["Acme Bank"]).longest_at_start("Acme Bank", is_final: false) == :found(0, 9)
+  expect spellings_of(["Acme", "AcmeCo"]).longest_at_start("AcmeCo", is_final: false)
+    == :found(1, 6)
+  expect spellings_of(["Acme", "Acme 7"]).longest_at_start("Acme 7", is_final: false)
+    == :found(1, 6)
 }
 
 test "a spelling can't be blank, or belong to two customers" {

@@ -1,0 +1,74 @@
+// The rules for which name, if any, a text starts with. Claims use them to say what the search in
+// spellings.stet has to find, and none of this is built into the program.
+import ./decoding { char_at, decoded }
+import ./folding { continues_word, folded, gap_at_end }
+import ./roster { CustomerId }
+import ./trie { Entry, Item, lookup }
+
+part proofs/matching
+
+// A space in a name matches 1 to 1,000 whitespace characters.
+pub spec fn has_short_gaps(chars: [Char]) -> Bool {
+  chars.is_empty() or (gap_at_end(chars) <= 1000 and has_short_gaps(chars[..chars.size - 1]))
+}
+
+// The entry of the spelling that these bytes are one way to write.
+pub spec fn spelled_by(items: [Item], written: [u8]) -> Entry? {
+  chars = try decoded(written)
+  if chars.is_empty() or gap_at_end(chars) > 0 or not has_short_gaps(chars) { return none }
+  lookup(items, folded(chars))
+}
+
+pub spec fn has_letter_at(text: [u8], at: Int) -> Bool {
+  char_at(text, at) is some(char) and continues_word(char)
+}
+
+pub spec fn ends_in_letter(written: [u8]) -> Bool {
+  decoded(written) is some(chars) and chars.last() is some(char) and continues_word(char)
+}
+
+pub spec fn splits_word(text: [u8], end: Int) -> Bool {
+  0 <= end <= text.size and ends_in_letter(text[..end]) and has_letter_at(text, end)
+}
+
+// The customer whose name the text's first `size` bytes match.
+pub spec fn owner_of_first(items: [Item], text: [u8], size: Int, is_mid_word: Bool) -> CustomerId? {
+  if not (0 < size <= text.size) { return none }
+  entry = try spelled_by(items, text[..size])
+  if entry.is_whole_word and (is_mid_word or has_letter_at(text, size)) { return none }
+  entry.owner
+}
+
+// The size of the best match that's no longer than `limit`, or 0 if there's none.
+pub spec fn best_size(items: [Item], text: [u8], limit: Int, is_mid_word: Bool) -> Int {
+  claim result == 0
+    or (0 < result <= limit and owner_of_first(items, text, result, is_mid_word) is not none)
+
+  if limit <= 0 { return 0 }
+  shorter = best_size(items, text, limit - 1, is_mid_word)
+  if owner_of_first(items, text, limit, is_mid_word) is none { return shorter }
+  if splits_word(text, limit) and shorter > 0 and not splits_word(text, shorter) {
+    shorter
+  } else {
+    limit
+  }
+}
+
+// The owner and the size of the name that the text starts with.
+pub spec fn name_at_start(items: [Item], text: [u8], is_mid_word: Bool) -> (CustomerId, Int)? {
+  claim if result is some((_, size)) { 0 < size <= text.size }
+
+  size = best_size(items, text, text.size, is_mid_word)
+  (try owner_of_first(items, text, size, is_mid_word), size)
+}
+
+// If any spelling matches, a name is found. It only splits a word if they all do, and of those that
+// are alike in that, it's the longest.
+pub proof fn best_match_wins(items: [Item], text: [u8], other: Int, is_mid_word: Bool) {
+  require owner_of_first(items, text, other, is_mid_word) is not none
+  claim name_at_start(items, text, is_mid_word) is some((_, size))
+    and (not splits_word(text, size) or splits_word(text, other))
+    and (splits_word(text, size) != splits_word(text, other) or other <= size)
+
+  best_is_no_worse(items, text, text.size, other, is_mid_word)
+}
