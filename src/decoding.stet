@@ -23,6 +23,14 @@ pub spec fn decoded(bytes: [u8]) -> List<Char>? {
   [first] + try decoded(bytes[utf8_width(bytes[0])..])
 }
 
+// Bytes of any length, for a claim about all that a stream may turn out to hold.
+pub spec data Stream { bytes: List<u8> }
+
+// `text` is the start of `whole`, and doesn't stop in the middle of one of its characters.
+pub spec fn is_clean_start(text: [u8], whole: [u8]) -> Bool {
+  text.is_prefix_of(whole) and every at in 0..text.size { char_at(whole, at) == char_at(text, at) }
+}
+
 pub proof fn decodes_in_parts(first: [u8], second: [u8]) {
   require decoded(first) is not none
   claim match decoded(second) {

@@ -1,6 +1,6 @@
 // The rules for which name, if any, a text starts with. Claims use them to say what the search in
 // spellings.stet has to find, and none of this is built into the program.
-import ./decoding { char_at, decoded }
+import ./decoding { Stream, char_at, decoded, is_clean_start }
 import ./folding { continues_word, folded, gap_at_end }
 import ./roster { CustomerId }
 import ./trie { Entry, Item, lookup }
@@ -60,6 +60,15 @@ pub spec fn name_at_start(items: [Item], text: [u8], is_mid_word: Bool) -> (Cust
 
   size = best_size(items, text, text.size, is_mid_word)
   (try owner_of_first(items, text, size, is_mid_word), size)
+}
+
+// No more text could change which name this text starts with, if any.
+pub spec fn is_settled(items: [Item], text: [u8], is_mid_word: Bool) -> Bool {
+  every whole: Stream {
+    if is_clean_start(text, whole.bytes) {
+      name_at_start(items, whole.bytes, is_mid_word) == name_at_start(items, text, is_mid_word)
+    }
+  }
 }
 
 // If any spelling matches, a name is found. It only splits a word if they all do, and of those that

@@ -111,6 +111,7 @@ pub fn Spellings.longest_at_start(
   claim if result is :found(_, size) { 0 < size <= text.size }
   claim if is_final { result is not :undecided }
   claim result is :undecided or result.is_right_for(@items(), text, is_mid_word)
+  claim is_final or result is :undecided or matching.is_settled(@items(), text, is_mid_word)
 
   var best = Match.nothing, best_ends_word = false
   var node = root, at: Size = 0, gap = 0
@@ -131,6 +132,9 @@ pub fn Spellings.longest_at_start(
     }
 
     invariant best_ends_word == (size_so_far > 0 and not splits_word(text, size_so_far))
+    invariant is_final
+      or at < text.size
+      or not matching.depends_on_next_char(items, text, is_mid_word)
 
     if at == text.size and not is_final { return :undecided }
     (char, size) = read_char(text, at) else break
@@ -161,5 +165,6 @@ pub fn Spellings.longest_at_start(
   }
 
   proof matching.best_is_kept_after_dead_end(items, text, at, is_mid_word)
+  proof if not is_final { matching.dead_end_settles(items, text, at, is_mid_word) }
   best
 }

@@ -47,14 +47,19 @@ proof fn folds_further(start: [Char], chars: [Char]) {
   if start.size < chars.size { folds_further(start, chars[..chars.size - 1]) }
 }
 
+// No spelling goes on from `chars`.
+pub spec fn is_last_key(items: [Item], chars: [Char]) -> Bool {
+  every item in items {
+    not folded(chars).is_prefix_of(item.key) or item.key == folded(chars)
+  }
+}
+
 // No spelling goes on from `chars` with the character `next`, where none stands for a bad byte.
 pub spec fn is_dead_end(items: [Item], chars: [Char], next: Char?) -> Bool {
   char = next else return true
   not has_short_gaps(chars + [char])
     or (every item in items { not folded(chars + [char]).is_prefix_of(item.key) })
-    or (every item in items {
-      not folded(chars).is_prefix_of(item.key) or item.key == folded(chars)
-    })
+    or is_last_key(items, chars)
 }
 
 pub proof fn best_is_kept_after_dead_end(items: [Item], text: [u8], at: Int, is_mid_word: Bool) {
@@ -72,4 +77,67 @@ pub proof fn best_is_kept_after_dead_end(items: [Item], text: [u8], at: Int, is_
   }
 
   best_is_kept(items, text, at, text.size, is_mid_word)
+}
+
+// The whole text is a match that a letter after it would rule out.
+pub spec fn depends_on_next_char(items: [Item], text: [u8], is_mid_word: Bool) -> Bool {
+  entry = spelled_by(items, text) else return false
+  shorter = best_size(items, text, text.size - 1, is_mid_word)
+  if entry.is_whole_word {
+    not is_mid_word
+  } else {
+    ends_in_letter(text) and shorter > 0 and not splits_word(text, shorter)
+  }
+}
+
+proof fn matches_alike(items: [Item], text: [u8], whole: [u8], size: Int, is_mid_word: Bool) {
+  require is_clean_start(text, whole), 0 <= size < text.size
+  claim owner_of_first(items, whole, size, is_mid_word)
+    == owner_of_first(items, text, size, is_mid_word)
+  claim splits_word(whole, size) == splits_word(text, size)
+
+  prove whole[..size] == text[..size]
+  prove has_letter_at(whole, size) == has_letter_at(text, size)
+}
+
+proof fn best_is_alike(items: [Item], text: [u8], whole: [u8], limit: Int, is_mid_word: Bool) {
+  require is_clean_start(text, whole), 0 <= limit <= text.size
+  require limit < text.size or not depends_on_next_char(items, text, is_mid_word)
+  decreases limit
+
+  spec size = best_size(items, text, limit, is_mid_word)
+  claim best_size(items, whole, limit, is_mid_word) == size
+  claim owner_of_first(items, whole, size, is_mid_word)
+    == owner_of_first(items, text, size, is_mid_word)
+
+  if limit > 0 {
+    best_is_alike(items, text, whole, limit - 1, is_mid_word)
+    matches_alike(items, text, whole, best_size(items, text, limit - 1, is_mid_word), is_mid_word)
+    if limit < text.size {
+      matches_alike(items, text, whole, limit, is_mid_word)
+    } else {
+      prove whole[..limit] == text and text[..limit] == text
+      prove not has_letter_at(text, limit)
+    }
+  }
+}
+
+pub proof fn dead_end_settles(items: [Item], text: [u8], at: Int, is_mid_word: Bool) {
+  require 0 <= at <= text.size
+  require decoded(text[..at]) is some(chars)
+    and is_dead_end(items, chars, char_at(text, at))
+    and (at < text.size
+      or (is_last_key(items, chars) and not depends_on_next_char(items, text, is_mid_word)))
+  claim is_settled(items, text, is_mid_word)
+
+  best_is_kept_after_dead_end(items, text, at, is_mid_word)
+  prove every whole: Stream {
+    if is_clean_start(text, whole.bytes) {
+      name_at_start(items, whole.bytes, is_mid_word) == name_at_start(items, text, is_mid_word)
+    }
+  } by {
+    prove whole.bytes[..at] == text[..at]
+    best_is_kept_after_dead_end(items, whole.bytes, at, is_mid_word)
+    best_is_alike(items, text, whole.bytes, at, is_mid_word)
+  }
 }
