@@ -1,10 +1,11 @@
 // The customers, each with one token of its own and any number of spellings.
 import ./spellings { Spellings }
+import ./tokens { Token, token_size }
 
 // A customer's position in the list.
 pub type CustomerId = Size
 
-pub data Customer { name: Text, token: Text }
+pub data Customer { name: Text, token: Token }
 
 pub type Roster {
   pub readonly customers: List<Customer> = [],
@@ -32,6 +33,13 @@ pub fn Roster.add(edit self, customer: Customer) -> Bool {
   true
 }
 
+// The customer whose token is at this position.
+pub spec fn Roster.token_at(self, text: [u8], at: Int) -> CustomerId? {
+  claim if result is not none { tokens.fits_form(text[at..at + token_size]) }
+
+  if 0 <= at <= text.size - token_size { @owner_of(text[at..at + token_size]) } else { none }
+}
+
 // Returns the customer whose token is exactly these bytes.
 pub fn Roster.owner_of(self, bytes: [u8]) -> CustomerId? {
   claim match result {
@@ -43,9 +51,10 @@ pub fn Roster.owner_of(self, bytes: [u8]) -> CustomerId? {
 }
 
 test "a token can only be given out once" {
+  (first, second) = ("STANDIN_000000000000000001_", "STANDIN_000000000000000002_")
   var roster = Roster.new()
-  expect roster.add(Customer { name: "Acme", token: "a" })
-  expect not roster.add(Customer { name: "Globex", token: "a" })
-  expect roster.add(Customer { name: "Globex", token: "b" })
-  expect roster.owner_of("b") == 1 and roster.owner_of("B") is none
+  expect roster.add(Customer { name: "Acme", token: first })
+  expect not roster.add(Customer { name: "Globex", token: first })
+  expect roster.add(Customer { name: "Globex", token: second })
+  expect roster.owner_of(second) == 1 and roster.owner_of(second.lower_ascii()) is none
 }

@@ -4,6 +4,8 @@ import ./folding { continues_word }
 import ./roster { CustomerId, Roster }
 import ./tokens { marker, token_size }
 
+part proofs/scanner
+
 // Stands for a byte that isn't part of any character.
 const not_utf8: Char = '\u{fffd}'
 
@@ -80,20 +82,28 @@ fn next_token(roster: Roster, text: [u8], from: Size) -> (Size, CustomerId)? {
       and roster.owner_of(text[start..start + token_size]) == owner
   }
 
+  claim every at in from..(result?.0 else text.size) { roster.token_at(text, at) is none }
+
   var at = from
-  while text[at..].find_bytes(marker) is some(offset) {
-    start = at + offset
+  loop {
+    invariant every earlier in from..at { roster.token_at(text, earlier) is none }
+
+    proof tokens_have_markers(roster, text, at)
+    start = at + try text[at..].find_bytes(marker)
     if roster.owner_of(try text.slice(start, start + token_size)) is some(owner) {
       return (start, owner)
     }
 
-    at = start + marker.size
+    at = start + 1
   }
-
-  none
 }
 
 fn trim_partial_token(text: [u8]) -> [u8] {
+  claim result.is_prefix_of(text)
+  claim every start in 0..result.size {
+    start <= text.size - token_size or not tokens.fits_form(text[start..])
+  }
+
   for start in max(text.size - token_size + 1, 0)..text.size {
     if tokens.is_prefix(text[start..]) { return text[..start] }
   }

@@ -12,14 +12,25 @@ const code_count: u64 = 1_000_000_000_000_000_000
 // The secret behind the tokens. Without one, anybody could work out the token of a guessed name.
 pub type Key = List<u8> where it.size >= 16
 
+pub type Token = Text where is_well_formed(it)
+
+// The bytes are all of a token's form, or the start of it.
+pub spec fn fits_form(bytes: [u8]) -> Bool {
+  bytes.size <= 27 and every at, byte in bytes {
+    if at < 8 { byte == "STANDIN_"[at] } else if at < 26 { '0' <= byte <= '9' } else { byte == '_' }
+  }
+}
+
 // A token depends on nothing else, so it stays the same when the list of customers changes.
-pub fn for_name(key: Key, name: Str) -> Text {
+pub fn for_name(key: Key, name: Str) -> Token {
   number = sha256.hmac_bytes(key, name).be64(0) else panic("a digest has 32 bytes")
   "{marker}{Int(number % code_count).zero_pad(code_size)}_"
 }
 
 // Whether the bytes could be the start of a token, or all of one.
 pub fn is_prefix(bytes: [u8]) -> Bool {
+  claim result == fits_form(bytes)
+
   if bytes.size > token_size { return false }
   for at, byte in bytes {
     fits = if at < marker.size {
