@@ -31,6 +31,20 @@ pub spec fn is_clean_start(text: [u8], whole: [u8]) -> Bool {
   text.is_prefix_of(whole) and every at in 0..text.size { char_at(whole, at) == char_at(text, at) }
 }
 
+// `part` is a clean start of anything that starts with `text`.
+pub spec fn ends_between_chars(part: [u8], text: [u8]) -> Bool {
+  part.is_prefix_of(text) and every whole: Stream {
+    if text.is_prefix_of(whole.bytes) { is_clean_start(part, whole.bytes) }
+  }
+}
+
+// `trim_partial_char`, with a claim that says what it's for.
+pub fn whole_chars(text: [u8]) -> [u8] {
+  claim ends_between_chars(result, text)
+
+  text.trim_partial_char()
+}
+
 pub proof fn decodes_in_parts(first: [u8], second: [u8]) {
   require decoded(first) is not none
   claim match decoded(second) {
@@ -41,8 +55,6 @@ pub proof fn decodes_in_parts(first: [u8], second: [u8]) {
   if not first.is_empty() {
     size = utf8_width(first[0])
     decodes_in_parts(first[size..], second)
-    prove (first + second)[size..] == first[size..] + second
-    prove char_at(first + second, 0) == char_at(first, 0)
   }
 }
 
@@ -57,7 +69,6 @@ pub proof fn decodes_through_next_char(text: [u8], at: Int, end: Int) {
   }
 
   decodes_in_parts(text[..at], text[at..end])
-  prove text[..at] + text[at..end] == text[..end]
 }
 
 pub proof fn decodes_next_char(text: [u8], at: Int) {
@@ -69,8 +80,6 @@ pub proof fn decodes_next_char(text: [u8], at: Int) {
   if char_at(text, at) is some(char) {
     next = at + utf8_width(text[at])
     decodes_in_parts(text[..at], text[at..next])
-    prove text[..at] + text[at..next] == text[..next]
-    prove decoded(text[at..next]) == [char]
   }
 }
 
@@ -78,8 +87,5 @@ pub proof fn text_decodes(text: [u8]) {
   require is_utf8(text)
   claim decoded(text) is some(chars) and chars.map(char => Int(u32(char))) == utf8_chars(text)
 
-  if not text.is_empty() {
-    utf8_rest(text)
-    text_decodes(text[utf8_width(text[0])..])
-  }
+  if not text.is_empty() { text_decodes(text[utf8_width(text[0])..]) }
 }

@@ -57,8 +57,6 @@ pub fn key_of(text: Str) -> List<Char> {
   for at, char in chars {
     invariant key == folded(chars[..at]) and is_in_gap == (gap_at_end(chars[..at]) > 0)
 
-    proof folds_one_more(chars[..at], char)
-    prove chars[..at] + [char] == chars[..at + 1]
     if is_in_gap and char.is_space() { continue }
     is_in_gap = char.is_space()
     if parts_of(char) is some(parts) { key.extend(parts) } else { key.push(fold(char)) }

@@ -1,13 +1,12 @@
 // Cuts a stream into names, tokens and the text between them. The result doesn't depend on how the
 // stream is divided into chunks, since whatever the next chunk could change is held back.
+import ./decoding { Stream, read_char }
 import ./folding { continues_word }
+import ./marking { Mark, Progress, marks, plain_marks }
 import ./roster { CustomerId, Roster }
 import ./tokens { marker, token_size }
 
 part proofs/scanner
-
-// Stands for a byte that isn't part of any character.
-const not_utf8: Char = '\u{fffd}'
 
 pub type Kind = plain | name(CustomerId) | token(CustomerId)
 
@@ -25,16 +24,42 @@ pub spec fn has_exact_tokens(roster: Roster, pieces: [Piece]) -> Bool {
 
 spec fn joined(pieces: [Piece]) -> [u8] { pieces.flat_map(piece => piece.written) }
 
+pub spec fn Piece.marks(self) -> [Mark] {
+  match @kind {
+    :plain => plain_marks(@written)
+    :name(owner) => [Mark.name(owner, @written)]
+    :token(owner) => [Mark.token(owner, @written)]
+  }
+}
+
+pub spec fn marks_of(pieces: [Piece]) -> [Mark] { pieces.flat_map(piece => piece.marks()) }
+
 pub type Scanner {
   held: List<u8> = [],
   is_mid_word: Bool = false,  // Plain text that ends in a letter comes just before `held`.
 }
 
-pub fn Scanner.new() -> Scanner { Scanner {} }
+// The marks that it has yet to give out, if `rest` is the rest of the stream.
+pub spec fn Scanner.owes(self, roster: Roster, rest: [u8]) -> [Mark] {
+  marks(roster, @held + rest, @is_mid_word)
+}
+
+pub fn Scanner.new() -> Scanner {
+  claim every roster: Roster {
+    every rest: Stream {
+      result.owes(roster, rest.bytes) == marks(roster, rest.bytes, false)
+    }
+  }
+
+  Scanner {}
+}
 
 pub fn Scanner.push(edit self, roster: Roster, chunk: [u8]) -> List<Piece> {
   claim has_exact_tokens(roster, result)
   claim joined(result) + @held == old @held + chunk  // No byte is lost, added or moved.
+  claim every rest: Stream {
+    (old self).owes(roster, chunk + rest.bytes) == marks_of(result) + @owes(roster, rest.bytes)
+  }
 
   @held.extend(chunk)
   (pieces, used) = scan(roster, @held, false, edit @is_mid_word)
@@ -47,11 +72,16 @@ pub fn Scanner.push(edit self, roster: Roster, chunk: [u8]) -> List<Piece> {
 pub fn Scanner.finish(take self, roster: Roster) -> List<Piece> {
   claim has_exact_tokens(roster, result)
   claim joined(result) == old @held
+  claim marks_of(result) == (old self).owes(roster, [])
 
   scan(roster, @held, true, edit @is_mid_word).0
 }
 
-pub fn scan_all(roster: Roster, text: [u8]) -> List<Piece> { Scanner { held: text }.finish(roster) }
+pub fn scan_all(roster: Roster, text: [u8]) -> List<Piece> {
+  claim marks_of(result) == marks(roster, text, false)
+
+  Scanner { held: text }.finish(roster)
+}
 
 // Returns the pieces, and how many bytes they cover. Tokens are found first, so that a name such as
 // Stan can't break one up.
@@ -59,20 +89,43 @@ fn scan(roster: Roster, text: [u8], is_final: Bool, edit is_mid_word: Bool) -> (
   claim has_exact_tokens(roster, result.0)
   claim result.1 <= text.size and joined(result.0) == text[..result.1]
   claim if is_final { result.1 == text.size }
+  claim if is_final {
+    marks_of(result.0) == marks(roster, text, old is_mid_word)
+  } else {
+    progress(text, old is_mid_word, result.0, result.1, is_mid_word).is_right(roster)
+  }
 
   var pieces = List<Piece>(), at: Size = 0
   while next_token(roster, text, at) is some((start, owner)) {
-    invariant has_exact_tokens(roster, pieces) and at <= text.size and joined(pieces) == text[..at]
+    spec done = progress(text, old is_mid_word, pieces, at, is_mid_word)
 
+    invariant has_exact_tokens(roster, pieces) and at <= text.size and joined(pieces) == text[..at]
+    invariant done.is_right(roster)
+
+    proof marking.marks_next_token(roster, done, start)
     _ = scan_names(roster, text[at..start], true, edit is_mid_word, edit pieces)
     is_mid_word = false
     at = start + token_size
     pieces.push(Piece { kind: :token(owner), written: text[start..at] })
   }
 
-  rest = if is_final { text[at..] } else { trim_partial_token(text[at..]).trim_partial_char() }
-  at += scan_names(roster, rest, is_final, edit is_mid_word, edit pieces)
-  (pieces, at)
+  spec before = pieces
+  spec done = progress(text, old is_mid_word, pieces, at, is_mid_word)
+  proof marking.tokens_shift(roster, text, at)
+  rest = if is_final { text[at..] } else { safe_part(roster, text[at..]) }
+  used = scan_names(roster, rest, is_final, edit is_mid_word, edit pieces)
+  spec names = progress(rest, done.is_mid_word, pieces[before.size..], used, is_mid_word)
+  prove marks_of(pieces) == done.marks + names.marks by {
+    prove pieces == before + pieces[before.size..]
+  }
+
+  proof if is_final {
+    marking.marks_last_names(roster, done)
+  } else {
+    marking.marks_safe_names(roster, done, names)
+  }
+
+  (pieces, at + used)
 }
 
 // Returns the start and the owner of the first customer's token at or after `from`.
@@ -86,8 +139,6 @@ fn next_token(roster: Roster, text: [u8], from: Size) -> (Size, CustomerId)? {
 
   var at = from
   loop {
-    invariant every earlier in from..at { roster.token_at(text, earlier) is none }
-
     proof tokens_have_markers(roster, text, at)
     start = at + try text[at..].find_bytes(marker)
     if roster.owner_of(try text.slice(start, start + token_size)) is some(owner) {
@@ -96,6 +147,17 @@ fn next_token(roster: Roster, text: [u8], from: Size) -> (Size, CustomerId)? {
 
     at = start + 1
   }
+}
+
+// Leaves out what may be the start of a token, or of a character.
+fn safe_part(roster: Roster, text: [u8]) -> [u8] {
+  proved require every at in 0..text.size { roster.token_at(text, at) is none }
+  claim result.is_prefix_of(text) and marking.is_safe_part(roster, result, text)
+
+  trimmed = trim_partial_token(text)
+  part = decoding.whole_chars(trimmed)
+  proof marking.part_is_safe(roster, part, text, trimmed.size)
+  part
 }
 
 fn trim_partial_token(text: [u8]) -> [u8] {
@@ -122,16 +184,37 @@ fn scan_names(
   claim if has_exact_tokens(roster, old pieces) { has_exact_tokens(roster, pieces) }
   claim result <= text.size and joined(pieces) == joined(old pieces) + text[..result]
   claim if is_final { result == text.size }
+  claim (old pieces).is_prefix_of(pieces)
+  claim progress(text, old is_mid_word, pieces[old pieces.size..], result, is_mid_word)
+    .is_right_on_names(roster.spellings.items(), is_final)
+  claim if is_final {
+    marks_of(pieces)
+      == marks_of(old pieces) + marking.name_marks(roster.spellings.items(), text, old is_mid_word)
+  }
 
   var plain_start: Size = 0, at: Size = 0
+  spec items = roster.spellings.items()
+  spec var done = progress(text, is_mid_word, [], 0, is_mid_word)
   while at < text.size {
-    invariant joined(pieces) == joined(old pieces) + text[..plain_start]
+    spec given =
+      progress(text, old is_mid_word, pieces[old pieces.size..], plain_start, is_mid_word)
 
-    match roster.spellings.longest_at_start(text[at..], is_final, is_mid_word) {
+    invariant joined(pieces) == joined(old pieces) + text[..plain_start]
+    invariant (old pieces).is_prefix_of(pieces) and done.is_right_on_names(items, is_final)
+    invariant done
+      == given.advanced(plain_marks(text[plain_start..at]), at - plain_start, is_mid_word)
+
+    found = roster.spellings.longest_at_start(text[at..], is_final, is_mid_word)
+    spec step = marking.first_step(items, text[at..], is_mid_word)
+    proof if found is not :undecided { marking.marks_one_step(items, done, is_final) }
+    match found {
       :nothing => {
-        (char, size) = text.decode_char(at) else (not_utf8, 1)
-        is_mid_word = continues_word(char)
-        at += size
+        char = read_char(text[at..], 0)
+        is_mid_word = char is some((letter, _)) and continues_word(letter)
+        prove step.0 == plain_marks(text[at..at + step.1])
+        prove plain_marks(text[plain_start..at]) + step.0
+          == plain_marks(text[plain_start..at + step.1])
+        at += char?.1 else 1
       }
       :undecided => break
       :found(owner, size) => {
@@ -143,9 +226,14 @@ fn scan_names(
         at = end
       }
     }
+
+    spec done = done.advanced(step.0, step.1, step.2)
   }
 
   add_plain(text[plain_start..at], edit pieces)
+  prove done == progress(text, old is_mid_word, pieces[old pieces.size..], at, is_mid_word)
+  proof if is_final { marking.marks_all_names(items, done) }
+  prove pieces == old pieces + pieces[old pieces.size..]
   at
 }
 

@@ -146,7 +146,6 @@ pub fn Spellings.longest_at_start(
     proof matching.best_is_kept_inside_char(items, text, at, is_mid_word)
     at += size
     spec chars = chars + [char]
-    prove has_short_gaps(chars)
     if gap > 0 { continue }
     prove spelled_by(items, text[..at]) == trie.lookup(items, folded(chars))
     Entry { owner, is_whole_word } = @trie.entry_at(node) else continue

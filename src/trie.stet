@@ -131,7 +131,6 @@ fn Trie.add_child(edit self, parent: NodeId, char: Char) -> NodeId {
 
   node = @nodes.size
   spec path = @paths[parent] + [char]
-  prove every other in @paths { not path.is_prefix_of(other) }
   @nodes[parent].has_children = true
   @nodes.push(Node {})
   @edges[(parent, char)] = node

@@ -31,8 +31,6 @@ pub proof fn best_is_kept_inside_char(items: [Item], text: [u8], at: Int, is_mid
   prove every end in at + 1..last + 1 { spelled_by(items, text[..end]) is none } by {
     decoding.decodes_through_next_char(text, at, end)
   }
-
-  best_is_kept(items, text, at, last, is_mid_word)
 }
 
 proof fn folds_further(start: [Char], chars: [Char]) {
@@ -71,7 +69,6 @@ pub proof fn best_is_kept_after_dead_end(items: [Item], text: [u8], at: Int, is_
     decoding.decodes_through_next_char(text, at, end)
     if decoded(text[..end]) is some(longer) and char_at(text, at) is some(char) {
       chars = decoded(text[..at]) else []
-      folds_further(chars, longer)
       folds_further(chars + [char], longer)
     }
   }
@@ -95,9 +92,6 @@ proof fn matches_alike(items: [Item], text: [u8], whole: [u8], size: Int, is_mid
   claim owner_of_first(items, whole, size, is_mid_word)
     == owner_of_first(items, text, size, is_mid_word)
   claim splits_word(whole, size) == splits_word(text, size)
-
-  prove whole[..size] == text[..size]
-  prove has_letter_at(whole, size) == has_letter_at(text, size)
 }
 
 proof fn best_is_alike(items: [Item], text: [u8], whole: [u8], limit: Int, is_mid_word: Bool) {
@@ -113,12 +107,6 @@ proof fn best_is_alike(items: [Item], text: [u8], whole: [u8], limit: Int, is_mi
   if limit > 0 {
     best_is_alike(items, text, whole, limit - 1, is_mid_word)
     matches_alike(items, text, whole, best_size(items, text, limit - 1, is_mid_word), is_mid_word)
-    if limit < text.size {
-      matches_alike(items, text, whole, limit, is_mid_word)
-    } else {
-      prove whole[..limit] == text and text[..limit] == text
-      prove not has_letter_at(text, limit)
-    }
   }
 }
 
@@ -130,13 +118,11 @@ pub proof fn dead_end_settles(items: [Item], text: [u8], at: Int, is_mid_word: B
       or (is_last_key(items, chars) and not depends_on_next_char(items, text, is_mid_word)))
   claim is_settled(items, text, is_mid_word)
 
-  best_is_kept_after_dead_end(items, text, at, is_mid_word)
   prove every whole: Stream {
     if is_clean_start(text, whole.bytes) {
       name_at_start(items, whole.bytes, is_mid_word) == name_at_start(items, text, is_mid_word)
     }
   } by {
-    prove whole.bytes[..at] == text[..at]
     best_is_kept_after_dead_end(items, whole.bytes, at, is_mid_word)
     best_is_alike(items, text, whole.bytes, at, is_mid_word)
   }

@@ -7,3 +7,13 @@ proof fn tokens_have_markers(roster: Roster, text: [u8], from: Int) {
     if roster.token_at(text, at) is not none { appears_at(text[from..], marker, at - from) }
   }
 }
+
+spec fn progress(
+  text: [u8],
+  was_mid_word: Bool,
+  pieces: [Piece],
+  at: Int,
+  is_mid_word: Bool,
+) -> Progress {
+  Progress { text, was_mid_word, marks: marks_of(pieces), at, is_mid_word }
+}

@@ -1,0 +1,212 @@
+// Lemmas that let a text be marked a part at a time.
+part of marking
+
+// The first `at` bytes of the text have been given these marks. `was_mid_word` is about the start
+// of the text, and `is_mid_word` about the rest.
+pub spec data Progress {
+  text: List<u8>,
+  was_mid_word: Bool,
+  marks: List<Mark>,
+  at: Int,
+  is_mid_word: Bool,
+}
+
+pub spec fn Progress.advanced(self, more: [Mark], size: Int, is_mid_word: Bool) -> Progress {
+  Progress { ..self, marks: @marks + more, at: @at + size, is_mid_word }
+}
+
+// The marks are right whatever follows the text.
+pub spec fn Progress.is_right(self, roster: Roster) -> Bool {
+  opaque
+  0 <= @at <= @text.size and every rest: Stream {
+    marks(roster, @text + rest.bytes, @was_mid_word)
+      == @marks + marks(roster, @text[@at..] + rest.bytes, @is_mid_word)
+  }
+}
+
+// The same, for a text that's all or the start of a stretch with no tokens.
+pub spec fn Progress.is_right_on_names(self, items: [Item], is_final: Bool) -> Bool {
+  opaque
+  0 <= @at <= @text.size and every whole: Stream {
+    if (if is_final { whole.bytes == @text } else { is_clean_start(@text, whole.bytes) }) {
+      name_marks(items, whole.bytes, @was_mid_word)
+        == @marks + name_marks(items, whole.bytes[@at..], @is_mid_word)
+    }
+  }
+}
+
+proof fn rest_is_clean_start(text: [u8], whole: [u8], at: Int) {
+  require is_clean_start(text, whole), 0 <= at <= text.size
+  claim is_clean_start(text[at..], whole[at..])
+}
+
+// The marks of the name or the character that a text starts with, their size, and whether they
+// leave off mid-word.
+pub spec fn first_step(items: [Item], text: [u8], is_mid_word: Bool) -> (List<Mark>, Int, Bool) {
+  require not text.is_empty()
+  claim 0 < result.1 <= text.size
+  claim name_marks(items, text, is_mid_word)
+    == result.0 + name_marks(items, text[result.1..], result.2)
+
+  match name_at_start(items, text, is_mid_word) {
+    some((owner, size)) => ([Mark.name(owner, text[..size])], size, false)
+    none => (plain_marks(text[..first_size(text)]), first_size(text), has_letter_at(text, 0))
+  }
+}
+
+pub proof fn marks_one_step(items: [Item], done: Progress, is_final: Bool) {
+  require 0 <= done.at < done.text.size, done.is_right_on_names(items, is_final)
+  require is_final or matching.is_settled(items, done.text[done.at..], done.is_mid_word)
+
+  spec step = first_step(items, done.text[done.at..], done.is_mid_word)
+  spec next = done.advanced(step.0, step.1, step.2)
+  claim next.is_right_on_names(items, is_final)
+
+  unfold done.is_right_on_names(items, is_final)
+  prove every whole: Stream {
+    if (if is_final { whole.bytes == done.text } else { is_clean_start(done.text, whole.bytes) }) {
+      name_marks(items, whole.bytes, done.was_mid_word)
+        == next.marks + name_marks(items, whole.bytes[next.at..], next.is_mid_word)
+    }
+  } by {
+    if not is_final { rest_is_clean_start(done.text, whole.bytes, done.at) }
+  }
+}
+
+pub proof fn marks_all_names(items: [Item], done: Progress) {
+  require done.is_right_on_names(items, true), done.at == done.text.size
+  claim done.marks == name_marks(items, done.text, done.was_mid_word)
+}
+
+pub proof fn tokens_shift(roster: Roster, text: [u8], from: Int) {
+  require 0 <= from <= text.size
+  claim every at in 0..text.size - from + 1 {
+    roster.token_at(text[from..], at) == roster.token_at(text, from + at)
+  }
+}
+
+// A token that's all there is found whatever follows it.
+proof fn tokens_stay(roster: Roster, text: [u8], rest: [u8]) {
+  claim every at in 0..text.size - token_size + 1 {
+    roster.token_at(text + rest, at) == roster.token_at(text, at)
+  }
+}
+
+// The marks of the names before a token, and of that token.
+pub spec fn marks_through_token(
+  roster: Roster,
+  text: [u8],
+  start: Int,
+  is_mid_word: Bool,
+) -> [Mark] {
+  owner = roster.token_at(text, start) else return []
+  name_marks(roster.spellings.items(), text[..start], is_mid_word)
+    + [Mark.token(owner, text[start..start + token_size])]
+}
+
+proof fn marks_first_token(roster: Roster, text: [u8], rest: [u8], start: Int, is_mid_word: Bool) {
+  require roster.token_at(text, start) is not none
+  require every at in 0..start { roster.token_at(text, at) is none }
+  claim marks(roster, text + rest, is_mid_word)
+    == marks_through_token(roster, text, start, is_mid_word)
+      + marks(roster, text[start + token_size..] + rest, false)
+
+  tokens_stay(roster, text, rest)
+  prove first_token(roster, text + rest) == start
+}
+
+pub proof fn marks_next_token(roster: Roster, done: Progress, start: Int) {
+  require done.is_right(roster),
+    0 <= done.at <= start,
+    roster.token_at(done.text, start) is not none
+  require every at in done.at..start { roster.token_at(done.text, at) is none }
+
+  spec (tail, offset) = (done.text[done.at..], start - done.at)
+  spec next = done.advanced(
+    marks_through_token(roster, tail, offset, done.is_mid_word),
+    offset + token_size,
+    false,
+  )
+  claim next.is_right(roster) and roster.token_at(tail, offset) == roster.token_at(done.text, start)
+
+  tokens_shift(roster, done.text, done.at)
+  prove every rest: Stream {
+    marks(roster, done.text + rest.bytes, done.was_mid_word)
+      == next.marks + marks(roster, done.text[next.at..] + rest.bytes, false)
+  } by {
+    marks_first_token(roster, tail, rest.bytes, offset, done.is_mid_word)
+  }
+}
+
+pub proof fn marks_last_names(roster: Roster, done: Progress) {
+  require done.is_right(roster), 0 <= done.at <= done.text.size
+  require every at in done.at..done.text.size { roster.token_at(done.text, at) is none }
+
+  spec tail = done.text[done.at..]
+  claim marks(roster, done.text, done.was_mid_word)
+    == done.marks + name_marks(roster.spellings.items(), tail, done.is_mid_word)
+
+  prove first_token(roster, tail) == tail.size
+}
+
+// `part` starts the text, and whatever follows the text, it ends before any token, and not inside a
+// character.
+pub spec fn is_safe_part(roster: Roster, part: [u8], text: [u8]) -> Bool {
+  opaque
+  part.is_prefix_of(text) and every rest: Stream {
+    is_clean_start(part, (text + rest.bytes)[..first_token(roster, text + rest.bytes)])
+  }
+}
+
+pub proof fn part_is_safe(roster: Roster, part: [u8], text: [u8], end: Int) {
+  require 0 <= end <= text.size, decoding.ends_between_chars(part, text[..end])
+  require every at in 0..end { roster.token_at(text, at) is none }
+  require every at in 0..end {
+    at <= text.size - token_size or not tokens.fits_form(text[at..])
+  }
+
+  claim is_safe_part(roster, part, text)
+
+  prove every rest: Stream {
+    is_clean_start(part, (text + rest.bytes)[..first_token(roster, text + rest.bytes)])
+  } by {
+    start = first_token(roster, text + rest.bytes)
+    tokens_stay(roster, text, rest.bytes)
+    prove if text.size - token_size < start < text.size { tokens.fits_form(text[start..]) }
+  }
+}
+
+// The rest of a text is marked in the same way once some of its first names are cut off.
+proof fn marks_after_names(roster: Roster, text: [u8], names: Progress) {
+  spec start = first_token(roster, text)
+  spec items = roster.spellings.items()
+
+  require 0 <= names.at <= start
+  require name_marks(items, text[..start], names.was_mid_word)
+    == names.marks + name_marks(items, text[names.at..start], names.is_mid_word)
+
+  claim marks(roster, text, names.was_mid_word)
+    == names.marks + marks(roster, text[names.at..], names.is_mid_word)
+
+  tokens_shift(roster, text, names.at)
+  prove first_token(roster, text[names.at..]) == start - names.at
+}
+
+pub proof fn marks_safe_names(roster: Roster, done: Progress, names: Progress) {
+  require done.is_right(roster), 0 <= done.at <= done.text.size
+  require is_safe_part(roster, names.text, done.text[done.at..])
+  require 0 <= names.at <= names.text.size <= done.text.size - done.at
+  require names.is_right_on_names(roster.spellings.items(), false),
+    names.was_mid_word == done.is_mid_word
+
+  spec next = done.advanced(names.marks, names.at, names.is_mid_word)
+  claim next.is_right(roster)
+
+  unfold names.is_right_on_names(roster.spellings.items(), false)
+  prove every rest: Stream {
+    marks(roster, done.text + rest.bytes, done.was_mid_word)
+      == next.marks + marks(roster, done.text[next.at..] + rest.bytes, next.is_mid_word)
+  } by {
+    marks_after_names(roster, done.text[done.at..] + rest.bytes, names)
+  }
+}
