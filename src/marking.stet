@@ -1,12 +1,12 @@
 // The rules for cutting a whole text into names, tokens and plain bytes. Claims use them to say
 // what the scanner has to find, and none of this is built into the program.
 import ./decoding { Stream, char_at, is_clean_start }
-import ./matching { has_letter_at, name_at_start }
+import ./matching { has_letter_at, name_at_start, spelled_by }
 import ./roster { CustomerId, Roster }
 import ./tokens { token_size }
 import ./trie { Item }
 
-part proofs/marking
+part proofs/marking, proofs/marking_harm
 
 // Plain text has a mark for each byte, so that how it was divided leaves no trace.
 pub spec type Mark = byte(u8) | name(CustomerId, List<u8>) | token(CustomerId, List<u8>)
@@ -51,4 +51,49 @@ pub spec fn marks(roster: Roster, text: [u8], is_mid_word: Bool) -> [Mark] {
   owner = roster.token_at(text, start) else return names
   end = start + token_size
   names + [Mark.token(owner, text[start..end])] + marks(roster, text[end..], false)
+}
+
+// No listed name is left in the plain text, in any case or spacing, unless it has to be a whole
+// word.
+pub proof fn no_name_is_left(roster: Roster, text: [u8], name: [u8], at: Int, is_mid_word: Bool) {
+  require spelled_by(roster.spellings.items(), name) is some(entry) and not entry.is_whole_word
+  decreases text.size
+  claim not has_plain_at(marks(roster, text, is_mid_word), name, at)
+
+  start = first_token(roster, text)
+  names = name_marks(roster.spellings.items(), text[..start], is_mid_word)
+  no_name_is_left_between_tokens(roster.spellings.items(), text[..start], name, at, is_mid_word)
+  if roster.token_at(text, start) is not none {
+    no_name_is_left(roster, text[start + token_size..], name, at - names.size - 1, false)
+    prove if at <= names.size < at + name.size {
+      not has_plain_at(marks(roster, text, is_mid_word), name, at)
+    } by {
+      prove marks(roster, text, is_mid_word)[names.size] is :token(_, _)
+    }
+  }
+}
+
+// Whatever is marked as a customer's name is one of that customer's spellings.
+pub proof fn no_name_is_mistaken(roster: Roster, text: [u8], is_mid_word: Bool) {
+  decreases text.size
+  claim has_true_names(roster.spellings.items(), marks(roster, text, is_mid_word))
+
+  start = first_token(roster, text)
+  no_name_is_mistaken_between_tokens(roster.spellings.items(), text[..start], is_mid_word)
+  if roster.token_at(text, start) is not none {
+    no_name_is_mistaken(roster, text[start + token_size..], false)
+  }
+}
+
+spec fn has_plain_at(all: [Mark], text: [u8], at: Int) -> Bool {
+  0 <= at <= all.size - text.size
+    and every offset, byte in text { all[at + offset] == Mark.byte(byte) }
+}
+
+spec fn has_true_names(items: [Item], all: [Mark]) -> Bool {
+  every mark in all {
+    if mark is :name(owner, written) {
+      spelled_by(items, written) is some(entry) and entry.owner == owner
+    }
+  }
 }

@@ -12,11 +12,15 @@ pub spec fn has_short_gaps(chars: [Char]) -> Bool {
   chars.is_empty() or (gap_at_end(chars) <= 1000 and has_short_gaps(chars[..chars.size - 1]))
 }
 
-// The entry of the spelling that these bytes are one way to write.
-pub spec fn spelled_by(items: [Item], written: [u8]) -> Entry? {
+// The folded spelling that these bytes are one way to write. It's none if they can't be a name.
+pub spec fn key_written_as(written: [u8]) -> List<Char>? {
   chars = try decoded(written)
   if chars.is_empty() or gap_at_end(chars) > 0 or not has_short_gaps(chars) { return none }
-  lookup(items, folded(chars))
+  folded(chars)
+}
+
+pub spec fn spelled_by(items: [Item], written: [u8]) -> Entry? {
+  lookup(items, try key_written_as(written))
 }
 
 pub spec fn has_letter_at(text: [u8], at: Int) -> Bool {

@@ -1,6 +1,9 @@
 // The plan: who the customers are, what analyzes the records, and who reads the results.
 import json { Json }
 import scan
+import unicode
+import ./folding
+import ./matching
 import ./clearance { Clearance }
 import ./roster { Customer, CustomerId, Roster }
 import ./spellings { items_for }
@@ -25,12 +28,30 @@ pub data Audience { name: Text, report: Text, clearance: Clearance }
 // The message gives a position and never quotes the plan, which is full of secret names.
 pub data InvalidPlan { message: Text }
 
+spec fn CustomerEntry.names(self) -> [Text] { [@name] + @aliases }
+
 // Each customer's name and aliases, with its position in the list as their owner.
 spec fn items_of(entries: [CustomerEntry]) -> [Item] {
+  // Each item comes from a name or an alias of its own customer.
+  claim every item in result {
+    item.entry.owner < entries.size
+      and item.entry.is_whole_word == entries[item.entry.owner].whole_words
+      and any name in entries[item.entry.owner].names() { items_for(name, item.entry).has(item) }
+  }
+
+  // No name or alias is left out.
+  claim every owner, customer in entries {
+    every name in customer.names() {
+      every item in items_for(name, Entry { owner, is_whole_word: customer.whole_words }) {
+        result.has(item)
+      }
+    }
+  }
+
   last = entries.last() else return []
   entry = Entry { owner: entries.size - 1, is_whole_word: last.whole_words }
   items_of(entries[..entries.size - 1])
-    + ([last.name] + last.aliases).flat_map(spelling => items_for(spelling, entry))
+    + last.names().flat_map(spelling => items_for(spelling, entry))
 }
 
 // The roster has just these customers and their spellings, and each token comes from the name.
@@ -40,6 +61,25 @@ spec fn lists_customers(roster: Roster, entries: [CustomerEntry], key: tokens.Ke
     and every id, customer in roster.customers {
       customer.name == entries[id].name and customer.token == tokens.for_name(key, customer.name)
     }
+}
+
+// A customer's name or alias is recognized as that customer's, however it's written.
+pub proof fn every_name_is_known(
+  roster: Roster,
+  entries: [CustomerEntry],
+  owner: CustomerId,
+  name: Text,
+  written: [u8],
+) {
+  require roster.spellings.items() == items_of(entries),
+    owner < entries.size,
+    entries[owner].names().has(name)
+  require matching.key_written_as(written) == folding.folded_text(unicode.trim(name))
+  claim matching.spelled_by(roster.spellings.items(), written)
+    == Entry { owner, is_whole_word: entries[owner].whole_words }
+
+  entry = Entry { owner, is_whole_word: entries[owner].whole_words }
+  prove items_of(entries).has(items_for(name, entry)[0])
 }
 
 // The clearance is for the customers that the entry allows, and no others.

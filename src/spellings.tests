@@ -74,3 +74,12 @@ test "a spelling can't be blank, or belong to two customers" {
   var spellings = spellings_of(["Acme"])
   expect spellings.add("ACME", 0) succeeds
 }
+
+test "any name is found as it's listed, and in its other cases and forms" (name: Text) {
+  trimmed = unicode.trim(name)
+  if trimmed.is_empty() { return }
+  for text in [copy trimmed, unicode.nfc(trimmed), unicode.nfd(trimmed)] {
+    expect matches_whole(name, text)
+    expect matches_whole(name, unicode.upper(text)) and matches_whole(name, unicode.lower(text))
+  }
+}
