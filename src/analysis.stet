@@ -3,11 +3,16 @@
 // The commands aren't piped to each other directly. Their bytes pass through here, so that a
 // command's input only ends once the command before it has succeeded.
 import io
+import net
 import tasks
-import ./clearance { Clearance }
+import ./clearance { Clearance, masked }
+import ./decoding { Stream }
+import ./marking { Mark, marks }
 import ./job { Failure, Job }
 import ./roster { Roster }
-import ./scanner { Scanner }
+import ./scanner { Scanner, marks_of }
+
+part proofs/analysis
 
 pub fn start(commands: [Text]) -> List<Job> {
   var chain = List<Job>()
@@ -18,6 +23,10 @@ pub fn start(commands: [Text]) -> List<Job> {
 // Passes the last command's output to `on_results`, and returns once every command has succeeded.
 pub fn run(roster: Roster, chain: [Job], on_results: fn([u8]) fails Failure) {
   require not chain.is_empty()
+  claim before send_masked_input(_, first) { identical(first, chain[0]) }
+  claim before copy_output(from, to) {
+    any at in 1..chain.size { identical(from, chain[at - 1]) and identical(to, chain[at]) }
+  }
 
   _ = tasks.all(
     () => {
@@ -42,12 +51,53 @@ fn feed(roster: Roster, first: Job) {
   )
 }
 
+spec fn input_so_far() -> [u8] {
+  read_input.calls.flat_map(call => if call.result is some(some(chunk)) { chunk } else { [] })
+}
+
+spec fn sent_so_far() -> [u8] { Net.write.calls.flat_map(call => call.args.bytes) }
+
+spec fn masked_text(roster: Roster, text: [u8]) -> [u8] {
+  masked(roster, marks(roster, text, false))
+}
+
+// `sent` is the start of the masked input, whatever the rest of the input turns out to be.
+spec fn is_safe_to_send(roster: Roster, input: [u8], sent: [u8]) -> Bool {
+  every rest: Stream { sent.is_prefix_of(masked_text(roster, input + rest.bytes)) }
+}
+
 fn send_masked_input(roster: Roster, first: Job) {
-  var scanner = Scanner.new()
-  while read_input() is some(chunk) {
-    if not first.send(Clearance.nobody().render(roster, scanner.push(roster, chunk))) { return }
+  claim before Job.send(job, _) { identical(job, first) }
+  claim before Net.write(_, bytes) {
+    if read_input returned none {
+      sent_so_far() + bytes == masked_text(roster, input_so_far())
+    } else {
+      is_safe_to_send(roster, input_so_far(), sent_so_far() + bytes)
+    }
   }
 
+  // The command's input only ends once it has been sent everything.
+  claim before Job.end_input {
+    read_input returned none and sent_so_far() == masked_text(roster, input_so_far())
+  }
+
+  var scanner = Scanner.new()
+  spec var input: List<u8> = []
+  spec var sent: List<u8> = []
+  while read_input() is some(chunk) {
+    invariant not (read_input returned none) and input == input_so_far() and sent == sent_so_far()
+    invariant is_in_step(roster, scanner, input, sent)
+
+    spec before = scanner
+    pieces = scanner.push(roster, chunk)
+    bytes = Clearance.nobody().render(roster, pieces)
+    proof stays_in_step(roster, before, scanner, input, sent, chunk, marks_of(pieces))
+    spec input = input + chunk
+    spec sent = sent + bytes
+    if not first.send(bytes) { return }
+  }
+
+  proof ends_in_step(roster, scanner, input, sent)
   _ = first.send(Clearance.nobody().render(roster, scanner.finish(roster)))
   first.end_input()
 }
@@ -64,6 +114,14 @@ fn link(from: Job, to: Job) {
 
 // Returns false if `to` stopped reading first.
 fn copy_output(from: Job, to: Job) -> Bool {
+  // A later command gets nothing but what the one before it printed.
+  claim before Job.send(job, bytes) {
+    identical(job, to)
+      and last Job.read_output(source) returned some(chunk)
+      and identical(source, from)
+      and chunk == bytes
+  }
+
   while from.read_output() is some(chunk) {
     if not to.send(chunk) {
       from.close_output()

@@ -1,11 +1,31 @@
 // standins --plan FILE --key FILE --out FOLDER < RECORDS
 import cli
 import io
+import net
 import sockets
 import system
-import ./job
+import ./analysis
+import ./job { Job }
 import ./relay
+import ./report { Report }
 import ./setup
+
+// The input is only read in order to be masked, by the plan's own list of customers.
+claim never uses Stdin except [analysis.read_input]
+claim never uses analysis.read_input except [analysis.send_masked_input]
+
+claim before analysis.send_masked_input(roster, _) {
+  any setup.load_plan returned plan { identical(roster, plan.roster) }
+}
+
+// Only these write to a command, and each has claims about what it sends.
+claim never uses Net.write except [Job.send]
+claim never uses Job.send except [analysis.send_masked_input, analysis.copy_output, Report.send]
+claim never uses analysis.copy_output except [analysis.run]
+
+claim before analysis.run(_, chain, _) {
+  any analysis.start returned started { identical(chain, started) }
+}
 
 // Runs standard input through a chain of analysis commands, with tokens in place of secret names.
 // Each audience's report command then gets the results, with the names that it may see.

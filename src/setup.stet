@@ -10,6 +10,10 @@ import ./tokens
 pub data BadSetup { message: Text }
 
 pub fn load_plan(plan_file: Path, key_file: Path) -> Plan {
+  claim if succeeds {
+    any plan.parse returned parsed { identical(result, parsed) }
+  }
+
   source = io.read_text(plan_file) catch e {
     fail BadSetup { message: "can't read the plan: {e.reason}" }
   }
