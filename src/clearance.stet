@@ -69,7 +69,6 @@ fn Clearance.render_piece(self, roster: Roster, piece: Piece) -> List<u8> {
 }
 
 pub fn Clearance.render(self, roster: Roster, pieces: [Piece]) -> List<u8> {
-  claim result == pieces.flat_map(piece => @render_piece(roster, piece))
   claim result == @view(roster, marks_of(pieces))
 
   var output = List<u8>()

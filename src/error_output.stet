@@ -1,17 +1,22 @@
 // Passes the commands' error output on, under the same rules as the results.
 import tasks
-import ./clearance { Clearance }
+import ./clearance { Clearance, masked }
 import ./job { Failure, Job }
 import ./listing { Listing }
+import ./marking
 import ./report { Report }
 import ./roster { Roster }
-import ./scanner { Piece, Scanner }
+import ./scanner { Piece, Scanner, marks_of }
 
 // A line that grows past this is passed on in parts.
 const max_held_bytes = 64 << 10
 
 // Returns when every command has closed its error output, and says whether a token was listed.
 pub fn relay(roster: Roster, chain: [Job], reports: [Report]) -> Bool {
+  claim before relay_from_analysis(_, job, _) {
+    any each in chain { identical(job, each) }
+  }
+
   (has_findings, _) = tasks.all(
     () => tasks.map(chain, job => relay_from_analysis(roster, job, reports)),
     () => tasks.map(reports, report => relay_from_report(roster, report)),
@@ -24,10 +29,7 @@ pub fn relay(roster: Roster, chain: [Job], reports: [Report]) -> Bool {
 fn relay_from_analysis(roster: Roster, job: Job, reports: [Report]) -> Bool {
   var listing = Listing.new("errors of {job.label}")
   read_lines(roster, job, lines => {
-    if Stderr.write(Clearance.nobody().render(roster, lines)) is :failed(reason) {
-      fail Failure { message: "error output was lost: {reason}" }
-    }
-
+    print_masked(roster, lines)
     for report in reports { report.log_errors(roster, lines) }
     for piece in lines { listing.push(roster, piece.written) }
   })
@@ -36,9 +38,21 @@ fn relay_from_analysis(roster: Roster, job: Job, reports: [Report]) -> Bool {
   listing.has_findings
 }
 
+fn print_masked(roster: Roster, lines: [Piece]) {
+  claim before Stderr.write(bytes) { bytes == masked(roster, marks_of(lines)) }
+
+  if Stderr.write(Clearance.nobody().render(roster, lines)) is :failed(reason) {
+    fail Failure { message: "error output was lost: {reason}" }
+  }
+}
+
 // Only its own audience gets this. A report has real names, and may print one in a form that no
 // scan would find, such as cut short.
 fn relay_from_report(roster: Roster, report: Report) {
+  claim before Job.read_errors(job) { identical(job, report.job) }
+  claim before Report.log_errors(reader, _, _) { identical(reader, report) }
+  claim print_masked never called and Listing.push never called
+
   read_lines(roster, report.job, lines => report.log_errors(roster, lines))
 }
 
@@ -57,11 +71,23 @@ fn read_lines(roster: Roster, job: Job, on_lines: fn([Piece]) fails Failure) {
 
 // Removes and returns the pieces up to the last line break that isn't inside a name.
 fn take_lines(edit pending: List<Piece>) -> List<Piece> {
+  claim marks_of(result) + marks_of(pending) == marks_of(old pending)
+
   for index in reverse 0..pending.size {
     if pending[index].kind is :plain and pending[index].written.find_last('\n') is some(at) {
+      spec whole = pending[index]
+      prove pending == pending[..index] + [whole] + pending[index + 1..]
+      prove marks_of(pending)
+        == marks_of(pending[..index]) + whole.marks() + marks_of(pending[index + 1..])
       unfinished = pending[index].written.split_off(at + 1)
+      spec tail = marking.plain_marks(unfinished)
+      prove whole.marks() == pending[index].marks() + tail
       var rest = pending.split_off(index + 1)
+      prove pending == (old pending)[..index] + [pending[index]]
+        and rest == (old pending)[index + 1..]
+      prove marks_of(pending) == marks_of((old pending)[..index]) + pending[index].marks()
       if not unfinished.is_empty() { rest.insert(0, Piece { kind: :plain, written: unfinished }) }
+      prove marks_of(rest) == tail + marks_of((old pending)[index + 1..])
       return replace(edit pending, rest)
     }
   }

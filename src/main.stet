@@ -1,22 +1,27 @@
 // standins --plan FILE --key FILE --out FOLDER < RECORDS
 import cli
+import exec
 import io
 import net
 import sockets
 import system
 import ./analysis
+import ./error_output
 import ./job { Job }
+import ./listing { Listing }
 import ./relay
 import ./report { Report }
 import ./setup
 
-// The input is only read in order to be masked, by the plan's own list of customers.
+claim before relay.run(plan, _) {
+  any setup.load_plan returned loaded { identical(plan, loaded) }
+}
+
+claim never uses exec.start except [relay.run]
+
+// The input is only read in order to be masked.
 claim never uses Stdin except [analysis.read_input]
 claim never uses analysis.read_input except [analysis.send_masked_input]
-
-claim before analysis.send_masked_input(roster, _) {
-  any setup.load_plan returned plan { identical(roster, plan.roster) }
-}
 
 // Only these write to a command, and each has claims about what it sends.
 claim never uses Net.write except [Job.send]
@@ -26,6 +31,39 @@ claim never uses analysis.copy_output except [analysis.run]
 claim before analysis.run(_, chain, _) {
   any analysis.start returned started { identical(chain, started) }
 }
+
+// Only these read what a command printed, or write to a file or a standard stream.
+claim never uses Job.read_output except [analysis.run, Report.save_output]
+
+claim never uses Job.read_errors except [
+  error_output.relay_from_analysis,
+  error_output.relay_from_report,
+]
+
+claim never uses error_output.relay_from_analysis except [error_output.relay]
+
+claim never uses files except [
+  setup.load_plan,
+  setup.claim_folder,
+  exec.start,
+  Report.start,
+  Report.save_output,
+  Report.log_errors,
+  Report.publish,
+]
+
+claim never uses Stdout except [Listing.print, cli.read, cli.report]
+
+claim never uses Log except [
+  error_output.print_masked,
+  relay.complain,
+  setup.make_key,
+  cli.read,
+  cli.report,
+  io.report,
+  io.lock,
+  io.append_lines,
+]
 
 // Runs standard input through a chain of analysis commands, with tokens in place of secret names.
 // Each audience's report command then gets the results, with the names that it may see.

@@ -18,6 +18,16 @@ pub table Outcome | exit_code: u8 {
 }
 
 pub fn run(plan: Plan, folder: Path) -> Outcome {
+  // Each report is for one of the plan's audiences, and names are found and shown by its roster.
+  claim before Report.start(_, audience) {
+    any each in plan.audiences { identical(audience, each) }
+  }
+
+  claim before analysis.send_masked_input(roster, _) { identical(roster, plan.roster) }
+  claim before Scanner.push(_, roster, _) { identical(roster, plan.roster) }
+  claim before Scanner.finish(_, roster) { identical(roster, plan.roster) }
+  claim before clearance.Clearance.render(_, roster, _) { identical(roster, plan.roster) }
+
   start_and_relay(plan, folder) catch e {
     complain(plan.roster, e.message)
     :failed
@@ -67,6 +77,10 @@ fn fan_out(roster: Roster, chain: [Job], reports: [Report]) -> Bool {
 
   var scanner = Scanner.new(), listing = Listing.new("results")
   analysis.run(roster, chain, chunk => {
+    claim before Report.send(_, _, pieces) {
+      any Scanner.push(_, _, pushed) returned scanned { pushed == chunk and pieces == scanned }
+    }
+
     listing.push(roster, chunk)
     results = scanner.push(roster, chunk)
     for report in reports { report.send(roster, results) }

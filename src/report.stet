@@ -4,7 +4,7 @@ import ./clearance { Clearance }
 import ./job { Failure, Job }
 import ./plan { Audience }
 import ./roster { Roster }
-import ./scanner { Piece }
+import ./scanner { Piece, marks_of }
 
 // A report is written to `partial`, and only gets its real name once it's known to be complete.
 pub data Files { partial: Path, complete: Path, errors: Path }
@@ -22,6 +22,15 @@ pub fn Files.all(self) -> List<Path> { [@partial, @complete, @errors] }
 pub type Report { pub readonly job: Job, clearance: Clearance, files: Files, partial: io.File }
 
 pub fn Report.start(folder: Path, audience: Audience) -> Report {
+  // The command, the clearance and the files are all this one audience's.
+  claim if succeeds {
+    identical(result.clearance, audience.clearance)
+      and identical(result.files, files_of(folder, audience))
+      and any Job.start(_, command) returned job {
+        command == audience.report and identical(job, result.job)
+      }
+  }
+
   label = "the report for {audience.name}"
   files = files_of(folder, audience)
   partial = io.create_new(files.partial, replacing: none) catch e { fail save_failure(label, e) }
@@ -31,6 +40,12 @@ pub fn Report.start(folder: Path, audience: Audience) -> Report {
 
 // A report may stop reading early. Its exit code then says whether it succeeded.
 pub fn Report.send(self, roster: Roster, results: [Piece]) {
+  claim before Job.send(job, bytes) {
+    identical(job, @job) and bytes == @clearance.view(roster, marks_of(results))
+  }
+
+  claim Job.send.calls.size == 1
+
   _ = @job.send(@clearance.render(roster, results))
 }
 
@@ -38,12 +53,27 @@ pub fn Report.end_results(self) { @job.end_input() }
 
 // The command isn't given the file itself, since it might ignore a full disk and exit with 0.
 pub fn Report.save_output(self) {
+  claim before io.File.add(file, bytes) {
+    identical(file, @partial) and last Job.read_output returned some(chunk) and chunk == bytes
+  }
+
+  claim before Job.read_output(job) { identical(job, @job) }
+  claim never uses files except [io.File.add]
+
   while @job.read_output() is some(chunk) {
     @partial.add(chunk) catch e { fail save_failure(@job.label, e) }
   }
 }
 
 pub fn Report.log_errors(self, roster: Roster, lines: [Piece]) {
+  claim before io.append_lines(file, bytes, header, _) {
+    identical(file, @files.errors)
+      and header.is_empty()
+      and bytes == @clearance.view(roster, marks_of(lines))
+  }
+
+  claim never uses files except [io.append_lines]
+
   io.append_lines(@files.errors, @clearance.render(roster, lines)) catch e {
     fail save_failure("the errors of {@job.label}", e)
   }
