@@ -23,6 +23,10 @@ pub fn start(commands: [Text]) -> List<Job> {
 // Passes the last command's output to `on_results`, and returns once every command has succeeded.
 pub fn run(roster: Roster, chain: [Job], on_results: fn([u8]) fails Failure) {
   require not chain.is_empty()
+  claim if succeeds {
+    every job in chain { has_succeeded(job) }
+  }
+
   claim before send_masked_input(_, first) { identical(first, chain[0]) }
   claim before copy_output(from, to) {
     any at in 1..chain.size { identical(from, chain[at - 1]) and identical(to, chain[at]) }
@@ -106,7 +110,17 @@ fn read_input() -> List<u8>? {
   io.read_stdin_chunk() catch e { fail Failure { message: "can't read the input: {e.reason}" } }
 }
 
+// The command was waited for, and how it ended passed the check.
+pub spec fn has_succeeded(job: Job) -> Bool {
+  any Job.wait(waited) returned ending {
+    identical(waited, job) and Job.check(ending: ending) returned _
+  }
+}
+
 fn link(from: Job, to: Job) {
+  claim before Job.end_input { has_succeeded(from) }
+  claim if succeeds { has_succeeded(from) }
+
   (was_cut_off, ending) = tasks.all(() => not copy_output(from, to), () => from.wait())
   from.check(ending, was_cut_off)
   to.end_input()

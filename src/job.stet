@@ -99,6 +99,8 @@ pub fn Job.stop(self) { _ = exec.stop(@child, :term, stop_grace) }
 // Fails unless the command succeeded. `was_cut_off` means that its reader had had enough, as `head`
 // may, and SIGPIPE is then the usual way to end.
 pub fn Job.check(self, ending: Ending, was_cut_off: Bool) {
+  claim succeeds == (ending is :exited(0) or (was_cut_off and ending is :exited(141) | :killed(13)))
+
   problem: Text = match ending {
     :exited(0) => return
     :exited(code) if was_cut_off and code == 128 + sigpipe => return

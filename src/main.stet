@@ -65,6 +65,9 @@ claim never uses Log except [
   io.append_lines,
 ]
 
+// Only `relay.relay` saves a report as complete, and its claim says when.
+claim never uses Report.publish except [relay.relay]
+
 // Runs standard input through a chain of analysis commands, with tokens in place of secret names.
 // Each audience's report command then gets the results, with the names that it may see.
 // Tokens that the analysis damaged or invented are listed on standard output.

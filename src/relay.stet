@@ -58,6 +58,11 @@ fn start_and_relay(plan: Plan, folder: Path) -> Outcome {
 
 // A report that fails doesn't stop the others, but an analysis that fails stops everything.
 fn relay(roster: Roster, chain: [Job], reports: [Report]) -> Outcome {
+  claim before Report.publish(report) {
+    fan_out returned _
+      and any wait_for_report(_, waited) returned true { identical(waited, report) }
+  }
+
   (has_findings, successes) = tasks.all(
     () => fan_out(roster, chain, reports),
     () => tasks.map(reports, report => wait_for_report(roster, report)),
@@ -74,6 +79,7 @@ fn relay(roster: Roster, chain: [Job], reports: [Report]) -> Outcome {
 fn fan_out(roster: Roster, chain: [Job], reports: [Report]) -> Bool {
   // A report is never told that its input is complete unless the whole analysis has succeeded.
   claim before Report.end_results { analysis.run returned _ }
+  claim if succeeds { analysis.run returned _ }
 
   var scanner = Scanner.new(), listing = Listing.new("results")
   analysis.run(roster, chain, chunk => {
@@ -98,6 +104,11 @@ fn fan_out(roster: Roster, chain: [Job], reports: [Report]) -> Bool {
 
 // Returns whether it succeeded.
 fn wait_for_report(roster: Roster, report: Report) -> Bool {
+  claim if succeeds and result {
+    Report.save_output returned _
+      and any Job.wait(job) returned ending { identical(job, report.job) and ending is :exited(0) }
+  }
+
   (_, ending) = tasks.all(() => report.save_output(), () => report.job.wait())
   report.job.check(ending, was_cut_off: false) catch e {
     complain(roster, e.message)
