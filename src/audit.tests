@@ -1,4 +1,4 @@
-import ./samples { ChunkSize, Fragment, acme, bank, sample_roster, text_of }
+import ./samples { ChunkSize, Fragment, acme, bank, listed, sample_roster, text_of }
 
 fn audited(text: [u8], chunk_size: Int) -> List<Text> {
   roster = sample_roster()
@@ -54,4 +54,19 @@ test "a line's findings come as soon as it ends" {
 test "dividing the text changes no finding" (fragments: List<Fragment>, chunk_size: ChunkSize) {
   text = text_of(fragments)
   expect audited(text, chunk_size) == audited(text, text.size + 1)
+}
+
+// Takes out the customers' tokens, and looks for markers and codes in what's left.
+fn has_bad_token(text: Str) -> Bool {
+  var rest = copy text
+  for row in listed { rest = rest.replace(row[0], "#") }
+  rest.upper_ascii().contains("STANDIN_") or listed.any(row => rest.contains(row[0][8..26]))
+}
+
+test "something is listed just when a line has a bad token" (fragments: List<Fragment>) {
+  text = text_of(fragments)
+  findings = audited(text, 7)
+  for index, line in text.split('\n').list() {
+    expect findings.any(finding => finding.starts_with("{index + 1} ")) == has_bad_token(line)
+  }
 }
