@@ -3,7 +3,7 @@ import unicode
 import ./decoding { decoded }
 
 // Characters that fold to the same one match each other.
-pub fn fold(char: Char) -> Char {
+pub inline fn fold(char: Char) -> Char {
   if char.is_space() { ' ' } else if char == '’' { '\'' } else { unicode.fold_char(char) }
 }
 
@@ -73,20 +73,29 @@ pub proof fn folds_one_more(chars: [Char], char: Char) {
 
 const expansions: Map<Char, Parts> = find_expansions()
 
-// No later character has a case or parts.
-const last_expanded = 0x2fa1d
+// No character outside these ranges has parts. Leaving the others out keeps builds quick.
+const ranges_to_search = [
+  (0x80, 0x3100),
+  (0xa640, 0xd7a4),
+  (0xf900, 0x1_2000),
+  (0x1_6000, 0x1_7000),
+  (0x1_d000, 0x1_d200),
+  (0x2_f800, 0x2_fa1e),
+]
 
 fn find_expansions() -> Map<Char, Parts> {
   var found = Map<Char, Parts>(), codes = List<Int>()
-  for code in 0x80..=last_expanded {
-    char = Char.of(u32(code)) else continue
-    codes.clear()
-    unicode.push_nfd_codes(edit codes, char)
-    if codes == [code] and not unicode.is_lower(char) and not unicode.is_upper(char) { continue }
+  for (start, end) in ranges_to_search {
+    for code in start..end {
+      char = Char(u32(code))
+      codes.clear()
+      unicode.push_nfd_codes(edit codes, char)
+      if codes == [code] and not continues_word(char) { continue }
 
-    // By way of capitals, since those of ı and i are the same.
-    parts = unicode.nfd(unicode.upper(unicode.fold_full("{char}"))).char_list().map(fold)
-    if parts != [fold(char)] { found[char] = parts }
+      // By way of capitals, since those of ı and i are the same.
+      parts = unicode.nfd(unicode.upper(unicode.fold_full("{char}"))).char_list().map(fold)
+      if parts != [fold(char)] { found[char] = parts }
+    }
   }
 
   found

@@ -23,11 +23,13 @@ pub type Spellings { trie: Trie }
 // The folded spellings, and whose they are.
 pub spec fn Spellings.items(self) -> [Item] { @trie.items }
 
-// The three differ only if a letter has several accents, which they may put in different orders.
+// A spelling is also listed in the normal forms, which may put a letter's accents in another order.
 pub spec fn items_for(spelling: Str, entry: Entry) -> [Item] {
   trimmed = unicode.trim(spelling)
+  item = Item { key: folded_text(trimmed), entry }
+  if trimmed.is_ascii() { return [item] }
   [
-    Item { key: folded_text(trimmed), entry },
+    item,
     Item { key: folded_text(unicode.nfc(trimmed)), entry },
     Item { key: folded_text(unicode.nfd(trimmed)), entry },
   ]
@@ -55,6 +57,7 @@ pub fn Spellings.add(edit self, spelling: Str, owner: CustomerId, is_whole_word:
   trimmed = unicode.trim(spelling)
   if trimmed.is_empty() { fail Refusal.blank }
   @insert(trimmed, owner, is_whole_word)
+  if trimmed.is_ascii() { return }
   @insert(unicode.nfc(trimmed), owner, is_whole_word)
   @insert(unicode.nfd(trimmed), owner, is_whole_word)
 }

@@ -78,7 +78,7 @@ pub fn Trie.has_children(self, node: NodeId) -> Bool {
   @nodes[node].has_children
 }
 
-pub fn Trie.child(self, node: NodeId, char: Char) -> NodeId? {
+pub inline fn Trie.child(self, node: NodeId, char: Char) -> NodeId? {
   proved require node < @paths.size
   claim match result {
     some(next) => @is_at(next, @paths[node] + [char])
