@@ -72,11 +72,7 @@ pub fn Clearance.render(self, roster: Roster, pieces: [Piece]) -> List<u8> {
   claim result == @view(roster, marks_of(pieces))
 
   var output = List<u8>()
-  for at, piece in pieces {
-    invariant output == @view(roster, marks_of(pieces[..at]))
-
-    output.extend(@render_piece(roster, piece))
-  }
+  for piece in pieces { output.extend(@render_piece(roster, piece)) }
 
   output
 }

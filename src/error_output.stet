@@ -76,16 +76,13 @@ fn take_lines(edit pending: List<Piece>) -> List<Piece> {
   for index in reverse 0..pending.size {
     if pending[index].kind is :plain and pending[index].written.find_last('\n') is some(at) {
       spec whole = pending[index]
-      prove pending == pending[..index] + [whole] + pending[index + 1..]
       prove marks_of(pending)
         == marks_of(pending[..index]) + whole.marks() + marks_of(pending[index + 1..])
       unfinished = pending[index].written.split_off(at + 1)
       spec tail = marking.plain_marks(unfinished)
-      prove whole.marks() == pending[index].marks() + tail
       var rest = pending.split_off(index + 1)
       prove pending == (old pending)[..index] + [pending[index]]
         and rest == (old pending)[index + 1..]
-      prove marks_of(pending) == marks_of((old pending)[..index]) + pending[index].marks()
       if not unfinished.is_empty() { rest.insert(0, Piece { kind: :plain, written: unfinished }) }
       prove marks_of(rest) == tail + marks_of((old pending)[index + 1..])
       return replace(edit pending, rest)

@@ -65,11 +65,6 @@ pub proof fn no_name_is_left(roster: Roster, text: [u8], name: [u8], at: Int, is
   no_name_is_left_between_tokens(roster.spellings.items(), text[..start], name, at, is_mid_word)
   if roster.token_at(text, start) is not none {
     no_name_is_left(roster, text[start + token_size..], name, at - names.size - 1, false)
-    prove if at <= names.size < at + name.size {
-      not has_plain_at(marks(roster, text, is_mid_word), name, at)
-    } by {
-      prove marks(roster, text, is_mid_word)[names.size] is :token(_, _)
-    }
   }
 }
 

@@ -26,24 +26,9 @@ proof fn stays_in_step(
 
   claim is_in_step(roster, after, input + chunk, sent + masked(roster, given))
   claim is_safe_to_send(roster, input + chunk, sent + masked(roster, given))
-
-  unfold is_in_step(roster, before, input, sent)
-  prove every rest: Stream {
-    masked_text(roster, input + chunk + rest.bytes)
-      == sent + masked(roster, given) + masked(roster, after.owes(roster, rest.bytes))
-  } by {
-    longer = Stream { bytes: chunk + rest.bytes }
-    prove masked_text(roster, input + longer.bytes)
-      == sent + masked(roster, before.owes(roster, longer.bytes))
-    prove input + longer.bytes == input + chunk + rest.bytes
-  }
 }
 
 proof fn ends_in_step(roster: Roster, scanner: Scanner, input: [u8], sent: [u8]) {
   require is_in_step(roster, scanner, input, sent)
   claim masked_text(roster, input) == sent + masked(roster, scanner.owes(roster, []))
-
-  nothing = Stream { bytes: [] }
-  prove masked_text(roster, input + nothing.bytes)
-    == sent + masked(roster, scanner.owes(roster, nothing.bytes))
 }

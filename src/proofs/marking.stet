@@ -129,7 +129,6 @@ pub proof fn marks_next_token(roster: Roster, done: Progress, start: Int) {
   )
   claim next.is_right(roster) and roster.token_at(tail, offset) == roster.token_at(done.text, start)
 
-  tokens_shift(roster, done.text, done.at)
   prove every rest: Stream {
     marks(roster, done.text + rest.bytes, done.was_mid_word)
       == next.marks + marks(roster, done.text[next.at..] + rest.bytes, false)
@@ -171,7 +170,6 @@ pub proof fn part_is_safe(roster: Roster, part: [u8], text: [u8], end: Int) {
     is_clean_start(part, (text + rest.bytes)[..first_token(roster, text + rest.bytes)])
   } by {
     start = first_token(roster, text + rest.bytes)
-    tokens_stay(roster, text, rest.bytes)
     prove if text.size - token_size < start < text.size { tokens.fits_form(text[start..]) }
   }
 }
@@ -202,7 +200,6 @@ pub proof fn marks_safe_names(roster: Roster, done: Progress, names: Progress) {
   spec next = done.advanced(names.marks, names.at, names.is_mid_word)
   claim next.is_right(roster)
 
-  unfold names.is_right_on_names(roster.spellings.items(), false)
   prove every rest: Stream {
     marks(roster, done.text + rest.bytes, done.was_mid_word)
       == next.marks + marks(roster, done.text[next.at..] + rest.bytes, next.is_mid_word)

@@ -8,11 +8,7 @@ proof fn plain_start_is_copied(items: [Item], text: [u8], start: [u8], is_mid_wo
   claim start.is_prefix_of(text)
 
   if not text.is_empty() and not start.is_empty() {
-    prove name_marks(items, text, is_mid_word)[0] == Mark.byte(start[0])
     size = first_size(text)
-    prove every at in 0..min(size, start.size) {
-      name_marks(items, text, is_mid_word)[at] == Mark.byte(text[at]) and start[at] == text[at]
-    }
 
     if size < start.size {
       plain_start_is_copied(items, text[size..], start[size..], has_letter_at(text, 0))
@@ -31,16 +27,12 @@ proof fn no_name_is_left_between_tokens(
   decreases text.size
   claim not has_plain_at(name_marks(items, text, is_mid_word), name, at)
 
-  prove char_at(name, 0) is not none
-
   if not text.is_empty() and has_plain_at(name_marks(items, text, is_mid_word), name, at) {
     (first, size, is_then_mid_word) = first_step(items, text, is_mid_word)
-    prove name_marks(items, text, is_mid_word)[at] == Mark.byte(name[0])
     if at >= first.size {
       no_name_is_left_between_tokens(items, text[size..], name, at - first.size, is_then_mid_word)
     } else if at == 0 {
       plain_start_is_copied(items, text, name, is_mid_word)
-      prove text[..name.size] == name
       matching.best_match_wins(items, text, name.size, is_mid_word)
     } else {
       // A name can't start in the middle of a character.
@@ -55,7 +47,6 @@ proof fn no_name_is_mistaken_between_tokens(items: [Item], text: [u8], is_mid_wo
 
   if not text.is_empty() {
     (first, size, is_then_mid_word) = first_step(items, text, is_mid_word)
-    prove has_true_names(items, first)
     no_name_is_mistaken_between_tokens(items, text[size..], is_then_mid_word)
   }
 }
