@@ -44,6 +44,8 @@ pub fn Job.start(label: Str, command: Str) -> Job {
 
 // Returns false if the command has stopped reading.
 pub fn Job.send(self, bytes: [u8]) -> Bool {
+  claim before Net.write(pipe, written) { pipe.id() == @input and written == bytes }
+
   match Net.write(@input, bytes) {
     :sent => true
     :closed => false

@@ -13,6 +13,7 @@ import ./relay
 import ./report { Report }
 import ./setup
 
+// Commands only run under the plan that was loaded.
 claim before relay.run(plan, _) {
   any setup.load_plan returned loaded { identical(plan, loaded) }
 }
@@ -67,6 +68,7 @@ claim never uses Log except [
 
 // Only `relay.relay` saves a report as complete, and its claim says when.
 claim never uses Report.publish except [relay.relay]
+claim never uses io.rename except [Report.publish]
 
 // Runs standard input through a chain of analysis commands, with tokens in place of secret names.
 // Each audience's report command then gets the results, with the names that it may see.
