@@ -15,6 +15,8 @@ import ./scanner { Scanner, marks_of }
 part proofs/analysis
 
 pub fn start(commands: [Text]) -> List<Job> {
+  claim if succeeds { result.size == commands.size }
+
   var chain = List<Job>()
   for at, command in commands { chain.push(Job.start("analysis {at + 1}", command)) }
   chain
@@ -118,7 +120,7 @@ pub spec fn has_succeeded(job: Job) -> Bool {
 }
 
 fn link(from: Job, to: Job) {
-  claim before Job.end_input { has_succeeded(from) }
+  claim before Job.end_input(job) { identical(job, to) and has_succeeded(from) }
   claim if succeeds { has_succeeded(from) }
 
   (was_cut_off, ending) = tasks.all(() => not copy_output(from, to), () => from.wait())

@@ -1,4 +1,5 @@
 // Passes the commands' error output on, under the same rules as the results.
+import io
 import tasks
 import ./clearance { Clearance, masked }
 import ./job { Failure, Job }
@@ -51,7 +52,8 @@ fn print_masked(roster: Roster, lines: [Piece]) {
 fn relay_from_report(roster: Roster, report: Report) {
   claim before Job.read_errors(job) { identical(job, report.job) }
   claim before Report.log_errors(reader, _, _) { identical(reader, report) }
-  claim print_masked never called and Listing.push never called
+  claim never uses Stdout
+  claim never uses Log except [io.append_lines]
 
   read_lines(roster, report.job, lines => report.log_errors(roster, lines))
 }

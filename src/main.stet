@@ -33,6 +33,19 @@ claim before analysis.run(_, chain, _) {
   any analysis.start returned started { identical(chain, started) }
 }
 
+claim before error_output.relay(_, chain, _) {
+  any analysis.start returned started { identical(chain, started) }
+}
+
+// Only these end a command's input, and their claims say when.
+claim never uses Job.end_input except [
+  analysis.send_masked_input,
+  analysis.link,
+  Report.end_results,
+]
+
+claim never uses Report.end_results except [relay.fan_out]
+
 // Only these read what a command printed, or write to a file or a standard stream.
 claim never uses Job.read_output except [analysis.run, Report.save_output]
 
