@@ -31,6 +31,11 @@ test "a name is found with each of its letters written in any way" {
   expect matches_whole("Việt", "Vie\u{323}\u{302}t") and matches_whole("Vie\u{302}\u{323}t", "Việt")
 }
 
+test "a name is found whichever of a letter's accents is written first" {
+  expect matches_whole("Việt", each("Viê\u{323}t", "Vie\u{302}\u{323}t"))
+  expect matches_whole("Việt Nhật", "Việt Nhâ\u{323}t")
+}
+
 test "a name that isn't in a normal form is found as it's listed" {
   name = each("\u{fa19}戸製鋼", "\u{95b}ee", "Viê\u{323}t")
   expect matches_whole(name, name) and matches_whole(name, unicode.nfc(name))
