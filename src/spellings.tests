@@ -88,3 +88,61 @@ test "any name is found as it's listed, and in its other cases and forms" (name:
     expect matches_whole(name, unicode.upper(text)) and matches_whole(name, unicode.lower(text))
   }
 }
+
+table Base | text: Str {
+  a        | "a"
+  o        | "o"
+  alpha    | "α"
+  shin     | "ש"
+}
+
+// Each has a place of its own on a letter, so Unicode allows them in any order.
+table Accent | text: Str {
+  circumflex | "\u{302}"
+  dot_below  | "\u{323}"
+  horn       | "\u{31b}"
+  dagesh     | "\u{5bc}"
+}
+
+type Position = Int where 0 <= it <= 3
+type Accents = List<Accent> where it.size <= 3
+
+// One way to write a letter: its case, which accent comes first, and how many are part of it.
+data Style { is_capital: Bool, first: Position, composed: Position }
+
+data Letter { base: Base, accents: Accents, in_plan: Style, in_text: Style }
+
+type Letters = List<Letter> where 1 <= it.size <= 4
+
+fn Letter.written(self, style: Style) -> Text {
+  accents = List.filled_by(@accents.size, at => @accents[(at + style.first) % @accents.size].text)
+  joined = accents.first_items(style.composed)
+  base: Text = if style.is_capital { unicode.upper(@base.text) } else { @base.text }
+  unicode.nfc(base + joined.join("")) + accents[joined.size..].join("")
+}
+
+fn as_in_plan(letters: [Letter]) -> Text {
+  letters.map(each => each.written(each.in_plan)).join("")
+}
+
+fn as_in_text(letters: [Letter]) -> Text {
+  letters.map(each => each.written(each.in_text)).join("")
+}
+
+test "a name is found however the plan and the text write each letter" (letters: Letters) {
+  expect matches_whole(as_in_plan(letters), as_in_text(letters))
+}
+
+test "a name with other accents is another name" (letters: Letters, accents: Accents) {
+  name = as_in_plan(letters)
+  for at in 0..letters.size {
+    var changed: List<Letter> = copy letters, swapped: List<Letter> = copy letters
+    changed[at].accents = accents
+    swapped[at].accents = letters[0].accents
+    swapped[0].accents = letters[at].accents
+    for text in [as_in_text(changed), as_in_text(swapped)] {
+      is_same = unicode.nfd(unicode.upper(text)) == unicode.nfd(unicode.upper(name))
+      expect matches_whole(name, text) == is_same
+    }
+  }
+}
