@@ -16,11 +16,37 @@ pub fn continues_word(char: Char) -> Bool {
   }
 }
 
+// A mark that belongs to the character before it.
+fn is_accent(char: Char) -> Bool {
+  Int(char) >= 0x300
+    and unicode.category(char) is :nonspacing_mark | :spacing_mark
+    and not continues_word(char)
+    and not unicode.is_default_ignorable(char)
+}
+
+// A letter's accents may be written in any order, so they can't be compared one at a time. They all
+// fold to this, and a key ends with a list of which ones they were.
+pub const any_accent: Char = '\u{300}'
+
+// This sets that list apart, since nothing folds to it.
+pub const before_accents: Char = '\n'
+
+// They come in Unicode's standard order.
+pub fn accents_in(text: [u8]) -> List<Char> {
+  unicode.nfd(text.utf8_lossy()).char_list().filter(is_accent)
+}
+
 pub type Parts = List<Char> where it.size > 0
 
 // What a character folds to where `fold` won't do, as ß does to ss, and é to an e and an accent.
 pub fn parts_of(char: Char) -> read Parts? {
   if Int(char) < 0x80 { none } else { expansions.get(char) }
+}
+
+pub fn has_accent(char: Char) -> Bool {
+  claim result == folded_char(char).has(any_accent)
+
+  if parts_of(char) is some(parts) { parts.has(any_accent) } else { fold(char) == any_accent }
 }
 
 // How many whitespace characters there are at the end.
@@ -40,13 +66,18 @@ pub spec fn folded_char(char: Char) -> [Char] {
   parts_of(char) else [fold(char)]
 }
 
-// Texts match if these are equal. A run of whitespace counts as one character.
+// A run of whitespace counts as one character.
 pub spec fn folded(chars: [Char]) -> [Char] {
   last = chars.last() else return []
   folded(chars[..chars.size - 1]) + if gap_at_end(chars) > 1 { [] } else { folded_char(last) }
 }
 
-pub spec fn folded_text(text: [u8]) -> [Char] { folded(decoded(text) else []) }
+// Texts match if these are equal.
+pub spec fn folded_text(text: [u8]) -> [Char] {
+  chars = folded(decoded(text) else [])
+  if text.size > Size.max_items() { return chars }  // Only a proof's text can be this long.
+  if chars.has(any_accent) { chars + [before_accents] + accents_in(text) } else { chars }
+}
 
 pub fn key_of(text: Str) -> List<Char> {
   claim result == folded_text(text)
@@ -62,6 +93,7 @@ pub fn key_of(text: Str) -> List<Char> {
     if parts_of(char) is some(parts) { key.extend(parts) } else { key.push(fold(char)) }
   }
 
+  if key.has(any_accent) { key.append([before_accents] + accents_in(text)) }
   key
 }
 
@@ -78,8 +110,9 @@ const ranges_to_search = [
   (0x80, 0x3100),
   (0xa640, 0xd7a4),
   (0xf900, 0x1_2000),
+  (0x1_3400, 0x1_3500),
   (0x1_6000, 0x1_7000),
-  (0x1_d000, 0x1_d200),
+  (0x1_bc00, 0x1_ea00),
   (0x2_f800, 0x2_fa1e),
 ]
 
@@ -90,10 +123,11 @@ fn find_expansions() -> Map<Char, Parts> {
       char = Char(u32(code))
       codes.clear()
       unicode.push_nfd_codes(edit codes, char)
-      if codes == [code] and not continues_word(char) { continue }
+      if codes == [code] and not continues_word(char) and not is_accent(char) { continue }
 
       // By way of capitals, since those of ı and i are the same.
-      parts = unicode.nfd(unicode.upper(unicode.fold_full("{char}"))).char_list().map(fold)
+      capitals = unicode.nfd(unicode.upper(unicode.fold_full("{char}"))).char_list()
+      parts = capitals.map(part => if is_accent(part) { any_accent } else { fold(part) })
       if parts != [fold(char)] { found[char] = parts }
     }
   }

@@ -1,7 +1,7 @@
 // The rules for which name, if any, a text starts with. Claims use them to say what the search in
 // spellings.stet has to find, and none of this is built into the program.
 import ./decoding { Stream, char_at, decoded, is_clean_start }
-import ./folding { continues_word, folded, gap_at_end }
+import ./folding { continues_word, folded, folded_text, gap_at_end }
 import ./roster { CustomerId }
 import ./trie { Entry, Item, lookup }
 
@@ -16,7 +16,7 @@ pub spec fn has_short_gaps(chars: [Char]) -> Bool {
 pub spec fn key_written_as(written: [u8]) -> List<Char>? {
   chars = try decoded(written)
   if chars.is_empty() or gap_at_end(chars) > 0 or not has_short_gaps(chars) { return none }
-  folded(chars)
+  folded_text(written)
 }
 
 pub spec fn spelled_by(items: [Item], written: [u8]) -> Entry? {

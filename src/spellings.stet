@@ -23,7 +23,8 @@ pub type Spellings { trie: Trie }
 // The folded spellings, and whose they are.
 pub spec fn Spellings.items(self) -> [Item] { @trie.items }
 
-// A spelling is also listed in the normal forms, which may put a letter's accents in another order.
+// A spelling is also listed in the normal forms, which may move a Greek iota subscript. That folds
+// to a letter, so its place matters.
 pub spec fn items_for(spelling: Str, entry: Entry) -> [Item] {
   trimmed = unicode.trim(spelling)
   item = Item { key: folded_text(trimmed), entry }
@@ -86,6 +87,17 @@ fn Spellings.follow(self, from: NodeId, char: Char) -> NodeId? {
   @trie.descendant(from, parts)
 }
 
+// The entry of the spelling that's written this way, whose characters have led to `node`.
+fn Spellings.entry_of(self, written: [u8], node: NodeId, has_accents: Bool) -> Entry? {
+  proved require @trie.is_at(node, folded(decoded(written) else []))
+    and has_accents == @trie.paths[node].has(folding.any_accent)
+  claim result == trie.lookup(@items(), folded_text(written))
+
+  if not has_accents { return @trie.entry_at(node) }
+  list = try @trie.child(node, folding.before_accents)
+  @trie.entry_at(try @trie.descendant(list, folding.accents_in(written)))
+}
+
 fn is_letter_at(text: [u8], at: Size) -> Bool {
   claim result == matching.has_letter_at(text, at)
 
@@ -117,7 +129,7 @@ pub fn Spellings.longest_at_start(
   claim is_final or result is :undecided or matching.is_settled(@items(), text, is_mid_word)
 
   var best = Match.nothing, best_ends_word = false
-  var node = root, at: Size = 0, gap = 0
+  var node = root, at: Size = 0, gap = 0, has_accents = false
   spec items = @items()
   spec var chars: List<Char> = []
   while @trie.has_children(node) {
@@ -127,6 +139,7 @@ pub fn Spellings.longest_at_start(
     invariant @trie.is_at(node, folded(chars))
       and gap == gap_at_end(chars)
       and has_short_gaps(chars)
+      and has_accents == folded(chars).has(folding.any_accent)
     invariant match best {
       :found(owner, size) =>
         size == size_so_far and owner_of_first(items, text, size, is_mid_word) == owner
@@ -144,14 +157,18 @@ pub fn Spellings.longest_at_start(
     proof folding.folds_one_more(chars, char)
     gap = if char.is_space() { gap + 1 } else { 0 }
     if gap > max_gap { break }
-    if gap <= 1 { node = @follow(node, char) else break }
+    if gap <= 1 {
+      node = @follow(node, char) else break
+      has_accents = has_accents or folding.has_accent(char)
+    }
+
     proof decoding.decodes_next_char(text, at)
     proof matching.best_is_kept_inside_char(items, text, at, is_mid_word)
     at += size
     spec chars = chars + [char]
     if gap > 0 { continue }
-    prove spelled_by(items, text[..at]) == trie.lookup(items, folded(chars))
-    Entry { owner, is_whole_word } = @trie.entry_at(node) else continue
+    prove spelled_by(items, text[..at]) == trie.lookup(items, folded_text(text[..at]))
+    Entry { owner, is_whole_word } = @entry_of(text[..at], node, has_accents) else continue
     if is_whole_word and is_mid_word { continue }
 
     // The next character is only waited for if it could rule this match out.
