@@ -36,6 +36,11 @@ test "a name is found whichever of a letter's accents is written first" {
   expect matches_whole("Việt Nhật", "Việt Nhâ\u{323}t")
 }
 
+test "a Turkish name is found in capitals and in small letters" {
+  expect matches_whole("Vestel Elektronik", "VESTEL ELEKTRONİK")
+  expect matches_whole("İş Bankası", each("iş bankası", "İŞ BANKASI"))
+}
+
 test "a name that isn't in a normal form is found as it's listed" {
   name = each("\u{fa19}戸製鋼", "\u{95b}ee", "Viê\u{323}t")
   expect matches_whole(name, name) and matches_whole(name, unicode.nfc(name))
