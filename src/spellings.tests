@@ -151,3 +151,34 @@ test "a name with other accents is another name" (letters: Letters, accents: Acc
     }
   }
 }
+
+// The last two are İ in NFD, and in small letters outside Turkish.
+table KindOfI      | text: Str {
+  small            | "i"
+  capital          | "I"
+  dotless          | "ı"
+  dotted_capital   | "İ"
+  capital_then_dot | "I\u{307}"
+  small_then_dot   | "i\u{307}"
+}
+
+type Syllables = List<(Letter?, KindOfI, KindOfI)> where 1 <= it.size <= 3
+
+test "any i matches any other, wherever it is and however much has arrived" (syllables: Syllables) {
+  var name = "", text = ""
+  for (start, in_plan, in_text) in syllables {
+    if start is some(letter) {
+      name += letter.written(letter.in_plan)
+      text += letter.written(letter.in_text)
+    }
+
+    name += in_plan.text
+    text += in_text.text
+  }
+
+  expect matches_whole(name, text)
+  for size in 0..text.size {
+    expect spellings_of([name]).longest_at_start(text.first_bytes(size), is_final: false)
+      == :undecided
+  }
+}
