@@ -25,9 +25,9 @@ Names
 - A customer's token is a word of its own, so a name just before one doesn't end inside a word.
 - A space in a name matches 1 to 1,000 whitespace characters. Line breaks and tabs among them are kept
   after the token.
-- ’ matches ', and letters match if their capitals do, as with ß and ss, ﬁ and fi, or ı and i. Each
-  accent may be part of its letter or a separate character, and several on one letter may come in any
-  order. A Greek iota subscript counts as a letter, as its capital is one.
+- ’ matches ', and letters match if their capitals do, as with ß and ss, ﬁ and fi, or ı and i. İ matches
+  i too, as in Turkish. Each accent may be part of its letter or a separate character, and several on
+  one letter may come in any order. A Greek iota subscript counts as a letter, as its capital is one.
 - With `whole_words`, a name doesn't match next to a letter that has a case. Digits and `_` don't count.
 - Text that may be the start of a name or a token waits for more input, or for its end. So does a whole
   name, if the next character could rule it out.

@@ -24,6 +24,22 @@ fn is_accent(char: Char) -> Bool {
     and not unicode.is_default_ignorable(char)
 }
 
+// In Turkish the capital of i is İ, so a dot on an i is part of the letter and not an accent.
+pub const dot_above: Char = '\u{307}'
+
+pub fn is_i(char: Char) -> Bool { char is 'i' | 'I' | 'ı' }
+
+// Each accent becomes a separate character, and they come in Unicode's standard order.
+fn decomposed(text: Str) -> List<Char> {
+  var chars = List<Char>(), follows_i = false
+  for char in unicode.nfd(text).chars {
+    if not (follows_i and char == dot_above) { chars.push(char) }
+    follows_i = is_i(char)
+  }
+
+  chars
+}
+
 // A letter's accents may be written in any order, so they can't be compared one at a time. They all
 // fold to this, and a key ends with a list of which ones they were.
 pub const any_accent: Char = '\u{300}'
@@ -31,10 +47,7 @@ pub const any_accent: Char = '\u{300}'
 // This sets that list apart, since nothing folds to it.
 pub const before_accents: Char = '\n'
 
-// They come in Unicode's standard order.
-pub fn accents_in(text: [u8]) -> List<Char> {
-  unicode.nfd(text.utf8_lossy()).char_list().filter(is_accent)
-}
+pub fn accents_in(text: [u8]) -> List<Char> { decomposed(text.utf8_lossy()).filter(is_accent) }
 
 pub type Parts = List<Char> where it.size > 0
 
@@ -66,10 +79,17 @@ pub spec fn folded_char(char: Char) -> [Char] {
   parts_of(char) else [fold(char)]
 }
 
-// A run of whitespace counts as one character.
+pub spec fn ends_in_i(chars: [Char]) -> Bool { chars.last() is some(last) and is_i(last) }
+
+// A run of whitespace counts as one character, and so do an i and its dot.
+pub spec fn is_skipped(before: [Char], char: Char) -> Bool {
+  if char.is_space() { gap_at_end(before) > 0 } else { char == dot_above and ends_in_i(before) }
+}
+
 pub spec fn folded(chars: [Char]) -> [Char] {
   last = chars.last() else return []
-  folded(chars[..chars.size - 1]) + if gap_at_end(chars) > 1 { [] } else { folded_char(last) }
+  before = chars[..chars.size - 1]
+  folded(before) + if is_skipped(before, last) { [] } else { folded_char(last) }
 }
 
 // Texts match if these are equal.
@@ -84,12 +104,14 @@ pub fn key_of(text: Str) -> List<Char> {
 
   chars = text.char_list()
   prove decoded(text) == chars by { decoding.text_decodes(text) }
-  var key = List<Char>(), is_in_gap = false
+  var key = List<Char>(), is_in_gap = false, follows_i = false
   for at, char in chars {
     invariant key == folded(chars[..at]) and is_in_gap == (gap_at_end(chars[..at]) > 0)
+    invariant follows_i == ends_in_i(chars[..at])
 
-    if is_in_gap and char.is_space() { continue }
-    is_in_gap = char.is_space()
+    adds_nothing = (is_in_gap and char.is_space()) or (follows_i and char == dot_above)
+    (is_in_gap, follows_i) = (char.is_space(), is_i(char))
+    if adds_nothing { continue }
     if parts_of(char) is some(parts) { key.extend(parts) } else { key.push(fold(char)) }
   }
 
@@ -100,7 +122,8 @@ pub fn key_of(text: Str) -> List<Char> {
 pub proof fn folds_one_more(chars: [Char], char: Char) {
   spec gap = if char.is_space() { gap_at_end(chars) + 1 } else { 0 }
   claim gap_at_end(chars + [char]) == gap
-  claim folded(chars + [char]) == folded(chars) + if gap > 1 { [] } else { folded_char(char) }
+  claim folded(chars + [char])
+    == folded(chars) + if is_skipped(chars, char) { [] } else { folded_char(char) }
 }
 
 const expansions: Map<Char, Parts> = find_expansions()
@@ -126,7 +149,7 @@ fn find_expansions() -> Map<Char, Parts> {
       if codes == [code] and not continues_word(char) and not is_accent(char) { continue }
 
       // By way of capitals, since those of ı and i are the same.
-      capitals = unicode.nfd(unicode.upper(unicode.fold_full("{char}"))).char_list()
+      capitals = decomposed(unicode.upper(unicode.fold_full("{char}")))
       parts = capitals.map(part => if is_accent(part) { any_accent } else { fold(part) })
       if parts != [fold(char)] { found[char] = parts }
     }

@@ -1,7 +1,7 @@
 // The rules for which name, if any, a text starts with. Claims use them to say what the search in
 // spellings.stet has to find, and none of this is built into the program.
 import ./decoding { Stream, char_at, decoded, is_clean_start }
-import ./folding { continues_word, folded, folded_text, gap_at_end }
+import ./folding { continues_word, ends_in_i, folded, folded_text, gap_at_end }
 import ./roster { CustomerId }
 import ./trie { Entry, Item, lookup }
 

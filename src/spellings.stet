@@ -129,10 +129,10 @@ pub fn Spellings.longest_at_start(
   claim is_final or result is :undecided or matching.is_settled(@items(), text, is_mid_word)
 
   var best = Match.nothing, best_ends_word = false
-  var node = root, at: Size = 0, gap = 0, has_accents = false
+  var node = root, at: Size = 0, gap = 0, has_accents = false, follows_i = false
   spec items = @items()
   spec var chars: List<Char> = []
-  while @trie.has_children(node) {
+  while @trie.has_children(node) or follows_i {
     spec size_so_far = best_size(items, text, at, is_mid_word)
 
     invariant at <= text.size and decoded(text[..at]) == chars
@@ -140,6 +140,7 @@ pub fn Spellings.longest_at_start(
       and gap == gap_at_end(chars)
       and has_short_gaps(chars)
       and has_accents == folded(chars).has(folding.any_accent)
+      and follows_i == folding.ends_in_i(chars)
     invariant match best {
       :found(owner, size) =>
         size == size_so_far and owner_of_first(items, text, size, is_mid_word) == owner
@@ -157,7 +158,7 @@ pub fn Spellings.longest_at_start(
     proof folding.folds_one_more(chars, char)
     gap = if char.is_space() { gap + 1 } else { 0 }
     if gap > max_gap { break }
-    if gap <= 1 {
+    if gap <= 1 and not (follows_i and char == folding.dot_above) {
       node = @follow(node, char) else break
       has_accents = has_accents or folding.has_accent(char)
     }
@@ -165,6 +166,7 @@ pub fn Spellings.longest_at_start(
     proof decoding.decodes_next_char(text, at)
     proof matching.best_is_kept_inside_char(items, text, at, is_mid_word)
     at += size
+    follows_i = folding.is_i(char)
     spec chars = chars + [char]
     if gap > 0 { continue }
     prove spelled_by(items, text[..at]) == trie.lookup(items, folded_text(text[..at]))
