@@ -102,6 +102,15 @@ test "a name doesn't swallow the start of the next word" {
   )
 }
 
+test "a name doesn't swallow the start of a word whose accent is a separate character" {
+  check_round_trip(
+    `{"name": "Total SE", "aliases": ["Total"]}, {"name": "GE", "whole_words": true}`,
+    "Total se\u{301}pare, en ge\u{301}ne\u{301}ral, le sie\u{300}ge.",
+    "{tokens.for_name(key.bytes, "Total SE")} se\u{301}pare, en ge\u{301}ne\u{301}ral, le sie\u{300}ge.",
+    "Total SE se\u{301}pare, en ge\u{301}ne\u{301}ral, le sie\u{300}ge.",
+  )
+}
+
 test "the longer spelling still wins before a digit, a space or the end" {
   siemens = "STANDIN_786335052369949700_"
   check_round_trip(
