@@ -37,6 +37,7 @@ test "a whole word isn't found next to a letter" {
   expect scanned("intellectual, éIntel, Intelé", size) == "intellectual, éIntel, Intelé"
   expect scanned("Intel's 5Intel_ 与Intel签 INTEL", size)
     == "<4:Intel>'s 5<4:Intel>_ 与<4:Intel>签 <4:INTEL>"
+  expect scanned(" \u{301}Intel Intelের", size) == " \u{301}<4:Intel> <4:Intel>\u{09c7}র"
   expect scanned("AcmeIntel x{acme}Intel", size) == "<0:Acme><4:Intel> x[0]<4:Intel>"
 }
 
@@ -47,7 +48,7 @@ test "only a letter that has a case makes a longer spelling give way" {
   expect scanned("Acme CorpSTANDIN_", size) == "<0:Acme> Corp<3:STAN>DIN_"
   expect scanned("Acme Corp{acme}", size) == "<0:Acme Corp>[0]"
   expect scanned("Acme Corp与", size) == "<0:Acme Corp>与"
-  expect scanned("Acme Corp\u{301}", size) == "<0:Acme Corp>\u{301}"
+  expect scanned("Acme Corp\u{301}", size) == "<0:Acme> Corp\u{301}"
 }
 
 test "bytes that aren't UTF-8 pass through, and don't hide a name" {
@@ -70,10 +71,14 @@ fn same_name(text: [Char], spelling: Str) -> Bool {
   words == words.trim() and in_capitals(words) == in_capitals(spelling)
 }
 
-fn has_case(char: Char) -> Bool { unicode.upper("{char}") != unicode.lower("{char}") }
+// Whether this is part of what a person sees as one letter that has a case.
+fn has_case(chars: [Char], at: Int) -> Bool {
+  start = chars[..at + 1].map(char => "{char}").join("")
+  unicode.graphemes(start).last() is some(seen) and unicode.upper(seen) != unicode.lower(seen)
+}
 
 fn is_inside_word(chars: [Char], at: Int) -> Bool {
-  0 < at < chars.size and has_case(chars[at - 1]) and has_case(chars[at])
+  0 < at < chars.size and has_case(chars, at - 1) and has_case(chars, at)
 }
 
 data Name { spelling: Text, owner: CustomerId, is_whole_word: Bool }
@@ -86,8 +91,8 @@ fn model_names(names: [Name], text: Str) -> Text {
     var matches = List<(Int, CustomerId)>()
     for end in at + 1..=min(chars.size, at + 40) {
       name = names.first_where(name => same_name(chars[at..end], name.spelling)) else continue
-      follows_letter = at > 0 and has_case(chars[at - 1]) and not output.ends_with(">")
-      precedes_letter = end < chars.size and has_case(chars[end])
+      follows_letter = at > 0 and has_case(chars, at - 1) and not output.ends_with(">")
+      precedes_letter = end < chars.size and has_case(chars, end)
       if name.is_whole_word and (follows_letter or precedes_letter) { continue }
       matches.push((end, name.owner))
     }
@@ -230,4 +235,12 @@ test "no name is left, or splits a word needlessly" (symbols: Symbols, excerpts:
 
     start = end
   }
+}
+
+test "whole words are the same however accents are written" (symbols: Symbols, excerpts: Excerpts) {
+  (_, roster) =
+    names_in(symbols, excerpts.map(excerpt => Excerpt { ..excerpt, is_whole_word: true }))
+  text = spelled(symbols)
+  expect describe(scan_all(roster, unicode.nfd(text)))
+    == unicode.nfd(describe(scan_all(roster, unicode.nfc(text))))
 }
