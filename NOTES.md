@@ -1,10 +1,5 @@
 # Notes
 
-## Open questions
-- **Should an accent that's written as a separate character count as a letter, where a match ends?**
-  It doesn't, since the rule speaks only of letters that have a case. So in such text, "Total SE"
-  still takes the start of "sépare", though "Total" is listed.
-
 ## Rules that must always hold
 1. No listed name or alias in the input reaches an analysis command, however it's divided between reads.
 2. All of a customer's names get the same token in every run, and no other customer gets it.
@@ -22,6 +17,7 @@ Names
   character and the next are both letters that have a case. Of the matches that start at one place,
   whoever's they are, the longest that doesn't end inside a word wins. If they all do, the longest wins.
   This holds in input, results and error output.
+- An accent that's a separate character is part of its letter, for that rule and for `whole_words`.
 - A customer's token is a word of its own, so a name just before one doesn't end inside a word.
 - A space in a name matches 1 to 1,000 whitespace characters. Line breaks and tabs among them are kept
   after the token.

@@ -7,8 +7,13 @@ pub inline fn fold(char: Char) -> Char {
   if char.is_space() { ' ' } else if char == '’' { '\'' } else { unicode.fold_char(char) }
 }
 
-// Only letters that have a case count, since Chinese and Japanese put no spaces around a name.
-pub fn continues_word(char: Char) -> Bool {
+// Only letters that have a case count, since Chinese and Japanese put no spaces around a name. Such
+// a letter's accent is part of it, even if it's a separate character.
+pub fn continues_word(char: Char, is_mid_word: Bool) -> Bool {
+  has_case(char) or (is_mid_word and char is '\u{300}'..='\u{36f}')
+}
+
+fn has_case(char: Char) -> Bool {
   if Int(char) < 0x80 {
     u8(Int(char)).is_letter()
   } else {
@@ -20,7 +25,7 @@ pub fn continues_word(char: Char) -> Bool {
 fn is_accent(char: Char) -> Bool {
   Int(char) >= 0x300
     and unicode.category(char) is :nonspacing_mark | :spacing_mark
-    and not continues_word(char)
+    and not has_case(char)
     and not unicode.is_default_ignorable(char)
 }
 
@@ -146,7 +151,7 @@ fn find_expansions() -> Map<Char, Parts> {
       char = Char(u32(code))
       codes.clear()
       unicode.push_nfd_codes(edit codes, char)
-      if codes == [code] and not continues_word(char) and not is_accent(char) { continue }
+      if codes == [code] and not has_case(char) and not is_accent(char) { continue }
 
       // By way of capitals, since those of ı and i are the same.
       capitals = decomposed(unicode.upper(unicode.fold_full("{char}")))

@@ -30,7 +30,7 @@ pub spec fn name_marks(items: [Item], text: [u8], is_mid_word: Bool) -> [Mark] {
   }
 
   size = first_size(text)
-  plain_marks(text[..size]) + name_marks(items, text[size..], has_letter_at(text, 0))
+  plain_marks(text[..size]) + name_marks(items, text[size..], has_letter_at(text, 0, is_mid_word))
 }
 
 // Where the first customer's token starts, or else the text's size.

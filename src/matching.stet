@@ -23,23 +23,31 @@ pub spec fn spelled_by(items: [Item], written: [u8]) -> Entry? {
   lookup(items, try key_written_as(written))
 }
 
-pub spec fn has_letter_at(text: [u8], at: Int) -> Bool {
-  char_at(text, at) is some(char) and continues_word(char)
+pub spec fn has_letter_at(text: [u8], at: Int, is_mid_word: Bool) -> Bool {
+  char_at(text, at) is some(char) and continues_word(char, is_mid_word)
+}
+
+pub spec fn last_is_letter(chars: [Char]) -> Bool {
+  chars.last() is some(last) and continues_word(last, last_is_letter(chars[..chars.size - 1]))
 }
 
 pub spec fn ends_in_letter(written: [u8]) -> Bool {
-  decoded(written) is some(chars) and chars.last() is some(char) and continues_word(char)
+  decoded(written) is some(chars) and last_is_letter(chars)
+}
+
+pub spec fn precedes_letter(text: [u8], end: Int) -> Bool {
+  0 <= end <= text.size and has_letter_at(text, end, ends_in_letter(text[..end]))
 }
 
 pub spec fn splits_word(text: [u8], end: Int) -> Bool {
-  0 <= end <= text.size and ends_in_letter(text[..end]) and has_letter_at(text, end)
+  precedes_letter(text, end) and ends_in_letter(text[..end])
 }
 
 // The customer whose name the text's first `size` bytes match.
 pub spec fn owner_of_first(items: [Item], text: [u8], size: Int, is_mid_word: Bool) -> CustomerId? {
   if not (0 < size <= text.size) { return none }
   entry = try spelled_by(items, text[..size])
-  if entry.is_whole_word and (is_mid_word or has_letter_at(text, size)) { return none }
+  if entry.is_whole_word and (is_mid_word or precedes_letter(text, size)) { return none }
   entry.owner
 }
 

@@ -210,7 +210,7 @@ fn scan_names(
     match found {
       :nothing => {
         char = read_char(text[at..], 0)
-        is_mid_word = char is some((letter, _)) and continues_word(letter)
+        is_mid_word = char is some((letter, _)) and continues_word(letter, is_mid_word)
         prove step.0 == plain_marks(text[at..at + step.1])
         prove plain_marks(text[plain_start..at]) + step.0
           == plain_marks(text[plain_start..at + step.1])

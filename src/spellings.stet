@@ -98,10 +98,10 @@ fn Spellings.entry_of(self, written: [u8], node: NodeId, has_accents: Bool) -> E
   @trie.entry_at(try @trie.descendant(list, folding.accents_in(written)))
 }
 
-fn is_letter_at(text: [u8], at: Size) -> Bool {
-  claim result == matching.has_letter_at(text, at)
+fn is_letter_at(text: [u8], at: Size, is_mid_word: Bool) -> Bool {
+  claim result == matching.has_letter_at(text, at, is_mid_word)
 
-  read_char(text, at) is some((char, _)) and continues_word(char)
+  read_char(text, at) is some((char, _)) and continues_word(char, is_mid_word)
 }
 
 // Whether the match is the one that the rules pick for this text.
@@ -129,7 +129,8 @@ pub fn Spellings.longest_at_start(
   claim is_final or result is :undecided or matching.is_settled(@items(), text, is_mid_word)
 
   var best = Match.nothing, best_ends_word = false
-  var node = root, at: Size = 0, gap = 0, has_accents = false, follows_i = false
+  var node = root, at: Size = 0, gap = 0
+  var has_accents = false, follows_i = false, ends_in_letter = false
   spec items = @items()
   spec var chars: List<Char> = []
   while @trie.has_children(node) or follows_i {
@@ -141,6 +142,7 @@ pub fn Spellings.longest_at_start(
       and has_short_gaps(chars)
       and has_accents == folded(chars).has(folding.any_accent)
       and follows_i == folding.ends_in_i(chars)
+      and ends_in_letter == matching.last_is_letter(chars)
     invariant match best {
       :found(owner, size) =>
         size == size_so_far and owner_of_first(items, text, size, is_mid_word) == owner
@@ -167,6 +169,7 @@ pub fn Spellings.longest_at_start(
     proof matching.best_is_kept_inside_char(items, text, at, is_mid_word)
     at += size
     follows_i = folding.is_i(char)
+    ends_in_letter = continues_word(char, ends_in_letter)
     spec chars = chars + [char]
     if gap > 0 { continue }
     prove spelled_by(items, text[..at]) == trie.lookup(items, folded_text(text[..at]))
@@ -174,11 +177,10 @@ pub fn Spellings.longest_at_start(
     if is_whole_word and is_mid_word { continue }
 
     // The next character is only waited for if it could rule this match out.
-    ends_in_letter = continues_word(char)
     depends_on_next = is_whole_word or (ends_in_letter and best_ends_word)
     if depends_on_next and at == text.size and not is_final { return :undecided }
 
-    precedes_letter = is_letter_at(text, at)
+    precedes_letter = is_letter_at(text, at, ends_in_letter)
     if is_whole_word and precedes_letter { continue }
     ends_word = not (ends_in_letter and precedes_letter)
     prove ends_word == not splits_word(text, at)

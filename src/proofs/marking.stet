@@ -50,7 +50,8 @@ pub spec fn first_step(items: [Item], text: [u8], is_mid_word: Bool) -> (List<Ma
 
   match name_at_start(items, text, is_mid_word) {
     some((owner, size)) => ([Mark.name(owner, text[..size])], size, false)
-    none => (plain_marks(text[..first_size(text)]), first_size(text), has_letter_at(text, 0))
+    none =>
+      (plain_marks(text[..first_size(text)]), first_size(text), has_letter_at(text, 0, is_mid_word))
   }
 }
 

@@ -11,7 +11,7 @@ proof fn plain_start_is_copied(items: [Item], text: [u8], start: [u8], is_mid_wo
     size = first_size(text)
 
     if size < start.size {
-      plain_start_is_copied(items, text[size..], start[size..], has_letter_at(text, 0))
+      plain_start_is_copied(items, text[size..], start[size..], has_letter_at(text, 0, is_mid_word))
     }
   }
 }
