@@ -16,6 +16,10 @@ test "a name that's wrapped keeps its line break" {
   expect masked("by Acme\r\n  Corp today") == "by {acme}\r\n today"
 }
 
+test "a name that runs over two pages keeps its page break" {
+  expect masked("by Acme\n\u{c}Corp today") == "by {acme}\n\u{c} today"
+}
+
 test "a name that spans two fields keeps its tabs, and no other blank" {
   expect masked("1\tAcme\t \u{a0}\tCorp\t2") == "1\t{acme}\t\t\t2"
 }
