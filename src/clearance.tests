@@ -24,6 +24,15 @@ test "a name that spans two fields keeps its tabs, and no other blank" {
   expect masked("1\tAcme\t \u{a0}\tCorp\t2") == "1\t{acme}\t\t\t2"
 }
 
+test "of the whitespace in a name, only spaces are dropped" {
+  for code in 0..0x11_0000 {
+    char = Char.of(u32(code)) else continue
+    if not char.is_space() { continue }
+    kept = if unicode.category(char).label == "Zs" { "" } else { "{char}{char}" }
+    expect masked("Acme{char} {char}Corp.") == "{acme}{kept}."
+  }
+}
+
 test "a reader gets only the names that it may see" {
   results = "{acme}2024 {bank} {nestle}"
   expect shown_to([], results) == results
