@@ -19,8 +19,8 @@ Names
   This holds in input, results and error output.
 - An accent that's a separate character is part of its letter, for that rule and for `whole_words`.
 - A customer's token is a word of its own, so a name just before one doesn't end inside a word.
-- A space in a name matches 1 to 1,000 whitespace characters. Line breaks and tabs among them are kept
-  after the token.
+- A space in a name matches 1 to 1,000 whitespace characters. Tabs, line breaks and page breaks among
+  them are kept after the token.
 - ’ matches ', and letters match if their capitals do, as with ß and ss, ﬁ and fi, or ı and i. İ matches
   i too, as in Turkish. Each accent may be part of its letter or a separate character, and several on
   one letter may come in any order. A Greek iota subscript counts as a letter, as its capital is one.

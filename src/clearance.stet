@@ -12,6 +12,16 @@ pub fn Clearance.nobody() -> Clearance {
   Clearance { sees: Set() }
 }
 
+// The tabs, line breaks and page breaks that start before `end`.
+spec fn separators_before(name: [u8], end: Int) -> [u8] {
+  claim has_only_separators(result)
+
+  if not (0 < end <= name.size) { return [] }
+  all: List<Text> = ["\t", "\n", "\u{b}", "\u{c}", "\r", "\u{85}", "\u{2028}", "\u{2029}"]
+  found = all.first_where(separator => separator.bytes.is_prefix_of(name[end - 1..])) else ""
+  separators_before(name, end - 1) + found.bytes
+}
+
 // What this reader is to get for one mark. A scan's marks only have the roster's customers.
 spec fn Clearance.view_of_mark(self, roster: Roster, mark: Mark) -> [u8] {
   match mark {
@@ -25,7 +35,7 @@ spec fn Clearance.view_of_mark(self, roster: Roster, mark: Mark) -> [u8] {
     :name(owner, written) => {
       if @sees.has(owner) { return written }
       customer = roster.customers.get(owner) else return []
-      customer.token.bytes + written.filter(byte => byte is '\n' | '\r' | '\t')
+      customer.token.bytes + separators_before(written, written.size)
     }
   }
 }
@@ -40,7 +50,34 @@ pub spec fn masked(roster: Roster, all: [Mark]) -> [u8] {
 }
 
 // A name can be wrapped over two lines. Its token keeps those breaks, so that no records merge.
-fn is_separator(byte: u8) -> Bool { byte is '\n' | '\r' | '\t' }
+fn separators_in(name: [u8]) -> List<u8> {
+  claim result == separators_before(name, name.size)
+
+  var kept = List<u8>()
+  for at, byte in name {
+    invariant kept == separators_before(name, at)
+
+    match name[at..] {
+      ['\t'..='\r', ..] => kept.push(byte)
+      [0xc2, 0x85, ..] => kept.extend("\u{85}")
+      [0xe2, 0x80, 0xa8, ..] => kept.extend("\u{2028}")
+      [0xe2, 0x80, 0xa9, ..] => kept.extend("\u{2029}")
+      else => {}
+    }
+  }
+
+  kept
+}
+
+spec fn has_only_separators(bytes: [u8]) -> Bool {
+  match bytes {
+    [] => true
+    [.., '\t'..='\r'] => has_only_separators(bytes[..bytes.size - 1])
+    [.., 0xc2, 0x85] => has_only_separators(bytes[..bytes.size - 2])
+    [.., 0xe2, 0x80, 0xa8 | 0xa9] => has_only_separators(bytes[..bytes.size - 3])
+    else => false
+  }
+}
 
 fn Clearance.render_piece(self, roster: Roster, piece: Piece) -> List<u8> {
   claim result == @view(roster, piece.marks())
@@ -55,14 +92,14 @@ fn Clearance.render_piece(self, roster: Roster, piece: Piece) -> List<u8> {
       result == piece.written
     } else {
       token = roster.customers[owner].token.bytes
-      result.starts_with(token) and result[token.size..].all(byte => byte is '\n' | '\r' | '\t')
+      result.starts_with(token) and has_only_separators(result[token.size..])
     }
   }
 
   match piece.kind {
     :token(owner) if @sees.has(owner) => copy roster.customers[owner].name.bytes
     :name(owner) if not @sees.has(owner) => {
-      roster.customers[owner].token.bytes + piece.written.filter(is_separator)
+      roster.customers[owner].token.bytes + separators_in(piece.written)
     }
     :plain | :token(_) | :name(_) => piece.written
   }
