@@ -240,6 +240,14 @@ test "commands that write errors at the same time keep their lines whole" {
   })
 }
 
+test "a command's unfinished last line doesn't run into the next message" {
+  with_tool(() => {
+    script("first", [:stderr("no Ac")])
+    script("second", [:sleep(1s), :stderr("merge failed\n")])
+    expect run_command(arguments) == CommandResult { stderr: "no Ac\nmerge failed\n" }
+  })
+}
+
 test "a line of error output is passed on before it ends, once it's over 64 KB" {
   with_tool(() => {
     long = "x".repeat(64 << 10)
