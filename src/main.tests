@@ -248,6 +248,18 @@ test "a command's unfinished last line doesn't run into the next message" {
   })
 }
 
+test "each line of error output is one writer's, however and whenever the commands end" {
+  with_tool(() => {
+    code = each(0, 1)
+    script("first", [:sleep(each(1s, 3s)), :stderr("a\nb{each("", "\n")}")])
+    script("second", [:sleep(2s), :stderr("c{each("", "\n")}"), :sleep(each(0s, 2s))])
+    script("sales-report", [:stderr("d{each("", "\n")}"), :read_to_end], code)
+    printed = run_command(arguments).stderr.lines().sorted()
+    expect printed == ["a", "b", "c", "standins: the report for sales exited with 1"][..3 + code]
+    expect (read_file("out/sales.err") else "").lines().sorted() == ["a", "b", "c", "d"]
+  })
+}
+
 test "a line of error output is passed on before it ends, once it's over 64 KB" {
   with_tool(() => {
     long = "x".repeat(64 << 10)
