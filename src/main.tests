@@ -307,7 +307,7 @@ test "a bad token at the very end of error output is listed" {
     expect run_command(arguments) == CommandResult {
       exit_code: 3,
       stdout: "errors of analysis 1, line 2: damaged token {damaged}\n",
-      stderr: "ok\n{damaged}",
+      stderr: "ok\n{damaged}\n",
     }
   })
 }
