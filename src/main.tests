@@ -336,6 +336,14 @@ test "a signal stops the commands, and half a name is never sent" {
   })
 }
 
+test "half a name isn't shown when its writer is stopped" {
+  with_tool(() => {
+    script("first", [:sleep(1s)], code: 1)
+    script("second", [:stderr("saw Globe"), :sleep(5s), :stderr("x\n")])
+    expect not run_command(arguments).stderr.contains("Glob")
+  })
+}
+
 test "whatever fails, no name leaks and a saved report is complete" {
   with_tool(() => {
     script("first", [:read_to_end, :stderr("saw {acme()}\n"), :stdout("rows")])

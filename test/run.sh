@@ -88,6 +88,14 @@ holds out/sales.err "$acme, Globex"
 if grep -q Acm stderr; then echo "a report's errors were shown to everybody"; exit 1; fi
 test "$(stat -c %a out/legal.err)" = 600
 
+echo "half a name isn't shown when its writer is killed, or exits from a trap"
+for ending in 'kill -KILL $$' "sh -c 'kill -PIPE \$\$'" "trap 'exit 1' TERM; sleep 60 & touch waiting; wait"; do
+  rm -f waiting
+  plan "\"printf 'saw Globe' >&2; $ending\", \"until [ -e waiting ]; do sleep 0.1; done 2>&1; exit 1\""
+  relay 1 < /dev/null
+  grep -qx 'saw ' stderr || { echo "after '$ending': $(cat stderr)"; exit 1; }
+done
+
 echo "a token that's cut short is listed, and isn't restored"
 plan '"cut -c 1-25"'
 echo Acme | relay 3
