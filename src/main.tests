@@ -220,6 +220,13 @@ test "an analysis's errors reach each audience with only its names, even when it
   })
 }
 
+test "a command that fails by itself keeps last words that could have begun a name" {
+  with_tool(() => {
+    script("first", [:stderr("no Glob")], code: each(1, 255))
+    expect simulate(only: [], () => run_command(arguments)).stderr.contains("no Glob\n")
+  })
+}
+
 test "a report's errors reach only its own audience" {
   with_tool(() => {
     script("legal-report", [:stderr("too wide: Acm...\n")])
@@ -341,6 +348,24 @@ test "half a name isn't shown when its writer is stopped" {
     script("first", [:sleep(1s)], code: 1)
     script("second", [:stderr("saw Globe"), :sleep(5s), :stderr("x\n")])
     expect not run_command(arguments).stderr.contains("Glob")
+  })
+}
+
+test "wherever a command is stopped, a reader has only a start of what it would have had" {
+  text = "by Acme Corp, {globex()}, Globex or Acme\n"
+  written = text[..each(1..=text.size)]
+  with_tool(() => {
+    script("first", [:sleep(1s)], code: 1)
+    script("second", [:stdout(written), :stderr(written), :sleep(5s)])
+    result = run_command(arguments)
+    expect result.exit_code == 1 and result.stdout == ""
+
+    shown = result.stderr.replace("standins: analysis 1 exited with 1\n", "").trim()
+    expect "by {acme()}, {globex()}, {globex()} or {acme()}".starts_with(shown)
+    for_sales = "by {acme()}, Globex, Globex or {acme()}"
+    errors = (read_file("out/sales.err") else "").trim()
+    expect for_sales.starts_with(input_of("sales-report")) and for_sales.starts_with(errors)
+    expect not errors.is_empty() and (errors == for_sales) == (written == text)
   })
 }
 
