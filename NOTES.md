@@ -57,3 +57,5 @@ Files
 - A key file needs at least 16 bytes, apart from surrounding whitespace. A new one has 32 random bytes,
   in hex.
 - Error output is passed on in whole lines, but one of over 64 KB may be broken in NAME.err.
+- If a command is stopped or killed in the middle of a line of error output, whatever may be half a name
+  or half a token is dropped from the end. An exit code from 129 to 192 counts as killed, as in a shell.

@@ -61,14 +61,17 @@ fn relay_from_report(roster: Roster, report: Report) {
 // Passes on whole lines, so that two commands' messages don't get mixed.
 fn read_lines(roster: Roster, job: Job, on_lines: fn([Piece]) fails Failure) {
   var scanner = Scanner.new(), pending = List<Piece>(), is_mid_line = false
-  while job.read_errors() is some(chunk) {
-    is_mid_line = chunk.last() != '\n'
-    pending.append(scanner.push(roster, chunk))
-    lines = take_lines(edit pending)
-    if not lines.is_empty() { on_lines(lines) }
-  }
+  is_complete = job.ends_by_itself(
+    () => while job.read_errors() is some(chunk) {
+      is_mid_line = chunk.last() != '\n'
+      pending.append(scanner.push(roster, chunk))
+      lines = take_lines(edit pending)
+      if not lines.is_empty() { on_lines(lines) }
+    }
+  )
 
-  pending.append(scanner.finish(roster))
+  // If the last line broke off, what the scanner holds may be half a name or half a token.
+  if is_complete or not is_mid_line { pending.append(scanner.finish(roster)) }
   if is_mid_line { pending.push(Piece { kind: :plain, written: ['\n'] }) }
   if not pending.is_empty() { on_lines(pending) }
 }

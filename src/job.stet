@@ -1,6 +1,7 @@
 // One running shell command, and the pipes to it.
 import exec
 import net
+import tasks
 
 // Something that stops the run, or spoils one report.
 pub data Failure { message: Text }
@@ -17,6 +18,7 @@ const chunk_size = 64 << 10
 
 // A shell exits with 128 more than the number of the signal that killed its command.
 const sigpipe = 13
+const last_signal = 64
 
 pub type Job {
   pub readonly label: Text,  // Messages use this, since the command's text may have a name in it.
@@ -24,6 +26,7 @@ pub type Job {
   input: net.ConnId,
   output: net.ConnId,
   errors: net.ConnId,
+  stopping: tasks.Notify,
 }
 
 pub type Ending = exited(Int) | killed(Int) | left_processes | needed_terminal
@@ -36,10 +39,14 @@ pub fn Job.start(label: Str, command: Str) -> Job {
     :failed(cause) => fail Failure { message: "can't start {label}: {cause}" }
   }
 
+  // Its ending can then be read more than once, and the only stop that's reported is one for using
+  // the terminal.
+  Exec.defer_reaping(child, true)
+
   input = Exec.stream(child, :input) else panic("the input is a pipe")
   output = Exec.stream(child, :output) else panic("the output is a pipe")
   errors = Exec.stream(child, :error) else panic("the error output is a pipe")
-  Job { label, child, input, output, errors }
+  Job { label, child, input, output, errors, stopping: tasks.Notify.new() }
 }
 
 // Returns false if the command has stopped reading.
@@ -78,11 +85,7 @@ fn Job.read(self, pipe: net.ConnId) -> List<u8>? {
 pub fn Job.wait_until_gone(self) { _ = Exec.wait_without_reaping(@child) }
 
 pub fn Job.wait(self) -> Ending {
-  // While reaping is deferred, the only stop that's reported is one for using the terminal.
-  Exec.defer_reaping(@child, true)
-  ending = Exec.wait(@child)
-  Exec.defer_reaping(@child, false)
-  match ending {
+  match Exec.wait(@child) {
     :exited(0) if Exec.killed_leftovers(@child) => :left_processes
     :exited(code) => :exited(code)
     :killed(signal) => :killed(signal)
@@ -96,7 +99,23 @@ pub fn Job.wait(self) -> Ending {
 }
 
 // Its input stays open until it's gone, so that it can't take a part of that for the whole.
-pub fn Job.stop(self) { _ = exec.stop(@child, :term, stop_grace) }
+pub fn Job.stop(self) {
+  if Exec.has_ended(@child) { return }
+  @stopping.wake_all()
+  _ = exec.stop(@child, :term, stop_grace)
+}
+
+// Runs `meanwhile`, and waits for the command to end. Returns false if it was stopped or killed,
+// and so may have been partway through writing something.
+pub fn Job.ends_by_itself(self, meanwhile: fn() fails Failure) -> Bool {
+  @stopping.watch(stop => {
+    meanwhile()
+    @wait_until_gone()
+    not stop.was_woken()
+      and Exec.wait(@child) is :exited(code)
+      and not (128 < code <= 128 + last_signal)
+  })
+}
 
 // Fails unless the command succeeded. `was_cut_off` means that its reader had had enough, as `head`
 // may, and SIGPIPE is then the usual way to end.
