@@ -116,6 +116,24 @@ test -e cleaned
 test ! -e finished
 test ! -e "/proc/$(cat pid)"
 
+echo "commands are still stopped cleanly while nobody reads standard error"
+mkfifo stalled
+for trigger in signal failure; do
+  rm -f ready cleaned failure
+  plan '"yes >&2", "until [ -e failure ]; do sleep 0.1; done; exit 1"' \
+    "trap 'touch cleaned; exit 1' TERM; touch ready; cat"
+  "$PROGRAM" --plan plan.json --key key --out out < /dev/null 2> stalled &
+  relay_pid=$!
+  exec 3< stalled
+  for _ in $(seq 300); do [ -e ready ] || sleep 0.1; done
+  sleep 0.5  # The pipe fills up.
+  if [ $trigger = signal ]; then kill -TERM $relay_pid; else touch failure; fi
+  for _ in $(seq 100); do [ -e cleaned ] || sleep 0.1; done
+  [ -e cleaned ] || { echo "after a $trigger, the report got no SIGTERM"; exit 1; }
+  exec 3<&-
+  if wait $relay_pid; then echo "after a $trigger, the run succeeded"; exit 1; fi
+done
+
 echo "a command that's stopped for using the terminal fails, and doesn't hang the run"
 plan '"kill -TTIN $$"'
 relay 1 < /dev/null
