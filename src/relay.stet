@@ -1,4 +1,5 @@
 // One run: the analysis, and the reports that its results fan out to.
+import io
 import system
 import tasks
 import ./analysis
@@ -40,6 +41,10 @@ fn complain(roster: Roster, message: Str) {
 }
 
 fn start_and_relay(plan: Plan, folder: Path) -> Outcome {
+  // Such a write blocks every task while nobody reads it, and then no command could be stopped.
+  claim never uses Log except [io.append_lines]
+  claim never uses Stdout except [io.write_stdout]
+
   chain = analysis.start(plan.analysis)
   reports = plan.audiences.map(audience => Report.start(folder, audience))
 
