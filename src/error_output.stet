@@ -1,25 +1,25 @@
 // Passes the commands' error output on, under the same rules as the results.
 import io
 import tasks
-import ./clearance { Clearance, masked }
 import ./job { Failure, Job }
 import ./listing { Listing }
 import ./marking
 import ./report { Report }
 import ./roster { Roster }
 import ./scanner { Piece, Scanner, marks_of }
+import ./standard_error { StandardError }
 
 // A line that grows past this is passed on in parts.
 const max_held_bytes = 64 << 10
 
 // Returns when every command has closed its error output, and says whether a token was listed.
-pub fn relay(roster: Roster, chain: [Job], reports: [Report]) -> Bool {
-  claim before relay_from_analysis(_, job, _) {
+pub fn relay(roster: Roster, chain: [Job], reports: [Report], stderr: StandardError) -> Bool {
+  claim before relay_from_analysis(_, job, _, _) {
     any each in chain { identical(job, each) }
   }
 
   (has_findings, _) = tasks.all(
-    () => tasks.map(chain, job => relay_from_analysis(roster, job, reports)),
+    () => tasks.map(chain, job => relay_from_analysis(roster, job, reports, stderr)),
     () => tasks.map(reports, report => relay_from_report(roster, report)),
   )
 
@@ -27,10 +27,10 @@ pub fn relay(roster: Roster, chain: [Job], reports: [Report]) -> Bool {
 }
 
 // Every audience gets a copy, and the relay's own error output gets one with no names.
-fn relay_from_analysis(roster: Roster, job: Job, reports: [Report]) -> Bool {
+fn relay_from_analysis(roster: Roster, job: Job, reports: [Report], stderr: StandardError) -> Bool {
   var listing = Listing.new("errors of {job.label}")
   read_lines(roster, job, lines => {
-    print_masked(roster, lines)
+    stderr.print(roster, lines)
     for report in reports { report.log_errors(roster, lines) }
     for piece in lines { listing.push(roster, piece.written) }
   })
@@ -39,20 +39,13 @@ fn relay_from_analysis(roster: Roster, job: Job, reports: [Report]) -> Bool {
   listing.has_findings
 }
 
-fn print_masked(roster: Roster, lines: [Piece]) {
-  claim before Stderr.write(bytes) { bytes == masked(roster, marks_of(lines)) }
-
-  if Stderr.write(Clearance.nobody().render(roster, lines)) is :failed(reason) {
-    fail Failure { message: "error output was lost: {reason}" }
-  }
-}
-
 // Only its own audience gets this. A report has real names, and may print one in a form that no
 // scan would find, such as cut short.
 fn relay_from_report(roster: Roster, report: Report) {
   claim before Job.read_errors(job) { identical(job, report.job) }
   claim before Report.log_errors(reader, _, _) { identical(reader, report) }
   claim never uses Stdout
+  claim never uses Net.write
   claim never uses Log except [io.append_lines]
 
   read_lines(roster, report.job, lines => report.log_errors(roster, lines))

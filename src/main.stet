@@ -12,6 +12,7 @@ import ./listing { Listing }
 import ./relay
 import ./report { Report }
 import ./setup
+import ./standard_error { StandardError }
 
 // Commands only run under the plan that was loaded.
 claim before relay.run(plan, _) {
@@ -24,8 +25,8 @@ claim never uses exec.start except [relay.run]
 claim never uses Stdin except [analysis.read_input]
 claim never uses analysis.read_input except [analysis.send_masked_input]
 
-// Only these write to a command, and each has claims about what it sends.
-claim never uses Net.write except [Job.send]
+// Only these write to a command or to standard error, and each has claims about what it sends.
+claim never uses Net.write except [Job.send, StandardError.print, StandardError.complain]
 claim never uses Job.send except [analysis.send_masked_input, analysis.copy_output, Report.send]
 claim never uses analysis.copy_output except [analysis.run]
 
@@ -33,7 +34,7 @@ claim before analysis.run(_, chain, _) {
   any analysis.start returned started { identical(chain, started) }
 }
 
-claim before error_output.relay(_, chain, _) {
+claim before error_output.relay(_, chain, _, _) {
   any analysis.start returned started { identical(chain, started) }
 }
 
@@ -69,8 +70,9 @@ claim never uses files except [
 claim never uses Stdout except [Listing.print, cli.read, cli.report]
 
 claim never uses Log except [
-  error_output.print_masked,
-  relay.complain,
+  StandardError.print,
+  StandardError.complain,
+  relay.complain_at_end,
   setup.make_key,
   cli.read,
   cli.report,

@@ -11,6 +11,7 @@ import ./plan { Plan }
 import ./report { Report }
 import ./roster { Roster }
 import ./scanner { Scanner }
+import ./standard_error { StandardError }
 
 pub table Outcome | exit_code: u8 {
   succeeded       | 0
@@ -30,47 +31,49 @@ pub fn run(plan: Plan, folder: Path) -> Outcome {
   claim before clearance.Clearance.render(_, roster, _) { identical(roster, plan.roster) }
 
   start_and_relay(plan, folder) catch e {
-    complain(plan.roster, e.message)
+    complain_at_end(plan.roster, e.message)
     :failed
   }
 }
 
-// Even these messages are masked, since an audience may be named after a customer.
-fn complain(roster: Roster, message: Str) {
-  Log.line("standins: {system.unquoted_line(clearance.mask(roster, message).utf8_lossy())}")
+// No command is running by now, so this may block. Unlike `complain`, it works after a signal.
+fn complain_at_end(roster: Roster, message: Str) {
+  Log.line(system.unquoted_line(standard_error.complaint(roster, message).utf8_lossy()))
 }
 
 fn start_and_relay(plan: Plan, folder: Path) -> Outcome {
   // Such a write blocks every task while nobody reads it, and then no command could be stopped.
-  claim never uses Log except [io.append_lines]
+  // StandardError claims that it only makes one if it has no stream.
+  claim never uses Log except [io.append_lines, StandardError.print, StandardError.complain]
   claim never uses Stdout except [io.write_stdout]
 
+  stderr = StandardError.open()
   chain = analysis.start(plan.analysis)
   reports = plan.audiences.map(audience => Report.start(folder, audience))
 
   // A failure mustn't cancel the reading of error output, which is what explains it.
   (outcome, errors_have_findings) = tasks.all(
-    () => relay(plan.roster, chain, reports) catch e {
-      if not tasks.is_canceled() { complain(plan.roster, e.message) }
+    () => relay(plan.roster, chain, reports, stderr) catch e {
       as_cleanup(() => stop_all(chain, reports))
+      if not tasks.is_canceled() { stderr.complain(plan.roster, e.message) }
       Outcome.failed
     },
-    () => error_output.relay(plan.roster, chain, reports),
+    () => error_output.relay(plan.roster, chain, reports, stderr),
   )
 
   if outcome is :succeeded and errors_have_findings { :listed_tokens } else { outcome }
 }
 
 // A report that fails doesn't stop the others, but an analysis that fails stops everything.
-fn relay(roster: Roster, chain: [Job], reports: [Report]) -> Outcome {
+fn relay(roster: Roster, chain: [Job], reports: [Report], stderr: StandardError) -> Outcome {
   claim before Report.publish(report) {
     fan_out returned _
-      and any wait_for_report(_, waited) returned true { identical(waited, report) }
+      and any wait_for_report(_, waited, _) returned true { identical(waited, report) }
   }
 
   (has_findings, successes) = tasks.all(
     () => fan_out(roster, chain, reports),
-    () => tasks.map(reports, report => wait_for_report(roster, report)),
+    () => tasks.map(reports, report => wait_for_report(roster, report, stderr)),
   )
 
   for at, report in reports {
@@ -108,7 +111,7 @@ fn fan_out(roster: Roster, chain: [Job], reports: [Report]) -> Bool {
 }
 
 // Returns whether it succeeded.
-fn wait_for_report(roster: Roster, report: Report) -> Bool {
+fn wait_for_report(roster: Roster, report: Report, stderr: StandardError) -> Bool {
   claim if succeeds and result {
     Report.save_output returned _
       and any Job.wait(job) returned ending { identical(job, report.job) and ending is :exited(0) }
@@ -116,7 +119,7 @@ fn wait_for_report(roster: Roster, report: Report) -> Bool {
 
   (_, ending) = tasks.all(() => report.save_output(), () => report.job.wait())
   report.job.check(ending, was_cut_off: false) catch e {
-    complain(roster, e.message)
+    stderr.complain(roster, e.message)
     return false
   }
 

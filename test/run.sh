@@ -88,6 +88,15 @@ holds out/sales.err "$acme, Globex"
 if grep -q Acm stderr; then echo "a report's errors were shown to everybody"; exit 1; fi
 test "$(stat -c %a out/legal.err)" = 600
 
+echo "error output that can't be written fails the run, unless there's none"
+for command in 'cat:0' 'cat >&2:1'; do
+  plan "\"${command%:*}\""
+  full=0 closed=0
+  echo Acme | "$PROGRAM" --plan plan.json --key key --out out 2> /dev/full || full=$?
+  echo Acme | "$PROGRAM" --plan plan.json --key key --out out 2>&- || closed=$?
+  test "$full $closed" = "${command#*:} ${command#*:}"
+done
+
 echo "half a name isn't shown when its writer is killed, or exits from a trap"
 for ending in 'kill -KILL $$' "sh -c 'kill -PIPE \$\$'" "trap 'exit 1' TERM; sleep 60 & touch waiting; wait"; do
   rm -f waiting
