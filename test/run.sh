@@ -162,3 +162,9 @@ echo "input that can't be read is a failure"
 plan '"cat"'
 relay 1 < .
 test ! -e out/legal.out
+
+echo "a long wait for an error file doesn't print its path"
+plan '"echo first >&2; flock Acme/legal.err sh -c '\''echo second >&2; sleep 11'\''"'
+"$PROGRAM" --plan plan.json --key key --out Acme < /dev/null 2> stderr
+holds stderr "$(printf 'first\nsecond')"
+holds Acme/legal.err "$(printf 'first\nsecond')"
