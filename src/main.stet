@@ -81,6 +81,10 @@ claim never uses Log except [
   io.append_lines,
 ]
 
+// A wait for a lock that has no end would log the path, which can have a secret name.
+claim before io.append_lines(_, _, _, wait) { wait != forever }
+claim before io.lock(_, wait, _) { wait != forever }
+
 // Only `relay.relay` saves a report as complete, and its claim says when.
 claim never uses Report.publish except [relay.relay]
 claim never uses io.rename except [Report.publish]
