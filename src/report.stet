@@ -66,15 +66,16 @@ pub fn Report.save_output(self) {
 }
 
 pub fn Report.log_errors(self, roster: Roster, lines: [Piece]) {
-  claim before io.append_lines(file, bytes, header, _) {
+  claim before io.append_lines(file, bytes, header, wait) {
     identical(file, @files.errors)
       and header.is_empty()
+      and wait != forever
       and bytes == @clearance.view(roster, marks_of(lines))
   }
 
   claim never uses files except [io.append_lines]
 
-  io.append_lines(@files.errors, @clearance.render(roster, lines)) catch e {
+  io.append_lines(@files.errors, @clearance.render(roster, lines), wait: 24h) catch e {
     fail save_failure("the errors of {@job.label}", e)
   }
 }
