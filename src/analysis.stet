@@ -138,6 +138,12 @@ fn copy_output(from: Job, to: Job) -> Bool {
       and chunk == bytes
   }
 
+  // It gets all of that, unless it stopped reading.
+  claim before Job.read_output { Job.send.calls.size == Job.read_output.calls.size }
+  claim if succeeds {
+    if result { Job.read_output returned none } else { Job.send returned false }
+  }
+
   while from.read_output() is some(chunk) {
     if not to.send(chunk) {
       from.close_output()

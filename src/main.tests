@@ -187,6 +187,13 @@ test "after a command fails, no later one sees its input end" {
   })
 }
 
+test "SIGPIPE fails any command whose reader was still reading" {
+  with_tool(() => {
+    script(each("first", "second", "legal-report"), [:stdout("half")], code: 141)
+    expect run_command(arguments).exit_code == 1 and read_file("out/legal.out") is none
+  })
+}
+
 test "each report gets the names that its audience may see, even from divided tokens" {
   with_tool(() => {
     script("second", [:stdout(acme()[..12]), :sleep(1s), :stdout("{acme()[12..]}, {globex()}")])
@@ -406,10 +413,14 @@ test "a run removes its audiences' earlier files, and no others" {
   })
 }
 
-test "two runs can't share an output folder, and a report can't replace the key" {
+test "two runs can't share an output folder, and a report can't replace the plan or the key" {
   with_tool(() => {
     write_file("legal.out", key)
     expect run_command("--plan plan.json --key legal.out --out .")
+      == refused("a report would replace the plan or the key")
+
+    write_file("sales.err", sample_plan)
+    expect run_command("--plan sales.err --key key --out .")
       == refused("a report would replace the plan or the key")
 
     first = start_command(arguments)

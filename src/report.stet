@@ -57,6 +57,10 @@ pub fn Report.save_output(self) {
     identical(file, @partial) and last Job.read_output returned some(chunk) and chunk == bytes
   }
 
+  // Nothing that it printed is left out.
+  claim if succeeds { Job.read_output returned none }
+  claim before Job.read_output { io.File.add.calls.size == Job.read_output.calls.size }
+
   claim before Job.read_output(job) { identical(job, @job) }
   claim never uses files except [io.File.add]
 
@@ -81,6 +85,13 @@ pub fn Report.log_errors(self, roster: Roster, lines: [Piece]) {
 }
 
 pub fn Report.publish(self) {
+  // It's on the disk before it gets its name, so a power cut can't leave a part under that.
+  claim before io.rename(from, to, _) {
+    identical(from, @files.partial)
+      and identical(to, @files.complete)
+      and any io.File.sync(file) returned _ { identical(file, @partial) }
+  }
+
   {
     @partial.sync()
     io.rename(@files.partial, @files.complete)
