@@ -32,7 +32,8 @@ fn is_accent(char: Char) -> Bool {
 // In Turkish the capital of i is İ, so a dot on an i is part of the letter and not an accent.
 pub const dot_above: Char = '\u{307}'
 
-pub fn is_i(char: Char) -> Bool { char is 'i' | 'I' | 'ı' }
+// The last two are the ligatures that end in one.
+pub fn is_i(char: Char) -> Bool { char is 'i' | 'I' | 'ı' | '\u{fb01}' | '\u{fb03}' }
 
 // Each accent becomes a separate character, and they come in Unicode's standard order.
 fn decomposed(text: Str) -> List<Char> {
@@ -52,7 +53,9 @@ pub const any_accent: Char = '\u{300}'
 // This sets that list apart, since nothing folds to it.
 pub const before_accents: Char = '\n'
 
-pub fn accents_in(text: [u8]) -> List<Char> { decomposed(text.utf8_lossy()).filter(is_accent) }
+pub fn accents_in(text: [u8]) -> List<Char> {
+  decomposed(unicode.upper(text.utf8_lossy())).filter(is_accent)
+}
 
 pub type Parts = List<Char> where it.size > 0
 
