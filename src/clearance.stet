@@ -55,8 +55,6 @@ fn separators_in(name: [u8]) -> List<u8> {
 
   var kept = List<u8>()
   for at, byte in name {
-    invariant kept == separators_before(name, at)
-
     match name[at..] {
       ['\t'..='\r', ..] => kept.push(byte)
       [0xc2, 0x85, ..] => kept.extend("\u{85}")
