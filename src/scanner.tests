@@ -38,6 +38,7 @@ test "a whole word isn't found next to a letter" {
   expect scanned("Intel's 5Intel_ 与Intel签 INTEL", size)
     == "<4:Intel>'s 5<4:Intel>_ 与<4:Intel>签 <4:INTEL>"
   expect scanned(" \u{301}Intel Intelের", size) == " \u{301}<4:Intel> <4:Intel>\u{09c7}র"
+  expect scanned("Acme\u{301}Intel", size) == "<0:Acme>\u{301}<4:Intel>"
   expect scanned("AcmeIntel x{acme}Intel", size) == "<0:Acme><4:Intel> x[0]<4:Intel>"
 }
 
@@ -86,12 +87,12 @@ data Name { spelling: Text, owner: CustomerId, is_whole_word: Bool }
 // Tries every spelling against every stretch of the text.
 fn model_names(names: [Name], text: Str) -> Text {
   chars = text.char_list()
-  var output = "", at = 0
+  var output = "", at = 0, plain_start = 0
   while at < chars.size {
     var matches = List<(Int, CustomerId)>()
     for end in at + 1..=min(chars.size, at + 40) {
       name = names.first_where(name => same_name(chars[at..end], name.spelling)) else continue
-      follows_letter = at > 0 and has_case(chars, at - 1) and not output.ends_with(">")
+      follows_letter = at > plain_start and has_case(chars[plain_start..], at - plain_start - 1)
       precedes_letter = end < chars.size and has_case(chars, end)
       if name.is_whole_word and (follows_letter or precedes_letter) { continue }
       matches.push((end, name.owner))
@@ -100,7 +101,7 @@ fn model_names(names: [Name], text: Str) -> Text {
     best = matches.last_where(((end, _)) => not is_inside_word(chars, end)) else matches.last()
     if best is some((end, owner)) {
       output += "<{owner}:{chars[at..end].map(char => "{char}").join("")}>"
-      at = end
+      (at, plain_start) = (end, end)
     } else {
       output += "{chars[at]}"
       at += 1
