@@ -1,5 +1,19 @@
 # Notes
 
+## Open questions
+In the first three, a name that a person could read reaches the analysis and every audience.
+- **Should invisible characters and look-alike punctuation be ignored?** They aren't. A soft hyphen in
+  "Globex", or a non-breaking hyphen or a line break in "Coca-Cola", stops the match, and text from PDFs
+  has these. A name that's pasted into the plan with an invisible mark only matches with that mark.
+- **Should a name match without its accents?** It doesn't, though French and Greek drop them in capitals,
+  as in SOCIETE GENERALE. If it did, "Müller" and "Muller" couldn't be two customers.
+- **Should the records' format be understood?** It's plain text, so `AT&amp;T` isn't "AT&T", and with
+  `whole_words` JSON's `\nIntel` has a letter before Intel. A restored "Acme, Inc." adds a field to a CSV.
+- **Should smaller fragments of a token be listed?** `STANDIN` alone, or 15 of a customer's 18 digits,
+  isn't, and the run exits with 0. Listing them would also flag some ordinary words and numbers.
+- **Should tokens be checked between commands?** They aren't, so damage that a later `wc` hides goes
+  unlisted. Checking would also flag a chain that changes a token and then changes it back.
+
 ## Rules that must always hold
 1. No listed name or alias in the input reaches an analysis command, however it's divided between reads.
 2. All of a customer's names get the same token in every run, and no other customer gets it.
@@ -48,6 +62,8 @@ Commands
 - If an analysis command fails, a file can't be written or a signal arrives, every command gets SIGTERM,
   and SIGKILL 2 s later, without seeing its input end. If the relay itself gets SIGKILL, a command may
   see that an instant before it's killed too, but no NAME.out is saved.
+- Those signals are SIGINT, SIGTERM and SIGHUP. At another fatal one, or if the run fails before all of
+  its commands have started, they're killed at once.
 - A report that fails or stops reading doesn't stop the analysis or the other reports. A slow one holds
   them all up.
 
@@ -56,6 +72,7 @@ Files
   begins by removing its audiences' earlier files.
 - A key file needs at least 16 bytes, apart from surrounding whitespace. A new one has 32 random bytes,
   in hex.
-- Error output is passed on in whole lines, but one of over 64 KB may be broken in NAME.err.
+- Error output is passed on in whole lines, with a line break added to an unfinished last one. One of
+  over 64 KB may be broken in NAME.err, or interrupted on standard error.
 - If a command is stopped or killed in the middle of a line of error output, whatever may be half a name
   or half a token is dropped from the end. An exit code from 129 to 192 counts as killed, as in a shell.
