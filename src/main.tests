@@ -163,6 +163,27 @@ test "a name is still hidden when letters follow it" {
   )
 }
 
+test "invisible characters don't count, in the plan or in the text" {
+  listed = "STANDIN_618577151596214845_"
+  words = "Its intel\u{ad}lectual and in\u{ad}tel\u{ad}lec\u{ad}tual property goes to"
+  check_round_trip(
+    `{"name": "Globex\u200e"}, {"name": "Acme Corp"}, {"name": "Intel", "whole_words": true}`,
+    "\u{feff}Globex and Glo\u{ad}bex\u{200b} pay Ac\u{200b}me \u{200e} Corp.\n"
+      + "{words} \u{200e}In\u{ad}tel\u{200e} today.\n",
+    "\u{feff}{listed} and {listed}\u{200b} pay STANDIN_659838561398765191_.\n"
+      + "{words} \u{200e}STANDIN_052654604471895899_\u{200e} today.\n",
+    "\u{feff}Globex\u{200e} and Globex\u{200e}\u{200b} pay Acme Corp.\n"
+      + "{words} \u{200e}Intel\u{200e} today.\n",
+  )
+}
+
+test "an alias that's only invisible characters and whitespace is refused" {
+  with_tool(() => {
+    write_file("plan.json", sample_plan.replace(`["Acme"]`, `["\u200b \u00ad"]`))
+    expect run_command(arguments) == refused("in the plan, customer 1 has a blank name or alias")
+  })
+}
+
 test "a name in results or error output leaves the next word whole, even between reads" {
   with_tool(() => {
     script("first", [:stderr("Acme corp"), :sleep(1s), :stderr("ses\n")])
