@@ -245,3 +245,62 @@ test "whole words are the same however accents are written" (symbols: Symbols, e
   expect describe(scan_all(roster, unicode.nfd(text)))
     == unicode.nfd(describe(scan_all(roster, unicode.nfc(text))))
 }
+
+// The joiner has its code among the accents, and the filler is a letter.
+table Invisible | char: Char {
+  soft_hyphen   | '\u{ad}'
+  joiner        | '\u{34f}'
+  zero_width    | '\u{200b}'
+  filler        | '\u{3164}'
+  selector      | '\u{e0100}'
+}
+
+type Place = Int where 0 <= it <= 24
+type Additions = List<(Place, Invisible)> where 1 <= it.size <= 6
+
+fn with_added(text: Str, additions: Additions) -> Text {
+  var chars = text.char_list()
+  for (place, invisible) in additions { chars.insert(place % (chars.size + 1), invisible.char) }
+  chars.map(char => "{char}").join("")
+}
+
+fn as_seen(text: Str) -> Text {
+  text.char_list()
+    .filter(char => not unicode.is_default_ignorable(char))
+    .map(char => "{char}")
+    .join("")
+}
+
+test "invisible characters change no match, and only go with a name that they're inside" (
+  symbols: Symbols,
+  excerpts: Excerpts,
+  in_plan: Additions,
+  in_text: Additions,
+) {
+  (names, plain_roster) = names_in(symbols, excerpts)
+  expected = describe(scan_all(plain_roster, spelled(symbols)))
+  var roster = Roster.new()
+  for name in names {
+    roster.spellings.add(with_added(name.spelling, in_plan), name.owner, name.is_whole_word)
+  }
+
+  text = with_added(spelled(symbols), in_text)
+  for chunk_size in 1..=text.size {
+    pieces = pieces_of(roster, text, chunk_size)
+    expect as_seen(describe(pieces)) == expected
+    for piece in pieces.filter(piece => piece.kind is :name(_)) {
+      written = piece.written.utf8_lossy()
+      expect unicode.trim_where(written, unicode.is_default_ignorable) == written
+    }
+  }
+}
+
+test "no default ignorable character hides a name or ends a word" {
+  roster = sample_roster()
+  for code in 0..0x11_0000 {
+    char = Char.of(u32(code)) else continue
+    if not unicode.is_default_ignorable(char) { continue }
+    expect describe(scan_all(roster, "{char}Ac{char}me{char}, intel{char}s, x{char}Intel"))
+      == "{char}<0:Ac{char}me>{char}, intel{char}s, x{char}Intel"
+  }
+}

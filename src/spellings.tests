@@ -57,6 +57,25 @@ test "a space in a name matches up to 1,000 blanks" {
   expect spellings_of(["A B"]).longest_at_start("A{" ".repeat(1001)}", is_final: false) == :nothing
 }
 
+test "a run of up to 1,000 invisible characters doesn't stop a match" {
+  run = "\u{200b}".repeat(1000)
+  expect matches_whole("AB", "A{run}B")
+  expect matches_whole("A B", "A{run}{" ".repeat(999)}{run} {run}B")
+
+  var spellings = Spellings.new()
+  spellings.add("Intel", 0, is_whole_word: true)
+  expect spellings.longest_at_start("Intel{run}", is_final: false) == :undecided
+  expect spellings.longest_at_start("Intel{run}.", is_final: false) == :found(0, 5)
+  expect spellings.longest_at_start("Intel{run}s", is_final: false) == :nothing
+}
+
+test "invisible characters can't make a match wait forever" {
+  var spellings = spellings_of(["A B"])
+  spellings.add("Intel", 1, is_whole_word: true)
+  text = each("A", "A ", "Intel") + each("\u{200b}", " \u{200b}").repeat(1001)
+  expect spellings.longest_at_start(text, is_final: false) != :undecided
+}
+
 test "the longest spelling wins, in whatever order they were listed" {
   expect spellings_of(["Acme", "Acme Bank"]).longest_at_start("Acme Bank.", true) == :found(1, 9)
   expect spellings_of(["Acme Bank", "Acme"]).longest_at_start("Acme Bank.", true) == :found(0, 9)
@@ -80,6 +99,8 @@ test "a match waits only while more text could change it" {
 test "a spelling can't be blank, or belong to two customers" {
   expect spellings_of([" \n"]) fails :blank
   expect spellings_of(["Globex", "Acme Corp", "ACME  corp"]) fails :taken(1)
+  expect spellings_of(["\u{feff}"]) fails :blank
+  expect spellings_of(["Globex", "\u{200e} Glo\u{ad}bex"]) fails :taken(0)
 
   var spellings = spellings_of(["Acme"])
   expect spellings.add("ACME", 0) succeeds
