@@ -2,9 +2,8 @@
 
 ## Open questions
 In the first three, a name that a person could read reaches the analysis and every audience.
-- **Should invisible characters and look-alike punctuation be ignored?** They aren't. A soft hyphen in
-  "Globex", or a non-breaking hyphen or a line break in "Coca-Cola", stops the match, and text from PDFs
-  has these. A name that's pasted into the plan with an invisible mark only matches with that mark.
+- **Should look-alike punctuation be ignored?** It isn't. A non-breaking hyphen or a line break in
+  "Coca-Cola" stops the match, and text from PDFs has these.
 - **Should a name match without its accents?** It doesn't, though French and Greek drop them in capitals,
   as in SOCIETE GENERALE. If it did, "Müller" and "Muller" couldn't be two customers.
 - **Should the records' format be understood?** It's plain text, so `AT&amp;T` isn't "AT&T", and with
@@ -33,6 +32,10 @@ Names
   This holds in input, results and error output.
 - An accent that's a separate character is part of its letter, for that rule and for `whole_words`.
 - A customer's token is a word of its own, so a name just before one doesn't end inside a word.
+- Invisible characters, which are Unicode's default ignorable ones, don't count in a spelling or in text.
+  Those inside a name go with it, and those before or after it stay. They don't end or begin a word.
+  A spelling with nothing else but whitespace is blank.
+- Over 1,000 invisible characters in a row stop a match. After a letter, they count as more of its word.
 - A space in a name matches 1 to 1,000 whitespace characters. Tabs, line breaks and page breaks among
   them are kept after the token.
 - ’ matches ', and letters match if their capitals do, as with ß and ss, ﬁ and fi, or ı and i. İ matches

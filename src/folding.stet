@@ -1,4 +1,5 @@
-// Folds characters, so that a name matches whatever its case and however its accents are written.
+// Folds characters, so that a name matches whatever its case, however its accents are written and
+// whatever invisible characters are in it.
 import unicode
 import ./decoding { decoded }
 
@@ -7,10 +8,25 @@ pub inline fn fold(char: Char) -> Char {
   if char.is_space() { ' ' } else if char == '’' { '\'' } else { unicode.fold_char(char) }
 }
 
+// The first of these is the soft hyphen.
+pub inline fn is_invisible(char: Char) -> Bool {
+  char >= '\u{ad}' and unicode.is_default_ignorable(char)
+}
+
+pub fn visible_part(text: Str) -> Text {
+  var visible = ""
+  for char in text.chars {
+    if not is_invisible(char) { visible.push_char(char) }
+  }
+
+  visible
+}
+
 // Only letters that have a case count, since Chinese and Japanese put no spaces around a name. Such
-// a letter's accent is part of it, even if it's a separate character.
+// a letter's accent is part of it, even if it's a separate character. An invisible character
+// neither ends a word nor begins one.
 pub fn continues_word(char: Char, is_mid_word: Bool) -> Bool {
-  has_case(char) or (is_mid_word and char is '\u{300}'..='\u{36f}')
+  has_case(char) or (is_mid_word and (char is '\u{300}'..='\u{36f}' or is_invisible(char)))
 }
 
 fn has_case(char: Char) -> Bool {
@@ -26,14 +42,14 @@ fn is_accent(char: Char) -> Bool {
   Int(char) >= 0x300
     and unicode.category(char) is :nonspacing_mark | :spacing_mark
     and not has_case(char)
-    and not unicode.is_default_ignorable(char)
+    and not is_invisible(char)
 }
 
 // In Turkish the capital of i is İ, so a dot on an i is part of the letter and not an accent.
-pub const dot_above: Char = '\u{307}'
+const dot_above: Char = '\u{307}'
 
 // The last two are the ligatures that end in one.
-pub fn is_i(char: Char) -> Bool { char is 'i' | 'I' | 'ı' | '\u{fb01}' | '\u{fb03}' }
+fn is_i(char: Char) -> Bool { char is 'i' | 'I' | 'ı' | '\u{fb01}' | '\u{fb03}' }
 
 // Each accent becomes a separate character, and they come in Unicode's standard order.
 fn decomposed(text: Str) -> List<Char> {
@@ -54,7 +70,7 @@ pub const any_accent: Char = '\u{300}'
 pub const before_accents: Char = '\n'
 
 pub fn accents_in(text: [u8]) -> List<Char> {
-  decomposed(unicode.upper(text.utf8_lossy())).filter(is_accent)
+  decomposed(unicode.upper(visible_part(text.utf8_lossy()))).filter(is_accent)
 }
 
 pub type Parts = List<Char> where it.size > 0
@@ -70,15 +86,21 @@ pub fn has_accent(char: Char) -> Bool {
   if parts_of(char) is some(parts) { parts.has(any_accent) } else { fold(char) == any_accent }
 }
 
-// How many whitespace characters there are at the end.
+// How many whitespace characters there are at the end, if invisible ones are left out.
 pub spec fn gap_at_end(chars: [Char]) -> Int {
   claim result >= 0
 
-  if chars.last() is some(last) and last.is_space() {
-    gap_at_end(chars[..chars.size - 1]) + 1
-  } else {
-    0
-  }
+  last = chars.last() else return 0
+  before = gap_at_end(chars[..chars.size - 1])
+  if is_invisible(last) { before } else if last.is_space() { before + 1 } else { 0 }
+}
+
+// How many invisible characters there are at the end.
+pub spec fn run_at_end(chars: [Char]) -> Int {
+  claim result >= 0
+
+  last = chars.last() else return 0
+  if is_invisible(last) { run_at_end(chars[..chars.size - 1]) + 1 } else { 0 }
 }
 
 pub spec fn folded_char(char: Char) -> [Char] {
@@ -87,10 +109,15 @@ pub spec fn folded_char(char: Char) -> [Char] {
   parts_of(char) else [fold(char)]
 }
 
-pub spec fn ends_in_i(chars: [Char]) -> Bool { chars.last() is some(last) and is_i(last) }
+pub spec fn ends_in_i(chars: [Char]) -> Bool {
+  last = chars.last() else return false
+  if is_invisible(last) { ends_in_i(chars[..chars.size - 1]) } else { is_i(last) }
+}
 
-// A run of whitespace counts as one character, and so do an i and its dot.
+// An invisible character doesn't count. A run of whitespace counts as one character, and so do an i
+// and its dot.
 pub spec fn is_skipped(before: [Char], char: Char) -> Bool {
+  if is_invisible(char) { return true }
   if char.is_space() { gap_at_end(before) > 0 } else { char == dot_above and ends_in_i(before) }
 }
 
@@ -107,18 +134,33 @@ pub spec fn folded_text(text: [u8]) -> [Char] {
   if chars.has(any_accent) { chars + [before_accents] + accents_in(text) } else { chars }
 }
 
+// What the characters so far end in, which decides whether the next one counts.
+pub data Tail { gap: Int = 0, run: Int = 0, is_i: Bool = false }
+
+pub spec fn Tail.is_of(self, chars: [Char]) -> Bool {
+  @gap == gap_at_end(chars) and @run == run_at_end(chars) and @is_i == ends_in_i(chars)
+}
+
+pub inline fn Tail.skips(self, char: Char) -> Bool {
+  is_invisible(char) or if char.is_space() { @gap > 0 } else { @is_i and char == dot_above }
+}
+
+pub inline fn Tail.after(self, char: Char) -> Tail {
+  if is_invisible(char) { return Tail { ..self, run: @run + 1 } }
+  if char.is_space() { Tail { gap: @gap + 1 } } else { Tail { is_i: is_i(char) } }
+}
+
 pub fn key_of(text: Str) -> List<Char> {
   claim result == folded_text(text)
 
   chars = text.char_list()
   prove decoded(text) == chars by { decoding.text_decodes(text) }
-  var key = List<Char>(), is_in_gap = false, follows_i = false
+  var key = List<Char>(), tail = Tail {}
   for at, char in chars {
-    invariant key == folded(chars[..at]) and is_in_gap == (gap_at_end(chars[..at]) > 0)
-    invariant follows_i == ends_in_i(chars[..at])
+    invariant key == folded(chars[..at]) and tail.is_of(chars[..at])
 
-    adds_nothing = (is_in_gap and char.is_space()) or (follows_i and char == dot_above)
-    (is_in_gap, follows_i) = (char.is_space(), is_i(char))
+    adds_nothing = tail.skips(char)
+    tail = tail.after(char)
     if adds_nothing { continue }
     if parts_of(char) is some(parts) { key.extend(parts) } else { key.push(fold(char)) }
   }
@@ -128,8 +170,6 @@ pub fn key_of(text: Str) -> List<Char> {
 }
 
 pub proof fn folds_one_more(chars: [Char], char: Char) {
-  spec gap = if char.is_space() { gap_at_end(chars) + 1 } else { 0 }
-  claim gap_at_end(chars + [char]) == gap
   claim folded(chars + [char])
     == folded(chars) + if is_skipped(chars, char) { [] } else { folded_char(char) }
 }

@@ -1,21 +1,29 @@
 // The rules for which name, if any, a text starts with. Claims use them to say what the search in
 // spellings.stet has to find, and none of this is built into the program.
 import ./decoding { Stream, char_at, decoded, is_clean_start }
-import ./folding { continues_word, ends_in_i, folded, folded_text, gap_at_end }
+import ./folding {
+  continues_word, ends_in_i, folded, folded_text, gap_at_end, is_invisible, run_at_end,
+}
 import ./roster { CustomerId }
 import ./trie { Entry, Item, lookup }
 
 part proofs/matching
 
-// A space in a name matches 1 to 1,000 whitespace characters.
-pub spec fn has_short_gaps(chars: [Char]) -> Bool {
-  chars.is_empty() or (gap_at_end(chars) <= 1000 and has_short_gaps(chars[..chars.size - 1]))
+// A name has no run of over 1,000 whitespace characters, or of over 1,000 invisible ones.
+pub spec fn has_short_runs(chars: [Char]) -> Bool {
+  if chars.is_empty() { return true }
+  gap_at_end(chars) <= 1000
+    and run_at_end(chars) <= 1000
+    and has_short_runs(chars[..chars.size - 1])
 }
 
 // The folded spelling that these bytes are one way to write. It's none if they can't be a name.
+// Invisible characters before or after a name aren't part of it.
 pub spec fn key_written_as(written: [u8]) -> List<Char>? {
   chars = try decoded(written)
-  if chars.is_empty() or gap_at_end(chars) > 0 or not has_short_gaps(chars) { return none }
+  (first, last) = (try chars.first(), try chars.last())
+  if is_invisible(first) or is_invisible(last) or last.is_space() { return none }
+  if not has_short_runs(chars) { return none }
   folded_text(written)
 }
 
@@ -35,8 +43,22 @@ pub spec fn ends_in_letter(written: [u8]) -> Bool {
   decoded(written) is some(chars) and last_is_letter(chars)
 }
 
+// Where the invisible characters at `at` end, or else the first `limit` of them.
+pub spec fn past_invisible(text: [u8], at: Int, limit: Int) -> Int {
+  decreases limit
+  claim result >= at and (at > text.size or result <= text.size)
+
+  if limit > 0 and char_at(text, at) is some(char) and is_invisible(char) {
+    past_invisible(text, at + utf8_width(text[at]), limit - 1)
+  } else {
+    at
+  }
+}
+
+// A word is taken to go on if over 1,000 invisible characters follow it.
 pub spec fn precedes_letter(text: [u8], end: Int) -> Bool {
-  0 <= end <= text.size and has_letter_at(text, end, ends_in_letter(text[..end]))
+  0 <= end <= text.size
+    and has_letter_at(text, past_invisible(text, end, 1000), ends_in_letter(text[..end]))
 }
 
 pub spec fn splits_word(text: [u8], end: Int) -> Bool {

@@ -1,7 +1,6 @@
 // The plan: who the customers are, what analyzes the records, and who reads the results.
 import json { Json }
 import scan
-import unicode
 import ./folding
 import ./matching
 import ./clearance { Clearance }
@@ -74,7 +73,7 @@ pub proof fn every_name_is_known(
   require roster.spellings.items() == items_of(entries),
     owner < entries.size,
     entries[owner].names().has(name)
-  require matching.key_written_as(written) == folding.folded_text(unicode.trim(name))
+  require matching.key_written_as(written) == folding.folded_text(spellings.cleaned(name))
   claim matching.spelled_by(roster.spellings.items(), written)
     == Entry { owner, is_whole_word: entries[owner].whole_words }
 

@@ -1,16 +1,16 @@
 // The names and aliases to look for, in a trie of folded characters.
 import unicode
 import ./decoding { decoded, read_char }
-import ./folding { continues_word, fold, folded, folded_text, gap_at_end, key_of, parts_of }
+import ./folding { Tail, continues_word, fold, folded, folded_text, is_invisible, key_of, parts_of }
 import ./matching {
-  best_size, has_short_gaps, name_at_start, owner_of_first, spelled_by, splits_word,
+  best_size, has_short_runs, name_at_start, owner_of_first, spelled_by, splits_word,
 }
 import ./roster { CustomerId }
 import ./trie { Entry, Item, NodeId, Trie, root }
 
-// The most whitespace characters that can stand for one space in a name. Without a bound, a stream
-// of blanks after half a name would have to be held back forever.
-const max_gap = 1000
+// The longest run of whitespace in a name, or of invisible characters. Without a bound, a stream of
+// those after half a name would have to be held back forever.
+const max_run = 1000
 
 pub type Spellings { trie: Trie }
   // No two customers share a spelling.
@@ -23,10 +23,13 @@ pub type Spellings { trie: Trie }
 // The folded spellings, and whose they are.
 pub spec fn Spellings.items(self) -> [Item] { @trie.items }
 
+// Leaves out a spelling's invisible characters, and the whitespace around it.
+pub fn cleaned(spelling: Str) -> Text { unicode.trim(folding.visible_part(spelling)) }
+
 // A spelling is also listed in the normal forms, which may move a Greek iota subscript. That folds
 // to a letter, so its place matters.
 pub spec fn items_for(spelling: Str, entry: Entry) -> [Item] {
-  trimmed = unicode.trim(spelling)
+  trimmed = cleaned(spelling)
   item = Item { key: folded_text(trimmed), entry }
   if trimmed.is_ascii() { return [item] }
   [
@@ -55,7 +58,7 @@ pub fn Spellings.add(edit self, spelling: Str, owner: CustomerId, is_whole_word:
     @items() == (old self).items() + items_for(spelling, Entry { owner, is_whole_word })
   }
 
-  trimmed = unicode.trim(spelling)
+  trimmed = cleaned(spelling)
   if trimmed.is_empty() { fail Refusal.blank }
   @insert(trimmed, owner, is_whole_word)
   if trimmed.is_ascii() { return }
@@ -98,6 +101,19 @@ fn Spellings.entry_of(self, written: [u8], node: NodeId, has_accents: Bool) -> E
   @trie.entry_at(try @trie.descendant(list, folding.accents_in(written)))
 }
 
+fn skip_invisible(text: [u8], from: Size) -> Size {
+  claim result == matching.past_invisible(text, from, max_run)
+
+  var at = from
+  for _ in 0..max_run {
+    (char, size) = read_char(text, at) else break
+    if not is_invisible(char) { break }
+    at += size
+  }
+
+  at
+}
+
 fn is_letter_at(text: [u8], at: Size, is_mid_word: Bool) -> Bool {
   claim result == matching.has_letter_at(text, at, is_mid_word)
 
@@ -129,19 +145,18 @@ pub fn Spellings.longest_at_start(
   claim is_final or result is :undecided or matching.is_settled(@items(), text, is_mid_word)
 
   var best = Match.nothing, best_ends_word = false
-  var node = root, at: Size = 0, gap = 0
-  var has_accents = false, follows_i = false, ends_in_letter = false
+  var node = root, at: Size = 0, tail = Tail {}
+  var has_accents = false, ends_in_letter = false
   spec items = @items()
   spec var chars: List<Char> = []
-  while @trie.has_children(node) or follows_i {
+  while @trie.has_children(node) or tail.is_i {
     spec size_so_far = best_size(items, text, at, is_mid_word)
 
     invariant at <= text.size and decoded(text[..at]) == chars
     invariant @trie.is_at(node, folded(chars))
-      and gap == gap_at_end(chars)
-      and has_short_gaps(chars)
+      and tail.is_of(chars)
+      and has_short_runs(chars)
       and has_accents == folded(chars).has(folding.any_accent)
-      and follows_i == folding.ends_in_i(chars)
       and ends_in_letter == matching.last_is_letter(chars)
     invariant match best {
       :found(owner, size) =>
@@ -158,29 +173,31 @@ pub fn Spellings.longest_at_start(
     if at == text.size and not is_final { return :undecided }
     (char, size) = read_char(text, at) else break
     proof folding.folds_one_more(chars, char)
-    gap = if char.is_space() { gap + 1 } else { 0 }
-    if gap > max_gap { break }
-    if gap <= 1 and not (follows_i and char == folding.dot_above) {
+    if at == 0 and is_invisible(char) { break }
+    if not tail.skips(char) {
       node = @follow(node, char) else break
       has_accents = has_accents or folding.has_accent(char)
     }
 
+    tail = tail.after(char)
+    if tail.gap > max_run or tail.run > max_run { break }
     proof decoding.decodes_next_char(text, at)
     proof matching.best_is_kept_inside_char(items, text, at, is_mid_word)
     at += size
-    follows_i = folding.is_i(char)
     ends_in_letter = continues_word(char, ends_in_letter)
     spec chars = chars + [char]
-    if gap > 0 { continue }
+    if char.is_space() or is_invisible(char) { continue }
     prove spelled_by(items, text[..at]) == trie.lookup(items, folded_text(text[..at]))
     Entry { owner, is_whole_word } = @entry_of(text[..at], node, has_accents) else continue
     if is_whole_word and is_mid_word { continue }
 
-    // The next character is only waited for if it could rule this match out.
-    depends_on_next = is_whole_word or (ends_in_letter and best_ends_word)
-    if depends_on_next and at == text.size and not is_final { return :undecided }
+    // The next visible character is waited for if it could rule this match out, and also after
+    // invisible ones, which is simpler.
+    next = skip_invisible(text, at)
+    must_see_next = is_whole_word or (ends_in_letter and best_ends_word) or next > at
+    if must_see_next and next == text.size and not is_final { return :undecided }
 
-    precedes_letter = is_letter_at(text, at, ends_in_letter)
+    precedes_letter = is_letter_at(text, next, ends_in_letter)
     if is_whole_word and precedes_letter { continue }
     ends_word = not (ends_in_letter and precedes_letter)
     prove ends_word == not splits_word(text, at)

@@ -107,7 +107,7 @@ test "a spelling can't be blank, or belong to two customers" {
 }
 
 test "any name is found as it's listed, and in its other cases and forms" (name: Text) {
-  trimmed = unicode.trim(name)
+  trimmed = unicode.trim_where(name, char => char.is_space() or unicode.is_default_ignorable(char))
   if trimmed.is_empty() { return }
   for text in [copy trimmed, unicode.nfc(trimmed), unicode.nfd(trimmed)] {
     expect matches_whole(name, text)

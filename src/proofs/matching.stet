@@ -37,7 +37,7 @@ proof fn folds_further(start: [Char], chars: [Char]) {
   require start.is_prefix_of(chars)
   decreases chars.size
   claim folded(start).is_prefix_of(folded(chars))
-  claim if has_short_gaps(chars) { has_short_gaps(start) }
+  claim if has_short_runs(chars) { has_short_runs(start) }
   claim if start.size < chars.size and gap_at_end(chars) == 0 and not ends_in_i(start) {
     folded(start).size < folded(chars).size
   }
@@ -55,7 +55,7 @@ pub spec fn is_last_key(items: [Item], chars: [Char]) -> Bool {
 // No spelling goes on from `chars` with the character `next`, where none stands for a bad byte.
 pub spec fn is_dead_end(items: [Item], chars: [Char], next: Char?) -> Bool {
   char = next else return true
-  not has_short_gaps(chars + [char])
+  not has_short_runs(chars + [char])
     or (every item in items { not folded(chars + [char]).is_prefix_of(item.key) })
     or is_last_key(items, chars)
 }
