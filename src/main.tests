@@ -184,6 +184,19 @@ test "an alias that's only invisible characters and whitespace is refused" {
   })
 }
 
+test "any kind of hyphen or apostrophe matches, and a line may wrap after a hyphen" {
+  (cola, macys) = ("STANDIN_867525683957613542_", "STANDIN_217585469366860628_")
+  check_round_trip(
+    `{"name": "Coca-Cola"}, {"name": "Macy's"}, {"name": "Rolls\u2011Royce"}`,
+    "Coca\u{2011}Cola, COCA–COLA and Coca-\n  Cola supply Macy‘s, Macy`s and Macy´s"
+      + " — not Rolls- Royce. Coca-\nleaf\n",
+    "{cola}, {cola} and {cola}\n supply {macys}, {macys} and {macys}"
+      + " — not STANDIN_958387088183792109_. Coca-\nleaf\n",
+    "Coca-Cola, Coca-Cola and Coca-Cola\n supply Macy's, Macy's and Macy's"
+      + " — not Rolls\u{2011}Royce. Coca-\nleaf\n",
+  )
+}
+
 test "a name in results or error output leaves the next word whole, even between reads" {
   with_tool(() => {
     script("first", [:stderr("Acme corp"), :sleep(1s), :stderr("ses\n")])
