@@ -63,8 +63,14 @@ test "only what may become a name or a token is held back" {
   expect describe(scanner.push(sample_roster(), "an pay.\n")) == "<0:Acme> Can pay.\n"
 }
 
+const hyphens = "-\u{2010}\u{2011}\u{2012}\u{2013}\u{2014}\u{2015}\u{2212}"
+const apostrophes = "'’‘ʼ´`"
+
 fn in_capitals(text: Str) -> Text {
-  unicode.nfd(unicode.upper(text.words().list().join(" ").replace("’", "'")))
+  var plain = text.words().list().join(" ")
+  for hyphen in hyphens.chars { plain = plain.replace("{hyphen}", "-") }
+  for apostrophe in apostrophes.chars { plain = plain.replace("{apostrophe}", "'") }
+  unicode.nfd(unicode.upper(plain.replace("- ", "-")))
 }
 
 fn same_name(text: [Char], spelling: Str) -> Bool {
@@ -161,6 +167,9 @@ table Symbol | text: Str  | other_form: Str {
   single_s   | "s"        | "S"
   curly      | "’"        | "'"
   straight   | "'"        | "’"
+  backtick   | "`"        | "ʼ"
+  hyphen     | "-"        | "\u{2011}"
+  wrapped    | "–\n"      | "-"
   caseless   | "東"       | "東"
   digit      | "7"        | "7"
   period     | "."        | "."
@@ -212,6 +221,16 @@ test "the scanner agrees with the model on any names" (symbols: Symbols, excerpt
   for chunk_size in 1..=text.size {
     expect describe(pieces_of(roster, text, chunk_size)) == model_names(names, text)
   }
+}
+
+test "each hyphen or apostrophe matches those of its kind, and no others" {
+  all = (hyphens + apostrophes + "_~\"").char_list()
+  (listed_with, written_with) = (all[each(0..all.size)], all[each(0..all.size)])
+  names = [Name { spelling: "a{listed_with}b", owner: 0, is_whole_word: false }]
+  var roster = Roster.new()
+  roster.spellings.add(names[0].spelling, 0)
+  text = "a{written_with}b, a{written_with}\r\n b, a {written_with}b"
+  expect describe(pieces_of(roster, text, 1)) == model_names(names, text)
 }
 
 test "no name is left, or splits a word needlessly" (symbols: Symbols, excerpts: Excerpts) {

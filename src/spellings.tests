@@ -57,6 +57,13 @@ test "a space in a name matches up to 1,000 blanks" {
   expect spellings_of(["A B"]).longest_at_start("A{" ".repeat(1001)}", is_final: false) == :nothing
 }
 
+test "up to 1,000 blanks after a hyphen don't count, in a spelling or in text" {
+  expect matches_whole(each("A-B", "A- B"), "A-{" ".repeat(each(0, 1000))}B")
+  expect matches_whole("A-B", "A-\u{ad}\n\u{200b} B")
+  expect spellings_of(["A-B"]).longest_at_start("A-{" ".repeat(1001)}", is_final: false) == :nothing
+  expect spellings_of(["A-"]).longest_at_start("A- B", is_final: true) == :found(0, 2)
+}
+
 test "a run of up to 1,000 invisible characters doesn't stop a match" {
   run = "\u{200b}".repeat(1000)
   expect matches_whole("AB", "A{run}B")
@@ -100,6 +107,7 @@ test "a spelling can't be blank, or belong to two customers" {
   expect spellings_of([" \n"]) fails :blank
   expect spellings_of(["Globex", "Acme Corp", "ACME  corp"]) fails :taken(1)
   expect spellings_of(["\u{feff}"]) fails :blank
+  expect spellings_of(["Macy's-Online", "Macy`s– Online"]) fails :taken(0)
   expect spellings_of(["Globex", "\u{200e} Glo\u{ad}bex"]) fails :taken(0)
 
   var spellings = spellings_of(["Acme"])
