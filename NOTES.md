@@ -1,9 +1,7 @@
 # Notes
 
 ## Open questions
-In the first three, a name that a person could read reaches the analysis and every audience.
-- **Should look-alike punctuation be ignored?** It isn't. A non-breaking hyphen or a line break in
-  "Coca-Cola" stops the match, and text from PDFs has these.
+In the first two, a name that a person could read reaches the analysis and every audience.
 - **Should a name match without its accents?** It doesn't, though French and Greek drop them in capitals,
   as in SOCIETE GENERALE. If it did, "Müller" and "Muller" couldn't be two customers.
 - **Should the records' format be understood?** It's plain text, so `AT&amp;T` isn't "AT&T", and with
@@ -37,8 +35,10 @@ Names
   A spelling with nothing else but whitespace is blank.
 - Over 1,000 invisible characters in a row stop a match. After a letter, they count as more of its word.
 - A space in a name matches 1 to 1,000 whitespace characters. Tabs, line breaks and page breaks among
-  them are kept after the token.
-- ’ matches ', and letters match if their capitals do, as with ß and ss, ﬁ and fi, or ı and i. İ matches
+  them are kept after the token. So are those after a hyphen in a name, where up to 1,000 whitespace
+  characters don't count, in a spelling or in text.
+- U+2010 to U+2015 and U+2212 match `-`. ’, ‘, ʼ, ´ and the backtick match `'`.
+- Letters match if their capitals do, as with ß and ss, ﬁ and fi, or ı and i. İ matches
   i too, as in Turkish. Each accent may be part of its letter or a separate character, and several on
   one letter may come in any order. A Greek iota subscript counts as a letter, as its capital is one.
 - With `whole_words`, a name doesn't match next to a letter that has a case. Digits and `_` don't count.

@@ -5,8 +5,12 @@ import ./decoding { decoded }
 
 // Characters that fold to the same one match each other.
 pub inline fn fold(char: Char) -> Char {
-  if char.is_space() { ' ' } else if char == '’' { '\'' } else { unicode.fold_char(char) }
+  if char.is_space() { return ' ' }
+  if is_hyphen(char) { return '-' }
+  if char is '’' | '‘' | 'ʼ' | '´' | '`' { '\'' } else { unicode.fold_char(char) }
 }
+
+inline fn is_hyphen(char: Char) -> Bool { char is '-' | '\u{2010}'..='\u{2015}' | '\u{2212}' }
 
 // The first of these is the soft hyphen.
 pub inline fn is_invisible(char: Char) -> Bool {
@@ -114,11 +118,17 @@ pub spec fn ends_in_i(chars: [Char]) -> Bool {
   if is_invisible(last) { ends_in_i(chars[..chars.size - 1]) } else { is_i(last) }
 }
 
-// An invisible character doesn't count. A run of whitespace counts as one character, and so do an i
-// and its dot.
+pub spec fn ends_in_hyphen(chars: [Char]) -> Bool {
+  last = chars.last() else return false
+  if is_invisible(last) { ends_in_hyphen(chars[..chars.size - 1]) } else { is_hyphen(last) }
+}
+
+// An invisible character doesn't count, and nor does whitespace after a hyphen. Any other run of
+// whitespace counts as one character, and so do an i and its dot.
 pub spec fn is_skipped(before: [Char], char: Char) -> Bool {
   if is_invisible(char) { return true }
-  if char.is_space() { gap_at_end(before) > 0 } else { char == dot_above and ends_in_i(before) }
+  if char.is_space() { return gap_at_end(before) > 0 or ends_in_hyphen(before) }
+  char == dot_above and ends_in_i(before)
 }
 
 pub spec fn folded(chars: [Char]) -> [Char] {
@@ -135,19 +145,24 @@ pub spec fn folded_text(text: [u8]) -> [Char] {
 }
 
 // What the characters so far end in, which decides whether the next one counts.
-pub data Tail { gap: Int = 0, run: Int = 0, is_i: Bool = false }
+pub data Tail { gap: Int = 0, run: Int = 0, is_hyphen: Bool = false, is_i: Bool = false }
 
 pub spec fn Tail.is_of(self, chars: [Char]) -> Bool {
-  @gap == gap_at_end(chars) and @run == run_at_end(chars) and @is_i == ends_in_i(chars)
+  @gap == gap_at_end(chars)
+    and @run == run_at_end(chars)
+    and @is_hyphen == ends_in_hyphen(chars)
+    and @is_i == ends_in_i(chars)
 }
 
 pub inline fn Tail.skips(self, char: Char) -> Bool {
-  is_invisible(char) or if char.is_space() { @gap > 0 } else { @is_i and char == dot_above }
+  if is_invisible(char) { return true }
+  if char.is_space() { @gap > 0 or @is_hyphen } else { @is_i and char == dot_above }
 }
 
 pub inline fn Tail.after(self, char: Char) -> Tail {
   if is_invisible(char) { return Tail { ..self, run: @run + 1 } }
-  if char.is_space() { Tail { gap: @gap + 1 } } else { Tail { is_i: is_i(char) } }
+  if char.is_space() { return Tail { gap: @gap + 1 } }
+  Tail { is_hyphen: is_hyphen(char), is_i: is_i(char) }
 }
 
 pub fn key_of(text: Str) -> List<Char> {
