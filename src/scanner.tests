@@ -38,7 +38,7 @@ test "a whole word isn't found next to a letter" {
   expect scanned("Intel's 5Intel_ 与Intel签 INTEL", size)
     == "<4:Intel>'s 5<4:Intel>_ 与<4:Intel>签 <4:INTEL>"
   expect scanned(" \u{301}Intel Intelের", size) == " \u{301}<4:Intel> <4:Intel>\u{09c7}র"
-  expect scanned("Acme\u{301}Intel", size) == "<0:Acme>\u{301}<4:Intel>"
+  expect scanned("Acme\u{301}Intel", size) == "<0:Acme\u{301}><4:Intel>"
   expect scanned("AcmeIntel x{acme}Intel", size) == "<0:Acme><4:Intel> x[0]<4:Intel>"
 }
 
@@ -49,7 +49,8 @@ test "only a letter that has a case makes a longer spelling give way" {
   expect scanned("Acme CorpSTANDIN_", size) == "<0:Acme> Corp<3:STAN>DIN_"
   expect scanned("Acme Corp{acme}", size) == "<0:Acme Corp>[0]"
   expect scanned("Acme Corp与", size) == "<0:Acme Corp>与"
-  expect scanned("Acme Corp\u{301}", size) == "<0:Acme> Corp\u{301}"
+  expect scanned("Acme Corp\u{301}", size) == "<0:Acme Corp\u{301}>"
+  expect scanned("Acme Corp\u{301}s", size) == "<0:Acme> Corp\u{301}s"
 }
 
 test "bytes that aren't UTF-8 pass through, and don't hide a name" {
@@ -73,9 +74,28 @@ fn in_capitals(text: Str) -> Text {
   unicode.nfd(unicode.upper(plain.replace("- ", "-")))
 }
 
-fn same_name(text: [Char], spelling: Str) -> Bool {
+fn unaccented(text: Str) -> List<Char> {
+  var kept = List<Char>()
+  for char in in_capitals(text).chars {
+    is_on_letter = kept.last() is some(base) and unicode.is_letter(base)
+    if not (is_on_letter and char is '\u{300}'..='\u{36f}') { kept.push(char) }
+  }
+
+  kept
+}
+
+// The name that the text is one way to write. Accents only count between two customers.
+fn name_for(names: [Name], text: [Char]) -> Name? {
   words = text.map(char => if char.is_space() { " " } else { "{char}" }).join("")
-  words == words.trim() and in_capitals(words) == in_capitals(spelling)
+  if words != words.trim() { return none }
+  bare = unaccented(words)
+  alike = names.filter(name => unaccented(name.spelling) == bare)
+  is_shared = alike.any(name => name.owner != alike[0].owner)
+  alike.first_where(name => not is_shared or in_capitals(name.spelling) == in_capitals(words))
+}
+
+fn is_found_anywhere(names: [Name], text: [Char]) -> Bool {
+  name_for(names, text) is some(name) and not name.is_whole_word
 }
 
 // Whether this is part of what a person sees as one letter that has a case.
@@ -97,7 +117,7 @@ fn model_names(names: [Name], text: Str) -> Text {
   while at < chars.size {
     var matches = List<(Int, CustomerId)>()
     for end in at + 1..=min(chars.size, at + 40) {
-      name = names.first_where(name => same_name(chars[at..end], name.spelling)) else continue
+      name = name_for(names, chars[at..end]) else continue
       follows_letter = at > plain_start and has_case(chars[plain_start..], at - plain_start - 1)
       precedes_letter = end < chars.size and has_case(chars, end)
       if name.is_whole_word and (follows_letter or precedes_letter) { continue }
@@ -162,6 +182,9 @@ table Symbol | text: Str  | other_form: Str {
   accented   | "é"        | "E\u{301}"
   decomposed | "e\u{301}" | "É"
   unaccented | "e"        | "E"
+  added      | "è"        | "e"
+  missing    | "a"        | "Å"
+  accent     | "\u{301}"  | "\u{300}"
   sharp_s    | "ß"        | "SS"
   double_s   | "ss"       | "ß"
   single_s   | "s"        | "S"
@@ -235,21 +258,17 @@ test "each hyphen or apostrophe matches those of its kind, and no others" {
 
 test "no name is left, or splits a word needlessly" (symbols: Symbols, excerpts: Excerpts) {
   (names, roster) = names_in(symbols, excerpts)
-  found_anywhere = names.filter(name => not name.is_whole_word)
   chars = spelled(symbols).char_list()
   var start = 0
   for piece in scan_all(roster, spelled(symbols)) {
     end = start + piece.written.utf8_lossy().char_count()
     if piece.kind is :plain {
       for from in start..end {
-        for to in from + 1..=end {
-          expect not found_anywhere.any(name => same_name(chars[from..to], name.spelling))
-        }
+        for to in from + 1..=end { expect not is_found_anywhere(names, chars[from..to]) }
       }
     } else if is_inside_word(chars, end) {
       for cut in start + 1..end {
-        is_name = found_anywhere.any(name => same_name(chars[start..cut], name.spelling))
-        expect not is_name or is_inside_word(chars, cut)
+        expect not is_found_anywhere(names, chars[start..cut]) or is_inside_word(chars, cut)
       }
     }
 

@@ -16,7 +16,7 @@ test matches_whole {
   "Société Générale", "SOCIÉTÉ générale" => true
   "Nestlé", "Nestle\u{301}"              => true
   "Nestle\u{301}", "NESTLÉ"              => true
-  "Nestlé", "Nestle"                     => false
+  "Nestlé", "Nestle"                     => true
   "Weiß", "WEISS"                        => true
   "Macy's", "Macy’s"                     => true
   "東芝", "東芝"                         => true
@@ -48,7 +48,31 @@ test "a name that isn't in a normal form is found as it's listed" {
 
 test "a match doesn't end inside a character" {
   expect spellings_of(["Weis"]).longest_at_start("Weiß", is_final: true) == :nothing
-  expect spellings_of(["Nestle"]).longest_at_start("Nestlé", is_final: true) == :nothing
+  expect spellings_of(["ハ"]).longest_at_start("バ", is_final: true) == :nothing
+  expect spellings_of(["Nestle", "Nestlè"]).longest_at_start("Nestlé", is_final: true) == :nothing
+}
+
+test "each accent goes with its letter, inside a name or at its end" {
+  for code in 0x300..=0x36f {
+    if code is 0x345 | 0x34f { continue }  // The iota subscript, and an invisible character.
+    accented = "A{Char(u32(code))}B{Char(u32(code))}"
+    expect matches_whole("AB", accented) and matches_whole(accented, "AB")
+  }
+}
+
+test "other marks count, and so does an accent that isn't on a letter" {
+  (plain, marked) = each(("αβ", "α\u{345}β"), ("ハン", "バン"), ("A=B", "A≠B"), ("7", "7\u{301}"))
+  expect not matches_whole(plain, marked) and not matches_whole(marked, plain)
+  expect matches_whole(marked, marked)
+  expect not matches_whole("A", "\u{301}A")
+}
+
+test "a run of up to 1,000 accents doesn't stop a match, and a longer one isn't waited for" {
+  run = each("\u{301}\u{323}", "\u{200b}\u{301}").repeat(500)
+  expect matches_whole("AB", "A{run}B{run}")
+  expect spellings_of(["AB"]).longest_at_start("A{run}\u{301}", is_final: false) == :nothing
+  expect spellings_of(["A"]).longest_at_start("A{run}\u{301}", is_final: false)
+    == :found(0, 1 + run.size)
 }
 
 test "a space in a name matches up to 1,000 blanks" {
@@ -167,18 +191,67 @@ test "a name is found however the plan and the text write each letter" (letters:
   expect matches_whole(as_in_plan(letters), as_in_text(letters))
 }
 
-test "a name with other accents is another name" (letters: Letters, accents: Accents) {
-  name = as_in_plan(letters)
+// The letters with other accents on one of them, or with two letters' accents swapped.
+fn reaccented(letters: Letters, accents: Accents) -> List<Text> {
+  var texts = List<Text>()
   for at in 0..letters.size {
     var changed: List<Letter> = copy letters, swapped: List<Letter> = copy letters
     changed[at].accents = accents
     swapped[at].accents = letters[0].accents
     swapped[0].accents = letters[at].accents
-    for text in [as_in_text(changed), as_in_text(swapped)] {
-      is_same = unicode.nfd(unicode.upper(text)) == unicode.nfd(unicode.upper(name))
-      expect matches_whole(name, text) == is_same
+    texts.append([as_in_text(changed), as_in_text(swapped)])
+  }
+
+  texts
+}
+
+fn in_capitals(text: Str) -> Text { unicode.nfd(unicode.upper(text)) }
+
+fn unaccented(text: Str) -> List<Char> {
+  in_capitals(text).char_list().filter(char => char is not '\u{300}'..='\u{36f}')
+}
+
+test "a name matches with any accents, but only its own dagesh" (
+  letters: Letters,
+  accents: Accents,
+) {
+  name = as_in_plan(letters)
+  for text in reaccented(letters, accents) {
+    expect matches_whole(name, text) == (unaccented(text) == unaccented(name))
+  }
+}
+
+test "two customers who differ only by accents are never confused" (
+  letters: Letters,
+  accents: Accents,
+) {
+  name = as_in_plan(letters)
+  texts = reaccented(letters, accents) + [as_in_text(letters)]
+  for rival in texts.filter(text => unaccented(text) == unaccented(name)) {
+    if in_capitals(rival) == in_capitals(name) {
+      expect spellings_of([name, rival]) fails :taken(0)
+      continue
+    }
+
+    spellings = spellings_of([name, rival])
+    for text in texts {
+      found = spellings.longest_at_start(text, is_final: true)
+      expect (found == :found(0, text.size)) == (in_capitals(text) == in_capitals(name))
+      expect (found == :found(1, text.size)) == (in_capitals(text) == in_capitals(rival))
     }
   }
+}
+
+test "one customer's own spellings don't make each other need their accents" {
+  var spellings = spellings_of(["Köhler"])
+  spellings.add("Kohler", 0)
+  expect spellings.longest_at_start("Kóhler", is_final: true) == :found(0, 7)
+}
+
+test "a spelling that needs its own accents still follows the other rules" {
+  spellings = spellings_of(["Köhler-İş", "Kohler-İş"])
+  text = "KO\u{200b}\u{308}H\u{ad}LER–\n i\u{ad}\u{307}ş"
+  expect spellings.longest_at_start(text, is_final: true) == :found(0, text.size)
 }
 
 // The last two are İ in NFD, and in small letters outside Turkish.
