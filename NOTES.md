@@ -1,9 +1,9 @@
 # Notes
 
 ## Open questions
-In the first two, a name that a person could read reaches the analysis and every audience.
-- **Should a name match without its accents?** It doesn't, though French and Greek drop them in capitals,
-  as in SOCIETE GENERALE. If it did, "Müller" and "Muller" couldn't be two customers.
+- **Should an accent be ignored where it isn't on a letter?** It isn't, since the rule names a letter's
+  accents, so ≠ isn't =. But text that's struck out with U+0336 on its spaces and digits too lets a name
+  such as "Acme Corp" through.
 - **Should the records' format be understood?** It's plain text, so `AT&amp;T` isn't "AT&T", and with
   `whole_words` JSON's `\nIntel` has a letter before Intel. A restored "Acme, Inc." adds a field to a CSV.
 - **Should smaller fragments of a token be listed?** `STANDIN` alone, or 15 of a customer's 18 digits,
@@ -33,18 +33,24 @@ Names
 - Invisible characters, which are Unicode's default ignorable ones, don't count in a spelling or in text.
   Those inside a name go with it, and those before or after it stay. They don't end or begin a word.
   A spelling with nothing else but whitespace is blank.
-- Over 1,000 invisible characters in a row stop a match. After a letter, they count as more of its word.
+- Over 1,000 invisible characters or separate accents in a row stop a match. Over 1,000 invisible ones
+  after a letter count as more of its word.
 - A space in a name matches 1 to 1,000 whitespace characters. Tabs, line breaks and page breaks among
   them are kept after the token. So are those after a hyphen in a name, where up to 1,000 whitespace
   characters don't count, in a spelling or in text.
 - U+2010 to U+2015 and U+2212 match `-`. ’, ‘, ʼ, ´ and the backtick match `'`.
-- Letters match if their capitals do, as with ß and ss, ﬁ and fi, or ı and i. İ matches
-  i too, as in Turkish. Each accent may be part of its letter or a separate character, and several on
-  one letter may come in any order. A Greek iota subscript counts as a letter, as its capital is one.
+- Letters match if their capitals do, as with ß and ss, ﬁ and fi, or ı and i. İ matches i too, as in
+  Turkish. A Greek iota subscript counts as a letter, as its capital is one.
+- A letter's accents (U+0300 to U+036F) don't count, and those on a name's last letter go with it. Other
+  marks do, such as the one on バ. Each may be part of its letter or a separate character, and several on
+  one letter may come in any order.
+- Spellings of two customers that differ only by accents need their own. Such a spelling still matches
+  before a further, separate accent on its last letter, which then stays.
 - With `whole_words`, a name doesn't match next to a letter that has a case. Digits and `_` don't count.
 - Text that may be the start of a name or a token waits for more input, or for its end. So does a whole
-  name, if the next character could rule it out.
-- A plan is refused if two customers have spellings that match each other. Its errors never quote it.
+  name that ends in a letter, since an accent may follow, or that the next visible character could rule out.
+- A plan is refused if two customers have spellings that match each other and have the same accents.
+  The dot on İ isn't one. Its errors never quote it.
 - A token depends on the key and on the customer's exact `name`. That name is what's restored, with no
   quoting for CSV or JSON, and what `sees` has to list.
 - A name that turns up in results or error output is hidden from those who may not see it.

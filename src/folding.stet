@@ -1,5 +1,5 @@
-// Folds characters, so that a name matches whatever its case, however its accents are written and
-// whatever invisible characters are in it.
+// Folds characters, so that a name matches whatever its case, its accents, its kind of hyphen and
+// the invisible characters in it.
 import unicode
 import ./decoding { decoded }
 
@@ -30,7 +30,7 @@ pub fn visible_part(text: Str) -> Text {
 // a letter's accent is part of it, even if it's a separate character. An invisible character
 // neither ends a word nor begins one.
 pub fn continues_word(char: Char, is_mid_word: Bool) -> Bool {
-  has_case(char) or (is_mid_word and (char is '\u{300}'..='\u{36f}' or is_invisible(char)))
+  has_case(char) or (is_mid_word and (is_accent(char) or is_invisible(char)))
 }
 
 fn has_case(char: Char) -> Bool {
@@ -41,53 +41,72 @@ fn has_case(char: Char) -> Bool {
   }
 }
 
-// A mark that belongs to the character before it.
-fn is_accent(char: Char) -> Bool {
+// In any script. ʼ isn't one, as it folds to an apostrophe.
+inline fn is_letter(char: Char) -> Bool { unicode.is_letter(fold(char)) }
+
+// A mark that doesn't count when it's on a letter. The iota subscript folds to a letter itself.
+inline fn is_accent(char: Char) -> Bool { char is '\u{300}'..='\u{36f}' and char != '\u{345}' }
+
+// An accent, or any other mark that belongs to the character before it.
+fn is_mark(char: Char) -> Bool {
   Int(char) >= 0x300
     and unicode.category(char) is :nonspacing_mark | :spacing_mark
     and not has_case(char)
     and not is_invisible(char)
 }
 
-// In Turkish the capital of i is İ, so a dot on an i is part of the letter and not an accent.
-const dot_above: Char = '\u{307}'
-
-// The last two are the ligatures that end in one.
-fn is_i(char: Char) -> Bool { char is 'i' | 'I' | 'ı' | '\u{fb01}' | '\u{fb03}' }
-
-// Each accent becomes a separate character, and they come in Unicode's standard order.
-fn decomposed(text: Str) -> List<Char> {
+// Each mark becomes a separate character, and they come in Unicode's standard order. In Turkish the
+// capital of i is İ, so a dot on an i is part of the letter and not an accent.
+fn decomposed_capitals(text: Str) -> List<Char> {
   var chars = List<Char>(), follows_i = false
-  for char in unicode.nfd(text).chars {
-    if not (follows_i and char == dot_above) { chars.push(char) }
-    follows_i = is_i(char)
+  for char in unicode.nfd(unicode.upper(text)).chars {
+    if not (follows_i and char == '\u{307}') { chars.push(char) }
+    follows_i = char == 'I'
   }
 
   chars
 }
 
-// A letter's accents may be written in any order, so they can't be compared one at a time. They all
-// fold to this, and a key ends with a list of which ones they were.
-pub const any_accent: Char = '\u{300}'
+fn without_accents(chars: [Char]) -> List<Char> {
+  var kept = List<Char>(), is_on_letter = false
+  for char in chars {
+    if is_on_letter and is_accent(char) { continue }
+    kept.push(char)
+    if not is_mark(char) { is_on_letter = is_letter(char) }
+  }
+
+  kept
+}
+
+// A letter's marks may be written in any order, so they can't be compared one at a time. Those that
+// count all fold to this, and a key ends with a list of which ones they were.
+pub const any_mark: Char = '\u{300}'
 
 // This sets that list apart, since nothing folds to it.
-pub const before_accents: Char = '\n'
+pub const before_marks: Char = '\n'
 
-pub fn accents_in(text: [u8]) -> List<Char> {
-  decomposed(unicode.upper(visible_part(text.utf8_lossy()))).filter(is_accent)
+pub fn marks_in(text: [u8]) -> List<Char> {
+  without_accents(decomposed_capitals(visible_part(text.utf8_lossy()))).filter(is_mark)
+}
+
+// Texts that have the same key have the same accents too if these are equal.
+pub fn exact_form(text: [u8]) -> List<Char> {
+  capitals = decomposed_capitals(unicode.fold_full(visible_part(text.utf8_lossy())))
+  capitals.filter(char => not char.is_space()).map(fold)
 }
 
 pub type Parts = List<Char> where it.size > 0
 
-// What a character folds to where `fold` won't do, as ß does to ss, and é to an e and an accent.
+// What a character folds to where `fold` won't do, as ß does to ss, é to e, and バ to ハ and a
+// mark.
 pub fn parts_of(char: Char) -> read Parts? {
   if Int(char) < 0x80 { none } else { expansions.get(char) }
 }
 
-pub fn has_accent(char: Char) -> Bool {
-  claim result == folded_char(char).has(any_accent)
+pub fn has_mark(char: Char) -> Bool {
+  claim result == folded_char(char).has(any_mark)
 
-  if parts_of(char) is some(parts) { parts.has(any_accent) } else { fold(char) == any_accent }
+  if parts_of(char) is some(parts) { parts.has(any_mark) } else { fold(char) == any_mark }
 }
 
 // How many whitespace characters there are at the end, if invisible ones are left out.
@@ -99,12 +118,12 @@ pub spec fn gap_at_end(chars: [Char]) -> Int {
   if is_invisible(last) { before } else if last.is_space() { before + 1 } else { 0 }
 }
 
-// How many invisible characters there are at the end.
+// How many invisible characters and separate accents there are at the end.
 pub spec fn run_at_end(chars: [Char]) -> Int {
   claim result >= 0
 
   last = chars.last() else return 0
-  if is_invisible(last) { run_at_end(chars[..chars.size - 1]) + 1 } else { 0 }
+  if is_invisible(last) or is_accent(last) { run_at_end(chars[..chars.size - 1]) + 1 } else { 0 }
 }
 
 pub spec fn folded_char(char: Char) -> [Char] {
@@ -113,9 +132,12 @@ pub spec fn folded_char(char: Char) -> [Char] {
   parts_of(char) else [fold(char)]
 }
 
-pub spec fn ends_in_i(chars: [Char]) -> Bool {
+// An accent after these characters would be on a letter.
+pub spec fn takes_accents(chars: [Char]) -> Bool {
   last = chars.last() else return false
-  if is_invisible(last) { ends_in_i(chars[..chars.size - 1]) } else { is_i(last) }
+  if is_invisible(last) or is_accent(last) { return takes_accents(chars[..chars.size - 1]) }
+  not last.is_space()
+    and (is_letter(last) or (is_mark(last) and takes_accents(chars[..chars.size - 1])))
 }
 
 pub spec fn ends_in_hyphen(chars: [Char]) -> Bool {
@@ -123,12 +145,12 @@ pub spec fn ends_in_hyphen(chars: [Char]) -> Bool {
   if is_invisible(last) { ends_in_hyphen(chars[..chars.size - 1]) } else { is_hyphen(last) }
 }
 
-// An invisible character doesn't count, and nor does whitespace after a hyphen. Any other run of
-// whitespace counts as one character, and so do an i and its dot.
+// Invisible characters, a letter's accents and whitespace after a hyphen don't count. Any other run
+// of whitespace counts as one character.
 pub spec fn is_skipped(before: [Char], char: Char) -> Bool {
   if is_invisible(char) { return true }
   if char.is_space() { return gap_at_end(before) > 0 or ends_in_hyphen(before) }
-  char == dot_above and ends_in_i(before)
+  is_accent(char) and takes_accents(before)
 }
 
 pub spec fn folded(chars: [Char]) -> [Char] {
@@ -137,32 +159,33 @@ pub spec fn folded(chars: [Char]) -> [Char] {
   folded(before) + if is_skipped(before, last) { [] } else { folded_char(last) }
 }
 
-// Texts match if these are equal.
+// A text's key. Texts match if these are equal, unless two customers have that key.
 pub spec fn folded_text(text: [u8]) -> [Char] {
   chars = folded(decoded(text) else [])
   if text.size > Size.max_items() { return chars }  // Only a proof's text can be this long.
-  if chars.has(any_accent) { chars + [before_accents] + accents_in(text) } else { chars }
+  if chars.has(any_mark) { chars + [before_marks] + marks_in(text) } else { chars }
 }
 
 // What the characters so far end in, which decides whether the next one counts.
-pub data Tail { gap: Int = 0, run: Int = 0, is_hyphen: Bool = false, is_i: Bool = false }
+pub data Tail { gap: Int = 0, run: Int = 0, is_hyphen: Bool = false, is_letter: Bool = false }
 
 pub spec fn Tail.is_of(self, chars: [Char]) -> Bool {
   @gap == gap_at_end(chars)
     and @run == run_at_end(chars)
     and @is_hyphen == ends_in_hyphen(chars)
-    and @is_i == ends_in_i(chars)
+    and @is_letter == takes_accents(chars)
 }
 
 pub inline fn Tail.skips(self, char: Char) -> Bool {
   if is_invisible(char) { return true }
-  if char.is_space() { @gap > 0 or @is_hyphen } else { @is_i and char == dot_above }
+  if char.is_space() { @gap > 0 or @is_hyphen } else { @is_letter and is_accent(char) }
 }
 
 pub inline fn Tail.after(self, char: Char) -> Tail {
   if is_invisible(char) { return Tail { ..self, run: @run + 1 } }
   if char.is_space() { return Tail { gap: @gap + 1 } }
-  Tail { is_hyphen: is_hyphen(char), is_i: is_i(char) }
+  if is_accent(char) { return Tail { run: @run + 1, is_letter: @is_letter } }
+  Tail { is_hyphen: is_hyphen(char), is_letter: is_letter(char) or (@is_letter and is_mark(char)) }
 }
 
 pub fn key_of(text: Str) -> List<Char> {
@@ -180,7 +203,7 @@ pub fn key_of(text: Str) -> List<Char> {
     if parts_of(char) is some(parts) { key.extend(parts) } else { key.push(fold(char)) }
   }
 
-  if key.has(any_accent) { key.append([before_accents] + accents_in(text)) }
+  if key.has(any_mark) { key.append([before_marks] + marks_in(text)) }
   key
 }
 
@@ -209,11 +232,11 @@ fn find_expansions() -> Map<Char, Parts> {
       char = Char(u32(code))
       codes.clear()
       unicode.push_nfd_codes(edit codes, char)
-      if codes == [code] and not has_case(char) and not is_accent(char) { continue }
+      if codes == [code] and not has_case(char) and not is_mark(char) { continue }
 
       // By way of capitals, since those of ı and i are the same.
-      capitals = decomposed(unicode.upper(unicode.fold_full("{char}")))
-      parts = capitals.map(part => if is_accent(part) { any_accent } else { fold(part) })
+      capitals = without_accents(decomposed_capitals(unicode.fold_full("{char}")))
+      parts = capitals.map(part => if is_mark(part) { any_mark } else { fold(part) })
       if parts != [fold(char)] { found[char] = parts }
     }
   }

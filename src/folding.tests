@@ -3,15 +3,18 @@ test "every character folds as its other cases and its other forms do" {
     char = Char.of(u32(code)) else continue
     if unicode.category(char).label is "Cn" | "Co" { continue }  // It's unassigned or private.
     text = "{char}"
-    if is_accent(char) { expect key_of(text)[0] == any_accent }
+    if is_mark(char) { expect key_of(text)[0] == any_mark }
     for other in [unicode.upper(text), unicode.lower(text), unicode.nfd(text), unicode.nfc(text)] {
-      if other != text { expect key_of(other) == key_of(text) }
+      if other == text { continue }
+      expect key_of(other) == key_of(text) and exact_form(other) == exact_form(text)
     }
   }
 }
 
-test "an accent isn't dropped, and other letters stay apart" {
-  expect key_of("Weiß É’s\tıﬁ") == "weiss e{any_accent}'s ifi{before_accents}\u{301}".char_list()
+test "only the exact form keeps a letter's accent, and other letters stay apart" {
+  text = "Weiß É’s\tıﬁ øバ"
+  expect key_of(text) == "weiss e's ifi øハ{any_mark}{before_marks}\u{3099}".char_list()
+  expect exact_form(text) == "weisse\u{301}'sifiøハ\u{3099}".char_list()
 }
 
 test "a letter's case doesn't matter when an accent follows it" {
@@ -19,6 +22,8 @@ test "a letter's case doesn't matter when an accent follows it" {
   for code in 0..0x2_0000 {
     char = Char.of(u32(code)) else continue
     capitals = unicode.upper("{char}")
-    if capitals != "{char}" { expect key_of(capitals + accent) == key_of("{char}{accent}") }
+    if capitals == "{char}" { continue }
+    expect key_of(capitals + accent) == key_of("{char}{accent}")
+    expect exact_form(capitals + accent) == exact_form("{char}{accent}")
   }
 }

@@ -2,14 +2,16 @@
 // spellings.stet has to find, and none of this is built into the program.
 import ./decoding { Stream, char_at, decoded, is_clean_start }
 import ./folding {
-  continues_word, ends_in_i, folded, folded_text, gap_at_end, is_invisible, run_at_end,
+  continues_word, exact_form, folded, folded_text, gap_at_end, is_invisible, run_at_end,
+  takes_accents,
 }
 import ./roster { CustomerId }
-import ./trie { Entry, Item, lookup }
+import ./trie { Entry, Form, Item, lookup }
 
 part proofs/matching
 
-// A name has no run of over 1,000 whitespace characters, or of over 1,000 invisible ones.
+// A name has no run of over 1,000 whitespace characters, or of over 1,000 invisible ones and
+// accents.
 pub spec fn has_short_runs(chars: [Char]) -> Bool {
   if chars.is_empty() { return true }
   gap_at_end(chars) <= 1000
@@ -27,8 +29,21 @@ pub spec fn key_written_as(written: [u8]) -> List<Char>? {
   folded_text(written)
 }
 
+pub spec fn has_accents_of(written: [u8], form: Form) -> Bool {
+  // Only a proof's text can be longer.
+  written.size <= Size.max_items() and exact_form(written) == form.exact
+}
+
+// Which of the spellings that have its key a text is. If they aren't all one customer's, it needs a
+// spelling's own accents.
+pub spec fn chosen(forms: [Form], written: [u8]) -> Entry? {
+  first = try forms.first()
+  if every form in forms { form.entry.owner == first.entry.owner } { return first.entry }
+  forms.first_where(form => has_accents_of(written, form))?.entry
+}
+
 pub spec fn spelled_by(items: [Item], written: [u8]) -> Entry? {
-  lookup(items, try key_written_as(written))
+  chosen(lookup(items, try key_written_as(written)), written)
 }
 
 pub spec fn has_letter_at(text: [u8], at: Int, is_mid_word: Bool) -> Bool {

@@ -1,7 +1,6 @@
 // The plan: who the customers are, what analyzes the records, and who reads the results.
 import json { Json }
 import scan
-import ./folding
 import ./matching
 import ./clearance { Clearance }
 import ./roster { Customer, CustomerId, Roster }
@@ -33,9 +32,11 @@ spec fn CustomerEntry.names(self) -> [Text] { [@name] + @aliases }
 spec fn items_of(entries: [CustomerEntry]) -> [Item] {
   // Each item comes from a name or an alias of its own customer.
   claim every item in result {
-    item.entry.owner < entries.size
-      and item.entry.is_whole_word == entries[item.entry.owner].whole_words
-      and any name in entries[item.entry.owner].names() { items_for(name, item.entry).has(item) }
+    item.form.entry.owner < entries.size
+      and item.form.entry.is_whole_word == entries[item.form.entry.owner].whole_words
+      and any name in entries[item.form.entry.owner].names() {
+        items_for(name, item.form.entry).has(item)
+      }
   }
 
   // No name or alias is left out.
@@ -62,7 +63,8 @@ spec fn lists_customers(roster: Roster, entries: [CustomerEntry], key: tokens.Ke
     }
 }
 
-// A customer's name or alias is recognized as that customer's, however it's written.
+// A customer's name or alias is recognized as that customer's, however it's written. It only needs
+// its own accents if another customer has a spelling that differs by nothing else.
 pub proof fn every_name_is_known(
   roster: Roster,
   entries: [CustomerEntry],
@@ -73,12 +75,17 @@ pub proof fn every_name_is_known(
   require roster.spellings.items() == items_of(entries),
     owner < entries.size,
     entries[owner].names().has(name)
-  require matching.key_written_as(written) == folding.folded_text(spellings.cleaned(name))
-  claim matching.spelled_by(roster.spellings.items(), written)
-    == Entry { owner, is_whole_word: entries[owner].whole_words }
 
-  entry = Entry { owner, is_whole_word: entries[owner].whole_words }
-  prove items_of(entries).has(items_for(name, entry)[0])
+  spec entry = Entry { owner, is_whole_word: entries[owner].whole_words }
+  spec listed = items_for(name, entry)[0]
+
+  require matching.key_written_as(written) == listed.key
+  require matching.has_accents_of(written, listed.form)
+    or every item in items_of(entries) { item.key != listed.key or item.form.entry.owner == owner }
+
+  claim matching.spelled_by(roster.spellings.items(), written) == entry
+
+  prove items_of(entries).has(listed)
 }
 
 // The clearance is for the customers that the entry allows, and no others.

@@ -1,22 +1,26 @@
 // The names and aliases to look for, in a trie of folded characters.
 import unicode
 import ./decoding { decoded, read_char }
-import ./folding { Tail, continues_word, fold, folded, folded_text, is_invisible, key_of, parts_of }
+import ./folding {
+  Tail, continues_word, exact_form, fold, folded, folded_text, is_invisible, key_of, parts_of,
+}
 import ./matching {
   best_size, has_short_runs, name_at_start, owner_of_first, spelled_by, splits_word,
 }
 import ./roster { CustomerId }
-import ./trie { Entry, Item, NodeId, Trie, root }
+import ./trie { Entry, Form, Item, NodeId, Trie, root }
 
-// The longest run of whitespace in a name, or of invisible characters. Without a bound, a stream of
-// those after half a name would have to be held back forever.
+// The longest run of whitespace in a name, or of invisible characters and accents. Without a bound,
+// a stream of those after half a name would have to be held back forever.
 const max_run = 1000
 
 pub type Spellings { trie: Trie }
-  // No two customers share a spelling.
+  // No two customers share a spelling, though theirs may differ only by accents.
   claim every item in @trie.items {
     every other in @trie.items {
-      item.key != other.key or item.entry.owner == other.entry.owner
+      item.key != other.key
+        or item.form.exact != other.form.exact
+        or item.form.entry.owner == other.form.entry.owner
     }
   }
 
@@ -30,13 +34,13 @@ pub fn cleaned(spelling: Str) -> Text { unicode.trim(folding.visible_part(spelli
 // to a letter, so its place matters.
 pub spec fn items_for(spelling: Str, entry: Entry) -> [Item] {
   trimmed = cleaned(spelling)
-  item = Item { key: folded_text(trimmed), entry }
+  item = item_for(trimmed, entry)
   if trimmed.is_ascii() { return [item] }
-  [
-    item,
-    Item { key: folded_text(unicode.nfc(trimmed)), entry },
-    Item { key: folded_text(unicode.nfd(trimmed)), entry },
-  ]
+  [item, item_for(unicode.nfc(trimmed), entry), item_for(unicode.nfd(trimmed), entry)]
+}
+
+spec fn item_for(spelling: Str, entry: Entry) -> Item {
+  Item { key: folded_text(spelling), form: Form { exact: exact_form(spelling), entry } }
 }
 
 pub type Refusal = blank | taken(owner: CustomerId)
@@ -68,14 +72,15 @@ pub fn Spellings.add(edit self, spelling: Str, owner: CustomerId, is_whole_word:
 
 fn Spellings.insert(edit self, spelling: Str, owner: CustomerId, is_whole_word: Bool) {
   claim if succeeds {
-    @items()
-      == (old self).items()
-        + [Item { key: folded_text(spelling), entry: Entry { owner, is_whole_word } }]
+    @items() == (old self).items() + [item_for(spelling, Entry { owner, is_whole_word })]
   }
 
-  key = key_of(spelling)
-  if @trie.get(key) is some(other) and other.owner != owner { fail Refusal.taken(other.owner) }
-  @trie.put(key, Entry { owner, is_whole_word })
+  (key, exact) = (key_of(spelling), exact_form(spelling))
+  for other in @trie.get(key) {
+    if other.exact == exact and other.entry.owner != owner { fail Refusal.taken(other.entry.owner) }
+  }
+
+  @trie.put(key, Form { exact, entry: Entry { owner, is_whole_word } })
 }
 
 // Returns the node that one more character of the text leads to.
@@ -91,14 +96,24 @@ fn Spellings.follow(self, from: NodeId, char: Char) -> NodeId? {
 }
 
 // The entry of the spelling that's written this way, whose characters have led to `node`.
-fn Spellings.entry_of(self, written: [u8], node: NodeId, has_accents: Bool) -> Entry? {
+fn Spellings.entry_of(self, written: [u8], node: NodeId, has_marks: Bool) -> Entry? {
   proved require @trie.is_at(node, folded(decoded(written) else []))
-    and has_accents == @trie.paths[node].has(folding.any_accent)
-  claim result == trie.lookup(@items(), folded_text(written))
+    and has_marks == @trie.paths[node].has(folding.any_mark)
+  claim result == matching.chosen(trie.lookup(@items(), folded_text(written)), written)
 
-  if not has_accents { return @trie.entry_at(node) }
-  list = try @trie.child(node, folding.before_accents)
-  @trie.entry_at(try @trie.descendant(list, folding.accents_in(written)))
+  if not has_marks { return choose(@trie.forms_at(node), written) }
+  list = try @trie.child(node, folding.before_marks)
+  choose(@trie.forms_at(try @trie.descendant(list, folding.marks_in(written))), written)
+}
+
+// Accents only count if it takes them to tell two customers apart.
+fn choose(forms: [Form], written: [u8]) -> Entry? {
+  claim result == matching.chosen(forms, written)
+
+  first = try forms.first()
+  if forms.all(form => form.entry.owner == first.entry.owner) { return first.entry }
+  exact = exact_form(written)
+  forms.first_where(form => form.exact == exact)?.entry
 }
 
 fn skip_invisible(text: [u8], from: Size) -> Size {
@@ -146,17 +161,17 @@ pub fn Spellings.longest_at_start(
 
   var best = Match.nothing, best_ends_word = false
   var node = root, at: Size = 0, tail = Tail {}
-  var has_accents = false, ends_in_letter = false
+  var has_marks = false, ends_in_letter = false
   spec items = @items()
   spec var chars: List<Char> = []
-  while @trie.has_children(node) or tail.is_i {
+  while @trie.has_children(node) or tail.is_letter {
     spec size_so_far = best_size(items, text, at, is_mid_word)
 
     invariant at <= text.size and decoded(text[..at]) == chars
     invariant @trie.is_at(node, folded(chars))
       and tail.is_of(chars)
       and has_short_runs(chars)
-      and has_accents == folded(chars).has(folding.any_accent)
+      and has_marks == folded(chars).has(folding.any_mark)
       and ends_in_letter == matching.last_is_letter(chars)
     invariant match best {
       :found(owner, size) =>
@@ -176,7 +191,7 @@ pub fn Spellings.longest_at_start(
     if at == 0 and is_invisible(char) { break }
     if not tail.skips(char) {
       node = @follow(node, char) else break
-      has_accents = has_accents or folding.has_accent(char)
+      has_marks = has_marks or folding.has_mark(char)
     }
 
     tail = tail.after(char)
@@ -187,8 +202,8 @@ pub fn Spellings.longest_at_start(
     ends_in_letter = continues_word(char, ends_in_letter)
     spec chars = chars + [char]
     if char.is_space() or is_invisible(char) { continue }
-    prove spelled_by(items, text[..at]) == trie.lookup(items, folded_text(text[..at]))
-    Entry { owner, is_whole_word } = @entry_of(text[..at], node, has_accents) else continue
+    prove matching.key_written_as(text[..at]) == folded_text(text[..at])
+    Entry { owner, is_whole_word } = @entry_of(text[..at], node, has_marks) else continue
     if is_whole_word and is_mid_word { continue }
 
     // The next visible character is waited for if it could rule this match out, and also after

@@ -120,9 +120,13 @@ test "a match waits only while more text could change it" {
   expect spellings.longest_at_start("Acme Bank", is_final: false) == :undecided
   expect spellings.longest_at_start("Acme Bank.", is_final: false) == :found(1, 9)
   expect spellings.longest_at_start("Acme Banks", is_final: false) == :found(0, 4)
-  expect spellings_of(["Acme Bank"]).longest_at_start("Acme Bank", is_final: false) == :found(0, 9)
-  expect spellings_of(["Acme", "AcmeCo"]).longest_at_start("AcmeCo", is_final: false)
+
+  // An accent may follow a letter, and would go with the name.
+  expect spellings_of(["Acme Bank"]).longest_at_start("Acme Bank", is_final: false) == :undecided
+  expect spellings_of(["Acme Bank"]).longest_at_start("Acme Banks", is_final: false) == :found(0, 9)
+  expect spellings_of(["Acme", "AcmeCo"]).longest_at_start("AcmeCos", is_final: false)
     == :found(1, 6)
+  expect spellings_of(["Acme Co."]).longest_at_start("Acme Co.", is_final: false) == :found(0, 8)
   expect spellings_of(["Acme", "Acme 7"]).longest_at_start("Acme 7", is_final: false)
     == :found(1, 6)
 }

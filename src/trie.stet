@@ -3,24 +3,28 @@ import ./roster { CustomerId }
 
 pub data Entry { owner: CustomerId, is_whole_word: Bool }
 
-pub spec data Item { key: List<Char>, entry: Entry }
+// One of the spellings that have a key. They may differ by accents, which `exact` keeps.
+pub data Form { exact: List<Char>, entry: Entry }
 
-// The entry of the last item that has this key.
-pub spec fn lookup(items: [Item], key: [Char]) -> Entry? {
-  claim match result {
-    some(entry) => any item in items { item.key == key and item.entry == entry }
-    none => every item in items { item.key != key }
+pub spec data Item { key: List<Char>, form: Form }
+
+// The forms of the items that have this key.
+pub spec fn lookup(items: [Item], key: [Char]) -> [Form] {
+  claim every form in result {
+    any item in items { item.key == key and item.form == form }
   }
 
-  last = try items.last()
-  if last.key == key { last.entry } else { lookup(items[..items.size - 1], key) }
+  claim every item in items { item.key != key or result.has(item.form) }
+
+  last = items.last() else return []
+  lookup(items[..items.size - 1], key) + if last.key == key { [last.form] } else { [] }
 }
 
 pub type NodeId = Size
 
 pub const root: NodeId = 0
 
-data Node { entry: Entry? = none, has_children: Bool = false }
+data Node { forms: List<Form> = [], has_children: Bool = false }
 
 pub type Trie {
   nodes: List<Node>,
@@ -29,7 +33,7 @@ pub type Trie {
   pub readonly paths: ProofOnly<List<List<Char>>>,  // The characters that lead to each node.
 }
   claim @paths.size == @nodes.size > 0 and @paths[root].is_empty()
-  claim every id, path in @paths { @nodes[id].entry == lookup(@items, path) }
+  claim every id, path in @paths { @nodes[id].forms == lookup(@items, path) }
   claim every item in @items { @paths.has(item.key) }
   claim every edge, to in @edges {
     edge.0 < @paths.size
@@ -60,11 +64,11 @@ pub spec fn Trie.has_no_key_from(self, start: [Char]) -> Bool {
   every item in @items { not start.is_prefix_of(item.key) }
 }
 
-pub fn Trie.entry_at(self, node: NodeId) -> Entry? {
+pub fn Trie.forms_at(self, node: NodeId) -> [Form] {
   proved require node < @paths.size
   claim result == lookup(@items, @paths[node])
 
-  @nodes[node].entry
+  @nodes[node].forms
 }
 
 pub fn Trie.has_children(self, node: NodeId) -> Bool {
@@ -105,14 +109,15 @@ pub fn Trie.descendant(self, from: NodeId, chars: [Char]) -> NodeId? {
   node
 }
 
-pub fn Trie.get(self, key: [Char]) -> Entry? {
+pub fn Trie.get(self, key: [Char]) -> [Form] {
   claim result == lookup(@items, key)
 
-  @entry_at(try @descendant(root, key))
+  node = @descendant(root, key) else return []
+  @forms_at(node)
 }
 
-pub fn Trie.put(edit self, key: [Char], entry: Entry) {
-  claim @items == old @items + [Item { key, entry }]
+pub fn Trie.put(edit self, key: [Char], take form: Form) {
+  claim @items == old @items + [Item { key, form: old form }]
 
   var node = root
   for at, char in key {
@@ -121,8 +126,8 @@ pub fn Trie.put(edit self, key: [Char], entry: Entry) {
     node = @child(node, char) else @add_child(node, char)
   }
 
-  @items = proof_only(@items + [Item { key, entry }])
-  @nodes[node].entry = entry
+  @items = proof_only(@items + [Item { key, form }])
+  @nodes[node].forms.push(form)
 }
 
 fn Trie.add_child(edit self, parent: NodeId, char: Char) -> NodeId {
@@ -140,8 +145,8 @@ fn Trie.add_child(edit self, parent: NodeId, char: Char) -> NodeId {
 
 test "a key is found only if all of it was put in" {
   var trie = Trie.new()
-  entry = Entry { owner: 7, is_whole_word: false }
-  trie.put(['a', 'b'], entry)
-  expect trie.get(['a', 'b']) == entry
-  expect trie.get(['a']) is none and trie.get(['a', 'b', 'c']) is none
+  form = Form { exact: ['a', 'b'], entry: Entry { owner: 7, is_whole_word: false } }
+  trie.put(['a', 'b'], form)
+  expect trie.get(['a', 'b']) == [form]
+  expect trie.get(['a']).is_empty() and trie.get(['a', 'b', 'c']).is_empty()
 }

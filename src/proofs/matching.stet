@@ -38,7 +38,7 @@ proof fn folds_further(start: [Char], chars: [Char]) {
   decreases chars.size
   claim folded(start).is_prefix_of(folded(chars))
   claim if has_short_runs(chars) { has_short_runs(start) }
-  claim if start.size < chars.size and gap_at_end(chars) == 0 and not ends_in_i(start) {
+  claim if start.size < chars.size and gap_at_end(chars) == 0 and not takes_accents(start) {
     folded(start).size < folded(chars).size
   }
 
@@ -47,7 +47,7 @@ proof fn folds_further(start: [Char], chars: [Char]) {
 
 // No spelling goes on from `chars`.
 pub spec fn is_last_key(items: [Item], chars: [Char]) -> Bool {
-  not ends_in_i(chars) and every item in items {
+  not takes_accents(chars) and every item in items {
     not folded(chars).is_prefix_of(item.key) or item.key == folded(chars)
   }
 }
