@@ -358,6 +358,32 @@ test "damaged and invented tokens are listed, and reach the reports as they are"
   })
 }
 
+test "a token that's cut down to its first word is listed" {
+  with_tool(() => {
+    lines = [
+      "2 STANDIN",
+      "NOTWITHSTANDING standins outstandin STANDIN7",
+      "STANDIN_344932304547649011_ (standin)",
+      "STANDIN344932304547649011",
+      "STANDIN_3449\u{ad}32304547649011_",
+      "STANDIN",
+    ]
+
+    listed = """
+      results, line 1: damaged token STANDIN
+      results, line 3: damaged token standin
+      results, line 4: damaged token 344932304547649011
+      results, line 5: damaged token STANDIN_3449
+      results, line 6: damaged token STANDIN
+
+      """
+    write_file("plan.json", sample_plan.replace("Acme Corp", "Acme"))
+    script("second", [:stdout(lines.join("\n"))])
+    expect run_command(arguments) == CommandResult { exit_code: 3, stdout: listed }
+    expect input_of("sales-report") == lines.join("\n")
+  })
+}
+
 test "a damaged token in error output is listed, and isn't restored" {
   with_tool(() => {
     damaged = acme().lower_ascii()
