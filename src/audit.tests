@@ -36,13 +36,38 @@ test "damaged and invented tokens are listed with their lines" {
 
 test "a token with any byte changed, missing or added is listed" {
   at = each(0..acme.size)
-  expect audited("{acme[..at]}{each("", "x", "9", "\n")}{acme[at + 1..]}", 7).size == 1
+  other = each("", "x", "9", "\n")
 
-  // A break just after the marker leaves two halves that can each be recognized.
-  halves = if at == marker.size { 2 } else { 1 }
+  // A break after the first word or the marker leaves two halves that can each be recognized.
+  is_split = at == 7 and other == "\n"
+  expect audited("{acme[..at]}{other}{acme[at + 1..]}", 7).size == if is_split { 2 } else { 1 }
+  halves = if at is 7 | 8 { 2 } else { 1 }
   if at > 0 {
     expect audited("{acme[..at]} {acme[at..]}", 7).size == halves
   }
+}
+
+test "the first word is listed once, unless an ASCII letter or digit is next to it" {
+  sides = ["", " ", "-", "_", "é", "\u{ad}", "x", "Z", "7"]
+  (before, after) = (each(0..sides.size), each(0..sides.size))
+  word = each("STANDIN", "standin", "StandIn")
+
+  // The padding puts the word at each place where a long line is divided.
+  text = "{".".repeat(60)}{sides[before]}{word}{sides[after]}{".".repeat(60)}"
+  expected: List<Text> = if sides[after] == "_" {
+    ["1 damaged {word}_"]
+  } else if before < 6 and after < 6 {
+    ["1 damaged {word}"]
+  } else {
+    []
+  }
+
+  expect audited(text, 1) == expected and audited(text, text.size) == expected
+}
+
+test "the first word isn't listed again as part of another finding, but is after one" {
+  expect audited("STANDIN_1_STANDIN {acme}STANDIN {acme[8..26]}STANDIN", each(1..60))
+    == ["1 damaged STANDIN_1_???????", "1 damaged STANDIN", "1 damaged {acme[8..26]}"]
 }
 
 test "a line's findings come as soon as it ends" {
@@ -56,11 +81,14 @@ test "dividing the text changes no finding" (fragments: List<Fragment>, chunk_si
   expect audited(text, chunk_size) == audited(text, text.size + 1)
 }
 
-// Takes out the customers' tokens, and looks for markers and codes in what's left.
+// Takes out the customers' tokens, and looks for markers, first words and codes in what's left.
 fn has_bad_token(text: Str) -> Bool {
   var rest = copy text
-  for row in listed { rest = rest.replace(row[0], "#") }
-  rest.upper_ascii().contains("STANDIN_") or listed.any(row => rest.contains(row[0][8..26]))
+  for row in listed { rest = rest.replace(row[0], "x#") }
+  words = rest.upper_ascii().bytes.split_where(byte => not byte.is_letter() and not byte.is_digit())
+  words.any(word => word == "STANDIN")
+    or rest.upper_ascii().contains("STANDIN_")
+    or listed.any(row => rest.contains(row[0][8..26]))
 }
 
 test "something is listed just when a line has a bad token" (fragments: List<Fragment>) {

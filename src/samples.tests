@@ -49,6 +49,8 @@ pub table Fragment | text: Str {
   other_token      | "STANDIN_000000000000000002_"
   invented         | "STANDIN_999999999999999999_"
   marker           | "STANDIN_"
+  first_word       | "STANDIN"
+  small_word       | "standin"
   code             | "000000000000000003"
   underscore       | "_"
 }
