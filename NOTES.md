@@ -4,12 +4,8 @@
 - **Should an accent be ignored where it isn't on a letter?** It isn't, since the rule names a letter's
   accents, so ≠ isn't =. But text that's struck out with U+0336 on its spaces and digits too lets a name
   such as "Acme Corp" through.
-- **Should the records' format be understood?** It's plain text, so `AT&amp;T` isn't "AT&T", and with
-  `whole_words` JSON's `\nIntel` has a letter before Intel. A restored "Acme, Inc." adds a field to a CSV.
-- **Should smaller fragments of a token be listed?** `STANDIN` alone, or 15 of a customer's 18 digits,
-  isn't, and the run exits with 0. Listing them would also flag some ordinary words and numbers.
-- **Should tokens be checked between commands?** They aren't, so damage that a later `wc` hides goes
-  unlisted. Checking would also flag a chain that changes a token and then changes it back.
+- **Should a token whose two halves are both recognized be listed once?** `STANDIN-` and then a customer's
+  18 digits gets two lines: one for the word, which stands alone, and one for the digits, as it always did.
 
 ## Rules that must always hold
 1. No listed name or alias in the input reaches an analysis command, however it's divided between reads.
@@ -54,14 +50,18 @@ Names
 - A token depends on the key and on the customer's exact `name`. That name is what's restored, with no
   quoting for CSV or JSON, and what `sees` has to list.
 - A name that turns up in results or error output is hidden from those who may not see it.
+- Records are plain text, so `AT&amp;T` isn't "AT&T", and with `whole_words` JSON's `\nIntel` has a
+  letter before Intel.
 - Commands are run as they're written, so `grep Acme` in the analysis finds nothing.
 
 Tokens
 - One with the right form but no customer is listed as `unknown`, even if it's a real one with a
   changed digit. Anything else that has `STANDIN_` in any case, or a customer's 18 digits, is `damaged`.
-  A fragment with neither isn't noticed.
-- Only the last command's output and the analysis's error output are checked. Something like a token
-  that was already in the input is treated as if the analysis had written it.
+  So is `STANDIN` in any case with no ASCII letter or digit on either side, unless it's inside something
+  that's already listed. A smaller fragment, such as 17 of the digits, isn't noticed.
+- Only the last command's output and the analysis's error output are checked, so damage that a later
+  `wc` hides goes unlisted. Something like a token that was already in the input is treated as if the
+  analysis had written it.
 - The list shows up to 40 bytes of each, with `?` for letters after `STANDIN_`, since they may be a name.
 
 Commands

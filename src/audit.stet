@@ -4,9 +4,12 @@ import ./tokens { code_size, marker, token_size }
 
 pub type Verdict =
   | unknown  // It has a token's form, but is no customer's.
-  | damaged  // It has the marker or a customer's code, but not a token's form.
+  | damaged  // It has the marker, its word or a customer's code, but not a token's form.
 
 pub data Finding { line: Int, verdict: Verdict, text: Text }
+
+// What's left of the marker once a text is split into words.
+const marker_word = "STANDIN"
 
 // How much of a damaged token a finding shows.
 const max_shown = 40
@@ -14,7 +17,11 @@ const max_shown = 40
 // The most bytes that it takes to judge one position.
 const lookahead = max_shown + marker.size
 
-pub type Auditor { held: List<u8> = [], line: Int = 1 }
+pub type Auditor {
+  held: List<u8> = [],
+  previous: u8 = '\n',  // The last byte that was checked.
+  line: Int = 1,
+}
 
 pub fn Auditor.new() -> Auditor { Auditor {} }
 
@@ -35,13 +42,15 @@ fn Auditor.check_up_to(edit self, roster: Roster, end: Int) -> List<Finding> {
     rest = @held[at..]
     if starts_with_marker(rest) and roster.owner_of(rest.first_items(token_size)) is not none {
       at += token_size
-    } else if suspect_at(roster, rest) is some((verdict, size)) {
+    } else if suspect_at(roster, rest, @previous) is some((verdict, size)) {
       findings.push(Finding { line: @line, verdict, text: shown(rest[..size]) })
       at += size
     } else {
       if rest[0] == '\n' { @line += 1 }
       at += 1
     }
+
+    @previous = @held[at - 1]
   }
 
   @held.remove_range(0, at)
@@ -49,8 +58,12 @@ fn Auditor.check_up_to(edit self, roster: Roster, end: Int) -> List<Finding> {
 }
 
 // Returns the verdict and the size of what the text starts with, which isn't a customer's token.
-fn suspect_at(roster: Roster, text: [u8]) -> (Verdict, Size)? {
+fn suspect_at(roster: Roster, text: [u8], previous: u8) -> (Verdict, Size)? {
   if not starts_with_marker(text) {
+    if starts_with_word(text) and not is_alphanumeric(previous) {
+      return (:damaged, marker_word.size)
+    }
+
     return if starts_with_code(roster, text) { (:damaged, code_size) } else { none }
   }
 
@@ -68,12 +81,20 @@ fn starts_with_marker(text: [u8]) -> Bool {
   text.first() is some('S' | 's') and text.first_items(marker.size).equals_no_case_ascii(marker)
 }
 
+fn starts_with_word(text: [u8]) -> Bool {
+  text.first() is some('S' | 's')
+    and text.first_items(marker_word.size).equals_no_case_ascii(marker_word)
+    and not (text.get(marker_word.size) is some(next) and is_alphanumeric(next))
+}
+
 fn starts_with_code(roster: Roster, text: [u8]) -> Bool {
   code = text.slice(0, code_size) else return false
   code.all(byte => byte.is_digit()) and roster.owner_of(concat([marker, code, "_"])) is not none
 }
 
-fn is_word_byte(byte: u8) -> Bool { byte.is_letter() or byte.is_digit() or byte == '_' }
+fn is_alphanumeric(byte: u8) -> Bool { byte.is_letter() or byte.is_digit() }
+
+fn is_word_byte(byte: u8) -> Bool { is_alphanumeric(byte) or byte == '_' }
 
 // Letters after the marker could be part of a name, so each is shown as a question mark.
 fn shown(suspect: [u8]) -> Text {

@@ -28,6 +28,7 @@ test "damaged and invented tokens are listed with their lines" {
     "2 damaged standin_000000000000000001_",
     "3 damaged STANDIN_0000",
     "4 damaged 000000000000000001",
+    "4 damaged STANDIN",
     "4 damaged 000000000000000002",
     "5 damaged STANDIN_????",
     "6 damaged STANDIN_000000000000000001",
