@@ -384,6 +384,16 @@ test "a token that's cut down to its first word is listed" {
   })
 }
 
+test "a token with invisible characters in both its marker and its digits is listed" {
+  with_tool(() => {
+    damaged = "STAN\u{ad}DIN_6598\u{ad}38561398765191_\n"
+    script("second", [:stdout(damaged)])
+    listed = "results, line 1: damaged token 659838561398765191\n"
+    expect run_command(arguments) == CommandResult { exit_code: 3, stdout: listed }
+    expect input_of("legal-report") == damaged
+  })
+}
+
 test "a damaged token in error output is listed, and isn't restored" {
   with_tool(() => {
     damaged = acme().lower_ascii()
