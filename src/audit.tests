@@ -48,6 +48,26 @@ test "a token with any byte changed, missing or added is listed" {
   }
 }
 
+type Inside = Int where 1 <= it < token_size
+type Places = List<Inside> where 1 <= it.size <= 5
+
+test "a token is damaged wherever it has invisible characters" (places: Places, size: ChunkSize) {
+  token = each(acme, "STANDIN_999999999999999999_")
+  var text = each("", "S", "STAN") + token[..1]
+  invisible = each("\u{ad}", "\u{200b}".repeat(30))
+  for at in 1..token_size {
+    text += invisible.repeat(places.count(place => place == at)) + token[at..at + 1]
+  }
+
+  findings = audited("{text}{bank}", size)
+  expect 1 <= findings.size <= 2 and findings.all(finding => finding.starts_with("1 damaged "))
+}
+
+test "invisible characters around a token, or in a smaller fragment, aren't listed" {
+  text = "\u{ad}{acme}\u{200b}{bank}\u{ad} STAN\u{ad}DIN_0000 STAN\u{ad}DIN_{acme[9..]}"
+  expect audited(text, each(1..60)).is_empty()
+}
+
 test "the first word is listed once, unless an ASCII letter or digit is next to it" {
   sides = ["", " ", "-", "_", "é", "\u{ad}", "x", "Z", "7"]
   (before, after) = (each(0..sides.size), each(0..sides.size))
