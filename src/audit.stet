@@ -1,10 +1,11 @@
 // Finds the tokens in a stream that were damaged or invented. It only looks, and changes nothing.
+import ./folding { is_invisible }
 import ./roster { Roster }
 import ./tokens { code_size, marker, token_size }
 
 pub type Verdict =
   | unknown  // It has a token's form, but is no customer's.
-  | damaged  // It has the marker, its word or a customer's code, but not a token's form.
+  | damaged  // It has the marker, its word, a customer's code or a token's look, but not its form.
 
 pub data Finding { line: Int, verdict: Verdict, text: Text }
 
@@ -20,6 +21,8 @@ const lookahead = max_shown + marker.size
 pub type Auditor {
   held: List<u8> = [],
   previous: u8 = '\n',  // The last byte that was checked.
+  // What looks like the start of a token, without its invisible characters.
+  visible: List<u8> = [],
   line: Int = 1,
 }
 
@@ -41,11 +44,19 @@ fn Auditor.check_up_to(edit self, roster: Roster, end: Int) -> List<Finding> {
   while at < end {
     rest = @held[at..]
     if starts_with_marker(rest) and roster.owner_of(rest.first_items(token_size)) is not none {
+      @visible.clear()
       at += token_size
     } else if suspect_at(roster, rest, @previous) is some((verdict, size)) {
       findings.push(Finding { line: @line, verdict, text: shown(rest[..size]) })
+      @visible.clear()
+      at += size
+    } else if rest.decode_char(0) is some((char, size)) and is_invisible(char) {
       at += size
     } else {
+      if code_ended_by(rest[0], edit @visible) is some(text) {
+        findings.push(Finding { line: @line, verdict: :damaged, text })
+      }
+
       if rest[0] == '\n' { @line += 1 }
       at += 1
     }
@@ -55,6 +66,16 @@ fn Auditor.check_up_to(edit self, roster: Roster, end: Int) -> List<Finding> {
 
   @held.remove_range(0, at)
   findings
+}
+
+// Invisible characters can break up both the marker and the code, so that neither is found. This
+// takes the next visible byte, and returns the code if that ends such a token.
+inline fn code_ended_by(byte: u8, edit visible: List<u8>) -> Text? {
+  if byte == marker[0] { visible.clear() } else if visible.is_empty() { return none }
+  visible.push(byte)
+  if not tokens.is_prefix(visible) { visible.clear() }
+  if visible.size < token_size { return none }
+  shown(visible[marker.size..marker.size + code_size])
 }
 
 // Returns the verdict and the size of what the text starts with, which isn't a customer's token.
