@@ -5,10 +5,14 @@ import ./decoding { decoded }
 
 // Characters that fold to the same one match each other.
 pub inline fn fold(char: Char) -> Char {
+  if is_ascii_letter(char) { return char.lower_ascii() }
   if char.is_space() { return ' ' }
   if is_hyphen(char) { return '-' }
   if char is '’' | '‘' | 'ʼ' | '´' | '`' { '\'' } else { unicode.fold_char(char) }
 }
+
+// Most characters are these, so they're tried first.
+inline fn is_ascii_letter(char: Char) -> Bool { Int(char) < 0x80 and u8(Int(char)).is_letter() }
 
 inline fn is_hyphen(char: Char) -> Bool { char is '-' | '\u{2010}'..='\u{2015}' | '\u{2212}' }
 
@@ -42,7 +46,7 @@ fn has_case(char: Char) -> Bool {
 }
 
 // In any script. ʼ isn't one, as it folds to an apostrophe.
-inline fn is_letter(char: Char) -> Bool { unicode.is_letter(fold(char)) }
+inline fn is_letter(char: Char) -> Bool { is_ascii_letter(char) or unicode.is_letter(fold(char)) }
 
 // A mark that doesn't count when it's on a letter. The iota subscript folds to a letter itself.
 inline fn is_accent(char: Char) -> Bool { char is '\u{300}'..='\u{36f}' and char != '\u{345}' }

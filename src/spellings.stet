@@ -148,7 +148,7 @@ pub spec fn Match.is_right_for(self, items: [Item], text: [u8], is_mid_word: Boo
 // Finds the longest spelling at the start of the text that doesn't end inside a word, or else the
 // longest that does. `is_final` says that the text ends here, and otherwise it mustn't stop in the
 // middle of a character.
-pub fn Spellings.longest_at_start(
+pub inline fn Spellings.longest_at_start(
   self,
   text: [u8],
   is_final: Bool,

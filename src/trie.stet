@@ -26,13 +26,21 @@ pub const root: NodeId = 0
 
 data Node { forms: List<Form> = [], has_children: Bool = false }
 
+// Most searches end at their first character. A flag for each of these slots spares them a hash.
+const slot_count = 4096
+
+fn slot_of(char: Char) -> Size { Int(char) % slot_count }
+
 pub type Trie {
   nodes: List<Node>,
   edges: Map<(NodeId, Char), NodeId>,
+  may_start: List<Bool>,
   pub readonly items: ProofOnly<List<Item>>,        // All that was put in it.
   pub readonly paths: ProofOnly<List<List<Char>>>,  // The characters that lead to each node.
 }
   claim @paths.size == @nodes.size > 0 and @paths[root].is_empty()
+  claim @may_start.size == slot_count
+    and every edge, _ in @edges { edge.0 != root or @may_start[slot_of(edge.1)] }
   claim every id, path in @paths { @nodes[id].forms == lookup(@items, path) }
   claim every item in @items { @paths.has(item.key) }
   claim every edge, to in @edges {
@@ -53,7 +61,13 @@ pub type Trie {
 pub fn Trie.new() -> Trie {
   claim result.items.is_empty()
 
-  Trie { nodes: [Node {}], edges: Map(), items: proof_only([]), paths: proof_only([[]]) }
+  Trie {
+    nodes: [Node {}],
+    edges: Map(),
+    may_start: List.filled(slot_count, false),
+    items: proof_only([]),
+    paths: proof_only([[]]),
+  }
 }
 
 pub spec fn Trie.is_at(self, node: NodeId, path: [Char]) -> Bool {
@@ -89,6 +103,7 @@ pub inline fn Trie.child(self, node: NodeId, char: Char) -> NodeId? {
     none => @has_no_key_from(@paths[node] + [char])
   }
 
+  if node == root and not @may_start[slot_of(char)] { return none }
   @edges.get((node, char))
 }
 
@@ -139,6 +154,7 @@ fn Trie.add_child(edit self, parent: NodeId, char: Char) -> NodeId {
   @nodes[parent].has_children = true
   @nodes.push(Node {})
   @edges[(parent, char)] = node
+  if parent == root { @may_start[slot_of(char)] = true }
   @paths = proof_only(@paths + [path])
   node
 }
