@@ -33,6 +33,10 @@ pub fn cleaned(spelling: Str) -> Text { unicode.trim(folding.visible_part(spelli
 // A spelling is also listed in the normal forms, which may move a Greek iota subscript. That folds
 // to a letter, so its place matters.
 pub spec fn items_for(spelling: Str, entry: Entry) -> [Item] {
+  opaque
+
+  claim not result.is_empty() and every item in result { item.form.entry == entry }
+
   trimmed = cleaned(spelling)
   item = item_for(trimmed, entry)
   if trimmed.is_ascii() { return [item] }
@@ -181,9 +185,8 @@ pub inline fn Spellings.longest_at_start(
     }
 
     invariant best_ends_word == (size_so_far > 0 and not splits_word(text, size_so_far))
-    invariant is_final
-      or at < text.size
-      or not matching.depends_on_next_char(items, text, is_mid_word)
+    invariant is_final or matching.is_decided(items, text, at, is_mid_word)
+    invariant at == 0 or not is_invisible(chars[0])
 
     if at == text.size and not is_final { return :undecided }
     (char, size) = read_char(text, at) else break

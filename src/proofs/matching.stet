@@ -27,6 +27,7 @@ pub proof fn best_is_kept_inside_char(items: [Item], text: [u8], at: Int, is_mid
 
   spec last = at + utf8_width(text[at]) - 1
   claim best_size(items, text, last, is_mid_word) == best_size(items, text, at, is_mid_word)
+  claim if is_decided(items, text, at, is_mid_word) { is_decided(items, text, last, is_mid_word) }
 
   prove every end in at + 1..last + 1 { spelled_by(items, text[..end]) is none } by {
     decoding.decodes_through_next_char(text, at, end)
@@ -38,8 +39,11 @@ proof fn folds_further(start: [Char], chars: [Char]) {
   decreases chars.size
   claim folded(start).is_prefix_of(folded(chars))
   claim if has_short_runs(chars) { has_short_runs(start) }
-  claim if start.size < chars.size and gap_at_end(chars) == 0 and not takes_accents(start) {
-    folded(start).size < folded(chars).size
+  claim if not takes_accents(start) and folded(start).size == folded(chars).size {
+    not takes_accents(chars)
+      and (start.size == chars.size
+        or chars[chars.size - 1].is_space()
+        or is_invisible(chars[chars.size - 1]))
   }
 
   if start.size < chars.size { folds_further(start, chars[..chars.size - 1]) }
@@ -55,7 +59,8 @@ pub spec fn is_last_key(items: [Item], chars: [Char]) -> Bool {
 // No spelling goes on from `chars` with the character `next`, where none stands for a bad byte.
 pub spec fn is_dead_end(items: [Item], chars: [Char], next: Char?) -> Bool {
   char = next else return true
-  not has_short_runs(chars + [char])
+  (chars.is_empty() and is_invisible(char))
+    or not has_short_runs(chars + [char])
     or (every item in items { not folded(chars + [char]).is_prefix_of(item.key) })
     or is_last_key(items, chars)
 }
@@ -76,27 +81,49 @@ pub proof fn best_is_kept_after_dead_end(items: [Item], text: [u8], at: Int, is_
   best_is_kept(items, text, at, text.size, is_mid_word)
 }
 
-// The whole text is a match that a letter after it would rule out.
-pub spec fn depends_on_next_char(items: [Item], text: [u8], is_mid_word: Bool) -> Bool {
-  entry = spelled_by(items, text) else return false
-  shorter = best_size(items, text, text.size - 1, is_mid_word)
-  if entry.is_whole_word {
-    not is_mid_word
-  } else {
-    ends_in_letter(text) and shorter > 0 and not splits_word(text, shorter)
+// The first `size` bytes are a match, and the search has to see the next visible character, which
+// hasn't arrived.
+pub spec fn awaits_next_char(items: [Item], text: [u8], size: Int, is_mid_word: Bool) -> Bool {
+  if not (0 < size <= text.size) or past_invisible(text, size, 1000) < text.size { return false }
+  entry = spelled_by(items, text[..size]) else return false
+  shorter = best_size(items, text, size - 1, is_mid_word)
+  if entry.is_whole_word { return not is_mid_word }
+  size < text.size
+    or (ends_in_letter(text[..size]) and shorter > 0 and not splits_word(text, shorter))
+}
+
+// No match of up to `limit` bytes waits for more text.
+pub spec fn is_decided(items: [Item], text: [u8], limit: Int, is_mid_word: Bool) -> Bool {
+  every size in 1..limit + 1 { not awaits_next_char(items, text, size, is_mid_word) }
+}
+
+proof fn skips_alike(text: [u8], whole: [u8], at: Int, limit: Int) {
+  require is_clean_start(text, whole), 0 <= at, past_invisible(text, at, limit) < text.size
+  decreases limit
+  claim past_invisible(whole, at, limit) == past_invisible(text, at, limit)
+
+  if limit > 0 and char_at(text, at) is some(char) and is_invisible(char) {
+    skips_alike(text, whole, at + utf8_width(text[at]), limit - 1)
   }
 }
 
 proof fn matches_alike(items: [Item], text: [u8], whole: [u8], size: Int, is_mid_word: Bool) {
   require is_clean_start(text, whole), 0 <= size < text.size
+  require not awaits_next_char(items, text, size, is_mid_word)
   claim owner_of_first(items, whole, size, is_mid_word)
     == owner_of_first(items, text, size, is_mid_word)
-  claim splits_word(whole, size) == splits_word(text, size)
+  claim if owner_of_first(items, text, size, is_mid_word) is not none {
+    splits_word(whole, size) == splits_word(text, size)
+  }
+
+  prove whole[..size] == text[..size]
+
+  if past_invisible(text, size, 1000) < text.size { skips_alike(text, whole, size, 1000) }
 }
 
 proof fn best_is_alike(items: [Item], text: [u8], whole: [u8], limit: Int, is_mid_word: Bool) {
   require is_clean_start(text, whole), 0 <= limit <= text.size
-  require limit < text.size or not depends_on_next_char(items, text, is_mid_word)
+  require is_decided(items, text, limit, is_mid_word)
   decreases limit
 
   spec size = best_size(items, text, limit, is_mid_word)
@@ -107,6 +134,9 @@ proof fn best_is_alike(items: [Item], text: [u8], whole: [u8], limit: Int, is_mi
   if limit > 0 {
     best_is_alike(items, text, whole, limit - 1, is_mid_word)
     matches_alike(items, text, whole, best_size(items, text, limit - 1, is_mid_word), is_mid_word)
+    prove not awaits_next_char(items, text, limit, is_mid_word)
+    prove whole[..limit] == text[..limit]
+    if limit < text.size { matches_alike(items, text, whole, limit, is_mid_word) }
   }
 }
 
@@ -114,8 +144,8 @@ pub proof fn dead_end_settles(items: [Item], text: [u8], at: Int, is_mid_word: B
   require 0 <= at <= text.size
   require decoded(text[..at]) is some(chars)
     and is_dead_end(items, chars, char_at(text, at))
-    and (at < text.size
-      or (is_last_key(items, chars) and not depends_on_next_char(items, text, is_mid_word)))
+    and (at < text.size or is_last_key(items, chars))
+  require is_decided(items, text, at, is_mid_word)
   claim is_settled(items, text, is_mid_word)
 
   prove every whole: Stream {
