@@ -263,6 +263,38 @@ test "each report gets the names that its audience may see, even from divided to
   })
 }
 
+test "a report gets the end of results that stop partway through a longer name" {
+  with_tool(() => {
+    write_file("plan.json", sample_plan.replace("Acme Corp", "Acme").replace("Globex", "Acme Bank"))
+    script("second", [:stdout("Owed by Acme Ban")])
+    expect run_command(arguments) == CommandResult {}
+    expect input_of("sales-report") == "Owed by STANDIN_344932304547649011_ Ban"
+  })
+}
+
+test "every reader gets all of the output, wherever it's divided and wherever it ends" {
+  // Legal may see every name, so its text is the same. Sales may see all but Acme.
+  text = "Acme Corp,\nGlobex\u{200b}\u{200b}Acme\n Co é."
+  end = each(1..=text.size)
+  written = text.bytes[..end].trim_partial_char().utf8_lossy()
+  first = written.first_bytes(each(1, end / 2, end - 1).clamp(1, end))
+  with_tool(() => {
+    var steps: List<ScriptStep> = [:stdout(first), :stderr(first), :sleep(1s)]
+    if first != written {
+      steps.append([:stdout(written[first.size..]), :stderr(written[first.size..])])
+    }
+
+    script("second", steps)
+    result = run_command(arguments)
+    for_sales = written.replace("Acme Corp", acme()).replace("Acme", acme())
+    expect result.exit_code == 0 and read_file("out/sales.out") is not none
+    expect input_of("legal-report") == written and input_of("sales-report") == for_sales
+    expect read_file("out/legal.err") == written.trim_suffix("\n") + "\n"
+    expect read_file("out/sales.err") == for_sales.trim_suffix("\n") + "\n"
+    expect result.stderr == for_sales.replace("Globex", globex()).trim_suffix("\n") + "\n"
+  })
+}
+
 test "a report that fails doesn't stop the others, and isn't named after a customer" {
   with_tool(() => {
     write_file("plan.json", sample_plan.replace(`"legal"`, `"acme-team"`))

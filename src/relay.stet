@@ -10,7 +10,7 @@ import ./listing { Listing }
 import ./plan { Plan }
 import ./report { Report }
 import ./roster { Roster }
-import ./scanner { Scanner }
+import ./scanner { Piece, Scanner }
 import ./standard_error { StandardError }
 
 pub table Outcome | exit_code: u8 {
@@ -83,16 +83,40 @@ fn relay(roster: Roster, chain: [Job], reports: [Report], stderr: StandardError)
   if successes.has(false) { :failed } else if has_findings { :listed_tokens } else { :succeeded }
 }
 
+spec fn was_offered(report: Report, results: [Piece]) -> Bool {
+  any Report.send(reader, _, sent) returned _ { identical(reader, report) and sent == results }
+}
+
 // Returns whether a token was listed.
 fn fan_out(roster: Roster, chain: [Job], reports: [Report]) -> Bool {
   // A report is never told that its input is complete unless the whole analysis has succeeded.
   claim before Report.end_results { analysis.run returned _ }
   claim if succeeds { analysis.run returned _ }
 
+  // Nor before it has been offered all that the scanner held back.
+  claim before Report.end_results(report) {
+    any Scanner.finish returned rest { was_offered(report, rest) }
+  }
+
+  claim if succeeds {
+    every report in reports {
+      any Report.end_results(ended) returned _ { identical(ended, report) }
+    }
+  }
+
   var scanner = Scanner.new(), listing = Listing.new("results")
   analysis.run(roster, chain, chunk => {
     claim before Report.send(_, _, pieces) {
       any Scanner.push(_, _, pushed) returned scanned { pushed == chunk and pieces == scanned }
+    }
+
+    // Each chunk is scanned once, and every report is offered all that comes of it, once.
+    claim if succeeds {
+      Scanner.push.calls.size == 1
+        and Report.send.calls.size == reports.size
+        and any Scanner.push returned scanned {
+          every report in reports { was_offered(report, scanned) }
+        }
     }
 
     listing.push(roster, chunk)
