@@ -462,6 +462,41 @@ test "the list of bad tokens hides a name in what it shows" {
   })
 }
 
+test "the list of bad tokens hides a name in an unknown token" {
+  with_tool(() => {
+    write_file(
+      "plan.json",
+      sample_plan.replace(`["Acme"]`, `["4711"]`).replace("Acme Corp", "Acme"),
+    )
+    script("second", [:stdout("STANDIN_000000000000004711_\n")])
+    shown = "STANDIN_00000000000000STANDIN_344932304547649011__\n"
+    expect run_command(arguments)
+      == CommandResult { exit_code: 3, stdout: "results, line 1: unknown token {shown}" }
+    expect input_of("sales-report") == shown
+  })
+}
+
+test "no kind of bad token shows a name, in results or in error output" {
+  code = globex()[8..26]
+  bad = each(
+    "STANDIN_{code.first_bytes(17)}x",
+    "STANDIN_{"7".repeat(9)}{code[..9]}_",
+    "standin_{code}_",
+    "{code}",
+    "Standin",
+    "STAN\u{ad}DIN_{code[..9]}\u{ad}{code[9..]}_",
+  )
+  with_tool(() => {
+    write_file("plan.json", sample_plan.replace(`["Acme"]`, `["Tandi", "` + code[2..7] + `"]`))
+    script("second", [each(ScriptStep.stdout("{bad}\n"), :stderr("{bad}\n"))])
+    result = run_command(arguments)
+    expect result.exit_code == 3 and result.stdout.contains(acme())
+
+    rest = result.stdout.replace(acme(), "#").lower_ascii()
+    expect not rest.contains("tandi") and not rest.contains(code[2..7])
+  })
+}
+
 test "a signal stops the commands, and half a name is never sent" {
   with_tool(() => {
     script("legal-report", [:read_to_end, :stdout("complete")])
