@@ -30,3 +30,17 @@ test "$(head -n 200000 seen | cut -d ' ' -f 1 | sort -u | wc -l)" = 20000
 
 # An error file may break a very long line, so only the rest is compared.
 test "$(tr -d '\n' < input | cksum)" = "$(tr -d '\n' < out/legal.err | cksum)"
+
+# The longest name that the limits allow has 1,000 blanks, with 1,000 invisible characters by each.
+# After it comes half a name, and a run of those that's too long to be waited for.
+LC_ALL=C awk 'BEGIN {
+  for (n = 0; n < 1000; n++) run = run "\342\200\213"
+  printf "F\303\255rm7%s", run
+  for (n = 0; n < 1000; n++) printf " %s", run
+  printf "Holdings, Fir"
+  for (n = 0; n < 1000; n++) printf "%s", run
+  print "."
+}' > input
+"$PROGRAM" --plan plan.json --key key --out out < input 2> errors
+test "$(LC_ALL=C tr -d '\342\200\213' < out/legal.out)" = "Firm7 Holdings, Fir."
+test "$(wc -c < seen)" = $((27 + 5 + 3000000 + 2))
