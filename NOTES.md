@@ -9,14 +9,18 @@
 
 ## Rules that must always hold
 1. No listed name or alias in the input reaches an analysis command, however it's divided between reads.
+   Within README.md's limits, no invisible character, kind of hyphen or accent lets one through.
 2. All of a customer's names get the same token in every run, and no other customer gets it.
 3. An audience gets only the names that it may see, in its report's input and in error output.
 4. Only a customer's exact token is restored. A damaged or invented one is listed, and never guessed.
+   One with an invisible character in it is damaged.
 5. No NAME.out is saved if an analysis command or that report failed, or if the relay lost any of the
    records or results. A command is a shell line, and succeeds or fails as the shell says. For a
    pipeline that's its last command, so results that an earlier stage cut short can pass as complete.
 6. A longer spelling never takes part of a word when a shorter one at the same place doesn't.
 7. The names that are found are the same however the text is divided between reads.
+8. A report that's saved as complete was offered all of the results.
+9. The list of bad tokens shows no name.
 
 ## Other rules
 Names
@@ -44,7 +48,8 @@ Names
   before a further, separate accent on its last letter, which then stays.
 - With `whole_words`, a name doesn't match next to a letter that has a case. Digits and `_` don't count.
 - Text that may be the start of a name or a token waits for more input, or for its end. So does a whole
-  name that ends in a letter, since an accent may follow, or that the next visible character could rule out.
+  name if it ends in a letter, which an accent may follow, if invisible characters follow it, or if the
+  next character could rule it out.
 - A plan is refused if two customers have spellings that match each other and have the same accents.
   The dot on İ isn't one. Its errors never quote it.
 - A token depends on the key and on the customer's exact `name`. That name is what's restored, with no
@@ -59,8 +64,7 @@ Tokens
   changed digit. Anything else that has `STANDIN_` in any case, or a customer's 18 digits, is `damaged`.
   So is `STANDIN` in any case with no ASCII letter or digit on either side, unless it's inside something
   that's already listed. A smaller fragment, such as 17 of the digits, isn't noticed.
-- A token with an invisible character in it is `damaged`. If that leaves neither its marker nor its
-  digits whole, the list shows its digits.
+- If invisible characters leave neither a token's marker nor its digits whole, the list shows its digits.
 - Only the last command's output and the analysis's error output are checked, so damage that a later
   `wc` hides goes unlisted. Something like a token that was already in the input is treated as if the
   analysis had written it.
