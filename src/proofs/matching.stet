@@ -116,8 +116,6 @@ proof fn matches_alike(items: [Item], text: [u8], whole: [u8], size: Int, is_mid
     splits_word(whole, size) == splits_word(text, size)
   }
 
-  prove whole[..size] == text[..size]
-
   if past_invisible(text, size, 1000) < text.size { skips_alike(text, whole, size, 1000) }
 }
 
@@ -134,8 +132,6 @@ proof fn best_is_alike(items: [Item], text: [u8], whole: [u8], limit: Int, is_mi
   if limit > 0 {
     best_is_alike(items, text, whole, limit - 1, is_mid_word)
     matches_alike(items, text, whole, best_size(items, text, limit - 1, is_mid_word), is_mid_word)
-    prove not awaits_next_char(items, text, limit, is_mid_word)
-    prove whole[..limit] == text[..limit]
     if limit < text.size { matches_alike(items, text, whole, limit, is_mid_word) }
   }
 }
