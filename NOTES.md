@@ -33,8 +33,8 @@ Names
 - Invisible characters, which are Unicode's default ignorable ones, don't count in a spelling or in text.
   Those inside a name go with it, and those before or after it stay. They don't end or begin a word.
   A spelling with nothing else but whitespace is blank.
-- Over 1,000 invisible characters or separate accents in a row stop a match. Over 1,000 invisible ones
-  after a letter count as more of its word.
+- Over 1,000 invisible characters or separate accents in a row inside a name stop a match. Over 1,000
+  invisible ones after a letter count as more of its word.
 - A space in a name matches 1 to 1,000 whitespace characters. Tabs, line breaks and page breaks among
   them are kept after the token. So are those after a hyphen in a name, where up to 1,000 whitespace
   characters don't count, in a spelling or in text.

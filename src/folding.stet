@@ -212,6 +212,8 @@ pub fn key_of(text: Str) -> List<Char> {
 }
 
 pub proof fn folds_one_more(chars: [Char], char: Char) {
+  spec gap = if char.is_space() { gap_at_end(chars) + 1 } else { 0 }
+  claim gap_at_end(chars + [char]) == if is_invisible(char) { gap_at_end(chars) } else { gap }
   claim folded(chars + [char])
     == folded(chars) + if is_skipped(chars, char) { [] } else { folded_char(char) }
 }
