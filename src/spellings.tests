@@ -142,12 +142,27 @@ test "a spelling can't be blank, or belong to two customers" {
   expect spellings.add("ACME", 0) succeeds
 }
 
+fn has_long_run(text: Str) -> Bool {
+  text.char_list()
+    .split_where(
+      char => not unicode.is_default_ignorable(char)
+        and (char is not '\u{300}'..='\u{36f}' or char == '\u{345}')
+    )
+    .any(run => run.size > 1000)
+}
+
+test "a run of over 1,000 accents stops a match, even if it's listed that way" {
+  run = "\u{301}".repeat(1000)
+  expect matches_whole(run, run) and not matches_whole("{run}\u{301}", "{run}\u{301}")
+}
+
 test "any name is found as it's listed, and in its other cases and forms" (name: Text) {
   trimmed = unicode.trim_where(name, char => char.is_space() or unicode.is_default_ignorable(char))
   if trimmed.is_empty() { return }
   for text in [copy trimmed, unicode.nfc(trimmed), unicode.nfd(trimmed)] {
-    expect matches_whole(name, text)
-    expect matches_whole(name, unicode.upper(text)) and matches_whole(name, unicode.lower(text))
+    for cased in [copy text, unicode.upper(text), unicode.lower(text)] {
+      expect matches_whole(name, cased) == not has_long_run(cased)
+    }
   }
 }
 
