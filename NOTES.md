@@ -1,11 +1,11 @@
 # Notes
 
 ## Open questions
-- **Should an accent be ignored where it isn't on a letter?** It isn't, since the rule names a letter's
-  accents, so ≠ isn't =. But text that's struck out with U+0336 on its spaces and digits too lets a name
-  such as "Acme Corp" through.
-- **Should a token whose two halves are both recognized be listed once?** `STANDIN-` and then a customer's
-  18 digits gets two lines: one for the word, which stands alone, and one for the digits, as it always did.
+- **Should the rest of the input be checked once the first command has stopped reading?** It isn't, since
+  the input may never end. So after `head`, a bad record only fails the run if the relay got that far.
+- **Should a record be refused if replacing makes it one that the relay wouldn't read?** It's passed on.
+  Tokens or names can take it over 16 MiB, and a table has no escape for a NUL in a customer's `name`. If
+  the analysis prints such a record, the results are bad.
 
 ## Rules that must always hold
 1. No listed name or alias in the input reaches an analysis command, however it's divided between reads.
@@ -21,6 +21,11 @@
 7. The names that are found are the same however the text is divided between reads.
 8. A report that's saved as complete was offered all of the results.
 9. The list of bad tokens shows no name.
+10. No quoting or escape of the plan's format lets a listed name reach the analysis, or an audience that
+    may not see it, however the stream is divided between reads.
+11. Hiding and restoring keep a record's shape. It stays valid, with the same fields and nesting, and each
+    value reads back just as it would have come out as plain text.
+12. Nothing of a bad record, or after it, is passed on, and the run saves no NAME.out.
 
 ## Other rules
 Names
@@ -43,7 +48,7 @@ Names
   Turkish. A Greek iota subscript counts as a letter, as its capital is one.
 - A letter's accents (U+0300 to U+036F) don't count, and those on a name's last letter go with it. Other
   marks do, such as the one on バ. Each may be part of its letter or a separate character, and several on
-  one letter may come in any order.
+  one letter may come in any order. An accent that isn't on a letter counts, so ≠ isn't =.
 - Spellings of two customers that differ only by accents need their own. Such a spelling still matches
   before a further, separate accent on its last letter, which then stays.
 - With `whole_words`, a name doesn't match next to a letter that has a case. Digits and `_` don't count.
@@ -52,11 +57,10 @@ Names
   next character could rule it out.
 - A plan is refused if two customers have spellings that match each other and have the same accents.
   The dot on İ isn't one. Its errors never quote it.
-- A token depends on the key and on the customer's exact `name`. That name is what's restored, with no
-  quoting for CSV or JSON, and what `sees` has to list.
+- A token depends on the key and on the customer's exact `name`. That name is what's restored, and what
+  `sees` has to list.
 - A name that turns up in results or error output is hidden from those who may not see it.
-- Records are plain text, so `AT&amp;T` isn't "AT&T", and with `whole_words` JSON's `\nIntel` has a
-  letter before Intel.
+- The format `text` has no escapes, so with `whole_words` its `\nIntel` has a letter before Intel.
 - Commands are run as they're written, so `grep Acme` in the analysis finds nothing.
 
 Tokens
@@ -64,19 +68,33 @@ Tokens
   changed digit. Anything else that has `STANDIN_` in any case, or a customer's 18 digits, is `damaged`.
   So is `STANDIN` in any case with no ASCII letter or digit on either side, unless it's inside something
   that's already listed. A smaller fragment, such as 17 of the digits, isn't noticed.
+- A token whose two halves are both recognized, such as `STANDIN-` and then the digits, is listed twice.
 - If invisible characters leave neither a token's marker nor its digits whole, the list shows its digits.
 - Only the last command's output and the analysis's error output are checked, so damage that a later
   `wc` hides goes unlisted. Something like a token that was already in the input is treated as if the
   analysis had written it.
 - The list shows up to 40 bytes of each, with `?` for letters after `STANDIN_`, since they may be a name.
 
+Records
+- A record may have one byte order mark before it, which doesn't count toward its 16 MiB. A second is part
+  of the record. A restored name that would be taken for such a mark puts its field in quotes.
+- A line with only a byte order mark is empty. One with only blanks is a row of one field, or bad JSON.
+  The first row is the first line that isn't empty.
+- In a table, nothing may come between a field's quotes and its separators, not even a space. A CR outside
+  quotes is bad unless an LF follows it.
+- JSON may nest to any depth, and may have `\u0000`. Half a surrogate pair ends a word.
+- In a restored name, JSON's control characters are U+0000 to U+001F. They're written as `\b`, `\t`, `\n`,
+  `\f` and `\r`, or else as in `\u001f`.
+- A name or a token that isn't replaced for a reader keeps its escapes, and its number stays a number.
+- A record waits for its line end. Those before a bad one are passed on, and their bad tokens are listed.
+
 Commands
 - Any exit code but 0 is a failure, even grep's 1 for no match. SIGPIPE is fine once the next command
   has stopped reading.
 - A command also fails if it uses the terminal, or leaves a process running for 5 s after it exits.
-- If an analysis command fails, a file can't be written or a signal arrives, every command gets SIGTERM,
-  and SIGKILL 2 s later, without seeing its input end. If the relay itself gets SIGKILL, a command may
-  see that an instant before it's killed too, but no NAME.out is saved.
+- If an analysis command fails, a record is bad, a file can't be written or a signal arrives, every command
+  gets SIGTERM, and SIGKILL 2 s later, without seeing its input end. If the relay itself gets SIGKILL, a
+  command may see that an instant before it's killed too, but no NAME.out is saved.
 - Those signals are SIGINT, SIGTERM and SIGHUP. At another fatal one, or if the run fails before all of
   its commands have started, they're killed at once.
 - A report that fails or stops reading doesn't stop the analysis or the other reports. A slow one holds
