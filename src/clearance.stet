@@ -1,4 +1,5 @@
 // Writes scanned text for a reader, with a name where the reader may see it and a token elsewhere.
+import ./escapes { Escaping }
 import ./marking { Mark, marks }
 import ./roster { CustomerId, Roster }
 import ./scanner { Piece, marks_of }
@@ -22,26 +23,40 @@ spec fn separators_before(name: [u8], end: Int) -> [u8] {
   separators_before(name, end - 1) + found.bytes
 }
 
+// What's kept of a name that's hidden. A separator that's written as an escape stays one.
+spec fn kept_from(name: [u8], escaping: Escaping) -> [u8] {
+  // Only a proof's text can be longer than a list.
+  if escaping is :verbatim or name.size > Size.max_items() {
+    return separators_before(name, name.size)
+  }
+
+  separators_as_written(name, escaping)
+}
+
 // What this reader is to get for one mark. A scan's marks only have the roster's customers.
-spec fn Clearance.view_of_mark(self, roster: Roster, mark: Mark) -> [u8] {
+spec fn Clearance.view_of_mark(self, roster: Roster, mark: Mark, escaping: Escaping) -> [u8] {
   match mark {
     :byte(byte) => [byte]
     :token(owner, written) => if @sees.has(owner)
         and roster.customers.get(owner) is some(customer) {
-      customer.name.bytes
+      escaping.encode(customer.name)
     } else {
       written
     }
     :name(owner, written) => {
       if @sees.has(owner) { return written }
       customer = roster.customers.get(owner) else return []
-      customer.token.bytes + separators_before(written, written.size)
+      customer.token.bytes + kept_from(written, escaping)
     }
   }
 }
 
+pub spec fn Clearance.escaped_view(self, roster: Roster, all: [Mark], escaping: Escaping) -> [u8] {
+  all.flat_map(mark => @view_of_mark(roster, mark, escaping))
+}
+
 pub spec fn Clearance.view(self, roster: Roster, all: [Mark]) -> [u8] {
-  all.flat_map(mark => @view_of_mark(roster, mark))
+  @escaped_view(roster, all, :verbatim)
 }
 
 // The marks with a token for every name.
@@ -67,6 +82,17 @@ fn separators_in(name: [u8]) -> List<u8> {
   kept
 }
 
+fn separators_as_written(name: [u8], escaping: Escaping) -> List<u8> {
+  if not escaping.may_be_in(name) { return separators_in(name) }
+
+  var kept = List<u8>()
+  for char in escaping.chars_of(name) {
+    if not separators_in(escaping.decode(char)).is_empty() { kept.extend(char) }
+  }
+
+  kept
+}
+
 spec fn has_only_separators(bytes: [u8]) -> Bool {
   match bytes {
     [] => true
@@ -77,12 +103,12 @@ spec fn has_only_separators(bytes: [u8]) -> Bool {
   }
 }
 
-fn Clearance.render_piece(self, roster: Roster, piece: Piece) -> List<u8> {
-  claim result == @view(roster, piece.marks())
+fn Clearance.render_piece(self, roster: Roster, piece: Piece, escaping: Escaping) -> List<u8> {
+  claim result == @escaped_view(roster, piece.marks(), escaping)
   claim match piece.kind {
     :plain => result == piece.written
     :token(owner) => if @sees.has(owner) {
-      result == roster.customers[owner].name.bytes
+      result == escaping.encode(roster.customers[owner].name)
     } else {
       result == piece.written
     }
@@ -90,24 +116,31 @@ fn Clearance.render_piece(self, roster: Roster, piece: Piece) -> List<u8> {
       result == piece.written
     } else {
       token = roster.customers[owner].token.bytes
-      result.starts_with(token) and has_only_separators(result[token.size..])
+      result.starts_with(token)
+        and (escaping.may_be_in(piece.written) or has_only_separators(result[token.size..]))
     }
   }
 
   match piece.kind {
-    :token(owner) if @sees.has(owner) => copy roster.customers[owner].name.bytes
+    :token(owner) if @sees.has(owner) => escaping.encode(roster.customers[owner].name)
     :name(owner) if not @sees.has(owner) => {
-      roster.customers[owner].token.bytes + separators_in(piece.written)
+      roster.customers[owner].token.bytes + separators_as_written(piece.written, escaping)
     }
     :plain | :token(_) | :name(_) => piece.written
   }
 }
 
-pub fn Clearance.render(self, roster: Roster, pieces: [Piece]) -> List<u8> {
-  claim result == @view(roster, marks_of(pieces))
+// `escaping` is how the pieces are written, and so how a restored name has to be.
+pub fn Clearance.render(
+  self,
+  roster: Roster,
+  pieces: [Piece],
+  escaping: Escaping = :verbatim,
+) -> List<u8> {
+  claim result == @escaped_view(roster, marks_of(pieces), escaping)
 
   var output = List<u8>()
-  for piece in pieces { output.extend(@render_piece(roster, piece)) }
+  for piece in pieces { output.extend(@render_piece(roster, piece, escaping)) }
 
   output
 }

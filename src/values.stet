@@ -23,4 +23,6 @@ pub fn Value.written_in(self, record: [u8]) -> [u8] { record[@start..@end] }
 pub fn Value.text_in(self, record: [u8]) -> List<u8> { @escaping().decode(@written_in(record)) }
 
 // A field that has such a byte has to be in quotes.
-pub fn is_special(byte: u8, separator: u8) -> Bool { byte == separator or byte is '"' | '\r' | '\n' }
+pub fn is_special(byte: u8, separator: u8) -> Bool {
+  byte == separator or byte is '"' | '\r' | '\n'
+}
