@@ -9,6 +9,8 @@ import ./clearance { Clearance, masked }
 import ./decoding { Stream }
 import ./marking { Mark, marks }
 import ./job { Failure, Job }
+import ./records { Format, Reader, Record }
+import ./rewriting
 import ./roster { Roster }
 import ./scanner { Scanner, marks_of }
 
@@ -23,13 +25,19 @@ pub fn start(commands: [Text]) -> List<Job> {
 }
 
 // Passes the last command's output to `on_results`, and returns once every command has succeeded.
-pub fn run(roster: Roster, chain: [Job], on_results: fn([u8]) fails Failure) {
+pub fn run(
+  roster: Roster,
+  input_format: Format?,
+  chain: [Job],
+  on_results: fn([u8]) fails Failure,
+) {
   require not chain.is_empty()
   claim if succeeds {
     every job in chain { has_succeeded(job) }
   }
 
   claim before send_masked_input(_, first) { identical(first, chain[0]) }
+  claim before send_masked_records(_, _, first) { identical(first, chain[0]) }
   claim before copy_output(from, to) {
     any at in 1..chain.size { identical(from, chain[at - 1]) and identical(to, chain[at]) }
   }
@@ -42,15 +50,18 @@ pub fn run(roster: Roster, chain: [Job], on_results: fn([u8]) fails Failure) {
         () => last.check(last.wait(), was_cut_off: false),
       )
     },
-    () => feed(roster, chain[0]),
+    () => feed(roster, input_format, chain[0]),
     () => tasks.map_index(chain.size - 1, at => link(chain[at], chain[at + 1])),
   )
 }
 
 // The first command may end without reading everything, and the input may never end.
-fn feed(roster: Roster, first: Job) {
+fn feed(roster: Roster, input_format: Format?, first: Job) {
   tasks.cancel_when(
-    () => send_masked_input(roster, first) catch e {
+    () => match input_format {
+      some(format) => send_masked_records(roster, format, first)
+      none => send_masked_input(roster, first)
+    } catch Failure(e) {
       if not tasks.is_canceled() { fail e }
     },
     () => first.wait_until_gone(),
@@ -105,6 +116,19 @@ fn send_masked_input(roster: Roster, first: Job) {
 
   proof ends_in_step(roster, scanner, input, sent)
   _ = first.send(Clearance.nobody().render(roster, scanner.finish(roster)))
+  first.end_input()
+}
+
+fn send_masked_records(roster: Roster, format: Format, first: Job) {
+  var reader = Reader.new(format, :input)
+  while read_input() is some(chunk) {
+    is_reading = first.send(rewriting.mask(roster, reader.push(chunk)))
+    reader.check()
+    if not is_reading { return }
+  }
+
+  _ = first.send(rewriting.mask(roster, reader.finish()))
+  reader.check()
   first.end_input()
 }
 

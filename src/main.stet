@@ -23,14 +23,25 @@ claim never uses exec.start except [relay.run]
 
 // The input is only read in order to be masked.
 claim never uses Stdin except [analysis.read_input]
-claim never uses analysis.read_input except [analysis.send_masked_input]
+
+claim never uses analysis.read_input except [
+  analysis.send_masked_input,
+  analysis.send_masked_records,
+]
 
 // Only these write to a command or to standard error, and each has claims about what it sends.
 claim never uses Net.write except [Job.send, StandardError.print, StandardError.complain]
-claim never uses Job.send except [analysis.send_masked_input, analysis.copy_output, Report.send]
+
+claim never uses Job.send except [
+  analysis.send_masked_input,
+  analysis.send_masked_records,
+  analysis.copy_output,
+  Report.send,
+]
+
 claim never uses analysis.copy_output except [analysis.run]
 
-claim before analysis.run(_, chain, _) {
+claim before analysis.run(_, _, chain, _) {
   any analysis.start returned started { identical(chain, started) }
 }
 
@@ -41,6 +52,7 @@ claim before error_output.relay(_, chain, _, _) {
 // Only these end a command's input, and their claims say when.
 claim never uses Job.end_input except [
   analysis.send_masked_input,
+  analysis.send_masked_records,
   analysis.link,
   Report.end_results,
 ]

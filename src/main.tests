@@ -637,3 +637,54 @@ test "runs that start together without a key agree on a new one" {
     expect results.count(result => result.stderr.contains("made a new key")) == 1
   })
 }
+
+fn use_formats(fields: Str) {
+  write_file("plan.json", sample_plan.replace(`"analysis"`, fields + `, "analysis"`))
+}
+
+test "a record is sent once it ends, wherever its escapes are divided" {
+  with_tool(() => {
+    use_formats(`"records": "jsonl"`)
+    relay = start_command(arguments)
+    line = "\"{acme()}\"\n"
+    for (typed, sent) in [(`"\u00`, ""), (`41cme"`, ""), ("\n\"Globex\"", line[..])] {
+      relay.type_text(typed)
+      _ = tasks.sleep(1s)
+      expect input_of("first") == sent
+    }
+
+    relay.close_input()
+    expect relay.wait_for_exit(1s) == 0 and input_of("first") == "{line}\"{globex()}\""
+  })
+}
+
+test "a bad record in the input stops the run, and no command sees its input end" {
+  (good, bad, message) = each(
+    (
+      "customer,note\nInitech,\"two\nlines\"\n",
+      "Acme, Inc.,renews\nGlobex,ends\n",
+      "line 4: the record has more or fewer fields than the first",
+    ),
+    (
+      "customer,note\n\n",
+      "Globex,\"bought by\nAcme, In",
+      "line 3: the record has a misplaced quote or CR",
+    ),
+  )
+  with_tool(() => {
+    use_formats(`"records": "csv"`)
+    script("first", [:read_to_end, :stderr("complete")])
+    expect simulate(only: [], () => run_command(arguments, input: good + bad))
+      == CommandResult { exit_code: 1, stderr: "standins: input, {message}\n" }
+    expect input_of("first") == good and read_file("out/legal.out") is none
+  })
+}
+
+test "a bad record stops the run while the input is still open" {
+  with_tool(() => {
+    use_formats(`"records": "tsv"`)
+    relay = start_command(arguments)
+    relay.type_text("a 12\" pipe\n")
+    expect relay.wait_for_exit(5s) == 1 and input_of("first") == ""
+  })
+}

@@ -3,6 +3,7 @@ import json { Json }
 import scan
 import ./matching
 import ./clearance { Clearance }
+import ./records { Format }
 import ./roster { Customer, CustomerId, Roster }
 import ./spellings { items_for }
 import ./tokens
@@ -11,6 +12,7 @@ import ./trie { Entry, Item }
 // The plan as it's written. An audience sees no name unless the plan says so.
 data PlanFile {
   customers: List<CustomerEntry>,
+  records: Text = "text",
   analysis: List<Text>,
   audiences: List<AudienceEntry>,
 }
@@ -20,7 +22,14 @@ data AudienceEntry { name: Text, report: Text, sees: List<Text> = [], sees_all: 
 
 PlanFile is Json
 
-pub data Plan { roster: Roster, analysis: List<Text>, audiences: List<Audience> }
+// A stream with no format is plain text.
+pub data Plan {
+  roster: Roster,
+  input_format: Format?,
+  analysis: List<Text>,
+  audiences: List<Audience>,
+}
+
 pub data Audience { name: Text, report: Text, clearance: Clearance }
 
 // The message gives a position and never quotes the plan, which is full of secret names.
@@ -122,6 +131,7 @@ fn plan_of(file: PlanFile, key: tokens.Key) -> Plan {
   check(not file.audiences.is_empty(), "there are no audiences")
   for at, command in file.analysis { check_command(command, "analysis {at + 1}") }
 
+  input_format = format_named(file.records, "records")
   roster = roster_of(file.customers, key)
   var audiences = List<Audience>()
   for at, entry in file.audiences {
@@ -135,7 +145,7 @@ fn plan_of(file: PlanFile, key: tokens.Key) -> Plan {
     audiences.push(Audience { name: entry.name, report: entry.report, clearance })
   }
 
-  Plan { roster, analysis: file.analysis, audiences }
+  Plan { roster, input_format, analysis: file.analysis, audiences }
 }
 
 fn check(holds: Bool, message: Str) {
@@ -144,6 +154,17 @@ fn check(holds: Bool, message: Str) {
 
 fn check_command(command: Str, label: Str) {
   check(not command.is_blank() and not command.has('\0'), "{label} isn't a command")
+}
+
+fn format_named(name: Str, label: Str) -> Format? {
+  match name {
+    "text" => none
+    "csv" => :delimited(',')
+    "csv-semicolon" => :delimited(';')
+    "tsv" => :delimited('\t')
+    "jsonl" => :jsonl
+    else => fail InvalidPlan { message: "{label} has to be text, csv, csv-semicolon, tsv or jsonl" }
+  }
 }
 
 // It's used for the audience's files.

@@ -68,3 +68,20 @@ test "a plan needs customers and audiences" {
   expect refusal(sample, `{"customers": [{"name": "A"}], "analysis": ["a"], "audiences": []}`)
     == "there are no audiences"
 }
+
+fn with_fields(fields: Str) -> Text { sample.replace(`"analysis"`, fields + `, "analysis"`) }
+
+test "the input is text, unless the plan names a format" {
+  expect parse(sample, key.bytes).input_format is none
+  formats = ["text", "csv", "csv-semicolon", "tsv", "jsonl"].map(
+    name => parse(with_fields("\"records\": \"{name}\""), key.bytes).input_format
+  )
+  expect formats == [none, :delimited(','), :delimited(';'), :delimited('\t'), :jsonl]
+}
+
+test "any other format is refused, and isn't quoted" {
+  field = "records"
+  expect refusal(sample, with_fields("\"{field}\": \"{each("Acme", "CSV", "")}\""))
+    == "{field} has to be text, csv, csv-semicolon, tsv or jsonl"
+  expect refusal(sample, with_fields("\"{field}\": null")).ends_with("has the wrong type")
+}

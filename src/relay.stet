@@ -5,9 +5,10 @@ import tasks
 import ./analysis
 import ./clearance
 import ./error_output
-import ./job { Job }
+import ./job { Failure, Job }
 import ./listing { Listing }
 import ./plan { Plan }
+import ./records { BadRecord }
 import ./report { Report }
 import ./roster { Roster }
 import ./scanner { Piece, Scanner }
@@ -53,9 +54,14 @@ fn start_and_relay(plan: Plan, folder: Path) -> Outcome {
 
   // A failure mustn't cancel the reading of error output, which is what explains it.
   (outcome, errors_have_findings) = tasks.all(
-    () => relay(plan.roster, chain, reports, stderr) catch e {
+    () => relay(plan, chain, reports, stderr) catch e {
       as_cleanup(() => stop_all(chain, reports))
-      if not tasks.is_canceled() { stderr.complain(plan.roster, e.message) }
+      message = match e {
+        Failure(failure) => failure.message
+        BadRecord(bad) => bad.message
+      }
+
+      if not tasks.is_canceled() { stderr.complain(plan.roster, message) }
       Outcome.failed
     },
     () => error_output.relay(plan.roster, chain, reports, stderr),
@@ -65,15 +71,15 @@ fn start_and_relay(plan: Plan, folder: Path) -> Outcome {
 }
 
 // A report that fails doesn't stop the others, but an analysis that fails stops everything.
-fn relay(roster: Roster, chain: [Job], reports: [Report], stderr: StandardError) -> Outcome {
+fn relay(plan: Plan, chain: [Job], reports: [Report], stderr: StandardError) -> Outcome {
   claim before Report.publish(report) {
     fan_out returned _
       and any wait_for_report(_, waited, _) returned true { identical(waited, report) }
   }
 
   (has_findings, successes) = tasks.all(
-    () => fan_out(roster, chain, reports),
-    () => tasks.map(reports, report => wait_for_report(roster, report, stderr)),
+    () => fan_out(plan, chain, reports),
+    () => tasks.map(reports, report => wait_for_report(plan.roster, report, stderr)),
   )
 
   for at, report in reports {
@@ -88,7 +94,7 @@ spec fn was_offered(report: Report, results: [Piece]) -> Bool {
 }
 
 // Returns whether a token was listed.
-fn fan_out(roster: Roster, chain: [Job], reports: [Report]) -> Bool {
+fn fan_out(plan: Plan, chain: [Job], reports: [Report]) -> Bool {
   // A report is never told that its input is complete unless the whole analysis has succeeded.
   claim before Report.end_results { analysis.run returned _ }
   claim if succeeds { analysis.run returned _ }
@@ -104,8 +110,9 @@ fn fan_out(roster: Roster, chain: [Job], reports: [Report]) -> Bool {
     }
   }
 
+  roster = plan.roster
   var scanner = Scanner.new(), listing = Listing.new("results")
-  analysis.run(roster, chain, chunk => {
+  analysis.run(roster, plan.input_format, chain, chunk => {
     claim before Report.send(_, _, pieces) {
       any Scanner.push(_, _, pushed) returned scanned { pushed == chunk and pieces == scanned }
     }

@@ -57,6 +57,11 @@ pub fn render(clearance: Clearance, roster: Roster, all: [ScannedRecord]) -> Lis
   output
 }
 
+// Replaces every listed name in the records.
+pub fn mask(roster: Roster, all: [Record]) -> List<u8> {
+  render(Clearance.nobody(), roster, scan(roster, all))
+}
+
 fn render_value(
   clearance: Clearance,
   roster: Roster,
