@@ -9,7 +9,7 @@ import ./clearance { Clearance, masked }
 import ./decoding { Stream }
 import ./marking { Mark, marks }
 import ./job { Failure, Job }
-import ./records { Format, Reader, Record }
+import ./records { BadRecord, Format, Reader, Record }
 import ./rewriting
 import ./roster { Roster }
 import ./scanner { Scanner, marks_of }
@@ -29,7 +29,7 @@ pub fn run(
   roster: Roster,
   input_format: Format?,
   chain: [Job],
-  on_results: fn([u8]) fails Failure,
+  on_results: fn([u8]) fails Failure | BadRecord,
 ) {
   require not chain.is_empty()
   claim if succeeds {

@@ -1,5 +1,6 @@
 // Finds the tokens in a stream that were damaged or invented. It only looks, and changes nothing.
 import ./folding { is_invisible }
+import ./records { Record }
 import ./roster { Roster }
 import ./tokens { code_size, marker, token_size }
 
@@ -37,6 +38,21 @@ pub fn Auditor.push(edit self, roster: Roster, chunk: [u8]) -> List<Finding> {
 
 pub fn Auditor.finish(edit self, roster: Roster) -> List<Finding> {
   @check_up_to(roster, @held.size)
+}
+
+// Each value is checked on its own. Lines are counted as they're written, so JSON's \n isn't one.
+pub fn check_record(roster: Roster, record: Record) -> List<Finding> {
+  var findings = List<Finding>(), line = record.line
+  for value in record.values {
+    var auditor = Auditor { held: value.text_in(record.written), line }
+    for finding in auditor.finish(roster) {
+      findings.push(if value.style is :string { Finding { ..finding, line } } else { finding })
+    }
+
+    line += value.written_in(record.written).count(byte => byte == '\n')
+  }
+
+  findings
 }
 
 fn Auditor.check_up_to(edit self, roster: Roster, end: Int) -> List<Finding> {

@@ -4,6 +4,7 @@ import ./audit { Auditor, Finding }
 import ./clearance { masked }
 import ./job { Failure }
 import ./marking { marks }
+import ./records { Record }
 import ./roster { Roster }
 
 pub type Listing { source: Text, auditor: Auditor, pub readonly has_findings: Bool = false }
@@ -15,6 +16,10 @@ pub fn Listing.push(edit self, roster: Roster, chunk: [u8]) {
 }
 
 pub fn Listing.finish(edit self, roster: Roster) { @print(roster, @auditor.finish(roster)) }
+
+pub fn Listing.push_records(edit self, roster: Roster, all: [Record]) {
+  @print(roster, all.flat_map(record => audit.check_record(roster, record)))
+}
 
 fn heading(source: Str, finding: Finding) -> Text {
   "{source}, line {finding.line}: {finding.verdict.name} token "

@@ -37,6 +37,7 @@ claim never uses Job.send except [
   analysis.send_masked_records,
   analysis.copy_output,
   Report.send,
+  Report.send_records,
 ]
 
 claim never uses analysis.copy_output except [analysis.run]
@@ -57,7 +58,7 @@ claim never uses Job.end_input except [
   Report.end_results,
 ]
 
-claim never uses Report.end_results except [relay.fan_out]
+claim never uses Report.end_results except [relay.fan_out_text, relay.fan_out_records]
 
 // Only these read what a command printed, or write to a file or a standard stream.
 claim never uses Job.read_output except [analysis.run, Report.save_output]

@@ -688,3 +688,231 @@ test "a bad record stops the run while the input is still open" {
     expect relay.wait_for_exit(5s) == 1 and input_of("first") == ""
   })
 }
+
+// `fields` are the plan's customers and formats. The analysis has to get `masked`, and prints
+// `results`, or else what it got. Each view is an audience's clearance, and what its report has to
+// get.
+fn check_formats(
+  fields: Str,
+  input: Str,
+  masked: Str,
+  views: [(Str, Text)],
+  results: Str? = none,
+  listed: Str = "",
+) {
+  with_tool(() => {
+    var audiences = List<Text>()
+    for at, (clearance, _) in views {
+      audiences.push("\{\"name\": \"a{at}\", \"report\": \"report{at}\", {clearance}}")
+    }
+
+    write_file(
+      "plan.json",
+      "\{{fields}, \"analysis\": [\"first\"], \"audiences\": [{audiences.join(",")}]}",
+    )
+    script("first", [:read_to_end, :stdout(results else masked)])
+    expect run_command(arguments, input: input)
+      == CommandResult { exit_code: if listed.is_empty() { 0 } else { 3 }, stdout: listed }
+    expect input_of("first") == masked
+    for at, (_, view) in views {
+      expect input_of("report{at}") == view and read_file("out/a{at}.out") is not none
+    }
+  })
+}
+
+test "names are found through JSON's escapes, and restored with them" {
+  fields = `"customers": [{"name": "Nestlé"}, {"name": "AT&T"}, {"name": "Intel",`
+    + ` "whole_words": true}, {"name": "Acme Corp"}, {"name": "𠮷野家"}, {"name": "Toys \"R\" Us"}],`
+    + ` "records": "jsonl"`
+  input = `{"customer": "Nestl\u00e9", "note": "caf\u00E9 for AT\u0026T\nIntel"}`
+    + "\n\n"
+    + `{"\ud842\udfb7\u91ce\u5bb6":["Acme\nCorp","Acme","Corp", "intel\u006cectual \ud83d",`
+    + `"toys \"r\" us\/EU"]}`
+    + "\r\n"
+  masked = `{"customer": "STANDIN_987803516491892198_",`
+    + ` "note": "caf\u00E9 for STANDIN_091467629968263421_\nSTANDIN_052654604471895899_"}`
+    + "\n\n"
+    + `{"STANDIN_255658338595603711_":["STANDIN_659838561398765191_\n","Acme","Corp",`
+    + ` "intel\u006cectual \ud83d","STANDIN_482541138187587062_\/EU"]}`
+    + "\r\n"
+  legal = `{"customer": "Nestlé", "note": "caf\u00E9 for AT&T\nIntel"}`
+    + "\n\n"
+    + `{"𠮷野家":["Acme Corp\n","Acme","Corp", "intel\u006cectual \ud83d","Toys \"R\" Us\/EU"]}`
+    + "\r\n"
+  check_formats(fields, input, masked, [(`"sees_all": true`, legal)])
+}
+
+test "names are found in each field of CSV, and restored with its quotes" {
+  fields = `"customers": [{"name": "Acme, Inc.", "aliases": ["Acme"]}, {"name": "Toys \"R\" Us",`
+    + ` "aliases": ["TRU"]}, {"name": "Delta"}, {"name": "Delta Air"}, {"name": "Air Products"}],`
+    + ` "records": "csv"`
+  input = "\u{feff}\"customer\",note\r\n"
+    + `"Toys ""R"" Us",sold to Delta`
+    + "\r\n"
+    + `Air Products,"a ""key"" account of Delta`
+    + "\r\n"
+    + `Air"`
+    + "\r\n"
+    + "ACME and TRU,"
+  masked = "\u{feff}\"customer\",note\r\n"
+    + `"STANDIN_482541138187587062_",sold to STANDIN_452432933704347724_`
+    + "\r\n"
+    + `STANDIN_873140274068598746_,"a ""key"" account of STANDIN_104204102377395985_`
+    + "\r\n"
+    + `"`
+    + "\r\n"
+    + "STANDIN_416927252017018052_ and STANDIN_482541138187587062_,"
+  legal = "\u{feff}\"customer\",note\r\n"
+    + `"Toys ""R"" Us",sold to Delta`
+    + "\r\n"
+    + `Air Products,"a ""key"" account of Delta Air`
+    + "\r\n"
+    + `"`
+    + "\r\n"
+    + `"Acme, Inc. and Toys ""R"" Us",`
+  sales = "\u{feff}\"customer\",note\r\n"
+    + `"STANDIN_482541138187587062_",sold to Delta`
+    + "\r\n"
+    + `STANDIN_873140274068598746_,"a ""key"" account of STANDIN_104204102377395985_`
+    + "\r\n"
+    + `"`
+    + "\r\n"
+    + "STANDIN_416927252017018052_ and STANDIN_482541138187587062_,"
+  check_formats(fields, input, masked, [(`"sees_all": true`, legal), (`"sees": ["Delta"]`, sales)])
+}
+
+test "the results may be another kind of table" {
+  fields = `"customers": [{"name": "Acme, Inc.", "aliases": ["Acme"]}, {"name": "Smith; Jones"},`
+    + ` {"name": "Delta"}, {"name": "Delta Air"}, {"name": "Air Products"}], "records": "tsv",`
+    + ` "results": "csv-semicolon"`
+  input = "Delta\tAir Products\n" + "Acme, Inc.\tSmith; Jones\n"
+  masked = "STANDIN_452432933704347724_\tSTANDIN_873140274068598746_\n"
+    + "STANDIN_416927252017018052_\tSTANDIN_387377036196346290_\n"
+  results = "STANDIN_452432933704347724_;STANDIN_873140274068598746_\n"
+    + "STANDIN_416927252017018052_;STANDIN_387377036196346290_\n"
+    + "2 rows\n"
+  legal = "Delta;Air Products\n" + `Acme, Inc.;"Smith; Jones"` + "\n" + "2 rows\n"
+  check_formats(fields, input, masked, [(`"sees_all": true`, legal)], results)
+}
+
+test "JSON's numbers and keys are values, and its results may be text" {
+  fields = `"customers": [{"name": "Toys \"R\" Us", "aliases": ["4711", "TRU Ltd"]},`
+    + ` {"name": "True"}], "records": "jsonl", "results": "text"`
+  input = `{"account":4711,"sum":-1.50e3,"live":true,"by":"true"}`
+    + "\n"
+    + `{"4711":1,"TRU Ltd":2}`
+    + "\n"
+    + "4711"
+  masked = `{"account":"STANDIN_482541138187587062_","sum":-1.50e3,"live":true,`
+    + `"by":"STANDIN_673560787586356644_"}`
+    + "\n"
+    + `{"STANDIN_482541138187587062_":1,"STANDIN_482541138187587062_":2}`
+    + "\n"
+    + `"STANDIN_482541138187587062_"`
+  results = "      4 STANDIN_482541138187587062_\n" + "      1 STANDIN_673560787586356644_\n"
+  legal = `      4 Toys "R" Us` + "\n" + "      1 True\n"
+  check_formats(fields, input, masked, [(`"sees_all": true`, legal)], results)
+}
+
+test "tokens in JSON results are decoded, and listed by their written lines" {
+  fields = `"customers": [{"name": "Nestlé"}], "results": "jsonl"`
+  input = "Nestle\n"
+  masked = "STANDIN_987803516491892198_\n"
+  results = `{"a":"one\ntwo","b":"STANDIN\u005f987803516491892198\u005f"}`
+    + "\n"
+    + `["Nestl\u00e9","x\nSTANDIN"]`
+    + "\n"
+    + `"STANDIN\u005f000000000000000000_"`
+    + "\n"
+  legal = `{"a":"one\ntwo","b":"Nestlé"}`
+    + "\n"
+    + `["Nestl\u00e9","x\nSTANDIN"]`
+    + "\n"
+    + `"STANDIN\u005f000000000000000000_"`
+    + "\n"
+  bank = `{"a":"one\ntwo","b":"STANDIN\u005f987803516491892198\u005f"}`
+    + "\n"
+    + `["STANDIN_987803516491892198_","x\nSTANDIN"]`
+    + "\n"
+    + `"STANDIN\u005f000000000000000000_"`
+    + "\n"
+  listed = "results, line 2: damaged token STANDIN\n"
+    + "results, line 3: unknown token STANDIN_000000000000000000_\n"
+  check_formats(
+    fields,
+    input,
+    masked,
+    [(`"sees_all": true`, legal), (`"sees": []`, bank)],
+    results,
+    listed,
+  )
+}
+
+test "a bad record in the results stops the run, and no report sees its input end" {
+  with_tool(() => {
+    use_formats(`"records": "jsonl"`)
+    bad = `{"STANDIN":1,}` + each("", "\n\"STANDIN_2\"\n")
+    script("second", [:stdout("[\"{acme()}\", \"STANDIN_1\"]\n{bad}")])
+    script("legal-report", [:read_to_end, :stdout("complete")])
+    expect simulate(only: [], () => run_command(arguments)) == CommandResult {
+      exit_code: 1,
+      stdout: "results, line 1: damaged token STANDIN_1\n",
+      stderr: "standins: results, line 2: the record isn't valid JSON\n",
+    }
+
+    expect input_of("legal-report") == "[\"Acme Corp\", \"STANDIN_1\"]\n"
+    expect read_file("out/legal.partial") == "" and read_file("out/legal.out") is none
+  })
+}
+
+test "a report that has already ended isn't saved after a bad record" {
+  with_tool(() => {
+    use_formats(`"results": "csv"`)
+    script("second", [:stdout("a\n"), :sleep(1s), :stdout("\"b")])
+    script("legal-report", [:stdout("done")])
+    expect run_command(arguments).exit_code == 1 and read_file("out/legal.out") is none
+  })
+}
+
+test "a command that fails in the middle of a record is blamed, and its errors are text" {
+  with_tool(() => {
+    use_formats(`"records": "csv"`)
+    script("second", [:stdout("a\nb,{each("", `"`)}Glob"), :stderr("\"Acme\n")], code: 4)
+    result = run_command(arguments)
+    expect result.exit_code == 1 and input_of("sales-report") == "a\n"
+    expect result.stderr.lines().sorted() == ["\"{acme()}", "standins: analysis 2 exited with 4"]
+  })
+}
+
+test "bad tokens are found in each field on its own, and a field's lines are counted" {
+  with_tool(() => {
+    use_formats(`"results": "csv"`)
+    code = acme()[8..26]
+    script("second", [:stdout("\n\"a\nSTANDIN_1\r\n\"\"\",STANDIN,x\n{code}")])
+    listed = """
+      results, line 3: damaged token STANDIN_1
+      results, line 4: damaged token STANDIN
+      results, line 5: damaged token {code}
+
+      """
+    expect run_command(arguments) == CommandResult { exit_code: 3, stdout: listed }
+  })
+}
+
+test "whatever fails, no escaped name leaks and a saved report has had every record" {
+  with_tool(() => {
+    use_formats(`"records": "jsonl"`)
+    lines = "\"\\u0041cme\"\n\"{globex()}\""
+    script("second", [:read_to_end, :stdout(lines[..4]), :sleep(1s), :stdout(lines[4..])])
+    result = simulate(() => run_command(arguments, input: lines))
+
+    for at, words in Exec.calls {
+      expect words.has("legal-report") or not Exec.stdin_of(at).contains("cme")
+    }
+
+    if result.exit_code == 0 { expect read_file("out/sales.out") is not none }
+    if read_file("out/sales.out") is not none {
+      expect input_of("sales-report") == "\"{acme()}\"\n\"Globex\""
+    }
+  })
+}

@@ -13,6 +13,7 @@ import ./trie { Entry, Item }
 data PlanFile {
   customers: List<CustomerEntry>,
   records: Text = "text",
+  results: Text?,
   analysis: List<Text>,
   audiences: List<AudienceEntry>,
 }
@@ -20,12 +21,13 @@ data PlanFile {
 data CustomerEntry { name: Text, aliases: List<Text> = [], whole_words: Bool = false }
 data AudienceEntry { name: Text, report: Text, sees: List<Text> = [], sees_all: Bool = false }
 
-PlanFile is Json
+PlanFile is Json { null_is_none = false }
 
 // A stream with no format is plain text.
 pub data Plan {
   roster: Roster,
   input_format: Format?,
+  results_format: Format?,
   analysis: List<Text>,
   audiences: List<Audience>,
 }
@@ -132,6 +134,7 @@ fn plan_of(file: PlanFile, key: tokens.Key) -> Plan {
   for at, command in file.analysis { check_command(command, "analysis {at + 1}") }
 
   input_format = format_named(file.records, "records")
+  results_format = format_named(file.results else file.records, "results")
   roster = roster_of(file.customers, key)
   var audiences = List<Audience>()
   for at, entry in file.audiences {
@@ -145,7 +148,7 @@ fn plan_of(file: PlanFile, key: tokens.Key) -> Plan {
     audiences.push(Audience { name: entry.name, report: entry.report, clearance })
   }
 
-  Plan { roster, input_format, analysis: file.analysis, audiences }
+  Plan { roster, input_format, results_format, analysis: file.analysis, audiences }
 }
 
 fn check(holds: Bool, message: Str) {

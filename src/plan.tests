@@ -79,8 +79,15 @@ test "the input is text, unless the plan names a format" {
   expect formats == [none, :delimited(','), :delimited(';'), :delimited('\t'), :jsonl]
 }
 
+test "the results have the input's format, unless the plan gives them their own" {
+  expect parse(sample, key.bytes).results_format is none
+  expect parse(with_fields(`"records": "jsonl"`), key.bytes).results_format == :jsonl
+  plan = parse(with_fields(`"records": "jsonl", "results": "text"`), key.bytes)
+  expect plan.input_format == :jsonl and plan.results_format is none
+}
+
 test "any other format is refused, and isn't quoted" {
-  field = "records"
+  field = each("records", "results")
   expect refusal(sample, with_fields("\"{field}\": \"{each("Acme", "CSV", "")}\""))
     == "{field} has to be text, csv, csv-semicolon, tsv or jsonl"
   expect refusal(sample, with_fields("\"{field}\": null")).ends_with("has the wrong type")

@@ -8,8 +8,9 @@ import ./error_output
 import ./job { Failure, Job }
 import ./listing { Listing }
 import ./plan { Plan }
-import ./records { BadRecord }
+import ./records { BadRecord, Format, Reader, Record }
 import ./report { Report }
+import ./rewriting
 import ./roster { Roster }
 import ./scanner { Piece, Scanner }
 import ./standard_error { StandardError }
@@ -89,12 +90,19 @@ fn relay(plan: Plan, chain: [Job], reports: [Report], stderr: StandardError) -> 
   if successes.has(false) { :failed } else if has_findings { :listed_tokens } else { :succeeded }
 }
 
+// Returns whether a token was listed.
+fn fan_out(plan: Plan, chain: [Job], reports: [Report]) -> Bool {
+  match plan.results_format {
+    some(format) => fan_out_records(plan, format, chain, reports)
+    none => fan_out_text(plan, chain, reports)
+  }
+}
+
 spec fn was_offered(report: Report, results: [Piece]) -> Bool {
   any Report.send(reader, _, sent) returned _ { identical(reader, report) and sent == results }
 }
 
-// Returns whether a token was listed.
-fn fan_out(plan: Plan, chain: [Job], reports: [Report]) -> Bool {
+fn fan_out_text(plan: Plan, chain: [Job], reports: [Report]) -> Bool {
   // A report is never told that its input is complete unless the whole analysis has succeeded.
   claim before Report.end_results { analysis.run returned _ }
   claim if succeeds { analysis.run returned _ }
@@ -139,6 +147,25 @@ fn fan_out(plan: Plan, chain: [Job], reports: [Report]) -> Bool {
   }
 
   listing.has_findings
+}
+
+fn fan_out_records(plan: Plan, format: Format, chain: [Job], reports: [Report]) -> Bool {
+  var reader = Reader.new(format, :results), listing = Listing.new("results")
+  analysis.run(plan.roster, plan.input_format, chain, chunk => {
+    offer_records(plan.roster, reader.push(chunk), reports, edit listing)
+    reader.check()
+  })
+
+  offer_records(plan.roster, reader.finish(), reports, edit listing)
+  reader.check()
+  for report in reports { report.end_results() }
+  listing.has_findings
+}
+
+fn offer_records(roster: Roster, results: [Record], reports: [Report], edit listing: Listing) {
+  listing.push_records(roster, results)
+  scanned = rewriting.scan(roster, results)
+  for report in reports { report.send_records(roster, scanned) }
 }
 
 // Returns whether it succeeded.

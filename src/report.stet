@@ -3,6 +3,7 @@ import io
 import ./clearance { Clearance }
 import ./job { Failure, Job }
 import ./plan { Audience }
+import ./rewriting { ScannedRecord }
 import ./roster { Roster }
 import ./scanner { Piece, marks_of }
 
@@ -47,6 +48,10 @@ pub fn Report.send(self, roster: Roster, results: [Piece]) {
   claim Job.send.calls.size == 1
 
   _ = @job.send(@clearance.render(roster, results))
+}
+
+pub fn Report.send_records(self, roster: Roster, results: [ScannedRecord]) {
+  _ = @job.send(rewriting.render(@clearance, roster, results))
 }
 
 pub fn Report.end_results(self) { @job.end_input() }
