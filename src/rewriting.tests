@@ -1,6 +1,8 @@
+import csv as csv_library
+import json
 import ./records { Format, Reader }
-import ./roster { Customer }
-import ./samples { acme, intel, nestle, sample_roster }
+import ./roster { Customer, CustomerId }
+import ./samples { ChunkSize, Fragment, acme, intel, nestle, sample_roster }
 
 const csv = Format.delimited(',')
 const toys = "STANDIN_000000000000000006_"
@@ -87,4 +89,105 @@ test "a name or a token that isn't replaced keeps its escapes" {
   token = `"` + acme.replace("_", `\u005f`) + `"`
   expect hidden(:jsonl, token) == token and restored(:jsonl, token) == `"Acme Corp"`
   expect restored(:jsonl, `"NESTL\u00c9"`) == `"NESTL\u00c9"`
+}
+
+table Trouble | text: Str {
+  quoted_name | `toys "r"  us`
+  comma_name  | "Smith,\nJones"
+  astral_name | "𠮷野"
+  toys_token  | toys
+  mark_token  | marked
+  odd_token   | odd
+  smith_token | smith
+  quote       | `"`
+  backslash   | `\`
+  comma       | ","
+  semicolon   | ";"
+  carriage    | "\r"
+  line_break  | "\u{2028}"
+  mark        | "\u{feff}"
+}
+
+type Part = sample(Fragment) | trouble(Trouble)
+type Parts = List<Part> where it.size <= 6
+type Choices = List<Bool> where 1 <= it.size <= 5
+
+// The choices say where it has quotes or escapes that it doesn't need.
+data Cell { parts: Parts, choices: Choices }
+type Row = List<Cell> where 2 <= it.size <= 4
+type Rows = List<Row> where 1 <= it.size <= 3
+type Seen = CustomerId where it <= 8
+
+fn Cell.text(self) -> Text {
+  @parts
+    .map(part => match part {
+      :sample(one) => one.text
+      :trouble(one) => one.text
+    })
+    .join("")
+}
+
+fn Cell.as_field(self, separator: u8) -> Text {
+  text = @text()
+  needs_quotes = ["{Char(separator)}", `"`, "\r", "\n", "\u{feff}"].any(part => text.contains(part))
+  if needs_quotes or @choices[0] { `"` + text.replace(`"`, `""`) + `"` } else { text }
+}
+
+fn Cell.as_string(self) -> Text {
+  var written = ""
+  for at, char in @text().char_list() {
+    code = Int(char)
+    if not @choices[at % @choices.size] {
+      quoted = json.quote("{char}")
+      written.add(quoted[1..quoted.size - 1])
+    } else if code < 0x1_0000 {
+      written.add("\\u{code.hex(4).upper_ascii()}")
+    } else {
+      written.add("\\u{(0xd7c0 + code / 0x400).hex(4)}\\u{(0xdc00 + code % 0x400).hex(4)}")
+    }
+  }
+
+  "\"{written}\""
+}
+
+fn as_plain_text(clearance: Clearance, rows: Rows) -> List<List<Text>> {
+  roster = full_roster()
+  rows.map(
+    row => row.map(
+      cell => clearance.render(roster, scanner.scan_all(roster, cell.text())).utf8_lossy()
+    )
+  )
+}
+
+fn cleared_for(seen: [Seen]) -> Clearance { Clearance { sees: Set.of(seen.map(id => Size(id))) } }
+
+test "each field reads back as it would have come out as text" (
+  rows: Rows,
+  seen: List<Seen>,
+  chunk_size: ChunkSize,
+) {
+  separator: csv_library.Separator = each(',', ';', '\t')
+  lines = rows.map(row => row.map(cell => cell.as_field(separator)).join("{Char(separator)}"))
+  output = rewritten(cleared_for(seen), :delimited(separator), lines.join("\r\n"), chunk_size)
+  expect csv_library.rows(output, separator) == as_plain_text(cleared_for(seen), rows)
+}
+
+test "each string and key reads back as it would have come out as text" (
+  rows: Rows,
+  seen: List<Seen>,
+  chunk_size: ChunkSize,
+) {
+  lines = rows.map(row => {
+    strings = row.map(cell => cell.as_string())
+    "\{{strings[0]}: [{strings[1..].join(", ")}]}"
+  })
+
+  output = rewritten(cleared_for(seen), :jsonl, lines.join("\n"), chunk_size)
+  read_back = output.lines().map(line => {
+    json.decode<Map<Text, List<Text>>>(line)
+      .entry_list()
+      .flat_map(entry => [entry.key] + entry.value)
+  })
+
+  expect read_back == as_plain_text(cleared_for(seen), rows)
 }
