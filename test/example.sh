@@ -1,8 +1,14 @@
 #!/bin/sh
-# Runs the plan in README.md through the built program, $PROGRAM. It runs in an empty folder.
+# Runs the plans in README.md through the built program, $PROGRAM. It runs in an empty folder.
 set -eu
 
-sed -n '/^```json$/,/^```$/p' "$(dirname "$0")/../README.md" | grep -v '^```' > plan.json
+# use_plan N: takes README.md's Nth plan.
+use_plan() {
+  awk -v wanted="$1" '/^```/ { inside = $0 == "```json" && ++seen == wanted; next } inside' \
+    "$(dirname "$0")/../README.md" > plan.json
+}
+
+use_plan 1
 echo 0123456789abcdef > key
 
 # relay CODE [NAME=VALUE]: runs the plan on standard input, and checks the exit code.
@@ -58,3 +64,8 @@ while IFS= read -r call; do
     [ ! -e "$report" ] || cmp "$report" "complete/${report#out/}"
   done
 done < distinct_calls
+
+echo "the example with formats gives the rows that README.md describes"
+use_plan 2
+printf '%s\n' '{"customer": "Nestl\u00e9"}' '{"customer": "ACME"}' | relay 0
+printf '%s\n' 'Nestlé,renews' '"Acme, Inc.",renews' | cmp - out/legal.out
