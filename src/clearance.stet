@@ -23,14 +23,21 @@ spec fn separators_before(name: [u8], end: Int) -> [u8] {
   separators_before(name, end - 1) + found.bytes
 }
 
-// What's kept of a name that's hidden. A separator that's written as an escape stays one.
-spec fn kept_from(name: [u8], escaping: Escaping) -> [u8] {
-  // Only a proof's text can be longer than a list.
-  if escaping is :verbatim or name.size > Size.max_items() {
-    return separators_before(name, name.size)
-  }
+// The characters that are separators once they're decoded, as they're written.
+spec fn escaped_separators(name: [u8], escaping: Escaping) -> [u8] {
+  decreases name.size
 
-  separators_as_written(name, escaping)
+  if name.is_empty() { return [] }
+  end = escaping.first_char_end(name)
+  char = escaping.decoded(name[..end])
+  rest = escaped_separators(name[end..], escaping)
+  if separators_before(char, char.size).is_empty() { rest } else { name[..end] + rest }
+}
+
+// What's kept of a name that's hidden.
+spec fn kept_from(name: [u8], escaping: Escaping) -> [u8] {
+  if escaping.is_absent_from(name) { return separators_before(name, name.size) }
+  escaped_separators(name, escaping)
 }
 
 // What this reader is to get for one mark. A scan's marks only have the roster's customers.
@@ -83,11 +90,18 @@ fn separators_in(name: [u8]) -> List<u8> {
 }
 
 fn separators_as_written(name: [u8], escaping: Escaping) -> List<u8> {
+  claim result == kept_from(name, escaping)
+
   if not escaping.may_be_in(name) { return separators_in(name) }
 
-  var kept = List<u8>()
-  for char in escaping.chars_of(name) {
+  var kept = List<u8>(), at: Size = 0
+  while at < name.size {
+    invariant at <= name.size
+    invariant kept + escaped_separators(name[at..], escaping) == escaped_separators(name, escaping)
+
+    char = escaping.first_char(name[at..])
     if not separators_in(escaping.decode(char)).is_empty() { kept.extend(char) }
+    at += char.size
   }
 
   kept

@@ -35,6 +35,8 @@ test "a text reads back, and its end is found" (escaping: Escaping, text: Text, 
 }
 
 test "an escape is one character" {
-  expect Escaping.backslashes.chars_of(`é\\n\ud842\udfb7\ud842`).map(char => char.utf8_lossy())
-    == ["é", `\\`, "n", `\ud842\udfb7`, `\ud842`]
+  chars = ["é", `\\`, "n", `\ud842\udfb7`, `\ud842`]
+  for at, char in chars {
+    expect Escaping.backslashes.first_char(chars[at..].join("")) == char.bytes
+  }
 }
