@@ -16,6 +16,8 @@ pub const byte_order_mark = "\u{feff}"
 // `written` has any byte order mark and line end. An empty line is a record with no values.
 pub data Record { line: Int, written: List<u8>, values: List<Value> }
 
+pub spec fn bytes_of(all: [Record]) -> [u8] { all.flat_map(record => record.written) }
+
 table Problem | description: Str {
   bad_row     | "has a misplaced quote or CR"
   bad_json    | "isn't valid JSON"
@@ -39,12 +41,24 @@ pub type Reader {
   problem: Problem? = none,
 }
 
+pub spec fn Reader.pending(self) -> [u8] { @held }
+
+pub spec fn Reader.has_refused(self) -> Bool { @problem is not none }
+
 pub fn Reader.new(format: Format, source: Source) -> Reader { Reader { format, source } }
 
 // Returns the records that the chunk completes, up to the first bad one, which `check` reports.
 pub fn Reader.push(edit self, chunk: [u8]) -> List<Record> {
+  // No byte is lost, added or moved, and nothing comes after a bad record.
+  claim (bytes_of(result) + @held).is_prefix_of(old @held + chunk)
+  claim @has_refused() or bytes_of(result) + @held == old @held + chunk
+  claim if (old self).has_refused() { result.is_empty() and @has_refused() }
+
   var complete = List<Record>()
-  for byte in chunk {
+  for at, byte in chunk {
+    invariant (bytes_of(complete) + @held).is_prefix_of(old @held + chunk)
+    invariant @has_refused() or bytes_of(complete) + @held == old @held + chunk[..at]
+
     if @problem is not none { break }
     if @add(byte) is some(record) { complete.push(record) }
   }
@@ -54,12 +68,17 @@ pub fn Reader.push(edit self, chunk: [u8]) -> List<Record> {
 
 // Returns the last record, if it has no line end. Don't call it on a stream that broke off.
 pub fn Reader.finish(edit self) -> List<Record> {
+  claim bytes_of(result) == if @has_refused() { [] } else { old @held }
+  claim if (old self).has_refused() { result.is_empty() and @has_refused() }
+
   if @problem is not none or @held.is_empty() { return [] }
   if @end_record(line_end_size: 0) is some(record) { [record] } else { [] }
 }
 
 // Fails if a record was bad.
 pub fn Reader.check(self) {
+  claim fails == @has_refused()
+
   problem = @problem else return
   fail BadRecord { message: "{@source.name}, line {@line}: the record {problem.description}" }
 }

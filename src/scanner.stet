@@ -22,7 +22,7 @@ pub spec fn has_exact_tokens(roster: Roster, pieces: [Piece]) -> Bool {
   }
 }
 
-spec fn joined(pieces: [Piece]) -> [u8] { pieces.flat_map(piece => piece.written) }
+pub spec fn joined(pieces: [Piece]) -> [u8] { pieces.flat_map(piece => piece.written) }
 
 pub spec fn Piece.marks(self) -> [Mark] {
   match @kind {
@@ -78,7 +78,7 @@ pub fn Scanner.finish(take self, roster: Roster) -> List<Piece> {
 }
 
 pub fn scan_all(roster: Roster, text: [u8]) -> List<Piece> {
-  claim marks_of(result) == marks(roster, text, false)
+  claim marks_of(result) == marks(roster, text, false) and joined(result) == text
 
   Scanner { held: text }.finish(roster)
 }

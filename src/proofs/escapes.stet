@@ -11,7 +11,7 @@ pub spec fn Escaping.is_cut_at(self, written: [u8], at: Int) -> Bool {
   @is_cut_at(written[size..], at - size)
 }
 
-proof fn plain_text_decodes_to_itself(escaping: Escaping, written: [u8]) {
+pub proof fn plain_text_decodes_to_itself(escaping: Escaping, written: [u8]) {
   decreases written.size
   claim if escaping.is_absent_from(written) { escaping.decoded(written) == written }
 
