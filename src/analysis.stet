@@ -9,8 +9,8 @@ import ./clearance { Clearance, masked }
 import ./decoding { Stream }
 import ./marking { Mark, marks }
 import ./job { Failure, Job }
-import ./records { BadRecord, Format, Reader, Record }
-import ./rewriting
+import ./records { BadRecord, Format, Reader, Record, bytes_of }
+import ./rewriting { ScannedRecord, are_scans_of }
 import ./roster { Roster }
 import ./scanner { Scanner, marks_of }
 
@@ -36,8 +36,11 @@ pub fn run(
     every job in chain { has_succeeded(job) }
   }
 
-  claim before send_masked_input(_, first) { identical(first, chain[0]) }
-  claim before send_masked_records(_, _, first) { identical(first, chain[0]) }
+  claim before send_masked_input(_, first) { identical(first, chain[0]) and input_format is none }
+  claim before send_masked_records(_, format, first) {
+    identical(first, chain[0]) and input_format == format
+  }
+
   claim before copy_output(from, to) {
     any at in 1..chain.size { identical(from, chain[at - 1]) and identical(to, chain[at]) }
   }
@@ -119,15 +122,59 @@ fn send_masked_input(roster: Roster, first: Job) {
   first.end_input()
 }
 
+spec fn records_so_far() -> [Record] {
+  Reader.push.calls.flat_map(call => call.result else [])
+    + Reader.finish.calls.flat_map(call => call.result else [])
+}
+
+spec fn scans_so_far() -> [ScannedRecord] {
+  rewriting.scan.calls.flat_map(call => call.result else [])
+}
+
+// `sent` is all the records that have been read, with a token for every name in their values.
+spec fn has_masked_records(roster: Roster, sent: [u8]) -> Bool {
+  are_scans_of(scans_so_far(), roster, records_so_far())
+    and sent == rewriting.view(Clearance { sees: Set() }, roster, scans_so_far())
+}
+
 fn send_masked_records(roster: Roster, format: Format, first: Job) {
+  claim before Reader.new(given, source) { given == format and source is :input }
+  claim before Job.send(job, _) { identical(job, first) }
+  claim before Net.write(_, bytes) {
+    bytes_of(records_so_far()).is_prefix_of(input_so_far())
+      and has_masked_records(roster, sent_so_far() + bytes)
+  }
+
+  // The command's input only ends once it has been sent everything, so never after a bad record.
+  claim before Job.end_input {
+    read_input returned none
+      and bytes_of(records_so_far()) == input_so_far()
+      and has_masked_records(roster, sent_so_far())
+  }
+
   var reader = Reader.new(format, :input)
   while read_input() is some(chunk) {
-    is_reading = first.send(rewriting.mask(roster, reader.push(chunk)))
+    invariant not (read_input returned none) and Reader.finish.calls.size == 0
+    invariant bytes_of(records_so_far()) + reader.pending() == input_so_far()
+    invariant has_masked_records(roster, sent_so_far())
+
+    spec earlier = records_so_far()
+    spec earlier_scans = scans_so_far()
+    complete = reader.push(chunk)
+    prove records_so_far() == earlier + complete
+    prove bytes_of(records_so_far()).is_prefix_of(input_so_far())
+    scans = rewriting.scan(roster, complete)
+    prove scans_so_far() == earlier_scans + scans
+    prove are_scans_of(earlier_scans + scans, roster, earlier + complete)
+    bytes = rewriting.render(Clearance.nobody(), roster, scans)
+    prove has_masked_records(roster, sent_so_far() + bytes)
+    is_reading = first.send(bytes)
     reader.check()
     if not is_reading { return }
   }
 
-  _ = first.send(rewriting.mask(roster, reader.finish()))
+  rest = rewriting.scan(roster, reader.finish())
+  _ = first.send(rewriting.render(Clearance.nobody(), roster, rest))
   reader.check()
   first.end_input()
 }

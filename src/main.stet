@@ -58,6 +58,7 @@ claim never uses Job.end_input except [
   Report.end_results,
 ]
 
+claim never uses Report.end_results except [relay.fan_out]
 claim never uses Report.end_results except [relay.fan_out_text, relay.fan_out_records]
 
 // Only these read what a command printed, or write to a file or a standard stream.

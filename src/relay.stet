@@ -30,7 +30,10 @@ pub fn run(plan: Plan, folder: Path) -> Outcome {
   claim before analysis.send_masked_input(roster, _) { identical(roster, plan.roster) }
   claim before Scanner.push(_, roster, _) { identical(roster, plan.roster) }
   claim before Scanner.finish(_, roster) { identical(roster, plan.roster) }
-  claim before clearance.Clearance.render(_, roster, _) { identical(roster, plan.roster) }
+  claim before clearance.Clearance.render(_, roster, _, _) { identical(roster, plan.roster) }
+
+  // The input is read in the plan's format.
+  claim before analysis.run(_, format, _, _) { format == plan.input_format }
 
   start_and_relay(plan, folder) catch e {
     complain_at_end(plan.roster, e.message)
@@ -92,6 +95,13 @@ fn relay(plan: Plan, chain: [Job], reports: [Report], stderr: StandardError) -> 
 
 // Returns whether a token was listed.
 fn fan_out(plan: Plan, chain: [Job], reports: [Report]) -> Bool {
+  claim before fan_out_records(_, format, _, _) { plan.results_format == format }
+  claim before fan_out_text { plan.results_format is none }
+
+  // A report is never told that its input is complete unless the whole analysis has succeeded.
+  claim before Report.end_results { analysis.run returned _ }
+  claim if succeeds { analysis.run returned _ }
+
   match plan.results_format {
     some(format) => fan_out_records(plan, format, chain, reports)
     none => fan_out_text(plan, chain, reports)
@@ -103,11 +113,7 @@ spec fn was_offered(report: Report, results: [Piece]) -> Bool {
 }
 
 fn fan_out_text(plan: Plan, chain: [Job], reports: [Report]) -> Bool {
-  // A report is never told that its input is complete unless the whole analysis has succeeded.
-  claim before Report.end_results { analysis.run returned _ }
-  claim if succeeds { analysis.run returned _ }
-
-  // Nor before it has been offered all that the scanner held back.
+  // A report's input isn't ended before it has been offered all that the scanner held back.
   claim before Report.end_results(report) {
     any Scanner.finish returned rest { was_offered(report, rest) }
   }
@@ -149,9 +155,39 @@ fn fan_out_text(plan: Plan, chain: [Job], reports: [Report]) -> Bool {
   listing.has_findings
 }
 
+spec fn were_offered(reports: [Report], results: [Record]) -> Bool {
+  any offer_records(_, offered, readers, _) returned _ {
+    offered == results and identical(readers, reports)
+  }
+}
+
 fn fan_out_records(plan: Plan, format: Format, chain: [Job], reports: [Report]) -> Bool {
+  claim before Reader.new(given, source) { source is :input or given == format }
+
+  // A report's input isn't ended before it has been offered the last record, or after a bad one.
+  claim before Report.end_results {
+    any Reader.finish(finished) returned rest {
+      not finished.has_refused() and were_offered(reports, rest)
+    }
+  }
+
+  claim if succeeds {
+    every report in reports {
+      any Report.end_results(ended) returned _ { identical(ended, report) }
+    }
+  }
+
   var reader = Reader.new(format, :results), listing = Listing.new("results")
   analysis.run(plan.roster, plan.input_format, chain, chunk => {
+    // Each chunk is read once, and the records that it completes are offered once.
+    claim if succeeds {
+      Reader.push.calls.size == 1
+        and offer_records.calls.size == 1
+        and any Reader.push(_, pushed) returned complete {
+          pushed == chunk and were_offered(reports, complete)
+        }
+    }
+
     offer_records(plan.roster, reader.push(chunk), reports, edit listing)
     reader.check()
   })
@@ -163,6 +199,13 @@ fn fan_out_records(plan: Plan, format: Format, chain: [Job], reports: [Report]) 
 }
 
 fn offer_records(roster: Roster, results: [Record], reports: [Report], edit listing: Listing) {
+  claim before Report.send_records(_, _, scans) { rewriting.are_scans_of(scans, roster, results) }
+  claim if succeeds {
+    Report.send_records.calls.size == reports.size and every report in reports {
+      any Report.send_records(reader, _, _) returned _ { identical(reader, report) }
+    }
+  }
+
   listing.push_records(roster, results)
   scanned = rewriting.scan(roster, results)
   for report in reports { report.send_records(roster, scanned) }

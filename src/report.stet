@@ -51,6 +51,12 @@ pub fn Report.send(self, roster: Roster, results: [Piece]) {
 }
 
 pub fn Report.send_records(self, roster: Roster, results: [ScannedRecord]) {
+  claim before Job.send(job, bytes) {
+    identical(job, @job) and bytes == rewriting.view(@clearance, roster, results)
+  }
+
+  claim Job.send.calls.size == 1
+
   _ = @job.send(rewriting.render(@clearance, roster, results))
 }
 

@@ -187,11 +187,6 @@ fn render_record(clearance: Clearance, roster: Roster, record: ScannedRecord) ->
   output
 }
 
-// Replaces every listed name in the records.
-pub fn mask(roster: Roster, all: [Record]) -> List<u8> {
-  render(Clearance.nobody(), roster, scan(roster, all))
-}
-
 fn render_value(
   clearance: Clearance,
   roster: Roster,
