@@ -96,7 +96,6 @@ fn separators_as_written(name: [u8], escaping: Escaping) -> List<u8> {
 
   var kept = List<u8>(), at: Size = 0
   while at < name.size {
-    invariant at <= name.size
     invariant kept + escaped_separators(name[at..], escaping) == escaped_separators(name, escaping)
 
     char = escaping.first_char(name[at..])

@@ -143,6 +143,7 @@ pub fn Escaping.written_size(self, written: [u8], text: [u8]) -> Size {
 
   var at: Size = 0, covered: Size = 0
   while covered < text.size and at < written.size {
+    // `at` is never inside an escape, and `covered` is the same position in the decoded text.
     invariant @is_cut_at(written, at) and @decoded(written[..at]).size == covered
 
     proof cuts_after_next_unit(self, written, at)

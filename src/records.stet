@@ -56,7 +56,6 @@ pub fn Reader.push(edit self, chunk: [u8]) -> List<Record> {
 
   var complete = List<Record>()
   for at, byte in chunk {
-    invariant (bytes_of(complete) + @held).is_prefix_of(old @held + chunk)
     invariant @has_refused() or bytes_of(complete) + @held == old @held + chunk[..at]
 
     if @problem is not none { break }

@@ -18,11 +18,6 @@ pub proof fn plain_text_decodes_to_itself(escaping: Escaping, written: [u8]) {
   if not written.is_empty() { plain_text_decodes_to_itself(escaping, written[1..]) }
 }
 
-proof fn first_unit_stays(escaping: Escaping, written: [u8], end: Int) {
-  require 0 < escaping.first_unit(written).1 <= end <= written.size
-  claim escaping.first_unit(written[..end]) == escaping.first_unit(written)
-}
-
 pub proof fn decodes_in_parts(escaping: Escaping, written: [u8], at: Int) {
   require escaping.is_cut_at(written, at)
   decreases written.size
@@ -31,9 +26,7 @@ pub proof fn decodes_in_parts(escaping: Escaping, written: [u8], at: Int) {
 
   if at > 0 {
     size = escaping.first_unit(written).1
-    first_unit_stays(escaping, written, at)
     decodes_in_parts(escaping, written[size..], at - size)
-    prove written[..at][size..] == written[size..][..at - size]
   }
 }
 

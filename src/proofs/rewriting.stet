@@ -8,8 +8,6 @@ proof fn matches_are_pieces(pieces: [Piece], escaping: Escaping) {
   if pieces.last() is some(last) {
     before = pieces[..pieces.size - 1]
     matches_are_pieces(before, escaping)
-    prove read_back(pieces, escaping) == read_back(before, escaping) + decoded_marks(last, escaping)
-    prove has_match(decoded_marks(last, escaping)) == (last.kind is not :plain)
   }
 }
 
@@ -20,9 +18,7 @@ proof fn plain_pieces_read_back(pieces: [Piece], escaping: Escaping) {
 
   if pieces.last() is some(last) {
     before = pieces[..pieces.size - 1]
-    prove joined(pieces) == joined(before) + last.written
     plain_pieces_read_back(before, escaping)
     escapes.plain_text_decodes_to_itself(escaping, last.written)
-    prove decoded_marks(last, escaping) == last.marks()
   }
 }
