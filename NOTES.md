@@ -9,7 +9,8 @@
 
 ## Rules that must always hold
 1. No listed name or alias in the input reaches an analysis command, however it's divided between reads.
-   Within README.md's limits, no invisible character, kind of hyphen or accent lets one through.
+   Within README.md's limits, no invisible character, kind of hyphen or accent lets one through. If the plan
+   gives a format, that's a name within one value.
 2. All of a customer's names get the same token in every run, and no other customer gets it.
 3. An audience gets only the names that it may see, in its report's input and in error output.
 4. Only a customer's exact token is restored. A damaged or invented one is listed, and never guessed.
@@ -86,6 +87,7 @@ Records
 - In a restored name, JSON's control characters are U+0000 to U+001F. They're written as `\b`, `\t`, `\n`,
   `\f` and `\r`, or else as in `\u001f`.
 - A name or a token that isn't replaced for a reader keeps its escapes, and its number stays a number.
+- The message for a bad record is masked like any other, so an alias that's a number can hide its line.
 - A record waits for its line end. Those before a bad one are passed on, and their bad tokens are listed.
 
 Commands

@@ -177,6 +177,8 @@ pub fn Escaping.first_char(self, written: [u8]) -> [u8] {
 
 // Uses an escape only where one is needed.
 pub fn Escaping.encode(self, text: Str) -> List<u8> {
+  claim if self is :verbatim { result == text.bytes }
+
   match self {
     :verbatim => text.bytes
     :doubled_quotes => text.bytes.replace(`"`, `""`)
