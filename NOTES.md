@@ -1,18 +1,17 @@
 # Notes
 
 ## Open questions
-- **Should the rest of the input be checked once the first command has stopped reading?** It isn't, since
-  the input may never end. So after `head`, a bad record only fails the run if the relay got that far.
-- **Should a record be refused if replacing makes it one that the relay wouldn't read?** It's passed on.
-  Tokens or names can take it over 16 MiB, and a table has no escape for a NUL in a customer's `name`. If
-  the analysis prints such a record, the results are bad.
+- **What should happen if a code name has a listed name in it, as "Globex's rival" does?** Showing it to an
+  audience that may not see Globex would break rule 3. So that audience gets the token, standard error
+  says so, and the run goes on. Other audiences get the code name. The plan could be refused instead.
 
 ## Rules that must always hold
 1. No listed name or alias in the input reaches an analysis command, however it's divided between reads.
    Within README.md's limits, no invisible character, kind of hyphen or accent lets one through. If the plan
    gives a format, that's a name within one value.
 2. All of a customer's names get the same token in every run, and no other customer gets it.
-3. An audience gets only the names that it may see, in its report's input and in error output.
+3. An audience gets only the names that it may see, in its report's input and in error output. That
+   includes a name inside a code name.
 4. Only a customer's exact token is restored. A damaged or invented one is listed, and never guessed.
    One with an invisible character in it is damaged.
 5. No NAME.out is saved if an analysis command or that report failed, or if the relay lost any of the
@@ -27,6 +26,8 @@
 11. Hiding and restoring keep a record's shape. It stays valid, with the same fields and nesting, and each
     value reads back just as it would have come out as plain text.
 12. Nothing of a bad record, or after it, is passed on, and the run saves no NAME.out.
+13. Adding or changing a code name changes no token, and nothing that the analysis is sent.
+14. A plan with no code names gives the same answers as it did before there were any, as fast.
 
 ## Other rules
 Names
@@ -76,6 +77,18 @@ Tokens
   analysis had written it.
 - The list shows up to 40 bytes of each, with `?` for letters after `STANDIN_`, since they may be a name.
 
+Code names
+- An audience that may not see a customer gets its code name, if it has one, for its token or its name.
+  The tabs and breaks that are kept after a token are kept after a code name.
+- Standard error and the list of bad tokens get tokens. A damaged or unknown token gets no code name.
+- A code name isn't an alias. In input, results and error output it's ordinary text.
+- A plan is refused if a code name is blank, as a spelling can be, or if two are the same byte for byte.
+  Otherwise it's shown just as it's written, with any blanks around it.
+- Names and tokens are looked for in a code name on its own, as in any text. An audience gets the token in
+  its place if it has a name that the audience may not see, or another customer's token (rule 2).
+- In a record, a code name is quoted and escaped as a restored name is. A number that gets one becomes a
+  string, even if the code name is all digits.
+
 Records
 - A record may have one byte order mark before it, which doesn't count toward its 16 MiB. A second is part
   of the record. A restored name that would be taken for such a mark puts its field in quotes.
@@ -89,6 +102,10 @@ Records
 - A name or a token that isn't replaced for a reader keeps its escapes, and its number stays a number.
 - The message for a bad record is masked like any other, so an alias that's a number can hide its line.
 - A record waits for its line end. Those before a bad one are passed on, and their bad tokens are listed.
+- Input isn't checked once the first command has stopped reading. So after `head`, a bad record only fails
+  the run if the relay got that far.
+- A record isn't checked again after replacing. It's passed on even if that takes it over 16 MiB, or puts a
+  NUL from a `name` or a code name in a table.
 
 Commands
 - Any exit code but 0 is a failure, even grep's 1 for no match. SIGPIPE is fine once the next command
