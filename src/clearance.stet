@@ -1,14 +1,17 @@
-// Writes scanned text for a reader, with a name where the reader may see it and a token elsewhere.
+// Writes scanned text for a reader, with a name where the reader may see it, and a code name or a
+// token elsewhere.
 import ./escapes { Escaping }
 import ./marking { Mark, marks }
 import ./roster { CustomerId, Roster }
 import ./scanner { Piece, marks_of }
 
-pub data Clearance { sees: Set<CustomerId> }
+// Code names are kept here and not in the roster, so that they play no part in finding names.
+pub data Clearance { sees: Set<CustomerId>, code_names: Map<CustomerId, Text> = Map() }
 
 // For the analysis commands, and for output that anybody may read.
 pub fn Clearance.nobody() -> Clearance {
   claim result.sees.is_empty() and identical(result, Clearance { sees: Set() })
+  claim result.code_names.is_empty()
 
   Clearance { sees: Set() }
 }
@@ -47,11 +50,17 @@ spec fn Clearance.view_of_mark(self, roster: Roster, mark: Mark, escaping: Escap
     :token(owner, written) => if @sees.has(owner)
         and roster.customers.get(owner) is some(customer) {
       escaping.encode(customer.name)
+    } else if @code_names.get(owner) is some(code_name) {
+      escaping.encode(code_name)
     } else {
       written
     }
     :name(owner, written) => {
       if @sees.has(owner) { return written }
+      if @code_names.get(owner) is some(code_name) {
+        return escaping.encode(code_name) + kept_from(written, escaping)
+      }
+
       customer = roster.customers.get(owner) else return []
       customer.token.bytes + kept_from(written, escaping)
     }
@@ -122,28 +131,42 @@ fn Clearance.render_piece(self, roster: Roster, piece: Piece, escaping: Escaping
     :plain => result == piece.written
     :token(owner) => if @sees.has(owner) {
       result == escaping.encode(roster.customers[owner].name)
+    } else if @code_names.get(owner) is some(code_name) {
+      result == escaping.encode(code_name)
     } else {
       result == piece.written
     }
     :name(owner) => if @sees.has(owner) {
       result == piece.written
     } else {
-      token = roster.customers[owner].token.bytes
-      result.starts_with(token)
-        and (escaping.may_be_in(piece.written) or has_only_separators(result[token.size..]))
+      stand_in = match @code_names.get(owner) {
+        some(code_name) => escaping.encode(code_name)
+        none => roster.customers[owner].token.bytes
+      }
+
+      result.starts_with(stand_in)
+        and (escaping.may_be_in(piece.written) or has_only_separators(result[stand_in.size..]))
     }
   }
 
   match piece.kind {
     :token(owner) if @sees.has(owner) => escaping.encode(roster.customers[owner].name)
-    :name(owner) if not @sees.has(owner) => {
-      roster.customers[owner].token.bytes + separators_as_written(piece.written, escaping)
+    :token(owner) => match @code_names.get(owner) {
+      some(code_name) => escaping.encode(code_name)
+      none => piece.written
     }
-    :plain | :token(_) | :name(_) => piece.written
+    :name(owner) if not @sees.has(owner) => {
+      kept = separators_as_written(piece.written, escaping)
+      match @code_names.get(owner) {
+        some(code_name) => escaping.encode(code_name) + kept
+        none => roster.customers[owner].token.bytes + kept
+      }
+    }
+    :plain | :name(_) => piece.written
   }
 }
 
-// `escaping` is how the pieces are written, and so how a restored name has to be.
+// `escaping` is how the pieces are written, and so how a restored name or a code name has to be.
 pub fn Clearance.render(
   self,
   roster: Roster,

@@ -3,9 +3,10 @@ import ./samples { Fragment, acme, bank, listed, nestle, sample_roster, text_of 
 
 fn masked(text: Str) -> Text { mask(sample_roster(), text).utf8_lossy() }
 
-fn shown_to(sees: [CustomerId], text: Str) -> Text {
+fn shown_to(sees: [CustomerId], text: Str, code_names: Map<CustomerId, Text> = Map()) -> Text {
   roster = sample_roster()
-  Clearance { sees: Set.of(sees) }.render(roster, scanner.scan_all(roster, text)).utf8_lossy()
+  clearance = Clearance { sees: Set.of(sees), code_names }
+  clearance.render(roster, scanner.scan_all(roster, text)).utf8_lossy()
 }
 
 test "a customer's aliases share a token" {
@@ -60,4 +61,29 @@ test "no hidden name is left, before or after an analysis" (fragments: List<Frag
   for results in [text, masked(text)] {
     expect not unicode.lower(shown_to([2, 3], results)).contains("acme")
   }
+}
+
+const birds: Map<CustomerId, Text> = Map.of_pairs([(0, "Owl"), (1, "Jay")])
+
+test "a reader gets a code name for a token or a name that it may not see" {
+  results = "{acme} ACME, {bank} Bank Acme, {nestle} Nestlé"
+  expect shown_to([], results, birds) == "Owl Owl, Jay Jay, {nestle} {nestle}"
+  expect shown_to([0], results, birds) == "Acme Corp ACME, Jay Jay, {nestle} {nestle}"
+}
+
+test "a name's tabs and breaks are kept after its code name" {
+  expect shown_to([], "by Acme\t \r\nCorp today", birds) == "by Owl\t\r\n today"
+}
+
+test "a damaged token gets no code name" {
+  at = each(0..acme.size)
+  damaged = "{acme[..at]}{each("", "x", "9")}{acme[at + 1..]}"
+  expect shown_to([3], damaged, birds) == damaged  // Customer 3 is Stan, as in STANDIN.
+}
+
+test "code names come out as if the tokens had been swapped by hand" (fragments: List<Fragment>) {
+  sees = each(List<CustomerId>(), [0], [1, 2])
+  text = text_of(fragments)
+  expect shown_to(sees, text, birds)
+    == shown_to(sees, text).replace(acme, "Owl").replace(bank, "Jay")
 }
