@@ -123,6 +123,7 @@ spec fn view_of_value(
   opaque
   shown = clearance.escaped_view(roster, marks_of(scanned.pieces), scanned.value.escaping())
   if not needs_quotes(scanned.value, record.written, shown) { return shown }
+  if scanned.value.style is :number { return ['"'] + shown + ['"'] }
   ['"'] + shown.replace(`"`, `""`) + ['"']
 }
 
@@ -197,6 +198,7 @@ fn render_value(
 
   shown = clearance.render(roster, scanned.pieces, scanned.value.escaping())
   if not gains_quotes(scanned.value, record.written, shown) { return shown }
+  if scanned.value.style is :number { return concat([`"`, shown, `"`]) }  // It has JSON's escapes.
   concat([`"`, shown.replace(`"`, `""`), `"`])
 }
 

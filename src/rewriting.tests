@@ -85,6 +85,24 @@ test "a restored name isn't taken for a byte order mark" {
   expect restored(csv, "{marked},{marked}\n\u{feff}{marked}") == "\"{name}\",{name}\n\u{feff}{name}"
 }
 
+fn code_named(format: Format, stream: Str, code_name: Str) -> Text {
+  code_names: Map<CustomerId, Text> = Map.of_pairs([(5, "{code_name}")])  // That's Toys "R" Us.
+  rewritten(Clearance { sees: Set(), code_names }, format, stream)
+}
+
+test "a code name is quoted and escaped as a restored name is" {
+  expect code_named(csv, "{toys},\"{toys}\",a 4711", `"Owl"`) == `"""Owl""","""Owl""","a ""Owl"""`
+  expect code_named(csv, toys, "Shop; small") == "Shop; small"
+  expect code_named(:delimited(';'), toys, "Shop; small") == `"Shop; small"`
+  expect code_named(csv, "{toys},{toys}", "\u{feff}Owl") == "\"\u{feff}Owl\",\u{feff}Owl"
+  expect code_named(:jsonl, `"Toys\u000A\"R\" Us"`, "\"Ö\\\t") == `"\"Ö\\\t\u000A"`
+}
+
+test "a number that gets a code name becomes a string, with JSON's escapes" {
+  expect code_named(:jsonl, "[4711, -14711.5]", "\"a\\b\"\n") == `["\"a\\b\"\n", "-1\"a\\b\"\n.5"]`
+  expect code_named(:jsonl, "4711", "7") == `"7"`
+}
+
 test "a name or a token that isn't replaced keeps its escapes" {
   token = `"` + acme.replace("_", `\u005f`) + `"`
   expect hidden(:jsonl, token) == token and restored(:jsonl, token) == `"Acme Corp"`
@@ -159,35 +177,52 @@ fn as_plain_text(clearance: Clearance, rows: Rows) -> List<List<Text>> {
   )
 }
 
-fn cleared_for(seen: [Seen]) -> Clearance { Clearance { sees: Set.of(seen.map(id => Size(id))) } }
+// A code name may be any mix of awkward characters.
+type CodeNames = List<(Seen, Cell)> where it.size <= 5
+
+fn cleared_for(seen: [Seen], code_names: CodeNames) -> Clearance {
+  Clearance {
+    sees: Set.of(seen.map(id => Size(id))),
+    code_names: Map.of(code_names, ((id, cell)) => (Size(id), "Owl{cell.text()}")),
+  }
+}
 
 test "each field reads back as it would have come out as text" (
   rows: Rows,
   seen: List<Seen>,
+  code_names: CodeNames,
   chunk_size: ChunkSize,
 ) {
+  clearance = cleared_for(seen, code_names)
   separator: csv_library.Separator = each(',', ';', '\t')
   lines = rows.map(row => row.map(cell => cell.as_field(separator)).join("{Char(separator)}"))
-  output = rewritten(cleared_for(seen), :delimited(separator), lines.join("\r\n"), chunk_size)
-  expect csv_library.rows(output, separator) == as_plain_text(cleared_for(seen), rows)
+  output = rewritten(clearance, :delimited(separator), lines.join("\r\n"), chunk_size)
+  expect csv_library.rows(output, separator) == as_plain_text(clearance, rows)
 }
 
 test "each string and key reads back as it would have come out as text" (
   rows: Rows,
   seen: List<Seen>,
+  code_names: CodeNames,
   chunk_size: ChunkSize,
 ) {
+  clearance = cleared_for(seen, code_names)
   lines = rows.map(row => {
     strings = row.map(cell => cell.as_string())
     "\{{strings[0]}: [{strings[1..].join(", ")}]}"
   })
 
-  output = rewritten(cleared_for(seen), :jsonl, lines.join("\n"), chunk_size)
+  output = rewritten(clearance, :jsonl, lines.join("\n"), chunk_size)
   read_back = output.lines().map(line => {
     json.decode<Map<Text, List<Text>>>(line)
       .entry_list()
       .flat_map(entry => [entry.key] + entry.value)
   })
 
-  expect read_back == as_plain_text(cleared_for(seen), rows)
+  expect read_back == as_plain_text(clearance, rows)
+}
+
+test "a number reads back as a string with its code name" (code_name: Cell) {
+  text = "Owl{code_name.text()}"
+  expect json.decode<List<Text>>(code_named(:jsonl, "[4711, 47110]", text)) == [text, "{text}0"]
 }

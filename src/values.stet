@@ -12,9 +12,10 @@ pub fn Value.new(style: Style, start: Size, end: Size) -> Value {
 
 pub fn Value.escaping(self) -> Escaping {
   match @style {
-    :bare_field(_) | :number => :verbatim
+    :bare_field(_) => :verbatim
     :quoted_field => :doubled_quotes
-    :string => :backslashes
+    // A number has no escapes, but it becomes a string if anything in it is replaced.
+    :string | :number => :backslashes
   }
 }
 
