@@ -83,7 +83,7 @@ Code names
 - Standard error and the list of bad tokens get tokens. A damaged or unknown token gets no code name.
 - A code name isn't an alias. In input, results and error output it's ordinary text.
 - A plan is refused if a code name is blank, as a spelling can be, or if two are the same byte for byte.
-  Otherwise it's shown just as it's written, with any blanks around it.
+  So is `null`, as for any other field. A code name is shown as it's written, with any blanks around it.
 - Names and tokens are looked for in a code name on its own, as in any text. An audience gets the token in
   its place if it has a name that the audience may not see, or another customer's token (rule 2).
 - In a record, a code name is quoted and escaped as a restored name is. A number that gets one becomes a

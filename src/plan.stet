@@ -18,10 +18,17 @@ data PlanFile {
   audiences: List<AudienceEntry>,
 }
 
-data CustomerEntry { name: Text, aliases: List<Text> = [], whole_words: Bool = false }
+data CustomerEntry {
+  name: Text,
+  aliases: List<Text> = [],
+  whole_words: Bool = false,
+  code_name: Text?,
+}
+
 data AudienceEntry { name: Text, report: Text, sees: List<Text> = [], sees_all: Bool = false }
 
 PlanFile is Json { null_is_none = false }
+CustomerEntry is Json { null_is_none = false }
 
 // A stream with no format is plain text.
 pub data Plan {
@@ -136,6 +143,7 @@ fn plan_of(file: PlanFile, key: tokens.Key) -> Plan {
   input_format = format_named(file.records, "records")
   results_format = format_named(file.results else file.records, "results")
   roster = roster_of(file.customers, key)
+  check_code_names(file.customers)
   var audiences = List<Audience>()
   for at, entry in file.audiences {
     invariant lists_audiences(audiences, file.audiences[..at], roster)
@@ -204,6 +212,19 @@ fn roster_of(entries: [CustomerEntry], key: tokens.Key) -> Roster {
   }
 
   roster
+}
+
+fn check_code_names(entries: [CustomerEntry]) {
+  var owners = Map<Text, CustomerId>()
+  for id, entry in entries {
+    code_name = entry.code_name else continue
+    check(not spellings.cleaned(code_name).is_empty(), "customer {id + 1} has a blank code name")
+    if owners.get(code_name) is some(other) {
+      fail InvalidPlan { message: "customers {other + 1} and {id + 1} share a code name" }
+    }
+
+    owners[code_name] = id
+  }
 }
 
 fn clearance_of(entry: AudienceEntry, roster: Roster, label: Str) -> Clearance {

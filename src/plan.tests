@@ -92,3 +92,33 @@ test "any other format is refused, and isn't quoted" {
     == "{field} has to be text, csv, csv-semicolon, tsv or jsonl"
   expect refusal(sample, with_fields("\"{field}\": null")).ends_with("has the wrong type")
 }
+
+// Each is as it's written in JSON.
+fn with_code_names(acme: Str, globex: Str) -> Text {
+  sample
+    .replace(`"name": "Acme"`, `"name": "Acme", "code_name": ` + acme)
+    .replace(`"name": "Globex"`, `"name": "Globex", "code_name": ` + globex)
+}
+
+fn code_name_refusal(acme: Str, globex: Str) -> Text {
+  refusal(sample, with_code_names(acme, globex))
+}
+
+test code_name_refusal {
+  `""`, `"Jay"`             => "customer 1 has a blank code name"
+  `"Owl"`, `" \t"`          => "customer 2 has a blank code name"
+  `"\u00a0\u200b"`, `"Jay"` => "customer 1 has a blank code name"
+  `"Owl"`, `"\u004fwl"`     => "customers 1 and 2 share a code name"
+  `"Owl"`, `"owl"`          => "accepted"
+  `"Owl"`, `"Owl "`         => "accepted"
+}
+
+test "a code name has to be a string" {
+  expect code_name_refusal(each("null", "7"), `"Jay"`).ends_with("has the wrong type")
+}
+
+test "a code name changes no token, and isn't an alias" {
+  text = "Acme, Roadrunner, Owl, Globex, Jay"
+  edited = with_code_names(each(`"Owl"`, `"Globex"`, `"Acme, Roadrunner"`), `"Jay"`)
+  expect masked(edited, text) == masked(sample, text)
+}
