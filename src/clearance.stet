@@ -181,6 +181,16 @@ pub fn Clearance.render(
   output
 }
 
+// A code name is written out as it is, so it mustn't have a name that's hidden from the reader, or
+// pass its customer off as another by that one's token.
+pub fn Clearance.allows_code_name(self, roster: Roster, id: CustomerId, code_name: Str) -> Bool {
+  scanner.scan_all(roster, code_name).all(piece => match piece.kind {
+    :plain => true
+    :name(owner) => @sees.has(owner)
+    :token(owner) => owner == id
+  })
+}
+
 // Replaces every listed name in a whole text.
 pub fn mask(roster: Roster, text: [u8]) -> List<u8> {
   claim result == masked(roster, marks(roster, text, false))

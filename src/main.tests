@@ -916,3 +916,113 @@ test "whatever fails, no escaped name leaks and a saved report has had every rec
     }
   })
 }
+
+const code_named_customers = """
+  "customers": [\{"name": "Acme Corp", "aliases": ["Acme"], "code_name": "Customer A"},
+                \{"name": "Globex", "code_name": "Customer B"}, \{"name": "Umbrella"}]
+  """
+
+const umbrella = "STANDIN_005391499740570905_"
+
+test "an audience gets a code name where it may not see the name, and the analysis a token" {
+  check_formats(
+    code_named_customers,
+    "ACME renews\nGlobex and Umbrella end\nAcme\nCorp pays\n",
+    "{acme()} renews\n{globex()} and {umbrella} end\n{acme()}\n pays\n",
+    [
+      (`"sees_all": true`, "Acme Corp renews\nGlobex and Umbrella end\nAcme Corp\n pays\n"),
+      (`"sees": ["Globex"]`, "Customer A renews\nGlobex and {umbrella} end\nCustomer A\n pays\n"),
+      (`"sees": []`, "Customer A renews\nCustomer B and {umbrella} end\nCustomer A\n pays\n"),
+    ],
+  )
+}
+
+test "a name in the results gets its code name, but a code name or a damaged token stays" {
+  (late, damaged) = ("Customer A is late\n", "STANDIN_6598385613987651")
+  check_formats(
+    code_named_customers,
+    late,
+    late,
+    [
+      (`"sees_all": true`, "{late}acme\tcorp owes GLOBEX\n{damaged} Globex\n"),
+      (`"sees": ["Globex"]`, "{late}Customer A\t owes GLOBEX\n{damaged} Globex\n"),
+      (`"sees": []`, "{late}Customer A\t owes Customer B\n{damaged} Customer B\n"),
+    ],
+    results: "{late}acme\tcorp owes GLOBEX\n{damaged} {globex()}\n",
+    listed: "results, line 3: damaged token {damaged}\n",
+  )
+}
+
+test "a code name gets the quotes that it needs in CSV" {
+  fields = `"customers": [{"name": "Acme Corp", "code_name": "Carmaker, northern region"},`
+    + ` {"name": "Globex", "code_name": "The \"Owl\""},`
+    + ` {"name": "Umbrella", "code_name": "Shop; small"}], "records": "csv"`
+  input = "Acme Corp,10\r\n\"Globex\",20\r\nvia Globex,30\r\nUmbrella,40\r\n"
+  masked = "{acme()},10\r\n\"{globex()}\",20\r\nvia {globex()},30\r\n{umbrella},40\r\n"
+  rows = [`"Carmaker, northern region",10`, `"The ""Owl""",20`, `"via The ""Owl""",30`]
+  bank = "{rows.join("\r\n")}\r\nShop; small,40\r\n"
+  check_formats(fields, input, masked, [(`"sees_all": true`, input), (`"sees": []`, bank)])
+}
+
+test "a code name gets the escapes that it needs in JSON" {
+  fields = `"customers": [{"name": "Acme Corp", "code_name": "Möwe \"EU\\US\""},`
+    + ` {"name": "Globex", "aliases": ["774411"], "code_name": "Customer B"}], "records": "jsonl"`
+  results = "\{\"{acme()}\": [774411, \"\\u0053{globex()[1..]}\", \"Acme\\nCorp\"]}\n"
+  sales = `{"Möwe \"EU\\US\"": [774411, "Globex", "Möwe \"EU\\US\"\n"]}` + "\n"
+  bank = `{"Möwe \"EU\\US\"": ["Customer B", "Customer B", "Möwe \"EU\\US\"\n"]}` + "\n"
+  check_formats(
+    fields,
+    "\{\"who\": \"Acme Corp\"}\n",
+    "\{\"who\": \"{acme()}\"}\n",
+    [(`"sees": ["Globex"]`, sales), (`"sees": []`, bank)],
+    results,
+  )
+}
+
+fn use_customers(customers: Str) {
+  rest = """
+    "analysis": ["first"],
+    "audiences": [\{"name": "legal", "report": "legal-report", "sees_all": true},
+                  \{"name": "sales", "report": "sales-report", "sees": ["Globex"]},
+                  \{"name": "bank", "report": "bank-report"}]
+    """
+  write_file("plan.json", "\{{customers}, {rest}}")
+}
+
+test "an audience's error output has code names, and standard error has tokens" {
+  with_tool(() => {
+    use_customers(code_named_customers)
+    line = "no date for {acme()}, {globex()} or {umbrella}\n"
+    script("first", [:stderr(line)])
+    script("bank-report", [:read_to_end, :sleep(1s), :stderr("Customer B isn't ACME\n")])
+    expect run_command(arguments) == CommandResult { stderr: line }
+    expect read_file("out/legal.err") == "no date for Acme Corp, Globex or Umbrella\n"
+    expect read_file("out/sales.err") == "no date for Customer A, Globex or {umbrella}\n"
+    expect read_file("out/bank.err")
+      == "no date for Customer A, Customer B or {umbrella}\nCustomer B isn't Customer A\n"
+  })
+}
+
+test "the list of bad tokens and the relay's messages have tokens, not code names" {
+  with_tool(() => {
+    use_customers(code_named_customers.replace(`["Acme"]`, `["4711", "bank"]`))
+    script("first", [:stdout("STANDIN_4711\n")])
+    script("bank-report", [:read_to_end], code: 4)
+    expect run_command(arguments) == CommandResult {
+      exit_code: 1,
+      stdout: "results, line 1: damaged token STANDIN_{acme()}\n",
+      stderr: "standins: the report for {acme()} exited with 4\n",
+    }
+  })
+}
+
+test "a blank or shared code name is refused" {
+  with_tool(() => {
+    use_customers(
+      code_named_customers.replace(`"Umbrella"`, `"Umbrella", "code_name": "Customer A"`)
+    )
+    expect run_command(arguments) == refused("in the plan, customers 1 and 3 share a code name")
+    use_customers(code_named_customers.replace("Customer A", ` \t`))
+    expect run_command(arguments) == refused("in the plan, customer 1 has a blank code name")
+  })
+}

@@ -152,7 +152,7 @@ fn plan_of(file: PlanFile, key: tokens.Key) -> Plan {
     check(is_audience_name(entry.name), "{label} needs a name of ASCII letters, digits, - and _")
     check(audiences.all(other => other.name != entry.name), "{label} has another audience's name")
     check_command(entry.report, "the report of {label}")
-    clearance = clearance_of(entry, roster, label)
+    clearance = with_code_names(clearance_of(entry, roster, label), roster, file.customers)
     audiences.push(Audience { name: entry.name, report: entry.report, clearance })
   }
 
@@ -243,6 +243,23 @@ fn clearance_of(entry: AudienceEntry, roster: Roster, label: Str) -> Clearance {
   }
 
   Clearance { sees }
+}
+
+// Where a code name isn't allowed, the audience still gets the token.
+fn with_code_names(
+  take clearance: Clearance,
+  roster: Roster,
+  entries: [CustomerEntry],
+) -> Clearance {
+  var code_names = Map<CustomerId, Text>()
+  for id, entry in entries {
+    code_name = entry.code_name else continue
+    if not clearance.sees.has(id) and clearance.allows_code_name(roster, id, code_name) {
+      code_names[id] = code_name
+    }
+  }
+
+  Clearance { sees: clearance.sees, code_names }
 }
 
 // The library's own message has the path of the mistake, and a misplaced name could be in that.

@@ -1,3 +1,5 @@
+import ./scanner
+
 const key = "0123456789abcdef"
 
 const sample = """
@@ -94,15 +96,13 @@ test "any other format is refused, and isn't quoted" {
 }
 
 // Each is as it's written in JSON.
-fn with_code_names(acme: Str, globex: Str) -> Text {
+fn code_named(acme: Str, globex: Str) -> Text {
   sample
     .replace(`"name": "Acme"`, `"name": "Acme", "code_name": ` + acme)
     .replace(`"name": "Globex"`, `"name": "Globex", "code_name": ` + globex)
 }
 
-fn code_name_refusal(acme: Str, globex: Str) -> Text {
-  refusal(sample, with_code_names(acme, globex))
-}
+fn code_name_refusal(acme: Str, globex: Str) -> Text { refusal(sample, code_named(acme, globex)) }
 
 test code_name_refusal {
   `""`, `"Jay"`             => "customer 1 has a blank code name"
@@ -119,6 +119,30 @@ test "a code name has to be a string" {
 
 test "a code name changes no token, and isn't an alias" {
   text = "Acme, Roadrunner, Owl, Globex, Jay"
-  edited = with_code_names(each(`"Owl"`, `"Globex"`, `"Acme, Roadrunner"`), `"Jay"`)
+  edited = code_named(each(`"Owl"`, `"Globex"`, `"Acme, Roadrunner"`), `"Jay"`)
   expect masked(edited, text) == masked(sample, text)
+}
+
+// What legal, sales and the bank get for Acme and Globex. Sales may see Globex.
+fn views(acme: Str, globex: Str) -> List<Text> {
+  plan = parse(code_named(acme, globex), key.bytes)
+  pieces = scanner.scan_all(plan.roster, masked(sample, "Acme/Globex"))
+  plan.audiences.map(audience => audience.clearance.render(plan.roster, pieces).utf8_lossy())
+}
+
+test "an audience gets the code names of the customers that it may not see" {
+  expect views(`"Owl"`, `" Jay"`) == ["Acme/Globex", "Owl/Globex", "Owl/ Jay"]
+}
+
+test "a code name with a name in it only goes to those who may see that name" {
+  acme = masked(sample, "Acme")
+  code_name = each("Globex", "GLÓBEX's rival", "exglo\u{ad}bexian")
+  expect views("\"{code_name}\"", `"Jay"`) == ["Acme/Globex", "{code_name}/Globex", "{acme}/Jay"]
+  expect views(each(`"Acme"`, `"Big roadrunner"`, `"Globex or Acme"`), `"Jay"`)
+    == ["Acme/Globex", "{acme}/Globex", "{acme}/Jay"]
+}
+
+test "a code name may have its own customer's token, but not another's" {
+  (acme, globex) = (masked(sample, "Acme"), masked(sample, "Globex"))
+  expect views("\"Owl {acme}\"", "\"{acme}\"")[2] == "Owl {acme}/{globex}"
 }
