@@ -1026,3 +1026,17 @@ test "a blank or shared code name is refused" {
     expect run_command(arguments) == refused("in the plan, customer 1 has a blank code name")
   })
 }
+
+test "a code name doesn't give away a hidden name, and standard error says who gets the token" {
+  with_tool(() => {
+    use_customers(code_named_customers.replace("Customer A", "Globex's rival"))
+    script("first", [:stdout("{acme()}, {globex()}"), :stderr("no ACME\n")])
+    warning = "standins: audience 3 gets the token of customer 1, whose code name has a name that"
+      + " the audience may not see, or another customer's token\n"
+    expect run_command(arguments) == CommandResult { stderr: "{warning}no {acme()}\n" }
+    expect input_of("sales-report") == "Globex's rival, Globex"
+    expect read_file("out/sales.err") == "no Globex's rival\n"
+    expect input_of("bank-report") == "{acme()}, Customer B"
+    expect read_file("out/bank.err") == "no {acme()}\n"
+  })
+}

@@ -37,6 +37,7 @@ pub data Plan {
   results_format: Format?,
   analysis: List<Text>,
   audiences: List<Audience>,
+  warnings: List<Text>,  // Like an InvalidPlan, these never quote the plan.
 }
 
 pub data Audience { name: Text, report: Text, clearance: Clearance }
@@ -156,7 +157,8 @@ fn plan_of(file: PlanFile, key: tokens.Key) -> Plan {
     audiences.push(Audience { name: entry.name, report: entry.report, clearance })
   }
 
-  Plan { roster, input_format, results_format, analysis: file.analysis, audiences }
+  warnings = withheld_code_names(file.customers, audiences)
+  Plan { roster, input_format, results_format, analysis: file.analysis, audiences, warnings }
 }
 
 fn check(holds: Bool, message: Str) {
@@ -260,6 +262,22 @@ fn with_code_names(
   }
 
   Clearance { sees: clearance.sees, code_names }
+}
+
+fn withheld_code_names(entries: [CustomerEntry], audiences: [Audience]) -> List<Text> {
+  var warnings = List<Text>()
+  for at, audience in audiences {
+    for id, entry in entries {
+      if entry.code_name is none or audience.clearance.sees.has(id) { continue }
+      if audience.clearance.code_names.has(id) { continue }
+      warnings.push(
+        "audience {at + 1} gets the token of customer {id + 1}, whose code name has a name that"
+          + " the audience may not see, or another customer's token"
+      )
+    }
+  }
+
+  warnings
 }
 
 // The library's own message has the path of the mistake, and a misplaced name could be in that.

@@ -53,6 +53,8 @@ fn start_and_relay(plan: Plan, folder: Path) -> Outcome {
   claim never uses Stdout except [io.write_stdout]
 
   stderr = StandardError.open()
+  for warning in plan.warnings { stderr.complain(plan.roster, warning) }
+
   chain = analysis.start(plan.analysis)
   reports = plan.audiences.map(audience => Report.start(folder, audience))
 

@@ -21,7 +21,7 @@ pub fn StandardError.print(self, roster: Roster, lines: [Piece]) {
   @write(Clearance.nobody().render(roster, lines))
 }
 
-// The run has already failed, and there's nowhere else to say so if this is lost.
+// For a warning, or a run that has already failed. There's nowhere else to say so if this is lost.
 pub fn StandardError.complain(self, roster: Roster, message: Str) {
   claim before StandardError.write(_, bytes) { bytes == concat([complaint(roster, message), "\n"]) }
 
