@@ -183,7 +183,16 @@ pub fn Clearance.render(
 
 // A code name is written out as it is, so it mustn't have a name that's hidden from the reader, or
 // pass its customer off as another by that one's token.
+pub spec fn is_safe_code_name(sees: Set<CustomerId>, id: CustomerId, all: [Mark]) -> Bool {
+  every mark in all {
+    (if mark is :name(owner, _) { sees.has(owner) })
+      and (if mark is :token(owner, _) { owner == id })
+  }
+}
+
 pub fn Clearance.allows_code_name(self, roster: Roster, id: CustomerId, code_name: Str) -> Bool {
+  claim result == is_safe_code_name(@sees, id, marks(roster, code_name, false))
+
   scanner.scan_all(roster, code_name).all(piece => match piece.kind {
     :plain => true
     :name(owner) => @sees.has(owner)

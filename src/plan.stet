@@ -2,7 +2,8 @@
 import json { Json }
 import scan
 import ./matching
-import ./clearance { Clearance }
+import ./clearance { Clearance, is_safe_code_name }
+import ./marking { marks }
 import ./records { Format }
 import ./roster { Customer, CustomerId, Roster }
 import ./spellings { items_for }
@@ -124,6 +125,29 @@ spec fn lists_audiences(audiences: [Audience], entries: [AudienceEntry], roster:
   }
 }
 
+// No code name is blank, and no two are the same.
+spec fn has_good_code_names(entries: [CustomerEntry]) -> Bool {
+  every id, entry in entries {
+    if entry.code_name is some(code_name) {
+      not spellings.cleaned(code_name).is_empty()
+        and every other in entries[..id] { other.code_name != entry.code_name }
+    }
+  }
+}
+
+// Each hidden customer has its own code name, unless that would give something away.
+spec fn lists_code_names(clearance: Clearance, entries: [CustomerEntry], roster: Roster) -> Bool {
+  (every id, _ in clearance.code_names { id < entries.size }) and every id, entry in entries {
+    if entry.code_name is some(code_name)
+        and not clearance.sees.has(id)
+        and is_safe_code_name(clearance.sees, id, marks(roster, code_name, false)) {
+      clearance.code_names.get(id) == entry.code_name
+    } else {
+      not clearance.code_names.has(id)
+    }
+  }
+}
+
 pub fn parse(source: Str, key: tokens.Key) -> Plan {
   plan_of(json.decode_strict<PlanFile>(source) catch e { fail describe_json_error(source, e) }, key)
 }
@@ -135,6 +159,12 @@ fn plan_of(file: PlanFile, key: tokens.Key) -> Plan {
   }
 
   claim if succeeds { result.analysis == file.analysis }
+  claim if succeeds { has_good_code_names(file.customers) }
+  claim if succeeds {
+    every audience in result.audiences {
+      lists_code_names(audience.clearance, file.customers, result.roster)
+    }
+  }
 
   check(not file.customers.is_empty(), "there are no customers")
   check(not file.analysis.is_empty(), "there are no analysis commands")
@@ -148,6 +178,7 @@ fn plan_of(file: PlanFile, key: tokens.Key) -> Plan {
   var audiences = List<Audience>()
   for at, entry in file.audiences {
     invariant lists_audiences(audiences, file.audiences[..at], roster)
+    invariant every done in audiences { lists_code_names(done.clearance, file.customers, roster) }
 
     label = "audience {at + 1}"
     check(is_audience_name(entry.name), "{label} needs a name of ASCII letters, digits, - and _")
@@ -217,8 +248,16 @@ fn roster_of(entries: [CustomerEntry], key: tokens.Key) -> Roster {
 }
 
 fn check_code_names(entries: [CustomerEntry]) {
+  claim succeeds == has_good_code_names(entries)
+
   var owners = Map<Text, CustomerId>()
   for id, entry in entries {
+    invariant has_good_code_names(entries[..id])
+    invariant every taken, owner in owners { owner < id and entries[owner].code_name == taken }
+    invariant every done in entries[..id] {
+      if done.code_name is some(taken) { owners.has(taken) }
+    }
+
     code_name = entry.code_name else continue
     check(not spellings.cleaned(code_name).is_empty(), "customer {id + 1} has a blank code name")
     if owners.get(code_name) is some(other) {
@@ -253,6 +292,8 @@ fn with_code_names(
   roster: Roster,
   entries: [CustomerEntry],
 ) -> Clearance {
+  claim identical(result.sees, (old clearance).sees) and lists_code_names(result, entries, roster)
+
   var code_names = Map<CustomerId, Text>()
   for id, entry in entries {
     code_name = entry.code_name else continue

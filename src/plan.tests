@@ -1,3 +1,5 @@
+import json
+import ./samples { Fragment, text_of }
 import ./scanner
 
 const key = "0123456789abcdef"
@@ -145,4 +147,11 @@ test "a code name with a name in it only goes to those who may see that name" {
 test "a code name may have its own customer's token, but not another's" {
   (acme, globex) = (masked(sample, "Acme"), masked(sample, "Globex"))
   expect views("\"Owl {acme}\"", "\"{acme}\"")[2] == "Owl {acme}/{globex}"
+}
+
+test "no code name shows a hidden name" (before: List<Fragment>, after: List<Fragment>) {
+  code_name = "Owl{text_of(before)}{each("", "RoadRunner", "globex")}{text_of(after)}"
+  shown = views(json.quote(code_name), `"Jay"`).map(view => view.lower_ascii())
+  for name in ["acme", "roadrunner"] { expect not shown[1].contains(name) }
+  for name in ["acme", "roadrunner", "globex"] { expect not shown[2].contains(name) }
 }
