@@ -32,8 +32,8 @@ echo "the example gives the reports that README.md describes"
 records | relay 0
 saved 'bank legal sales'
 test "$(xargs < out/legal.out)" = '2 Acme Corporation 1 Globex'
-xargs < out/sales.out | grep -qx '2 STANDIN_[0-9]*_ 1 Globex'
-xargs < out/bank.out | grep -qx '2 STANDIN_[0-9]*_ 1 STANDIN_[0-9]*_'
+test "$(xargs < out/sales.out)" = '2 Customer A 1 Globex'
+test "$(xargs < out/bank.out)" = '2 Customer A 1 STANDIN_135091394573857768_'
 
 echo "a sort that can't make its temporary files fails the run"
 yes Acme,renews | head -n 3000000 | relay 1 TMPDIR="$PWD/missing"

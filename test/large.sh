@@ -31,6 +31,17 @@ test "$(head -n 200000 seen | cut -d ' ' -f 1 | sort -u | wc -l)" = 20000
 # An error file may break a very long line, so only the rest is compared.
 test "$(tr -d '\n' < input | cksum)" = "$(tr -d '\n' < out/legal.err | cksum)"
 
+# The same again, with a code name for every customer. The analysis is sent just what it was before.
+sed -E 's/\["Firm([0-9]+)"\]/&, "code_name": "Customer \1"/g' plan.json > code_names.json
+mv seen seen_before
+grep -v '^standins: made a new key' errors > errors_before
+"$PROGRAM" --plan code_names.json --key key --out out < input 2> errors
+cmp seen_before seen
+cmp errors_before errors
+cmp input out/legal.out
+sed -E 's/Firm([0-9]+) Holdings/Customer \1/g' input | cmp - out/slow.out
+test "$(tr -d '\n' < out/slow.out | cksum)" = "$(tr -d '\n' < out/slow.err | cksum)"
+
 # The longest name that the limits allow has 1,000 blanks, with 1,000 invisible characters by each.
 # After it comes half a name, and a run of those that's too long to be waited for.
 LC_ALL=C awk 'BEGIN {
