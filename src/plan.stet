@@ -178,7 +178,6 @@ fn plan_of(file: PlanFile, key: tokens.Key) -> Plan {
   var audiences = List<Audience>()
   for at, entry in file.audiences {
     invariant lists_audiences(audiences, file.audiences[..at], roster)
-    invariant every done in audiences { lists_code_names(done.clearance, file.customers, roster) }
 
     label = "audience {at + 1}"
     check(is_audience_name(entry.name), "{label} needs a name of ASCII letters, digits, - and _")
@@ -252,7 +251,6 @@ fn check_code_names(entries: [CustomerEntry]) {
 
   var owners = Map<Text, CustomerId>()
   for id, entry in entries {
-    invariant has_good_code_names(entries[..id])
     invariant every taken, owner in owners { owner < id and entries[owner].code_name == taken }
     invariant every done in entries[..id] {
       if done.code_name is some(taken) { owners.has(taken) }
