@@ -86,3 +86,91 @@ otherwise.
 - SIGINT, SIGTERM, SIGQUIT, SIGKILL and `nohup`. Standard streams that are closed, full or one shared file.
 - Blank code names, a plan with a byte order mark, a plan and a key from pipes, and links in place of the key
   and the reports.
+
+## 2027-01-08, a second look at the same code (4b09175)
+Three more bugs were found, all in which text is taken for a name. Each run exits with 0 and gives no warning.
+The key is `0123456789abcdef` again. The two bugs above are still open.
+
+### Bug 3: an audience reads a hidden name in full, if a name that it may see overlaps it
+```json
+{"customers": [{"name": "ING Bank"}, {"name": "Bank of America"}],
+ "analysis": ["cat"], "audiences": [{"name": "sales", "report": "cat", "sees": ["ING Bank"]}]}
+```
+The input is `We are billing Bank of America for 5m`.
+
+**Right answer:** sales.out doesn't have `Bank of America`, which sales may not see (SPEC.md, and NOTES.md's
+rule 3). With "owe" for "are billing" it's hidden.
+
+**What it did:** sales.out has `We are billING Bank of America for 5m`. So does sales.err, if the line is error
+output, and `csv` goes the same way. The analysis gets `billSTANDIN_895406628663369946_ of America`, so the
+5m is also put down to the wrong bank.
+
+`whole_words` prevents this case, but not all. With the whole words "Liberty", "Liberty Global" and "Global
+Payments", take the two lines of text `Liberty` and `Global Payments`. An audience that sees only Liberty
+Global gets `Liberty Global` and ` Payments`.
+
+The owner has settled that of overlapping names the first wins, so a fix has to square that with rule 3. This is
+close to gap 4 above, but here the hidden name was really in the input, and README.md's warning doesn't cover it.
+
+### Bug 4: a `whole_words` name is found inside a word, if another name is next to it
+```json
+{"customers": [{"name": "Target"}, {"name": "ING", "whole_words": true}],
+ "analysis": ["grep -oE 'STANDIN_[0-9]+_'", "sort", "uniq -c"],
+ "audiences": [{"name": "legal", "report": "cat", "sees_all": true}]}
+```
+The input is `We are targeting growth and pricing`.
+
+**Right answer:** only `1 Target`. NOTES.md says that "with `whole_words`, a name doesn't match next to a letter
+that has a case", and this "ing" follows a t, as the one in "pricing" follows a c.
+
+**What it did:** `1 Target` and `1 ING`. With the analysis `cat`, legal gets `TargetING`.
+
+Results do it on the other side too. With the customer "Li" and the whole word "Intel", `intelligent` goes through
+`cat` and reaches an audience that sees neither as Intel's token, Li's token and `gent`. That half may follow from
+NOTES.md's "a customer's token is a word of its own".
+
+### Bug 5: a mark that counts is ignored on a name's last letter, if it's a separate character
+```json
+{"customers": [{"name": "トヨタ", "whole_words": true, "code_name": "Customer A"}],
+ "analysis": ["cat"], "audiences": [{"name": "bank", "report": "cat"}]}
+```
+The input is トヨダ (Toyoda, and not Toyota) twice: once with ダ as U+30C0, and once as U+30BF U+3099, as file names
+from a Mac often have it.
+
+**Right answer:** both stay as they are. NOTES.md says that such a mark counts, and "may be part of its letter or
+a separate character".
+
+**What it did:** the first stays. The second gets Toyota's token, and the bank gets `Customer A` and a stray U+3099.
+Korean goes the same way: the customer 기아 is found in 기안 only if that's decomposed.
+
+### For the owner to decide
+12. **Some hyphens and apostrophes let a name through,** though README.md says "whatever … its kind of hyphen or
+    apostrophe". `Coca－Cola` (U+FF0D, usual in Japanese text) isn't hidden, nor with U+FE63 or U+2043, nor is
+    `Coca - Cola`. Nor is "O'Neil" with U+FF07, U+2032, U+201B or U+02BB. NOTES.md's lists leave these out.
+13. **With `whole_words`, some signs count as letters.** `Intel®` is hidden, but `IntelⓇ`, `ⓒIntel` and `Intelᵀᴹ`
+    reach the analysis and every audience.
+14. **Input that's cut short passes as complete, with half a name.** In `csv`, a last row `5,Roadrunner Sup` with no
+    line end is saved for the bank as it is.
+15. **NAME.err isn't private if someone else makes it first.** It's only created at the first error output. One that
+    was made during the run with mode 666 got `Acme Corp`, and kept that mode. This matters if `--out` is a folder
+    that others may write to. A link to a file outside the folder is refused.
+16. **A report that writes NAME.out itself loses it.** With `sort -o reports/legal.out`, the run exits with 0 and
+    puts an empty legal.out in its place.
+17. **Half a name is shown if `timeout` kills its writer** (exit 1), since 124 doesn't count as killed. `saw Globe`
+    reached standard error and the bank's NAME.err.
+18. **A byte order mark in the key file changes every token,** with no warning. Some editors add one.
+19. **With `2>&1` into a slow pipe, the list of bad tokens can land inside a line of error output** (exit 3). One run
+    in ten, of 200,000 lines, had `STANDIN_6598results, line 1: damaged token …`. Nothing was lost.
+
+### Tried, with nothing found
+- 2,000 damaged lines of JSON, against Python's parser, and 2,000 drawn scraps of CSV, against a grammar. Just the
+  bad ones were refused.
+- 300 drawn runs of whole and damaged tokens, written at once, in small pieces and as error output. The lists agreed.
+- 30 million rows (38 s, and 14 MB as for one million), 300 audiences, 15 MB of error output to 30 audiences, and an
+  error line of 2 MB or more.
+- A real terminal, with typed input, Ctrl-Z and `fg`, and a command that reads /dev/tty. Sockets as the standard
+  streams, non-blocking input, and SIGTERM while nobody reads standard output.
+- Starting with SIGCHLD or SIGPIPE ignored, with signals blocked, or with low limits on open files and file size.
+  Commands that use `setsid` or `timeout`. The descriptors and the environment that a command inherits.
+- The relay as its own analysis command, a key that's a dangling link, and a folder whose path isn't UTF-8 or has
+  `..` after a link.
