@@ -26,7 +26,7 @@ test "names and tokens are found, however the text is divided" {
   size = each(1..60)
   expect scanned("Acme Corp Bank owes Acme Corp", size) == "<1:Acme Corp Bank> owes <0:Acme Corp>"
   expect scanned("Acme Corp Ban", size) == "<0:Acme Corp> Ban"
-  expect scanned("Bank Acme Corp", size) == "<1:Bank Acme> Corp"
+  expect scanned("Bank Acme Corp", size) == "<1:Bank Acme> <0:Corp>"
   expect scanned("x@acmeNESTLÉ.com", size) == "x@<0:acme><2:NESTLÉ>.com"
   expect scanned("Acme{acme}{acme}7 Stan", size) == "<0:Acme>[0][0]7 <3:Stan>"
   expect scanned("", size) == ""
@@ -110,28 +110,66 @@ fn is_inside_word(chars: [Char], at: Int) -> Bool {
 
 data Name { spelling: Text, owner: CustomerId, is_whole_word: Bool }
 
+fn joined_chars(chars: [Char]) -> Text { chars.map(char => "{char}").join("") }
+
+// The end and the owner of each name that starts at `at`, shortest first. The last name that was
+// taken ended at `plain_start`, and a word starts afresh there.
+fn matches_at(names: [Name], chars: [Char], at: Int, plain_start: Int) -> List<(Int, CustomerId)> {
+  var matches = List<(Int, CustomerId)>()
+  for end in at + 1..=min(chars.size, at + 40) {
+    name = name_for(names, chars[at..end]) else continue
+    follows_letter = at > plain_start and has_case(chars[plain_start..], at - plain_start - 1)
+    precedes_letter = end < chars.size and has_case(chars, end)
+    if name.is_whole_word and (follows_letter or precedes_letter) { continue }
+    matches.push((end, name.owner))
+  }
+
+  matches
+}
+
+// Those of them that neither start nor end inside a word.
+fn clean_matches_at(
+  names: [Name],
+  chars: [Char],
+  at: Int,
+  plain_start: Int,
+) -> List<(Int, CustomerId)> {
+  if is_inside_word(chars[plain_start..], at - plain_start) { return [] }
+  matches_at(names, chars, at, plain_start).filter(((end, _)) => not is_inside_word(chars, end))
+}
+
 // Tries every spelling against every stretch of the text.
 fn model_names(names: [Name], text: Str) -> Text {
   chars = text.char_list()
   var output = "", at = 0, plain_start = 0
   while at < chars.size {
-    var matches = List<(Int, CustomerId)>()
-    for end in at + 1..=min(chars.size, at + 40) {
-      name = name_for(names, chars[at..end]) else continue
-      follows_letter = at > plain_start and has_case(chars[plain_start..], at - plain_start - 1)
-      precedes_letter = end < chars.size and has_case(chars, end)
-      if name.is_whole_word and (follows_letter or precedes_letter) { continue }
-      matches.push((end, name.owner))
-    }
-
-    best = matches.last_where(((end, _)) => not is_inside_word(chars, end)) else matches.last()
-    if best is some((end, owner)) {
-      output += "<{owner}:{chars[at..end].map(char => "{char}").join("")}>"
-      (at, plain_start) = (end, end)
-    } else {
+    matches = matches_at(names, chars, at, plain_start)
+    var next = matches.last_where(((end, _)) => not is_inside_word(chars, end)) else matches.last()
+    if next is none {
       output += "{chars[at]}"
       at += 1
+      continue
     }
+
+    // The first name, and then the rest of each that overlaps the one before.
+    while next is some((end, owner)) {
+      while chars[at].is_space() {
+        output += "{chars[at]}"
+        at += 1
+      }
+
+      output += "<{owner}:{joined_chars(chars[at..end])}>"
+      next = none
+      for start in at..end {
+        for other in clean_matches_at(names, chars, start, plain_start) {
+          if other.0 > (next?.0 else end) { next = other }
+        }
+      }
+
+      at = end
+    }
+
+    plain_start = at
   }
 
   output
@@ -273,6 +311,61 @@ test "no name is left, or splits a word needlessly" (symbols: Symbols, excerpts:
     }
 
     start = end
+  }
+}
+
+// Few enough that names which are made of them overlap in every way.
+table Syllable | text: Str {
+  first        | "a"
+  second       | "bé"
+  word         | " a"
+  other_word   | "\n b"
+  digit        | "7"
+  caseless     | "東"
+}
+
+type Phrase = List<Syllable> where 4 <= it.size <= 12
+type Length = Int where 1 <= it <= 4
+
+data Cut { start: Place, length: Length, is_whole_word: Bool }
+type Cuts = List<Cut> where 2 <= it.size <= 8
+
+fn spoken(syllables: [Syllable]) -> Text { syllables.map(syllable => syllable.text).join("") }
+
+fn names_cut_from(phrase: Phrase, cuts: Cuts) -> (List<Name>, Roster) {
+  var names = List<Name>(), roster = Roster.new()
+  for owner, cut in cuts {
+    spelling = spoken(phrase[cut.start % phrase.size..].first_items(cut.length)).trim()
+    if names.any(name => in_capitals(name.spelling) == in_capitals(spelling)) { continue }
+    roster.spellings.add(spelling, owner, cut.is_whole_word)
+    names.push(Name { spelling, owner, is_whole_word: cut.is_whole_word })
+  }
+
+  (names, roster)
+}
+
+test "only whitespace is left of a name that splits no word, whatever overlaps it" (
+  phrase: Phrase,
+  cuts: Cuts,
+  chunk_size: ChunkSize,
+) {
+  (names, roster) = names_cut_from(phrase, cuts)
+  chars = spoken(phrase).char_list()
+  is_plain = pieces_of(roster, spoken(phrase), chunk_size)
+    .flat_map(piece => List.filled(piece.written.utf8_lossy().char_count(), piece.kind is :plain))
+  for start in 0..chars.size {
+    for (end, _) in clean_matches_at(names, chars, start, 0) {
+      for at in start..end { expect not is_plain[at] or chars[at].is_space() }
+    }
+  }
+}
+
+test "the scanner agrees with the model on names that overlap" (phrase: Phrase, cuts: Cuts) {
+  (names, roster) = names_cut_from(phrase, cuts)
+  text = spoken(phrase)
+  expected = model_names(names, text)
+  for chunk_size in 1..=text.size {
+    expect describe(pieces_of(roster, text, chunk_size)) == expected
   }
 }
 
