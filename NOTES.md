@@ -8,7 +8,8 @@
 ## Rules that must always hold
 1. No listed name or alias in the input reaches an analysis command, however it's divided between reads.
    Within README.md's limits, no invisible character, kind of hyphen or accent lets one through. If the plan
-   gives a format, that's a name within one value.
+   gives a format, that's a name within one value. The analysis gets no letter of a name that neither starts
+   nor ends inside a word, whatever other name overlaps it.
 2. All of a customer's names get the same token in every run, and no other customer gets it.
 3. An audience gets only the names that it may see, in its report's input and in error output. That
    includes a name inside a code name.
@@ -31,10 +32,15 @@
 
 ## Other rules
 Names
-- Of overlapping names, the one that starts first wins. A match *ends inside a word* if its last
-  character and the next are both letters that have a case. Of the matches that start at one place,
-  whoever's they are, the longest that doesn't end inside a word wins. If they all do, the longest wins.
-  This holds in input, results and error output.
+- A match *starts* or *ends inside a word* if the characters on both sides of that place are letters that
+  have a case. Of the matches that start at one place, whoever's they are, the longest that doesn't end
+  inside a word wins. If they all do, the longest wins. This holds in input, results and error output.
+- Of overlapping names, the one that starts first wins. If a name that neither starts nor ends inside a word
+  begins within it and goes on past it, its rest is replaced too, as its own customer, even if that's the
+  same one. Of several, it's the one that reaches furthest, and then the earliest. The same goes for names
+  that begin within that rest. Whitespace and invisible characters before a rest stay.
+- An audience that may see a rest's customer gets that rest as it's written, if it turns up in results or
+  error output, and the whole name for its token.
 - An accent that's a separate character is part of its letter, for that rule and for `whole_words`.
 - A customer's token is a word of its own, so a name just before one doesn't end inside a word.
 - Invisible characters, which are Unicode's default ignorable ones, don't count in a spelling or in text.
@@ -51,12 +57,15 @@ Names
 - A letter's accents (U+0300 to U+036F) don't count, and those on a name's last letter go with it. Other
   marks do, such as the one on バ. Each may be part of its letter or a separate character, and several on
   one letter may come in any order. An accent that isn't on a letter counts, so ≠ isn't =.
+- A name still matches before a separate mark that counts, which then stays. So トヨタ is found in トヨダ if
+  that's decomposed.
 - Spellings of two customers that differ only by accents need their own. Such a spelling still matches
   before a further, separate accent on its last letter, which then stays.
-- With `whole_words`, a name doesn't match next to a letter that has a case. Digits and `_` don't count.
+- With `whole_words`, a name doesn't match next to a letter that has a case. Digits and `_` don't count. Nor
+  does the last letter of a name just before it, so with Target listed too, "targeting" has the whole word ING.
 - Text that may be the start of a name or a token waits for more input, or for its end. So does a whole
-  name if it ends in a letter, which an accent may follow, if invisible characters follow it, or if the
-  next character could rule it out.
+  name if it ends in a letter, which an accent may follow, if invisible characters follow it, if the
+  next character could rule it out, or if another name may have begun within it.
 - A plan is refused if two customers have spellings that match each other and have the same accents.
   The dot on İ isn't one. Its errors never quote it.
 - A token depends on the key and on the customer's exact `name`. That name is what's restored, and what

@@ -7,7 +7,7 @@ import net
 import tasks
 import ./clearance { Clearance, masked }
 import ./decoding { Stream }
-import ./marking { Mark, marks }
+import ./marking { Context, Mark, marks }
 import ./job { Failure, Job }
 import ./records { BadRecord, Format, Reader, Record, bytes_of }
 import ./rewriting { ScannedRecord, are_scans_of }
@@ -78,7 +78,7 @@ spec fn input_so_far() -> [u8] {
 spec fn sent_so_far() -> [u8] { Net.write.calls.flat_map(call => call.args.bytes) }
 
 spec fn masked_text(roster: Roster, text: [u8]) -> [u8] {
-  masked(roster, marks(roster, text, false))
+  masked(roster, marks(roster, text, Context {}))
 }
 
 // `sent` is the start of the masked input, whatever the rest of the input turns out to be.

@@ -1,7 +1,7 @@
 // Writes scanned text for a reader, with a name where the reader may see it, and a code name or a
 // token elsewhere.
 import ./escapes { Escaping }
-import ./marking { Mark, marks }
+import ./marking { Context, Mark, marks }
 import ./roster { CustomerId, Roster }
 import ./scanner { Piece, marks_of }
 
@@ -191,7 +191,7 @@ pub spec fn is_safe_code_name(sees: Set<CustomerId>, id: CustomerId, all: [Mark]
 }
 
 pub fn Clearance.allows_code_name(self, roster: Roster, id: CustomerId, code_name: Str) -> Bool {
-  claim result == is_safe_code_name(@sees, id, marks(roster, code_name, false))
+  claim result == is_safe_code_name(@sees, id, marks(roster, code_name, Context {}))
 
   scanner.scan_all(roster, code_name).all(piece => match piece.kind {
     :plain => true
@@ -202,7 +202,7 @@ pub fn Clearance.allows_code_name(self, roster: Roster, id: CustomerId, code_nam
 
 // Replaces every listed name in a whole text.
 pub fn mask(roster: Roster, text: [u8]) -> List<u8> {
-  claim result == masked(roster, marks(roster, text, false))
+  claim result == masked(roster, marks(roster, text, Context {}))
 
   Clearance.nobody().render(roster, scanner.scan_all(roster, text))
 }

@@ -3,7 +3,7 @@ import io
 import ./audit { Auditor, Finding }
 import ./clearance { masked }
 import ./job { Failure }
-import ./marking { marks }
+import ./marking { Context, marks }
 import ./records { Record }
 import ./roster { Roster }
 
@@ -27,7 +27,7 @@ fn heading(source: Str, finding: Finding) -> Text {
 
 // A finding's text is shown with a token for every name, whatever its verdict.
 spec fn line_for(source: Str, roster: Roster, finding: Finding) -> [u8] {
-  heading(source, finding).bytes + masked(roster, marks(roster, finding.text, false)) + ['\n']
+  heading(source, finding).bytes + masked(roster, marks(roster, finding.text, Context {})) + ['\n']
 }
 
 fn Listing.print(edit self, roster: Roster, findings: [Finding]) {

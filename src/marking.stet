@@ -20,17 +20,50 @@ pub spec fn first_size(text: [u8]) -> Int {
   if char_at(text, 0) is none { 1 } else { utf8_width(text[0]) }
 }
 
-// The marks of a text that has no tokens. Of names that overlap, the first wins.
-pub spec fn name_marks(items: [Item], text: [u8], is_mid_word: Bool) -> [Mark] {
+// What the text before has left. `rest` is the owner and the size of what's still to come of a name
+// that overlaps the last one.
+pub spec data Context { is_mid_word: Bool = false, rest: (CustomerId, Int)? = none }
+
+// The owner and the size of the name, or the rest of one, that the text starts with.
+pub spec fn first_name(items: [Item], text: [u8], context: Context) -> (CustomerId, Int)? {
+  claim if result is some((_, size)) { 0 < size <= text.size }
+
+  if context.rest is some((owner, size)) and 0 < size <= text.size { return (owner, size) }
+  name_at_start(items, text, context.is_mid_word)
+}
+
+// A word starts afresh after a name, unless the rest of another follows.
+pub spec fn after_name(items: [Item], text: [u8], size: Int, context: Context) -> Context {
+  rest = matching.overlap(items, text, size, size, context.is_mid_word)
+  Context {
+    is_mid_word: rest is not none and matching.is_mid_word_at(text, size, context.is_mid_word),
+    rest,
+  }
+}
+
+// The marks of the name or the character that a text starts with, their size, and what they leave.
+// Whitespace before the rest of a name stays plain.
+pub spec fn first_step(items: [Item], text: [u8], context: Context) -> (List<Mark>, Int, Context) {
+  require not text.is_empty()
+  claim 0 < result.1 <= text.size
+
+  (owner, size) = first_name(items, text, context) else {
+    next = Context { is_mid_word: has_letter_at(text, 0, context.is_mid_word) }
+    return (plain_marks(text[..first_size(text)]), first_size(text), next)
+  }
+
+  start = if context.rest is none { 0 } else { matching.blank_size(text[..size]) }
+  name = Mark.name(owner, text[start..size])
+  (plain_marks(text[..start]) + [name], size, after_name(items, text, size, context))
+}
+
+// The marks of a text that has no tokens.
+pub spec fn name_marks(items: [Item], text: [u8], context: Context) -> [Mark] {
   decreases text.size
 
   if text.is_empty() { return [] }
-  if name_at_start(items, text, is_mid_word) is some((owner, size)) {
-    return [Mark.name(owner, text[..size])] + name_marks(items, text[size..], false)
-  }
-
-  size = first_size(text)
-  plain_marks(text[..size]) + name_marks(items, text[size..], has_letter_at(text, 0, is_mid_word))
+  (first, size, next) = first_step(items, text, context)
+  first + name_marks(items, text[size..], next)
 }
 
 // Where the first customer's token starts, or else the text's size.
@@ -43,40 +76,40 @@ pub spec fn first_token(roster: Roster, text: [u8]) -> Int {
 }
 
 // Tokens are found first, and names in the text between them.
-pub spec fn marks(roster: Roster, text: [u8], is_mid_word: Bool) -> [Mark] {
+pub spec fn marks(roster: Roster, text: [u8], context: Context) -> [Mark] {
   decreases text.size
 
   start = first_token(roster, text)
-  names = name_marks(roster.spellings.items(), text[..start], is_mid_word)
+  names = name_marks(roster.spellings.items(), text[..start], context)
   owner = roster.token_at(text, start) else return names
   end = start + token_size
-  names + [Mark.token(owner, text[start..end])] + marks(roster, text[end..], false)
+  names + [Mark.token(owner, text[start..end])] + marks(roster, text[end..], Context {})
 }
 
 // No listed name is left in the plain text, in any case or spacing, unless it has to be a whole
 // word.
-pub proof fn no_name_is_left(roster: Roster, text: [u8], name: [u8], at: Int, is_mid_word: Bool) {
+pub proof fn no_name_is_left(roster: Roster, text: [u8], name: [u8], at: Int, context: Context) {
   require spelled_by(roster.spellings.items(), name) is some(entry) and not entry.is_whole_word
   decreases text.size
-  claim not has_plain_at(marks(roster, text, is_mid_word), name, at)
+  claim not has_plain_at(marks(roster, text, context), name, at)
 
   start = first_token(roster, text)
-  names = name_marks(roster.spellings.items(), text[..start], is_mid_word)
-  no_name_is_left_between_tokens(roster.spellings.items(), text[..start], name, at, is_mid_word)
+  names = name_marks(roster.spellings.items(), text[..start], context)
+  no_name_is_left_between_tokens(roster.spellings.items(), text[..start], name, at, context)
   if roster.token_at(text, start) is not none {
-    no_name_is_left(roster, text[start + token_size..], name, at - names.size - 1, false)
+    no_name_is_left(roster, text[start + token_size..], name, at - names.size - 1, Context {})
   }
 }
 
 // Whatever is marked as a customer's name is one of that customer's spellings.
-pub proof fn no_name_is_mistaken(roster: Roster, text: [u8], is_mid_word: Bool) {
+pub proof fn no_name_is_mistaken(roster: Roster, text: [u8], context: Context) {
   decreases text.size
-  claim has_true_names(roster.spellings.items(), marks(roster, text, is_mid_word))
+  claim has_true_names(roster.spellings.items(), marks(roster, text, context))
 
   start = first_token(roster, text)
-  no_name_is_mistaken_between_tokens(roster.spellings.items(), text[..start], is_mid_word)
+  no_name_is_mistaken_between_tokens(roster.spellings.items(), text[..start], context)
   if roster.token_at(text, start) is not none {
-    no_name_is_mistaken(roster, text[start + token_size..], false)
+    no_name_is_mistaken(roster, text[start + token_size..], Context {})
   }
 }
 

@@ -111,6 +111,56 @@ pub spec fn name_at_start(items: [Item], text: [u8], is_mid_word: Bool) -> (Cust
   (try owner_of_first(items, text, size, is_mid_word), size)
 }
 
+// Whether a letter comes just before `at`. `was_mid_word` says that of the text's start.
+pub spec fn is_mid_word_at(text: [u8], at: Int, was_mid_word: Bool) -> Bool {
+  if at <= 0 { return was_mid_word }
+  before = is_mid_word_at(text, at - 1, was_mid_word)
+  if char_at(text, at - 1) is some(char) { continues_word(char, before) } else { before }
+}
+
+pub spec fn starts_inside_word(text: [u8], at: Int, was_mid_word: Bool) -> Bool {
+  is_mid_word_at(text, at, was_mid_word) and has_letter_at(text, at, true)
+}
+
+// The owner and the end of the longest name at `at` that neither starts nor ends inside a word.
+pub spec fn clean_name_at(
+  items: [Item],
+  text: [u8],
+  at: Int,
+  was_mid_word: Bool,
+) -> (CustomerId, Int)? {
+  if char_at(text, at) is none or starts_inside_word(text, at, was_mid_word) { return none }
+  (owner, size) = try name_at_start(items, text[at..], is_mid_word_at(text, at, was_mid_word))
+  if splits_word(text[at..], size) { none } else { (owner, at + size) }
+}
+
+// Of those that begin before `limit` and go on past `end`, the one that reaches furthest, and then
+// the earliest. This gives its owner, and the size of what it has after `end`.
+pub spec fn overlap(
+  items: [Item],
+  text: [u8],
+  limit: Int,
+  end: Int,
+  was_mid_word: Bool,
+) -> (CustomerId, Int)? {
+  claim if result is some((_, size)) { 0 < size <= text.size - end }
+
+  if limit <= 0 { return none }
+  earlier = overlap(items, text, limit - 1, end, was_mid_word)
+  (owner, reach) = clean_name_at(items, text, limit - 1, was_mid_word) else return earlier
+  if reach - end > (earlier?.1 else 0) { (owner, reach - end) } else { earlier }
+}
+
+// The size of the whitespace and the invisible characters at the start.
+pub spec fn blank_size(text: [u8]) -> Int {
+  decreases text.size
+  claim 0 <= result <= text.size
+
+  char = char_at(text, 0) else return 0
+  size = utf8_width(text[0])
+  if char.is_space() or is_invisible(char) { size + blank_size(text[size..]) } else { 0 }
+}
+
 // No more text could change which name this text starts with, if any.
 pub spec fn is_settled(items: [Item], text: [u8], is_mid_word: Bool) -> Bool {
   every whole: Stream {

@@ -1,7 +1,7 @@
 // Finds the names and tokens in each value of a record, and writes the record again for a reader.
 import ./clearance { Clearance }
 import ./escapes { Escaping }
-import ./marking { Mark, marks, plain_marks }
+import ./marking { Context, Mark, marks, plain_marks }
 import ./records { Record, byte_order_mark }
 import ./roster { Roster }
 import ./scanner { Piece, joined, marks_of }
@@ -20,7 +20,7 @@ spec fn part_of(record: [u8], start: Int, end: Int) -> [u8] {
 
 // What the rules for plain text find in a value, once it's decoded.
 spec fn marks_in(roster: Roster, value: Value, record: [u8]) -> [Mark] {
-  marks(roster, value.escaping().decoded(part_of(record, value.start, value.end)), false)
+  marks(roster, value.escaping().decoded(part_of(record, value.start, value.end)), Context {})
 }
 
 spec fn decoded_marks(piece: Piece, escaping: Escaping) -> [Mark] {
@@ -86,7 +86,7 @@ fn scan_record(roster: Roster, record: Record) -> ScannedRecord {
 // The decoded text is scanned, and then each piece gets back the escapes that it was written with.
 fn scan_value(roster: Roster, written: [u8], escaping: Escaping) -> List<Piece> {
   claim joined(result) == written
-  claim read_back(result, escaping) == marks(roster, escaping.decoded(written), false)
+  claim read_back(result, escaping) == marks(roster, escaping.decoded(written), Context {})
 
   if not escaping.may_be_in(written) {
     as_written = scanner.scan_all(roster, written)

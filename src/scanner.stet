@@ -2,8 +2,10 @@
 // stream is divided into chunks, since whatever the next chunk could change is held back.
 import ./decoding { Stream, read_char }
 import ./folding { continues_word }
-import ./marking { Mark, Progress, marks, plain_marks }
+import ./overlaps { State }
+import ./marking { Context, Mark, Progress, marks, plain_marks }
 import ./roster { CustomerId, Roster }
+import ./spellings { Match }
 import ./tokens { marker, token_size }
 
 part proofs/scanner
@@ -34,20 +36,17 @@ pub spec fn Piece.marks(self) -> [Mark] {
 
 pub spec fn marks_of(pieces: [Piece]) -> [Mark] { pieces.flat_map(piece => piece.marks()) }
 
-pub type Scanner {
-  held: List<u8> = [],
-  is_mid_word: Bool = false,  // Plain text that ends in a letter comes just before `held`.
-}
+pub type Scanner { held: List<u8> = [], state: State = State {} }
 
 // The marks that it has yet to give out, if `rest` is the rest of the stream.
 pub spec fn Scanner.owes(self, roster: Roster, rest: [u8]) -> [Mark] {
-  marks(roster, @held + rest, @is_mid_word)
+  marks(roster, @held + rest, @state.context())
 }
 
 pub fn Scanner.new() -> Scanner {
   claim every roster: Roster {
     every rest: Stream {
-      result.owes(roster, rest.bytes) == marks(roster, rest.bytes, false)
+      result.owes(roster, rest.bytes) == marks(roster, rest.bytes, Context {})
     }
   }
 
@@ -62,7 +61,7 @@ pub fn Scanner.push(edit self, roster: Roster, chunk: [u8]) -> List<Piece> {
   }
 
   @held.extend(chunk)
-  (pieces, used) = scan(roster, @held, false, edit @is_mid_word)
+  (pieces, used) = scan(roster, @held, false, edit @state)
   @held.remove_range(0, used)
   pieces
 }
@@ -74,47 +73,47 @@ pub fn Scanner.finish(take self, roster: Roster) -> List<Piece> {
   claim joined(result) == old @held
   claim marks_of(result) == (old self).owes(roster, [])
 
-  scan(roster, @held, true, edit @is_mid_word).0
+  scan(roster, @held, true, edit @state).0
 }
 
 pub fn scan_all(roster: Roster, text: [u8]) -> List<Piece> {
-  claim marks_of(result) == marks(roster, text, false) and joined(result) == text
+  claim marks_of(result) == marks(roster, text, Context {}) and joined(result) == text
 
   Scanner { held: text }.finish(roster)
 }
 
 // Returns the pieces, and how many bytes they cover. Tokens are found first, so that a name such as
 // Stan can't break one up.
-fn scan(roster: Roster, text: [u8], is_final: Bool, edit is_mid_word: Bool) -> (List<Piece>, Size) {
+fn scan(roster: Roster, text: [u8], is_final: Bool, edit state: State) -> (List<Piece>, Size) {
   claim has_exact_tokens(roster, result.0)
   claim result.1 <= text.size and joined(result.0) == text[..result.1]
   claim if is_final { result.1 == text.size }
   claim if is_final {
-    marks_of(result.0) == marks(roster, text, old is_mid_word)
+    marks_of(result.0) == marks(roster, text, (old state).context())
   } else {
-    progress(text, old is_mid_word, result.0, result.1, is_mid_word).is_right(roster)
+    progress(text, old state, result.0, result.1, state).is_right(roster)
   }
 
   var pieces = List<Piece>(), at: Size = 0
   while next_token(roster, text, at) is some((start, owner)) {
-    spec done = progress(text, old is_mid_word, pieces, at, is_mid_word)
+    spec done = progress(text, old state, pieces, at, state)
 
     invariant has_exact_tokens(roster, pieces) and at <= text.size and joined(pieces) == text[..at]
     invariant done.is_right(roster)
 
     proof marking.marks_next_token(roster, done, start)
-    _ = scan_names(roster, text[at..start], true, edit is_mid_word, edit pieces)
-    is_mid_word = false
+    _ = scan_names(roster, text[at..start], true, edit state, edit pieces)
+    state = State {}
     at = start + token_size
     pieces.push(Piece { kind: :token(owner), written: text[start..at] })
   }
 
-  spec before = pieces
-  spec done = progress(text, old is_mid_word, pieces, at, is_mid_word)
+  spec (before, state_before) = (pieces, state)
+  spec done = progress(text, old state, pieces, at, state)
   proof marking.tokens_shift(roster, text, at)
   rest = if is_final { text[at..] } else { safe_part(roster, text[at..]) }
-  used = scan_names(roster, rest, is_final, edit is_mid_word, edit pieces)
-  spec names = progress(rest, done.is_mid_word, pieces[before.size..], used, is_mid_word)
+  used = scan_names(roster, rest, is_final, edit state, edit pieces)
+  spec names = progress(rest, state_before, pieces[before.size..], used, state)
   prove marks_of(pieces) == done.marks + names.marks by {
     prove pieces == before + pieces[before.size..]
   }
@@ -178,39 +177,42 @@ fn scan_names(
   roster: Roster,
   text: [u8],
   is_final: Bool,
-  edit is_mid_word: Bool,
+  edit state: State,
   edit pieces: List<Piece>,
 ) -> Size {
   claim if has_exact_tokens(roster, old pieces) { has_exact_tokens(roster, pieces) }
   claim result <= text.size and joined(pieces) == joined(old pieces) + text[..result]
   claim if is_final { result == text.size }
   claim (old pieces).is_prefix_of(pieces)
-  claim progress(text, old is_mid_word, pieces[old pieces.size..], result, is_mid_word)
+  claim progress(text, old state, pieces[old pieces.size..], result, state)
     .is_right_on_names(roster.spellings.items(), is_final)
   claim if is_final {
     marks_of(pieces)
-      == marks_of(old pieces) + marking.name_marks(roster.spellings.items(), text, old is_mid_word)
+      == marks_of(old pieces)
+        + marking.name_marks(roster.spellings.items(), text, (old state).context())
   }
 
   var plain_start: Size = 0, at: Size = 0
   spec items = roster.spellings.items()
-  spec var done = progress(text, is_mid_word, [], 0, is_mid_word)
+  spec var done = progress(text, state, [], 0, state)
   while at < text.size {
-    spec given =
-      progress(text, old is_mid_word, pieces[old pieces.size..], plain_start, is_mid_word)
+    spec given = progress(text, old state, pieces[old pieces.size..], plain_start, state)
 
     invariant joined(pieces) == joined(old pieces) + text[..plain_start]
     invariant (old pieces).is_prefix_of(pieces) and done.is_right_on_names(items, is_final)
     invariant done
-      == given.advanced(plain_marks(text[plain_start..at]), at - plain_start, is_mid_word)
+      == given.advanced(plain_marks(text[plain_start..at]), at - plain_start, state.context())
 
-    found = roster.spellings.longest_at_start(text[at..], is_final, is_mid_word)
-    spec step = marking.first_step(items, text[at..], is_mid_word)
-    proof if found is not :undecided { marking.marks_one_step(items, done, is_final) }
+    found = match state.rest {
+      some(rest) => Match.found(rest.owner, rest.size)
+      none => roster.spellings.longest_at_start(text[at..], is_final, state.is_mid_word)
+    }
+
+    spec step = marking.first_step(items, text[at..], state.context())
     match found {
       :nothing => {
         char = read_char(text[at..], 0)
-        is_mid_word = char is some((letter, _)) and continues_word(letter, is_mid_word)
+        state.is_mid_word = char is some((letter, _)) and continues_word(letter, state.is_mid_word)
         prove step.0 == plain_marks(text[at..at + step.1])
         prove plain_marks(text[plain_start..at]) + step.0
           == plain_marks(text[plain_start..at + step.1])
@@ -218,20 +220,24 @@ fn scan_names(
       }
       :undecided => break
       :found(owner, size) => {
+        next = overlaps.after_name(roster.spellings, text[at..], size, is_final, state.is_mid_word)
+          else break
         end = at + size
-        add_plain(text[plain_start..at], edit pieces)
-        pieces.push(Piece { kind: :name(owner), written: text[at..end] })
-        is_mid_word = false
+        start = if state.rest is none { at } else { at + overlaps.blank_size(text[at..end]) }
+        add_plain(text[plain_start..start], edit pieces)
+        pieces.push(Piece { kind: :name(owner), written: text[start..end] })
+        state = next
         plain_start = end
         at = end
       }
     }
 
+    proof marking.marks_one_step(items, done, is_final)
     spec done = done.advanced(step.0, step.1, step.2)
   }
 
   add_plain(text[plain_start..at], edit pieces)
-  prove done == progress(text, old is_mid_word, pieces[old pieces.size..], at, is_mid_word)
+  prove done == progress(text, old state, pieces[old pieces.size..], at, state)
   proof if is_final { marking.marks_all_names(items, done) }
   prove pieces == old pieces + pieces[old pieces.size..]
   at

@@ -42,6 +42,31 @@ test "a whole word isn't found next to a letter" {
   expect scanned("AcmeIntel x{acme}Intel", size) == "<0:Acme><4:Intel> x[0]<4:Intel>"
 }
 
+fn scanned_for(names: [Str], text: Str, chunk_size: Int) -> Text {
+  var roster = Roster.new()
+  for owner, name in names { roster.spellings.add(name, owner) }
+  describe(pieces_of(roster, text, chunk_size))
+}
+
+test "of overlapping names, the one that reaches furthest wins, and then the earliest" {
+  size = each(1..12)
+  expect scanned_for(["A B C", "B C D", "C D E"], "a b c d e", size) == "<0:a b c> <2:d e>"
+  expect scanned_for(["A B C", "C D", "B C D"], "a b c d", size) == "<0:a b c> <2:d>"
+  expect scanned_for(["A B", "B C", "B C DE"], "a b c def", size) == "<0:a b> <1:c> def"
+  expect scanned_for(["A B", "B CD", "CD E"], "a b\u{200b}\n cd e", size)
+    == "<0:a b>\u{200b}\n <1:cd> <2:e>"
+}
+
+test "a word goes on where the rest of a name begins" {
+  expect scanned_for(["A B", "BC", "C D"], "a bc d", each(1..7)) == "<0:a b><1:c> d"
+}
+
+test "an endless chain of overlapping names isn't held back" {
+  var roster = Roster.new(), scanner = Scanner.new()
+  roster.spellings.add("77", 0)
+  expect scanner.push(roster, "7".repeat(100)).size == 98
+}
+
 test "only a letter that has a case makes a longer spelling give way" {
   size = each(1..40)
   expect scanned("Acme Corpé", size) == "<0:Acme> Corpé"

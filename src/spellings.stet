@@ -139,6 +139,19 @@ fn is_letter_at(text: [u8], at: Size, is_mid_word: Bool) -> Bool {
   read_char(text, at) is some((char, _)) and continues_word(char, is_mid_word)
 }
 
+// Whether the name in the text's first `size` bytes stops short of splitting a word. It's none if
+// that depends on text that hasn't arrived.
+pub fn ends_word(text: [u8], size: Size, is_final: Bool) -> Bool? {
+  name = text[..size].utf8() else panic("a name is whole characters")
+  var ends_in_letter = false
+  for char in name.char_list() { ends_in_letter = continues_word(char, ends_in_letter) }
+  if not ends_in_letter { return true }
+
+  next = skip_invisible(text, size)
+  if next == text.size and not is_final { return none }
+  not is_letter_at(text, next, true)
+}
+
 // Whether the match is the one that the rules pick for this text.
 pub spec fn Match.is_right_for(self, items: [Item], text: [u8], is_mid_word: Bool) -> Bool {
   match self {

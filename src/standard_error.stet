@@ -4,7 +4,7 @@ import exec
 import net
 import ./clearance { Clearance, masked }
 import ./job { Failure }
-import ./marking { marks }
+import ./marking { Context, marks }
 import ./roster { Roster }
 import ./scanner { Piece, marks_of }
 
@@ -30,7 +30,7 @@ pub fn StandardError.complain(self, roster: Roster, message: Str) {
 
 // Even the relay's own messages are masked, since an audience may be named after a customer.
 pub fn complaint(roster: Roster, message: Str) -> List<u8> {
-  claim result == "standins: ".bytes + masked(roster, marks(roster, message, false))
+  claim result == "standins: ".bytes + masked(roster, marks(roster, message, Context {}))
 
   "standins: ".bytes + clearance.mask(roster, message)
 }

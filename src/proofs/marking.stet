@@ -1,26 +1,26 @@
 // Lemmas that let a text be marked a part at a time.
 part of marking
 
-// The first `at` bytes of the text have been given these marks. `was_mid_word` is about the start
-// of the text, and `is_mid_word` about the rest.
+// The first `at` bytes of the text have been given these marks. `first_context` is about the start
+// of the text, and `context` about the rest.
 pub spec data Progress {
   text: List<u8>,
-  was_mid_word: Bool,
+  first_context: Context,
   marks: List<Mark>,
   at: Int,
-  is_mid_word: Bool,
+  context: Context,
 }
 
-pub spec fn Progress.advanced(self, more: [Mark], size: Int, is_mid_word: Bool) -> Progress {
-  Progress { ..self, marks: @marks + more, at: @at + size, is_mid_word }
+pub spec fn Progress.advanced(self, more: [Mark], size: Int, context: Context) -> Progress {
+  Progress { ..self, marks: @marks + more, at: @at + size, context }
 }
 
 // The marks are right whatever follows the text.
 pub spec fn Progress.is_right(self, roster: Roster) -> Bool {
   opaque
   0 <= @at <= @text.size and every rest: Stream {
-    marks(roster, @text + rest.bytes, @was_mid_word)
-      == @marks + marks(roster, @text[@at..] + rest.bytes, @is_mid_word)
+    marks(roster, @text + rest.bytes, @first_context)
+      == @marks + marks(roster, @text[@at..] + rest.bytes, @context)
   }
 }
 
@@ -29,8 +29,8 @@ pub spec fn Progress.is_right_on_names(self, items: [Item], is_final: Bool) -> B
   opaque
   0 <= @at <= @text.size and every whole: Stream {
     if (if is_final { whole.bytes == @text } else { is_clean_start(@text, whole.bytes) }) {
-      name_marks(items, whole.bytes, @was_mid_word)
-        == @marks + name_marks(items, whole.bytes[@at..], @is_mid_word)
+      name_marks(items, whole.bytes, @first_context)
+        == @marks + name_marks(items, whole.bytes[@at..], @context)
     }
   }
 }
@@ -40,34 +40,28 @@ proof fn rest_is_clean_start(text: [u8], whole: [u8], at: Int) {
   claim is_clean_start(text[at..], whole[at..])
 }
 
-// The marks of the name or the character that a text starts with, their size, and whether they
-// leave off mid-word.
-pub spec fn first_step(items: [Item], text: [u8], is_mid_word: Bool) -> (List<Mark>, Int, Bool) {
-  require not text.is_empty()
-  claim 0 < result.1 <= text.size
-  claim name_marks(items, text, is_mid_word)
-    == result.0 + name_marks(items, text[result.1..], result.2)
-
-  match name_at_start(items, text, is_mid_word) {
-    some((owner, size)) => ([Mark.name(owner, text[..size])], size, false)
-    none =>
-      (plain_marks(text[..first_size(text)]), first_size(text), has_letter_at(text, 0, is_mid_word))
+// No more text could change the first step.
+pub spec fn is_settled(items: [Item], text: [u8], context: Context) -> Bool {
+  not text.is_empty() and every whole: Stream {
+    if is_clean_start(text, whole.bytes) {
+      first_step(items, whole.bytes, context) == first_step(items, text, context)
+    }
   }
 }
 
 pub proof fn marks_one_step(items: [Item], done: Progress, is_final: Bool) {
   require 0 <= done.at < done.text.size, done.is_right_on_names(items, is_final)
-  require is_final or matching.is_settled(items, done.text[done.at..], done.is_mid_word)
+  require is_final or is_settled(items, done.text[done.at..], done.context)
 
-  spec step = first_step(items, done.text[done.at..], done.is_mid_word)
+  spec step = first_step(items, done.text[done.at..], done.context)
   spec next = done.advanced(step.0, step.1, step.2)
   claim next.is_right_on_names(items, is_final)
 
   unfold done.is_right_on_names(items, is_final)
   prove every whole: Stream {
     if (if is_final { whole.bytes == done.text } else { is_clean_start(done.text, whole.bytes) }) {
-      name_marks(items, whole.bytes, done.was_mid_word)
-        == next.marks + name_marks(items, whole.bytes[next.at..], next.is_mid_word)
+      name_marks(items, whole.bytes, done.first_context)
+        == next.marks + name_marks(items, whole.bytes[next.at..], next.context)
     }
   } by {
     if not is_final { rest_is_clean_start(done.text, whole.bytes, done.at) }
@@ -76,7 +70,7 @@ pub proof fn marks_one_step(items: [Item], done: Progress, is_final: Bool) {
 
 pub proof fn marks_all_names(items: [Item], done: Progress) {
   require done.is_right_on_names(items, true), done.at == done.text.size
-  claim done.marks == name_marks(items, done.text, done.was_mid_word)
+  claim done.marks == name_marks(items, done.text, done.first_context)
 }
 
 pub proof fn tokens_shift(roster: Roster, text: [u8], from: Int) {
@@ -98,19 +92,19 @@ pub spec fn marks_through_token(
   roster: Roster,
   text: [u8],
   start: Int,
-  is_mid_word: Bool,
+  context: Context,
 ) -> [Mark] {
   owner = roster.token_at(text, start) else return []
-  name_marks(roster.spellings.items(), text[..start], is_mid_word)
+  name_marks(roster.spellings.items(), text[..start], context)
     + [Mark.token(owner, text[start..start + token_size])]
 }
 
-proof fn marks_first_token(roster: Roster, text: [u8], rest: [u8], start: Int, is_mid_word: Bool) {
+proof fn marks_first_token(roster: Roster, text: [u8], rest: [u8], start: Int, context: Context) {
   require roster.token_at(text, start) is not none
   require every at in 0..start { roster.token_at(text, at) is none }
-  claim marks(roster, text + rest, is_mid_word)
-    == marks_through_token(roster, text, start, is_mid_word)
-      + marks(roster, text[start + token_size..] + rest, false)
+  claim marks(roster, text + rest, context)
+    == marks_through_token(roster, text, start, context)
+      + marks(roster, text[start + token_size..] + rest, Context {})
 
   tokens_stay(roster, text, rest)
   prove first_token(roster, text + rest) == start
@@ -124,17 +118,17 @@ pub proof fn marks_next_token(roster: Roster, done: Progress, start: Int) {
 
   spec (tail, offset) = (done.text[done.at..], start - done.at)
   spec next = done.advanced(
-    marks_through_token(roster, tail, offset, done.is_mid_word),
+    marks_through_token(roster, tail, offset, done.context),
     offset + token_size,
-    false,
+    Context {},
   )
   claim next.is_right(roster) and roster.token_at(tail, offset) == roster.token_at(done.text, start)
 
   prove every rest: Stream {
-    marks(roster, done.text + rest.bytes, done.was_mid_word)
-      == next.marks + marks(roster, done.text[next.at..] + rest.bytes, false)
+    marks(roster, done.text + rest.bytes, done.first_context)
+      == next.marks + marks(roster, done.text[next.at..] + rest.bytes, Context {})
   } by {
-    marks_first_token(roster, tail, rest.bytes, offset, done.is_mid_word)
+    marks_first_token(roster, tail, rest.bytes, offset, done.context)
   }
 }
 
@@ -143,8 +137,8 @@ pub proof fn marks_last_names(roster: Roster, done: Progress) {
   require every at in done.at..done.text.size { roster.token_at(done.text, at) is none }
 
   spec tail = done.text[done.at..]
-  claim marks(roster, done.text, done.was_mid_word)
-    == done.marks + name_marks(roster.spellings.items(), tail, done.is_mid_word)
+  claim marks(roster, done.text, done.first_context)
+    == done.marks + name_marks(roster.spellings.items(), tail, done.context)
 
   prove first_token(roster, tail) == tail.size
 }
@@ -181,11 +175,11 @@ proof fn marks_after_names(roster: Roster, text: [u8], names: Progress) {
   spec items = roster.spellings.items()
 
   require 0 <= names.at <= start
-  require name_marks(items, text[..start], names.was_mid_word)
-    == names.marks + name_marks(items, text[names.at..start], names.is_mid_word)
+  require name_marks(items, text[..start], names.first_context)
+    == names.marks + name_marks(items, text[names.at..start], names.context)
 
-  claim marks(roster, text, names.was_mid_word)
-    == names.marks + marks(roster, text[names.at..], names.is_mid_word)
+  claim marks(roster, text, names.first_context)
+    == names.marks + marks(roster, text[names.at..], names.context)
 
   tokens_shift(roster, text, names.at)
   prove first_token(roster, text[names.at..]) == start - names.at
@@ -196,14 +190,14 @@ pub proof fn marks_safe_names(roster: Roster, done: Progress, names: Progress) {
   require is_safe_part(roster, names.text, done.text[done.at..])
   require 0 <= names.at <= names.text.size <= done.text.size - done.at
   require names.is_right_on_names(roster.spellings.items(), false),
-    names.was_mid_word == done.is_mid_word
+    names.first_context == done.context
 
-  spec next = done.advanced(names.marks, names.at, names.is_mid_word)
+  spec next = done.advanced(names.marks, names.at, names.context)
   claim next.is_right(roster)
 
   prove every rest: Stream {
-    marks(roster, done.text + rest.bytes, done.was_mid_word)
-      == next.marks + marks(roster, done.text[next.at..] + rest.bytes, next.is_mid_word)
+    marks(roster, done.text + rest.bytes, done.first_context)
+      == next.marks + marks(roster, done.text[next.at..] + rest.bytes, next.context)
   } by {
     marks_after_names(roster, done.text[done.at..] + rest.bytes, names)
   }

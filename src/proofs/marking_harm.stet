@@ -2,8 +2,8 @@
 part of marking
 
 // Plain marks at the start come from the start of the text.
-proof fn plain_start_is_copied(items: [Item], text: [u8], start: [u8], is_mid_word: Bool) {
-  require has_plain_at(name_marks(items, text, is_mid_word), start, 0)
+proof fn plain_start_is_copied(items: [Item], text: [u8], start: [u8], context: Context) {
+  require has_plain_at(name_marks(items, text, context), start, 0)
   decreases text.size
   claim start.is_prefix_of(text)
 
@@ -11,7 +11,7 @@ proof fn plain_start_is_copied(items: [Item], text: [u8], start: [u8], is_mid_wo
     size = first_size(text)
 
     if size < start.size {
-      plain_start_is_copied(items, text[size..], start[size..], has_letter_at(text, 0, is_mid_word))
+      plain_start_is_copied(items, text[size..], start[size..], first_step(items, text, context).2)
     }
   }
 }
@@ -21,19 +21,19 @@ proof fn no_name_is_left_between_tokens(
   text: [u8],
   name: [u8],
   at: Int,
-  is_mid_word: Bool,
+  context: Context,
 ) {
   require spelled_by(items, name) is some(entry) and not entry.is_whole_word
   decreases text.size
-  claim not has_plain_at(name_marks(items, text, is_mid_word), name, at)
+  claim not has_plain_at(name_marks(items, text, context), name, at)
 
-  if not text.is_empty() and has_plain_at(name_marks(items, text, is_mid_word), name, at) {
-    (first, size, is_then_mid_word) = first_step(items, text, is_mid_word)
+  if not text.is_empty() and has_plain_at(name_marks(items, text, context), name, at) {
+    (first, size, next) = first_step(items, text, context)
     if at >= first.size {
-      no_name_is_left_between_tokens(items, text[size..], name, at - first.size, is_then_mid_word)
+      no_name_is_left_between_tokens(items, text[size..], name, at - first.size, next)
     } else if at == 0 {
-      plain_start_is_copied(items, text, name, is_mid_word)
-      matching.best_match_wins(items, text, name.size, is_mid_word)
+      plain_start_is_copied(items, text, name, context)
+      matching.best_match_wins(items, text, name.size, context.is_mid_word)
     } else {
       // A name can't start in the middle of a character.
       prove text[at] == name[0] and is_continuation_byte(text, at)
@@ -41,12 +41,12 @@ proof fn no_name_is_left_between_tokens(
   }
 }
 
-proof fn no_name_is_mistaken_between_tokens(items: [Item], text: [u8], is_mid_word: Bool) {
+proof fn no_name_is_mistaken_between_tokens(items: [Item], text: [u8], context: Context) {
   decreases text.size
-  claim has_true_names(items, name_marks(items, text, is_mid_word))
+  claim has_true_names(items, name_marks(items, text, context))
 
   if not text.is_empty() {
-    (first, size, is_then_mid_word) = first_step(items, text, is_mid_word)
-    no_name_is_mistaken_between_tokens(items, text[size..], is_then_mid_word)
+    (first, size, next) = first_step(items, text, context)
+    no_name_is_mistaken_between_tokens(items, text[size..], next)
   }
 }

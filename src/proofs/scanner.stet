@@ -8,12 +8,12 @@ proof fn tokens_have_markers(roster: Roster, text: [u8], from: Int) {
   }
 }
 
-spec fn progress(
-  text: [u8],
-  was_mid_word: Bool,
-  pieces: [Piece],
-  at: Int,
-  is_mid_word: Bool,
-) -> Progress {
-  Progress { text, was_mid_word, marks: marks_of(pieces), at, is_mid_word }
+spec fn progress(text: [u8], first: State, pieces: [Piece], at: Int, state: State) -> Progress {
+  Progress {
+    text,
+    first_context: first.context(),
+    marks: marks_of(pieces),
+    at,
+    context: state.context(),
+  }
 }
