@@ -27,3 +27,12 @@ test "a letter's case doesn't matter when an accent follows it" {
     expect exact_form(capitals + accent) == exact_form("{char}{accent}")
   }
 }
+
+test "each full-width form counts as its ASCII character, whatever follows it" {
+  after = each("", "b", " b", "\u{301}", "\u{307}", "\u{338}")
+  for code in 0xff01..=0xff5e {
+    wide = "a{Char(u32(code))}{after}"
+    expect key_of(wide) == key_of(unicode.nfkc(wide))
+    expect exact_form(wide) == exact_form(unicode.nfkc(wide))
+  }
+}

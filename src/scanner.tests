@@ -89,13 +89,20 @@ test "only what may become a name or a token is held back" {
   expect describe(scanner.push(sample_roster(), "an pay.\n")) == "<0:Acme> Can pay.\n"
 }
 
-const hyphens = "-\u{2010}\u{2011}\u{2012}\u{2013}\u{2014}\u{2015}\u{2212}"
-const apostrophes = "'’‘ʼ´`"
+// Each row has an ASCII character, and those that match it apart from its full-width form.
+const look_alikes: List<(Char, Text)> = [
+  ('-', "\u{2010}\u{2011}\u{2012}\u{2013}\u{2014}\u{2015}\u{2212}\u{2043}\u{fe58}\u{fe63}"),
+  ('\'', "’‘ʼ´`\u{2032}\u{201b}\u{2bb}"),
+  ('"', "“”„\u{201f}«»"),
+]
 
 fn in_capitals(text: Str) -> Text {
-  var plain = text.words().list().join(" ")
-  for hyphen in hyphens.chars { plain = plain.replace("{hyphen}", "-") }
-  for apostrophe in apostrophes.chars { plain = plain.replace("{apostrophe}", "'") }
+  var plain = ""
+  for char in text.words().list().join(" ").chars {
+    narrow = if char is '！'..='～' { unicode.nfkc("{char}").char_list()[0] } else { char }
+    plain.push_char(look_alikes.first_where(row => row.1.contains("{narrow}"))?.0 else narrow)
+  }
+
   unicode.nfd(unicode.upper(plain.replace("- ", "-")))
 }
 
@@ -256,6 +263,9 @@ table Symbol | text: Str  | other_form: Str {
   backtick   | "`"        | "ʼ"
   hyphen     | "-"        | "\u{2011}"
   wrapped    | "–\n"      | "-"
+  quote      | "“"        | "\u{ff02}"
+  wide       | "ｂ"       | "B"
+  wide_dash  | "－"       | "\u{fe63} "
   caseless   | "東"       | "東"
   digit      | "7"        | "7"
   period     | "."        | "."
@@ -309,8 +319,9 @@ test "the scanner agrees with the model on any names" (symbols: Symbols, excerpt
   }
 }
 
-test "each hyphen or apostrophe matches those of its kind, and no others" {
-  all = (hyphens + apostrophes + "_~\"").char_list()
+test "each hyphen, apostrophe or quote matches those of its kind, and no others" {
+  all = look_alikes.flat_map(row => "{row.0}{row.1}".char_list())
+    + "_~－＇\u{ff40}\u{ff02}".char_list()
   (listed_with, written_with) = (all[each(0..all.size)], all[each(0..all.size)])
   names = [Name { spelling: "a{listed_with}b", owner: 0, is_whole_word: false }]
   var roster = Roster.new()
