@@ -7,7 +7,7 @@
 
 ## Rules that must always hold
 1. No listed name or alias in the input reaches an analysis command, however it's divided between reads.
-   Within README.md's limits, no invisible character, kind of hyphen or accent lets one through. If the plan
+   Within README.md's limits, no invisible character, look-alike or accent lets one through. If the plan
    gives a format, that's a name within one value. The analysis gets no letter of a name that neither starts
    nor ends inside a word, whatever other name overlaps it.
 2. All of a customer's names get the same token in every run, and no other customer gets it.
@@ -51,7 +51,9 @@ Names
 - A space in a name matches 1 to 1,000 whitespace characters. Tabs, line breaks and page breaks among
   them are kept after the token. So are those after a hyphen in a name, where up to 1,000 whitespace
   characters don't count, in a spelling or in text.
-- U+2010 to U+2015 and U+2212 match `-`. ’, ‘, ʼ, ´ and the backtick match `'`.
+- U+2010 to U+2015, U+2043, U+2212, U+FE58 and U+FE63 match `-`. ’, ‘, ʼ, ´, the backtick, U+02BB, U+201B and
+  U+2032 match `'`. “, ”, „, ‟, « and » match `"`. Each full-width form, U+FF01 to U+FF5E, counts in a name as
+  its ASCII character. None of these counts as part of a token, or of a format's syntax.
 - Letters match if their capitals do, as with ß and ss, ﬁ and fi, or ı and i. İ matches i too, as in
   Turkish. A Greek iota subscript counts as a letter, as its capital is one.
 - A letter's accents (U+0300 to U+036F) don't count, and those on a name's last letter go with it. Other
@@ -63,6 +65,7 @@ Names
   before a further, separate accent on its last letter, which then stays.
 - With `whole_words`, a name doesn't match next to a letter that has a case. Digits and `_` don't count. Nor
   does the last letter of a name just before it, so with Target listed too, "targeting" has the whole word ING.
+  Signs that have a case, such as Ⓡ and ᵀ, do count.
 - Text that may be the start of a name or a token waits for more input, or for its end. So does a whole
   name if it ends in a letter, which an accent may follow, if invisible characters follow it, if the
   next character could rule it out, or if another name may have begun within it.

@@ -1,5 +1,5 @@
-// Folds characters, so that a name matches whatever its case, its accents, its kind of hyphen and
-// the invisible characters in it.
+// Folds characters, so that a name matches whatever its case, its accents, its width, its kind of
+// hyphen or quote and the invisible characters in it.
 import unicode
 import ./decoding { decoded }
 
@@ -8,13 +8,27 @@ pub inline fn fold(char: Char) -> Char {
   if is_ascii_letter(char) { return char.lower_ascii() }
   if char.is_space() { return ' ' }
   if is_hyphen(char) { return '-' }
-  if char is '’' | '‘' | 'ʼ' | '´' | '`' { '\'' } else { unicode.fold_char(char) }
+  if is_apostrophe(char) { return '\'' }
+  if char is '“' | '”' | '„' | '\u{201f}' | '«' | '»' { return '"' }
+  unicode.fold_char(narrowed(char))
+}
+
+// The ASCII character for a full-width form.
+inline fn narrowed(char: Char) -> Char {
+  if char is '\u{ff01}'..='\u{ff5e}' { Char(u32(Int(char) - 0xfee0)) } else { char }
 }
 
 // Most characters are these, so they're tried first.
 inline fn is_ascii_letter(char: Char) -> Bool { Int(char) < 0x80 and u8(Int(char)).is_letter() }
 
-inline fn is_hyphen(char: Char) -> Bool { char is '-' | '\u{2010}'..='\u{2015}' | '\u{2212}' }
+inline fn is_hyphen(char: Char) -> Bool {
+  narrowed(char) is '-' | '\u{2010}'..='\u{2015}' | '\u{2043}' | '\u{2212}' | '\u{fe58}'
+    | '\u{fe63}'
+}
+
+inline fn is_apostrophe(char: Char) -> Bool {
+  narrowed(char) is '\'' | '’' | '‘' | 'ʼ' | '´' | '`' | '\u{2bb}' | '\u{201b}' | '\u{2032}'
+}
 
 // The first of these is the soft hyphen.
 pub inline fn is_invisible(char: Char) -> Bool {
@@ -45,7 +59,7 @@ fn has_case(char: Char) -> Bool {
   }
 }
 
-// In any script. ʼ isn't one, as it folds to an apostrophe.
+// In any script. ʼ and the ʻokina aren't, as they fold to an apostrophe.
 inline fn is_letter(char: Char) -> Bool { is_ascii_letter(char) or unicode.is_letter(fold(char)) }
 
 // A mark that doesn't count when it's on a letter. The iota subscript folds to a letter itself.
@@ -65,7 +79,7 @@ fn decomposed_capitals(text: Str) -> List<Char> {
   var chars = List<Char>(), follows_i = false
   for char in unicode.nfd(unicode.upper(text)).chars {
     if not (follows_i and char == '\u{307}') { chars.push(char) }
-    follows_i = char == 'I'
+    follows_i = narrowed(char) == 'I'
   }
 
   chars
