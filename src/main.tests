@@ -1,6 +1,7 @@
 // These tests run the real main on a simulated machine.
 import codec
 import exec { Script, ScriptStep }
+import io
 import tasks
 import server/scenarios { CommandResult, read_file, run_command, start_command, write_file }
 import ./tokens
@@ -1136,4 +1137,28 @@ test "a look-alike character is no part of a token, or of a table's syntax" {
     results,
     listed: "results, line 1: damaged token {acme()[8..26]}\n",
   )
+}
+
+test "a run whose folder is moved finishes there, and leaves the next run's files alone" {
+  with_tool(() => {
+    script("first", [:read_to_end, :stderr("saw {acme()}\n")])
+    script("legal-report", [:read_to_end, :stdout("the first report")])
+    first = start_command(arguments)
+    _ = tasks.sleep(1s)
+    io.rename("out", "old")
+
+    write_file("next.json", sample_plan.replace("first", "next").replace("legal-report", "half"))
+    script("next", [:read_to_end], code: 1)
+    script("half", [:stdout("half a report"), :read_to_end])
+    next = start_command("--plan next.json --key key --out out")
+    _ = tasks.sleep(1s)
+
+    first.close_input()
+    expect first.wait_for_exit(1s) == 0
+    next.close_input()
+    expect next.wait_for_exit(5s) == 1
+    expect read_file("out/legal.out") is none and read_file("out/legal.err") is none
+    expect read_file("old/legal.out") == "the first report"
+    expect read_file("old/legal.err") == "saw Acme Corp\n"
+  })
 }

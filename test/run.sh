@@ -168,3 +168,23 @@ plan '"echo first >&2; flock Acme/legal.err sh -c '\''echo second >&2; sleep 11'
 "$PROGRAM" --plan plan.json --key key --out Acme < /dev/null 2> stderr
 holds stderr "$(printf 'first\nsecond')"
 holds Acme/legal.err "$(printf 'first\nsecond')"
+
+echo "a run finishes in its own folder, if that's moved or a link to it is changed"
+for change in 'mv out old' 'rm out'; do
+  rm -rf out old
+  [ "$change" = 'mv out old' ] || { mkdir old; ln -s old out; }
+  others='mkdir out; echo other | tee out/legal.partial > out/legal.err'
+  plan "\"cat > seen; $change; $others; cat seen >&2; cat seen\""
+  echo Acme | relay 0
+  holds old/legal.out 'Acme Corp'
+  holds old/legal.err 'Acme Corp'
+  test "$(cat out/* | xargs)" = 'other other'
+  test ! -e out/legal.out
+done
+
+echo "an error file that someone else makes is replaced, and gets no name"
+plan '"echo other > theirs; chmod 666 theirs; ln theirs out/legal.err; cat >&2"'
+echo Acme | relay 0
+holds theirs other
+holds out/legal.err 'Acme Corp'
+test "$(stat -c %a out/legal.err)" = 600
