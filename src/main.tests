@@ -1,7 +1,9 @@
 // These tests run the real main on a simulated machine.
 import codec
 import exec { Script, ScriptStep }
+import file_details
 import io
+import sim
 import tasks
 import server/scenarios { CommandResult, read_file, run_command, start_command, write_file }
 import ./tokens
@@ -1160,5 +1162,51 @@ test "a run whose folder is moved finishes there, and leaves the next run's file
     expect read_file("out/legal.out") is none and read_file("out/legal.err") is none
     expect read_file("old/legal.out") == "the first report"
     expect read_file("old/legal.err") == "saw Acme Corp\n"
+  })
+}
+
+// Puts someone else's file at `path`. It's also named "theirs", wherever that path goes later.
+fn plant(path: Path) {
+  io.remove(path)
+  file_details.make_hard_link("theirs", path)
+}
+
+test "whenever others change the folder, a run writes to and saves only its own files" {
+  (operation, is_moved) = (each(1..=150), each(false, true))
+  with_tool(() => {
+    script("first", [:stderr("saw {acme()}\n"), :sleep(1s), :stderr("done\n")])
+    script("legal-report", [:read_to_end, :stdout("ours")])
+    write_file("theirs", "theirs")
+    io.make_folders("out")
+    (result, change) = sim.pause_at_file_operation(
+      operation,
+      1m,
+      () => run_command(arguments),
+      _ => {
+        if is_moved {
+          io.rename("out", "old")
+          io.make_folders("out")
+          plant("out/legal.partial")
+        }
+
+        plant("out/legal.err")
+      },
+    )
+
+    if operation == 150 { expect change is none }  // So no operation was left out.
+    saved = ["old", "out"].filter_map(folder => read_file("{folder}/legal.out"))
+    expect read_file("theirs") == "theirs"
+    expect saved == ["ours"] or (saved.is_empty() and result.exit_code == 1 and not is_moved)
+  })
+}
+
+test "a report isn't saved if someone else's file has taken its place" {
+  with_tool(() => {
+    relay = start_command(arguments)
+    _ = tasks.sleep(1s)
+    write_file("theirs", "theirs")
+    plant("out/legal.partial")
+    relay.close_input()
+    expect relay.wait_for_exit(5s) == 1 and read_file("out/legal.out") is none
   })
 }

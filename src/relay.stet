@@ -1,4 +1,5 @@
 // One run: the analysis, and the reports that its results fan out to.
+import exec
 import io
 import system
 import tasks
@@ -31,6 +32,19 @@ pub fn run(plan: Plan, folder: Path) -> Outcome {
   claim before Scanner.push(_, roster, _) { identical(roster, plan.roster) }
   claim before Scanner.finish(_, roster) { identical(roster, plan.roster) }
   claim before clearance.Clearance.render(_, roster, _, _) { identical(roster, plan.roster) }
+
+  // A path can come to mean another folder, so files are only reached through one that's open.
+  claim never uses files except [
+    exec.start,
+    io.Folder.create_new,
+    io.Folder.remove,
+    io.Folder.rename,
+    io.Folder.stat,
+    io.Folder.sync,
+    io.File.add,
+    io.File.stat,
+    io.File.sync,
+  ]
 
   // The input is read in the plan's format.
   claim before analysis.run(_, format, _, _) { format == plan.input_format }
