@@ -29,6 +29,7 @@
 12. Nothing of a bad record, or after it, is passed on, and the run saves no NAME.out.
 13. Adding or changing a code name changes no token, and nothing that the analysis is sent.
 14. A plan with no code names gives the same answers as it did before there were any, as fast.
+15. A run never saves another run's report, or writes into a NAME.err that it didn't make.
 
 ## Other rules
 Names
@@ -133,7 +134,10 @@ Commands
 
 Files
 - What the relay creates is private to its user. One run at a time can use an output folder, and it
-  begins by removing its audiences' earlier files.
+  begins by removing its audiences' earlier files. It finishes in that folder, even if the folder is moved or
+  a link to it is changed.
+- NAME.err is made at the first error output. If someone else's file has that name when there's more to write,
+  it's replaced. If their file has taken the place of NAME.partial, the run fails.
 - A key file needs at least 16 bytes, apart from surrounding whitespace. A new one has 32 random bytes,
   in hex.
 - Error output is passed on in whole lines, with a line break added to an unfinished last one. One of

@@ -1,6 +1,7 @@
 // Passes the commands' error output on, under the same rules as the results.
-import io
+import semaphore
 import tasks
+import ./error_files { Turns }
 import ./job { Failure, Job }
 import ./listing { Listing }
 import ./marking
@@ -18,12 +19,14 @@ pub fn relay(roster: Roster, chain: [Job], reports: [Report], stderr: StandardEr
     any each in chain { identical(job, each) }
   }
 
-  (has_findings, _) = tasks.all(
-    () => tasks.map(chain, job => relay_from_analysis(roster, job, reports, stderr)),
-    () => tasks.map(reports, report => relay_from_report(roster, report)),
-  )
+  with Turns = semaphore.Semaphore.new(1) {
+    (has_findings, _) = tasks.all(
+      () => tasks.map(chain, job => relay_from_analysis(roster, job, reports, stderr)),
+      () => tasks.map(reports, report => relay_from_report(roster, report)),
+    )
 
-  has_findings.has(true)
+    has_findings.has(true)
+  }
 }
 
 // Every audience gets a copy, and the relay's own error output gets one with no names.
@@ -46,7 +49,7 @@ fn relay_from_report(roster: Roster, report: Report) {
   claim before Report.log_errors(reader, _, _) { identical(reader, report) }
   claim never uses Stdout
   claim never uses Net.write
-  claim never uses Log except [io.append_lines]
+  claim never uses Log
 
   read_lines(roster, report.job, lines => report.log_errors(roster, lines))
 }

@@ -91,17 +91,15 @@ claim never uses Log except [
   cli.read,
   cli.report,
   io.report,
-  io.lock,
-  io.append_lines,
+  io.Folder.lock,
 ]
 
 // A wait for a lock that has no end would log the path, which can have a secret name.
-claim before io.append_lines(_, _, _, wait) { wait != forever }
-claim before io.lock(_, wait, _) { wait != forever }
+claim before io.Folder.lock(_, wait, _) { wait != forever }
 
 // Only `relay.relay` saves a report as complete, and its claim says when.
 claim never uses Report.publish except [relay.relay]
-claim never uses io.rename except [Report.publish]
+claim never uses io.Folder.rename except [Report.publish]
 
 // Runs standard input through a chain of analysis commands, with tokens in place of secret names.
 // Each audience's report command then gets the results, with the names that it may see.
@@ -116,9 +114,9 @@ Options is cli.Cli {
   plan as "--plan FILE", key as "--key FILE", out as "--out FOLDER"
 }
 
-fn run(plan_file: Path, key_file: Path, folder: Path) -> u8 {
+fn run(plan_file: Path, key_file: Path, out: Path) -> u8 {
   plan = setup.load_plan(plan_file, key_file)
-  _lock = setup.claim_folder(folder, plan, [plan_file, key_file])
+  (folder, _lock) = setup.claim_folder(out, plan, [plan_file, key_file])
 
   // A signal cancels the relay, which then needs long enough to stop its commands.
   (outcome, received) =

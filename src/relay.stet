@@ -22,7 +22,7 @@ pub table Outcome | exit_code: u8 {
   listed_tokens   | 3  // The reports are complete, but a token was damaged or invented.
 }
 
-pub fn run(plan: Plan, folder: Path) -> Outcome {
+pub fn run(plan: Plan, folder: io.Folder) -> Outcome {
   // Each report is for one of the plan's audiences, and names are found and shown by its roster.
   claim before Report.start(_, audience) {
     any each in plan.audiences { identical(audience, each) }
@@ -60,10 +60,10 @@ fn complain_at_end(roster: Roster, message: Str) {
   Log.line(system.unquoted_line(standard_error.complaint(roster, message).utf8_lossy()))
 }
 
-fn start_and_relay(plan: Plan, folder: Path) -> Outcome {
+fn start_and_relay(plan: Plan, folder: io.Folder) -> Outcome {
   // Such a write blocks every task while nobody reads it, and then no command could be stopped.
   // StandardError claims that it only makes one if it has no stream.
-  claim never uses Log except [io.append_lines, StandardError.print, StandardError.complain]
+  claim never uses Log except [StandardError.print, StandardError.complain]
   claim never uses Stdout except [io.write_stdout]
 
   stderr = StandardError.open()

@@ -1,6 +1,7 @@
 // One audience's report command, and its files in the output folder.
 import io
 import ./clearance { Clearance }
+import ./error_files
 import ./job { Failure, Job }
 import ./plan { Audience }
 import ./rewriting { ScannedRecord }
@@ -8,35 +9,44 @@ import ./roster { Roster }
 import ./scanner { Piece, marks_of }
 
 // A report is written to `partial`, and only gets its real name once it's known to be complete.
-pub data Files { partial: Path, complete: Path, errors: Path }
+pub data Files { partial: Text, complete: Text, errors: Text }
 
-pub fn files_of(folder: Path, audience: Audience) -> Files {
+pub fn files_of(audience: Audience) -> Files {
   Files {
-    partial: "{folder}/{audience.name}.partial",
-    complete: "{folder}/{audience.name}.out",
-    errors: "{folder}/{audience.name}.err",
+    partial: "{audience.name}.partial",
+    complete: "{audience.name}.out",
+    errors: "{audience.name}.err",
   }
 }
 
-pub fn Files.all(self) -> List<Path> { [@partial, @complete, @errors] }
+pub fn Files.all(self) -> List<Text> { [@partial, @complete, @errors] }
 
-pub type Report { pub readonly job: Job, clearance: Clearance, files: Files, partial: io.File }
+pub type Report {
+  pub readonly job: Job,
+  clearance: Clearance,
+  folder: read io.Folder,
+  files: Files,
+  partial: io.File,
+}
 
-pub fn Report.start(folder: Path, audience: Audience) -> Report {
+pub fn Report.start(folder: io.Folder, audience: Audience) -> Report {
   // The command, the clearance and the files are all this one audience's.
   claim if succeeds {
     identical(result.clearance, audience.clearance)
-      and identical(result.files, files_of(folder, audience))
+      and identical(result.files, files_of(audience))
       and any Job.start(_, command) returned job {
         command == audience.report and identical(job, result.job)
       }
   }
 
   label = "the report for {audience.name}"
-  files = files_of(folder, audience)
-  partial = io.create_new(files.partial, replacing: none) catch e { fail save_failure(label, e) }
+  files = files_of(audience)
+  partial = folder.create_new(files.partial, replacing: none) catch e {
+    fail save_failure(label, e)
+  }
+
   job = Job.start(label, audience.report)
-  Report { job, clearance: audience.clearance, files, partial }
+  Report { job, clearance: audience.clearance, folder, files, partial }
 }
 
 // A report may stop reading early. Its exit code then says whether it succeeded.
@@ -81,31 +91,34 @@ pub fn Report.save_output(self) {
 }
 
 pub fn Report.log_errors(self, roster: Roster, lines: [Piece]) {
-  claim before io.append_lines(file, bytes, header, wait) {
-    identical(file, @files.errors)
-      and header.is_empty()
-      and wait != forever
+  claim before error_files.append(folder, name, bytes) {
+    identical(folder, @folder)
+      and name == @files.errors
       and bytes == @clearance.view(roster, marks_of(lines))
   }
 
-  claim never uses files except [io.append_lines]
+  claim never uses files except [error_files.append]
 
-  io.append_lines(@files.errors, @clearance.render(roster, lines), wait: 24h) catch e {
+  error_files.append(@folder, @files.errors, @clearance.render(roster, lines)) catch e {
     fail save_failure("the errors of {@job.label}", e)
   }
 }
 
 pub fn Report.publish(self) {
   // It's on the disk before it gets its name, so a power cut can't leave a part under that.
-  claim before io.rename(from, to, _) {
-    identical(from, @files.partial)
-      and identical(to, @files.complete)
+  claim before io.Folder.rename(folder, from, to, _, into) {
+    identical(folder, @folder)
+      and into is none
+      and from == @files.partial
+      and to == @files.complete
       and any io.File.sync(file) returned _ { identical(file, @partial) }
   }
 
   {
     @partial.sync()
-    io.rename(@files.partial, @files.complete)
+    if not error_files.has_name(@partial, @folder, @files.partial) { fail @partial.error(:changed) }
+
+    @folder.rename(@files.partial, @files.complete)
   } catch e {
     fail save_failure(@job.label, e)
   }

@@ -43,22 +43,22 @@ fn make_key(file: Path) {
   Log.line("standins: made a new key. Keep it to get the same tokens next time")
 }
 
-// Takes the folder for this run, and removes the files that it will write, so that an earlier run's
-// report can't be taken for this one's. `inputs` are files that it mustn't replace.
-pub fn claim_folder(folder: Path, plan: Plan, inputs: [Path]) -> io.Lock {
+// Opens the folder and takes it for this run, and removes the files that it will write, so that an
+// earlier run's report can't be taken for this one's. `inputs` are files that it mustn't replace.
+pub fn claim_folder(path: Path, plan: Plan, inputs: [Path]) -> (io.Folder, io.Lock) {
   {
-    io.make_folders(folder)
-    lock = io.lock("{folder}/", 0s) catch io.Error { reason: :busy, .. } {
+    folder = io.Folder.open_or_create(path)
+    lock = folder.lock(0s) catch io.Error { reason: :busy, .. } {
       fail BadSetup { message: "another run is using the output folder" }
     }
 
-    outputs = plan.audiences.flat_map(audience => report.files_of(folder, audience).all())
-    if outputs.any(output => inputs.any(input => io.is_same_file(output, input))) {
+    names = plan.audiences.flat_map(audience => report.files_of(audience).all())
+    if names.any(name => inputs.any(input => io.is_same_file("{path}/{name}", input))) {
       fail BadSetup { message: "a report would replace the plan or the key" }
     }
 
-    for output in outputs { io.remove(output) }
-    lock
+    for name in names { folder.remove(name) }
+    (folder, lock)
   } catch io.Error(e) {
     fail BadSetup { message: "can't use the output folder: {e.reason}" }
   }
