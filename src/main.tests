@@ -1210,3 +1210,16 @@ test "a report isn't saved if someone else's file has taken its place" {
     expect relay.wait_for_exit(5s) == 1 and read_file("out/legal.out") is none
   })
 }
+
+test "a name in the relay's own words or numbers stays as it is" {
+  with_tool(() => {
+    use_customers("""
+      "customers": [\{"name": "Acme Corp", "code_name": "Customer A"}, \{"name": "Tom"},
+                    \{"name": "LINE"}, \{"name": "Globex", "aliases": ["2"]}], "records": "csv"
+      """)
+    result = run_command(arguments, input: "Acme Corp,5\nGlobex\n")
+    expect result.exit_code == 1
+      and result.stderr.contains("audience 2 gets the token of customer 1")
+    expect result.stderr.contains("standins: input, line 2: the record has")
+  })
+}
