@@ -1223,3 +1223,26 @@ test "a name in the relay's own words or numbers stays as it is" {
     expect result.stderr.contains("standins: input, line 2: the record has")
   })
 }
+
+test "whichever of a message's words is a name, only the audience that it quotes is hidden" {
+  with_tool(() => {
+    var input = ""
+    match each(0..4) {
+      0 => input = "?,?\n?\n"
+      1 => script("first", [], code: 7)
+      2 => script("bank-report", [:read_to_end], code: 4)
+      else => script("first", [:stdout("\"")])
+    }
+
+    fields = `"records": "csv", "customers": [{"name": "Globex"}, {"name": "Acme",`
+      + ` "code_name": "Globex!"}]`
+    use_customers(fields)
+    usual = run_command(arguments, input: input).stderr
+    expect usual.lines().size == 2  // A warning and a failure.
+    for word in Set.of(usual.words().list()) {
+      use_customers(fields.replace("}]", "}, \{\"name\": \"{word}\", \"whole_words\": true}]"))
+      expect run_command(arguments, input: input).stderr
+        == if word == "bank" { usual.replace(word, token_for(word)) } else { usual }
+    }
+  })
+}
