@@ -30,6 +30,8 @@
 13. Adding or changing a code name changes no token, and nothing that the analysis is sent.
 14. A plan with no code names gives the same answers as it did before there were any, as fast.
 15. A run never saves another run's report, or writes into a NAME.err that it didn't make.
+16. The relay's own words never give a listed name away. A message's words and numbers stay as they are,
+    even if one is a name, and names are hidden in what it quotes, which is only ever an audience's name.
 
 ## Other rules
 Names
@@ -113,7 +115,6 @@ Records
 - In a restored name, JSON's control characters are U+0000 to U+001F. They're written as `\b`, `\t`, `\n`,
   `\f` and `\r`, or else as in `\u001f`.
 - A name or a token that isn't replaced for a reader keeps its escapes, and its number stays a number.
-- The message for a bad record is masked like any other, so an alias that's a number can hide its line.
 - A record waits for its line end. Those before a bad one are passed on, and their bad tokens are listed.
 - Input isn't checked once the first command has stopped reading. So after `head`, a bad record only fails
   the run if the relay got that far.

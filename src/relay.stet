@@ -24,8 +24,8 @@ pub table Outcome | exit_code: u8 {
 
 pub fn run(plan: Plan, folder: io.Folder) -> Outcome {
   // Each report is for one of the plan's audiences, and names are found and shown by its roster.
-  claim before Report.start(_, audience) {
-    any each in plan.audiences { identical(audience, each) }
+  claim before Report.start(roster, _, audience) {
+    identical(roster, plan.roster) and any each in plan.audiences { identical(audience, each) }
   }
 
   claim before analysis.send_masked_input(roster, _) { identical(roster, plan.roster) }
@@ -50,15 +50,13 @@ pub fn run(plan: Plan, folder: io.Folder) -> Outcome {
   claim before analysis.run(_, format, _, _) { format == plan.input_format }
 
   start_and_relay(plan, folder) catch e {
-    complain_at_end(plan.roster, e.message)
+    complain_at_end(e.message)
     :failed
   }
 }
 
 // No command is running by now, so this may block. Unlike `complain`, it works after a signal.
-fn complain_at_end(roster: Roster, message: Str) {
-  Log.line(system.unquoted_line(standard_error.complaint(roster, message).utf8_lossy()))
-}
+fn complain_at_end(message: Str) { Log.line("standins: {system.unquoted_line(message)}") }
 
 fn start_and_relay(plan: Plan, folder: io.Folder) -> Outcome {
   // Such a write blocks every task while nobody reads it, and then no command could be stopped.
@@ -67,10 +65,10 @@ fn start_and_relay(plan: Plan, folder: io.Folder) -> Outcome {
   claim never uses Stdout except [io.write_stdout]
 
   stderr = StandardError.open()
-  for warning in plan.warnings { stderr.complain(plan.roster, warning) }
+  for warning in plan.warnings { stderr.complain(warning) }
 
   chain = analysis.start(plan.analysis)
-  reports = plan.audiences.map(audience => Report.start(folder, audience))
+  reports = plan.audiences.map(audience => Report.start(plan.roster, folder, audience))
 
   // A failure mustn't cancel the reading of error output, which is what explains it.
   (outcome, errors_have_findings) = tasks.all(
@@ -81,7 +79,7 @@ fn start_and_relay(plan: Plan, folder: io.Folder) -> Outcome {
         BadRecord(bad) => bad.message
       }
 
-      if not tasks.is_canceled() { stderr.complain(plan.roster, message) }
+      if not tasks.is_canceled() { stderr.complain(message) }
       Outcome.failed
     },
     () => error_output.relay(plan.roster, chain, reports, stderr),
@@ -94,12 +92,12 @@ fn start_and_relay(plan: Plan, folder: io.Folder) -> Outcome {
 fn relay(plan: Plan, chain: [Job], reports: [Report], stderr: StandardError) -> Outcome {
   claim before Report.publish(report) {
     fan_out returned _
-      and any wait_for_report(_, waited, _) returned true { identical(waited, report) }
+      and any wait_for_report(waited, _) returned true { identical(waited, report) }
   }
 
   (has_findings, successes) = tasks.all(
     () => fan_out(plan, chain, reports),
-    () => tasks.map(reports, report => wait_for_report(plan.roster, report, stderr)),
+    () => tasks.map(reports, report => wait_for_report(report, stderr)),
   )
 
   for at, report in reports {
@@ -228,7 +226,7 @@ fn offer_records(roster: Roster, results: [Record], reports: [Report], edit list
 }
 
 // Returns whether it succeeded.
-fn wait_for_report(roster: Roster, report: Report, stderr: StandardError) -> Bool {
+fn wait_for_report(report: Report, stderr: StandardError) -> Bool {
   claim if succeeds and result {
     Report.save_output returned _
       and any Job.wait(job) returned ending { identical(job, report.job) and ending is :exited(0) }
@@ -236,7 +234,7 @@ fn wait_for_report(roster: Roster, report: Report, stderr: StandardError) -> Boo
 
   (_, ending) = tasks.all(() => report.save_output(), () => report.job.wait())
   report.job.check(ending, was_cut_off: false) catch e {
-    stderr.complain(roster, e.message)
+    stderr.complain(e.message)
     return false
   }
 

@@ -29,7 +29,7 @@ pub type Report {
   partial: io.File,
 }
 
-pub fn Report.start(folder: io.Folder, audience: Audience) -> Report {
+pub fn Report.start(roster: Roster, folder: io.Folder, audience: Audience) -> Report {
   // The command, the clearance and the files are all this one audience's.
   claim if succeeds {
     identical(result.clearance, audience.clearance)
@@ -39,7 +39,8 @@ pub fn Report.start(folder: io.Folder, audience: Audience) -> Report {
       }
   }
 
-  label = "the report for {audience.name}"
+  // An audience may be named after a customer. This is all that any message quotes.
+  label = "the report for {clearance.mask(roster, audience.name).utf8_lossy()}"
   files = files_of(audience)
   partial = folder.create_new(files.partial, replacing: none) catch e {
     fail save_failure(label, e)

@@ -4,7 +4,6 @@ import exec
 import net
 import ./clearance { Clearance, masked }
 import ./job { Failure }
-import ./marking { Context, marks }
 import ./roster { Roster }
 import ./scanner { Piece, marks_of }
 
@@ -22,17 +21,12 @@ pub fn StandardError.print(self, roster: Roster, lines: [Piece]) {
 }
 
 // For a warning, or a run that has already failed. There's nowhere else to say so if this is lost.
-pub fn StandardError.complain(self, roster: Roster, message: Str) {
-  claim before StandardError.write(_, bytes) { bytes == concat([complaint(roster, message), "\n"]) }
+// A message isn't masked, since a token among words that the reader knows would give its name away.
+// So whatever it quotes has to be masked already.
+pub fn StandardError.complain(self, message: Str) {
+  claim before StandardError.write(_, bytes) { bytes == concat(["standins: ", message, "\n"]) }
 
-  @write(concat([complaint(roster, message), "\n"])) catch _ {}
-}
-
-// Even the relay's own messages are masked, since an audience may be named after a customer.
-pub fn complaint(roster: Roster, message: Str) -> List<u8> {
-  claim result == "standins: ".bytes + masked(roster, marks(roster, message, Context {}))
-
-  "standins: ".bytes + clearance.mask(roster, message)
+  @write(concat(["standins: ", message, "\n"])) catch _ {}
 }
 
 fn StandardError.write(self, bytes: [u8]) {
