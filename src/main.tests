@@ -1246,3 +1246,24 @@ test "whichever of a message's words is a name, only the audience that it quotes
     }
   })
 }
+
+test "no name is found in a bad token's first word or in a customer's digits, except in the input" {
+  with_tool(() => {
+    use_customers("""
+      "customers": [\{"name": "Acme Corp"}, \{"name": "Stan"}, \{"name": "Globex",
+                    "whole_words": true, "aliases": ["561398"], "code_name": "Project Owl"}]
+      """)
+    (damaged, stan) = (acme().lower_ascii(), token_for("Stan"))
+    printed = "{damaged} renews\nSTANDIN and Stan, account 561398\n"
+    script("first", [:read_to_end, :stdout(printed), :sleep(1s), :stderr(printed)])
+    listed = ["results", "errors of analysis 1"].map(
+      source => "{source}, line 1: damaged token {damaged}\n{source}, line 2: damaged token STANDIN\n"
+    )
+    shown = "{damaged} renews\nSTANDIN and {stan}, account "
+    expect run_command(arguments, input: "standin 561398\n")
+      == CommandResult { exit_code: 3, stdout: listed.join(""), stderr: "{shown}{globex()}\n" }
+    expect input_of("first") == "{stan}din {globex()}\n"
+    expect input_of("bank-report") == "{shown}Project Owl\n"
+    expect read_file("out/bank.err") == "{shown}Project Owl\n"
+  })
+}
