@@ -479,24 +479,25 @@ test "the list of bad tokens hides a name in an unknown token" {
   })
 }
 
-test "no kind of bad token shows a name, in results or in error output" {
+test "a bad token hides the names in it, except in its first word or a customer's digits" {
   code = globex()[8..26]
-  bad = each(
-    "STANDIN_{code.first_bytes(17)}x",
-    "STANDIN_{"7".repeat(9)}{code[..9]}_",
-    "standin_{code}_",
-    "{code}",
-    "Standin",
-    "STAN\u{ad}DIN_{code[..9]}\u{ad}{code[9..]}_",
+  (bad, is_hidden) = each(
+    ("STANDIN_{code.first_bytes(17)}x", true),
+    ("STANDIN_{"7".repeat(9)}{code[..9]}_", true),
+    ("standin_{code}_", false),
+    ("{code}", false),
+    ("Standin", false),
+    ("STAN\u{ad}DIN_{code[..9]}\u{ad}{code[9..]}_", false),
   )
   with_tool(() => {
     write_file("plan.json", sample_plan.replace(`["Acme"]`, `["Tandi", "` + code[2..7] + `"]`))
     script("second", [each(ScriptStep.stdout("{bad}\n"), :stderr("{bad}\n"))])
     result = run_command(arguments)
-    expect result.exit_code == 3 and result.stdout.contains(acme())
+    expect result.exit_code == 3 and result.stdout.count(acme()) == if is_hidden { 1 } else { 0 }
+    expect result.stdout.contains(code[2..7]) == (not is_hidden and bad != "Standin")
 
-    rest = result.stdout.replace(acme(), "#").lower_ascii()
-    expect not rest.contains("tandi") and not rest.contains(code[2..7])
+    shown: Text = if is_hidden { bad.replace(code[2..7], acme()) } else { bad }
+    expect input_of("sales-report") + result.stderr == "{shown}\n"
   })
 }
 
@@ -1265,5 +1266,36 @@ test "no name is found in a bad token's first word or in a customer's digits, ex
     expect input_of("first") == "{stan}din {globex()}\n"
     expect input_of("bank-report") == "{shown}Project Owl\n"
     expect read_file("out/bank.err") == "{shown}Project Owl\n"
+  })
+}
+
+type Start = Int where 0 <= it < 18
+type Length = Int where 1 <= it <= 18
+
+test "whatever part of a token is a name, a damaged one reaches every reader as it is" (
+  start: Start,
+  length: Length,
+  cut: Start,
+) {
+  (word, code) = ("STANDIN", "659838561398765191")
+  aliases = [word[start % 7..].first_bytes(length), code[start..].first_bytes(length)]
+  forms = [
+    acme().lower_ascii(),
+    acme()[7..],
+    acme()[..26],
+    acme().replace("_", " "),
+    acme().replace("_", ""),
+    "{acme()[..cut + 1]}\u{200b}{acme()[cut + 1..]}",
+  ]
+
+  with_tool(() => {
+    write_file("plan.json", sample_plan.replace(`"Acme"]`, `"` + aliases.join(`", "`) + `"]`))
+    printed = forms.map(form => "{form}\n").join("")
+    (first, rest) = (printed[..cut + 1], printed[cut + 1..])
+    script("second", [:stdout(first), :stderr(first), :sleep(1s), :stdout(rest), :stderr(rest)])
+    result = run_command(arguments)
+    expect result.exit_code == 3 and result.stderr == printed
+    expect input_of("sales-report") == printed and read_file("out/sales.err") == printed
+    expect result.stdout.lines()[0].ends_with("damaged token {forms[0]}")
   })
 }
