@@ -21,7 +21,8 @@
 6. A longer spelling never takes part of a word when a shorter one at the same place doesn't.
 7. The names that are found are the same however the text is divided between reads.
 8. A report that's saved as complete was offered all of the results.
-9. The list of bad tokens shows no name.
+9. The list of bad tokens shows no name. There, in results and in error output, text that's wholly within a
+   bad token's `STANDIN`, in any case, or within a customer's 18 digits isn't one.
 10. No quoting or escape of the plan's format lets a listed name reach the analysis, or an audience that
     may not see it, however the stream is divided between reads.
 11. Hiding and restoring keep a record's shape. It stays valid, with the same fields and nesting, and each
@@ -91,6 +92,13 @@ Tokens
   `wc` hides goes unlisted. Something like a token that was already in the input is treated as if the
   analysis had written it.
 - The list shows up to 40 bytes of each, with `?` for letters after `STANDIN_`, since they may be a name.
+  What it shows is searched on its own, so digits that it cuts short aren't a customer's.
+- For rule 9, a `STANDIN` is a bad token's if it's listed, or if `_` or a customer's digits follow it. Invisible
+  characters among those don't count, within 256 bytes before a name and 256 characters from its start. A name
+  that's only partly within one is still replaced, as is one in any other digits, in the input or in a code name.
+  So a customer that's called Standin isn't hidden in results, where it's listed as a damaged token.
+- In results and error output, a name with nothing but digits and the letters of `STANDIN` waits for the next
+  character that's neither.
 
 Code names
 - An audience that may not see a customer gets its code name, if it has one, for its token or its name.

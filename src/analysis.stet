@@ -7,7 +7,7 @@ import net
 import tasks
 import ./clearance { Clearance, masked }
 import ./decoding { Stream }
-import ./marking { Context, Mark, marks }
+import ./marking { afresh, Mark, marks }
 import ./job { Failure, Job }
 import ./records { BadRecord, Format, Reader, Record, bytes_of }
 import ./rewriting { ScannedRecord, are_scans_of }
@@ -78,7 +78,7 @@ spec fn input_so_far() -> [u8] {
 spec fn sent_so_far() -> [u8] { Net.write.calls.flat_map(call => call.args.bytes) }
 
 spec fn masked_text(roster: Roster, text: [u8]) -> [u8] {
-  masked(roster, marks(roster, text, Context {}))
+  masked(roster, marks(roster, text, afresh(:input)))
 }
 
 // `sent` is the start of the masked input, whatever the rest of the input turns out to be.
@@ -101,7 +101,7 @@ fn send_masked_input(roster: Roster, first: Job) {
     read_input returned none and sent_so_far() == masked_text(roster, input_so_far())
   }
 
-  var scanner = Scanner.new()
+  var scanner = Scanner.new(:input)
   spec var input: List<u8> = []
   spec var sent: List<u8> = []
   while read_input() is some(chunk) {
@@ -133,7 +133,7 @@ spec fn scans_so_far() -> [ScannedRecord] {
 
 // `sent` is all the records that have been read, with a token for every name in their values.
 spec fn has_masked_records(roster: Roster, sent: [u8]) -> Bool {
-  are_scans_of(scans_so_far(), roster, records_so_far())
+  are_scans_of(scans_so_far(), roster, :input, records_so_far())
     and sent == rewriting.view(Clearance { sees: Set() }, roster, scans_so_far())
 }
 
@@ -163,9 +163,9 @@ fn send_masked_records(roster: Roster, format: Format, first: Job) {
     complete = reader.push(chunk)
     prove records_so_far() == earlier + complete
     prove bytes_of(records_so_far()).is_prefix_of(input_so_far())
-    scans = rewriting.scan(roster, complete)
+    scans = rewriting.scan(roster, :input, complete)
     prove scans_so_far() == earlier_scans + scans
-    prove are_scans_of(earlier_scans + scans, roster, earlier + complete)
+    prove are_scans_of(earlier_scans + scans, roster, :input, earlier + complete)
     bytes = rewriting.render(Clearance.nobody(), roster, scans)
     prove has_masked_records(roster, sent_so_far() + bytes)
     is_reading = first.send(bytes)
@@ -173,7 +173,7 @@ fn send_masked_records(roster: Roster, format: Format, first: Job) {
     if not is_reading { return }
   }
 
-  rest = rewriting.scan(roster, reader.finish())
+  rest = rewriting.scan(roster, :input, reader.finish())
   _ = first.send(rewriting.render(Clearance.nobody(), roster, rest))
   reader.check()
   first.end_input()

@@ -11,7 +11,7 @@ pub type Verdict =
 pub data Finding { line: Int, verdict: Verdict, text: Text }
 
 // What's left of the marker once a text is split into words.
-const marker_word = "STANDIN"
+pub const marker_word = "STANDIN"
 
 // How much of a damaged token a finding shows.
 const max_shown = 40
@@ -97,9 +97,7 @@ inline fn code_ended_by(byte: u8, edit visible: List<u8>) -> Text? {
 // Returns the verdict and the size of what the text starts with, which isn't a customer's token.
 fn suspect_at(roster: Roster, text: [u8], previous: u8) -> (Verdict, Size)? {
   if not starts_with_marker(text) {
-    if starts_with_word(text) and not is_alphanumeric(previous) {
-      return (:damaged, marker_word.size)
-    }
+    if starts_with_lone_word(text, previous) { return (:damaged, marker_word.size) }
 
     return if starts_with_code(roster, text) { (:damaged, code_size) } else { none }
   }
@@ -114,22 +112,23 @@ fn suspect_at(roster: Roster, text: [u8], previous: u8) -> (Verdict, Size)? {
   (:damaged, size)
 }
 
-fn starts_with_marker(text: [u8]) -> Bool {
+pub fn starts_with_marker(text: [u8]) -> Bool {
   text.first() is some('S' | 's') and text.first_items(marker.size).equals_no_case_ascii(marker)
 }
 
-fn starts_with_word(text: [u8]) -> Bool {
+pub fn starts_with_lone_word(text: [u8], previous: u8) -> Bool {
   text.first() is some('S' | 's')
+    and not is_alphanumeric(previous)
     and text.first_items(marker_word.size).equals_no_case_ascii(marker_word)
     and not (text.get(marker_word.size) is some(next) and is_alphanumeric(next))
 }
 
-fn starts_with_code(roster: Roster, text: [u8]) -> Bool {
+pub fn starts_with_code(roster: Roster, text: [u8]) -> Bool {
   code = text.slice(0, code_size) else return false
   code.all(byte => byte.is_digit()) and roster.owner_of(concat([marker, code, "_"])) is not none
 }
 
-fn is_alphanumeric(byte: u8) -> Bool { byte.is_letter() or byte.is_digit() }
+pub fn is_alphanumeric(byte: u8) -> Bool { byte.is_letter() or byte.is_digit() }
 
 fn is_word_byte(byte: u8) -> Bool { is_alphanumeric(byte) or byte == '_' }
 

@@ -1,9 +1,10 @@
 // Writes scanned text for a reader, with a name where the reader may see it, and a code name or a
 // token elsewhere.
 import ./escapes { Escaping }
-import ./marking { Context, Mark, marks }
+import ./marking { afresh, Mark, marks }
 import ./roster { CustomerId, Roster }
 import ./scanner { Piece, marks_of }
+import ./shielding { Source }
 
 // Code names are kept here and not in the roster, so that they play no part in finding names.
 pub data Clearance { sees: Set<CustomerId>, code_names: Map<CustomerId, Text> = Map() }
@@ -191,7 +192,7 @@ pub spec fn is_safe_code_name(sees: Set<CustomerId>, id: CustomerId, all: [Mark]
 }
 
 pub fn Clearance.allows_code_name(self, roster: Roster, id: CustomerId, code_name: Str) -> Bool {
-  claim result == is_safe_code_name(@sees, id, marks(roster, code_name, Context {}))
+  claim result == is_safe_code_name(@sees, id, marks(roster, code_name, afresh(:input)))
 
   scanner.scan_all(roster, code_name).all(piece => match piece.kind {
     :plain => true
@@ -201,8 +202,8 @@ pub fn Clearance.allows_code_name(self, roster: Roster, id: CustomerId, code_nam
 }
 
 // Replaces every listed name in a whole text.
-pub fn mask(roster: Roster, text: [u8]) -> List<u8> {
-  claim result == masked(roster, marks(roster, text, Context {}))
+pub fn mask(roster: Roster, text: [u8], source: Source = :input) -> List<u8> {
+  claim result == masked(roster, marks(roster, text, afresh(source)))
 
-  Clearance.nobody().render(roster, scanner.scan_all(roster, text))
+  Clearance.nobody().render(roster, scanner.scan_all(roster, text, source))
 }

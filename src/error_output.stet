@@ -56,7 +56,7 @@ fn relay_from_report(roster: Roster, report: Report) {
 
 // Passes on whole lines, so that two commands' messages don't get mixed.
 fn read_lines(roster: Roster, job: Job, on_lines: fn([Piece]) fails Failure) {
-  var scanner = Scanner.new(), pending = List<Piece>(), is_mid_line = false
+  var scanner = Scanner.new(:results), pending = List<Piece>(), is_mid_line = false
   is_complete = job.ends_by_itself(
     () => while job.read_errors() is some(chunk) {
       is_mid_line = chunk.last() != '\n'

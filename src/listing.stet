@@ -3,7 +3,7 @@ import io
 import ./audit { Auditor, Finding }
 import ./clearance { masked }
 import ./job { Failure }
-import ./marking { Context, marks }
+import ./marking { afresh, marks }
 import ./records { Record }
 import ./roster { Roster }
 
@@ -27,7 +27,9 @@ fn heading(source: Str, finding: Finding) -> Text {
 
 // A finding's text is shown with a token for every name, whatever its verdict.
 spec fn line_for(source: Str, roster: Roster, finding: Finding) -> [u8] {
-  heading(source, finding).bytes + masked(roster, marks(roster, finding.text, Context {})) + ['\n']
+  heading(source, finding).bytes
+    + masked(roster, marks(roster, finding.text, afresh(:results)))
+    + ['\n']
 }
 
 fn Listing.print(edit self, roster: Roster, findings: [Finding]) {
@@ -45,8 +47,8 @@ fn Listing.print(edit self, roster: Roster, findings: [Finding]) {
   for finding in findings {
     lines.extend(heading(@source, finding))
 
-    // A finding shows digits, and an alias may be a number.
-    lines.extend(clearance.mask(roster, finding.text))
+    // A finding may show digits that aren't a customer's, and an alias may be a number.
+    lines.extend(clearance.mask(roster, finding.text, :results))
     lines.push('\n')
   }
 

@@ -1269,6 +1269,20 @@ test "no name is found in a bad token's first word or in a customer's digits, ex
   })
 }
 
+test "a bad token in a record of results keeps its first word and its digits" {
+  results = "[\"\\u0073tandin_{acme()[8..]}\", {acme()[8..26]}, 561398]\n"
+  check_formats(
+    `"customers": [{"name": "Acme Corp"}, {"name": "Stan", "aliases": ["561398"]}],`
+      + ` "records": "jsonl"`,
+    "\"standin\"",
+    "\"{token_for("Stan")}din\"",
+    [(`"sees": []`, results.replace(" 561398]", " \"{token_for("Stan")}\"]"))],
+    results,
+    listed: "results, line 1: damaged token {acme().lower_ascii()}\n"
+      + "results, line 1: damaged token {acme()[8..26]}\n",
+  )
+}
+
 type Start = Int where 0 <= it < 18
 type Length = Int where 1 <= it <= 18
 

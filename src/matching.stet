@@ -80,22 +80,26 @@ pub spec fn splits_word(text: [u8], end: Int) -> Bool {
   precedes_letter(text, end) and ends_in_letter(text[..end])
 }
 
+// What's known of the place where a text starts. `shield` is how many of its first bytes are part
+// of a bad token, and so can't be a name by themselves.
+pub spec data Place { is_mid_word: Bool, shield: Int = 0 }
+
 // The customer whose name the text's first `size` bytes match.
-pub spec fn owner_of_first(items: [Item], text: [u8], size: Int, is_mid_word: Bool) -> CustomerId? {
-  if not (0 < size <= text.size) { return none }
+pub spec fn owner_of_first(items: [Item], text: [u8], size: Int, place: Place) -> CustomerId? {
+  if not (0 < size <= text.size) or size <= place.shield { return none }
   entry = try spelled_by(items, text[..size])
-  if entry.is_whole_word and (is_mid_word or precedes_letter(text, size)) { return none }
+  if entry.is_whole_word and (place.is_mid_word or precedes_letter(text, size)) { return none }
   entry.owner
 }
 
 // The size of the best match that's no longer than `limit`, or 0 if there's none.
-pub spec fn best_size(items: [Item], text: [u8], limit: Int, is_mid_word: Bool) -> Int {
+pub spec fn best_size(items: [Item], text: [u8], limit: Int, place: Place) -> Int {
   claim result == 0
-    or (0 < result <= limit and owner_of_first(items, text, result, is_mid_word) is not none)
+    or (0 < result <= limit and owner_of_first(items, text, result, place) is not none)
 
   if limit <= 0 { return 0 }
-  shorter = best_size(items, text, limit - 1, is_mid_word)
-  if owner_of_first(items, text, limit, is_mid_word) is none { return shorter }
+  shorter = best_size(items, text, limit - 1, place)
+  if owner_of_first(items, text, limit, place) is none { return shorter }
   if splits_word(text, limit) and shorter > 0 and not splits_word(text, shorter) {
     shorter
   } else {
@@ -104,11 +108,11 @@ pub spec fn best_size(items: [Item], text: [u8], limit: Int, is_mid_word: Bool) 
 }
 
 // The owner and the size of the name that the text starts with.
-pub spec fn name_at_start(items: [Item], text: [u8], is_mid_word: Bool) -> (CustomerId, Int)? {
+pub spec fn name_at_start(items: [Item], text: [u8], place: Place) -> (CustomerId, Int)? {
   claim if result is some((_, size)) { 0 < size <= text.size }
 
-  size = best_size(items, text, text.size, is_mid_word)
-  (try owner_of_first(items, text, size, is_mid_word), size)
+  size = best_size(items, text, text.size, place)
+  (try owner_of_first(items, text, size, place), size)
 }
 
 // Whether a letter comes just before `at`. `was_mid_word` says that of the text's start.
@@ -122,35 +126,6 @@ pub spec fn starts_inside_word(text: [u8], at: Int, was_mid_word: Bool) -> Bool 
   is_mid_word_at(text, at, was_mid_word) and has_letter_at(text, at, true)
 }
 
-// The owner and the end of the longest name at `at` that neither starts nor ends inside a word.
-pub spec fn clean_name_at(
-  items: [Item],
-  text: [u8],
-  at: Int,
-  was_mid_word: Bool,
-) -> (CustomerId, Int)? {
-  if char_at(text, at) is none or starts_inside_word(text, at, was_mid_word) { return none }
-  (owner, size) = try name_at_start(items, text[at..], is_mid_word_at(text, at, was_mid_word))
-  if splits_word(text[at..], size) { none } else { (owner, at + size) }
-}
-
-// Of those that begin before `limit` and go on past `end`, the one that reaches furthest, and then
-// the earliest. This gives its owner, and the size of what it has after `end`.
-pub spec fn overlap(
-  items: [Item],
-  text: [u8],
-  limit: Int,
-  end: Int,
-  was_mid_word: Bool,
-) -> (CustomerId, Int)? {
-  claim if result is some((_, size)) { 0 < size <= text.size - end }
-
-  if limit <= 0 { return none }
-  earlier = overlap(items, text, limit - 1, end, was_mid_word)
-  (owner, reach) = clean_name_at(items, text, limit - 1, was_mid_word) else return earlier
-  if reach - end > (earlier?.1 else 0) { (owner, reach - end) } else { earlier }
-}
-
 // The size of the whitespace and the invisible characters at the start.
 pub spec fn blank_size(text: [u8]) -> Int {
   decreases text.size
@@ -162,21 +137,21 @@ pub spec fn blank_size(text: [u8]) -> Int {
 }
 
 // No more text could change which name this text starts with, if any.
-pub spec fn is_settled(items: [Item], text: [u8], is_mid_word: Bool) -> Bool {
+pub spec fn is_settled(items: [Item], text: [u8], place: Place) -> Bool {
   every whole: Stream {
     if is_clean_start(text, whole.bytes) {
-      name_at_start(items, whole.bytes, is_mid_word) == name_at_start(items, text, is_mid_word)
+      name_at_start(items, whole.bytes, place) == name_at_start(items, text, place)
     }
   }
 }
 
 // If any spelling matches, a name is found. It only splits a word if they all do, and of those that
 // are alike in that, it's the longest.
-pub proof fn best_match_wins(items: [Item], text: [u8], other: Int, is_mid_word: Bool) {
-  require owner_of_first(items, text, other, is_mid_word) is not none
-  claim name_at_start(items, text, is_mid_word) is some((_, size))
+pub proof fn best_match_wins(items: [Item], text: [u8], other: Int, place: Place) {
+  require owner_of_first(items, text, other, place) is not none
+  claim name_at_start(items, text, place) is some((_, size))
     and (not splits_word(text, size) or splits_word(text, other))
     and (splits_word(text, size) != splits_word(text, other) or other <= size)
 
-  best_is_no_worse(items, text, text.size, other, is_mid_word)
+  best_is_no_worse(items, text, text.size, other, place)
 }

@@ -4,8 +4,9 @@ import ./decoding { Stream, is_clean_start, read_char }
 import ./folding { continues_word, is_invisible }
 import ./marking { Context }
 import ./matching
-import ./roster { CustomerId }
-import ./spellings { Spellings, ends_word }
+import ./roster { CustomerId, Roster }
+import ./shielding { Lookbehind }
+import ./spellings { ends_word }
 
 // The part of a name that's left after the name which it overlaps.
 pub data Rest { owner: CustomerId, size: Size }
@@ -13,14 +14,19 @@ pub data Rest { owner: CustomerId, size: Size }
 // What a scan has to know about the text before it.
 pub data State { is_mid_word: Bool = false, rest: Rest? = none }
 
-pub spec fn State.context(self) -> Context {
-  Context { is_mid_word: @is_mid_word, rest: @rest.map(rest => (rest.owner, Int(rest.size))) }
+pub spec fn State.context(self, behind: Lookbehind) -> Context {
+  Context {
+    behind,
+    is_mid_word: @is_mid_word,
+    rest: @rest.map(rest => (rest.owner, Int(rest.size))),
+  }
 }
 
 // The state after the name that takes up the text's first `size` bytes. It's none if that depends
 // on text that hasn't arrived.
 pub fn after_name(
-  spellings: Spellings,
+  roster: Roster,
+  behind: Lookbehind,
   text: [u8],
   size: Size,
   is_final: Bool,
@@ -32,7 +38,7 @@ pub fn after_name(
     follows_letter = is_mid_word
     is_mid_word = continues_word(char, follows_letter)
     if follows_letter and is_mid_word { continue }
-    match spellings.longest_at_start(text[at..], is_final, follows_letter) {
+    match shielding.name_at(roster, behind, text, at, is_final, follows_letter) {
       :nothing => {}
       :undecided => return none
       :found(owner, other_size) => {

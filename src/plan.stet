@@ -3,7 +3,7 @@ import json { Json }
 import scan
 import ./matching
 import ./clearance { Clearance, is_safe_code_name }
-import ./marking { Context, marks }
+import ./marking { afresh, marks }
 import ./records { Format }
 import ./roster { Customer, CustomerId, Roster }
 import ./spellings { items_for }
@@ -140,7 +140,7 @@ spec fn lists_code_names(clearance: Clearance, entries: [CustomerEntry], roster:
   (every id, _ in clearance.code_names { id < entries.size }) and every id, entry in entries {
     if entry.code_name is some(code_name)
         and not clearance.sees.has(id)
-        and is_safe_code_name(clearance.sees, id, marks(roster, code_name, Context {})) {
+        and is_safe_code_name(clearance.sees, id, marks(roster, code_name, afresh(:input))) {
       clearance.code_names.get(id) == entry.code_name
     } else {
       not clearance.code_names.has(id)

@@ -2,11 +2,10 @@
 // ended and is known to be good.
 import ./json_lines
 import ./rows
+import ./shielding { Source }
 import ./values { Value }
 
 pub type Format = delimited(separator: u8) | jsonl
-
-pub type Source = input | results
 
 // This doesn't count a record's line end, or a byte order mark before it.
 const max_record_size = 16 << 20

@@ -139,7 +139,7 @@ fn fan_out_text(plan: Plan, chain: [Job], reports: [Report]) -> Bool {
   }
 
   roster = plan.roster
-  var scanner = Scanner.new(), listing = Listing.new("results")
+  var scanner = Scanner.new(:results), listing = Listing.new("results")
   analysis.run(roster, plan.input_format, chain, chunk => {
     claim before Report.send(_, _, pieces) {
       any Scanner.push(_, _, pushed) returned scanned { pushed == chunk and pieces == scanned }
@@ -213,7 +213,10 @@ fn fan_out_records(plan: Plan, format: Format, chain: [Job], reports: [Report]) 
 }
 
 fn offer_records(roster: Roster, results: [Record], reports: [Report], edit listing: Listing) {
-  claim before Report.send_records(_, _, scans) { rewriting.are_scans_of(scans, roster, results) }
+  claim before Report.send_records(_, _, scans) {
+    rewriting.are_scans_of(scans, roster, :results, results)
+  }
+
   claim if succeeds {
     Report.send_records.calls.size == reports.size and every report in reports {
       any Report.send_records(reader, _, _) returned _ { identical(reader, report) }
@@ -221,7 +224,7 @@ fn offer_records(roster: Roster, results: [Record], reports: [Report], edit list
   }
 
   listing.push_records(roster, results)
-  scanned = rewriting.scan(roster, results)
+  scanned = rewriting.scan(roster, :results, results)
   for report in reports { report.send_records(roster, scanned) }
 }
 

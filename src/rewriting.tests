@@ -32,10 +32,10 @@ fn rewritten(clearance: Clearance, format: Format, stream: [u8], chunk_size: Int
   roster = full_roster()
   var reader = Reader.new(format, :results), output = List<u8>()
   for chunk in stream.chunks(chunk_size) {
-    output.extend(render(clearance, roster, scan(roster, reader.push(chunk))))
+    output.extend(render(clearance, roster, scan(roster, :results, reader.push(chunk))))
   }
 
-  output.extend(render(clearance, roster, scan(roster, reader.finish())))
+  output.extend(render(clearance, roster, scan(roster, :results, reader.finish())))
   reader.check()
   output.into_text() else panic("the output isn't UTF-8")
 }
@@ -172,7 +172,7 @@ fn as_plain_text(clearance: Clearance, rows: Rows) -> List<List<Text>> {
   roster = full_roster()
   rows.map(
     row => row.map(
-      cell => clearance.render(roster, scanner.scan_all(roster, cell.text())).utf8_lossy()
+      cell => clearance.render(roster, scanner.scan_all(roster, cell.text(), :results)).utf8_lossy()
     )
   )
 }

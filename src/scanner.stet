@@ -3,8 +3,9 @@
 import ./decoding { Stream, read_char }
 import ./folding { continues_word }
 import ./overlaps { State }
-import ./marking { Context, Mark, Progress, marks, plain_marks }
+import ./marking { Context, Mark, Progress, afresh, marks, plain_marks }
 import ./roster { CustomerId, Roster }
+import ./shielding { Lookbehind, Source }
 import ./spellings { Match }
 import ./tokens { marker, token_size }
 
@@ -36,21 +37,21 @@ pub spec fn Piece.marks(self) -> [Mark] {
 
 pub spec fn marks_of(pieces: [Piece]) -> [Mark] { pieces.flat_map(piece => piece.marks()) }
 
-pub type Scanner { held: List<u8> = [], state: State = State {} }
+pub type Scanner { held: List<u8> = [], behind: Lookbehind, state: State = State {} }
 
 // The marks that it has yet to give out, if `rest` is the rest of the stream.
 pub spec fn Scanner.owes(self, roster: Roster, rest: [u8]) -> [Mark] {
-  marks(roster, @held + rest, @state.context())
+  marks(roster, @held + rest, @state.context(@behind))
 }
 
-pub fn Scanner.new() -> Scanner {
+pub fn Scanner.new(source: Source = :input) -> Scanner {
   claim every roster: Roster {
     every rest: Stream {
-      result.owes(roster, rest.bytes) == marks(roster, rest.bytes, Context {})
+      result.owes(roster, rest.bytes) == marks(roster, rest.bytes, afresh(source))
     }
   }
 
-  Scanner {}
+  Scanner { behind: Lookbehind.new(source) }
 }
 
 pub fn Scanner.push(edit self, roster: Roster, chunk: [u8]) -> List<Piece> {
@@ -61,7 +62,7 @@ pub fn Scanner.push(edit self, roster: Roster, chunk: [u8]) -> List<Piece> {
   }
 
   @held.extend(chunk)
-  (pieces, used) = scan(roster, @held, false, edit @state)
+  (pieces, used) = scan(roster, @held, false, edit @behind, edit @state)
   @held.remove_range(0, used)
   pieces
 }
@@ -73,47 +74,55 @@ pub fn Scanner.finish(take self, roster: Roster) -> List<Piece> {
   claim joined(result) == old @held
   claim marks_of(result) == (old self).owes(roster, [])
 
-  scan(roster, @held, true, edit @state).0
+  scan(roster, @held, true, edit @behind, edit @state).0
 }
 
-pub fn scan_all(roster: Roster, text: [u8]) -> List<Piece> {
-  claim marks_of(result) == marks(roster, text, Context {}) and joined(result) == text
+pub fn scan_all(roster: Roster, text: [u8], source: Source = :input) -> List<Piece> {
+  claim marks_of(result) == marks(roster, text, afresh(source)) and joined(result) == text
 
-  Scanner { held: text }.finish(roster)
+  Scanner { held: text, behind: Lookbehind.new(source) }.finish(roster)
 }
 
 // Returns the pieces, and how many bytes they cover. Tokens are found first, so that a name such as
 // Stan can't break one up.
-fn scan(roster: Roster, text: [u8], is_final: Bool, edit state: State) -> (List<Piece>, Size) {
+fn scan(
+  roster: Roster,
+  text: [u8],
+  is_final: Bool,
+  edit behind: Lookbehind,
+  edit state: State,
+) -> (List<Piece>, Size) {
+  spec first = (old state).context(old behind)
   claim has_exact_tokens(roster, result.0)
   claim result.1 <= text.size and joined(result.0) == text[..result.1]
   claim if is_final { result.1 == text.size }
   claim if is_final {
-    marks_of(result.0) == marks(roster, text, (old state).context())
+    marks_of(result.0) == marks(roster, text, first)
   } else {
-    progress(text, old state, result.0, result.1, state).is_right(roster)
+    progress(text, first, result.0, result.1, state.context(behind)).is_right(roster)
   }
 
   var pieces = List<Piece>(), at: Size = 0
   while next_token(roster, text, at) is some((start, owner)) {
-    spec done = progress(text, old state, pieces, at, state)
+    spec done = progress(text, first, pieces, at, state.context(behind))
 
     invariant has_exact_tokens(roster, pieces) and at <= text.size and joined(pieces) == text[..at]
     invariant done.is_right(roster)
 
     proof marking.marks_next_token(roster, done, start)
-    _ = scan_names(roster, text[at..start], true, edit state, edit pieces)
-    state = State {}
+    _ = scan_names(roster, text[at..start], true, behind, edit state, edit pieces)
+    (behind, state) = (Lookbehind.new(behind.source), State {})
     at = start + token_size
     pieces.push(Piece { kind: :token(owner), written: text[start..at] })
   }
 
-  spec (before, state_before) = (pieces, state)
-  spec done = progress(text, old state, pieces, at, state)
+  spec before = pieces
+  spec done = progress(text, first, pieces, at, state.context(behind))
   proof marking.tokens_shift(roster, text, at)
   rest = if is_final { text[at..] } else { safe_part(roster, text[at..]) }
-  used = scan_names(roster, rest, is_final, edit state, edit pieces)
-  spec names = progress(rest, state_before, pieces[before.size..], used, state)
+  used = scan_names(roster, rest, is_final, behind, edit state, edit pieces)
+  if not is_final { behind = behind.after(rest[..used]) }
+  spec names = progress(rest, done.context, pieces[before.size..], used, state.context(behind))
   prove marks_of(pieces) == done.marks + names.marks by {
     prove pieces == before + pieces[before.size..]
   }
@@ -177,38 +186,42 @@ fn scan_names(
   roster: Roster,
   text: [u8],
   is_final: Bool,
+  behind: Lookbehind,
   edit state: State,
   edit pieces: List<Piece>,
 ) -> Size {
+  spec first = (old state).context(behind)
   claim if has_exact_tokens(roster, old pieces) { has_exact_tokens(roster, pieces) }
   claim result <= text.size and joined(pieces) == joined(old pieces) + text[..result]
   claim if is_final { result == text.size }
   claim (old pieces).is_prefix_of(pieces)
-  claim progress(text, old state, pieces[old pieces.size..], result, state)
-    .is_right_on_names(roster.spellings.items(), is_final)
+  claim progress(
+    text,
+    first,
+    pieces[old pieces.size..],
+    result,
+    state.context(behind.moved(text[..result])),
+  ).is_right_on_names(roster, is_final)
   claim if is_final {
-    marks_of(pieces)
-      == marks_of(old pieces)
-        + marking.name_marks(roster.spellings.items(), text, (old state).context())
+    marks_of(pieces) == marks_of(old pieces) + marking.name_marks(roster, text, first)
   }
 
   var plain_start: Size = 0, at: Size = 0
-  spec items = roster.spellings.items()
-  spec var done = progress(text, state, [], 0, state)
+  spec var done = progress(text, first, [], 0, first)
   while at < text.size {
-    spec given = progress(text, old state, pieces[old pieces.size..], plain_start, state)
+    spec context = state.context(behind.moved(text[..at]))
+    spec given = progress(text, first, pieces[old pieces.size..], plain_start, context)
 
     invariant joined(pieces) == joined(old pieces) + text[..plain_start]
-    invariant (old pieces).is_prefix_of(pieces) and done.is_right_on_names(items, is_final)
-    invariant done
-      == given.advanced(plain_marks(text[plain_start..at]), at - plain_start, state.context())
+    invariant (old pieces).is_prefix_of(pieces) and done.is_right_on_names(roster, is_final)
+    invariant done == given.advanced(plain_marks(text[plain_start..at]), at - plain_start, context)
 
     found = match state.rest {
       some(rest) => Match.found(rest.owner, rest.size)
-      none => roster.spellings.longest_at_start(text[at..], is_final, state.is_mid_word)
+      none => shielding.name_at(roster, behind, text, at, is_final, state.is_mid_word)
     }
 
-    spec step = marking.first_step(items, text[at..], state.context())
+    spec step = marking.first_step(roster, text[at..], context)
     match found {
       :nothing => {
         char = read_char(text[at..], 0)
@@ -220,7 +233,8 @@ fn scan_names(
       }
       :undecided => break
       :found(owner, size) => {
-        next = overlaps.after_name(roster.spellings, text[at..], size, is_final, state.is_mid_word)
+        before = behind.after(text[..at])
+        next = overlaps.after_name(roster, before, text[at..], size, is_final, state.is_mid_word)
           else break
         end = at + size
         start = if state.rest is none { at } else { at + overlaps.blank_size(text[at..end]) }
@@ -232,13 +246,14 @@ fn scan_names(
       }
     }
 
-    proof marking.marks_one_step(items, done, is_final)
+    proof marking.marks_one_step(roster, done, is_final)
     spec done = done.advanced(step.0, step.1, step.2)
   }
 
   add_plain(text[plain_start..at], edit pieces)
-  prove done == progress(text, old state, pieces[old pieces.size..], at, state)
-  proof if is_final { marking.marks_all_names(items, done) }
+  prove done
+    == progress(text, first, pieces[old pieces.size..], at, state.context(behind.moved(text[..at])))
+  proof if is_final { marking.marks_all_names(roster, done) }
   prove pieces == old pieces + pieces[old pieces.size..]
   at
 }

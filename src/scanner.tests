@@ -1,4 +1,5 @@
 import unicode
+import ./roster { Customer }
 import ./samples { ChunkSize, Fragment, acme, listed, sample_roster, text_of, whole_word_customer }
 
 // Shows a name as <customer:text> and a token as [customer].
@@ -12,8 +13,8 @@ fn describe(pieces: [Piece]) -> Text {
   parts.flat_map(part => part).utf8_lossy()
 }
 
-fn pieces_of(roster: Roster, text: [u8], chunk_size: Int) -> List<Piece> {
-  var scanner = Scanner.new(), pieces = List<Piece>()
+fn pieces_of(roster: Roster, text: [u8], chunk_size: Int, source: Source = :input) -> List<Piece> {
+  var scanner = Scanner.new(source), pieces = List<Piece>()
   for chunk in text.chunks(chunk_size) { pieces.append(scanner.push(roster, chunk)) }
   pieces + scanner.finish(roster)
 }
@@ -140,7 +141,8 @@ fn is_inside_word(chars: [Char], at: Int) -> Bool {
   0 < at < chars.size and has_case(chars, at - 1) and has_case(chars, at)
 }
 
-data Name { spelling: Text, owner: CustomerId, is_whole_word: Bool }
+// It doesn't match wholly within any of `shields`, which each have a start and an end.
+data Name { spelling: Text, owner: CustomerId, is_whole_word: Bool, shields: List<(Int, Int)> = [] }
 
 fn joined_chars(chars: [Char]) -> Text { chars.map(char => "{char}").join("") }
 
@@ -150,6 +152,7 @@ fn matches_at(names: [Name], chars: [Char], at: Int, plain_start: Int) -> List<(
   var matches = List<(Int, CustomerId)>()
   for end in at + 1..=min(chars.size, at + 40) {
     name = name_for(names, chars[at..end]) else continue
+    if name.shields.any(shield => shield.0 <= at and end <= shield.1) { continue }
     follows_letter = at > plain_start and has_case(chars[plain_start..], at - plain_start - 1)
     precedes_letter = end < chars.size and has_case(chars, end)
     if name.is_whole_word and (follows_letter or precedes_letter) { continue }
@@ -470,4 +473,71 @@ test "no default ignorable character hides a name or ends a word" {
     expect describe(scan_all(roster, "{char}Ac{char}me{char}, intel{char}s, x{char}Intel"))
       == "{char}<0:Ac{char}me>{char}, intel{char}s, x{char}Intel"
   }
+}
+
+const acme_digits = "659838561398765191"
+
+// No mix of these is an exact token.
+table Scrap | text: Str {
+  word      | "standin"
+  marker    | "Standin_"
+  digits    | acme_digits
+  fewer     | "59838561398765191"
+  digit     | "6"
+  letter    | "t"
+  space     | " "
+}
+
+type Scraps = List<Scrap> where 2 <= it.size <= 5
+type Byte = Int where 0 <= it <= 60
+type Stretch = Int where 1 <= it <= 9
+type Stretches = List<(Byte, Stretch)> where 1 <= it.size <= 5
+
+// Where the text has the customer's digits, or the first word of a bad token.
+fn shields_in(text: Str) -> List<(Int, Int)> {
+  padded = " {text.lower_ascii()} "
+  var shields = List<(Int, Int)>()
+  for at in 0..text.size {
+    if text[at..].starts_with(acme_digits) { shields.push((at, at + 18)) }
+    after = padded[at + 1..].strip_prefix("standin") else continue
+    is_alone = padded[at] is ' ' | '_' and after[0] == ' '
+    if is_alone or after[0] == '_' or after.starts_with(acme_digits) { shields.push((at, at + 7)) }
+  }
+
+  shields
+}
+
+test "in results, the scanner agrees with the model around bad tokens" (
+  scraps: Scraps,
+  stretches: Stretches,
+  chunk_size: ChunkSize,
+) {
+  text = scraps.map(scrap => scrap.text).join("")
+  var names = List<Name>(), roster = Roster.new()
+  _ = roster.add(Customer { name: "Acme", token: "STANDIN_{acme_digits}_" })
+  for owner, (start, size) in stretches {
+    spelling = text[start % text.size..].first_bytes(size).trim()
+    roster.spellings.add(spelling, owner) catch _ { continue }  // It's blank or taken.
+    names.push(Name { spelling, owner, is_whole_word: false, shields: shields_in(text) })
+  }
+
+  expected = model_names(names, text)
+  for size in [1, chunk_size, text.size] {
+    expect describe(pieces_of(roster, text, size, :results)) == expected
+  }
+}
+
+test "in results, a longer name is found where a shorter one is shielded" {
+  var roster = Roster.new()
+  for owner, name in ["Standin", "Standin Co", "Tan"] { roster.spellings.add(name, owner) }
+  expect describe(pieces_of(roster, "Standin Corp, standing, Standin.", each(1..9), :results))
+    == "<1:Standin Co>rp, <0:standin>g, Standin."
+}
+
+test "in results, only a name that could be part of a bad token waits for what follows" {
+  var roster = Roster.new(), scanner = Scanner.new(:results)
+  roster.spellings.add("4711", 0)
+  expect describe(scanner.push(roster, "rows 50 and 4711")) == "rows 50 and "
+  expect describe(scanner.push(roster, ".")) == "<0:4711>."
+  expect describe(scanner.push(roster, "4711" + "0".repeat(300))).starts_with("<0:4711>0")
 }

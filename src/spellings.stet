@@ -5,7 +5,7 @@ import ./folding {
   Tail, continues_word, exact_form, fold, folded, folded_text, is_invisible, key_of, parts_of,
 }
 import ./matching {
-  best_size, has_short_runs, name_at_start, owner_of_first, spelled_by, splits_word,
+  Place, best_size, has_short_runs, name_at_start, owner_of_first, spelled_by, splits_word,
 }
 import ./roster { CustomerId }
 import ./trie { Entry, Form, Item, NodeId, Trie, root }
@@ -153,28 +153,30 @@ pub fn ends_word(text: [u8], size: Size, is_final: Bool) -> Bool? {
 }
 
 // Whether the match is the one that the rules pick for this text.
-pub spec fn Match.is_right_for(self, items: [Item], text: [u8], is_mid_word: Bool) -> Bool {
+pub spec fn Match.is_right_for(self, items: [Item], text: [u8], place: Place) -> Bool {
   match self {
     :found(owner, size) =>
-      name_at_start(items, text, is_mid_word) is some(name) and name.0 == owner and name.1 == size
-    :nothing => name_at_start(items, text, is_mid_word) is none
+      name_at_start(items, text, place) is some(name) and name.0 == owner and name.1 == size
+    :nothing => name_at_start(items, text, place) is none
     :undecided => false
   }
 }
 
 // Finds the longest spelling at the start of the text that doesn't end inside a word, or else the
 // longest that does. `is_final` says that the text ends here, and otherwise it mustn't stop in the
-// middle of a character.
+// middle of a character. A match has to be longer than `shield`.
 pub inline fn Spellings.longest_at_start(
   self,
   text: [u8],
   is_final: Bool,
   is_mid_word: Bool = false,
+  shield: Size = 0,
 ) -> Match {
+  spec place = Place { is_mid_word, shield }
   claim if result is :found(_, size) { 0 < size <= text.size }
   claim if is_final { result is not :undecided }
-  claim result is :undecided or result.is_right_for(@items(), text, is_mid_word)
-  claim is_final or result is :undecided or matching.is_settled(@items(), text, is_mid_word)
+  claim result is :undecided or result.is_right_for(@items(), text, place)
+  claim is_final or result is :undecided or matching.is_settled(@items(), text, place)
 
   var best = Match.nothing, best_ends_word = false
   var node = root, at: Size = 0, tail = Tail {}
@@ -182,7 +184,7 @@ pub inline fn Spellings.longest_at_start(
   spec items = @items()
   spec var chars: List<Char> = []
   while @trie.has_children(node) or tail.is_letter {
-    spec size_so_far = best_size(items, text, at, is_mid_word)
+    spec size_so_far = best_size(items, text, at, place)
 
     invariant at <= text.size and decoded(text[..at]) == chars
     invariant @trie.is_at(node, folded(chars))
@@ -192,13 +194,13 @@ pub inline fn Spellings.longest_at_start(
       and ends_in_letter == matching.last_is_letter(chars)
     invariant match best {
       :found(owner, size) =>
-        size == size_so_far and owner_of_first(items, text, size, is_mid_word) == owner
+        size == size_so_far and owner_of_first(items, text, size, place) == owner
       :nothing => size_so_far == 0
       :undecided => false
     }
 
     invariant best_ends_word == (size_so_far > 0 and not splits_word(text, size_so_far))
-    invariant is_final or matching.is_decided(items, text, at, is_mid_word)
+    invariant is_final or matching.is_decided(items, text, at, place)
     invariant at == 0 or not is_invisible(chars[0])
 
     if at == text.size and not is_final { return :undecided }
@@ -213,14 +215,14 @@ pub inline fn Spellings.longest_at_start(
     tail = tail.after(char)
     if tail.gap > max_run or tail.run > max_run { break }
     proof decoding.decodes_next_char(text, at)
-    proof matching.best_is_kept_inside_char(items, text, at, is_mid_word)
+    proof matching.best_is_kept_inside_char(items, text, at, place)
     at += size
     ends_in_letter = continues_word(char, ends_in_letter)
     spec chars = chars + [char]
     if char.is_space() or is_invisible(char) { continue }
     prove matching.key_written_as(text[..at]) == folded_text(text[..at])
     Entry { owner, is_whole_word } = @entry_of(text[..at], node, has_marks) else continue
-    if is_whole_word and is_mid_word { continue }
+    if at <= shield or (is_whole_word and is_mid_word) { continue }
 
     // The next visible character is waited for if it could rule this match out, and also after
     // invisible ones, which is simpler.
@@ -235,7 +237,7 @@ pub inline fn Spellings.longest_at_start(
     if ends_word or not best_ends_word { (best, best_ends_word) = (:found(owner, at), ends_word) }
   }
 
-  proof matching.best_is_kept_after_dead_end(items, text, at, is_mid_word)
-  proof if not is_final { matching.dead_end_settles(items, text, at, is_mid_word) }
+  proof matching.best_is_kept_after_dead_end(items, text, at, place)
+  proof if not is_final { matching.dead_end_settles(items, text, at, place) }
   best
 }

@@ -25,12 +25,12 @@ pub spec fn Progress.is_right(self, roster: Roster) -> Bool {
 }
 
 // The same, for a text that's all or the start of a stretch with no tokens.
-pub spec fn Progress.is_right_on_names(self, items: [Item], is_final: Bool) -> Bool {
+pub spec fn Progress.is_right_on_names(self, roster: Roster, is_final: Bool) -> Bool {
   opaque
   0 <= @at <= @text.size and every whole: Stream {
     if (if is_final { whole.bytes == @text } else { is_clean_start(@text, whole.bytes) }) {
-      name_marks(items, whole.bytes, @first_context)
-        == @marks + name_marks(items, whole.bytes[@at..], @context)
+      name_marks(roster, whole.bytes, @first_context)
+        == @marks + name_marks(roster, whole.bytes[@at..], @context)
     }
   }
 }
@@ -41,36 +41,36 @@ proof fn rest_is_clean_start(text: [u8], whole: [u8], at: Int) {
 }
 
 // No more text could change the first step.
-pub spec fn is_settled(items: [Item], text: [u8], context: Context) -> Bool {
+pub spec fn is_settled(roster: Roster, text: [u8], context: Context) -> Bool {
   not text.is_empty() and every whole: Stream {
     if is_clean_start(text, whole.bytes) {
-      first_step(items, whole.bytes, context) == first_step(items, text, context)
+      first_step(roster, whole.bytes, context) == first_step(roster, text, context)
     }
   }
 }
 
-pub proof fn marks_one_step(items: [Item], done: Progress, is_final: Bool) {
-  require 0 <= done.at < done.text.size, done.is_right_on_names(items, is_final)
-  require is_final or is_settled(items, done.text[done.at..], done.context)
+pub proof fn marks_one_step(roster: Roster, done: Progress, is_final: Bool) {
+  require 0 <= done.at < done.text.size, done.is_right_on_names(roster, is_final)
+  require is_final or is_settled(roster, done.text[done.at..], done.context)
 
-  spec step = first_step(items, done.text[done.at..], done.context)
+  spec step = first_step(roster, done.text[done.at..], done.context)
   spec next = done.advanced(step.0, step.1, step.2)
-  claim next.is_right_on_names(items, is_final)
+  claim next.is_right_on_names(roster, is_final)
 
-  unfold done.is_right_on_names(items, is_final)
+  unfold done.is_right_on_names(roster, is_final)
   prove every whole: Stream {
     if (if is_final { whole.bytes == done.text } else { is_clean_start(done.text, whole.bytes) }) {
-      name_marks(items, whole.bytes, done.first_context)
-        == next.marks + name_marks(items, whole.bytes[next.at..], next.context)
+      name_marks(roster, whole.bytes, done.first_context)
+        == next.marks + name_marks(roster, whole.bytes[next.at..], next.context)
     }
   } by {
     if not is_final { rest_is_clean_start(done.text, whole.bytes, done.at) }
   }
 }
 
-pub proof fn marks_all_names(items: [Item], done: Progress) {
-  require done.is_right_on_names(items, true), done.at == done.text.size
-  claim done.marks == name_marks(items, done.text, done.first_context)
+pub proof fn marks_all_names(roster: Roster, done: Progress) {
+  require done.is_right_on_names(roster, true), done.at == done.text.size
+  claim done.marks == name_marks(roster, done.text, done.first_context)
 }
 
 pub proof fn tokens_shift(roster: Roster, text: [u8], from: Int) {
@@ -95,8 +95,7 @@ pub spec fn marks_through_token(
   context: Context,
 ) -> [Mark] {
   owner = roster.token_at(text, start) else return []
-  name_marks(roster.spellings.items(), text[..start], context)
-    + [Mark.token(owner, text[start..start + token_size])]
+  name_marks(roster, text[..start], context) + [Mark.token(owner, text[start..start + token_size])]
 }
 
 proof fn marks_first_token(roster: Roster, text: [u8], rest: [u8], start: Int, context: Context) {
@@ -104,7 +103,7 @@ proof fn marks_first_token(roster: Roster, text: [u8], rest: [u8], start: Int, c
   require every at in 0..start { roster.token_at(text, at) is none }
   claim marks(roster, text + rest, context)
     == marks_through_token(roster, text, start, context)
-      + marks(roster, text[start + token_size..] + rest, Context {})
+      + marks(roster, text[start + token_size..] + rest, afresh(context.behind.source))
 
   tokens_stay(roster, text, rest)
   prove first_token(roster, text + rest) == start
@@ -120,13 +119,13 @@ pub proof fn marks_next_token(roster: Roster, done: Progress, start: Int) {
   spec next = done.advanced(
     marks_through_token(roster, tail, offset, done.context),
     offset + token_size,
-    Context {},
+    afresh(done.context.behind.source),
   )
   claim next.is_right(roster) and roster.token_at(tail, offset) == roster.token_at(done.text, start)
 
   prove every rest: Stream {
     marks(roster, done.text + rest.bytes, done.first_context)
-      == next.marks + marks(roster, done.text[next.at..] + rest.bytes, Context {})
+      == next.marks + marks(roster, done.text[next.at..] + rest.bytes, next.context)
   } by {
     marks_first_token(roster, tail, rest.bytes, offset, done.context)
   }
@@ -138,7 +137,7 @@ pub proof fn marks_last_names(roster: Roster, done: Progress) {
 
   spec tail = done.text[done.at..]
   claim marks(roster, done.text, done.first_context)
-    == done.marks + name_marks(roster.spellings.items(), tail, done.context)
+    == done.marks + name_marks(roster, tail, done.context)
 
   prove first_token(roster, tail) == tail.size
 }
@@ -172,11 +171,10 @@ pub proof fn part_is_safe(roster: Roster, part: [u8], text: [u8], end: Int) {
 // The rest of a text is marked in the same way once some of its first names are cut off.
 proof fn marks_after_names(roster: Roster, text: [u8], names: Progress) {
   spec start = first_token(roster, text)
-  spec items = roster.spellings.items()
 
   require 0 <= names.at <= start
-  require name_marks(items, text[..start], names.first_context)
-    == names.marks + name_marks(items, text[names.at..start], names.context)
+  require name_marks(roster, text[..start], names.first_context)
+    == names.marks + name_marks(roster, text[names.at..start], names.context)
 
   claim marks(roster, text, names.first_context)
     == names.marks + marks(roster, text[names.at..], names.context)
@@ -189,8 +187,7 @@ pub proof fn marks_safe_names(roster: Roster, done: Progress, names: Progress) {
   require done.is_right(roster), 0 <= done.at <= done.text.size
   require is_safe_part(roster, names.text, done.text[done.at..])
   require 0 <= names.at <= names.text.size <= done.text.size - done.at
-  require names.is_right_on_names(roster.spellings.items(), false),
-    names.first_context == done.context
+  require names.is_right_on_names(roster, false), names.first_context == done.context
 
   spec next = done.advanced(names.marks, names.at, names.context)
   claim next.is_right(roster)

@@ -1,33 +1,33 @@
 // Lemmas that let a search for a name stop before the end of the text.
 part of matching
 
-proof fn best_is_no_worse(items: [Item], text: [u8], limit: Int, other: Int, is_mid_word: Bool) {
-  require other <= limit, owner_of_first(items, text, other, is_mid_word) is not none
+proof fn best_is_no_worse(items: [Item], text: [u8], limit: Int, other: Int, place: Place) {
+  require other <= limit, owner_of_first(items, text, other, place) is not none
   decreases limit
 
-  spec size = best_size(items, text, limit, is_mid_word)
+  spec size = best_size(items, text, limit, place)
   claim size > 0 and (not splits_word(text, size) or splits_word(text, other))
   claim splits_word(text, size) != splits_word(text, other) or other <= size
 
-  if other < limit { best_is_no_worse(items, text, limit - 1, other, is_mid_word) }
+  if other < limit { best_is_no_worse(items, text, limit - 1, other, place) }
 }
 
-pub proof fn best_is_kept(items: [Item], text: [u8], from: Int, to: Int, is_mid_word: Bool) {
+pub proof fn best_is_kept(items: [Item], text: [u8], from: Int, to: Int, place: Place) {
   require 0 <= from <= to <= text.size
   require every end in from + 1..to + 1 { spelled_by(items, text[..end]) is none }
   decreases to
-  claim best_size(items, text, to, is_mid_word) == best_size(items, text, from, is_mid_word)
+  claim best_size(items, text, to, place) == best_size(items, text, from, place)
 
-  if from < to { best_is_kept(items, text, from, to - 1, is_mid_word) }
+  if from < to { best_is_kept(items, text, from, to - 1, place) }
 }
 
 // Nothing matches up to the middle of a character.
-pub proof fn best_is_kept_inside_char(items: [Item], text: [u8], at: Int, is_mid_word: Bool) {
+pub proof fn best_is_kept_inside_char(items: [Item], text: [u8], at: Int, place: Place) {
   require char_at(text, at) is not none, decoded(text[..at]) is not none
 
   spec last = at + utf8_width(text[at]) - 1
-  claim best_size(items, text, last, is_mid_word) == best_size(items, text, at, is_mid_word)
-  claim if is_decided(items, text, at, is_mid_word) { is_decided(items, text, last, is_mid_word) }
+  claim best_size(items, text, last, place) == best_size(items, text, at, place)
+  claim if is_decided(items, text, at, place) { is_decided(items, text, last, place) }
 
   prove every end in at + 1..last + 1 { spelled_by(items, text[..end]) is none } by {
     decoding.decodes_through_next_char(text, at, end)
@@ -65,10 +65,10 @@ pub spec fn is_dead_end(items: [Item], chars: [Char], next: Char?) -> Bool {
     or is_last_key(items, chars)
 }
 
-pub proof fn best_is_kept_after_dead_end(items: [Item], text: [u8], at: Int, is_mid_word: Bool) {
+pub proof fn best_is_kept_after_dead_end(items: [Item], text: [u8], at: Int, place: Place) {
   require 0 <= at <= text.size
   require decoded(text[..at]) is some(chars) and is_dead_end(items, chars, char_at(text, at))
-  claim best_size(items, text, text.size, is_mid_word) == best_size(items, text, at, is_mid_word)
+  claim best_size(items, text, text.size, place) == best_size(items, text, at, place)
 
   prove every end in at + 1..text.size + 1 { spelled_by(items, text[..end]) is none } by {
     decoding.decodes_through_next_char(text, at, end)
@@ -78,23 +78,24 @@ pub proof fn best_is_kept_after_dead_end(items: [Item], text: [u8], at: Int, is_
     }
   }
 
-  best_is_kept(items, text, at, text.size, is_mid_word)
+  best_is_kept(items, text, at, text.size, place)
 }
 
 // The first `size` bytes are a match, and the search has to see the next visible character, which
 // hasn't arrived.
-pub spec fn awaits_next_char(items: [Item], text: [u8], size: Int, is_mid_word: Bool) -> Bool {
+pub spec fn awaits_next_char(items: [Item], text: [u8], size: Int, place: Place) -> Bool {
   if not (0 < size <= text.size) or past_invisible(text, size, 1000) < text.size { return false }
+  if size <= place.shield { return false }
   entry = spelled_by(items, text[..size]) else return false
-  shorter = best_size(items, text, size - 1, is_mid_word)
-  if entry.is_whole_word { return not is_mid_word }
+  shorter = best_size(items, text, size - 1, place)
+  if entry.is_whole_word { return not place.is_mid_word }
   size < text.size
     or (ends_in_letter(text[..size]) and shorter > 0 and not splits_word(text, shorter))
 }
 
 // No match of up to `limit` bytes waits for more text.
-pub spec fn is_decided(items: [Item], text: [u8], limit: Int, is_mid_word: Bool) -> Bool {
-  every size in 1..limit + 1 { not awaits_next_char(items, text, size, is_mid_word) }
+pub spec fn is_decided(items: [Item], text: [u8], limit: Int, place: Place) -> Bool {
+  every size in 1..limit + 1 { not awaits_next_char(items, text, size, place) }
 }
 
 proof fn skips_alike(text: [u8], whole: [u8], at: Int, limit: Int) {
@@ -107,49 +108,47 @@ proof fn skips_alike(text: [u8], whole: [u8], at: Int, limit: Int) {
   }
 }
 
-proof fn matches_alike(items: [Item], text: [u8], whole: [u8], size: Int, is_mid_word: Bool) {
+proof fn matches_alike(items: [Item], text: [u8], whole: [u8], size: Int, place: Place) {
   require is_clean_start(text, whole), 0 <= size < text.size
-  require not awaits_next_char(items, text, size, is_mid_word)
-  claim owner_of_first(items, whole, size, is_mid_word)
-    == owner_of_first(items, text, size, is_mid_word)
-  claim if owner_of_first(items, text, size, is_mid_word) is not none {
+  require not awaits_next_char(items, text, size, place)
+  claim owner_of_first(items, whole, size, place) == owner_of_first(items, text, size, place)
+  claim if owner_of_first(items, text, size, place) is not none {
     splits_word(whole, size) == splits_word(text, size)
   }
 
   if past_invisible(text, size, 1000) < text.size { skips_alike(text, whole, size, 1000) }
 }
 
-proof fn best_is_alike(items: [Item], text: [u8], whole: [u8], limit: Int, is_mid_word: Bool) {
+proof fn best_is_alike(items: [Item], text: [u8], whole: [u8], limit: Int, place: Place) {
   require is_clean_start(text, whole), 0 <= limit <= text.size
-  require is_decided(items, text, limit, is_mid_word)
+  require is_decided(items, text, limit, place)
   decreases limit
 
-  spec size = best_size(items, text, limit, is_mid_word)
-  claim best_size(items, whole, limit, is_mid_word) == size
-  claim owner_of_first(items, whole, size, is_mid_word)
-    == owner_of_first(items, text, size, is_mid_word)
+  spec size = best_size(items, text, limit, place)
+  claim best_size(items, whole, limit, place) == size
+  claim owner_of_first(items, whole, size, place) == owner_of_first(items, text, size, place)
 
   if limit > 0 {
-    best_is_alike(items, text, whole, limit - 1, is_mid_word)
-    matches_alike(items, text, whole, best_size(items, text, limit - 1, is_mid_word), is_mid_word)
-    if limit < text.size { matches_alike(items, text, whole, limit, is_mid_word) }
+    best_is_alike(items, text, whole, limit - 1, place)
+    matches_alike(items, text, whole, best_size(items, text, limit - 1, place), place)
+    if limit < text.size { matches_alike(items, text, whole, limit, place) }
   }
 }
 
-pub proof fn dead_end_settles(items: [Item], text: [u8], at: Int, is_mid_word: Bool) {
+pub proof fn dead_end_settles(items: [Item], text: [u8], at: Int, place: Place) {
   require 0 <= at <= text.size
   require decoded(text[..at]) is some(chars)
     and is_dead_end(items, chars, char_at(text, at))
     and (at < text.size or is_last_key(items, chars))
-  require is_decided(items, text, at, is_mid_word)
-  claim is_settled(items, text, is_mid_word)
+  require is_decided(items, text, at, place)
+  claim is_settled(items, text, place)
 
   prove every whole: Stream {
     if is_clean_start(text, whole.bytes) {
-      name_at_start(items, whole.bytes, is_mid_word) == name_at_start(items, text, is_mid_word)
+      name_at_start(items, whole.bytes, place) == name_at_start(items, text, place)
     }
   } by {
-    best_is_kept_after_dead_end(items, whole.bytes, at, is_mid_word)
-    best_is_alike(items, text, whole.bytes, at, is_mid_word)
+    best_is_kept_after_dead_end(items, whole.bytes, at, place)
+    best_is_alike(items, text, whole.bytes, at, place)
   }
 }

@@ -8,12 +8,12 @@ proof fn tokens_have_markers(roster: Roster, text: [u8], from: Int) {
   }
 }
 
-spec fn progress(text: [u8], first: State, pieces: [Piece], at: Int, state: State) -> Progress {
-  Progress {
-    text,
-    first_context: first.context(),
-    marks: marks_of(pieces),
-    at,
-    context: state.context(),
-  }
+spec fn progress(
+  text: [u8],
+  first_context: Context,
+  pieces: [Piece],
+  at: Int,
+  context: Context,
+) -> Progress {
+  Progress { text, first_context, marks: marks_of(pieces), at, context }
 }

@@ -1,0 +1,161 @@
+// In what a command prints, text that's wholly within a bad token's first word or a customer's
+// digits isn't a name. Its reader knows what was there, so replacing it would give the name away.
+import ./audit { marker_word }
+import ./decoding { char_at, read_char }
+import ./folding { is_invisible }
+import ./matching { Place, name_at_start }
+import ./roster { CustomerId, Roster }
+import ./spellings { Match }
+import ./tokens { code_size }
+
+// Error output and the list of bad tokens count as results.
+pub type Source = input | results
+
+// How many bytes back and characters ahead it looks. That leaves room for invisible characters all
+// through a token.
+const reach = 256
+
+// The text just before a place. None is kept of the input, where nothing is shielded.
+pub type Lookbehind { pub readonly source: Source, bytes: List<u8> = [] }
+
+pub fn Lookbehind.new(source: Source) -> Lookbehind { Lookbehind { source } }
+
+spec fn last_bytes(text: [u8]) -> [u8] { text[max(text.size - reach, 0)..] }
+
+pub spec fn Lookbehind.moved(self, passed: [u8]) -> Lookbehind {
+  if @source is :input or passed.is_empty() { return self }
+  Lookbehind { source: @source, bytes: last_bytes(@bytes + passed) }
+}
+
+pub fn Lookbehind.after(self, passed: [u8]) -> Lookbehind {
+  claim result == @moved(passed)
+
+  if @source is :input or passed.is_empty() { return self }
+  bytes = @bytes + passed.last_items(reach)
+  Lookbehind { source: @source, bytes: bytes.last_items(reach) }
+}
+
+fn may_be_shielded(char: Char) -> Bool {
+  char.lower_ascii() is '0'..='9' | 's' | 't' | 'a' | 'n' | 'd' | 'i' or is_invisible(char)
+}
+
+// Where the run of such characters at `at` ends, or else its first `limit`.
+spec fn past_run(text: [u8], at: Int, limit: Int) -> Int {
+  decreases limit
+  claim at <= result <= at + 4 * max(limit, 0) and (at > text.size or result <= text.size)
+
+  if limit > 0 and char_at(text, at) is some(char) and may_be_shielded(char) {
+    past_run(text, at + utf8_width(text[at]), limit - 1)
+  } else {
+    at
+  }
+}
+
+fn run_size(text: [u8]) -> Size {
+  claim result == past_run(text, 0, reach)
+
+  var at: Size = 0
+  for _ in 0..reach {
+    (char, size) = read_char(text, at) else break
+    if not may_be_shielded(char) { break }
+    at += size
+  }
+
+  at
+}
+
+// How many bytes at the start of the text are shielded.
+pub spec fn shield_at_start(roster: Roster, behind: Lookbehind, text: [u8]) -> Int {
+  if behind.source is :input { return 0 }
+  run = past_run(text, 0, reach)
+  shielded_size(roster, behind.bytes, text[..run], text.get(run))
+}
+
+// The same, for a run of characters that may be shielded, and the byte that follows it.
+fn shielded_size(roster: Roster, before: [u8], run: [u8], next: u8?) -> Size {
+  word =
+    before[before.find_last_where(byte => byte < 0x80 and not audit.is_alphanumeric(byte)) else 0..]
+  text = concat([word, run, [next else ' ']])
+
+  // The visible characters' first bytes, and where each is.
+  var visible = List<u8>(), places = List<Size>(), at: Size = 0
+  while at < text.size {
+    char = read_char(text, at)
+    if not (char is some((found, _)) and is_invisible(found)) {
+      visible.push(text[at])
+      places.push(at)
+    }
+
+    at += char?.1 else 1
+  }
+
+  here = places.partition_point(place => place < word.size)
+  var end = word.size
+  for start in max(here - code_size + 1, 0)..min(here + 1, visible.size) {
+    size = if audit.starts_with_code(roster, visible[start..]) {
+      code_size
+    } else if starts_with_first_word(roster, visible[start..])
+        or audit.starts_with_lone_word(
+          text[places[start]..],
+          text.get(places[start] - 1) else ' ',
+        ) {
+      marker_word.size
+    } else {
+      continue
+    }
+
+    end = max(end, places[start + size - 1] + 1)
+  }
+
+  min(end - word.size, run.size)
+}
+
+// The word is a token's if the rest of the marker or a customer's digits follow it.
+fn starts_with_first_word(roster: Roster, text: [u8]) -> Bool {
+  text.first_items(marker_word.size).equals_no_case_ascii(marker_word)
+    and (audit.starts_with_marker(text) or audit.starts_with_code(roster, text[marker_word.size..]))
+}
+
+// The owner and the size of the best name at the start that isn't shielded.
+pub spec fn unshielded_name(
+  roster: Roster,
+  behind: Lookbehind,
+  text: [u8],
+  is_mid_word: Bool,
+) -> (CustomerId, Int)? {
+  claim if result is some((_, size)) { 0 < size <= text.size }
+
+  place = Place { is_mid_word, shield: shield_at_start(roster, behind, text) }
+  name_at_start(roster.spellings.items(), text, place)
+}
+
+// Finds that name at `at`. `behind` is what comes before the text.
+pub inline fn name_at(
+  roster: Roster,
+  behind: Lookbehind,
+  text: [u8],
+  at: Size,
+  is_final: Bool,
+  is_mid_word: Bool,
+) -> Match {
+  // Few names could be shielded, so that's only looked into once one is found.
+  found = roster.spellings.longest_at_start(text[at..], is_final, is_mid_word)
+  if behind.source is :results and found is :found(_, size) and size <= run_size(text[at..]) {
+    return name_past_shield(roster, behind.after(text[..at]), text[at..], is_final, is_mid_word)
+  }
+
+  found
+}
+
+fn name_past_shield(
+  roster: Roster,
+  behind: Lookbehind,
+  text: [u8],
+  is_final: Bool,
+  is_mid_word: Bool,
+) -> Match {
+  run = run_size(text)
+  if run == text.size and not is_final { return :undecided }
+  shield = shielded_size(roster, behind.bytes, text[..run], text.get(run))
+  roster.spellings.longest_at_start(text, is_final, is_mid_word, shield)
+}
