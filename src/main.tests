@@ -1313,3 +1313,14 @@ test "whatever part of a token is a name, a damaged one reaches every reader as 
     expect result.stdout.lines()[0].ends_with("damaged token {forms[0]}")
   })
 }
+
+test "a code name that's another customer's name is refused" {
+  with_tool(() => {
+    use_customers("""
+      "customers": [\{"name": "Acme Corp", "code_name": "APOLLO "},
+                    \{"name": "Globex", "aliases": ["Apollo"]}]
+      """)
+    expect run_command(arguments, input: "Acme Corp,5\nApollo,7\n")
+      == refused("in the plan, the code name of customer 1 is a name or an alias of customer 2")
+  })
+}
