@@ -111,6 +111,8 @@ test code_name_refusal {
   `"Owl"`, `" \t"`          => "customer 2 has a blank code name"
   `"\u00a0\u200b"`, `"Jay"` => "customer 1 has a blank code name"
   `"Owl"`, `"\u004fwl"`     => "customers 1 and 2 share a code name"
+  `"Owl"`, `"roadrunner"`   => "the code name of customer 2 is a name or an alias of customer 1"
+  `"Roadrunner"`, `"Jay"`   => "accepted"
   `"Owl"`, `"owl"`          => "accepted"
   `"Owl"`, `"Owl "`         => "accepted"
 }
@@ -121,7 +123,7 @@ test "a code name has to be a string" {
 
 test "a code name changes no token, and isn't an alias" {
   text = "Acme, Roadrunner, Owl, Globex, Jay"
-  edited = code_named(each(`"Owl"`, `"Globex"`, `"Acme, Roadrunner"`), `"Jay"`)
+  edited = code_named(each(`"Owl"`, `"Globex."`, `"Acme, Roadrunner"`), `"Jay"`)
   expect masked(edited, text) == masked(sample, text)
 }
 
@@ -138,7 +140,7 @@ test "an audience gets the code names of the customers that it may not see" {
 
 test "a code name with a name in it only goes to those who may see that name" {
   acme = masked(sample, "Acme")
-  code_name = each("Globex", "GLÓBEX's rival", "exglo\u{ad}bexian")
+  code_name = each("Globex.", "GLÓBEX's rival", "exglo\u{ad}bexian")
   expect views("\"{code_name}\"", `"Jay"`) == ["Acme/Globex", "{code_name}/Globex", "{acme}/Jay"]
   expect views(each(`"Acme"`, `"Big roadrunner"`, `"Globex or Acme"`), `"Jay"`)
     == ["Acme/Globex", "{acme}/Globex", "{acme}/Jay"]
@@ -154,4 +156,27 @@ test "no code name shows a hidden name" (before: List<Fragment>, after: List<Fra
   shown = views(json.quote(code_name), `"Jay"`).map(view => view.lower_ascii())
   for name in ["acme", "roadrunner"] { expect not shown[1].contains(name) }
   for name in ["acme", "roadrunner", "globex"] { expect not shown[2].contains(name) }
+}
+
+table Part | text: Str {
+  first    | "GLO"
+  accented | "gló"
+  wide     | "ｇｌｏ"
+  last     | "bex"
+  whole    | "Globex"
+  blank    | " "
+  newline  | "\n"
+  unseen   | "\u{200b}"
+  period   | "."
+}
+
+type Parts = List<Part> where 1 <= it.size <= 4
+
+test "a code name is refused just if the input would take it for another customer" (parts: Parts) {
+  plan = code_named(`"Owl"`, `"Jay"`)
+    .replace(`"Jay"`, each(`"Jay"`, `"Jay", "whole_words": true`, `"Jay", "aliases": ["glo bex"]`))
+  code_name = parts.map(part => part.text).join("")
+  as_input = spellings.cleaned(masked(plan, code_name))
+  expect refusal(sample, plan.replace(`"Owl"`, json.quote(code_name))).contains("code name")
+    == (as_input.is_empty() or as_input == masked(plan, "Globex"))
 }
