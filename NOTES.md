@@ -1,9 +1,7 @@
 # Notes
 
 ## Open questions
-- **What should happen if a code name has a listed name in it, as "Globex's rival" does?** Showing it to an
-  audience that may not see Globex would break rule 3. So that audience gets the token, standard error
-  says so, and the run goes on. Other audiences get the code name. The plan could be refused instead.
+None.
 
 ## Rules that must always hold
 1. No listed name or alias in the input reaches an analysis command, however it's divided between reads.
@@ -106,9 +104,11 @@ Code names
 - Standard error and the list of bad tokens get tokens. A damaged or unknown token gets no code name.
 - A code name isn't an alias. In input, results and error output it's ordinary text.
 - A plan is refused if a code name is blank, as a spelling can be, or if two are the same byte for byte.
-  So is `null`, as for any other field. A code name is shown as it's written, with any blanks around it.
+  So is `null`, as for any other field, and one that's another customer's name or alias, as text would match
+  it, apart from blanks around it. A code name is shown as it's written, with any blanks around it.
 - Names and tokens are looked for in a code name on its own, as in any text. An audience gets the token in
   its place if it has a name that the audience may not see, or another customer's token (rule 2).
+  Standard error says so, and the run goes on.
 - In a record, a code name is quoted and escaped as a restored name is. A number that gets one becomes a
   string, even if the code name is all digits.
 

@@ -125,11 +125,13 @@ spec fn lists_audiences(audiences: [Audience], entries: [AudienceEntry], roster:
   }
 }
 
-// No code name is blank, and no two are the same.
-spec fn has_good_code_names(entries: [CustomerEntry]) -> Bool {
+// No code name is blank or is another customer's name or alias, and no two are the same.
+spec fn has_good_code_names(entries: [CustomerEntry], roster: Roster) -> Bool {
   every id, entry in entries {
     if entry.code_name is some(code_name) {
-      not spellings.cleaned(code_name).is_empty()
+      trimmed = spellings.cleaned(code_name)
+      not trimmed.is_empty()
+        and (matching.spelled_by(roster.spellings.items(), trimmed)?.owner else id) == id
         and every other in entries[..id] { other.code_name != entry.code_name }
     }
   }
@@ -159,7 +161,7 @@ fn plan_of(file: PlanFile, key: tokens.Key) -> Plan {
   }
 
   claim if succeeds { result.analysis == file.analysis }
-  claim if succeeds { has_good_code_names(file.customers) }
+  claim if succeeds { has_good_code_names(file.customers, result.roster) }
   claim if succeeds {
     every audience in result.audiences {
       lists_code_names(audience.clearance, file.customers, result.roster)
@@ -174,7 +176,7 @@ fn plan_of(file: PlanFile, key: tokens.Key) -> Plan {
   input_format = format_named(file.records, "records")
   results_format = format_named(file.results else file.records, "results")
   roster = roster_of(file.customers, key)
-  check_code_names(file.customers)
+  check_code_names(file.customers, roster)
   var audiences = List<Audience>()
   for at, entry in file.audiences {
     invariant lists_audiences(audiences, file.audiences[..at], roster)
@@ -246,8 +248,8 @@ fn roster_of(entries: [CustomerEntry], key: tokens.Key) -> Roster {
   roster
 }
 
-fn check_code_names(entries: [CustomerEntry]) {
-  claim succeeds == has_good_code_names(entries)
+fn check_code_names(entries: [CustomerEntry], roster: Roster) {
+  claim succeeds == has_good_code_names(entries, roster)
 
   var owners = Map<Text, CustomerId>()
   for id, entry in entries {
@@ -257,7 +259,14 @@ fn check_code_names(entries: [CustomerEntry]) {
     }
 
     code_name = entry.code_name else continue
-    check(not spellings.cleaned(code_name).is_empty(), "customer {id + 1} has a blank code name")
+    trimmed = spellings.cleaned(code_name)
+    check(not trimmed.is_empty(), "customer {id + 1} has a blank code name")
+    if roster.spellings.owner_of(trimmed) is some(other) and other != id {
+      fail InvalidPlan {
+        message: "the code name of customer {id + 1} is a name or an alias of customer {other + 1}",
+      }
+    }
+
     if owners.get(code_name) is some(other) {
       fail InvalidPlan { message: "customers {other + 1} and {id + 1} share a code name" }
     }

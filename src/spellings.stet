@@ -241,3 +241,11 @@ pub inline fn Spellings.longest_at_start(
   proof if not is_final { matching.dead_end_settles(items, text, at, place) }
   best
 }
+
+// The customer whose name or alias the whole text is.
+pub fn Spellings.owner_of(self, text: [u8]) -> CustomerId? {
+  claim result == spelled_by(@items(), text)?.owner
+
+  :found(owner, size) = @longest_at_start(text, is_final: true) else return none
+  if size == text.size { owner } else { none }
+}
