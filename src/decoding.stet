@@ -5,13 +5,13 @@ pub spec fn char_at(text: [u8], at: Int) -> Char? {
 }
 
 // `decode_char`, with a claim that says which character it returns.
-pub fn read_char(text: [u8], at: Size) -> (Char, Size)? {
+pub inline fn read_char(text: [u8], at: Size) -> (Char, Size)? {
   claim match result {
     some((char, size)) => char_at(text, at) == char and size == utf8_width(text[at])
     none => char_at(text, at) is none
   }
 
-  text.decode_char(at)
+  if text.get(at) is some(byte) and byte < 0x80 { (Char(byte), 1) } else { text.decode_char(at) }
 }
 
 // It's none unless all of the bytes are whole characters.

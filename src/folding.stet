@@ -7,6 +7,10 @@ import ./decoding { decoded }
 pub inline fn fold(char: Char) -> Char {
   if is_ascii_letter(char) { return char.lower_ascii() }
   if char.is_space() { return ' ' }
+  if Int(char) < 0x80 {
+    return if char == '`' { '\'' } else { char }
+  }
+
   if is_hyphen(char) { return '-' }
   if is_apostrophe(char) { return '\'' }
   if char is '“' | '”' | '„' | '\u{201f}' | '«' | '»' { return '"' }
@@ -47,11 +51,11 @@ pub fn visible_part(text: Str) -> Text {
 // Only letters that have a case count, since Chinese and Japanese put no spaces around a name. Such
 // a letter's accent is part of it, even if it's a separate character. An invisible character
 // neither ends a word nor begins one.
-pub fn continues_word(char: Char, is_mid_word: Bool) -> Bool {
+pub inline fn continues_word(char: Char, is_mid_word: Bool) -> Bool {
   has_case(char) or (is_mid_word and (is_accent(char) or is_invisible(char)))
 }
 
-fn has_case(char: Char) -> Bool {
+inline fn has_case(char: Char) -> Bool {
   if Int(char) < 0x80 {
     u8(Int(char)).is_letter()
   } else {
@@ -117,11 +121,11 @@ pub type Parts = List<Char> where it.size > 0
 
 // What a character folds to where `fold` won't do, as ß does to ss, é to e, and バ to ハ and a
 // mark.
-pub fn parts_of(char: Char) -> read Parts? {
+pub inline fn parts_of(char: Char) -> read Parts? {
   if Int(char) < 0x80 { none } else { expansions.get(char) }
 }
 
-pub fn has_mark(char: Char) -> Bool {
+pub inline fn has_mark(char: Char) -> Bool {
   claim result == folded_char(char).has(any_mark)
 
   if parts_of(char) is some(parts) { parts.has(any_mark) } else { fold(char) == any_mark }

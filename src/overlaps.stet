@@ -30,14 +30,15 @@ pub fn after_name(
   text: [u8],
   size: Size,
   is_final: Bool,
-  was_mid_word: Bool,
+  state: State,
 ) -> State? {
-  var rest: Rest? = none, is_mid_word = was_mid_word
+  var rest: Rest? = none, is_mid_word = state.is_mid_word
   for at in 0..size {
     (char, _) = read_char(text, at) else continue
     follows_letter = is_mid_word
     is_mid_word = continues_word(char, follows_letter)
     if follows_letter and is_mid_word { continue }
+    if at == 0 and state.rest is none { continue }  // That search found this very name.
     match shielding.name_at(roster, behind, text, at, is_final, follows_letter) {
       :nothing => {}
       :undecided => return none

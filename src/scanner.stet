@@ -234,8 +234,7 @@ fn scan_names(
       :undecided => break
       :found(owner, size) => {
         before = behind.after(text[..at])
-        next = overlaps.after_name(roster, before, text[at..], size, is_final, state.is_mid_word)
-          else break
+        next = overlaps.after_name(roster, before, text[at..], size, is_final, state) else break
         end = at + size
         start = if state.rest is none { at } else { at + overlaps.blank_size(text[at..end]) }
         add_plain(text[plain_start..start], edit pieces)

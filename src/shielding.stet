@@ -138,24 +138,20 @@ pub inline fn name_at(
   is_final: Bool,
   is_mid_word: Bool,
 ) -> Match {
-  // Few names could be shielded, so that's only looked into once one is found.
   found = roster.spellings.longest_at_start(text[at..], is_final, is_mid_word)
-  if behind.source is :results and found is :found(_, size) and size <= run_size(text[at..]) {
-    return name_past_shield(roster, behind.after(text[..at]), text[at..], is_final, is_mid_word)
-  }
+  :found(_, size) = found else return found
+  if behind.source is :input { return found }
 
-  found
+  // Few names could be shielded, so that's only looked into once one is found.
+  run = run_size(text[at..])
+  if size > run { return found }
+  if at + run == text.size and not is_final { return :undecided }
+  before = behind.after(text[..at]).bytes
+  shield = shielded_size(roster, before, text[at..at + run], text.get(at + run))
+  if size > shield { found } else { name_past(roster, text[at..], is_final, is_mid_word, shield) }
 }
 
-fn name_past_shield(
-  roster: Roster,
-  behind: Lookbehind,
-  text: [u8],
-  is_final: Bool,
-  is_mid_word: Bool,
-) -> Match {
-  run = run_size(text)
-  if run == text.size and not is_final { return :undecided }
-  shield = shielded_size(roster, behind.bytes, text[..run], text.get(run))
+// This keeps a second copy of the search out of the callers' loops.
+fn name_past(roster: Roster, text: [u8], is_final: Bool, is_mid_word: Bool, shield: Size) -> Match {
   roster.spellings.longest_at_start(text, is_final, is_mid_word, shield)
 }

@@ -88,7 +88,7 @@ fn Spellings.insert(edit self, spelling: Str, owner: CustomerId, is_whole_word: 
 }
 
 // Returns the node that one more character of the text leads to.
-fn Spellings.follow(self, from: NodeId, char: Char) -> NodeId? {
+inline fn Spellings.follow(self, from: NodeId, char: Char) -> NodeId? {
   proved require from < @trie.paths.size
   claim match result {
     some(node) => @trie.is_at(node, @trie.paths[from] + folding.folded_char(char))
