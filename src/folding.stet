@@ -39,6 +39,8 @@ pub inline fn is_invisible(char: Char) -> Bool {
   char >= '\u{ad}' and unicode.is_default_ignorable(char)
 }
 
+pub inline fn is_blank(char: Char) -> Bool { char.is_space() or is_invisible(char) }
+
 pub fn visible_part(text: Str) -> Text {
   var visible = ""
   for char in text.chars {

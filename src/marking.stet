@@ -1,7 +1,10 @@
 // The rules for cutting a whole text into names, tokens and plain bytes. Claims use them to say
 // what the scanner has to find, and none of this is built into the program.
 import ./decoding { Stream, char_at, is_clean_start }
-import ./matching { has_letter_at, is_mid_word_at, spelled_by, splits_word, starts_inside_word }
+import ./folding { is_blank }
+import ./matching {
+  Place, has_letter_at, is_mid_word_at, spelled_by, splits_word, starts_inside_word,
+}
 import ./roster { CustomerId, Roster }
 import ./shielding { Lookbehind, Source, unshielded_name }
 import ./tokens { token_size }
@@ -138,9 +141,9 @@ pub spec fn marks(roster: Roster, text: [u8], context: Context) -> [Mark] {
 }
 
 // No listed name is left in the plain text, in any case or spacing, unless it has to be a whole
-// word.
+// word, or it's in results and could be part of a bad token.
 pub proof fn no_name_is_left(roster: Roster, text: [u8], name: [u8], at: Int, context: Context) {
-  require spelled_by(roster.spellings.items(), name) is some(entry) and not entry.is_whole_word
+  require is_always_found(roster, name, context.behind.source)
   decreases text.size
   claim not has_plain_at(marks(roster, text, context), name, at)
 
@@ -148,26 +151,58 @@ pub proof fn no_name_is_left(roster: Roster, text: [u8], name: [u8], at: Int, co
   names = name_marks(roster, text[..start], context)
   no_name_is_left_between_tokens(roster, text[..start], name, at, context)
   if roster.token_at(text, start) is not none {
-    no_name_is_left(
-      roster,
-      text[start + token_size..],
-      name,
-      at - names.size - 1,
-      afresh(context.behind.source),
-    )
+    next = afresh(context.behind.source)
+    no_name_is_left(roster, text[start + token_size..], name, at - names.size - 1, next)
   }
 }
 
-// Whatever is marked as a customer's name is one of that customer's spellings.
-pub proof fn no_name_is_mistaken(roster: Roster, text: [u8], context: Context) {
+// In a text with no tokens, only blanks are left of a name that neither starts nor ends inside a
+// word, whatever overlaps it.
+pub proof fn no_letter_is_left(
+  roster: Roster,
+  text: [u8],
+  start: Int,
+  size: Int,
+  at: Int,
+  context: Context,
+) {
+  require has_clean_name(roster, text, start, size, context)
+  require start <= at < start + size, char_at(text, at) is some(char) and not is_blank(char)
   decreases text.size
-  claim has_true_names(roster.spellings.items(), marks(roster, text, context))
+  claim owners(name_marks(roster, text, context)).get(at) is some(some(_))
+
+  (_, end, next) = first_step(roster, text, context)
+  first_step_owns(roster, text, at, context)
+  if start >= end {
+    clean_name_stays(roster, text, start, size, context)
+    no_letter_is_left(roster, text[end..], start - end, size, at - end, next)
+  } else {
+    clean_name_is_covered(roster, text, start, size, context)
+    if at >= end { first_step_owns(roster, text[end..], at - end, next) }
+  }
+}
+
+// Each byte that's marked as a customer's name is within one of that customer's spellings.
+pub proof fn no_name_is_mistaken(roster: Roster, text: [u8], at: Int, source: Source) {
+  decreases text.size
+  claim if owners(marks(roster, text, afresh(source))).get(at) is some(some(owner)) {
+    is_in_name(roster.spellings.items(), text, at, owner)
+  }
 
   start = first_token(roster, text)
-  no_name_is_mistaken_between_tokens(roster, text[..start], context)
+  no_name_is_mistaken_between_tokens(roster, text[..start], 0, at, afresh(source))
+  names_stay(roster.spellings.items(), text, 0, start, at)
   if roster.token_at(text, start) is not none {
-    no_name_is_mistaken(roster, text[start + token_size..], afresh(context.behind.source))
+    end = start + token_size
+    no_name_is_mistaken(roster, text[end..], at - end, source)
+    names_stay(roster.spellings.items(), text, end, text.size, at - end)
   }
+}
+
+spec fn is_always_found(roster: Roster, name: [u8], source: Source) -> Bool {
+  spelled_by(roster.spellings.items(), name) is some(entry)
+    and not entry.is_whole_word
+    and (source is :input or shielding.is_never_shielded(roster, name))
 }
 
 spec fn has_plain_at(all: [Mark], text: [u8], at: Int) -> Bool {
@@ -175,10 +210,40 @@ spec fn has_plain_at(all: [Mark], text: [u8], at: Int) -> Bool {
     and every offset, byte in text { all[at + offset] == Mark.byte(byte) }
 }
 
-spec fn has_true_names(items: [Item], all: [Mark]) -> Bool {
-  every mark in all {
-    if mark is :name(owner, written) {
-      spelled_by(items, written) is some(entry) and entry.owner == owner
-    }
+spec fn has_clean_name(
+  roster: Roster,
+  text: [u8],
+  start: Int,
+  size: Int,
+  context: Context,
+) -> Bool {
+  if not (0 <= start < text.size) { return false }
+  place = Place {
+    is_mid_word: is_mid_word_at(text, start, context.is_mid_word),
+    shield: shielding.shield_at_start(roster, context.behind.moved(text[..start]), text[start..]),
+  }
+
+  matching.owner_of_first(roster.spellings.items(), text[start..], size, place) is not none
+    and not starts_inside_word(text, start, context.is_mid_word)
+    and not splits_word(text[start..], size)
+}
+
+// For each byte of the text, the customer whose name it's marked as.
+spec fn owners(all: [Mark]) -> [CustomerId?] {
+  all.flat_map(mark => match mark {
+    :byte(_) => [none]
+    :name(owner, written) => written.map(_ => some(owner))
+    :token(_, written) => written.map(_ => none)
+  })
+}
+
+spec fn is_name(items: [Item], text: [u8], start: Int, end: Int, owner: CustomerId) -> Bool {
+  opaque
+  0 <= start <= end <= text.size and spelled_by(items, text[start..end])?.owner == owner
+}
+
+spec fn is_in_name(items: [Item], text: [u8], at: Int, owner: CustomerId) -> Bool {
+  any start in 0..at + 1 {
+    any end in at + 1..text.size + 1 { is_name(items, text, start, end, owner) }
   }
 }

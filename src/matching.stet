@@ -2,7 +2,7 @@
 // spellings.stet has to find, and none of this is built into the program.
 import ./decoding { Stream, char_at, decoded, is_clean_start }
 import ./folding {
-  continues_word, exact_form, folded, folded_text, gap_at_end, is_invisible, run_at_end,
+  is_blank, continues_word, exact_form, folded, folded_text, gap_at_end, is_invisible, run_at_end,
   takes_accents,
 }
 import ./roster { CustomerId }
@@ -20,11 +20,11 @@ pub spec fn has_short_runs(chars: [Char]) -> Bool {
 }
 
 // The folded spelling that these bytes are one way to write. It's none if they can't be a name.
-// Invisible characters before or after a name aren't part of it.
+// Whitespace and invisible characters before or after a name aren't part of it.
 pub spec fn key_written_as(written: [u8]) -> List<Char>? {
   chars = try decoded(written)
   (first, last) = (try chars.first(), try chars.last())
-  if is_invisible(first) or is_invisible(last) or last.is_space() { return none }
+  if is_blank(first) or is_blank(last) { return none }
   if not has_short_runs(chars) { return none }
   folded_text(written)
 }
@@ -133,7 +133,7 @@ pub spec fn blank_size(text: [u8]) -> Int {
 
   char = char_at(text, 0) else return 0
   size = utf8_width(text[0])
-  if char.is_space() or is_invisible(char) { size + blank_size(text[size..]) } else { 0 }
+  if is_blank(char) { size + blank_size(text[size..]) } else { 0 }
 }
 
 // No more text could change which name this text starts with, if any.

@@ -245,6 +245,8 @@ fn scan_names(
       }
     }
 
+    proof if not is_final { marking.step_settles(roster, done.text[done.at..], context) }
+    proof shielding.moves_in_parts(behind, text, done.at, step.1)
     proof marking.marks_one_step(roster, done, is_final)
     spec done = done.advanced(step.0, step.1, step.2)
   }

@@ -1,12 +1,14 @@
 // In what a command prints, text that's wholly within a bad token's first word or a customer's
 // digits isn't a name. Its reader knows what was there, so replacing it would give the name away.
 import ./audit { marker_word }
-import ./decoding { char_at, read_char }
+import ./decoding { Stream, char_at, is_clean_start, read_char }
 import ./folding { is_invisible }
 import ./matching { Place, name_at_start }
 import ./roster { CustomerId, Roster }
 import ./spellings { Match }
 import ./tokens { code_size }
+
+part proofs/shielding
 
 // Error output and the list of bad tokens count as results.
 pub type Source = input | results
@@ -55,7 +57,9 @@ fn run_size(text: [u8]) -> Size {
   claim result == past_run(text, 0, reach)
 
   var at: Size = 0
-  for _ in 0..reach {
+  for count in 0..reach {
+    invariant at <= text.size and past_run(text, at, reach - count) == past_run(text, 0, reach)
+
     (char, size) = read_char(text, at) else break
     if not may_be_shielded(char) { break }
     at += size
@@ -68,11 +72,19 @@ fn run_size(text: [u8]) -> Size {
 pub spec fn shield_at_start(roster: Roster, behind: Lookbehind, text: [u8]) -> Int {
   if behind.source is :input { return 0 }
   run = past_run(text, 0, reach)
-  shielded_size(roster, behind.bytes, text[..run], text.get(run))
+  min(shield_of_run(roster, behind.bytes, text[..run], text.get(run)), run)
+}
+
+spec fn shield_of_run(roster: Roster, before: [u8], run: [u8], next: u8?) -> Int {
+  opaque
+
+  // Only a proof's text can be longer.
+  if before.size > Size.max_items() or run.size > Size.max_items() { return 0 }
+  shielded_size(roster, before, run, next) else 0
 }
 
 // The same, for a run of characters that may be shielded, and the byte that follows it.
-fn shielded_size(roster: Roster, before: [u8], run: [u8], next: u8?) -> Size {
+fn shielded_size(roster: Roster, before: [u8], run: [u8], next: u8?) -> Size? {
   word =
     before[before.find_last_where(byte => byte < 0x80 and not audit.is_alphanumeric(byte)) else 0..]
   text = concat([word, run, [next else ' ']])
@@ -107,13 +119,22 @@ fn shielded_size(roster: Roster, before: [u8], run: [u8], next: u8?) -> Size {
     end = max(end, places[start + size - 1] + 1)
   }
 
-  min(end - word.size, run.size)
+  if end > word.size { end - word.size } else { none }
 }
 
 // The word is a token's if the rest of the marker or a customer's digits follow it.
 fn starts_with_first_word(roster: Roster, text: [u8]) -> Bool {
   text.first_items(marker_word.size).equals_no_case_ascii(marker_word)
     and (audit.starts_with_marker(text) or audit.starts_with_code(roster, text[marker_word.size..]))
+}
+
+// Wherever the name stands, it isn't wholly shielded.
+pub spec fn is_never_shielded(roster: Roster, name: [u8]) -> Bool {
+  every behind: Lookbehind {
+    every text: Stream {
+      if name.is_prefix_of(text.bytes) { shield_at_start(roster, behind, text.bytes) < name.size }
+    }
+  }
 }
 
 // The owner and the size of the best name at the start that isn't shielded.
@@ -129,6 +150,29 @@ pub spec fn unshielded_name(
   name_at_start(roster.spellings.items(), text, place)
 }
 
+// The match is that name, and unless the text ends here, no more of it could change that.
+pub spec fn is_right(
+  found: Match,
+  roster: Roster,
+  behind: Lookbehind,
+  text: [u8],
+  is_final: Bool,
+  is_mid_word: Bool,
+) -> Bool {
+  opaque
+  name = unshielded_name(roster, behind, text, is_mid_word)
+  (match found {
+    :found(owner, size) => name is some(it) and it.0 == owner and it.1 == size
+    :nothing => name is none
+    :undecided => false
+  })
+    and (is_final or every whole: Stream {
+      if is_clean_start(text, whole.bytes) {
+        unshielded_name(roster, behind, whole.bytes, is_mid_word) == name
+      }
+    })
+}
+
 // Finds that name at `at`. `behind` is what comes before the text.
 pub inline fn name_at(
   roster: Roster,
@@ -138,16 +182,25 @@ pub inline fn name_at(
   is_final: Bool,
   is_mid_word: Bool,
 ) -> Match {
+  spec here = behind.moved(text[..at])
+  spec rest = text[at..]
+  claim if result is :found(_, size) { 0 < size <= text.size - at }
+  claim if is_final { result is not :undecided }
+  claim result is :undecided or is_right(result, roster, here, rest, is_final, is_mid_word)
+
   found = roster.spellings.longest_at_start(text[at..], is_final, is_mid_word)
+  proof first_search_stands(found, roster, here, rest, is_final, is_mid_word)
   :found(_, size) = found else return found
   if behind.source is :input { return found }
 
   // Few names could be shielded, so that's only looked into once one is found.
   run = run_size(text[at..])
+  proof shield_settles(roster, here, rest)
   if size > run { return found }
   if at + run == text.size and not is_final { return :undecided }
   before = behind.after(text[..at]).bytes
-  shield = shielded_size(roster, before, text[at..at + run], text.get(at + run))
+  shield = min(shielded_size(roster, before, text[at..at + run], text.get(at + run)) else 0, run)
+  prove shield == shield_at_start(roster, here, rest)
   if size > shield { found } else { name_past(roster, text[at..], is_final, is_mid_word, shield) }
 }
 

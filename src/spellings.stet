@@ -1,8 +1,9 @@
 // The names and aliases to look for, in a trie of folded characters.
 import unicode
-import ./decoding { decoded, read_char }
+import ./decoding { Stream, decoded, is_clean_start, read_char }
 import ./folding {
-  Tail, continues_word, exact_form, fold, folded, folded_text, is_invisible, key_of, parts_of,
+  Tail, continues_word, exact_form, fold, folded, folded_text, is_blank, is_invisible, key_of,
+  parts_of,
 }
 import ./matching {
   Place, best_size, has_short_runs, name_at_start, owner_of_first, spelled_by, splits_word,
@@ -142,13 +143,32 @@ fn is_letter_at(text: [u8], at: Size, is_mid_word: Bool) -> Bool {
 // Whether the name in the text's first `size` bytes stops short of splitting a word. It's none if
 // that depends on text that hasn't arrived.
 pub fn ends_word(text: [u8], size: Size, is_final: Bool) -> Bool? {
+  claim if result is some(ends) { ends != splits_word(text, size) }
+  claim if result is not none and not is_final {
+    every whole: Stream {
+      if is_clean_start(text, whole.bytes) {
+        splits_word(whole.bytes, size) == splits_word(text, size)
+      }
+    }
+  }
+
+  claim if is_final { result is not none }
+
   name = text[..size].utf8() else panic("a name is whole characters")
+  chars = name.char_list()
+  prove decoded(text[..size]) == chars by { decoding.text_decodes(name) }
   var ends_in_letter = false
-  for char in name.char_list() { ends_in_letter = continues_word(char, ends_in_letter) }
+  for at, char in chars {
+    invariant ends_in_letter == matching.last_is_letter(chars[..at])
+
+    ends_in_letter = continues_word(char, ends_in_letter)
+  }
+
   if not ends_in_letter { return true }
 
   next = skip_invisible(text, size)
   if next == text.size and not is_final { return none }
+  proof if not is_final { matching.next_char_settles(text, size) }
   not is_letter_at(text, next, true)
 }
 
@@ -201,12 +221,12 @@ pub inline fn Spellings.longest_at_start(
 
     invariant best_ends_word == (size_so_far > 0 and not splits_word(text, size_so_far))
     invariant is_final or matching.is_decided(items, text, at, place)
-    invariant at == 0 or not is_invisible(chars[0])
+    invariant at == 0 or not is_blank(chars[0])
 
     if at == text.size and not is_final { return :undecided }
     (char, size) = read_char(text, at) else break
     proof folding.folds_one_more(chars, char)
-    if at == 0 and is_invisible(char) { break }
+    if at == 0 and is_blank(char) { break }
     if not tail.skips(char) {
       node = @follow(node, char) else break
       has_marks = has_marks or folding.has_mark(char)
@@ -219,7 +239,7 @@ pub inline fn Spellings.longest_at_start(
     at += size
     ends_in_letter = continues_word(char, ends_in_letter)
     spec chars = chars + [char]
-    if char.is_space() or is_invisible(char) { continue }
+    if is_blank(char) { continue }
     prove matching.key_written_as(text[..at]) == folded_text(text[..at])
     Entry { owner, is_whole_word } = @entry_of(text[..at], node, has_marks) else continue
     if at <= shield or (is_whole_word and is_mid_word) { continue }
@@ -245,6 +265,10 @@ pub inline fn Spellings.longest_at_start(
 // The customer whose name or alias the whole text is.
 pub fn Spellings.owner_of(self, text: [u8]) -> CustomerId? {
   claim result == spelled_by(@items(), text)?.owner
+
+  proof if spelled_by(@items(), text) is not none {
+    matching.best_match_wins(@items(), text, text.size, Place { is_mid_word: false })
+  }
 
   :found(owner, size) = @longest_at_start(text, is_final: true) else return none
   if size == text.size { owner } else { none }

@@ -40,6 +40,101 @@ proof fn rest_is_clean_start(text: [u8], whole: [u8], at: Int) {
   claim is_clean_start(text[at..], whole[at..])
 }
 
+// No more text could change which name the text starts with.
+pub spec fn has_settled_name(roster: Roster, text: [u8], context: Context) -> Bool {
+  every whole: Stream {
+    if is_clean_start(text, whole.bytes) {
+      unshielded_name(roster, context.behind, whole.bytes, context.is_mid_word)
+        == unshielded_name(roster, context.behind, text, context.is_mid_word)
+    }
+  }
+}
+
+// No more text could change the overlap of the names that begin before `limit`.
+pub spec fn has_settled_overlap(
+  roster: Roster,
+  text: [u8],
+  limit: Int,
+  end: Int,
+  context: Context,
+) -> Bool {
+  opaque
+  every whole: Stream {
+    if is_clean_start(text, whole.bytes) {
+      overlap(roster, whole.bytes, limit, end, context)
+          == overlap(roster, text, limit, end, context)
+        and is_mid_word_at(whole.bytes, limit, context.is_mid_word)
+          == is_mid_word_at(text, limit, context.is_mid_word)
+    }
+  }
+}
+
+// No more text could make the name at `at`, if any, one that overlaps, or stop it from being one.
+spec fn is_decided_at(roster: Roster, text: [u8], at: Int, end: Int, context: Context) -> Bool {
+  if char_at(text, at) is none or starts_inside_word(text, at, context.is_mid_word) { return true }
+  here = Context {
+    behind: context.behind.moved(text[..at]),
+    is_mid_word: is_mid_word_at(text, at, context.is_mid_word),
+  }
+
+  if not has_settled_name(roster, text[at..], here) { return false }
+  (_, size) = unshielded_name(roster, here.behind, text[at..], here.is_mid_word) else return true
+  at + size - end <= (overlap(roster, text, at, end, context)?.1 else 0) or every whole: Stream {
+    if is_clean_start(text[at..], whole.bytes) {
+      splits_word(whole.bytes, size) == splits_word(text[at..], size)
+    }
+  }
+}
+
+pub proof fn overlap_settles(roster: Roster, text: [u8], at: Int, end: Int, context: Context) {
+  require 0 <= at < text.size
+
+  spec is_ready = has_settled_overlap(roster, text, at, end, context)
+    and is_decided_at(roster, text, at, end, context)
+  claim if is_ready { has_settled_overlap(roster, text, at + 1, end, context) }
+
+  prove every whole: Stream {
+    if is_ready and is_clean_start(text, whole.bytes) {
+      overlap(roster, whole.bytes, at + 1, end, context)
+          == overlap(roster, text, at + 1, end, context)
+        and is_mid_word_at(whole.bytes, at + 1, context.is_mid_word)
+          == is_mid_word_at(text, at + 1, context.is_mid_word)
+    }
+  } by {
+    if is_clean_start(text, whole.bytes) {
+      rest_is_clean_start(text, whole.bytes, at)
+      prove whole.bytes[..at] == text[..at]
+    }
+  }
+}
+
+pub proof fn step_settles(roster: Roster, text: [u8], context: Context) {
+  require not text.is_empty()
+  require if context.rest is some((_, size)) {
+    0 < size <= text.size
+  } else {
+    has_settled_name(roster, text, context)
+  }
+
+  require if first_name(roster, text, context) is some((_, size)) {
+    has_settled_overlap(roster, text, size, size, context)
+  }
+
+  claim is_settled(roster, text, context)
+
+  prove every whole: Stream {
+    if is_clean_start(text, whole.bytes) {
+      first_step(roster, whole.bytes, context) == first_step(roster, text, context)
+    }
+  } by {
+    if is_clean_start(text, whole.bytes) {
+      prove first_name(roster, whole.bytes, context) == first_name(roster, text, context)
+      size = first_step(roster, text, context).1
+      prove whole.bytes[..size] == text[..size]
+    }
+  }
+}
+
 // No more text could change the first step.
 pub spec fn is_settled(roster: Roster, text: [u8], context: Context) -> Bool {
   not text.is_empty() and every whole: Stream {
@@ -172,7 +267,7 @@ pub proof fn part_is_safe(roster: Roster, part: [u8], text: [u8], end: Int) {
 proof fn marks_after_names(roster: Roster, text: [u8], names: Progress) {
   spec start = first_token(roster, text)
 
-  require 0 <= names.at <= start
+  require 0 <= names.at <= start, names.context.behind.source == names.first_context.behind.source
   require name_marks(roster, text[..start], names.first_context)
     == names.marks + name_marks(roster, text[names.at..start], names.context)
 
@@ -187,7 +282,9 @@ pub proof fn marks_safe_names(roster: Roster, done: Progress, names: Progress) {
   require done.is_right(roster), 0 <= done.at <= done.text.size
   require is_safe_part(roster, names.text, done.text[done.at..])
   require 0 <= names.at <= names.text.size <= done.text.size - done.at
-  require names.is_right_on_names(roster, false), names.first_context == done.context
+  require names.is_right_on_names(roster, false),
+    names.first_context == done.context,
+    names.context.behind.source == done.context.behind.source
 
   spec next = done.advanced(names.marks, names.at, names.context)
   claim next.is_right(roster)

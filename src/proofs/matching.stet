@@ -59,7 +59,7 @@ pub spec fn is_last_key(items: [Item], chars: [Char]) -> Bool {
 // No spelling goes on from `chars` with the character `next`, where none stands for a bad byte.
 pub spec fn is_dead_end(items: [Item], chars: [Char], next: Char?) -> Bool {
   char = next else return true
-  (chars.is_empty() and is_invisible(char))
+  (chars.is_empty() and is_blank(char))
     or not has_short_runs(chars + [char])
     or (every item in items { not folded(chars + [char]).is_prefix_of(item.key) })
     or is_last_key(items, chars)
@@ -105,6 +105,34 @@ proof fn skips_alike(text: [u8], whole: [u8], at: Int, limit: Int) {
 
   if limit > 0 and char_at(text, at) is some(char) and is_invisible(char) {
     skips_alike(text, whole, at + utf8_width(text[at]), limit - 1)
+  }
+}
+
+pub proof fn next_char_settles(text: [u8], size: Int) {
+  require 0 <= size, past_invisible(text, size, 1000) < text.size
+  claim every whole: Stream {
+    if is_clean_start(text, whole.bytes) {
+      splits_word(whole.bytes, size) == splits_word(text, size)
+    }
+  } by {
+    if is_clean_start(text, whole.bytes) { skips_alike(text, whole.bytes, size, 1000) }
+  }
+}
+
+// A shield only matters if it covers the name that's found without one.
+pub proof fn short_shield_is_ignored(items: [Item], text: [u8], place: Place) {
+  spec bare = Place { is_mid_word: place.is_mid_word }
+  claim if name_at_start(items, text, bare) is none { name_at_start(items, text, place) is none }
+  claim if name_at_start(items, text, bare) is some((_, size)) and size > place.shield {
+    name_at_start(items, text, place) == name_at_start(items, text, bare)
+  }
+
+  if name_at_start(items, text, place) is some((_, size)) {
+    best_match_wins(items, text, size, bare)
+  }
+
+  if name_at_start(items, text, bare) is some((_, size)) and size > place.shield {
+    best_match_wins(items, text, size, place)
   }
 }
 
