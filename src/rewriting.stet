@@ -76,7 +76,6 @@ fn scan_record(roster: Roster, source: Source, record: Record) -> ScannedRecord 
 
   var matches = List<ScannedValue>()
   for at, value in record.values {
-    invariant every scanned in matches { scanned.is_right(roster, source, record.written) }
     invariant matches.map(scanned => scanned.value) == record.values[..at].filter(
       done => has_match(marks_in(roster, source, done, record.written))
     )

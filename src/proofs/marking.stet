@@ -101,10 +101,7 @@ pub proof fn overlap_settles(roster: Roster, text: [u8], at: Int, end: Int, cont
           == is_mid_word_at(text, at + 1, context.is_mid_word)
     }
   } by {
-    if is_clean_start(text, whole.bytes) {
-      rest_is_clean_start(text, whole.bytes, at)
-      prove whole.bytes[..at] == text[..at]
-    }
+    if is_clean_start(text, whole.bytes) { rest_is_clean_start(text, whole.bytes, at) }
   }
 }
 
@@ -121,18 +118,6 @@ pub proof fn step_settles(roster: Roster, text: [u8], context: Context) {
   }
 
   claim is_settled(roster, text, context)
-
-  prove every whole: Stream {
-    if is_clean_start(text, whole.bytes) {
-      first_step(roster, whole.bytes, context) == first_step(roster, text, context)
-    }
-  } by {
-    if is_clean_start(text, whole.bytes) {
-      prove first_name(roster, whole.bytes, context) == first_name(roster, text, context)
-      size = first_step(roster, text, context).1
-      prove whole.bytes[..size] == text[..size]
-    }
-  }
 }
 
 // No more text could change the first step.
@@ -152,7 +137,6 @@ pub proof fn marks_one_step(roster: Roster, done: Progress, is_final: Bool) {
   spec next = done.advanced(step.0, step.1, step.2)
   claim next.is_right_on_names(roster, is_final)
 
-  unfold done.is_right_on_names(roster, is_final)
   prove every whole: Stream {
     if (if is_final { whole.bytes == done.text } else { is_clean_start(done.text, whole.bytes) }) {
       name_marks(roster, whole.bytes, done.first_context)
@@ -201,7 +185,6 @@ proof fn marks_first_token(roster: Roster, text: [u8], rest: [u8], start: Int, c
       + marks(roster, text[start + token_size..] + rest, afresh(context.behind.source))
 
   tokens_stay(roster, text, rest)
-  prove first_token(roster, text + rest) == start
 }
 
 pub proof fn marks_next_token(roster: Roster, done: Progress, start: Int) {

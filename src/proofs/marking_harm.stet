@@ -13,9 +13,6 @@ proof fn plain_start_is_copied(roster: Roster, text: [u8], start: [u8], context:
       if size < start.size {
         plain_start_is_copied(roster, text[size..], start[size..], next)
       }
-    } else {
-      prove name_marks(roster, text, context)[first.size - 1] is :name(_, _)
-      prove start.size < first.size
     }
   }
 }
@@ -26,7 +23,6 @@ proof fn blanks_are_blank(text: [u8], end: Int, at: Int) {
   claim if char_at(text, at) is some(char) { is_blank(char) }
 
   size = utf8_width(text[0])
-  prove text[..end][size..] == text[size..][..end - size]
   if at >= size { blanks_are_blank(text[size..], end - size, at - size) }
 }
 
@@ -53,9 +49,7 @@ proof fn no_name_is_left_between_tokens(
     } else if first_name(roster, text, context) is not none {
       // A name doesn't start among the blanks before the rest of another.
       prove name_marks(roster, text, context)[first.size - 1] is :name(_, _)
-      prove at + name.size < first.size
       prove name.is_prefix_of(text[at..])
-      name_starts_with_char(roster.spellings.items(), name, text[at..])
       blanks_are_blank(text, size, at)
     } else if at == 0 {
       plain_start_is_copied(roster, text, name, context)
@@ -74,10 +68,7 @@ proof fn owners_of_plain(text: [u8]) {
   claim owners(plain_marks(text)).size == text.size
   claim every owner in owners(plain_marks(text)) { owner is none }
 
-  if not text.is_empty() {
-    owners_of_plain(text[..text.size - 1])
-    prove plain_marks(text) == plain_marks(text[..text.size - 1]) + [Mark.byte(text[text.size - 1])]
-  }
+  if not text.is_empty() { owners_of_plain(text[..text.size - 1]) }
 }
 
 // The first step gives its name's owner all but its blanks, and leaves the later bytes to the next.
@@ -118,10 +109,7 @@ proof fn words_shift(text: [u8], from: Int, at: Int, was_mid_word: Bool, is_mid_
     is_mid_word_at(text, at, was_mid_word)
   }
 
-  if from < at {
-    words_shift(text, from, at - 1, was_mid_word, is_mid_word)
-    prove char_at(text[from..], at - 1 - from) == char_at(text, at - 1)
-  }
+  if from < at { words_shift(text, from, at - 1, was_mid_word, is_mid_word) }
 }
 
 proof fn clean_name_stays(roster: Roster, text: [u8], start: Int, size: Int, context: Context) {
@@ -185,9 +173,7 @@ proof fn clean_name_is_covered(
   }
 
   name_starts_with_char(roster.spellings.items(), text[start..][..size], text[start..])
-  prove char_at(text, start) is not none
   matching.best_match_wins(roster.spellings.items(), text[start..], size, place)
-  prove clean_name_at(roster, text, start, context) is some((_, reach)) and reach >= start + size
   overlap_is_furthest(roster, text, step.1, step.1, start, context)
 }
 
@@ -211,13 +197,7 @@ proof fn overlap_is_true(
   spec rest = overlap(roster, text[from..], limit, end, context)
   claim has_true_rest(roster.spellings.items(), text, from + end, rest)
 
-  if limit > 0 {
-    overlap_is_true(roster, text, from, limit - 1, end, context)
-    if clean_name_at(roster, text[from..], limit - 1, context) is some((owner, reach)) {
-      prove text[from..][limit - 1..][..reach - limit + 1] == text[from + limit - 1..from + reach]
-      prove is_name(roster.spellings.items(), text, from + limit - 1, from + reach, owner)
-    }
-  }
+  if limit > 0 { overlap_is_true(roster, text, from, limit - 1, end, context) }
 }
 
 proof fn no_name_is_mistaken_between_tokens(
@@ -240,10 +220,8 @@ proof fn no_name_is_mistaken_between_tokens(
     (_, size, next) = first_step(roster, text[from..], context)
     first_step_owns(roster, text[from..], at - from, context)
     overlap_is_true(roster, text, from, size, size, context)
-    prove text[from..][size..] == text[from + size..]
     no_name_is_mistaken_between_tokens(roster, text, from + size, at, next)
     if context.rest is none and first_name(roster, text[from..], context) is some((owner, _)) {
-      prove text[from..][..size] == text[from..from + size]
       prove is_name(items, text, from, from + size, owner)
     }
   }

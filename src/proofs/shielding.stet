@@ -31,7 +31,6 @@ proof fn shield_settles(roster: Roster, behind: Lookbehind, text: [u8]) {
   } by {
     if is_clean_start(text, whole.bytes) and run < text.size {
       runs_alike(text, whole.bytes, 0, reach)
-      prove whole.bytes[..run] == text[..run] and whole.bytes.get(run) == text.get(run)
     }
   }
 }
