@@ -55,3 +55,20 @@ LC_ALL=C awk 'BEGIN {
 "$PROGRAM" --plan plan.json --key key --out out < input 2> errors
 test "$(LC_ALL=C tr -d '\342\200\213' < out/legal.out)" = "Firm7 Holdings, Fir."
 test "$(wc -c < seen)" = $((27 + 5 + 3000000 + 2))
+
+# 8 MB of names that each overlap the one before, and then 100,000 bad tokens with names in them.
+cat > plan.json <<END
+{"customers": [{"name": "A B"}, {"name": "B A"}, {"name": "Stan", "aliases": ["1", "2", "3", "4"]}],
+ "analysis": ["tee seen", "tr A-Z a-z"], "audiences": [{"name": "bank", "report": "cat"}]}
+END
+yes 'a b' | head -n 2000000 > input
+sed 's/, "tr A-Z a-z"//' plan.json > chain.json
+"$PROGRAM" --plan chain.json --key key --out out < input
+cmp seen out/bank.out
+test "$(grep -c '^STANDIN_[0-9]*_\( STANDIN_[0-9]*_\)\?$' seen)" = 2000000
+
+code=0
+yes Stan | head -n 100000 | "$PROGRAM" --plan plan.json --key key --out out > listed || code=$?
+test $code = 3
+tr A-Z a-z < seen | cmp - out/bank.out
+sed 's/.* //' listed | cmp - out/bank.out
