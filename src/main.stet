@@ -100,6 +100,7 @@ claim before io.Folder.lock(_, wait, _) { wait != forever }
 // Only `relay.relay` saves a report as complete, and its claim says when.
 claim never uses Report.publish except [relay.relay]
 claim never uses io.Folder.rename except [Report.publish]
+claim never uses io.rename
 
 // Runs standard input through a chain of analysis commands, with tokens in place of secret names.
 // Each audience's report command then gets the results, with the names that it may see.

@@ -1,6 +1,6 @@
 // Finds a name that begins within another and goes on past it, as Bank of America does in "Deutsche
 // Bank of America". Only one that neither starts nor ends inside a word counts.
-import ./decoding { Stream, is_clean_start, read_char }
+import ./decoding { read_char }
 import ./folding { continues_word, is_blank }
 import ./marking { Context }
 import ./matching

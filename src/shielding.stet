@@ -1,5 +1,6 @@
 // In what a command prints, text that's wholly within a bad token's first word or a customer's
-// digits isn't a name. Its reader knows what was there, so replacing it would give the name away.
+// digits is shielded, and isn't a name. Its reader knows what was there, so replacing it would give
+// the name away.
 import ./audit { marker_word }
 import ./decoding { Stream, char_at, is_clean_start, read_char }
 import ./folding { is_invisible }
@@ -83,10 +84,11 @@ spec fn shield_of_run(roster: Roster, before: [u8], run: [u8], next: u8?) -> Int
   shielded_size(roster, before, run, next) else 0
 }
 
-// The same, for a run of characters that may be shielded, and the byte that follows it.
+// How far a bad token's first word or a customer's digits reach from the start of `run`, if that's
+// within either. The run has only characters that may be shielded, and `next` is the byte after it.
 fn shielded_size(roster: Roster, before: [u8], run: [u8], next: u8?) -> Size? {
-  word =
-    before[before.find_last_where(byte => byte < 0x80 and not audit.is_alphanumeric(byte)) else 0..]
+  last_break = before.find_last_where(byte => byte < 0x80 and not audit.is_alphanumeric(byte))
+  word = before[last_break else 0..]
   text = concat([word, run, [next else ' ']])
 
   // The visible characters' first bytes, and where each is.
@@ -104,13 +106,11 @@ fn shielded_size(roster: Roster, before: [u8], run: [u8], next: u8?) -> Size? {
   here = places.partition_point(place => place < word.size)
   var end = word.size
   for start in max(here - code_size + 1, 0)..min(here + 1, visible.size) {
+    (written, previous) = (text[places[start]..], text.get(places[start] - 1) else ' ')
     size = if audit.starts_with_code(roster, visible[start..]) {
       code_size
     } else if starts_with_first_word(roster, visible[start..])
-        or audit.starts_with_lone_word(
-          text[places[start]..],
-          text.get(places[start] - 1) else ' ',
-        ) {
+        or audit.starts_with_lone_word(written, previous) {
       marker_word.size
     } else {
       continue
