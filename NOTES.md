@@ -1,7 +1,10 @@
 # Notes
 
 ## Open questions
-None.
+- **Should a customer that's called Standin be refused?** That word alone is a bad token, so by rule 9 it isn't a
+  name in results or error output, and anybody may read it there. It's hidden in the input, and the plan is accepted.
+- **Should a name that overlaps a customer's exact token be found,** as "Big Standin" would before a token's `_`?
+  Tokens are found first and stay whole, so the analysis gets "Big". Rule 1 only covers overlaps between names.
 
 ## Rules that must always hold
 1. No listed name or alias in the input reaches an analysis command, however it's divided between reads.
@@ -10,7 +13,8 @@ None.
    nor ends inside a word, whatever other name overlaps it.
 2. All of a customer's names get the same token in every run, and no other customer gets it.
 3. An audience gets only the names that it may see, in its report's input and in error output. That
-   includes a name inside a code name.
+   includes a name inside a code name, but not one that a restored name has in it, or that what's put in
+   spells together with the text beside it.
 4. Only a customer's exact token is restored. A damaged or invented one is listed, and never guessed.
    One with an invisible character in it is damaged.
 5. No NAME.out is saved if an analysis command or that report failed, or if the relay lost any of the
@@ -27,7 +31,7 @@ None.
     value reads back just as it would have come out as plain text.
 12. Nothing of a bad record, or after it, is passed on, and the run saves no NAME.out.
 13. Adding or changing a code name changes no token, and nothing that the analysis is sent.
-14. A plan with no code names gives the same answers as it did before there were any, as fast.
+14. Code names change no answer of a plan that has none, and don't slow it down.
 15. A run never saves another run's report, or writes into a NAME.err that it didn't make.
 16. The relay's own words never give a listed name away. A message's words and numbers stay as they are,
     even if one is a name, and names are hidden in what it quotes, which is only ever an audience's name.
@@ -94,9 +98,8 @@ Tokens
 - For rule 9, a `STANDIN` is a bad token's if it's listed, or if `_` or a customer's digits follow it. Invisible
   characters among those don't count, within 256 bytes before a name and 256 characters from its start. A name
   that's only partly within one is still replaced, as is one in any other digits, in the input or in a code name.
-  So a customer that's called Standin isn't hidden in results, where it's listed as a damaged token.
 - In results and error output, a name with nothing but digits and the letters of `STANDIN` waits for the next
-  character that's neither.
+  character that's neither, or for those 256.
 
 Code names
 - An audience that may not see a customer gets its code name, if it has one, for its token or its name.
@@ -126,6 +129,8 @@ Records
 - A record waits for its line end. Those before a bad one are passed on, and their bad tokens are listed.
 - Input isn't checked once the first command has stopped reading. So after `head`, a bad record only fails
   the run if the relay got that far.
+- Two keys of one object that are names of one customer become the same key.
+- A last record needs no line end, so input that was cut short can pass as complete, with half a name.
 - A record isn't checked again after replacing. It's passed on even if that takes it over 16 MiB, or puts a
   NUL from a `name` or a code name in a table.
 
@@ -146,10 +151,13 @@ Files
   begins by removing its audiences' earlier files. It finishes in that folder, even if the folder is moved or
   a link to it is changed.
 - NAME.err is made at the first error output. If someone else's file has that name when there's more to write,
-  it's replaced. If their file has taken the place of NAME.partial, the run fails.
-- A key file needs at least 16 bytes, apart from surrounding whitespace. A new one has 32 random bytes,
-  in hex.
+  it's replaced. If their file has taken the place of NAME.partial, the run fails. A NAME.out that's made during
+  the run, even by the report, is replaced.
+- A key file needs at least 16 bytes, apart from surrounding whitespace. A byte order mark is part of the
+  key, so adding one changes every token. A new one has 32 random bytes, in hex.
 - Error output is passed on in whole lines, with a line break added to an unfinished last one. One of
-  over 64 KB may be broken in NAME.err, or interrupted on standard error.
+  over 64 KB may be broken in NAME.err, or interrupted on standard error. With `2>&1` into a slow pipe, the
+  list of bad tokens can land inside a line.
 - If a command is stopped or killed in the middle of a line of error output, whatever may be half a name
-  or half a token is dropped from the end. An exit code from 129 to 192 counts as killed, as in a shell.
+  or half a token is dropped from the end. An exit code from 129 to 192 counts as killed, as in a shell,
+  but `timeout`'s 124 doesn't. Nothing is dropped just after a line break, even if a name was wrapped there.
