@@ -1,40 +1,28 @@
 # Notes
 
-## Open questions
-- **Should a customer that's called Standin be refused?** That word alone is a bad token, so by rule 9 it isn't a
-  name in results or error output, and anybody may read it there. It's hidden in the input, and the plan is accepted.
-- **Should a name that overlaps a customer's exact token be found,** as "Big Standin" would before a token's `_`?
-  Tokens are found first and stay whole, so the analysis gets "Big". Rule 1 only covers overlaps between names.
-
 ## Rules that must always hold
-1. No listed name or alias in the input reaches an analysis command, however it's divided between reads.
-   Within README.md's limits, no invisible character, look-alike or accent lets one through. If the plan
-   gives a format, that's a name within one value. The analysis gets no letter of a name that neither starts
-   nor ends inside a word, whatever other name overlaps it.
-2. All of a customer's names get the same token in every run, and no other customer gets it.
-3. An audience gets only the names that it may see, in its report's input and in error output. That
-   includes a name inside a code name, but not one that a restored name has in it, or that what's put in
-   spells together with the text beside it.
+Those about hiding names hold within the limits that README.md lists.
+
+1. No listed name or alias in the input reaches an analysis command. No invisible character, look-alike or
+   accent lets one through, and nor does the quoting or an escape of the plan's format. The analysis gets no
+   letter of a name that neither starts nor ends inside a word, whatever other name overlaps it. In every
+   stream, the same names are found however it's divided between reads.
+2. All of a customer's names get the same token in every run, and no other customer gets it. Adding or
+   changing a code name changes no token, and nothing that the analysis is sent.
+3. An audience gets only the names that it may see, in its report's input and in error output. That includes
+   a name inside a code name, or under the quoting or the escapes of the plan's format.
 4. Only a customer's exact token is restored. A damaged or invented one is listed, and never guessed.
    One with an invisible character in it is damaged.
-5. No NAME.out is saved if an analysis command or that report failed, or if the relay lost any of the
-   records or results. A command is a shell line, and succeeds or fails as the shell says. For a
-   pipeline that's its last command, so results that an earlier stage cut short can pass as complete.
-6. A longer spelling never takes part of a word when a shorter one at the same place doesn't.
-7. The names that are found are the same however the text is divided between reads.
-8. A report that's saved as complete was offered all of the results.
-9. The list of bad tokens shows no name. There, in results and in error output, text that's wholly within a
-   bad token's `STANDIN`, in any case, or within a customer's 18 digits isn't one.
-10. No quoting or escape of the plan's format lets a listed name reach the analysis, or an audience that
-    may not see it, however the stream is divided between reads.
-11. Hiding and restoring keep a record's shape. It stays valid, with the same fields and nesting, and each
-    value reads back just as it would have come out as plain text.
-12. Nothing of a bad record, or after it, is passed on, and the run saves no NAME.out.
-13. Adding or changing a code name changes no token, and nothing that the analysis is sent.
-14. Code names change no answer of a plan that has none, and don't slow it down.
-15. A run never saves another run's report, or writes into a NAME.err that it didn't make.
-16. The relay's own words never give a listed name away. A message's words and numbers stay as they are,
-    even if one is a name, and names are hidden in what it quotes, which is only ever an audience's name.
+5. A report that's saved as NAME.out was offered all of the results. None is saved if an analysis command or
+   that report failed, if the relay lost any of the records or results, or if a record was bad. Nothing of a
+   bad record, or after it, is passed on.
+6. The relay's own output gives no listed name away. Names are hidden in the list of bad tokens and in what a
+   message quotes, which is only ever an audience's name. Text that a reader already knows stays as it is, even
+   if a name is within it. That's a message's own words and numbers and, in the list, results and error output,
+   a bad token's marker word (`STANDIN`, in any case) and a customer's 18 digits.
+7. Hiding and restoring keep a record's shape. It stays valid, with the same fields and nesting, and each
+   value reads back just as it would have come out as plain text.
+8. A run never saves another run's report, or writes into a NAME.err that it didn't make.
 
 ## Other rules
 Names
@@ -95,7 +83,7 @@ Tokens
   analysis had written it.
 - The list shows up to 40 bytes of each, with `?` for letters after `STANDIN_`, since they may be a name.
   What it shows is searched on its own, so digits that it cuts short aren't a customer's.
-- For rule 9, a `STANDIN` is a bad token's if it's listed, or if `_` or a customer's digits follow it. Invisible
+- For rule 6, a `STANDIN` is a bad token's if it's listed, or if `_` or a customer's digits follow it. Invisible
   characters among those don't count, within 256 bytes before a name and 256 characters from its start. A name
   that's only partly within one is still replaced, as is one in any other digits, in the input or in a code name.
 - In results and error output, a name with nothing but digits and the letters of `STANDIN` waits for the next
