@@ -1085,12 +1085,13 @@ test "overlapping names are found in each field, and in the results" {
   fields = `"customers": [{"name": "Deutsche Bank"}, {"name": "Bank of America",`
     + ` "code_name": "Lender, west"}, {"name": "Bank of America Securities"}], "records": "csv"`
   (deutsche, securities) = (token_for("Deutsche Bank"), token_for("Bank of America Securities"))
-  results = "deutsche bank of america,1\nx,\"Deutsche Bank of\nAmerica\"\n"
-  sales = "\"deutsche bank Lender, west\",1\nx,\"Deutsche Bank Lender, west\n\"\n"
+  long = "x".repeat(220)  // This puts the next field far into its row.
+  results = "deutsche bank of america,1\n{long},\"Deutsche Bank of\nAmerica\"\n"
+  sales = "\"deutsche bank Lender, west\",1\n{long},\"Deutsche Bank Lender, west\n\"\n"
   check_formats(
     fields,
-    "x,\"Deutsche Bank of America Securities, London\"\nDeutsche Bank,of America\n",
-    "x,\"{deutsche} {securities}, London\"\n{deutsche},of America\n",
+    "{long},\"Deutsche Bank of America Securities, London\"\nDeutsche Bank,of America\n",
+    "{long},\"{deutsche} {securities}, London\"\n{deutsche},of America\n",
     [(`"sees_all": true`, results), (`"sees": ["Deutsche Bank"]`, sales)],
     results,
   )
@@ -1113,12 +1114,12 @@ test "curly quotes, primes, small hyphens and full-width forms match their ASCII
   fields = `"customers": [{"name": "Toys \"R\" Us"}, {"name": "Coca-Cola"}, {"name": "O'Neil"},`
     + ` {"name": "ＮＴＴ", "whole_words": true}], "records": "jsonl"`
   input = """
-    \{"a":["Toys “R” Us, Toys „R\u{201f} Us, Toys «R» Us “ok”"]}
+    \{"a":[\{"b":[\{"c":["Toys “R” Us, Toys „R\u{201f} Us, Toys «R» Us “ok”"]}]}]}
     ["Coca⁃Cola","Coca﹘Cola","Coca﹣Cola","ＣＯＣＡ－\\nｃｏｌａ"]
     ["O′Neil","O‛Neil","OʻNeil","O＇Neil","ntt","ＮＴＴｓ"]
     """
   legal = """
-    \{"a":["Toys \\"R\\" Us, Toys \\"R\\" Us, Toys \\"R\\" Us “ok”"]}
+    \{"a":[\{"b":[\{"c":["Toys \\"R\\" Us, Toys \\"R\\" Us, Toys \\"R\\" Us “ok”"]}]}]}
     ["Coca-Cola","Coca-Cola","Coca-Cola","Coca-Cola\\n"]
     ["O'Neil","O'Neil","O'Neil","O'Neil","ＮＴＴ","ＮＴＴｓ"]
     """
