@@ -21,9 +21,13 @@ const sample_plan = """
 
 const arguments = "--plan plan.json --key key --out out"
 
-fn acme() -> Text { tokens.for_name(key.bytes, "Acme Corp") }
+// src/tokens.tests has the digits that these come to.
+fn token_for(name: Str) -> Text { tokens.for_name(key.bytes, name) }
 
-fn globex() -> Text { tokens.for_name(key.bytes, "Globex") }
+const acme = token_for("Acme Corp")
+const globex = token_for("Globex")
+
+fn digits_of(token: Str) -> Text { token[8..26] }
 
 fn script(command: Str, steps: [ScriptStep], code: Int = 0) {
   Exec.register("/bin/sh", Script { steps, code }, [command])
@@ -51,7 +55,7 @@ test "the input goes through the chain with tokens for names" {
     script("first", [:read_to_end, :stdout("one")])
     script("second", [:read_to_end, :stdout("two")])
     expect run_command(arguments, input: "by Acme") == CommandResult {}
-    expect input_of("first") == "by {acme()}" and input_of("second") == "one"
+    expect input_of("first") == "by {acme}" and input_of("second") == "one"
     expect input_of("legal-report") == "two"
   })
 }
@@ -59,7 +63,7 @@ test "the input goes through the chain with tokens for names" {
 test "a name that's divided between reads is replaced" {
   with_tool(() => {
     relay = start_command(arguments)
-    for (typed, sent) in [("by Ac", "by "), ("me", "by "), (" Corp.", "by {acme()}.")] {
+    for (typed, sent) in [("by Ac", "by "), ("me", "by "), (" Corp.", "by {acme}.")] {
       relay.type_text(typed)
       _ = tasks.sleep(1s)
       expect input_of("first") == sent
@@ -97,10 +101,11 @@ const suffixed_customers = """
   """
 
 test "a name doesn't swallow the start of the next word" {
+  (siemens, acme_inc) = (token_for("Siemens AG"), token_for("Acme Incorporated"))
   check_round_trip(
     suffixed_customers,
     "Siemens agrees to pay. Acme increased its order.\n",
-    "STANDIN_786335052369949700_ agrees to pay. STANDIN_189254682399151851_ increased its order.\n",
+    "{siemens} agrees to pay. {acme_inc} increased its order.\n",
     "Siemens AG agrees to pay. Acme Incorporated increased its order.\n",
   )
 }
@@ -109,17 +114,17 @@ test "a name doesn't swallow the start of a word whose accent is a separate char
   check_round_trip(
     `{"name": "Total SE", "aliases": ["Total"]}, {"name": "GE", "whole_words": true}`,
     "Total se\u{301}pare, en ge\u{301}ne\u{301}ral, le sie\u{300}ge.",
-    "{tokens.for_name(key.bytes, "Total SE")} se\u{301}pare, en ge\u{301}ne\u{301}ral, le sie\u{300}ge.",
+    "{token_for("Total SE")} se\u{301}pare, en ge\u{301}ne\u{301}ral, le sie\u{300}ge.",
     "Total SE se\u{301}pare, en ge\u{301}ne\u{301}ral, le sie\u{300}ge.",
   )
 }
 
 test "the longer spelling still wins before a digit, a space or the end" {
-  siemens = "STANDIN_786335052369949700_"
+  siemens = token_for("Siemens AG")
   check_round_trip(
     suffixed_customers,
     "SIEMENS AGREES. Siemens AG2024, Siemens\nAG and Acme Inc",
-    "{siemens} AGREES. {siemens}2024, {siemens}\n and STANDIN_189254682399151851_",
+    "{siemens} AGREES. {siemens}2024, {siemens}\n and {token_for("Acme Incorporated")}",
     "Siemens AG AGREES. Siemens AG2024, Siemens AG\n and Acme Incorporated",
   )
 }
@@ -128,8 +133,8 @@ test "the start of a word doesn't turn one customer into another" {
   check_round_trip(
     `{"name": "Acme"}, {"name": "Acme Bank"}`,
     "Acme bankruptcy hits Acme Bank's loan.\n",
-    "STANDIN_344932304547649011_ bankruptcy hits STANDIN_814791922318233050_'s loan.\n",
-    "STANDIN_344932304547649011_ bankruptcy hits Acme Bank's loan.\n",
+    "{token_for("Acme")} bankruptcy hits {token_for("Acme Bank")}'s loan.\n",
+    "{token_for("Acme")} bankruptcy hits Acme Bank's loan.\n",
     clearance: `"sees": ["Acme Bank"]`,
   )
 }
@@ -138,7 +143,7 @@ test "the longest spelling that ends with a word wins, whoever's it is" {
   check_round_trip(
     `{"name": "Acme", "aliases": ["Acme Bank Co"]}, {"name": "Acme Bank"}`,
     "Acme Bank contracts with Acme Bank Co.\n",
-    "STANDIN_814791922318233050_ contracts with STANDIN_344932304547649011_.\n",
+    "{token_for("Acme Bank")} contracts with {token_for("Acme")}.\n",
     "Acme Bank contracts with Acme.\n",
   )
 }
@@ -147,7 +152,7 @@ test "a name doesn't swallow the start of the next field or line" {
   check_round_trip(
     `{"name": "Acme Corp", "aliases": ["Acme"]}`,
     "1\tAcme\tCorporate\n2\tAcme\nCorporate\t3\n",
-    "1\t{acme()}\tCorporate\n2\t{acme()}\nCorporate\t3\n",
+    "1\t{acme}\tCorporate\n2\t{acme}\nCorporate\t3\n",
     "1\tAcme Corp\tCorporate\n2\tAcme Corp\nCorporate\t3\n",
   )
 }
@@ -157,24 +162,24 @@ test "a name is still hidden when letters follow it" {
     \{"name": "Acme", "aliases": ["AcmeCorp"]}, \{"name": "Morgan Stanley", "aliases": ["Morgan"]},
     \{"name": "東芝"}, \{"name": "東芝電機"}
     """
-  morgan = "STANDIN_924821902102874608_"
+  morgan = token_for("Morgan Stanley")
   check_round_trip(
     customers,
     "acmecorpmail.com, Morgan Stanleys, 東芝電機Ltd\n",
-    "STANDIN_344932304547649011_mail.com, {morgan} Stanleys, STANDIN_588715826974992070_Ltd\n",
+    "{token_for("Acme")}mail.com, {morgan} Stanleys, {token_for("東芝電機")}Ltd\n",
     "Acmemail.com, Morgan Stanley Stanleys, 東芝電機Ltd\n",
   )
 }
 
 test "invisible characters don't count, in the plan or in the text" {
-  listed = "STANDIN_618577151596214845_"
+  listed = token_for("Globex\u{200e}")
   words = "Its intel\u{ad}lectual and in\u{ad}tel\u{ad}lec\u{ad}tual property goes to"
   check_round_trip(
     `{"name": "Globex\u200e"}, {"name": "Acme Corp"}, {"name": "Intel", "whole_words": true}`,
     "\u{feff}Globex and Glo\u{ad}bex\u{200b} pay Ac\u{200b}me \u{200e} Corp.\n"
       + "{words} \u{200e}In\u{ad}tel\u{200e} today.\n",
-    "\u{feff}{listed} and {listed}\u{200b} pay STANDIN_659838561398765191_.\n"
-      + "{words} \u{200e}STANDIN_052654604471895899_\u{200e} today.\n",
+    "\u{feff}{listed} and {listed}\u{200b} pay {token_for("Acme Corp")}.\n"
+      + "{words} \u{200e}{token_for("Intel")}\u{200e} today.\n",
     "\u{feff}Globex\u{200e} and Globex\u{200e}\u{200b} pay Acme Corp.\n"
       + "{words} \u{200e}Intel\u{200e} today.\n",
   )
@@ -188,20 +193,20 @@ test "an alias that's only invisible characters and whitespace is refused" {
 }
 
 test "any kind of hyphen or apostrophe matches, and a line may wrap after a hyphen" {
-  (cola, macys) = ("STANDIN_867525683957613542_", "STANDIN_217585469366860628_")
+  (cola, macys) = (token_for("Coca-Cola"), token_for("Macy's"))
   check_round_trip(
     `{"name": "Coca-Cola"}, {"name": "Macy's"}, {"name": "Rolls\u2011Royce"}`,
     "Coca\u{2011}Cola, COCA–COLA and Coca-\n  Cola supply Macy‘s, Macy`s and Macy´s"
       + " — not Rolls- Royce. Coca-\nleaf\n",
     "{cola}, {cola} and {cola}\n supply {macys}, {macys} and {macys}"
-      + " — not STANDIN_958387088183792109_. Coca-\nleaf\n",
+      + " — not {token_for("Rolls\u{2011}Royce")}. Coca-\nleaf\n",
     "Coca-Cola, Coca-Cola and Coca-Cola\n supply Macy's, Macy's and Macy's"
       + " — not Rolls\u{2011}Royce. Coca-\nleaf\n",
   )
 }
 
 test "a name is hidden if its accents are missing, added or different" {
-  (bank, nestle) = ("STANDIN_191072041401524634_", "STANDIN_527062252547941863_")
+  (bank, nestle) = (token_for("Société Générale"), token_for("Nestle"))
   customers = """
     \{"name": "Société Générale"}, \{"name": "Nestle", "whole_words": true},
     \{"name": "Total SE", "aliases": ["Total"]}
@@ -209,17 +214,17 @@ test "a name is hidden if its accents are missing, added or different" {
   check_round_trip(
     customers,
     "SOCIETE GENERALE, Societè Générale, Nestlé, Nestle\u{301}, Nestle\u{301}s. Total sépare.\n",
-    "{bank}, {bank}, {nestle}, {nestle}, Nestle\u{301}s. STANDIN_020512386017319183_ sépare.\n",
+    "{bank}, {bank}, {nestle}, {nestle}, Nestle\u{301}s. {token_for("Total SE")} sépare.\n",
     "Société Générale, Société Générale, Nestle, Nestle, Nestle\u{301}s. Total SE sépare.\n",
   )
 }
 
 test "only spellings that two customers share but for accents need their own" {
-  (koehler, kohler) = ("STANDIN_537879722851395872_", "STANDIN_293258425754005299_")
+  (koehler, kohler) = (token_for("Köhler"), token_for("Kohler"))
   check_round_trip(
     `{"name": "Köhler", "aliases": ["Bäckerei Süd"]}, {"name": "Kohler"}, {"name": "バンダイ"}`,
     "KO\u{308}HLER, kohler, Kóhler, Backerei Sud, バンダイ, ハンタイ\n",
-    "{koehler}, {kohler}, Kóhler, {koehler}, STANDIN_135829790083449243_, ハンタイ\n",
+    "{koehler}, {kohler}, Kóhler, {koehler}, {token_for("バンダイ")}, ハンタイ\n",
     "Köhler, Kohler, Kóhler, Köhler, バンダイ, ハンタイ\n",
   )
 }
@@ -229,9 +234,9 @@ test "a name in results or error output leaves the next word whole, even between
     script("first", [:stderr("Acme corp"), :sleep(1s), :stderr("ses\n")])
     script("second", [:stdout("Acme corp"), :sleep(1s), :stdout("orate")])
     script("sales-report", [:read_to_end, :stderr("Acme corp"), :sleep(1s), :stderr("us\n")])
-    expect run_command(arguments) == CommandResult { stderr: "{acme()} corpses\n" }
-    expect input_of("sales-report") == "{acme()} corporate"
-    expect read_file("out/sales.err") == "{acme()} corpses\n{acme()} corpus\n"
+    expect run_command(arguments) == CommandResult { stderr: "{acme} corpses\n" }
+    expect input_of("sales-report") == "{acme} corporate"
+    expect read_file("out/sales.err") == "{acme} corpses\n{acme} corpus\n"
   })
 }
 
@@ -257,11 +262,11 @@ test "SIGPIPE fails any command whose reader was still reading" {
 
 test "each report gets the names that its audience may see, even from divided tokens" {
   with_tool(() => {
-    script("second", [:stdout(acme()[..12]), :sleep(1s), :stdout("{acme()[12..]}, {globex()}")])
+    script("second", [:stdout(acme[..12]), :sleep(1s), :stdout("{acme[12..]}, {globex}")])
     script("sales-report", [:read_to_end, :stdout("2 customers")])
     expect run_command(arguments) == CommandResult {}
     expect input_of("legal-report") == "Acme Corp, Globex"
-    expect input_of("sales-report") == "{acme()}, Globex"
+    expect input_of("sales-report") == "{acme}, Globex"
     expect read_file("out/sales.out") == "2 customers" and read_file("out/sales.partial") is none
   })
 }
@@ -271,7 +276,7 @@ test "a report gets the end of results that stop partway through a longer name" 
     write_file("plan.json", sample_plan.replace("Acme Corp", "Acme").replace("Globex", "Acme Bank"))
     script("second", [:stdout("Owed by Acme Ban")])
     expect run_command(arguments) == CommandResult {}
-    expect input_of("sales-report") == "Owed by STANDIN_344932304547649011_ Ban"
+    expect input_of("sales-report") == "Owed by {token_for("Acme")} Ban"
   })
 }
 
@@ -289,12 +294,12 @@ test "every reader gets all of the output, wherever it's divided and wherever it
 
     script("second", steps)
     result = run_command(arguments)
-    for_sales = written.replace("Acme Corp", acme()).replace("Acme", acme())
+    for_sales = written.replace("Acme Corp", acme).replace("Acme", acme)
     expect result.exit_code == 0 and read_file("out/sales.out") is not none
     expect input_of("legal-report") == written and input_of("sales-report") == for_sales
     expect read_file("out/legal.err") == written.trim_suffix("\n") + "\n"
     expect read_file("out/sales.err") == for_sales.trim_suffix("\n") + "\n"
-    expect result.stderr == for_sales.replace("Globex", globex()).trim_suffix("\n") + "\n"
+    expect result.stderr == for_sales.replace("Globex", globex).trim_suffix("\n") + "\n"
   })
 }
 
@@ -302,8 +307,8 @@ test "a report that fails doesn't stop the others, and isn't named after a custo
   with_tool(() => {
     write_file("plan.json", sample_plan.replace(`"legal"`, `"acme-team"`))
     script("legal-report", [], code: 3)
-    script("second", [:sleep(1s), :stdout(globex())])
-    message = "standins: the report for {acme()}-team exited with 3\n"
+    script("second", [:sleep(1s), :stdout(globex)])
+    message = "standins: the report for {acme}-team exited with 3\n"
     expect run_command(arguments) == CommandResult { exit_code: 1, stderr: message }
     expect input_of("sales-report") == "Globex"
     expect read_file("out/sales.out") == "" and read_file("out/acme-team.out") is none
@@ -312,11 +317,11 @@ test "a report that fails doesn't stop the others, and isn't named after a custo
 
 test "an analysis's errors reach each audience with only its names, even when it fails" {
   with_tool(() => {
-    script("first", [:stderr("bad row: {acme()}, Glo"), :sleep(1s), :stderr("bex")], code: 1)
+    script("first", [:stderr("bad row: {acme}, Glo"), :sleep(1s), :stderr("bex")], code: 1)
     result = run_command(arguments)
-    expect result.exit_code == 1 and result.stderr.contains("bad row: {acme()}, {globex()}")
+    expect result.exit_code == 1 and result.stderr.contains("bad row: {acme}, {globex}")
     expect read_file("out/legal.err")?.trim() == "bad row: Acme Corp, Globex"
-    expect read_file("out/sales.err")?.trim() == "bad row: {acme()}, Globex"
+    expect read_file("out/sales.err")?.trim() == "bad row: {acme}, Globex"
   })
 }
 
@@ -333,13 +338,13 @@ test "a report's errors reach only its own audience" {
     script("sales-report", [:stderr("Acme isn't Globex\n")])
     expect run_command(arguments) == CommandResult {}
     expect read_file("out/legal.err") == "too wide: Acm...\n"
-    expect read_file("out/sales.err") == "{acme()} isn't Globex\n"
+    expect read_file("out/sales.err") == "{acme} isn't Globex\n"
   })
 }
 
 test "commands that write errors at the same time keep their lines whole" {
   with_tool(() => {
-    script("first", [:stderr("a\nb"), :sleep(1s), :stderr("{globex()}\n"), :read_to_end])
+    script("first", [:stderr("a\nb"), :sleep(1s), :stderr("{globex}\n"), :read_to_end])
     script("second", [:stderr("c"), :sleep(1s), :stderr("d\n"), :read_to_end])
     script("sales-report", [:stderr("e\n"), :sleep(1s), :stderr("f\n"), :read_to_end])
     expect simulate(only: [], () => run_command(arguments)).exit_code == 0
@@ -377,38 +382,39 @@ test "a line of error output is passed on before it ends, once it's over 64 KB" 
     _ = tasks.sleep(2s)
     expect relay.stderr() == "{long}y " and read_file("out/sales.err") == "{long}y "
     expect relay.wait_for_exit(2s) == 0
-    expect relay.stderr() == "{long}y {acme()}!\n"
+    expect relay.stderr() == "{long}y {acme}!\n"
   })
 }
 
 test "damaged and invented tokens are listed, and reach the reports as they are" {
   with_tool(() => {
     invented = "STANDIN_123456789012345678_"
-    script("second", [:stdout("{acme()} {invented}\n{acme()[..26]}")])
+    script("second", [:stdout("{acme} {invented}\n{acme[..26]}")])
     listed =
-      "results, line 1: unknown token {invented}\nresults, line 2: damaged token {acme()[..26]}\n"
+      "results, line 1: unknown token {invented}\nresults, line 2: damaged token {acme[..26]}\n"
     expect run_command(arguments) == CommandResult { exit_code: 3, stdout: listed }
-    expect input_of("legal-report") == "Acme Corp {invented}\n{acme()[..26]}"
+    expect input_of("legal-report") == "Acme Corp {invented}\n{acme[..26]}"
     expect read_file("out/legal.out") is not none
   })
 }
 
 test "a token that's cut down to its first word is listed" {
+  token = token_for("Acme")
   with_tool(() => {
     lines = [
       "2 STANDIN",
       "NOTWITHSTANDING standins outstandin STANDIN7",
-      "STANDIN_344932304547649011_ (standin)",
-      "STANDIN344932304547649011",
-      "STANDIN_3449\u{ad}32304547649011_",
+      "{token} (standin)",
+      "STANDIN{digits_of(token)}",
+      "{token[..12]}\u{ad}{token[12..]}",
       "STANDIN",
     ]
 
     listed = """
       results, line 1: damaged token STANDIN
       results, line 3: damaged token standin
-      results, line 4: damaged token 344932304547649011
-      results, line 5: damaged token STANDIN_3449
+      results, line 4: damaged token {digits_of(token)}
+      results, line 5: damaged token {token[..12]}
       results, line 6: damaged token STANDIN
 
       """
@@ -421,9 +427,9 @@ test "a token that's cut down to its first word is listed" {
 
 test "a token with invisible characters in both its marker and its digits is listed" {
   with_tool(() => {
-    damaged = "STAN\u{ad}DIN_6598\u{ad}38561398765191_\n"
+    damaged = "{acme[..4]}\u{ad}{acme[4..12]}\u{ad}{acme[12..]}\n"
     script("second", [:stdout(damaged)])
-    listed = "results, line 1: damaged token 659838561398765191\n"
+    listed = "results, line 1: damaged token {digits_of(acme)}\n"
     expect run_command(arguments) == CommandResult { exit_code: 3, stdout: listed }
     expect input_of("legal-report") == damaged
   })
@@ -431,7 +437,7 @@ test "a token with invisible characters in both its marker and its digits is lis
 
 test "a damaged token in error output is listed, and isn't restored" {
   with_tool(() => {
-    damaged = acme().lower_ascii()
+    damaged = acme.lower_ascii()
     script("second", [:stderr("skipped {damaged}\n")])
     expect run_command(arguments) == CommandResult {
       exit_code: 3,
@@ -445,7 +451,7 @@ test "a damaged token in error output is listed, and isn't restored" {
 
 test "a bad token at the very end of error output is listed" {
   with_tool(() => {
-    damaged = acme()[..12]
+    damaged = acme[..12]
     script("first", [:stderr("ok\n{damaged}")])
     expect run_command(arguments) == CommandResult {
       exit_code: 3,
@@ -459,7 +465,7 @@ test "the list of bad tokens hides a name in what it shows" {
   with_tool(() => {
     write_file("plan.json", sample_plan.replace(`["Acme"]`, `["4711"]`))
     script("second", [:stdout("STANDIN_4711 STANDIN_Globex")])
-    listed = "results, line 1: damaged token STANDIN_{acme()}\n"
+    listed = "results, line 1: damaged token STANDIN_{acme}\n"
       + "results, line 1: damaged token STANDIN_??????\n"
     expect run_command(arguments) == CommandResult { exit_code: 3, stdout: listed }
   })
@@ -472,7 +478,7 @@ test "the list of bad tokens hides a name in an unknown token" {
       sample_plan.replace(`["Acme"]`, `["4711"]`).replace("Acme Corp", "Acme"),
     )
     script("second", [:stdout("STANDIN_000000000000004711_\n")])
-    shown = "STANDIN_00000000000000STANDIN_344932304547649011__\n"
+    shown = "STANDIN_00000000000000{token_for("Acme")}_\n"
     expect run_command(arguments)
       == CommandResult { exit_code: 3, stdout: "results, line 1: unknown token {shown}" }
     expect input_of("sales-report") == shown
@@ -480,7 +486,7 @@ test "the list of bad tokens hides a name in an unknown token" {
 }
 
 test "a bad token hides the names in it, except in its first word or a customer's digits" {
-  code = globex()[8..26]
+  code = digits_of(globex)
   (bad, is_hidden) = each(
     ("STANDIN_{code.first_bytes(17)}x", true),
     ("STANDIN_{"7".repeat(9)}{code[..9]}_", true),
@@ -493,10 +499,10 @@ test "a bad token hides the names in it, except in its first word or a customer'
     write_file("plan.json", sample_plan.replace(`["Acme"]`, `["Tandi", "` + code[2..7] + `"]`))
     script("second", [each(ScriptStep.stdout("{bad}\n"), :stderr("{bad}\n"))])
     result = run_command(arguments)
-    expect result.exit_code == 3 and result.stdout.count(acme()) == if is_hidden { 1 } else { 0 }
+    expect result.exit_code == 3 and result.stdout.count(acme) == if is_hidden { 1 } else { 0 }
     expect result.stdout.contains(code[2..7]) == (not is_hidden and bad != "Standin")
 
-    shown: Text = if is_hidden { bad.replace(code[2..7], acme()) } else { bad }
+    shown: Text = if is_hidden { bad.replace(code[2..7], acme) } else { bad }
     expect input_of("sales-report") + result.stderr == "{shown}\n"
   })
 }
@@ -524,7 +530,7 @@ test "half a name isn't shown when its writer is stopped" {
 }
 
 test "wherever a command is stopped, a reader has only a start of what it would have had" {
-  text = "by Acme Corp, {globex()}, Globex or Acme\n"
+  text = "by Acme Corp, {globex}, Globex or Acme\n"
   written = text[..each(1..=text.size)]
   with_tool(() => {
     script("first", [:sleep(1s)], code: 1)
@@ -533,8 +539,8 @@ test "wherever a command is stopped, a reader has only a start of what it would 
     expect result.exit_code == 1 and result.stdout == ""
 
     shown = result.stderr.replace("standins: analysis 1 exited with 1\n", "").trim()
-    expect "by {acme()}, {globex()}, {globex()} or {acme()}".starts_with(shown)
-    for_sales = "by {acme()}, Globex, Globex or {acme()}"
+    expect "by {acme}, {globex}, {globex} or {acme}".starts_with(shown)
+    for_sales = "by {acme}, Globex, Globex or {acme}"
     errors = (read_file("out/sales.err") else "").trim()
     expect for_sales.starts_with(input_of("sales-report")) and for_sales.starts_with(errors)
     expect not errors.is_empty() and (errors == for_sales) == (written == text)
@@ -543,8 +549,8 @@ test "wherever a command is stopped, a reader has only a start of what it would 
 
 test "whatever fails, no name leaks and a saved report is complete" {
   with_tool(() => {
-    script("first", [:read_to_end, :stderr("saw {acme()}\n"), :stdout("rows")])
-    script("second", [:read_to_end, :stdout("{acme()} and {globex()}")])
+    script("first", [:read_to_end, :stderr("saw {acme}\n"), :stdout("rows")])
+    script("second", [:read_to_end, :stdout("{acme} and {globex}")])
     script("sales-report", [:read_to_end, :stdout("the whole report")])
     result = simulate(() => run_command(arguments, input: "Acme and Globex"))
 
@@ -650,7 +656,7 @@ test "a record is sent once it ends, wherever its escapes are divided" {
   with_tool(() => {
     use_formats(`"records": "jsonl"`)
     relay = start_command(arguments)
-    line = "\"{acme()}\"\n"
+    line = "\"{acme}\"\n"
     for (typed, sent) in [(`"\u00`, ""), (`41cme"`, ""), ("\n\"Globex\"", line[..])] {
       relay.type_text(typed)
       _ = tasks.sleep(1s)
@@ -658,7 +664,7 @@ test "a record is sent once it ends, wherever its escapes are divided" {
     }
 
     relay.close_input()
-    expect relay.wait_for_exit(1s) == 0 and input_of("first") == "{line}\"{globex()}\""
+    expect relay.wait_for_exit(1s) == 0 and input_of("first") == "{line}\"{globex}\""
   })
 }
 
@@ -728,21 +734,26 @@ test "names are found through JSON's escapes, and restored with them" {
   fields = `"customers": [{"name": "Nestlé"}, {"name": "AT&T"}, {"name": "Intel",`
     + ` "whole_words": true}, {"name": "Acme Corp"}, {"name": "𠮷野家"}, {"name": "Toys \"R\" Us"}],`
     + ` "records": "jsonl"`
-  input = `{"customer": "Nestl\u00e9", "note": "caf\u00E9 for AT\u0026T\nIntel"}`
-    + "\n\n"
-    + `{"\ud842\udfb7\u91ce\u5bb6":["Acme\nCorp","Acme","Corp", "intel\u006cectual \ud83d",`
-    + `"toys \"r\" us\/EU"]}`
-    + "\r\n"
-  masked = `{"customer": "STANDIN_987803516491892198_",`
-    + ` "note": "caf\u00E9 for STANDIN_091467629968263421_\nSTANDIN_052654604471895899_"}`
-    + "\n\n"
-    + `{"STANDIN_255658338595603711_":["STANDIN_659838561398765191_\n","Acme","Corp",`
-    + ` "intel\u006cectual \ud83d","STANDIN_482541138187587062_\/EU"]}`
-    + "\r\n"
-  legal = `{"customer": "Nestlé", "note": "caf\u00E9 for AT&T\nIntel"}`
-    + "\n\n"
-    + `{"𠮷野家":["Acme Corp\n","Acme","Corp", "intel\u006cectual \ud83d","Toys \"R\" Us\/EU"]}`
-    + "\r\n"
+  input = """
+    \{"customer": "Nestl\\u00e9", "note": "caf\\u00E9 for AT\\u0026T\\nIntel"}
+
+    \{"\\ud842\\udfb7\\u91ce\\u5bb6":["Acme\\nCorp","Acme","Corp", "intel\\u006cectual \\ud83d","toys \\"r\\" us\\/EU"]}\r
+
+    """
+  (nestle, att, intel) = (token_for("Nestlé"), token_for("AT&T"), token_for("Intel"))
+  (yoshinoya, toys) = (token_for("𠮷野家"), token_for(`Toys "R" Us`))
+  masked = """
+    \{"customer": "{nestle}", "note": "caf\\u00E9 for {att}\\n{intel}"}
+
+    \{"{yoshinoya}":["{acme}\\n","Acme","Corp", "intel\\u006cectual \\ud83d","{toys}\\/EU"]}\r
+
+    """
+  legal = """
+    \{"customer": "Nestlé", "note": "caf\\u00E9 for AT&T\\nIntel"}
+
+    \{"𠮷野家":["Acme Corp\\n","Acme","Corp", "intel\\u006cectual \\ud83d","Toys \\"R\\" Us\\/EU"]}\r
+
+    """
   check_formats(fields, input, masked, [(`"sees_all": true`, legal)])
 }
 
@@ -750,38 +761,36 @@ test "names are found in each field of CSV, and restored with its quotes" {
   fields = `"customers": [{"name": "Acme, Inc.", "aliases": ["Acme"]}, {"name": "Toys \"R\" Us",`
     + ` "aliases": ["TRU"]}, {"name": "Delta"}, {"name": "Delta Air"}, {"name": "Air Products"}],`
     + ` "records": "csv"`
-  input = "\u{feff}\"customer\",note\r\n"
-    + `"Toys ""R"" Us",sold to Delta`
-    + "\r\n"
-    + `Air Products,"a ""key"" account of Delta`
-    + "\r\n"
-    + `Air"`
-    + "\r\n"
-    + "ACME and TRU,"
-  masked = "\u{feff}\"customer\",note\r\n"
-    + `"STANDIN_482541138187587062_",sold to STANDIN_452432933704347724_`
-    + "\r\n"
-    + `STANDIN_873140274068598746_,"a ""key"" account of STANDIN_104204102377395985_`
-    + "\r\n"
-    + `"`
-    + "\r\n"
-    + "STANDIN_416927252017018052_ and STANDIN_482541138187587062_,"
-  legal = "\u{feff}\"customer\",note\r\n"
-    + `"Toys ""R"" Us",sold to Delta`
-    + "\r\n"
-    + `Air Products,"a ""key"" account of Delta Air`
-    + "\r\n"
-    + `"`
-    + "\r\n"
-    + `"Acme, Inc. and Toys ""R"" Us",`
-  sales = "\u{feff}\"customer\",note\r\n"
-    + `"STANDIN_482541138187587062_",sold to Delta`
-    + "\r\n"
-    + `STANDIN_873140274068598746_,"a ""key"" account of STANDIN_104204102377395985_`
-    + "\r\n"
-    + `"`
-    + "\r\n"
-    + "STANDIN_416927252017018052_ and STANDIN_482541138187587062_,"
+  (acme_inc, toys) = (token_for("Acme, Inc."), token_for(`Toys "R" Us`))
+  (delta_air, air_products) = (token_for("Delta Air"), token_for("Air Products"))
+  input = """
+    \u{feff}"customer",note\r
+    "Toys ""R"" Us",sold to Delta\r
+    Air Products,"a ""key"" account of Delta\r
+    Air"\r
+    ACME and TRU,
+    """
+  masked = """
+    \u{feff}"customer",note\r
+    "{toys}",sold to {token_for("Delta")}\r
+    {air_products},"a ""key"" account of {delta_air}\r
+    "\r
+    {acme_inc} and {toys},
+    """
+  legal = """
+    \u{feff}"customer",note\r
+    "Toys ""R"" Us",sold to Delta\r
+    Air Products,"a ""key"" account of Delta Air\r
+    "\r
+    "Acme, Inc. and Toys ""R"" Us",
+    """
+  sales = """
+    \u{feff}"customer",note\r
+    "{toys}",sold to Delta\r
+    {air_products},"a ""key"" account of {delta_air}\r
+    "\r
+    {acme_inc} and {toys},
+    """
   check_formats(fields, input, masked, [(`"sees_all": true`, legal), (`"sees": ["Delta"]`, sales)])
 }
 
@@ -790,11 +799,10 @@ test "the results may be another kind of table" {
     + ` {"name": "Delta"}, {"name": "Delta Air"}, {"name": "Air Products"}], "records": "tsv",`
     + ` "results": "csv-semicolon"`
   input = "Delta\tAir Products\n" + "Acme, Inc.\tSmith; Jones\n"
-  masked = "STANDIN_452432933704347724_\tSTANDIN_873140274068598746_\n"
-    + "STANDIN_416927252017018052_\tSTANDIN_387377036196346290_\n"
-  results = "STANDIN_452432933704347724_;STANDIN_873140274068598746_\n"
-    + "STANDIN_416927252017018052_;STANDIN_387377036196346290_\n"
-    + "2 rows\n"
+  (delta, air_products) = (token_for("Delta"), token_for("Air Products"))
+  (acme_inc, smith) = (token_for("Acme, Inc."), token_for("Smith; Jones"))
+  masked = "{delta}\t{air_products}\n{acme_inc}\t{smith}\n"
+  results = "{delta};{air_products}\n{acme_inc};{smith}\n2 rows\n"
   legal = "Delta;Air Products\n" + `Acme, Inc.;"Smith; Jones"` + "\n" + "2 rows\n"
   check_formats(fields, input, masked, [(`"sees_all": true`, legal)], results)
 }
@@ -802,44 +810,45 @@ test "the results may be another kind of table" {
 test "JSON's numbers and keys are values, and its results may be text" {
   fields = `"customers": [{"name": "Toys \"R\" Us", "aliases": ["4711", "TRU Ltd"]},`
     + ` {"name": "True"}], "records": "jsonl", "results": "text"`
-  input = `{"account":4711,"sum":-1.50e3,"live":true,"by":"true"}`
-    + "\n"
-    + `{"4711":1,"TRU Ltd":2}`
-    + "\n"
-    + "4711"
-  masked = `{"account":"STANDIN_482541138187587062_","sum":-1.50e3,"live":true,`
-    + `"by":"STANDIN_673560787586356644_"}`
-    + "\n"
-    + `{"STANDIN_482541138187587062_":1,"STANDIN_482541138187587062_":2}`
-    + "\n"
-    + `"STANDIN_482541138187587062_"`
-  results = "      4 STANDIN_482541138187587062_\n" + "      1 STANDIN_673560787586356644_\n"
+  (toys, true_co) = (token_for(`Toys "R" Us`), token_for("True"))
+  input = """
+    \{"account":4711,"sum":-1.50e3,"live":true,"by":"true"}
+    \{"4711":1,"TRU Ltd":2}
+    4711
+    """
+  masked = """
+    \{"account":"{toys}","sum":-1.50e3,"live":true,"by":"{true_co}"}
+    \{"{toys}":1,"{toys}":2}
+    "{toys}"
+    """
+  results = "      4 {toys}\n      1 {true_co}\n"
   legal = `      4 Toys "R" Us` + "\n" + "      1 True\n"
   check_formats(fields, input, masked, [(`"sees_all": true`, legal)], results)
 }
 
 test "tokens in JSON results are decoded, and listed by their written lines" {
   fields = `"customers": [{"name": "Nestlé"}], "results": "jsonl"`
+  nestle = token_for("Nestlé")
   input = "Nestle\n"
-  masked = "STANDIN_987803516491892198_\n"
-  results = `{"a":"one\ntwo","b":"STANDIN\u005f987803516491892198\u005f"}`
-    + "\n"
-    + `["Nestl\u00e9","x\nSTANDIN"]`
-    + "\n"
-    + `"STANDIN\u005f000000000000000000_"`
-    + "\n"
-  legal = `{"a":"one\ntwo","b":"Nestlé"}`
-    + "\n"
-    + `["Nestl\u00e9","x\nSTANDIN"]`
-    + "\n"
-    + `"STANDIN\u005f000000000000000000_"`
-    + "\n"
-  bank = `{"a":"one\ntwo","b":"STANDIN\u005f987803516491892198\u005f"}`
-    + "\n"
-    + `["STANDIN_987803516491892198_","x\nSTANDIN"]`
-    + "\n"
-    + `"STANDIN\u005f000000000000000000_"`
-    + "\n"
+  masked = "{nestle}\n"
+  results = """
+    \{"a":"one\\ntwo","b":"STANDIN\\u005f{digits_of(nestle)}\\u005f"}
+    ["Nestl\\u00e9","x\\nSTANDIN"]
+    "STANDIN\\u005f000000000000000000_"
+
+    """
+  legal = """
+    \{"a":"one\\ntwo","b":"Nestlé"}
+    ["Nestl\\u00e9","x\\nSTANDIN"]
+    "STANDIN\\u005f000000000000000000_"
+
+    """
+  bank = """
+    \{"a":"one\\ntwo","b":"STANDIN\\u005f{digits_of(nestle)}\\u005f"}
+    ["{nestle}","x\\nSTANDIN"]
+    "STANDIN\\u005f000000000000000000_"
+
+    """
   listed = "results, line 2: damaged token STANDIN\n"
     + "results, line 3: unknown token STANDIN_000000000000000000_\n"
   check_formats(
@@ -856,7 +865,7 @@ test "a bad record in the results stops the run, and no report sees its input en
   with_tool(() => {
     use_formats(`"records": "jsonl"`)
     bad = `{"STANDIN":1,}` + each("", "\n\"STANDIN_2\"\n")
-    script("second", [:stdout("[\"{acme()}\", \"STANDIN_1\"]\n{bad}")])
+    script("second", [:stdout("[\"{acme}\", \"STANDIN_1\"]\n{bad}")])
     script("legal-report", [:read_to_end, :stdout("complete")])
     expect simulate(only: [], () => run_command(arguments)) == CommandResult {
       exit_code: 1,
@@ -884,14 +893,14 @@ test "a command that fails in the middle of a record is blamed, and its errors a
     script("second", [:stdout("a\nb,{each("", `"`)}Glob"), :stderr("\"Acme\n")], code: 4)
     result = run_command(arguments)
     expect result.exit_code == 1 and input_of("sales-report") == "a\n"
-    expect result.stderr.lines().sorted() == ["\"{acme()}", "standins: analysis 2 exited with 4"]
+    expect result.stderr.lines().sorted() == ["\"{acme}", "standins: analysis 2 exited with 4"]
   })
 }
 
 test "bad tokens are found in each field on its own, and a field's lines are counted" {
   with_tool(() => {
     use_formats(`"results": "csv"`)
-    code = acme()[8..26]
+    code = digits_of(acme)
     script("second", [:stdout("\n\"a\nSTANDIN_1\r\n\"\"\",STANDIN,x\n{code}")])
     listed = """
       results, line 3: damaged token STANDIN_1
@@ -906,7 +915,7 @@ test "bad tokens are found in each field on its own, and a field's lines are cou
 test "whatever fails, no escaped name leaks and a saved report has had every record" {
   with_tool(() => {
     use_formats(`"records": "jsonl"`)
-    lines = "\"\\u0041cme\"\n\"{globex()}\""
+    lines = "\"\\u0041cme\"\n\"{globex}\""
     script("second", [:read_to_end, :stdout(lines[..4]), :sleep(1s), :stdout(lines[4..])])
     result = simulate(() => run_command(arguments, input: lines))
 
@@ -916,7 +925,7 @@ test "whatever fails, no escaped name leaks and a saved report has had every rec
 
     if result.exit_code == 0 { expect read_file("out/sales.out") is not none }
     if read_file("out/sales.out") is not none {
-      expect input_of("sales-report") == "\"{acme()}\"\n\"Globex\""
+      expect input_of("sales-report") == "\"{acme}\"\n\"Globex\""
     }
   })
 }
@@ -926,13 +935,13 @@ const code_named_customers = """
                 \{"name": "Globex", "code_name": "Customer B"}, \{"name": "Umbrella"}]
   """
 
-const umbrella = "STANDIN_005391499740570905_"
+const umbrella = token_for("Umbrella")
 
 test "an audience gets a code name where it may not see the name, and the analysis a token" {
   check_formats(
     code_named_customers,
     "ACME renews\nGlobex and Umbrella end\nAcme\nCorp pays\n",
-    "{acme()} renews\n{globex()} and {umbrella} end\n{acme()}\n pays\n",
+    "{acme} renews\n{globex} and {umbrella} end\n{acme}\n pays\n",
     [
       (`"sees_all": true`, "Acme Corp renews\nGlobex and Umbrella end\nAcme Corp\n pays\n"),
       (`"sees": ["Globex"]`, "Customer A renews\nGlobex and {umbrella} end\nCustomer A\n pays\n"),
@@ -942,7 +951,7 @@ test "an audience gets a code name where it may not see the name, and the analys
 }
 
 test "a name in the results gets its code name, but a code name or a damaged token stays" {
-  (late, damaged) = ("Customer A is late\n", "STANDIN_6598385613987651")
+  (late, damaged) = ("Customer A is late\n", acme[..24])
   check_formats(
     code_named_customers,
     late,
@@ -952,7 +961,7 @@ test "a name in the results gets its code name, but a code name or a damaged tok
       (`"sees": ["Globex"]`, "{late}Customer A\t owes GLOBEX\n{damaged} Globex\n"),
       (`"sees": []`, "{late}Customer A\t owes Customer B\n{damaged} Customer B\n"),
     ],
-    results: "{late}acme\tcorp owes GLOBEX\n{damaged} {globex()}\n",
+    results: "{late}acme\tcorp owes GLOBEX\n{damaged} {globex}\n",
     listed: "results, line 3: damaged token {damaged}\n",
   )
 }
@@ -962,7 +971,7 @@ test "a code name gets the quotes that it needs in CSV" {
     + ` {"name": "Globex", "code_name": "The \"Owl\""},`
     + ` {"name": "Umbrella", "code_name": "Shop; small"}], "records": "csv"`
   input = "Acme Corp,10\r\n\"Globex\",20\r\nvia Globex,30\r\nUmbrella,40\r\n"
-  masked = "{acme()},10\r\n\"{globex()}\",20\r\nvia {globex()},30\r\n{umbrella},40\r\n"
+  masked = "{acme},10\r\n\"{globex}\",20\r\nvia {globex},30\r\n{umbrella},40\r\n"
   rows = [`"Carmaker, northern region",10`, `"The ""Owl""",20`, `"via The ""Owl""",30`]
   bank = "{rows.join("\r\n")}\r\nShop; small,40\r\n"
   check_formats(fields, input, masked, [(`"sees_all": true`, input), (`"sees": []`, bank)])
@@ -971,13 +980,13 @@ test "a code name gets the quotes that it needs in CSV" {
 test "a code name gets the escapes that it needs in JSON" {
   fields = `"customers": [{"name": "Acme Corp", "code_name": "Möwe \"EU\\US\""},`
     + ` {"name": "Globex", "aliases": ["774411"], "code_name": "Customer B"}], "records": "jsonl"`
-  results = "\{\"{acme()}\": [774411, \"\\u0053{globex()[1..]}\", \"Acme\\nCorp\"]}\n"
+  results = "\{\"{acme}\": [774411, \"\\u0053{globex[1..]}\", \"Acme\\nCorp\"]}\n"
   sales = `{"Möwe \"EU\\US\"": [774411, "Globex", "Möwe \"EU\\US\"\n"]}` + "\n"
   bank = `{"Möwe \"EU\\US\"": ["Customer B", "Customer B", "Möwe \"EU\\US\"\n"]}` + "\n"
   check_formats(
     fields,
     "\{\"who\": \"Acme Corp\"}\n",
-    "\{\"who\": \"{acme()}\"}\n",
+    "\{\"who\": \"{acme}\"}\n",
     [(`"sees": ["Globex"]`, sales), (`"sees": []`, bank)],
     results,
   )
@@ -996,7 +1005,7 @@ fn use_customers(customers: Str) {
 test "an audience's error output has code names, and standard error has tokens" {
   with_tool(() => {
     use_customers(code_named_customers)
-    line = "no date for {acme()}, {globex()} or {umbrella}\n"
+    line = "no date for {acme}, {globex} or {umbrella}\n"
     script("first", [:stderr(line)])
     script("bank-report", [:read_to_end, :sleep(1s), :stderr("Customer B isn't ACME\n")])
     expect run_command(arguments) == CommandResult { stderr: line }
@@ -1014,8 +1023,8 @@ test "the list of bad tokens and the relay's messages have tokens, not code name
     script("bank-report", [:read_to_end], code: 4)
     expect run_command(arguments) == CommandResult {
       exit_code: 1,
-      stdout: "results, line 1: damaged token STANDIN_{acme()}\n",
-      stderr: "standins: the report for {acme()} exited with 4\n",
+      stdout: "results, line 1: damaged token STANDIN_{acme}\n",
+      stderr: "standins: the report for {acme} exited with 4\n",
     }
   })
 }
@@ -1034,14 +1043,14 @@ test "a blank or shared code name is refused" {
 test "a code name doesn't give away a hidden name, and standard error says who gets the token" {
   with_tool(() => {
     use_customers(code_named_customers.replace("Customer A", "Globex's rival"))
-    script("first", [:stdout("{acme()}, {globex()}"), :stderr("no ACME\n")])
+    script("first", [:stdout("{acme}, {globex}"), :stderr("no ACME\n")])
     warning = "standins: audience 3 gets the token of customer 1, whose code name has a name that"
       + " the audience may not see, or another customer's token\n"
-    expect run_command(arguments) == CommandResult { stderr: "{warning}no {acme()}\n" }
+    expect run_command(arguments) == CommandResult { stderr: "{warning}no {acme}\n" }
     expect input_of("sales-report") == "Globex's rival, Globex"
     expect read_file("out/sales.err") == "no Globex's rival\n"
-    expect input_of("bank-report") == "{acme()}, Customer B"
-    expect read_file("out/bank.err") == "no {acme()}\n"
+    expect input_of("bank-report") == "{acme}, Customer B"
+    expect read_file("out/bank.err") == "no {acme}\n"
   })
 }
 
@@ -1051,8 +1060,6 @@ const overlapping_customers = """
                 \{"name": "AG Co"}, \{"name": "Liberty Global", "whole_words": true},
                 \{"name": "Global Payments", "whole_words": true}]
   """
-
-fn token_for(name: Str) -> Text { tokens.for_name(key.bytes, name) }
 
 test "the rest of an overlapping name is replaced too, unless it starts or ends inside a word" {
   (america, payments) = (token_for("Bank of America"), token_for("Global Payments"))
@@ -1132,20 +1139,20 @@ test "curly quotes, primes, small hyphens and full-width forms match their ASCII
 }
 
 test "a look-alike character is no part of a token, or of a table's syntax" {
-  results = "“{acme()}，x”,{acme().replace("S", "Ｓ")}\n"
+  results = "“{acme}，x”,{acme.replace("S", "Ｓ")}\n"
   check_formats(
     `"customers": [{"name": "Acme Corp"}], "records": "csv"`,
     "\u{ff02}Acme，Corp\u{ff02},“Acme Corp”\n",
-    "\u{ff02}Acme，Corp\u{ff02},“{acme()}”\n",
-    [(`"sees_all": true`, results.replace(acme(), "Acme Corp"))],
+    "\u{ff02}Acme，Corp\u{ff02},“{acme}”\n",
+    [(`"sees_all": true`, results.replace(acme, "Acme Corp"))],
     results,
-    listed: "results, line 1: damaged token {acme()[8..26]}\n",
+    listed: "results, line 1: damaged token {digits_of(acme)}\n",
   )
 }
 
 test "a run whose folder is moved finishes there, and leaves the next run's files alone" {
   with_tool(() => {
-    script("first", [:read_to_end, :stderr("saw {acme()}\n")])
+    script("first", [:read_to_end, :stderr("saw {acme}\n")])
     script("legal-report", [:read_to_end, :stdout("the first report")])
     first = start_command(arguments)
     _ = tasks.sleep(1s)
@@ -1176,7 +1183,7 @@ fn plant(path: Path) {
 test "whenever others change the folder, a run writes to and saves only its own files" {
   (operation, is_moved) = (each(1..=150), each(false, true))
   with_tool(() => {
-    script("first", [:stderr("saw {acme()}\n"), :sleep(1s), :stderr("done\n")])
+    script("first", [:stderr("saw {acme}\n"), :sleep(1s), :stderr("done\n")])
     script("legal-report", [:read_to_end, :stdout("ours")])
     write_file("theirs", "theirs")
     io.make_folders("out")
@@ -1255,7 +1262,7 @@ test "no name is found in a bad token's first word or in a customer's digits, ex
       "customers": [\{"name": "Acme Corp"}, \{"name": "Stan"}, \{"name": "Globex",
                     "whole_words": true, "aliases": ["561398"], "code_name": "Project Owl"}]
       """)
-    (damaged, stan) = (acme().lower_ascii(), token_for("Stan"))
+    (damaged, stan) = (acme.lower_ascii(), token_for("Stan"))
     printed = "{damaged} renews\nSTANDIN and Stan, account 561398\n"
     script("first", [:read_to_end, :stdout(printed), :sleep(1s), :stderr(printed)])
     listed = ["results", "errors of analysis 1"].map(
@@ -1263,15 +1270,15 @@ test "no name is found in a bad token's first word or in a customer's digits, ex
     )
     shown = "{damaged} renews\nSTANDIN and {stan}, account "
     expect run_command(arguments, input: "standin 561398\n")
-      == CommandResult { exit_code: 3, stdout: listed.join(""), stderr: "{shown}{globex()}\n" }
-    expect input_of("first") == "{stan}din {globex()}\n"
+      == CommandResult { exit_code: 3, stdout: listed.join(""), stderr: "{shown}{globex}\n" }
+    expect input_of("first") == "{stan}din {globex}\n"
     expect input_of("bank-report") == "{shown}Project Owl\n"
     expect read_file("out/bank.err") == "{shown}Project Owl\n"
   })
 }
 
 test "a bad token in a record of results keeps its first word and its digits" {
-  results = "[\"\\u0073tandin_{acme()[8..]}\", {acme()[8..26]}, 561398]\n"
+  results = "[\"\\u0073tandin_{acme[8..]}\", {digits_of(acme)}, 561398]\n"
   check_formats(
     `"customers": [{"name": "Acme Corp"}, {"name": "Stan", "aliases": ["561398"]}],`
       + ` "records": "jsonl"`,
@@ -1279,8 +1286,8 @@ test "a bad token in a record of results keeps its first word and its digits" {
     "\"{token_for("Stan")}din\"",
     [(`"sees": []`, results.replace(" 561398]", " \"{token_for("Stan")}\"]"))],
     results,
-    listed: "results, line 1: damaged token {acme().lower_ascii()}\n"
-      + "results, line 1: damaged token {acme()[8..26]}\n",
+    listed: "results, line 1: damaged token {acme.lower_ascii()}\n"
+      + "results, line 1: damaged token {digits_of(acme)}\n",
   )
 }
 
@@ -1292,15 +1299,15 @@ test "whatever part of a token is a name, a damaged one reaches every reader as 
   length: Length,
   cut: Start,
 ) {
-  (word, code) = ("STANDIN", "659838561398765191")
+  (word, code) = ("STANDIN", digits_of(acme))
   aliases = [word[start % 7..].first_bytes(length), code[start..].first_bytes(length)]
   forms = [
-    acme().lower_ascii(),
-    acme()[7..],
-    acme()[..26],
-    acme().replace("_", " "),
-    acme().replace("_", ""),
-    "{acme()[..cut + 1]}\u{200b}{acme()[cut + 1..]}",
+    acme.lower_ascii(),
+    acme[7..],
+    acme[..26],
+    acme.replace("_", " "),
+    acme.replace("_", ""),
+    "{acme[..cut + 1]}\u{200b}{acme[cut + 1..]}",
   ]
 
   with_tool(() => {
