@@ -3,6 +3,7 @@ import codec
 import exec { Script, ScriptStep }
 import file_details
 import io
+import json { Json }
 import sim
 import tasks
 import server/scenarios { CommandResult, read_file, run_command, start_command, write_file }
@@ -12,12 +13,35 @@ with scenarios
 
 const key = "0123456789abcdef"
 
-const sample_plan = """
-  \{"customers": [\{"name": "Acme Corp", "aliases": ["Acme"]}, \{"name": "Globex"}],
-   "analysis": ["first", "second"],
-   "audiences": [\{"name": "legal", "report": "legal-report", "sees_all": true},
-                 \{"name": "sales", "report": "sales-report", "sees": ["Globex"]}]}
-  """
+// A plan as it's written in its file, which leaves out any field that's none.
+data Plan {
+  customers: List<Customer>,
+  records: Text? = none,
+  results: Text? = none,
+  analysis: List<Text> = ["first"],
+  audiences: List<Audience>,
+}
+
+data Customer {
+  name: Text,
+  aliases: List<Text>? = none,
+  whole_words: Bool? = none,
+  code_name: Text? = none,
+}
+
+data Audience { name: Text, report: Text, sees: List<Text>? = none, sees_all: Bool? = none }
+
+Plan is Json
+
+const legal = Audience { name: "legal", report: "legal-report", sees_all: true }
+const sales = Audience { name: "sales", report: "sales-report", sees: ["Globex"] }
+const bank = Audience { name: "bank", report: "bank-report" }
+
+const sample_plan = Plan {
+  customers: [Customer { name: "Acme Corp", aliases: ["Acme"] }, Customer { name: "Globex" }],
+  analysis: ["first", "second"],
+  audiences: [legal, sales],
+}
 
 const arguments = "--plan plan.json --key key --out out"
 
@@ -33,9 +57,12 @@ fn script(command: Str, steps: [ScriptStep], code: Int = 0) {
   Exec.register("/bin/sh", Script { steps, code }, [command])
 }
 
+fn write_plan(path: Str, plan: Plan) { write_file(path, json.encode(plan)) }
+
 // Each command reads all of its input and prints nothing, until a test gives it another script.
-fn with_tool(scene: fn()) {
-  scenarios.run(main, autostart: false, files: [("plan.json", sample_plan), ("key", key)], () => {
+fn with_plan(plan: Plan, scene: fn()) {
+  scenarios.run(main, autostart: false, files: [("key", key)], () => {
+    write_plan("plan.json", plan)
     Exec.register("/bin/sh", Script { steps: [:read_to_end] })
     scene()
   })
@@ -50,8 +77,32 @@ fn refused(message: Str) -> CommandResult {
   CommandResult { exit_code: 2, stderr: "standins: {message}\n" }
 }
 
+// Runs a plan that has one analysis command. That has to get `masked`, and prints `results`, or
+// else what it got. `views` are what the audiences' reports have to get, in the plan's order.
+fn check_round_trip(
+  plan: Plan,
+  input: Str,
+  masked: Str,
+  views: [Text],
+  results: Str? = none,
+  listed: Str = "",
+) {
+  require plan.analysis.size == 1, views.size == plan.audiences.size
+
+  with_plan(plan, () => {
+    script(plan.analysis[0], [:read_to_end, :stdout(results else masked)])
+    expect run_command(arguments, input: input)
+      == CommandResult { exit_code: if listed.is_empty() { 0 } else { 3 }, stdout: listed }
+    expect input_of(plan.analysis[0]) == masked
+    for at, audience in plan.audiences {
+      expect input_of(audience.report) == views[at]
+      expect read_file("out/{audience.name}.out") is not none
+    }
+  })
+}
+
 test "the input goes through the chain with tokens for names" {
-  with_tool(() => {
+  with_plan(sample_plan, () => {
     script("first", [:read_to_end, :stdout("one")])
     script("second", [:read_to_end, :stdout("two")])
     expect run_command(arguments, input: "by Acme") == CommandResult {}
@@ -61,7 +112,7 @@ test "the input goes through the chain with tokens for names" {
 }
 
 test "a name that's divided between reads is replaced" {
-  with_tool(() => {
+  with_plan(sample_plan, () => {
     relay = start_command(arguments)
     for (typed, sent) in [("by Ac", "by "), ("me", "by "), (" Corp.", "by {acme}.")] {
       relay.type_text(typed)
@@ -74,163 +125,211 @@ test "a name that's divided between reads is replaced" {
   })
 }
 
-// Checks what the analysis gets, and then what legal gets if the analysis changes nothing.
-fn check_round_trip(
-  customers: Str,
-  input: Str,
-  masked: Str,
-  restored: Str,
-  clearance: Str = `"sees_all": true`,
-) {
-  with_tool(() => {
-    audience = `{"name": "legal", "report": "legal-report", ` + clearance + "}"
-    write_file(
-      "plan.json",
-      `{"analysis": ["first"], "customers": [` + customers + `], "audiences": [` + audience + "]}",
-    )
-    script("first", [:read_to_end, :stdout(masked)])
-    expect run_command(arguments, input: input) == CommandResult {}
-    expect input_of("first") == masked
-    expect input_of("legal-report") == restored
-  })
+const suffixed_plan = Plan {
+  customers: [
+    Customer { name: "Siemens AG", aliases: ["Siemens"] },
+    Customer { name: "Acme Incorporated", aliases: ["Acme", "Acme Inc"] },
+  ],
+  audiences: [legal],
 }
-
-const suffixed_customers = """
-  \{"name": "Siemens AG", "aliases": ["Siemens"]},
-  \{"name": "Acme Incorporated", "aliases": ["Acme", "Acme Inc"]}
-  """
 
 test "a name doesn't swallow the start of the next word" {
   (siemens, acme_inc) = (token_for("Siemens AG"), token_for("Acme Incorporated"))
   check_round_trip(
-    suffixed_customers,
-    "Siemens agrees to pay. Acme increased its order.\n",
-    "{siemens} agrees to pay. {acme_inc} increased its order.\n",
-    "Siemens AG agrees to pay. Acme Incorporated increased its order.\n",
+    suffixed_plan,
+    input: "Siemens agrees to pay. Acme increased its order.\n",
+    masked: "{siemens} agrees to pay. {acme_inc} increased its order.\n",
+    views: ["Siemens AG agrees to pay. Acme Incorporated increased its order.\n"],
   )
 }
 
 test "a name doesn't swallow the start of a word whose accent is a separate character" {
+  plan = Plan {
+    customers: [
+      Customer { name: "Total SE", aliases: ["Total"] },
+      Customer { name: "GE", whole_words: true },
+    ],
+    audiences: [legal],
+  }
+
   check_round_trip(
-    `{"name": "Total SE", "aliases": ["Total"]}, {"name": "GE", "whole_words": true}`,
-    "Total se\u{301}pare, en ge\u{301}ne\u{301}ral, le sie\u{300}ge.",
-    "{token_for("Total SE")} se\u{301}pare, en ge\u{301}ne\u{301}ral, le sie\u{300}ge.",
-    "Total SE se\u{301}pare, en ge\u{301}ne\u{301}ral, le sie\u{300}ge.",
+    plan,
+    input: "Total se\u{301}pare, en ge\u{301}ne\u{301}ral, le sie\u{300}ge.",
+    masked: "{token_for("Total SE")} se\u{301}pare, en ge\u{301}ne\u{301}ral, le sie\u{300}ge.",
+    views: ["Total SE se\u{301}pare, en ge\u{301}ne\u{301}ral, le sie\u{300}ge."],
   )
 }
 
 test "the longer spelling still wins before a digit, a space or the end" {
   siemens = token_for("Siemens AG")
   check_round_trip(
-    suffixed_customers,
-    "SIEMENS AGREES. Siemens AG2024, Siemens\nAG and Acme Inc",
-    "{siemens} AGREES. {siemens}2024, {siemens}\n and {token_for("Acme Incorporated")}",
-    "Siemens AG AGREES. Siemens AG2024, Siemens AG\n and Acme Incorporated",
+    suffixed_plan,
+    input: "SIEMENS AGREES. Siemens AG2024, Siemens\nAG and Acme Inc",
+    masked: "{siemens} AGREES. {siemens}2024, {siemens}\n and {token_for("Acme Incorporated")}",
+    views: ["Siemens AG AGREES. Siemens AG2024, Siemens AG\n and Acme Incorporated"],
   )
 }
 
 test "the start of a word doesn't turn one customer into another" {
+  plan = Plan {
+    customers: [Customer { name: "Acme" }, Customer { name: "Acme Bank" }],
+    audiences: [Audience { ..sales, sees: ["Acme Bank"] }],
+  }
+
   check_round_trip(
-    `{"name": "Acme"}, {"name": "Acme Bank"}`,
-    "Acme bankruptcy hits Acme Bank's loan.\n",
-    "{token_for("Acme")} bankruptcy hits {token_for("Acme Bank")}'s loan.\n",
-    "{token_for("Acme")} bankruptcy hits Acme Bank's loan.\n",
-    clearance: `"sees": ["Acme Bank"]`,
+    plan,
+    input: "Acme bankruptcy hits Acme Bank's loan.\n",
+    masked: "{token_for("Acme")} bankruptcy hits {token_for("Acme Bank")}'s loan.\n",
+    views: ["{token_for("Acme")} bankruptcy hits Acme Bank's loan.\n"],
   )
 }
 
 test "the longest spelling that ends with a word wins, whoever's it is" {
+  plan = Plan {
+    customers: [
+      Customer { name: "Acme", aliases: ["Acme Bank Co"] },
+      Customer { name: "Acme Bank" },
+    ],
+    audiences: [legal],
+  }
+
   check_round_trip(
-    `{"name": "Acme", "aliases": ["Acme Bank Co"]}, {"name": "Acme Bank"}`,
-    "Acme Bank contracts with Acme Bank Co.\n",
-    "{token_for("Acme Bank")} contracts with {token_for("Acme")}.\n",
-    "Acme Bank contracts with Acme.\n",
+    plan,
+    input: "Acme Bank contracts with Acme Bank Co.\n",
+    masked: "{token_for("Acme Bank")} contracts with {token_for("Acme")}.\n",
+    views: ["Acme Bank contracts with Acme.\n"],
   )
 }
 
 test "a name doesn't swallow the start of the next field or line" {
+  plan = Plan { customers: [Customer { name: "Acme Corp", aliases: ["Acme"] }], audiences: [legal] }
   check_round_trip(
-    `{"name": "Acme Corp", "aliases": ["Acme"]}`,
-    "1\tAcme\tCorporate\n2\tAcme\nCorporate\t3\n",
-    "1\t{acme}\tCorporate\n2\t{acme}\nCorporate\t3\n",
-    "1\tAcme Corp\tCorporate\n2\tAcme Corp\nCorporate\t3\n",
+    plan,
+    input: "1\tAcme\tCorporate\n2\tAcme\nCorporate\t3\n",
+    masked: "1\t{acme}\tCorporate\n2\t{acme}\nCorporate\t3\n",
+    views: ["1\tAcme Corp\tCorporate\n2\tAcme Corp\nCorporate\t3\n"],
   )
 }
 
 test "a name is still hidden when letters follow it" {
-  customers = """
-    \{"name": "Acme", "aliases": ["AcmeCorp"]}, \{"name": "Morgan Stanley", "aliases": ["Morgan"]},
-    \{"name": "東芝"}, \{"name": "東芝電機"}
-    """
+  plan = Plan {
+    customers: [
+      Customer { name: "Acme", aliases: ["AcmeCorp"] },
+      Customer { name: "Morgan Stanley", aliases: ["Morgan"] },
+      Customer { name: "東芝" },
+      Customer { name: "東芝電機" },
+    ],
+    audiences: [legal],
+  }
+
   morgan = token_for("Morgan Stanley")
   check_round_trip(
-    customers,
-    "acmecorpmail.com, Morgan Stanleys, 東芝電機Ltd\n",
-    "{token_for("Acme")}mail.com, {morgan} Stanleys, {token_for("東芝電機")}Ltd\n",
-    "Acmemail.com, Morgan Stanley Stanleys, 東芝電機Ltd\n",
+    plan,
+    input: "acmecorpmail.com, Morgan Stanleys, 東芝電機Ltd\n",
+    masked: "{token_for("Acme")}mail.com, {morgan} Stanleys, {token_for("東芝電機")}Ltd\n",
+    views: ["Acmemail.com, Morgan Stanley Stanleys, 東芝電機Ltd\n"],
   )
 }
 
 test "invisible characters don't count, in the plan or in the text" {
+  plan = Plan {
+    customers: [
+      Customer { name: "Globex\u{200e}" },
+      Customer { name: "Acme Corp" },
+      Customer { name: "Intel", whole_words: true },
+    ],
+    audiences: [legal],
+  }
+
   listed = token_for("Globex\u{200e}")
   words = "Its intel\u{ad}lectual and in\u{ad}tel\u{ad}lec\u{ad}tual property goes to"
   check_round_trip(
-    `{"name": "Globex\u200e"}, {"name": "Acme Corp"}, {"name": "Intel", "whole_words": true}`,
-    "\u{feff}Globex and Glo\u{ad}bex\u{200b} pay Ac\u{200b}me \u{200e} Corp.\n"
+    plan,
+    input: "\u{feff}Globex and Glo\u{ad}bex\u{200b} pay Ac\u{200b}me \u{200e} Corp.\n"
       + "{words} \u{200e}In\u{ad}tel\u{200e} today.\n",
-    "\u{feff}{listed} and {listed}\u{200b} pay {token_for("Acme Corp")}.\n"
+    masked: "\u{feff}{listed} and {listed}\u{200b} pay {acme}.\n"
       + "{words} \u{200e}{token_for("Intel")}\u{200e} today.\n",
-    "\u{feff}Globex\u{200e} and Globex\u{200e}\u{200b} pay Acme Corp.\n"
-      + "{words} \u{200e}Intel\u{200e} today.\n",
+    views: [
+      "\u{feff}Globex\u{200e} and Globex\u{200e}\u{200b} pay Acme Corp.\n"
+        + "{words} \u{200e}Intel\u{200e} today.\n",
+    ],
   )
 }
 
 test "an alias that's only invisible characters and whitespace is refused" {
-  with_tool(() => {
-    write_file("plan.json", sample_plan.replace(`["Acme"]`, `["\u200b \u00ad"]`))
+  var plan = sample_plan
+  plan.customers[0].aliases = ["\u{200b} \u{ad}"]
+  with_plan(plan, () => {
     expect run_command(arguments) == refused("in the plan, customer 1 has a blank name or alias")
   })
 }
 
 test "any kind of hyphen or apostrophe matches, and a line may wrap after a hyphen" {
+  plan = Plan {
+    customers: [
+      Customer { name: "Coca-Cola" },
+      Customer { name: "Macy's" },
+      Customer { name: "Rolls\u{2011}Royce" },
+    ],
+    audiences: [legal],
+  }
+
   (cola, macys) = (token_for("Coca-Cola"), token_for("Macy's"))
   check_round_trip(
-    `{"name": "Coca-Cola"}, {"name": "Macy's"}, {"name": "Rolls\u2011Royce"}`,
-    "Coca\u{2011}Cola, COCA–COLA and Coca-\n  Cola supply Macy‘s, Macy`s and Macy´s"
+    plan,
+    input: "Coca\u{2011}Cola, COCA–COLA and Coca-\n  Cola supply Macy‘s, Macy`s and Macy´s"
       + " — not Rolls- Royce. Coca-\nleaf\n",
-    "{cola}, {cola} and {cola}\n supply {macys}, {macys} and {macys}"
+    masked: "{cola}, {cola} and {cola}\n supply {macys}, {macys} and {macys}"
       + " — not {token_for("Rolls\u{2011}Royce")}. Coca-\nleaf\n",
-    "Coca-Cola, Coca-Cola and Coca-Cola\n supply Macy's, Macy's and Macy's"
-      + " — not Rolls\u{2011}Royce. Coca-\nleaf\n",
+    views: [
+      "Coca-Cola, Coca-Cola and Coca-Cola\n supply Macy's, Macy's and Macy's"
+        + " — not Rolls\u{2011}Royce. Coca-\nleaf\n",
+    ],
   )
 }
 
 test "a name is hidden if its accents are missing, added or different" {
-  (bank, nestle) = (token_for("Société Générale"), token_for("Nestle"))
-  customers = """
-    \{"name": "Société Générale"}, \{"name": "Nestle", "whole_words": true},
-    \{"name": "Total SE", "aliases": ["Total"]}
-    """
+  plan = Plan {
+    customers: [
+      Customer { name: "Société Générale" },
+      Customer { name: "Nestle", whole_words: true },
+      Customer { name: "Total SE", aliases: ["Total"] },
+    ],
+    audiences: [legal],
+  }
+
+  (societe, nestle) = (token_for("Société Générale"), token_for("Nestle"))
   check_round_trip(
-    customers,
-    "SOCIETE GENERALE, Societè Générale, Nestlé, Nestle\u{301}, Nestle\u{301}s. Total sépare.\n",
-    "{bank}, {bank}, {nestle}, {nestle}, Nestle\u{301}s. {token_for("Total SE")} sépare.\n",
-    "Société Générale, Société Générale, Nestle, Nestle, Nestle\u{301}s. Total SE sépare.\n",
+    plan,
+    input: "SOCIETE GENERALE, Societè Générale, Nestlé, Nestle\u{301}, Nestle\u{301}s. Total sépare.\n",
+    masked: "{societe}, {societe}, {nestle}, {nestle}, Nestle\u{301}s. {token_for("Total SE")} sépare.\n",
+    views: [
+      "Société Générale, Société Générale, Nestle, Nestle, Nestle\u{301}s. Total SE sépare.\n",
+    ],
   )
 }
 
 test "only spellings that two customers share but for accents need their own" {
+  plan = Plan {
+    customers: [
+      Customer { name: "Köhler", aliases: ["Bäckerei Süd"] },
+      Customer { name: "Kohler" },
+      Customer { name: "バンダイ" },
+    ],
+    audiences: [legal],
+  }
+
   (koehler, kohler) = (token_for("Köhler"), token_for("Kohler"))
   check_round_trip(
-    `{"name": "Köhler", "aliases": ["Bäckerei Süd"]}, {"name": "Kohler"}, {"name": "バンダイ"}`,
-    "KO\u{308}HLER, kohler, Kóhler, Backerei Sud, バンダイ, ハンタイ\n",
-    "{koehler}, {kohler}, Kóhler, {koehler}, {token_for("バンダイ")}, ハンタイ\n",
-    "Köhler, Kohler, Kóhler, Köhler, バンダイ, ハンタイ\n",
+    plan,
+    input: "KO\u{308}HLER, kohler, Kóhler, Backerei Sud, バンダイ, ハンタイ\n",
+    masked: "{koehler}, {kohler}, Kóhler, {koehler}, {token_for("バンダイ")}, ハンタイ\n",
+    views: ["Köhler, Kohler, Kóhler, Köhler, バンダイ, ハンタイ\n"],
   )
 }
 
 test "a name in results or error output leaves the next word whole, even between reads" {
-  with_tool(() => {
+  with_plan(sample_plan, () => {
     script("first", [:stderr("Acme corp"), :sleep(1s), :stderr("ses\n")])
     script("second", [:stdout("Acme corp"), :sleep(1s), :stdout("orate")])
     script("sales-report", [:read_to_end, :stderr("Acme corp"), :sleep(1s), :stderr("us\n")])
@@ -241,7 +340,7 @@ test "a name in results or error output leaves the next word whole, even between
 }
 
 test "after a command fails, no later one sees its input end" {
-  with_tool(() => {
+  with_plan(sample_plan, () => {
     script("first", [:stdout("half"), :sleep(1s)], code: 7)
     script("second", [:stdout("early"), :read_to_end, :stdout("complete")])
     script("legal-report", [:read_to_end, :stdout("complete")])
@@ -254,14 +353,14 @@ test "after a command fails, no later one sees its input end" {
 }
 
 test "SIGPIPE fails any command whose reader was still reading" {
-  with_tool(() => {
+  with_plan(sample_plan, () => {
     script(each("first", "second", "legal-report"), [:stdout("half")], code: 141)
     expect run_command(arguments).exit_code == 1 and read_file("out/legal.out") is none
   })
 }
 
 test "each report gets the names that its audience may see, even from divided tokens" {
-  with_tool(() => {
+  with_plan(sample_plan, () => {
     script("second", [:stdout(acme[..12]), :sleep(1s), :stdout("{acme[12..]}, {globex}")])
     script("sales-report", [:read_to_end, :stdout("2 customers")])
     expect run_command(arguments) == CommandResult {}
@@ -272,8 +371,13 @@ test "each report gets the names that its audience may see, even from divided to
 }
 
 test "a report gets the end of results that stop partway through a longer name" {
-  with_tool(() => {
-    write_file("plan.json", sample_plan.replace("Acme Corp", "Acme").replace("Globex", "Acme Bank"))
+  plan = Plan {
+    ..sample_plan,
+    customers: [Customer { name: "Acme", aliases: ["Acme"] }, Customer { name: "Acme Bank" }],
+    audiences: [legal, Audience { ..sales, sees: ["Acme Bank"] }],
+  }
+
+  with_plan(plan, () => {
     script("second", [:stdout("Owed by Acme Ban")])
     expect run_command(arguments) == CommandResult {}
     expect input_of("sales-report") == "Owed by {token_for("Acme")} Ban"
@@ -286,7 +390,7 @@ test "every reader gets all of the output, wherever it's divided and wherever it
   end = each(1..=text.size)
   written = text.bytes[..end].trim_partial_char().utf8_lossy()
   first = written.first_bytes(each(1, end / 2, end - 1).clamp(1, end))
-  with_tool(() => {
+  with_plan(sample_plan, () => {
     var steps: List<ScriptStep> = [:stdout(first), :stderr(first), :sleep(1s)]
     if first != written {
       steps.append([:stdout(written[first.size..]), :stderr(written[first.size..])])
@@ -304,8 +408,9 @@ test "every reader gets all of the output, wherever it's divided and wherever it
 }
 
 test "a report that fails doesn't stop the others, and isn't named after a customer" {
-  with_tool(() => {
-    write_file("plan.json", sample_plan.replace(`"legal"`, `"acme-team"`))
+  var plan = sample_plan
+  plan.audiences[0].name = "acme-team"
+  with_plan(plan, () => {
     script("legal-report", [], code: 3)
     script("second", [:sleep(1s), :stdout(globex)])
     message = "standins: the report for {acme}-team exited with 3\n"
@@ -316,7 +421,7 @@ test "a report that fails doesn't stop the others, and isn't named after a custo
 }
 
 test "an analysis's errors reach each audience with only its names, even when it fails" {
-  with_tool(() => {
+  with_plan(sample_plan, () => {
     script("first", [:stderr("bad row: {acme}, Glo"), :sleep(1s), :stderr("bex")], code: 1)
     result = run_command(arguments)
     expect result.exit_code == 1 and result.stderr.contains("bad row: {acme}, {globex}")
@@ -326,14 +431,14 @@ test "an analysis's errors reach each audience with only its names, even when it
 }
 
 test "a command that fails by itself keeps last words that could have begun a name" {
-  with_tool(() => {
+  with_plan(sample_plan, () => {
     script("first", [:stderr("no Glob")], code: each(1, 255))
     expect simulate(only: [], () => run_command(arguments)).stderr.contains("no Glob\n")
   })
 }
 
 test "a report's errors reach only its own audience" {
-  with_tool(() => {
+  with_plan(sample_plan, () => {
     script("legal-report", [:stderr("too wide: Acm...\n")])
     script("sales-report", [:stderr("Acme isn't Globex\n")])
     expect run_command(arguments) == CommandResult {}
@@ -343,7 +448,7 @@ test "a report's errors reach only its own audience" {
 }
 
 test "commands that write errors at the same time keep their lines whole" {
-  with_tool(() => {
+  with_plan(sample_plan, () => {
     script("first", [:stderr("a\nb"), :sleep(1s), :stderr("{globex}\n"), :read_to_end])
     script("second", [:stderr("c"), :sleep(1s), :stderr("d\n"), :read_to_end])
     script("sales-report", [:stderr("e\n"), :sleep(1s), :stderr("f\n"), :read_to_end])
@@ -353,7 +458,7 @@ test "commands that write errors at the same time keep their lines whole" {
 }
 
 test "a command's unfinished last line doesn't run into the next message" {
-  with_tool(() => {
+  with_plan(sample_plan, () => {
     script("first", [:stderr("no Ac")])
     script("second", [:sleep(1s), :stderr("merge failed\n")])
     expect run_command(arguments) == CommandResult { stderr: "no Ac\nmerge failed\n" }
@@ -361,7 +466,7 @@ test "a command's unfinished last line doesn't run into the next message" {
 }
 
 test "each line of error output is one writer's, however and whenever the commands end" {
-  with_tool(() => {
+  with_plan(sample_plan, () => {
     code = each(0, 1)
     script("first", [:sleep(each(1s, 3s)), :stderr("a\nb{each("", "\n")}")])
     script("second", [:sleep(2s), :stderr("c{each("", "\n")}"), :sleep(each(0s, 2s))])
@@ -373,7 +478,7 @@ test "each line of error output is one writer's, however and whenever the comman
 }
 
 test "a line of error output is passed on before it ends, once it's over 64 KB" {
-  with_tool(() => {
+  with_plan(sample_plan, () => {
     long = "x".repeat(64 << 10)
     script("first", [:stderr(long), :sleep(2s), :stderr("y Ac"), :sleep(2s), :stderr("me!\n")])
     relay = start_command(arguments)
@@ -387,7 +492,7 @@ test "a line of error output is passed on before it ends, once it's over 64 KB" 
 }
 
 test "damaged and invented tokens are listed, and reach the reports as they are" {
-  with_tool(() => {
+  with_plan(sample_plan, () => {
     invented = "STANDIN_123456789012345678_"
     script("second", [:stdout("{acme} {invented}\n{acme[..26]}")])
     listed =
@@ -400,7 +505,9 @@ test "damaged and invented tokens are listed, and reach the reports as they are"
 
 test "a token that's cut down to its first word is listed" {
   token = token_for("Acme")
-  with_tool(() => {
+  var plan = sample_plan
+  plan.customers[0].name = "Acme"
+  with_plan(plan, () => {
     lines = [
       "2 STANDIN",
       "NOTWITHSTANDING standins outstandin STANDIN7",
@@ -418,7 +525,6 @@ test "a token that's cut down to its first word is listed" {
       results, line 6: damaged token STANDIN
 
       """
-    write_file("plan.json", sample_plan.replace("Acme Corp", "Acme"))
     script("second", [:stdout(lines.join("\n"))])
     expect run_command(arguments) == CommandResult { exit_code: 3, stdout: listed }
     expect input_of("sales-report") == lines.join("\n")
@@ -426,7 +532,7 @@ test "a token that's cut down to its first word is listed" {
 }
 
 test "a token with invisible characters in both its marker and its digits is listed" {
-  with_tool(() => {
+  with_plan(sample_plan, () => {
     damaged = "{acme[..4]}\u{ad}{acme[4..12]}\u{ad}{acme[12..]}\n"
     script("second", [:stdout(damaged)])
     listed = "results, line 1: damaged token {digits_of(acme)}\n"
@@ -436,7 +542,7 @@ test "a token with invisible characters in both its marker and its digits is lis
 }
 
 test "a damaged token in error output is listed, and isn't restored" {
-  with_tool(() => {
+  with_plan(sample_plan, () => {
     damaged = acme.lower_ascii()
     script("second", [:stderr("skipped {damaged}\n")])
     expect run_command(arguments) == CommandResult {
@@ -450,7 +556,7 @@ test "a damaged token in error output is listed, and isn't restored" {
 }
 
 test "a bad token at the very end of error output is listed" {
-  with_tool(() => {
+  with_plan(sample_plan, () => {
     damaged = acme[..12]
     script("first", [:stderr("ok\n{damaged}")])
     expect run_command(arguments) == CommandResult {
@@ -462,8 +568,9 @@ test "a bad token at the very end of error output is listed" {
 }
 
 test "the list of bad tokens hides a name in what it shows" {
-  with_tool(() => {
-    write_file("plan.json", sample_plan.replace(`["Acme"]`, `["4711"]`))
+  var plan = sample_plan
+  plan.customers[0].aliases = ["4711"]
+  with_plan(plan, () => {
     script("second", [:stdout("STANDIN_4711 STANDIN_Globex")])
     listed = "results, line 1: damaged token STANDIN_{acme}\n"
       + "results, line 1: damaged token STANDIN_??????\n"
@@ -472,11 +579,9 @@ test "the list of bad tokens hides a name in what it shows" {
 }
 
 test "the list of bad tokens hides a name in an unknown token" {
-  with_tool(() => {
-    write_file(
-      "plan.json",
-      sample_plan.replace(`["Acme"]`, `["4711"]`).replace("Acme Corp", "Acme"),
-    )
+  var plan = sample_plan
+  plan.customers[0] = Customer { name: "Acme", aliases: ["4711"] }
+  with_plan(plan, () => {
     script("second", [:stdout("STANDIN_000000000000004711_\n")])
     shown = "STANDIN_00000000000000{token_for("Acme")}_\n"
     expect run_command(arguments)
@@ -495,8 +600,9 @@ test "a bad token hides the names in it, except in its first word or a customer'
     ("Standin", false),
     ("STAN\u{ad}DIN_{code[..9]}\u{ad}{code[9..]}_", false),
   )
-  with_tool(() => {
-    write_file("plan.json", sample_plan.replace(`["Acme"]`, `["Tandi", "` + code[2..7] + `"]`))
+  var plan = sample_plan
+  plan.customers[0].aliases = ["Tandi", code[2..7]]
+  with_plan(plan, () => {
     script("second", [each(ScriptStep.stdout("{bad}\n"), :stderr("{bad}\n"))])
     result = run_command(arguments)
     expect result.exit_code == 3 and result.stdout.count(acme) == if is_hidden { 1 } else { 0 }
@@ -508,7 +614,7 @@ test "a bad token hides the names in it, except in its first word or a customer'
 }
 
 test "a signal stops the commands, and half a name is never sent" {
-  with_tool(() => {
+  with_plan(sample_plan, () => {
     script("legal-report", [:read_to_end, :stdout("complete")])
     relay = start_command(arguments)
     relay.type_text("by Glob")
@@ -522,7 +628,7 @@ test "a signal stops the commands, and half a name is never sent" {
 }
 
 test "half a name isn't shown when its writer is stopped" {
-  with_tool(() => {
+  with_plan(sample_plan, () => {
     script("first", [:sleep(1s)], code: 1)
     script("second", [:stderr("saw Globe"), :sleep(5s), :stderr("x\n")])
     expect not run_command(arguments).stderr.contains("Glob")
@@ -532,7 +638,7 @@ test "half a name isn't shown when its writer is stopped" {
 test "wherever a command is stopped, a reader has only a start of what it would have had" {
   text = "by Acme Corp, {globex}, Globex or Acme\n"
   written = text[..each(1..=text.size)]
-  with_tool(() => {
+  with_plan(sample_plan, () => {
     script("first", [:sleep(1s)], code: 1)
     script("second", [:stdout(written), :stderr(written), :sleep(5s)])
     result = run_command(arguments)
@@ -548,7 +654,7 @@ test "wherever a command is stopped, a reader has only a start of what it would 
 }
 
 test "whatever fails, no name leaks and a saved report is complete" {
-  with_tool(() => {
+  with_plan(sample_plan, () => {
     script("first", [:read_to_end, :stderr("saw {acme}\n"), :stdout("rows")])
     script("second", [:read_to_end, :stdout("{acme} and {globex}")])
     script("sales-report", [:read_to_end, :stdout("the whole report")])
@@ -562,7 +668,7 @@ test "whatever fails, no name leaks and a saved report is complete" {
 }
 
 test "a report that the disk cuts short isn't published" {
-  with_tool(() => {
+  with_plan(sample_plan, () => {
     script("sales-report", [:read_to_end, :stdout("the whole report")])
     result = simulate(replay: "cut_short(file_write, 1)", () => run_command(arguments))
     expect result.exit_code == 1 and result.stderr.contains("can't save the report for sales")
@@ -571,7 +677,7 @@ test "a report that the disk cuts short isn't published" {
 }
 
 test "a run removes its audiences' earlier files, and no others" {
-  with_tool(() => {
+  with_plan(sample_plan, () => {
     for name in ["sales.out", "sales.partial", "sales.err", "bank.err"] {
       write_file("out/{name}", "Acme, from an earlier run\n")
     }
@@ -585,12 +691,12 @@ test "a run removes its audiences' earlier files, and no others" {
 }
 
 test "two runs can't share an output folder, and a report can't replace the plan or the key" {
-  with_tool(() => {
+  with_plan(sample_plan, () => {
     write_file("legal.out", key)
     expect run_command("--plan plan.json --key legal.out --out .")
       == refused("a report would replace the plan or the key")
 
-    write_file("sales.err", sample_plan)
+    write_plan("sales.err", sample_plan)
     expect run_command("--plan sales.err --key key --out .")
       == refused("a report would replace the plan or the key")
 
@@ -603,17 +709,19 @@ test "two runs can't share an output folder, and a report can't replace the plan
 }
 
 test "the run ends with the analysis, even if the input is still open" {
-  with_tool(() => {
+  with_plan(sample_plan, () => {
     script("first", [:sleep(1s)])
     expect start_command(arguments).wait_for_exit(2s) == 0
   })
 }
 
 test "a bad plan or key is refused without naming anybody" {
-  with_tool(() => {
+  with_plan(sample_plan, () => {
     expect run_command("--plan Acme.json --key key --out out")
       == refused("can't read the plan: no such file or folder")
-    write_file("plan.json", sample_plan.replace("Globex", "ACME"))
+    var plan = sample_plan
+    plan.customers[1].name = "ACME"
+    write_plan("plan.json", plan)
     expect run_command(arguments)
       == refused("in the plan, customers 1 and 2 share a name or an alias")
     write_file("key", "short\n")
@@ -622,7 +730,7 @@ test "a bad plan or key is refused without naming anybody" {
 }
 
 test "a new key has 32 random bytes" {
-  with_tool(() => {
+  with_plan(sample_plan, () => {
     keys = List.filled_by(4, n => {
       expect run_command("--plan plan.json --key new{n} --out out").exit_code == 0
       saved = read_file("new{n}") else panic("the key was saved")
@@ -635,7 +743,7 @@ test "a new key has 32 random bytes" {
 }
 
 test "runs that start together without a key agree on a new one" {
-  with_tool(() => {
+  with_plan(sample_plan, () => {
     results = simulate(only: [], () => {
       tasks.map_index(3, n => run_command("--plan plan.json --key new --out out{n}", input: "Acme"))
     })
@@ -648,13 +756,8 @@ test "runs that start together without a key agree on a new one" {
   })
 }
 
-fn use_formats(fields: Str) {
-  write_file("plan.json", sample_plan.replace(`"analysis"`, fields + `, "analysis"`))
-}
-
 test "a record is sent once it ends, wherever its escapes are divided" {
-  with_tool(() => {
-    use_formats(`"records": "jsonl"`)
+  with_plan(Plan { ..sample_plan, records: "jsonl" }, () => {
     relay = start_command(arguments)
     line = "\"{acme}\"\n"
     for (typed, sent) in [(`"\u00`, ""), (`41cme"`, ""), ("\n\"Globex\"", line[..])] {
@@ -681,8 +784,7 @@ test "a bad record in the input stops the run, and no command sees its input end
       "line 3: the record has a misplaced quote or CR",
     ),
   )
-  with_tool(() => {
-    use_formats(`"records": "csv"`)
+  with_plan(Plan { ..sample_plan, records: "csv" }, () => {
     script("first", [:read_to_end, :stderr("complete")])
     expect simulate(only: [], () => run_command(arguments, input: good + bad))
       == CommandResult { exit_code: 1, stderr: "standins: input, {message}\n" }
@@ -691,49 +793,27 @@ test "a bad record in the input stops the run, and no command sees its input end
 }
 
 test "a bad record stops the run while the input is still open" {
-  with_tool(() => {
-    use_formats(`"records": "tsv"`)
+  with_plan(Plan { ..sample_plan, records: "tsv" }, () => {
     relay = start_command(arguments)
     relay.type_text("a 12\" pipe\n")
     expect relay.wait_for_exit(5s) == 1 and input_of("first") == ""
   })
 }
 
-// `fields` are the plan's customers and formats. The analysis has to get `masked`, and prints
-// `results`, or else what it got. Each view is an audience's clearance, and what its report has to
-// get.
-fn check_formats(
-  fields: Str,
-  input: Str,
-  masked: Str,
-  views: [(Str, Text)],
-  results: Str? = none,
-  listed: Str = "",
-) {
-  with_tool(() => {
-    var audiences = List<Text>()
-    for at, (clearance, _) in views {
-      audiences.push("\{\"name\": \"a{at}\", \"report\": \"report{at}\", {clearance}}")
-    }
-
-    write_file(
-      "plan.json",
-      "\{{fields}, \"analysis\": [\"first\"], \"audiences\": [{audiences.join(",")}]}",
-    )
-    script("first", [:read_to_end, :stdout(results else masked)])
-    expect run_command(arguments, input: input)
-      == CommandResult { exit_code: if listed.is_empty() { 0 } else { 3 }, stdout: listed }
-    expect input_of("first") == masked
-    for at, (_, view) in views {
-      expect input_of("report{at}") == view and read_file("out/a{at}.out") is not none
-    }
-  })
-}
-
 test "names are found through JSON's escapes, and restored with them" {
-  fields = `"customers": [{"name": "Nestlé"}, {"name": "AT&T"}, {"name": "Intel",`
-    + ` "whole_words": true}, {"name": "Acme Corp"}, {"name": "𠮷野家"}, {"name": "Toys \"R\" Us"}],`
-    + ` "records": "jsonl"`
+  plan = Plan {
+    customers: [
+      Customer { name: "Nestlé" },
+      Customer { name: "AT&T" },
+      Customer { name: "Intel", whole_words: true },
+      Customer { name: "Acme Corp" },
+      Customer { name: "𠮷野家" },
+      Customer { name: `Toys "R" Us` },
+    ],
+    records: "jsonl",
+    audiences: [legal],
+  }
+
   input = """
     \{"customer": "Nestl\\u00e9", "note": "caf\\u00E9 for AT\\u0026T\\nIntel"}
 
@@ -748,19 +828,28 @@ test "names are found through JSON's escapes, and restored with them" {
     \{"{yoshinoya}":["{acme}\\n","Acme","Corp", "intel\\u006cectual \\ud83d","{toys}\\/EU"]}\r
 
     """
-  legal = """
+  for_legal = """
     \{"customer": "Nestlé", "note": "caf\\u00E9 for AT&T\\nIntel"}
 
     \{"𠮷野家":["Acme Corp\\n","Acme","Corp", "intel\\u006cectual \\ud83d","Toys \\"R\\" Us\\/EU"]}\r
 
     """
-  check_formats(fields, input, masked, [(`"sees_all": true`, legal)])
+  check_round_trip(plan, input, masked, [for_legal])
 }
 
 test "names are found in each field of CSV, and restored with its quotes" {
-  fields = `"customers": [{"name": "Acme, Inc.", "aliases": ["Acme"]}, {"name": "Toys \"R\" Us",`
-    + ` "aliases": ["TRU"]}, {"name": "Delta"}, {"name": "Delta Air"}, {"name": "Air Products"}],`
-    + ` "records": "csv"`
+  plan = Plan {
+    customers: [
+      Customer { name: "Acme, Inc.", aliases: ["Acme"] },
+      Customer { name: `Toys "R" Us`, aliases: ["TRU"] },
+      Customer { name: "Delta" },
+      Customer { name: "Delta Air" },
+      Customer { name: "Air Products" },
+    ],
+    records: "csv",
+    audiences: [legal, Audience { ..sales, sees: ["Delta"] }],
+  }
+
   (acme_inc, toys) = (token_for("Acme, Inc."), token_for(`Toys "R" Us`))
   (delta_air, air_products) = (token_for("Delta Air"), token_for("Air Products"))
   input = """
@@ -777,39 +866,57 @@ test "names are found in each field of CSV, and restored with its quotes" {
     "\r
     {acme_inc} and {toys},
     """
-  legal = """
+  for_legal = """
     \u{feff}"customer",note\r
     "Toys ""R"" Us",sold to Delta\r
     Air Products,"a ""key"" account of Delta Air\r
     "\r
     "Acme, Inc. and Toys ""R"" Us",
     """
-  sales = """
+  for_sales = """
     \u{feff}"customer",note\r
     "{toys}",sold to Delta\r
     {air_products},"a ""key"" account of {delta_air}\r
     "\r
     {acme_inc} and {toys},
     """
-  check_formats(fields, input, masked, [(`"sees_all": true`, legal), (`"sees": ["Delta"]`, sales)])
+  check_round_trip(plan, input, masked, [for_legal, for_sales])
 }
 
 test "the results may be another kind of table" {
-  fields = `"customers": [{"name": "Acme, Inc.", "aliases": ["Acme"]}, {"name": "Smith; Jones"},`
-    + ` {"name": "Delta"}, {"name": "Delta Air"}, {"name": "Air Products"}], "records": "tsv",`
-    + ` "results": "csv-semicolon"`
+  plan = Plan {
+    customers: [
+      Customer { name: "Acme, Inc.", aliases: ["Acme"] },
+      Customer { name: "Smith; Jones" },
+      Customer { name: "Delta" },
+      Customer { name: "Delta Air" },
+      Customer { name: "Air Products" },
+    ],
+    records: "tsv",
+    results: "csv-semicolon",
+    audiences: [legal],
+  }
+
   input = "Delta\tAir Products\n" + "Acme, Inc.\tSmith; Jones\n"
   (delta, air_products) = (token_for("Delta"), token_for("Air Products"))
   (acme_inc, smith) = (token_for("Acme, Inc."), token_for("Smith; Jones"))
   masked = "{delta}\t{air_products}\n{acme_inc}\t{smith}\n"
   results = "{delta};{air_products}\n{acme_inc};{smith}\n2 rows\n"
-  legal = "Delta;Air Products\n" + `Acme, Inc.;"Smith; Jones"` + "\n" + "2 rows\n"
-  check_formats(fields, input, masked, [(`"sees_all": true`, legal)], results)
+  for_legal = "Delta;Air Products\n" + `Acme, Inc.;"Smith; Jones"` + "\n" + "2 rows\n"
+  check_round_trip(plan, input, masked, [for_legal], results)
 }
 
 test "JSON's numbers and keys are values, and its results may be text" {
-  fields = `"customers": [{"name": "Toys \"R\" Us", "aliases": ["4711", "TRU Ltd"]},`
-    + ` {"name": "True"}], "records": "jsonl", "results": "text"`
+  plan = Plan {
+    customers: [
+      Customer { name: `Toys "R" Us`, aliases: ["4711", "TRU Ltd"] },
+      Customer { name: "True" },
+    ],
+    records: "jsonl",
+    results: "text",
+    audiences: [legal],
+  }
+
   (toys, true_co) = (token_for(`Toys "R" Us`), token_for("True"))
   input = """
     \{"account":4711,"sum":-1.50e3,"live":true,"by":"true"}
@@ -822,12 +929,17 @@ test "JSON's numbers and keys are values, and its results may be text" {
     "{toys}"
     """
   results = "      4 {toys}\n      1 {true_co}\n"
-  legal = `      4 Toys "R" Us` + "\n" + "      1 True\n"
-  check_formats(fields, input, masked, [(`"sees_all": true`, legal)], results)
+  for_legal = `      4 Toys "R" Us` + "\n" + "      1 True\n"
+  check_round_trip(plan, input, masked, [for_legal], results)
 }
 
 test "tokens in JSON results are decoded, and listed by their written lines" {
-  fields = `"customers": [{"name": "Nestlé"}], "results": "jsonl"`
+  plan = Plan {
+    customers: [Customer { name: "Nestlé" }],
+    results: "jsonl",
+    audiences: [legal, Audience { ..bank, sees: [] }],
+  }
+
   nestle = token_for("Nestlé")
   input = "Nestle\n"
   masked = "{nestle}\n"
@@ -837,13 +949,13 @@ test "tokens in JSON results are decoded, and listed by their written lines" {
     "STANDIN\\u005f000000000000000000_"
 
     """
-  legal = """
+  for_legal = """
     \{"a":"one\\ntwo","b":"Nestlé"}
     ["Nestl\\u00e9","x\\nSTANDIN"]
     "STANDIN\\u005f000000000000000000_"
 
     """
-  bank = """
+  for_bank = """
     \{"a":"one\\ntwo","b":"STANDIN\\u005f{digits_of(nestle)}\\u005f"}
     ["{nestle}","x\\nSTANDIN"]
     "STANDIN\\u005f000000000000000000_"
@@ -851,19 +963,11 @@ test "tokens in JSON results are decoded, and listed by their written lines" {
     """
   listed = "results, line 2: damaged token STANDIN\n"
     + "results, line 3: unknown token STANDIN_000000000000000000_\n"
-  check_formats(
-    fields,
-    input,
-    masked,
-    [(`"sees_all": true`, legal), (`"sees": []`, bank)],
-    results,
-    listed,
-  )
+  check_round_trip(plan, input, masked, [for_legal, for_bank], results, listed)
 }
 
 test "a bad record in the results stops the run, and no report sees its input end" {
-  with_tool(() => {
-    use_formats(`"records": "jsonl"`)
+  with_plan(Plan { ..sample_plan, records: "jsonl" }, () => {
     bad = `{"STANDIN":1,}` + each("", "\n\"STANDIN_2\"\n")
     script("second", [:stdout("[\"{acme}\", \"STANDIN_1\"]\n{bad}")])
     script("legal-report", [:read_to_end, :stdout("complete")])
@@ -879,8 +983,7 @@ test "a bad record in the results stops the run, and no report sees its input en
 }
 
 test "a report that has already ended isn't saved after a bad record" {
-  with_tool(() => {
-    use_formats(`"results": "csv"`)
+  with_plan(Plan { ..sample_plan, results: "csv" }, () => {
     script("second", [:stdout("a\n"), :sleep(1s), :stdout("\"b")])
     script("legal-report", [:stdout("done")])
     expect run_command(arguments).exit_code == 1 and read_file("out/legal.out") is none
@@ -888,8 +991,7 @@ test "a report that has already ended isn't saved after a bad record" {
 }
 
 test "a command that fails in the middle of a record is blamed, and its errors are text" {
-  with_tool(() => {
-    use_formats(`"records": "csv"`)
+  with_plan(Plan { ..sample_plan, records: "csv" }, () => {
     script("second", [:stdout("a\nb,{each("", `"`)}Glob"), :stderr("\"Acme\n")], code: 4)
     result = run_command(arguments)
     expect result.exit_code == 1 and input_of("sales-report") == "a\n"
@@ -898,8 +1000,7 @@ test "a command that fails in the middle of a record is blamed, and its errors a
 }
 
 test "bad tokens are found in each field on its own, and a field's lines are counted" {
-  with_tool(() => {
-    use_formats(`"results": "csv"`)
+  with_plan(Plan { ..sample_plan, results: "csv" }, () => {
     code = digits_of(acme)
     script("second", [:stdout("\n\"a\nSTANDIN_1\r\n\"\"\",STANDIN,x\n{code}")])
     listed = """
@@ -913,8 +1014,7 @@ test "bad tokens are found in each field on its own, and a field's lines are cou
 }
 
 test "whatever fails, no escaped name leaks and a saved report has had every record" {
-  with_tool(() => {
-    use_formats(`"records": "jsonl"`)
+  with_plan(Plan { ..sample_plan, records: "jsonl" }, () => {
     lines = "\"\\u0041cme\"\n\"{globex}\""
     script("second", [:read_to_end, :stdout(lines[..4]), :sleep(1s), :stdout(lines[4..])])
     result = simulate(() => run_command(arguments, input: lines))
@@ -930,36 +1030,40 @@ test "whatever fails, no escaped name leaks and a saved report has had every rec
   })
 }
 
-const code_named_customers = """
-  "customers": [\{"name": "Acme Corp", "aliases": ["Acme"], "code_name": "Customer A"},
-                \{"name": "Globex", "code_name": "Customer B"}, \{"name": "Umbrella"}]
-  """
+const code_named_plan = Plan {
+  customers: [
+    Customer { name: "Acme Corp", aliases: ["Acme"], code_name: "Customer A" },
+    Customer { name: "Globex", code_name: "Customer B" },
+    Customer { name: "Umbrella" },
+  ],
+  audiences: [legal, sales, bank],
+}
 
 const umbrella = token_for("Umbrella")
 
 test "an audience gets a code name where it may not see the name, and the analysis a token" {
-  check_formats(
-    code_named_customers,
-    "ACME renews\nGlobex and Umbrella end\nAcme\nCorp pays\n",
-    "{acme} renews\n{globex} and {umbrella} end\n{acme}\n pays\n",
-    [
-      (`"sees_all": true`, "Acme Corp renews\nGlobex and Umbrella end\nAcme Corp\n pays\n"),
-      (`"sees": ["Globex"]`, "Customer A renews\nGlobex and {umbrella} end\nCustomer A\n pays\n"),
-      (`"sees": []`, "Customer A renews\nCustomer B and {umbrella} end\nCustomer A\n pays\n"),
+  check_round_trip(
+    code_named_plan,
+    input: "ACME renews\nGlobex and Umbrella end\nAcme\nCorp pays\n",
+    masked: "{acme} renews\n{globex} and {umbrella} end\n{acme}\n pays\n",
+    views: [
+      "Acme Corp renews\nGlobex and Umbrella end\nAcme Corp\n pays\n",
+      "Customer A renews\nGlobex and {umbrella} end\nCustomer A\n pays\n",
+      "Customer A renews\nCustomer B and {umbrella} end\nCustomer A\n pays\n",
     ],
   )
 }
 
 test "a name in the results gets its code name, but a code name or a damaged token stays" {
   (late, damaged) = ("Customer A is late\n", acme[..24])
-  check_formats(
-    code_named_customers,
-    late,
-    late,
-    [
-      (`"sees_all": true`, "{late}acme\tcorp owes GLOBEX\n{damaged} Globex\n"),
-      (`"sees": ["Globex"]`, "{late}Customer A\t owes GLOBEX\n{damaged} Globex\n"),
-      (`"sees": []`, "{late}Customer A\t owes Customer B\n{damaged} Customer B\n"),
+  check_round_trip(
+    code_named_plan,
+    input: late,
+    masked: late,
+    views: [
+      "{late}acme\tcorp owes GLOBEX\n{damaged} Globex\n",
+      "{late}Customer A\t owes GLOBEX\n{damaged} Globex\n",
+      "{late}Customer A\t owes Customer B\n{damaged} Customer B\n",
     ],
     results: "{late}acme\tcorp owes GLOBEX\n{damaged} {globex}\n",
     listed: "results, line 3: damaged token {damaged}\n",
@@ -967,44 +1071,47 @@ test "a name in the results gets its code name, but a code name or a damaged tok
 }
 
 test "a code name gets the quotes that it needs in CSV" {
-  fields = `"customers": [{"name": "Acme Corp", "code_name": "Carmaker, northern region"},`
-    + ` {"name": "Globex", "code_name": "The \"Owl\""},`
-    + ` {"name": "Umbrella", "code_name": "Shop; small"}], "records": "csv"`
+  plan = Plan {
+    customers: [
+      Customer { name: "Acme Corp", code_name: "Carmaker, northern region" },
+      Customer { name: "Globex", code_name: `The "Owl"` },
+      Customer { name: "Umbrella", code_name: "Shop; small" },
+    ],
+    records: "csv",
+    audiences: [legal, bank],
+  }
+
   input = "Acme Corp,10\r\n\"Globex\",20\r\nvia Globex,30\r\nUmbrella,40\r\n"
   masked = "{acme},10\r\n\"{globex}\",20\r\nvia {globex},30\r\n{umbrella},40\r\n"
   rows = [`"Carmaker, northern region",10`, `"The ""Owl""",20`, `"via The ""Owl""",30`]
-  bank = "{rows.join("\r\n")}\r\nShop; small,40\r\n"
-  check_formats(fields, input, masked, [(`"sees_all": true`, input), (`"sees": []`, bank)])
+  for_bank = "{rows.join("\r\n")}\r\nShop; small,40\r\n"
+  check_round_trip(plan, input, masked, [input, for_bank])
 }
 
 test "a code name gets the escapes that it needs in JSON" {
-  fields = `"customers": [{"name": "Acme Corp", "code_name": "Möwe \"EU\\US\""},`
-    + ` {"name": "Globex", "aliases": ["774411"], "code_name": "Customer B"}], "records": "jsonl"`
+  plan = Plan {
+    customers: [
+      Customer { name: "Acme Corp", code_name: `Möwe "EU\US"` },
+      Customer { name: "Globex", aliases: ["774411"], code_name: "Customer B" },
+    ],
+    records: "jsonl",
+    audiences: [sales, bank],
+  }
+
   results = "\{\"{acme}\": [774411, \"\\u0053{globex[1..]}\", \"Acme\\nCorp\"]}\n"
-  sales = `{"Möwe \"EU\\US\"": [774411, "Globex", "Möwe \"EU\\US\"\n"]}` + "\n"
-  bank = `{"Möwe \"EU\\US\"": ["Customer B", "Customer B", "Möwe \"EU\\US\"\n"]}` + "\n"
-  check_formats(
-    fields,
-    "\{\"who\": \"Acme Corp\"}\n",
-    "\{\"who\": \"{acme}\"}\n",
-    [(`"sees": ["Globex"]`, sales), (`"sees": []`, bank)],
-    results,
+  for_sales = `{"Möwe \"EU\\US\"": [774411, "Globex", "Möwe \"EU\\US\"\n"]}` + "\n"
+  for_bank = `{"Möwe \"EU\\US\"": ["Customer B", "Customer B", "Möwe \"EU\\US\"\n"]}` + "\n"
+  check_round_trip(
+    plan,
+    input: "\{\"who\": \"Acme Corp\"}\n",
+    masked: "\{\"who\": \"{acme}\"}\n",
+    views: [for_sales, for_bank],
+    results: results,
   )
 }
 
-fn use_customers(customers: Str) {
-  rest = """
-    "analysis": ["first"],
-    "audiences": [\{"name": "legal", "report": "legal-report", "sees_all": true},
-                  \{"name": "sales", "report": "sales-report", "sees": ["Globex"]},
-                  \{"name": "bank", "report": "bank-report"}]
-    """
-  write_file("plan.json", "\{{customers}, {rest}}")
-}
-
 test "an audience's error output has code names, and standard error has tokens" {
-  with_tool(() => {
-    use_customers(code_named_customers)
+  with_plan(code_named_plan, () => {
     line = "no date for {acme}, {globex} or {umbrella}\n"
     script("first", [:stderr(line)])
     script("bank-report", [:read_to_end, :sleep(1s), :stderr("Customer B isn't ACME\n")])
@@ -1017,8 +1124,9 @@ test "an audience's error output has code names, and standard error has tokens" 
 }
 
 test "the list of bad tokens and the relay's messages have tokens, not code names" {
-  with_tool(() => {
-    use_customers(code_named_customers.replace(`["Acme"]`, `["4711", "bank"]`))
+  var plan = code_named_plan
+  plan.customers[0].aliases = ["4711", "bank"]
+  with_plan(plan, () => {
     script("first", [:stdout("STANDIN_4711\n")])
     script("bank-report", [:read_to_end], code: 4)
     expect run_command(arguments) == CommandResult {
@@ -1030,19 +1138,21 @@ test "the list of bad tokens and the relay's messages have tokens, not code name
 }
 
 test "a blank or shared code name is refused" {
-  with_tool(() => {
-    use_customers(
-      code_named_customers.replace(`"Umbrella"`, `"Umbrella", "code_name": "Customer A"`)
-    )
-    expect run_command(arguments) == refused("in the plan, customers 1 and 3 share a code name")
-    use_customers(code_named_customers.replace("Customer A", ` \t`))
-    expect run_command(arguments) == refused("in the plan, customer 1 has a blank code name")
+  (customer, code_name, message) = each(
+    (2, "Customer A", "customers 1 and 3 share a code name"),
+    (0, " \t", "customer 1 has a blank code name"),
+  )
+  var plan = code_named_plan
+  plan.customers[customer].code_name = code_name
+  with_plan(plan, () => {
+    expect run_command(arguments) == refused("in the plan, {message}")
   })
 }
 
 test "a code name doesn't give away a hidden name, and standard error says who gets the token" {
-  with_tool(() => {
-    use_customers(code_named_customers.replace("Customer A", "Globex's rival"))
+  var plan = code_named_plan
+  plan.customers[0].code_name = "Globex's rival"
+  with_plan(plan, () => {
     script("first", [:stdout("{acme}, {globex}"), :stderr("no ACME\n")])
     warning = "standins: audience 3 gets the token of customer 1, whose code name has a name that"
       + " the audience may not see, or another customer's token\n"
@@ -1054,14 +1164,22 @@ test "a code name doesn't give away a hidden name, and standard error says who g
   })
 }
 
-const overlapping_customers = """
-  "customers": [\{"name": "ING Bank"}, \{"name": "Bank of America"}, \{"name": "Deutsche Bank"},
-                \{"name": "America Movil"}, \{"name": "Boeing"}, \{"name": "Siemens AG"},
-                \{"name": "AG Co"}, \{"name": "Liberty Global", "whole_words": true},
-                \{"name": "Global Payments", "whole_words": true}]
-  """
-
 test "the rest of an overlapping name is replaced too, unless it starts or ends inside a word" {
+  plan = Plan {
+    customers: [
+      Customer { name: "ING Bank" },
+      Customer { name: "Bank of America" },
+      Customer { name: "Deutsche Bank" },
+      Customer { name: "America Movil" },
+      Customer { name: "Boeing" },
+      Customer { name: "Siemens AG" },
+      Customer { name: "AG Co" },
+      Customer { name: "Liberty Global", whole_words: true },
+      Customer { name: "Global Payments", whole_words: true },
+    ],
+    audiences: [Audience { ..sales, sees: ["ING Bank", "Liberty Global"] }],
+  }
+
   (america, payments) = (token_for("Bank of America"), token_for("Global Payments"))
   input = """
     We are billing Bank of America for 5m
@@ -1074,41 +1192,50 @@ test "the rest of an overlapping name is replaced too, unless it starts or ends 
     {token_for("Deutsche Bank")} {america} {token_for("America Movil")}.
     {token_for("Boeing")} bank loan, {token_for("Siemens AG")} confirms
     """
-  check_formats(
-    overlapping_customers,
+  check_round_trip(
+    plan,
     input,
-    "We are bill{token_for("ING Bank")} {america} for 5m\n"
+    masked: "We are bill{token_for("ING Bank")} {america} for 5m\n"
       + "{token_for("Liberty Global")}\n {payments}\n{last_lines}",
-    [
-      (
-        `"sees": ["ING Bank", "Liberty Global"]`,
-        "We are billING Bank {america} for 5m\nLiberty Global\n {payments}\n{last_lines}",
-      ),
-    ],
+    views: ["We are billING Bank {america} for 5m\nLiberty Global\n {payments}\n{last_lines}"],
   )
 }
 
 test "overlapping names are found in each field, and in the results" {
-  fields = `"customers": [{"name": "Deutsche Bank"}, {"name": "Bank of America",`
-    + ` "code_name": "Lender, west"}, {"name": "Bank of America Securities"}], "records": "csv"`
+  plan = Plan {
+    customers: [
+      Customer { name: "Deutsche Bank" },
+      Customer { name: "Bank of America", code_name: "Lender, west" },
+      Customer { name: "Bank of America Securities" },
+    ],
+    records: "csv",
+    audiences: [legal, Audience { ..sales, sees: ["Deutsche Bank"] }],
+  }
+
   (deutsche, securities) = (token_for("Deutsche Bank"), token_for("Bank of America Securities"))
   long = "x".repeat(220)  // This puts the next field far into its row.
   results = "deutsche bank of america,1\n{long},\"Deutsche Bank of\nAmerica\"\n"
-  sales = "\"deutsche bank Lender, west\",1\n{long},\"Deutsche Bank Lender, west\n\"\n"
-  check_formats(
-    fields,
-    "{long},\"Deutsche Bank of America Securities, London\"\nDeutsche Bank,of America\n",
-    "{long},\"{deutsche} {securities}, London\"\n{deutsche},of America\n",
-    [(`"sees_all": true`, results), (`"sees": ["Deutsche Bank"]`, sales)],
-    results,
+  for_sales = "\"deutsche bank Lender, west\",1\n{long},\"Deutsche Bank Lender, west\n\"\n"
+  check_round_trip(
+    plan,
+    input: "{long},\"Deutsche Bank of America Securities, London\"\nDeutsche Bank,of America\n",
+    masked: "{long},\"{deutsche} {securities}, London\"\n{deutsche},of America\n",
+    views: [results, for_sales],
+    results: results,
   )
 }
 
 test "an overlapping name is hidden in error output, even between reads" {
-  with_tool(() => {
-    use_customers(
-      `"customers": [{"name": "Globex"}, {"name": "Globex Bank"}, {"name": "Bank One"}]`
-    )
+  plan = Plan {
+    customers: [
+      Customer { name: "Globex" },
+      Customer { name: "Globex Bank" },
+      Customer { name: "Bank One" },
+    ],
+    audiences: [legal, sales, bank],
+  }
+
+  with_plan(plan, () => {
     script("first", [:stderr("no Globex Bank O"), :sleep(1s), :stderr("ne\n")])
     hidden = "no {token_for("Globex Bank")} {token_for("Bank One")}\n"
     expect run_command(arguments) == CommandResult { stderr: hidden }
@@ -1118,47 +1245,60 @@ test "an overlapping name is hidden in error output, even between reads" {
 }
 
 test "curly quotes, primes, small hyphens and full-width forms match their ASCII characters" {
-  fields = `"customers": [{"name": "Toys \"R\" Us"}, {"name": "Coca-Cola"}, {"name": "O'Neil"},`
-    + ` {"name": "ＮＴＴ", "whole_words": true}], "records": "jsonl"`
+  plan = Plan {
+    customers: [
+      Customer { name: `Toys "R" Us` },
+      Customer { name: "Coca-Cola" },
+      Customer { name: "O'Neil" },
+      Customer { name: "ＮＴＴ", whole_words: true },
+    ],
+    records: "jsonl",
+    audiences: [legal],
+  }
+
   input = """
     \{"a":[\{"b":[\{"c":["Toys “R” Us, Toys „R\u{201f} Us, Toys «R» Us “ok”"]}]}]}
     ["Coca⁃Cola","Coca﹘Cola","Coca﹣Cola","ＣＯＣＡ－\\nｃｏｌａ"]
     ["O′Neil","O‛Neil","OʻNeil","O＇Neil","ntt","ＮＴＴｓ"]
     """
-  legal = """
+  for_legal = """
     \{"a":[\{"b":[\{"c":["Toys \\"R\\" Us, Toys \\"R\\" Us, Toys \\"R\\" Us “ok”"]}]}]}
     ["Coca-Cola","Coca-Cola","Coca-Cola","Coca-Cola\\n"]
     ["O'Neil","O'Neil","O'Neil","O'Neil","ＮＴＴ","ＮＴＴｓ"]
     """
-  masked = legal
+  masked = for_legal
     .replace(`Toys \"R\" Us`, token_for(`Toys "R" Us`))
     .replace("Coca-Cola", token_for("Coca-Cola"))
     .replace("O'Neil", token_for("O'Neil"))
     .replace(`"ＮＴＴ"`, "\"{token_for("ＮＴＴ")}\"")
-  check_formats(fields, input, masked, [(`"sees_all": true`, legal)])
+  check_round_trip(plan, input, masked, [for_legal])
 }
 
 test "a look-alike character is no part of a token, or of a table's syntax" {
+  plan = Plan { customers: [Customer { name: "Acme Corp" }], records: "csv", audiences: [legal] }
   results = "“{acme}，x”,{acme.replace("S", "Ｓ")}\n"
-  check_formats(
-    `"customers": [{"name": "Acme Corp"}], "records": "csv"`,
-    "\u{ff02}Acme，Corp\u{ff02},“Acme Corp”\n",
-    "\u{ff02}Acme，Corp\u{ff02},“{acme}”\n",
-    [(`"sees_all": true`, results.replace(acme, "Acme Corp"))],
-    results,
+  check_round_trip(
+    plan,
+    input: "\u{ff02}Acme，Corp\u{ff02},“Acme Corp”\n",
+    masked: "\u{ff02}Acme，Corp\u{ff02},“{acme}”\n",
+    views: [results.replace(acme, "Acme Corp")],
+    results: results,
     listed: "results, line 1: damaged token {digits_of(acme)}\n",
   )
 }
 
 test "a run whose folder is moved finishes there, and leaves the next run's files alone" {
-  with_tool(() => {
+  with_plan(sample_plan, () => {
     script("first", [:read_to_end, :stderr("saw {acme}\n")])
     script("legal-report", [:read_to_end, :stdout("the first report")])
     first = start_command(arguments)
     _ = tasks.sleep(1s)
     io.rename("out", "old")
 
-    write_file("next.json", sample_plan.replace("first", "next").replace("legal-report", "half"))
+    var next_plan = sample_plan
+    next_plan.analysis[0] = "next"
+    next_plan.audiences[0].report = "half"
+    write_plan("next.json", next_plan)
     script("next", [:read_to_end], code: 1)
     script("half", [:stdout("half a report"), :read_to_end])
     next = start_command("--plan next.json --key key --out out")
@@ -1182,7 +1322,7 @@ fn plant(path: Path) {
 
 test "whenever others change the folder, a run writes to and saves only its own files" {
   (operation, is_moved) = (each(1..=150), each(false, true))
-  with_tool(() => {
+  with_plan(sample_plan, () => {
     script("first", [:stderr("saw {acme}\n"), :sleep(1s), :stderr("done\n")])
     script("legal-report", [:read_to_end, :stdout("ours")])
     write_file("theirs", "theirs")
@@ -1210,7 +1350,7 @@ test "whenever others change the folder, a run writes to and saves only its own 
 }
 
 test "a report isn't saved if someone else's file has taken its place" {
-  with_tool(() => {
+  with_plan(sample_plan, () => {
     relay = start_command(arguments)
     _ = tasks.sleep(1s)
     write_file("theirs", "theirs")
@@ -1221,11 +1361,18 @@ test "a report isn't saved if someone else's file has taken its place" {
 }
 
 test "a name in the relay's own words or numbers stays as it is" {
-  with_tool(() => {
-    use_customers("""
-      "customers": [\{"name": "Acme Corp", "code_name": "Customer A"}, \{"name": "Tom"},
-                    \{"name": "LINE"}, \{"name": "Globex", "aliases": ["2"]}], "records": "csv"
-      """)
+  plan = Plan {
+    customers: [
+      Customer { name: "Acme Corp", code_name: "Customer A" },
+      Customer { name: "Tom" },
+      Customer { name: "LINE" },
+      Customer { name: "Globex", aliases: ["2"] },
+    ],
+    records: "csv",
+    audiences: [legal, sales, bank],
+  }
+
+  with_plan(plan, () => {
     result = run_command(arguments, input: "Acme Corp,5\nGlobex\n")
     expect result.exit_code == 1
       and result.stderr.contains("audience 2 gets the token of customer 1")
@@ -1234,7 +1381,13 @@ test "a name in the relay's own words or numbers stays as it is" {
 }
 
 test "whichever of a message's words is a name, only the audience that it quotes is hidden" {
-  with_tool(() => {
+  plan = Plan {
+    customers: [Customer { name: "Globex" }, Customer { name: "Acme", code_name: "Globex!" }],
+    records: "csv",
+    audiences: [legal, sales, bank],
+  }
+
+  with_plan(plan, () => {
     var input = ""
     match each(0..4) {
       0 => input = "?,?\n?\n"
@@ -1243,13 +1396,11 @@ test "whichever of a message's words is a name, only the audience that it quotes
       else => script("first", [:stdout("\"")])
     }
 
-    fields = `"records": "csv", "customers": [{"name": "Globex"}, {"name": "Acme",`
-      + ` "code_name": "Globex!"}]`
-    use_customers(fields)
     usual = run_command(arguments, input: input).stderr
     expect usual.lines().size == 2  // A warning and a failure.
     for word in Set.of(usual.words().list()) {
-      use_customers(fields.replace("}]", "}, \{\"name\": \"{word}\", \"whole_words\": true}]"))
+      added = Customer { name: word, whole_words: true }
+      write_plan("plan.json", Plan { ..plan, customers: plan.customers + [added] })
       expect run_command(arguments, input: input).stderr
         == if word == "bank" { usual.replace(word, token_for(word)) } else { usual }
     }
@@ -1257,11 +1408,16 @@ test "whichever of a message's words is a name, only the audience that it quotes
 }
 
 test "no name is found in a bad token's first word or in a customer's digits, except in the input" {
-  with_tool(() => {
-    use_customers("""
-      "customers": [\{"name": "Acme Corp"}, \{"name": "Stan"}, \{"name": "Globex",
-                    "whole_words": true, "aliases": ["561398"], "code_name": "Project Owl"}]
-      """)
+  plan = Plan {
+    customers: [
+      Customer { name: "Acme Corp" },
+      Customer { name: "Stan" },
+      Customer { name: "Globex", whole_words: true, aliases: ["561398"], code_name: "Project Owl" },
+    ],
+    audiences: [legal, sales, bank],
+  }
+
+  with_plan(plan, () => {
     (damaged, stan) = (acme.lower_ascii(), token_for("Stan"))
     printed = "{damaged} renews\nSTANDIN and Stan, account 561398\n"
     script("first", [:read_to_end, :stdout(printed), :sleep(1s), :stderr(printed)])
@@ -1278,14 +1434,19 @@ test "no name is found in a bad token's first word or in a customer's digits, ex
 }
 
 test "a bad token in a record of results keeps its first word and its digits" {
+  plan = Plan {
+    customers: [Customer { name: "Acme Corp" }, Customer { name: "Stan", aliases: ["561398"] }],
+    records: "jsonl",
+    audiences: [bank],
+  }
+
   results = "[\"\\u0073tandin_{acme[8..]}\", {digits_of(acme)}, 561398]\n"
-  check_formats(
-    `"customers": [{"name": "Acme Corp"}, {"name": "Stan", "aliases": ["561398"]}],`
-      + ` "records": "jsonl"`,
-    "\"standin\"",
-    "\"{token_for("Stan")}din\"",
-    [(`"sees": []`, results.replace(" 561398]", " \"{token_for("Stan")}\"]"))],
-    results,
+  check_round_trip(
+    plan,
+    input: "\"standin\"",
+    masked: "\"{token_for("Stan")}din\"",
+    views: [results.replace(" 561398]", " \"{token_for("Stan")}\"]")],
+    results: results,
     listed: "results, line 1: damaged token {acme.lower_ascii()}\n"
       + "results, line 1: damaged token {digits_of(acme)}\n",
   )
@@ -1300,7 +1461,6 @@ test "whatever part of a token is a name, a damaged one reaches every reader as 
   cut: Start,
 ) {
   (word, code) = ("STANDIN", digits_of(acme))
-  aliases = [word[start % 7..].first_bytes(length), code[start..].first_bytes(length)]
   forms = [
     acme.lower_ascii(),
     acme[7..],
@@ -1310,8 +1470,12 @@ test "whatever part of a token is a name, a damaged one reaches every reader as 
     "{acme[..cut + 1]}\u{200b}{acme[cut + 1..]}",
   ]
 
-  with_tool(() => {
-    write_file("plan.json", sample_plan.replace(`"Acme"]`, `"` + aliases.join(`", "`) + `"]`))
+  var plan = sample_plan
+  plan.customers[0].aliases = [
+    word[start % 7..].first_bytes(length),
+    code[start..].first_bytes(length),
+  ]
+  with_plan(plan, () => {
     printed = forms.map(form => "{form}\n").join("")
     (first, rest) = (printed[..cut + 1], printed[cut + 1..])
     script("second", [:stdout(first), :stderr(first), :sleep(1s), :stdout(rest), :stderr(rest)])
@@ -1323,11 +1487,15 @@ test "whatever part of a token is a name, a damaged one reaches every reader as 
 }
 
 test "a code name that's another customer's name is refused" {
-  with_tool(() => {
-    use_customers("""
-      "customers": [\{"name": "Acme Corp", "code_name": "APOLLO "},
-                    \{"name": "Globex", "aliases": ["Apollo"]}]
-      """)
+  plan = Plan {
+    customers: [
+      Customer { name: "Acme Corp", code_name: "APOLLO " },
+      Customer { name: "Globex", aliases: ["Apollo"] },
+    ],
+    audiences: [legal, sales, bank],
+  }
+
+  with_plan(plan, () => {
     expect run_command(arguments, input: "Acme Corp,5\nApollo,7\n")
       == refused("in the plan, the code name of customer 1 is a name or an alias of customer 2")
   })
