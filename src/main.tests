@@ -1,4 +1,5 @@
-// These tests run the real main on a simulated machine.
+// The helpers that run the real main on a simulated machine, and the tests of a run that goes well.
+// Every other subject has its own file in end_to_end/.
 import codec
 import exec { Script, ScriptStep }
 import file_details
@@ -11,10 +12,10 @@ import ./tokens
 
 with scenarios
 
-const key = "0123456789abcdef"
+pub const key = "0123456789abcdef"
 
 // A plan as it's written in its file, which leaves out any field that's none.
-data Plan {
+pub data Plan {
   customers: List<Customer>,
   records: Text? = none,
   results: Text? = none,
@@ -22,45 +23,45 @@ data Plan {
   audiences: List<Audience>,
 }
 
-data Customer {
+pub data Customer {
   name: Text,
   aliases: List<Text>? = none,
   whole_words: Bool? = none,
   code_name: Text? = none,
 }
 
-data Audience { name: Text, report: Text, sees: List<Text>? = none, sees_all: Bool? = none }
+pub data Audience { name: Text, report: Text, sees: List<Text>? = none, sees_all: Bool? = none }
 
 Plan is Json
 
-const legal = Audience { name: "legal", report: "legal-report", sees_all: true }
-const sales = Audience { name: "sales", report: "sales-report", sees: ["Globex"] }
-const bank = Audience { name: "bank", report: "bank-report" }
+pub const legal = Audience { name: "legal", report: "legal-report", sees_all: true }
+pub const sales = Audience { name: "sales", report: "sales-report", sees: ["Globex"] }
+pub const bank = Audience { name: "bank", report: "bank-report" }
 
-const sample_plan = Plan {
+pub const sample_plan = Plan {
   customers: [Customer { name: "Acme Corp", aliases: ["Acme"] }, Customer { name: "Globex" }],
   analysis: ["first", "second"],
   audiences: [legal, sales],
 }
 
-const arguments = "--plan plan.json --key key --out out"
+pub const arguments = "--plan plan.json --key key --out out"
 
 // src/tokens.tests has the digits that these come to.
-fn token_for(name: Str) -> Text { tokens.for_name(key.bytes, name) }
+pub fn token_for(name: Str) -> Text { tokens.for_name(key.bytes, name) }
 
-const acme = token_for("Acme Corp")
-const globex = token_for("Globex")
+pub const acme = token_for("Acme Corp")
+pub const globex = token_for("Globex")
 
-fn digits_of(token: Str) -> Text { token[8..26] }
+pub fn digits_of(token: Str) -> Text { token[8..26] }
 
-fn script(command: Str, steps: [ScriptStep], code: Int = 0) {
+pub fn script(command: Str, steps: [ScriptStep], code: Int = 0) {
   Exec.register("/bin/sh", Script { steps, code }, [command])
 }
 
-fn write_plan(path: Str, plan: Plan) { write_file(path, json.encode(plan)) }
+pub fn write_plan(path: Str, plan: Plan) { write_file(path, json.encode(plan)) }
 
 // Each command reads all of its input and prints nothing, until a test gives it another script.
-fn with_plan(plan: Plan, scene: fn()) {
+pub fn with_plan(plan: Plan, scene: fn()) {
   scenarios.run(main, autostart: false, files: [("key", key)], () => {
     write_plan("plan.json", plan)
     Exec.register("/bin/sh", Script { steps: [:read_to_end] })
@@ -69,17 +70,17 @@ fn with_plan(plan: Plan, scene: fn()) {
 }
 
 // What a command was sent, the first time that it was run.
-fn input_of(command: Str) -> Text {
+pub fn input_of(command: Str) -> Text {
   Exec.stdin_of(Exec.calls.find_where(words => words.has(command)) else panic("it wasn't run"))
 }
 
-fn refused(message: Str) -> CommandResult {
+pub fn refused(message: Str) -> CommandResult {
   CommandResult { exit_code: 2, stderr: "standins: {message}\n" }
 }
 
 // Runs a plan that has one analysis command. That has to get `masked`, and prints `results`, or
 // else what it got. `views` are what the audiences' reports have to get, in the plan's order.
-fn check_round_trip(
+pub fn check_round_trip(
   plan: Plan,
   input: Str,
   masked: Str,
@@ -111,231 +112,11 @@ test "the input goes through the chain with tokens for names" {
   })
 }
 
-test "a name that's divided between reads is replaced" {
-  with_plan(sample_plan, () => {
-    relay = start_command(arguments)
-    for (typed, sent) in [("by Ac", "by "), ("me", "by "), (" Corp.", "by {acme}.")] {
-      relay.type_text(typed)
-      _ = tasks.sleep(1s)
-      expect input_of("first") == sent
-    }
-
-    relay.close_input()
-    expect relay.wait_for_exit(1s) == 0
-  })
-}
-
-const suffixed_plan = Plan {
-  customers: [
-    Customer { name: "Siemens AG", aliases: ["Siemens"] },
-    Customer { name: "Acme Incorporated", aliases: ["Acme", "Acme Inc"] },
-  ],
-  audiences: [legal],
-}
-
-test "a name doesn't swallow the start of the next word" {
-  (siemens, acme_inc) = (token_for("Siemens AG"), token_for("Acme Incorporated"))
-  check_round_trip(
-    suffixed_plan,
-    input: "Siemens agrees to pay. Acme increased its order.\n",
-    masked: "{siemens} agrees to pay. {acme_inc} increased its order.\n",
-    views: ["Siemens AG agrees to pay. Acme Incorporated increased its order.\n"],
-  )
-}
-
-test "a name doesn't swallow the start of a word whose accent is a separate character" {
-  plan = Plan {
-    customers: [
-      Customer { name: "Total SE", aliases: ["Total"] },
-      Customer { name: "GE", whole_words: true },
-    ],
-    audiences: [legal],
-  }
-
-  check_round_trip(
-    plan,
-    input: "Total se\u{301}pare, en ge\u{301}ne\u{301}ral, le sie\u{300}ge.",
-    masked: "{token_for("Total SE")} se\u{301}pare, en ge\u{301}ne\u{301}ral, le sie\u{300}ge.",
-    views: ["Total SE se\u{301}pare, en ge\u{301}ne\u{301}ral, le sie\u{300}ge."],
-  )
-}
-
-test "the longer spelling still wins before a digit, a space or the end" {
-  siemens = token_for("Siemens AG")
-  check_round_trip(
-    suffixed_plan,
-    input: "SIEMENS AGREES. Siemens AG2024, Siemens\nAG and Acme Inc",
-    masked: "{siemens} AGREES. {siemens}2024, {siemens}\n and {token_for("Acme Incorporated")}",
-    views: ["Siemens AG AGREES. Siemens AG2024, Siemens AG\n and Acme Incorporated"],
-  )
-}
-
-test "the start of a word doesn't turn one customer into another" {
-  plan = Plan {
-    customers: [Customer { name: "Acme" }, Customer { name: "Acme Bank" }],
-    audiences: [Audience { ..sales, sees: ["Acme Bank"] }],
-  }
-
-  check_round_trip(
-    plan,
-    input: "Acme bankruptcy hits Acme Bank's loan.\n",
-    masked: "{token_for("Acme")} bankruptcy hits {token_for("Acme Bank")}'s loan.\n",
-    views: ["{token_for("Acme")} bankruptcy hits Acme Bank's loan.\n"],
-  )
-}
-
-test "the longest spelling that ends with a word wins, whoever's it is" {
-  plan = Plan {
-    customers: [
-      Customer { name: "Acme", aliases: ["Acme Bank Co"] },
-      Customer { name: "Acme Bank" },
-    ],
-    audiences: [legal],
-  }
-
-  check_round_trip(
-    plan,
-    input: "Acme Bank contracts with Acme Bank Co.\n",
-    masked: "{token_for("Acme Bank")} contracts with {token_for("Acme")}.\n",
-    views: ["Acme Bank contracts with Acme.\n"],
-  )
-}
-
-test "a name doesn't swallow the start of the next field or line" {
-  plan = Plan { customers: [Customer { name: "Acme Corp", aliases: ["Acme"] }], audiences: [legal] }
-  check_round_trip(
-    plan,
-    input: "1\tAcme\tCorporate\n2\tAcme\nCorporate\t3\n",
-    masked: "1\t{acme}\tCorporate\n2\t{acme}\nCorporate\t3\n",
-    views: ["1\tAcme Corp\tCorporate\n2\tAcme Corp\nCorporate\t3\n"],
-  )
-}
-
-test "a name is still hidden when letters follow it" {
-  plan = Plan {
-    customers: [
-      Customer { name: "Acme", aliases: ["AcmeCorp"] },
-      Customer { name: "Morgan Stanley", aliases: ["Morgan"] },
-      Customer { name: "東芝" },
-      Customer { name: "東芝電機" },
-    ],
-    audiences: [legal],
-  }
-
-  morgan = token_for("Morgan Stanley")
-  check_round_trip(
-    plan,
-    input: "acmecorpmail.com, Morgan Stanleys, 東芝電機Ltd\n",
-    masked: "{token_for("Acme")}mail.com, {morgan} Stanleys, {token_for("東芝電機")}Ltd\n",
-    views: ["Acmemail.com, Morgan Stanley Stanleys, 東芝電機Ltd\n"],
-  )
-}
-
-test "invisible characters don't count, in the plan or in the text" {
-  plan = Plan {
-    customers: [
-      Customer { name: "Globex\u{200e}" },
-      Customer { name: "Acme Corp" },
-      Customer { name: "Intel", whole_words: true },
-    ],
-    audiences: [legal],
-  }
-
-  listed = token_for("Globex\u{200e}")
-  words = "Its intel\u{ad}lectual and in\u{ad}tel\u{ad}lec\u{ad}tual property goes to"
-  check_round_trip(
-    plan,
-    input: "\u{feff}Globex and Glo\u{ad}bex\u{200b} pay Ac\u{200b}me \u{200e} Corp.\n"
-      + "{words} \u{200e}In\u{ad}tel\u{200e} today.\n",
-    masked: "\u{feff}{listed} and {listed}\u{200b} pay {acme}.\n"
-      + "{words} \u{200e}{token_for("Intel")}\u{200e} today.\n",
-    views: [
-      "\u{feff}Globex\u{200e} and Globex\u{200e}\u{200b} pay Acme Corp.\n"
-        + "{words} \u{200e}Intel\u{200e} today.\n",
-    ],
-  )
-}
-
 test "an alias that's only invisible characters and whitespace is refused" {
   var plan = sample_plan
   plan.customers[0].aliases = ["\u{200b} \u{ad}"]
   with_plan(plan, () => {
     expect run_command(arguments) == refused("in the plan, customer 1 has a blank name or alias")
-  })
-}
-
-test "any kind of hyphen or apostrophe matches, and a line may wrap after a hyphen" {
-  plan = Plan {
-    customers: [
-      Customer { name: "Coca-Cola" },
-      Customer { name: "Macy's" },
-      Customer { name: "Rolls\u{2011}Royce" },
-    ],
-    audiences: [legal],
-  }
-
-  (cola, macys) = (token_for("Coca-Cola"), token_for("Macy's"))
-  check_round_trip(
-    plan,
-    input: "Coca\u{2011}Cola, COCA–COLA and Coca-\n  Cola supply Macy‘s, Macy`s and Macy´s"
-      + " — not Rolls- Royce. Coca-\nleaf\n",
-    masked: "{cola}, {cola} and {cola}\n supply {macys}, {macys} and {macys}"
-      + " — not {token_for("Rolls\u{2011}Royce")}. Coca-\nleaf\n",
-    views: [
-      "Coca-Cola, Coca-Cola and Coca-Cola\n supply Macy's, Macy's and Macy's"
-        + " — not Rolls\u{2011}Royce. Coca-\nleaf\n",
-    ],
-  )
-}
-
-test "a name is hidden if its accents are missing, added or different" {
-  plan = Plan {
-    customers: [
-      Customer { name: "Société Générale" },
-      Customer { name: "Nestle", whole_words: true },
-      Customer { name: "Total SE", aliases: ["Total"] },
-    ],
-    audiences: [legal],
-  }
-
-  (societe, nestle) = (token_for("Société Générale"), token_for("Nestle"))
-  check_round_trip(
-    plan,
-    input: "SOCIETE GENERALE, Societè Générale, Nestlé, Nestle\u{301}, Nestle\u{301}s. Total sépare.\n",
-    masked: "{societe}, {societe}, {nestle}, {nestle}, Nestle\u{301}s. {token_for("Total SE")} sépare.\n",
-    views: [
-      "Société Générale, Société Générale, Nestle, Nestle, Nestle\u{301}s. Total SE sépare.\n",
-    ],
-  )
-}
-
-test "only spellings that two customers share but for accents need their own" {
-  plan = Plan {
-    customers: [
-      Customer { name: "Köhler", aliases: ["Bäckerei Süd"] },
-      Customer { name: "Kohler" },
-      Customer { name: "バンダイ" },
-    ],
-    audiences: [legal],
-  }
-
-  (koehler, kohler) = (token_for("Köhler"), token_for("Kohler"))
-  check_round_trip(
-    plan,
-    input: "KO\u{308}HLER, kohler, Kóhler, Backerei Sud, バンダイ, ハンタイ\n",
-    masked: "{koehler}, {kohler}, Kóhler, {koehler}, {token_for("バンダイ")}, ハンタイ\n",
-    views: ["Köhler, Kohler, Kóhler, Köhler, バンダイ, ハンタイ\n"],
-  )
-}
-
-test "a name in results or error output leaves the next word whole, even between reads" {
-  with_plan(sample_plan, () => {
-    script("first", [:stderr("Acme corp"), :sleep(1s), :stderr("ses\n")])
-    script("second", [:stdout("Acme corp"), :sleep(1s), :stdout("orate")])
-    script("sales-report", [:read_to_end, :stderr("Acme corp"), :sleep(1s), :stderr("us\n")])
-    expect run_command(arguments) == CommandResult { stderr: "{acme} corpses\n" }
-    expect input_of("sales-report") == "{acme} corporate"
-    expect read_file("out/sales.err") == "{acme} corpses\n{acme} corpus\n"
   })
 }
 
@@ -1162,129 +943,6 @@ test "a code name doesn't give away a hidden name, and standard error says who g
     expect input_of("bank-report") == "{acme}, Customer B"
     expect read_file("out/bank.err") == "no {acme}\n"
   })
-}
-
-test "the rest of an overlapping name is replaced too, unless it starts or ends inside a word" {
-  plan = Plan {
-    customers: [
-      Customer { name: "ING Bank" },
-      Customer { name: "Bank of America" },
-      Customer { name: "Deutsche Bank" },
-      Customer { name: "America Movil" },
-      Customer { name: "Boeing" },
-      Customer { name: "Siemens AG" },
-      Customer { name: "AG Co" },
-      Customer { name: "Liberty Global", whole_words: true },
-      Customer { name: "Global Payments", whole_words: true },
-    ],
-    audiences: [Audience { ..sales, sees: ["ING Bank", "Liberty Global"] }],
-  }
-
-  (america, payments) = (token_for("Bank of America"), token_for("Global Payments"))
-  input = """
-    We are billing Bank of America for 5m
-    Liberty
-    Global Payments
-    Deutsche Bank of America Movil.
-    Boeing bank loan, Siemens AG confirms
-    """
-  last_lines = """
-    {token_for("Deutsche Bank")} {america} {token_for("America Movil")}.
-    {token_for("Boeing")} bank loan, {token_for("Siemens AG")} confirms
-    """
-  check_round_trip(
-    plan,
-    input,
-    masked: "We are bill{token_for("ING Bank")} {america} for 5m\n"
-      + "{token_for("Liberty Global")}\n {payments}\n{last_lines}",
-    views: ["We are billING Bank {america} for 5m\nLiberty Global\n {payments}\n{last_lines}"],
-  )
-}
-
-test "overlapping names are found in each field, and in the results" {
-  plan = Plan {
-    customers: [
-      Customer { name: "Deutsche Bank" },
-      Customer { name: "Bank of America", code_name: "Lender, west" },
-      Customer { name: "Bank of America Securities" },
-    ],
-    records: "csv",
-    audiences: [legal, Audience { ..sales, sees: ["Deutsche Bank"] }],
-  }
-
-  (deutsche, securities) = (token_for("Deutsche Bank"), token_for("Bank of America Securities"))
-  long = "x".repeat(220)  // This puts the next field far into its row.
-  results = "deutsche bank of america,1\n{long},\"Deutsche Bank of\nAmerica\"\n"
-  for_sales = "\"deutsche bank Lender, west\",1\n{long},\"Deutsche Bank Lender, west\n\"\n"
-  check_round_trip(
-    plan,
-    input: "{long},\"Deutsche Bank of America Securities, London\"\nDeutsche Bank,of America\n",
-    masked: "{long},\"{deutsche} {securities}, London\"\n{deutsche},of America\n",
-    views: [results, for_sales],
-    results: results,
-  )
-}
-
-test "an overlapping name is hidden in error output, even between reads" {
-  plan = Plan {
-    customers: [
-      Customer { name: "Globex" },
-      Customer { name: "Globex Bank" },
-      Customer { name: "Bank One" },
-    ],
-    audiences: [legal, sales, bank],
-  }
-
-  with_plan(plan, () => {
-    script("first", [:stderr("no Globex Bank O"), :sleep(1s), :stderr("ne\n")])
-    hidden = "no {token_for("Globex Bank")} {token_for("Bank One")}\n"
-    expect run_command(arguments) == CommandResult { stderr: hidden }
-    expect read_file("out/legal.err") == "no Globex Bank One\n"
-    expect read_file("out/bank.err") == hidden
-  })
-}
-
-test "curly quotes, primes, small hyphens and full-width forms match their ASCII characters" {
-  plan = Plan {
-    customers: [
-      Customer { name: `Toys "R" Us` },
-      Customer { name: "Coca-Cola" },
-      Customer { name: "O'Neil" },
-      Customer { name: "ＮＴＴ", whole_words: true },
-    ],
-    records: "jsonl",
-    audiences: [legal],
-  }
-
-  input = """
-    \{"a":[\{"b":[\{"c":["Toys “R” Us, Toys „R\u{201f} Us, Toys «R» Us “ok”"]}]}]}
-    ["Coca⁃Cola","Coca﹘Cola","Coca﹣Cola","ＣＯＣＡ－\\nｃｏｌａ"]
-    ["O′Neil","O‛Neil","OʻNeil","O＇Neil","ntt","ＮＴＴｓ"]
-    """
-  for_legal = """
-    \{"a":[\{"b":[\{"c":["Toys \\"R\\" Us, Toys \\"R\\" Us, Toys \\"R\\" Us “ok”"]}]}]}
-    ["Coca-Cola","Coca-Cola","Coca-Cola","Coca-Cola\\n"]
-    ["O'Neil","O'Neil","O'Neil","O'Neil","ＮＴＴ","ＮＴＴｓ"]
-    """
-  masked = for_legal
-    .replace(`Toys \"R\" Us`, token_for(`Toys "R" Us`))
-    .replace("Coca-Cola", token_for("Coca-Cola"))
-    .replace("O'Neil", token_for("O'Neil"))
-    .replace(`"ＮＴＴ"`, "\"{token_for("ＮＴＴ")}\"")
-  check_round_trip(plan, input, masked, [for_legal])
-}
-
-test "a look-alike character is no part of a token, or of a table's syntax" {
-  plan = Plan { customers: [Customer { name: "Acme Corp" }], records: "csv", audiences: [legal] }
-  results = "“{acme}，x”,{acme.replace("S", "Ｓ")}\n"
-  check_round_trip(
-    plan,
-    input: "\u{ff02}Acme，Corp\u{ff02},“Acme Corp”\n",
-    masked: "\u{ff02}Acme，Corp\u{ff02},“{acme}”\n",
-    views: [results.replace(acme, "Acme Corp")],
-    results: results,
-    listed: "results, line 1: damaged token {digits_of(acme)}\n",
-  )
 }
 
 test "a run whose folder is moved finishes there, and leaves the next run's files alone" {
