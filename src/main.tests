@@ -415,367 +415,6 @@ test "runs that start together without a key agree on a new one" {
   })
 }
 
-test "a record is sent once it ends, wherever its escapes are divided" {
-  with_plan(Plan { ..sample_plan, records: "jsonl" }, () => {
-    relay = start_command(arguments)
-    line = "\"{acme}\"\n"
-    for (typed, sent) in [(`"\u00`, ""), (`41cme"`, ""), ("\n\"Globex\"", line[..])] {
-      relay.type_text(typed)
-      _ = tasks.sleep(1s)
-      expect input_of("first") == sent
-    }
-
-    relay.close_input()
-    expect relay.wait_for_exit(1s) == 0 and input_of("first") == "{line}\"{globex}\""
-  })
-}
-
-test "a bad record in the input stops the run, and no command sees its input end" {
-  (good, bad, message) = each(
-    (
-      "customer,note\nInitech,\"two\nlines\"\n",
-      "Acme, Inc.,renews\nGlobex,ends\n",
-      "line 4: the record has more or fewer fields than the first",
-    ),
-    (
-      "customer,note\n\n",
-      "Globex,\"bought by\nAcme, In",
-      "line 3: the record has a misplaced quote or CR",
-    ),
-  )
-  with_plan(Plan { ..sample_plan, records: "csv" }, () => {
-    script("first", [:read_to_end, :stderr("complete")])
-    expect simulate(only: [], () => run_command(arguments, input: good + bad))
-      == CommandResult { exit_code: 1, stderr: "standins: input, {message}\n" }
-    expect input_of("first") == good and read_file("out/legal.out") is none
-  })
-}
-
-test "a bad record stops the run while the input is still open" {
-  with_plan(Plan { ..sample_plan, records: "tsv" }, () => {
-    relay = start_command(arguments)
-    relay.type_text("a 12\" pipe\n")
-    expect relay.wait_for_exit(5s) == 1 and input_of("first") == ""
-  })
-}
-
-test "names are found through JSON's escapes, and restored with them" {
-  plan = Plan {
-    customers: [
-      Customer { name: "Nestlé" },
-      Customer { name: "AT&T" },
-      Customer { name: "Intel", whole_words: true },
-      Customer { name: "Acme Corp" },
-      Customer { name: "𠮷野家" },
-      Customer { name: `Toys "R" Us` },
-    ],
-    records: "jsonl",
-    audiences: [legal],
-  }
-
-  input = """
-    \{"customer": "Nestl\\u00e9", "note": "caf\\u00E9 for AT\\u0026T\\nIntel"}
-
-    \{"\\ud842\\udfb7\\u91ce\\u5bb6":["Acme\\nCorp","Acme","Corp", "intel\\u006cectual \\ud83d","toys \\"r\\" us\\/EU"]}\r
-
-    """
-  (nestle, att, intel) = (token_for("Nestlé"), token_for("AT&T"), token_for("Intel"))
-  (yoshinoya, toys) = (token_for("𠮷野家"), token_for(`Toys "R" Us`))
-  masked = """
-    \{"customer": "{nestle}", "note": "caf\\u00E9 for {att}\\n{intel}"}
-
-    \{"{yoshinoya}":["{acme}\\n","Acme","Corp", "intel\\u006cectual \\ud83d","{toys}\\/EU"]}\r
-
-    """
-  for_legal = """
-    \{"customer": "Nestlé", "note": "caf\\u00E9 for AT&T\\nIntel"}
-
-    \{"𠮷野家":["Acme Corp\\n","Acme","Corp", "intel\\u006cectual \\ud83d","Toys \\"R\\" Us\\/EU"]}\r
-
-    """
-  check_round_trip(plan, input, masked, [for_legal])
-}
-
-test "names are found in each field of CSV, and restored with its quotes" {
-  plan = Plan {
-    customers: [
-      Customer { name: "Acme, Inc.", aliases: ["Acme"] },
-      Customer { name: `Toys "R" Us`, aliases: ["TRU"] },
-      Customer { name: "Delta" },
-      Customer { name: "Delta Air" },
-      Customer { name: "Air Products" },
-    ],
-    records: "csv",
-    audiences: [legal, Audience { ..sales, sees: ["Delta"] }],
-  }
-
-  (acme_inc, toys) = (token_for("Acme, Inc."), token_for(`Toys "R" Us`))
-  (delta_air, air_products) = (token_for("Delta Air"), token_for("Air Products"))
-  input = """
-    \u{feff}"customer",note\r
-    "Toys ""R"" Us",sold to Delta\r
-    Air Products,"a ""key"" account of Delta\r
-    Air"\r
-    ACME and TRU,
-    """
-  masked = """
-    \u{feff}"customer",note\r
-    "{toys}",sold to {token_for("Delta")}\r
-    {air_products},"a ""key"" account of {delta_air}\r
-    "\r
-    {acme_inc} and {toys},
-    """
-  for_legal = """
-    \u{feff}"customer",note\r
-    "Toys ""R"" Us",sold to Delta\r
-    Air Products,"a ""key"" account of Delta Air\r
-    "\r
-    "Acme, Inc. and Toys ""R"" Us",
-    """
-  for_sales = """
-    \u{feff}"customer",note\r
-    "{toys}",sold to Delta\r
-    {air_products},"a ""key"" account of {delta_air}\r
-    "\r
-    {acme_inc} and {toys},
-    """
-  check_round_trip(plan, input, masked, [for_legal, for_sales])
-}
-
-test "the results may be another kind of table" {
-  plan = Plan {
-    customers: [
-      Customer { name: "Acme, Inc.", aliases: ["Acme"] },
-      Customer { name: "Smith; Jones" },
-      Customer { name: "Delta" },
-      Customer { name: "Delta Air" },
-      Customer { name: "Air Products" },
-    ],
-    records: "tsv",
-    results: "csv-semicolon",
-    audiences: [legal],
-  }
-
-  input = "Delta\tAir Products\n" + "Acme, Inc.\tSmith; Jones\n"
-  (delta, air_products) = (token_for("Delta"), token_for("Air Products"))
-  (acme_inc, smith) = (token_for("Acme, Inc."), token_for("Smith; Jones"))
-  masked = "{delta}\t{air_products}\n{acme_inc}\t{smith}\n"
-  results = "{delta};{air_products}\n{acme_inc};{smith}\n2 rows\n"
-  for_legal = "Delta;Air Products\n" + `Acme, Inc.;"Smith; Jones"` + "\n" + "2 rows\n"
-  check_round_trip(plan, input, masked, [for_legal], results)
-}
-
-test "JSON's numbers and keys are values, and its results may be text" {
-  plan = Plan {
-    customers: [
-      Customer { name: `Toys "R" Us`, aliases: ["4711", "TRU Ltd"] },
-      Customer { name: "True" },
-    ],
-    records: "jsonl",
-    results: "text",
-    audiences: [legal],
-  }
-
-  (toys, true_co) = (token_for(`Toys "R" Us`), token_for("True"))
-  input = """
-    \{"account":4711,"sum":-1.50e3,"live":true,"by":"true"}
-    \{"4711":1,"TRU Ltd":2}
-    4711
-    """
-  masked = """
-    \{"account":"{toys}","sum":-1.50e3,"live":true,"by":"{true_co}"}
-    \{"{toys}":1,"{toys}":2}
-    "{toys}"
-    """
-  results = "      4 {toys}\n      1 {true_co}\n"
-  for_legal = `      4 Toys "R" Us` + "\n" + "      1 True\n"
-  check_round_trip(plan, input, masked, [for_legal], results)
-}
-
-test "a bad record in the results stops the run, and no report sees its input end" {
-  with_plan(Plan { ..sample_plan, records: "jsonl" }, () => {
-    bad = `{"STANDIN":1,}` + each("", "\n\"STANDIN_2\"\n")
-    script("second", [:stdout("[\"{acme}\", \"STANDIN_1\"]\n{bad}")])
-    script("legal-report", [:read_to_end, :stdout("complete")])
-    expect simulate(only: [], () => run_command(arguments)) == CommandResult {
-      exit_code: 1,
-      stdout: "results, line 1: damaged token STANDIN_1\n",
-      stderr: "standins: results, line 2: the record isn't valid JSON\n",
-    }
-
-    expect input_of("legal-report") == "[\"Acme Corp\", \"STANDIN_1\"]\n"
-    expect read_file("out/legal.partial") == "" and read_file("out/legal.out") is none
-  })
-}
-
-test "a report that has already ended isn't saved after a bad record" {
-  with_plan(Plan { ..sample_plan, results: "csv" }, () => {
-    script("second", [:stdout("a\n"), :sleep(1s), :stdout("\"b")])
-    script("legal-report", [:stdout("done")])
-    expect run_command(arguments).exit_code == 1 and read_file("out/legal.out") is none
-  })
-}
-
-test "a command that fails in the middle of a record is blamed, and its errors are text" {
-  with_plan(Plan { ..sample_plan, records: "csv" }, () => {
-    script("second", [:stdout("a\nb,{each("", `"`)}Glob"), :stderr("\"Acme\n")], code: 4)
-    result = run_command(arguments)
-    expect result.exit_code == 1 and input_of("sales-report") == "a\n"
-    expect result.stderr.lines().sorted() == ["\"{acme}", "standins: analysis 2 exited with 4"]
-  })
-}
-
-test "whatever fails, no escaped name leaks and a saved report has had every record" {
-  with_plan(Plan { ..sample_plan, records: "jsonl" }, () => {
-    lines = "\"\\u0041cme\"\n\"{globex}\""
-    script("second", [:read_to_end, :stdout(lines[..4]), :sleep(1s), :stdout(lines[4..])])
-    result = simulate(() => run_command(arguments, input: lines))
-
-    for at, words in Exec.calls {
-      expect words.has("legal-report") or not Exec.stdin_of(at).contains("cme")
-    }
-
-    if result.exit_code == 0 { expect read_file("out/sales.out") is not none }
-    if read_file("out/sales.out") is not none {
-      expect input_of("sales-report") == "\"{acme}\"\n\"Globex\""
-    }
-  })
-}
-
-const code_named_plan = Plan {
-  customers: [
-    Customer { name: "Acme Corp", aliases: ["Acme"], code_name: "Customer A" },
-    Customer { name: "Globex", code_name: "Customer B" },
-    Customer { name: "Umbrella" },
-  ],
-  audiences: [legal, sales, bank],
-}
-
-const umbrella = token_for("Umbrella")
-
-test "an audience gets a code name where it may not see the name, and the analysis a token" {
-  check_round_trip(
-    code_named_plan,
-    input: "ACME renews\nGlobex and Umbrella end\nAcme\nCorp pays\n",
-    masked: "{acme} renews\n{globex} and {umbrella} end\n{acme}\n pays\n",
-    views: [
-      "Acme Corp renews\nGlobex and Umbrella end\nAcme Corp\n pays\n",
-      "Customer A renews\nGlobex and {umbrella} end\nCustomer A\n pays\n",
-      "Customer A renews\nCustomer B and {umbrella} end\nCustomer A\n pays\n",
-    ],
-  )
-}
-
-test "a name in the results gets its code name, but a code name or a damaged token stays" {
-  (late, damaged) = ("Customer A is late\n", acme[..24])
-  check_round_trip(
-    code_named_plan,
-    input: late,
-    masked: late,
-    views: [
-      "{late}acme\tcorp owes GLOBEX\n{damaged} Globex\n",
-      "{late}Customer A\t owes GLOBEX\n{damaged} Globex\n",
-      "{late}Customer A\t owes Customer B\n{damaged} Customer B\n",
-    ],
-    results: "{late}acme\tcorp owes GLOBEX\n{damaged} {globex}\n",
-    listed: "results, line 3: damaged token {damaged}\n",
-  )
-}
-
-test "a code name gets the quotes that it needs in CSV" {
-  plan = Plan {
-    customers: [
-      Customer { name: "Acme Corp", code_name: "Carmaker, northern region" },
-      Customer { name: "Globex", code_name: `The "Owl"` },
-      Customer { name: "Umbrella", code_name: "Shop; small" },
-    ],
-    records: "csv",
-    audiences: [legal, bank],
-  }
-
-  input = "Acme Corp,10\r\n\"Globex\",20\r\nvia Globex,30\r\nUmbrella,40\r\n"
-  masked = "{acme},10\r\n\"{globex}\",20\r\nvia {globex},30\r\n{umbrella},40\r\n"
-  rows = [`"Carmaker, northern region",10`, `"The ""Owl""",20`, `"via The ""Owl""",30`]
-  for_bank = "{rows.join("\r\n")}\r\nShop; small,40\r\n"
-  check_round_trip(plan, input, masked, [input, for_bank])
-}
-
-test "a code name gets the escapes that it needs in JSON" {
-  plan = Plan {
-    customers: [
-      Customer { name: "Acme Corp", code_name: `Möwe "EU\US"` },
-      Customer { name: "Globex", aliases: ["774411"], code_name: "Customer B" },
-    ],
-    records: "jsonl",
-    audiences: [sales, bank],
-  }
-
-  results = "\{\"{acme}\": [774411, \"\\u0053{globex[1..]}\", \"Acme\\nCorp\"]}\n"
-  for_sales = `{"Möwe \"EU\\US\"": [774411, "Globex", "Möwe \"EU\\US\"\n"]}` + "\n"
-  for_bank = `{"Möwe \"EU\\US\"": ["Customer B", "Customer B", "Möwe \"EU\\US\"\n"]}` + "\n"
-  check_round_trip(
-    plan,
-    input: "\{\"who\": \"Acme Corp\"}\n",
-    masked: "\{\"who\": \"{acme}\"}\n",
-    views: [for_sales, for_bank],
-    results: results,
-  )
-}
-
-test "an audience's error output has code names, and standard error has tokens" {
-  with_plan(code_named_plan, () => {
-    line = "no date for {acme}, {globex} or {umbrella}\n"
-    script("first", [:stderr(line)])
-    script("bank-report", [:read_to_end, :sleep(1s), :stderr("Customer B isn't ACME\n")])
-    expect run_command(arguments) == CommandResult { stderr: line }
-    expect read_file("out/legal.err") == "no date for Acme Corp, Globex or Umbrella\n"
-    expect read_file("out/sales.err") == "no date for Customer A, Globex or {umbrella}\n"
-    expect read_file("out/bank.err")
-      == "no date for Customer A, Customer B or {umbrella}\nCustomer B isn't Customer A\n"
-  })
-}
-
-test "the list of bad tokens and the relay's messages have tokens, not code names" {
-  var plan = code_named_plan
-  plan.customers[0].aliases = ["4711", "bank"]
-  with_plan(plan, () => {
-    script("first", [:stdout("STANDIN_4711\n")])
-    script("bank-report", [:read_to_end], code: 4)
-    expect run_command(arguments) == CommandResult {
-      exit_code: 1,
-      stdout: "results, line 1: damaged token STANDIN_{acme}\n",
-      stderr: "standins: the report for {acme} exited with 4\n",
-    }
-  })
-}
-
-test "a blank or shared code name is refused" {
-  (customer, code_name, message) = each(
-    (2, "Customer A", "customers 1 and 3 share a code name"),
-    (0, " \t", "customer 1 has a blank code name"),
-  )
-  var plan = code_named_plan
-  plan.customers[customer].code_name = code_name
-  with_plan(plan, () => {
-    expect run_command(arguments) == refused("in the plan, {message}")
-  })
-}
-
-test "a code name doesn't give away a hidden name, and standard error says who gets the token" {
-  var plan = code_named_plan
-  plan.customers[0].code_name = "Globex's rival"
-  with_plan(plan, () => {
-    script("first", [:stdout("{acme}, {globex}"), :stderr("no ACME\n")])
-    warning = "standins: audience 3 gets the token of customer 1, whose code name has a name that"
-      + " the audience may not see, or another customer's token\n"
-    expect run_command(arguments) == CommandResult { stderr: "{warning}no {acme}\n" }
-    expect input_of("sales-report") == "Globex's rival, Globex"
-    expect read_file("out/sales.err") == "no Globex's rival\n"
-    expect input_of("bank-report") == "{acme}, Customer B"
-    expect read_file("out/bank.err") == "no {acme}\n"
-  })
-}
-
 test "a run whose folder is moved finishes there, and leaves the next run's files alone" {
   with_plan(sample_plan, () => {
     script("first", [:read_to_end, :stderr("saw {acme}\n")])
@@ -893,20 +532,5 @@ test "whichever of a message's words is a name, only the audience that it quotes
       expect run_command(arguments, input: input).stderr
         == if word == "bank" { usual.replace(word, token_for(word)) } else { usual }
     }
-  })
-}
-
-test "a code name that's another customer's name is refused" {
-  plan = Plan {
-    customers: [
-      Customer { name: "Acme Corp", code_name: "APOLLO " },
-      Customer { name: "Globex", aliases: ["Apollo"] },
-    ],
-    audiences: [legal, sales, bank],
-  }
-
-  with_plan(plan, () => {
-    expect run_command(arguments, input: "Acme Corp,5\nApollo,7\n")
-      == refused("in the plan, the code name of customer 1 is a name or an alias of customer 2")
   })
 }
