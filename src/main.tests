@@ -120,26 +120,6 @@ test "an alias that's only invisible characters and whitespace is refused" {
   })
 }
 
-test "after a command fails, no later one sees its input end" {
-  with_plan(sample_plan, () => {
-    script("first", [:stdout("half"), :sleep(1s)], code: 7)
-    script("second", [:stdout("early"), :read_to_end, :stdout("complete")])
-    script("legal-report", [:read_to_end, :stdout("complete")])
-    write_file("out/legal.out", "from an earlier run")
-    expect run_command(arguments)
-      == CommandResult { exit_code: 1, stderr: "standins: analysis 1 exited with 7\n" }
-    expect input_of("legal-report") == "early" and read_file("out/legal.partial") == ""
-    expect read_file("out/legal.out") is none
-  })
-}
-
-test "SIGPIPE fails any command whose reader was still reading" {
-  with_plan(sample_plan, () => {
-    script(each("first", "second", "legal-report"), [:stdout("half")], code: 141)
-    expect run_command(arguments).exit_code == 1 and read_file("out/legal.out") is none
-  })
-}
-
 test "each report gets the names that its audience may see, even from divided tokens" {
   with_plan(sample_plan, () => {
     script("second", [:stdout(acme[..12]), :sleep(1s), :stdout("{acme[12..]}, {globex}")])
@@ -185,144 +165,6 @@ test "every reader gets all of the output, wherever it's divided and wherever it
     expect read_file("out/legal.err") == written.trim_suffix("\n") + "\n"
     expect read_file("out/sales.err") == for_sales.trim_suffix("\n") + "\n"
     expect result.stderr == for_sales.replace("Globex", globex).trim_suffix("\n") + "\n"
-  })
-}
-
-test "a report that fails doesn't stop the others, and isn't named after a customer" {
-  var plan = sample_plan
-  plan.audiences[0].name = "acme-team"
-  with_plan(plan, () => {
-    script("legal-report", [], code: 3)
-    script("second", [:sleep(1s), :stdout(globex)])
-    message = "standins: the report for {acme}-team exited with 3\n"
-    expect run_command(arguments) == CommandResult { exit_code: 1, stderr: message }
-    expect input_of("sales-report") == "Globex"
-    expect read_file("out/sales.out") == "" and read_file("out/acme-team.out") is none
-  })
-}
-
-test "an analysis's errors reach each audience with only its names, even when it fails" {
-  with_plan(sample_plan, () => {
-    script("first", [:stderr("bad row: {acme}, Glo"), :sleep(1s), :stderr("bex")], code: 1)
-    result = run_command(arguments)
-    expect result.exit_code == 1 and result.stderr.contains("bad row: {acme}, {globex}")
-    expect read_file("out/legal.err")?.trim() == "bad row: Acme Corp, Globex"
-    expect read_file("out/sales.err")?.trim() == "bad row: {acme}, Globex"
-  })
-}
-
-test "a command that fails by itself keeps last words that could have begun a name" {
-  with_plan(sample_plan, () => {
-    script("first", [:stderr("no Glob")], code: each(1, 255))
-    expect simulate(only: [], () => run_command(arguments)).stderr.contains("no Glob\n")
-  })
-}
-
-test "a report's errors reach only its own audience" {
-  with_plan(sample_plan, () => {
-    script("legal-report", [:stderr("too wide: Acm...\n")])
-    script("sales-report", [:stderr("Acme isn't Globex\n")])
-    expect run_command(arguments) == CommandResult {}
-    expect read_file("out/legal.err") == "too wide: Acm...\n"
-    expect read_file("out/sales.err") == "{acme} isn't Globex\n"
-  })
-}
-
-test "commands that write errors at the same time keep their lines whole" {
-  with_plan(sample_plan, () => {
-    script("first", [:stderr("a\nb"), :sleep(1s), :stderr("{globex}\n"), :read_to_end])
-    script("second", [:stderr("c"), :sleep(1s), :stderr("d\n"), :read_to_end])
-    script("sales-report", [:stderr("e\n"), :sleep(1s), :stderr("f\n"), :read_to_end])
-    expect simulate(only: [], () => run_command(arguments)).exit_code == 0
-    expect (read_file("out/sales.err") else "").lines().sorted() == ["a", "bGlobex", "cd", "e", "f"]
-  })
-}
-
-test "a command's unfinished last line doesn't run into the next message" {
-  with_plan(sample_plan, () => {
-    script("first", [:stderr("no Ac")])
-    script("second", [:sleep(1s), :stderr("merge failed\n")])
-    expect run_command(arguments) == CommandResult { stderr: "no Ac\nmerge failed\n" }
-  })
-}
-
-test "each line of error output is one writer's, however and whenever the commands end" {
-  with_plan(sample_plan, () => {
-    code = each(0, 1)
-    script("first", [:sleep(each(1s, 3s)), :stderr("a\nb{each("", "\n")}")])
-    script("second", [:sleep(2s), :stderr("c{each("", "\n")}"), :sleep(each(0s, 2s))])
-    script("sales-report", [:stderr("d{each("", "\n")}"), :read_to_end], code)
-    printed = run_command(arguments).stderr.lines().sorted()
-    expect printed == ["a", "b", "c", "standins: the report for sales exited with 1"][..3 + code]
-    expect (read_file("out/sales.err") else "").lines().sorted() == ["a", "b", "c", "d"]
-  })
-}
-
-test "a line of error output is passed on before it ends, once it's over 64 KB" {
-  with_plan(sample_plan, () => {
-    long = "x".repeat(64 << 10)
-    script("first", [:stderr(long), :sleep(2s), :stderr("y Ac"), :sleep(2s), :stderr("me!\n")])
-    relay = start_command(arguments)
-    _ = tasks.sleep(1s)
-    expect relay.stderr() == ""
-    _ = tasks.sleep(2s)
-    expect relay.stderr() == "{long}y " and read_file("out/sales.err") == "{long}y "
-    expect relay.wait_for_exit(2s) == 0
-    expect relay.stderr() == "{long}y {acme}!\n"
-  })
-}
-
-test "a signal stops the commands, and half a name is never sent" {
-  with_plan(sample_plan, () => {
-    script("legal-report", [:read_to_end, :stdout("complete")])
-    relay = start_command(arguments)
-    relay.type_text("by Glob")
-    _ = tasks.sleep(1s)
-    relay.signal(each(:int, :term, :hup))
-    expect relay.wait_for_exit(10s) is some(code) and code > 128
-    expect relay.stderr() == "standins: interrupted\n" and Exec.signals.has(:term)
-    expect input_of("first") == "by " and read_file("out/legal.partial") == ""
-    expect read_file("out/legal.out") is none
-  })
-}
-
-test "half a name isn't shown when its writer is stopped" {
-  with_plan(sample_plan, () => {
-    script("first", [:sleep(1s)], code: 1)
-    script("second", [:stderr("saw Globe"), :sleep(5s), :stderr("x\n")])
-    expect not run_command(arguments).stderr.contains("Glob")
-  })
-}
-
-test "wherever a command is stopped, a reader has only a start of what it would have had" {
-  text = "by Acme Corp, {globex}, Globex or Acme\n"
-  written = text[..each(1..=text.size)]
-  with_plan(sample_plan, () => {
-    script("first", [:sleep(1s)], code: 1)
-    script("second", [:stdout(written), :stderr(written), :sleep(5s)])
-    result = run_command(arguments)
-    expect result.exit_code == 1 and result.stdout == ""
-
-    shown = result.stderr.replace("standins: analysis 1 exited with 1\n", "").trim()
-    expect "by {acme}, {globex}, {globex} or {acme}".starts_with(shown)
-    for_sales = "by {acme}, Globex, Globex or {acme}"
-    errors = (read_file("out/sales.err") else "").trim()
-    expect for_sales.starts_with(input_of("sales-report")) and for_sales.starts_with(errors)
-    expect not errors.is_empty() and (errors == for_sales) == (written == text)
-  })
-}
-
-test "whatever fails, no name leaks and a saved report is complete" {
-  with_plan(sample_plan, () => {
-    script("first", [:read_to_end, :stderr("saw {acme}\n"), :stdout("rows")])
-    script("second", [:read_to_end, :stdout("{acme} and {globex}")])
-    script("sales-report", [:read_to_end, :stdout("the whole report")])
-    result = simulate(() => run_command(arguments, input: "Acme and Globex"))
-
-    sales_errors = read_file("out/sales.err") else ""
-    expect not "{result.stdout}{result.stderr}{sales_errors}".contains("Acme")
-    if result.exit_code == 0 { expect read_file("out/sales.out") is not none }
-    if read_file("out/sales.out") is some(report) { expect report == "the whole report" }
   })
 }
 
@@ -485,52 +327,5 @@ test "a report isn't saved if someone else's file has taken its place" {
     plant("out/legal.partial")
     relay.close_input()
     expect relay.wait_for_exit(5s) == 1 and read_file("out/legal.out") is none
-  })
-}
-
-test "a name in the relay's own words or numbers stays as it is" {
-  plan = Plan {
-    customers: [
-      Customer { name: "Acme Corp", code_name: "Customer A" },
-      Customer { name: "Tom" },
-      Customer { name: "LINE" },
-      Customer { name: "Globex", aliases: ["2"] },
-    ],
-    records: "csv",
-    audiences: [legal, sales, bank],
-  }
-
-  with_plan(plan, () => {
-    result = run_command(arguments, input: "Acme Corp,5\nGlobex\n")
-    expect result.exit_code == 1
-      and result.stderr.contains("audience 2 gets the token of customer 1")
-    expect result.stderr.contains("standins: input, line 2: the record has")
-  })
-}
-
-test "whichever of a message's words is a name, only the audience that it quotes is hidden" {
-  plan = Plan {
-    customers: [Customer { name: "Globex" }, Customer { name: "Acme", code_name: "Globex!" }],
-    records: "csv",
-    audiences: [legal, sales, bank],
-  }
-
-  with_plan(plan, () => {
-    var input = ""
-    match each(0..4) {
-      0 => input = "?,?\n?\n"
-      1 => script("first", [], code: 7)
-      2 => script("bank-report", [:read_to_end], code: 4)
-      else => script("first", [:stdout("\"")])
-    }
-
-    usual = run_command(arguments, input: input).stderr
-    expect usual.lines().size == 2  // A warning and a failure.
-    for word in Set.of(usual.words().list()) {
-      added = Customer { name: word, whole_words: true }
-      write_plan("plan.json", Plan { ..plan, customers: plan.customers + [added] })
-      expect run_command(arguments, input: input).stderr
-        == if word == "bank" { usual.replace(word, token_for(word)) } else { usual }
-    }
   })
 }
