@@ -119,6 +119,19 @@ test "a damaged token in error output is listed, and isn't restored" {
   })
 }
 
+test "a bad token in error output is listed by its own command's lines" {
+  with_plan(sample_plan, () => {
+    (masked, damaged) = ("no date for\n{acme}\n", acme.lower_ascii())
+    script("first", [:read_to_end, :stdout(masked)])
+    script("second", [:read_to_end, :stderr(masked.lower_ascii())])
+    expect run_command(arguments, input: "no date for\nAcme\n") == CommandResult {
+      exit_code: 3,
+      stdout: "errors of analysis 2, line 2: damaged token {damaged}\n",
+      stderr: "no date for\n{damaged}\n",
+    }
+  })
+}
+
 test "a bad token at the very end of error output is listed" {
   with_plan(sample_plan, () => {
     damaged = acme[..12]
@@ -177,25 +190,28 @@ test "a bad token hides the names in it, except in its first word or a customer'
   })
 }
 
+// An alias that's among the digits of Acme's token.
+const account = "561398"
+
 test "no name is found in a bad token's first word or in a customer's digits, except in the input" {
   plan = Plan {
     customers: [
       Customer { name: "Acme Corp" },
       Customer { name: "Stan" },
-      Customer { name: "Globex", whole_words: true, aliases: ["561398"], code_name: "Project Owl" },
+      Customer { name: "Globex", whole_words: true, aliases: [account], code_name: "Project Owl" },
     ],
     audiences: [legal, sales, bank],
   }
 
   with_plan(plan, () => {
     (damaged, stan) = (acme.lower_ascii(), token_for("Stan"))
-    printed = "{damaged} renews\nSTANDIN and Stan, account 561398\n"
+    printed = "{damaged} renews\nSTANDIN and Stan, account {account}\n"
     script("first", [:read_to_end, :stdout(printed), :sleep(1s), :stderr(printed)])
     listed = ["results", "errors of analysis 1"].map(
       source => "{source}, line 1: damaged token {damaged}\n{source}, line 2: damaged token STANDIN\n"
     )
     shown = "{damaged} renews\nSTANDIN and {stan}, account "
-    expect run_command(arguments, input: "standin 561398\n")
+    expect run_command(arguments, input: "standin {account}\n")
       == CommandResult { exit_code: 3, stdout: listed.join(""), stderr: "{shown}{globex}\n" }
     expect input_of("first") == "{stan}din {globex}\n"
     expect input_of("bank-report") == "{shown}Project Owl\n"
@@ -203,19 +219,60 @@ test "no name is found in a bad token's first word or in a customer's digits, ex
   })
 }
 
+test "a token that has lost its underscores or gained invisible characters has no name in it" {
+  plan = Plan {
+    customers: [Customer { name: "Acme Corp" }, Customer { name: "Stan", aliases: [account] }],
+    audiences: [bank, legal],
+  }
+
+  (digits, stan) = (digits_of(acme), token_for("Stan"))
+  damaged = "standin{digits}\nSTAN\u{ad}DIN_{digits[..4]}\u{ad}{digits[4..]}_\n"
+  results = "{damaged}standing {account}\n"
+  check_round_trip(
+    plan,
+    input: "",
+    masked: "",
+    views: ["{damaged}{stan}ding {stan}\n", results],
+    results: results,
+    listed: "results, line 1: damaged token {digits}\nresults, line 2: damaged token {digits}\n",
+  )
+}
+
+test "a customer that's called Standin is only hidden in the input, and never within a token" {
+  plan = Plan {
+    customers: [
+      Customer { name: "Standin" },
+      Customer { name: "Big Standin" },
+      Customer { name: "Globex" },
+    ],
+    audiences: [bank, legal],
+  }
+
+  masked = "{token_for("Standin")} pays\nBig {globex} and {token_for("Big Standin")}\n"
+  results = "{masked}Standin owes\n"
+  check_round_trip(
+    plan,
+    input: "Standin pays\nBig {globex} and Big Standin\n",
+    masked: masked,
+    views: [results, "Standin pays\nBig Globex and Big Standin\nStandin owes\n"],
+    results: results,
+    listed: "results, line 3: damaged token Standin\n",
+  )
+}
+
 test "a bad token in a record of results keeps its first word and its digits" {
   plan = Plan {
-    customers: [Customer { name: "Acme Corp" }, Customer { name: "Stan", aliases: ["561398"] }],
+    customers: [Customer { name: "Acme Corp" }, Customer { name: "Stan", aliases: [account] }],
     records: "jsonl",
     audiences: [bank],
   }
 
-  results = "[\"\\u0073tandin_{acme[8..]}\", {digits_of(acme)}, 561398]\n"
+  results = "[\"\\u0073tandin_{acme[8..]}\", {digits_of(acme)}, {account}]\n"
   check_round_trip(
     plan,
     input: "\"standin\"",
     masked: "\"{token_for("Stan")}din\"",
-    views: [results.replace(" 561398]", " \"{token_for("Stan")}\"]")],
+    views: [results.replace(" {account}]", " \"{token_for("Stan")}\"]")],
     results: results,
     listed: "results, line 1: damaged token {acme.lower_ascii()}\n"
       + "results, line 1: damaged token {digits_of(acme)}\n",

@@ -129,6 +129,26 @@ test "a code name doesn't give away a hidden name, and standard error says who g
   })
 }
 
+test "a withheld code name changes nothing that the analysis is sent, and the run succeeds" {
+  plan = Plan {
+    customers: [
+      Customer { name: "Acme Corp", code_name: "Globex's rival" },
+      Customer { name: "Globex", code_name: "Customer B" },
+    ],
+    audiences: [sales, bank],
+  }
+
+  with_plan(plan, () => {
+    masked = "{acme} and {globex}\n"
+    script("first", [:read_to_end, :stdout(masked)])
+    result = run_command(arguments, input: "Acme Corp and Globex\n")
+    expect result.exit_code == 0 and result.stdout == "" and input_of("first") == masked
+    expect result.stderr.contains("audience 2 gets the token of customer 1")
+    expect input_of("sales-report") == "Globex's rival and Globex\n"
+    expect input_of("bank-report") == "{acme} and Customer B\n"
+  })
+}
+
 test "a blank or shared code name is refused" {
   (customer, code_name, message) = each(
     (2, "Customer A", "customers 1 and 3 share a code name"),

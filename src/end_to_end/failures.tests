@@ -38,6 +38,27 @@ test "a report that fails doesn't stop the others, and isn't named after a custo
   })
 }
 
+test "a report that fails leaves its output and its errors, and no earlier run's report" {
+  var plan = sample_plan
+  plan.audiences[0].name = "acme-team"
+  with_plan(plan, () => {
+    names = "Acme Corp and Globex\n"
+    write_file("out/acme-team.out", "from an earlier run\n")
+    script("second", [:read_to_end, :stdout("{acme} and {globex}\n")])
+    script("legal-report", [:read_to_end, :stdout(names), :stderr(names)], code: 3)
+    script("sales-report", [:read_to_end, :stdout("{acme} and Globex\n")])
+    message = "standins: the report for {acme}-team exited with 3\n"
+    expect run_command(arguments, input: "ACME and Globex\n")
+      == CommandResult { exit_code: 1, stderr: message }
+    expect input_of("legal-report") == names and input_of("sales-report") == "{acme} and Globex\n"
+
+    expect read_file("out/acme-team.partial") == names and read_file("out/acme-team.err") == names
+    expect read_file("out/acme-team.out") is none
+    expect read_file("out/sales.out") == "{acme} and Globex\n"
+    expect read_file("out/sales.partial") is none and read_file("out/sales.err") is none
+  })
+}
+
 test "a signal stops the commands, and half a name is never sent" {
   with_plan(sample_plan, () => {
     script("legal-report", [:read_to_end, :stdout("complete")])

@@ -40,6 +40,15 @@ test "two runs can't share an output folder, and a report can't replace the plan
   })
 }
 
+test "an audience's error file can't replace the key" {
+  with_plan(sample_plan, () => {
+    write_file("out/sales.err", key)
+    expect run_command("--plan plan.json --key out/sales.err --out out", input: "Acme\n")
+      == refused("a report would replace the plan or the key")
+    expect read_file("out/sales.err") == key
+  })
+}
+
 test "a run whose folder is moved finishes there, and leaves the next run's files alone" {
   with_plan(sample_plan, () => {
     script("first", [:read_to_end, :stderr("saw {acme}\n")])

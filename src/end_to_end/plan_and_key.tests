@@ -29,6 +29,13 @@ test "an alias that's only invisible characters and whitespace is refused" {
   })
 }
 
+test "the whitespace around a key doesn't count toward its 16 bytes" {
+  with_plan(sample_plan, () => {
+    write_file("key", " 0123456789abcde \n")
+    expect run_command(arguments, input: "Acme\n") == refused("the key has fewer than 16 bytes")
+  })
+}
+
 test "a new key has 32 random bytes" {
   with_plan(sample_plan, () => {
     keys = List.filled_by(4, n => {
