@@ -1,6 +1,7 @@
 import unicode
 import ./roster { Customer }
 import ./samples { ChunkSize, Fragment, acme, listed, sample_roster, text_of, whole_word_customer }
+import ./scanner_model as model { Name, Passage }
 
 // Shows a name as <customer:text> and a token as [customer].
 fn describe(pieces: [Piece]) -> Text {
@@ -21,6 +22,24 @@ fn pieces_of(roster: Roster, text: [u8], chunk_size: Int, source: Source = :inpu
 
 fn scanned(text: [u8], chunk_size: Int) -> Text {
   describe(pieces_of(sample_roster(), text, chunk_size))
+}
+
+// Gives the model and a roster the same names. Each spelling is another customer's, and comes with
+// whether it has to be a whole word. The roster has to refuse just those that are blank or taken.
+fn enlist(spellings: [(Text, Bool)]) -> (List<Name>, Roster) {
+  var names = List<Name>(), roster = Roster.new()
+  for owner, (spelling, is_whole_word) in spellings {
+    is_taken = names.any(name => model.in_capitals(name.spelling) == model.in_capitals(spelling))
+    if spelling.is_blank() or is_taken {
+      expect roster.spellings.add(spelling, owner, is_whole_word) fails _
+      continue
+    }
+
+    roster.spellings.add(spelling, owner, is_whole_word)
+    names.push(Name { spelling: spelling.trim(), owner, is_whole_word })
+  }
+
+  (names, roster)
 }
 
 test "names and tokens are found, however the text is divided" {
@@ -90,126 +109,6 @@ test "only what may become a name or a token is held back" {
   expect describe(scanner.push(sample_roster(), "an pay.\n")) == "<0:Acme> Can pay.\n"
 }
 
-// Each row has an ASCII character, and those that match it apart from its full-width form.
-const look_alikes: List<(Char, Text)> = [
-  ('-', "\u{2010}\u{2011}\u{2012}\u{2013}\u{2014}\u{2015}\u{2212}\u{2043}\u{fe58}\u{fe63}"),
-  ('\'', "’‘ʼ´`\u{2032}\u{201b}\u{2bb}"),
-  ('"', "“”„\u{201f}«»"),
-]
-
-fn in_capitals(text: Str) -> Text {
-  var plain = ""
-  for char in text.words().list().join(" ").chars {
-    narrow = if char is '！'..='～' { unicode.nfkc("{char}").char_list()[0] } else { char }
-    plain.push_char(look_alikes.first_where(row => row.1.contains("{narrow}"))?.0 else narrow)
-  }
-
-  unicode.nfd(unicode.upper(plain.replace("- ", "-")))
-}
-
-fn unaccented(text: Str) -> List<Char> {
-  var kept = List<Char>()
-  for char in in_capitals(text).chars {
-    is_on_letter = kept.last() is some(base) and unicode.is_letter(base)
-    if not (is_on_letter and char is '\u{300}'..='\u{36f}') { kept.push(char) }
-  }
-
-  kept
-}
-
-// The name that the text is one way to write. Accents only count between two customers.
-fn name_for(names: [Name], text: [Char]) -> Name? {
-  words = text.map(char => if char.is_space() { " " } else { "{char}" }).join("")
-  if words != words.trim() { return none }
-  bare = unaccented(words)
-  alike = names.filter(name => unaccented(name.spelling) == bare)
-  is_shared = alike.any(name => name.owner != alike[0].owner)
-  alike.first_where(name => not is_shared or in_capitals(name.spelling) == in_capitals(words))
-}
-
-fn is_found_anywhere(names: [Name], text: [Char]) -> Bool {
-  name_for(names, text) is some(name) and not name.is_whole_word
-}
-
-// Whether this is part of what a person sees as one letter that has a case.
-fn has_case(chars: [Char], at: Int) -> Bool {
-  start = chars[..at + 1].map(char => "{char}").join("")
-  unicode.graphemes(start).last() is some(seen) and unicode.upper(seen) != unicode.lower(seen)
-}
-
-fn is_inside_word(chars: [Char], at: Int) -> Bool {
-  0 < at < chars.size and has_case(chars, at - 1) and has_case(chars, at)
-}
-
-// It doesn't match wholly within any of `shields`, which each have a start and an end.
-data Name { spelling: Text, owner: CustomerId, is_whole_word: Bool, shields: List<(Int, Int)> = [] }
-
-fn joined_chars(chars: [Char]) -> Text { chars.map(char => "{char}").join("") }
-
-// The end and the owner of each name that starts at `at`, shortest first. The last name that was
-// taken ended at `plain_start`, and a word starts afresh there.
-fn matches_at(names: [Name], chars: [Char], at: Int, plain_start: Int) -> List<(Int, CustomerId)> {
-  var matches = List<(Int, CustomerId)>()
-  for end in at + 1..=min(chars.size, at + 40) {
-    name = name_for(names, chars[at..end]) else continue
-    if name.shields.any(shield => shield.0 <= at and end <= shield.1) { continue }
-    follows_letter = at > plain_start and has_case(chars[plain_start..], at - plain_start - 1)
-    precedes_letter = end < chars.size and has_case(chars, end)
-    if name.is_whole_word and (follows_letter or precedes_letter) { continue }
-    matches.push((end, name.owner))
-  }
-
-  matches
-}
-
-// Those of them that neither start nor end inside a word.
-fn clean_matches_at(
-  names: [Name],
-  chars: [Char],
-  at: Int,
-  plain_start: Int,
-) -> List<(Int, CustomerId)> {
-  if is_inside_word(chars[plain_start..], at - plain_start) { return [] }
-  matches_at(names, chars, at, plain_start).filter(((end, _)) => not is_inside_word(chars, end))
-}
-
-// Tries every spelling against every stretch of the text.
-fn model_names(names: [Name], text: Str) -> Text {
-  chars = text.char_list()
-  var output = "", at = 0, plain_start = 0
-  while at < chars.size {
-    matches = matches_at(names, chars, at, plain_start)
-    var next = matches.last_where(((end, _)) => not is_inside_word(chars, end)) else matches.last()
-    if next is none {
-      output += "{chars[at]}"
-      at += 1
-      continue
-    }
-
-    // The first name, and then the rest of each that overlaps the one before.
-    while next is some((end, owner)) {
-      while chars[at].is_space() {
-        output += "{chars[at]}"
-        at += 1
-      }
-
-      output += "<{owner}:{joined_chars(chars[at..end])}>"
-      next = none
-      for start in at..end {
-        for other in clean_matches_at(names, chars, start, plain_start) {
-          if other.0 > (next?.0 else end) { next = other }
-        }
-      }
-
-      at = end
-    }
-
-    plain_start = at
-  }
-
-  output
-}
-
 fn sample_names() -> List<Name> {
   var names = List<Name>()
   for owner, row in listed {
@@ -221,21 +120,12 @@ fn sample_names() -> List<Name> {
   names
 }
 
-fn model(text: Str) -> Text {
-  for id, row in listed {
-    if text.cut_text(row[0]) is (before, some(after)) {
-      return "{model(before)}[{id}]{model(after)}"
-    }
-  }
-
-  model_names(sample_names(), text)
-}
-
 type Fragments = List<Fragment> where it.size <= 10
 
 test "the scanner agrees with a plain model" (fragments: Fragments, chunk_size: ChunkSize) {
   text = text_of(fragments)
-  expect scanned(text, chunk_size) == model(text)
+  expected = model.with_tokens_marked(listed.map(row => row[0]), sample_names(), text)
+  expect scanned(text, chunk_size) == expected
 }
 
 test "dividing any bytes changes nothing" (parts: List<(Fragment, u8?)>, chunk_size: ChunkSize) {
@@ -296,41 +186,25 @@ fn Excerpt.spelling(self, symbols: Symbols) -> Text {
   spelling
 }
 
-// Leaves out the names that a plan can't have, and checks that those are blank or already taken.
 fn names_in(symbols: Symbols, excerpts: [Excerpt]) -> (List<Name>, Roster) {
-  var names = List<Name>(), roster = Roster.new()
-  for owner, excerpt in excerpts {
-    spelling = excerpt.spelling(symbols)
-    if spelling.is_blank()
-        or names.any(name => in_capitals(name.spelling) == in_capitals(spelling)) {
-      expect roster.spellings.add(spelling, owner, excerpt.is_whole_word) fails _
-      continue
-    }
-
-    roster.spellings.add(spelling, owner, excerpt.is_whole_word)
-    names.push(Name { spelling: spelling.trim(), owner, is_whole_word: excerpt.is_whole_word })
-  }
-
-  (names, roster)
+  enlist(excerpts.map(excerpt => (excerpt.spelling(symbols), excerpt.is_whole_word)))
 }
 
 test "the scanner agrees with the model on any names" (symbols: Symbols, excerpts: Excerpts) {
   (names, roster) = names_in(symbols, excerpts)
   text = spelled(symbols)
   for chunk_size in 1..=text.size {
-    expect describe(pieces_of(roster, text, chunk_size)) == model_names(names, text)
+    expect describe(pieces_of(roster, text, chunk_size)) == model.with_names_marked(names, text)
   }
 }
 
 test "each hyphen, apostrophe or quote matches those of its kind, and no others" {
-  all = look_alikes.flat_map(row => "{row.0}{row.1}".char_list())
+  all = model.look_alikes.flat_map(row => "{row.0}{row.1}".char_list())
     + "_~－＇\u{ff40}\u{ff02}".char_list()
   (listed_with, written_with) = (all[each(0..all.size)], all[each(0..all.size)])
-  names = [Name { spelling: "a{listed_with}b", owner: 0, is_whole_word: false }]
-  var roster = Roster.new()
-  roster.spellings.add(names[0].spelling, 0)
+  (names, roster) = enlist([("a{listed_with}b", false)])
   text = "a{written_with}b, a{written_with}\r\n b, a {written_with}b"
-  expect describe(pieces_of(roster, text, 1)) == model_names(names, text)
+  expect describe(pieces_of(roster, text, 1)) == model.with_names_marked(names, text)
 }
 
 test "no name is left, or splits a word needlessly" (symbols: Symbols, excerpts: Excerpts) {
@@ -341,11 +215,12 @@ test "no name is left, or splits a word needlessly" (symbols: Symbols, excerpts:
     end = start + piece.written.utf8_lossy().char_count()
     if piece.kind is :plain {
       for from in start..end {
-        for to in from + 1..=end { expect not is_found_anywhere(names, chars[from..to]) }
+        for to in from + 1..=end { expect not model.is_found_anywhere(names, chars[from..to]) }
       }
-    } else if is_inside_word(chars, end) {
+    } else if model.is_inside_word(chars, end) {
       for cut in start + 1..end {
-        expect not is_found_anywhere(names, chars[start..cut]) or is_inside_word(chars, cut)
+        expect not model.is_found_anywhere(names, chars[start..cut])
+          or model.is_inside_word(chars, cut)
       }
     }
 
@@ -371,16 +246,12 @@ type Cuts = List<Cut> where 2 <= it.size <= 8
 
 fn spoken(syllables: [Syllable]) -> Text { syllables.map(syllable => syllable.text).join("") }
 
-fn names_cut_from(phrase: Phrase, cuts: Cuts) -> (List<Name>, Roster) {
-  var names = List<Name>(), roster = Roster.new()
-  for owner, cut in cuts {
-    spelling = spoken(phrase[cut.start % phrase.size..].first_items(cut.length)).trim()
-    if names.any(name => in_capitals(name.spelling) == in_capitals(spelling)) { continue }
-    roster.spellings.add(spelling, owner, cut.is_whole_word)
-    names.push(Name { spelling, owner, is_whole_word: cut.is_whole_word })
-  }
+fn Cut.spelling(self, phrase: Phrase) -> Text {
+  spoken(phrase[@start % phrase.size..].first_items(@length)).trim()
+}
 
-  (names, roster)
+fn names_cut_from(phrase: Phrase, cuts: Cuts) -> (List<Name>, Roster) {
+  enlist(cuts.map(cut => (cut.spelling(phrase), cut.is_whole_word)))
 }
 
 test "only whitespace is left of a name that splits no word, whatever overlaps it" (
@@ -393,7 +264,7 @@ test "only whitespace is left of a name that splits no word, whatever overlaps i
   is_plain = pieces_of(roster, spoken(phrase), chunk_size)
     .flat_map(piece => List.filled(piece.written.utf8_lossy().char_count(), piece.kind is :plain))
   for start in 0..chars.size {
-    for (end, _) in clean_matches_at(names, chars, start, 0) {
+    for (end, _) in model.clean_matches_at(names, Passage { chars }, start, 0) {
       for at in start..end { expect not is_plain[at] or chars[at].is_space() }
     }
   }
@@ -402,7 +273,7 @@ test "only whitespace is left of a name that splits no word, whatever overlaps i
 test "the scanner agrees with the model on names that overlap" (phrase: Phrase, cuts: Cuts) {
   (names, roster) = names_cut_from(phrase, cuts)
   text = spoken(phrase)
-  expected = model_names(names, text)
+  expected = model.with_names_marked(names, text)
   for chunk_size in 1..=text.size {
     expect describe(pieces_of(roster, text, chunk_size)) == expected
   }
@@ -490,21 +361,13 @@ table Scrap | text: Str {
 
 type Scraps = List<Scrap> where 2 <= it.size <= 5
 type Byte = Int where 0 <= it <= 60
-type Stretch = Int where 1 <= it <= 9
-type Stretches = List<(Byte, Stretch)> where 1 <= it.size <= 5
+type ByteCount = Int where 1 <= it <= 9
 
-// Where the text has the customer's digits, or the first word of a bad token.
-fn shields_in(text: Str) -> List<(Int, Int)> {
-  padded = " {text.lower_ascii()} "
-  var shields = List<(Int, Int)>()
-  for at in 0..text.size {
-    if text[at..].starts_with(acme_digits) { shields.push((at, at + 18)) }
-    after = padded[at + 1..].strip_prefix("standin") else continue
-    is_alone = padded[at] is ' ' | '_' and after[0] == ' '
-    if is_alone or after[0] == '_' or after.starts_with(acme_digits) { shields.push((at, at + 7)) }
-  }
+data Stretch { start: Byte, size: ByteCount }
+type Stretches = List<Stretch> where 1 <= it.size <= 5
 
-  shields
+fn Stretch.spelling(self, text: Str) -> Text {
+  text[@start % text.size..].first_bytes(@size).trim()
 }
 
 test "in results, the scanner agrees with the model around bad tokens" (
@@ -513,15 +376,10 @@ test "in results, the scanner agrees with the model around bad tokens" (
   chunk_size: ChunkSize,
 ) {
   text = scraps.map(scrap => scrap.text).join("")
-  var names = List<Name>(), roster = Roster.new()
+  var (names, roster) = enlist(stretches.map(stretch => (stretch.spelling(text), false)))
   _ = roster.add(Customer { name: "Acme", token: "STANDIN_{acme_digits}_" })
-  for owner, (start, size) in stretches {
-    spelling = text[start % text.size..].first_bytes(size).trim()
-    roster.spellings.add(spelling, owner) catch _ { continue }  // It's blank or taken.
-    names.push(Name { spelling, owner, is_whole_word: false, shields: shields_in(text) })
-  }
 
-  expected = model_names(names, text)
+  expected = model.with_names_marked(names, text, model.shields_in(text, acme_digits))
   for size in [1, chunk_size, text.size] {
     expect describe(pieces_of(roster, text, size, :results)) == expected
   }
