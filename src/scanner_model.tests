@@ -16,6 +16,7 @@ pub const look_alikes: List<(Char, Text)> = [
   ('"', "“”„\u{201f}«»"),
 ]
 
+// Two texts are the same spelling, with the same accents, if these are equal.
 pub fn in_capitals(text: Str) -> Text {
   var plain = ""
   for char in text.words().list().join(" ").chars {
@@ -26,10 +27,13 @@ pub fn in_capitals(text: Str) -> Text {
   unicode.nfd(unicode.upper(plain.replace("- ", "-")))
 }
 
-fn unaccented(text: Str) -> List<Char> {
+// They're the same but for accents if these are equal. An accent only goes if it's on a letter,
+// which may have other diacritics too.
+pub fn unaccented(text: Str) -> List<Char> {
   var kept = List<Char>()
   for char in in_capitals(text).chars {
-    is_on_letter = kept.last() is some(base) and unicode.is_letter(base)
+    base = kept.last_where(earlier => unicode.category(earlier) is not :nonspacing_mark)
+    is_on_letter = base is some(letter) and unicode.is_letter(letter)
     if not (is_on_letter and char is '\u{300}'..='\u{36f}') { kept.push(char) }
   }
 

@@ -1,3 +1,5 @@
+import ./scanner_model { in_capitals, unaccented }
+
 fn spellings_of(names: [Str]) -> Spellings {
   var spellings = Spellings.new()
   for owner, name in names { spellings.add(name, owner) }
@@ -222,12 +224,6 @@ fn reaccented(letters: Letters, accents: Accents) -> List<Text> {
   }
 
   texts
-}
-
-fn in_capitals(text: Str) -> Text { unicode.nfd(unicode.upper(text)) }
-
-fn unaccented(text: Str) -> List<Char> {
-  in_capitals(text).char_list().filter(char => char is not '\u{300}'..='\u{36f}')
 }
 
 test "a name matches with any accents, but only its own dagesh" (
