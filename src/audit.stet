@@ -2,16 +2,13 @@
 import ./folding { is_invisible }
 import ./records { Record }
 import ./roster { Roster }
-import ./tokens { code_size, marker, token_size }
+import ./tokens { digit_count, marker, marker_word, token_size }
 
 pub type Verdict =
   | unknown  // It has a token's form, but is no customer's.
-  | damaged  // It has the marker, its word, a customer's code or a token's look, but not its form.
+  | damaged  // It has the marker word, a customer's digits or a token's look, but not its form.
 
 pub data Finding { line: Int, verdict: Verdict, text: Text }
-
-// What's left of the marker once a text is split into words.
-pub const marker_word = "STANDIN"
 
 // How much of a damaged token a finding shows.
 const max_shown = 40
@@ -69,7 +66,7 @@ fn Auditor.check_up_to(edit self, roster: Roster, end: Int) -> List<Finding> {
     } else if rest.decode_char(0) is some((char, size)) and is_invisible(char) {
       at += size
     } else {
-      if code_ended_by(rest[0], edit @visible) is some(text) {
+      if digits_ended_by(rest[0], edit @visible) is some(text) {
         findings.push(Finding { line: @line, verdict: :damaged, text })
       }
 
@@ -84,22 +81,22 @@ fn Auditor.check_up_to(edit self, roster: Roster, end: Int) -> List<Finding> {
   findings
 }
 
-// Invisible characters can break up both the marker and the code, so that neither is found. This
-// takes the next visible byte, and returns the code if that ends such a token.
-inline fn code_ended_by(byte: u8, edit visible: List<u8>) -> Text? {
+// Invisible characters can break up both the marker and the digits, so that neither is found. This
+// takes the next visible byte, and returns the digits if that ends such a token.
+inline fn digits_ended_by(byte: u8, edit visible: List<u8>) -> Text? {
   if byte == marker[0] { visible.clear() } else if visible.is_empty() { return none }
   visible.push(byte)
   if not tokens.is_prefix(visible) { visible.clear() }
   if visible.size < token_size { return none }
-  shown(visible[marker.size..marker.size + code_size])
+  shown(visible[marker.size..marker.size + digit_count])
 }
 
 // Returns the verdict and the size of what the text starts with, which isn't a customer's token.
 fn suspect_at(roster: Roster, text: [u8], previous: u8) -> (Verdict, Size)? {
   if not starts_with_marker(text) {
-    if starts_with_lone_word(text, previous) { return (:damaged, marker_word.size) }
+    if starts_with_lone_marker_word(text, previous) { return (:damaged, marker_word.size) }
 
-    return if starts_with_code(roster, text) { (:damaged, code_size) } else { none }
+    return if starts_with_customer_digits(roster, text) { (:damaged, digit_count) } else { none }
   }
 
   if tokens.is_well_formed(text.first_items(token_size)) { return (:unknown, token_size) }
@@ -116,16 +113,16 @@ pub fn starts_with_marker(text: [u8]) -> Bool {
   text.first() is some('S' | 's') and text.first_items(marker.size).equals_no_case_ascii(marker)
 }
 
-pub fn starts_with_lone_word(text: [u8], previous: u8) -> Bool {
+pub fn starts_with_lone_marker_word(text: [u8], previous: u8) -> Bool {
   text.first() is some('S' | 's')
     and not is_alphanumeric(previous)
     and text.first_items(marker_word.size).equals_no_case_ascii(marker_word)
     and not (text.get(marker_word.size) is some(next) and is_alphanumeric(next))
 }
 
-pub fn starts_with_code(roster: Roster, text: [u8]) -> Bool {
-  code = text.slice(0, code_size) else return false
-  code.all(byte => byte.is_digit()) and roster.owner_of(concat([marker, code, "_"])) is not none
+pub fn starts_with_customer_digits(roster: Roster, text: [u8]) -> Bool {
+  digits = text.slice(0, digit_count) else return false
+  digits.all(byte => byte.is_digit()) and roster.owner_of(concat([marker, digits, "_"])) is not none
 }
 
 pub fn is_alphanumeric(byte: u8) -> Bool { byte.is_letter() or byte.is_digit() }

@@ -39,7 +39,7 @@ test "a token with any byte changed, missing or added is listed" {
   at = each(0..acme.size)
   other = each("", "x", "9", "\n")
 
-  // A break after the first word or the marker leaves two halves that can each be recognized.
+  // A break after the marker word or the marker leaves two halves that can each be recognized.
   is_split = at == 7 and other == "\n"
   expect audited("{acme[..at]}{other}{acme[at + 1..]}", 7).size == if is_split { 2 } else { 1 }
   halves = if at is 7 | 8 { 2 } else { 1 }
@@ -68,7 +68,7 @@ test "invisible characters around a token, or in a smaller fragment, aren't list
   expect audited(text, each(1..60)).is_empty()
 }
 
-test "the first word is listed once, unless an ASCII letter or digit is next to it" {
+test "the marker word is listed once, unless an ASCII letter or digit is next to it" {
   sides = ["", " ", "-", "_", "é", "\u{ad}", "x", "Z", "7"]
   (before, after) = (each(0..sides.size), each(0..sides.size))
   word = each("STANDIN", "standin", "StandIn")
@@ -86,7 +86,7 @@ test "the first word is listed once, unless an ASCII letter or digit is next to 
   expect audited(text, 1) == expected and audited(text, text.size) == expected
 }
 
-test "the first word isn't listed again as part of another finding, but is after one" {
+test "the marker word isn't listed again as part of another finding, but is after one" {
   expect audited("STANDIN_1_STANDIN {acme}STANDIN {acme[8..26]}STANDIN", each(1..60))
     == ["1 damaged STANDIN_1_???????", "1 damaged STANDIN", "1 damaged {acme[8..26]}"]
 }
@@ -102,7 +102,7 @@ test "dividing the text changes no finding" (fragments: List<Fragment>, chunk_si
   expect audited(text, chunk_size) == audited(text, text.size + 1)
 }
 
-// Takes out the customers' tokens, and looks for markers, first words and codes in what's left.
+// Takes out the customers' tokens, and looks for markers, marker words and digits in what's left.
 fn has_bad_token(text: Str) -> Bool {
   var rest = copy text
   for row in listed { rest = rest.replace(row[0], "x#") }

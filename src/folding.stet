@@ -68,19 +68,19 @@ inline fn has_case(char: Char) -> Bool {
 // In any script. ʼ and the ʻokina aren't, as they fold to an apostrophe.
 inline fn is_letter(char: Char) -> Bool { is_ascii_letter(char) or unicode.is_letter(fold(char)) }
 
-// A mark that doesn't count when it's on a letter. The iota subscript folds to a letter itself.
+// A diacritic that doesn't count when it's on a letter. The iota subscript folds to a letter.
 inline fn is_accent(char: Char) -> Bool { char is '\u{300}'..='\u{36f}' and char != '\u{345}' }
 
-// An accent, or any other mark that belongs to the character before it.
-fn is_mark(char: Char) -> Bool {
+// An accent, or any other combining character that belongs to the character before it.
+fn is_diacritic(char: Char) -> Bool {
   Int(char) >= 0x300
     and unicode.category(char) is :nonspacing_mark | :spacing_mark
     and not has_case(char)
     and not is_invisible(char)
 }
 
-// Each mark becomes a separate character, and they come in Unicode's standard order. In Turkish the
-// capital of i is İ, so a dot on an i is part of the letter and not an accent.
+// Each diacritic becomes a separate character, and they come in Unicode's standard order. In
+// Turkish the capital of i is İ, so a dot on an i is part of the letter and not an accent.
 fn decomposed_capitals(text: Str) -> List<Char> {
   var chars = List<Char>(), follows_i = false
   for char in unicode.nfd(unicode.upper(text)).chars {
@@ -96,21 +96,21 @@ fn without_accents(chars: [Char]) -> List<Char> {
   for char in chars {
     if is_on_letter and is_accent(char) { continue }
     kept.push(char)
-    if not is_mark(char) { is_on_letter = is_letter(char) }
+    if not is_diacritic(char) { is_on_letter = is_letter(char) }
   }
 
   kept
 }
 
-// A letter's marks may be written in any order, so they can't be compared one at a time. Those that
-// count all fold to this, and a key ends with a list of which ones they were.
-pub const any_mark: Char = '\u{300}'
+// A letter's diacritics may be written in any order, so they can't be compared one at a time. Those
+// that count all fold to this, and a key ends with a list of which ones they were.
+pub const any_diacritic: Char = '\u{300}'
 
 // This sets that list apart, since nothing folds to it.
-pub const before_marks: Char = '\n'
+pub const before_diacritics: Char = '\n'
 
-pub fn marks_in(text: [u8]) -> List<Char> {
-  without_accents(decomposed_capitals(visible_part(text.utf8_lossy()))).filter(is_mark)
+pub fn diacritics_in(text: [u8]) -> List<Char> {
+  without_accents(decomposed_capitals(visible_part(text.utf8_lossy()))).filter(is_diacritic)
 }
 
 // Texts that have the same key have the same accents too if these are equal.
@@ -122,15 +122,15 @@ pub fn exact_form(text: [u8]) -> List<Char> {
 pub type Parts = List<Char> where it.size > 0
 
 // What a character folds to where `fold` won't do, as ß does to ss, é to e, and バ to ハ and a
-// mark.
+// diacritic.
 pub inline fn parts_of(char: Char) -> read Parts? {
   if Int(char) < 0x80 { none } else { expansions.get(char) }
 }
 
-pub inline fn has_mark(char: Char) -> Bool {
-  claim result == folded_char(char).has(any_mark)
+pub inline fn has_diacritic(char: Char) -> Bool {
+  claim result == folded_char(char).has(any_diacritic)
 
-  if parts_of(char) is some(parts) { parts.has(any_mark) } else { fold(char) == any_mark }
+  if parts_of(char) is some(parts) { parts.has(any_diacritic) } else { fold(char) == any_diacritic }
 }
 
 // How many whitespace characters there are at the end, if invisible ones are left out.
@@ -161,7 +161,7 @@ pub spec fn takes_accents(chars: [Char]) -> Bool {
   last = chars.last() else return false
   if is_invisible(last) or is_accent(last) { return takes_accents(chars[..chars.size - 1]) }
   not last.is_space()
-    and (is_letter(last) or (is_mark(last) and takes_accents(chars[..chars.size - 1])))
+    and (is_letter(last) or (is_diacritic(last) and takes_accents(chars[..chars.size - 1])))
 }
 
 pub spec fn ends_in_hyphen(chars: [Char]) -> Bool {
@@ -187,7 +187,7 @@ pub spec fn folded(chars: [Char]) -> [Char] {
 pub spec fn folded_text(text: [u8]) -> [Char] {
   chars = folded(decoded(text) else [])
   if text.size > Size.max_items() { return chars }  // Only a proof's text can be this long.
-  if chars.has(any_mark) { chars + [before_marks] + marks_in(text) } else { chars }
+  if chars.has(any_diacritic) { chars + [before_diacritics] + diacritics_in(text) } else { chars }
 }
 
 // What the characters so far end in, which decides whether the next one counts.
@@ -209,7 +209,10 @@ pub inline fn Tail.after(self, char: Char) -> Tail {
   if is_invisible(char) { return Tail { ..self, run: @run + 1 } }
   if char.is_space() { return Tail { gap: @gap + 1 } }
   if is_accent(char) { return Tail { run: @run + 1, is_letter: @is_letter } }
-  Tail { is_hyphen: is_hyphen(char), is_letter: is_letter(char) or (@is_letter and is_mark(char)) }
+  Tail {
+    is_hyphen: is_hyphen(char),
+    is_letter: is_letter(char) or (@is_letter and is_diacritic(char)),
+  }
 }
 
 pub fn key_of(text: Str) -> List<Char> {
@@ -227,7 +230,7 @@ pub fn key_of(text: Str) -> List<Char> {
     if parts_of(char) is some(parts) { key.extend(parts) } else { key.push(fold(char)) }
   }
 
-  if key.has(any_mark) { key.append([before_marks] + marks_in(text)) }
+  if key.has(any_diacritic) { key.append([before_diacritics] + diacritics_in(text)) }
   key
 }
 
@@ -258,11 +261,11 @@ fn find_expansions() -> Map<Char, Parts> {
       char = Char(u32(code))
       codes.clear()
       unicode.push_nfd_codes(edit codes, char)
-      if codes == [code] and not has_case(char) and not is_mark(char) { continue }
+      if codes == [code] and not has_case(char) and not is_diacritic(char) { continue }
 
       // By way of capitals, since those of ı and i are the same.
       capitals = without_accents(decomposed_capitals(unicode.fold_full("{char}")))
-      parts = capitals.map(part => if is_mark(part) { any_mark } else { fold(part) })
+      parts = capitals.map(part => if is_diacritic(part) { any_diacritic } else { fold(part) })
       if parts != [fold(char)] { found[char] = parts }
     }
   }

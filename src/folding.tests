@@ -3,7 +3,7 @@ test "every character folds as its other cases and its other forms do" {
     char = Char.of(u32(code)) else continue
     if unicode.category(char).label is "Cn" | "Co" { continue }  // It's unassigned or private.
     text = "{char}"
-    if is_mark(char) { expect key_of(text)[0] == any_mark }
+    if is_diacritic(char) { expect key_of(text)[0] == any_diacritic }
     for other in [unicode.upper(text), unicode.lower(text), unicode.nfd(text), unicode.nfc(text)] {
       if other == text { continue }
       expect key_of(other) == key_of(text) and exact_form(other) == exact_form(text)
@@ -13,7 +13,7 @@ test "every character folds as its other cases and its other forms do" {
 
 test "only the exact form keeps a letter's accent, and other letters stay apart" {
   text = "Weiß É’s\tıﬁ øバ"
-  expect key_of(text) == "weiss e's ifi øハ{any_mark}{before_marks}\u{3099}".char_list()
+  expect key_of(text) == "weiss e's ifi øハ{any_diacritic}{before_diacritics}\u{3099}".char_list()
   expect exact_form(text) == "weisse\u{301}'sifiøハ\u{3099}".char_list()
 }
 

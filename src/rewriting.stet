@@ -20,7 +20,7 @@ spec fn part_of(record: [u8], start: Int, end: Int) -> [u8] {
 }
 
 // What the rules for plain text find in a value, once it's decoded.
-spec fn marks_in(roster: Roster, source: Source, value: Value, record: [u8]) -> [Mark] {
+spec fn marks_of_value(roster: Roster, source: Source, value: Value, record: [u8]) -> [Mark] {
   marks(roster, value.escaping().decoded(part_of(record, value.start, value.end)), afresh(source))
 }
 
@@ -43,15 +43,16 @@ spec fn has_match(all: [Mark]) -> Bool {
 
 spec fn ScannedValue.is_right(self, roster: Roster, source: Source, record: [u8]) -> Bool {
   joined(@pieces) == part_of(record, @value.start, @value.end)
-    and read_back(@pieces, @value.escaping()) == marks_in(roster, source, @value, record)
+    and read_back(@pieces, @value.escaping()) == marks_of_value(roster, source, @value, record)
 }
 
 // Each value that has a name or a token is listed, and is cut just where those are.
 spec fn ScannedRecord.is_scan_of(self, roster: Roster, source: Source, record: Record) -> Bool {
   opaque
   @written == record.written
-    and @matches.map(scanned => scanned.value)
-      == record.values.filter(value => has_match(marks_in(roster, source, value, record.written)))
+    and @matches.map(scanned => scanned.value) == record.values.filter(
+      value => has_match(marks_of_value(roster, source, value, record.written))
+    )
     and every scanned in @matches { scanned.is_right(roster, source, record.written) }
 }
 
@@ -77,7 +78,7 @@ fn scan_record(roster: Roster, source: Source, record: Record) -> ScannedRecord 
   var matches = List<ScannedValue>()
   for at, value in record.values {
     invariant matches.map(scanned => scanned.value) == record.values[..at].filter(
-      done => has_match(marks_in(roster, source, done, record.written))
+      done => has_match(marks_of_value(roster, source, done, record.written))
     )
 
     pieces = scan_value(roster, source, value.written_in(record.written), value.escaping())

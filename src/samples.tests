@@ -49,9 +49,9 @@ pub table Fragment | text: Str {
   other_token      | "STANDIN_000000000000000002_"
   invented         | "STANDIN_999999999999999999_"
   marker           | "STANDIN_"
-  first_word       | "STANDIN"
+  marker_word      | "STANDIN"
   small_word       | "standin"
-  code             | "000000000000000003"
+  digits           | "000000000000000003"
   underscore       | "_"
 }
 

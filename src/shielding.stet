@@ -1,13 +1,13 @@
-// In what a command prints, text that's wholly within a bad token's first word or a customer's
+// In what a command prints, text that's wholly within a bad token's marker word or a customer's
 // digits is shielded, and isn't a name. Its reader knows what was there, so replacing it would give
 // the name away.
-import ./audit { marker_word }
+import ./audit
 import ./decoding { Stream, char_at, is_clean_start, read_char }
 import ./folding { is_invisible }
 import ./matching { Place, name_at_start }
 import ./roster { CustomerId, Roster }
 import ./spellings { Match }
-import ./tokens { code_size }
+import ./tokens { digit_count, marker_word }
 
 part proofs/shielding
 
@@ -84,7 +84,7 @@ spec fn shield_of_run(roster: Roster, before: [u8], run: [u8], next: u8?) -> Int
   shielded_size(roster, before, run, next) else 0
 }
 
-// How far a bad token's first word or a customer's digits reach from the start of `run`, if that's
+// How far a bad token's marker word or a customer's digits reach from the start of `run`, if that's
 // within either. The run has only characters that may be shielded, and `next` is the byte after it.
 fn shielded_size(roster: Roster, before: [u8], run: [u8], next: u8?) -> Size? {
   last_break = before.find_last_where(byte => byte < 0x80 and not audit.is_alphanumeric(byte))
@@ -105,12 +105,12 @@ fn shielded_size(roster: Roster, before: [u8], run: [u8], next: u8?) -> Size? {
 
   here = places.partition_point(place => place < word.size)
   var end = word.size
-  for start in max(here - code_size + 1, 0)..min(here + 1, visible.size) {
+  for start in max(here - digit_count + 1, 0)..min(here + 1, visible.size) {
     (written, previous) = (text[places[start]..], text.get(places[start] - 1) else ' ')
-    size = if audit.starts_with_code(roster, visible[start..]) {
-      code_size
-    } else if starts_with_first_word(roster, visible[start..])
-        or audit.starts_with_lone_word(written, previous) {
+    size = if audit.starts_with_customer_digits(roster, visible[start..]) {
+      digit_count
+    } else if starts_with_joined_marker_word(roster, visible[start..])
+        or audit.starts_with_lone_marker_word(written, previous) {
       marker_word.size
     } else {
       continue
@@ -122,10 +122,11 @@ fn shielded_size(roster: Roster, before: [u8], run: [u8], next: u8?) -> Size? {
   if end > word.size { end - word.size } else { none }
 }
 
-// The word is a token's if the rest of the marker or a customer's digits follow it.
-fn starts_with_first_word(roster: Roster, text: [u8]) -> Bool {
+// The marker word is a token's if the rest of the marker or a customer's digits follow it.
+fn starts_with_joined_marker_word(roster: Roster, text: [u8]) -> Bool {
   text.first_items(marker_word.size).equals_no_case_ascii(marker_word)
-    and (audit.starts_with_marker(text) or audit.starts_with_code(roster, text[marker_word.size..]))
+    and (audit.starts_with_marker(text)
+      or audit.starts_with_customer_digits(roster, text[marker_word.size..]))
 }
 
 // Wherever the name stands, it isn't wholly shielded.

@@ -101,14 +101,14 @@ inline fn Spellings.follow(self, from: NodeId, char: Char) -> NodeId? {
 }
 
 // The entry of the spelling that's written this way, whose characters have led to `node`.
-fn Spellings.entry_of(self, written: [u8], node: NodeId, has_marks: Bool) -> Entry? {
+fn Spellings.entry_of(self, written: [u8], node: NodeId, has_diacritics: Bool) -> Entry? {
   proved require @trie.is_at(node, folded(decoded(written) else []))
-    and has_marks == @trie.paths[node].has(folding.any_mark)
+    and has_diacritics == @trie.paths[node].has(folding.any_diacritic)
   claim result == matching.chosen(trie.lookup(@items(), folded_text(written)), written)
 
-  if not has_marks { return choose(@trie.forms_at(node), written) }
-  list = try @trie.child(node, folding.before_marks)
-  choose(@trie.forms_at(try @trie.descendant(list, folding.marks_in(written))), written)
+  if not has_diacritics { return choose(@trie.forms_at(node), written) }
+  list = try @trie.child(node, folding.before_diacritics)
+  choose(@trie.forms_at(try @trie.descendant(list, folding.diacritics_in(written))), written)
 }
 
 // Accents only count if it takes them to tell two customers apart.
@@ -200,7 +200,7 @@ pub inline fn Spellings.longest_at_start(
 
   var best = Match.nothing, best_ends_word = false
   var node = root, at: Size = 0, tail = Tail {}
-  var has_marks = false, ends_in_letter = false
+  var has_diacritics = false, ends_in_letter = false
   spec items = @items()
   spec var chars: List<Char> = []
   while @trie.has_children(node) or tail.is_letter {
@@ -210,7 +210,7 @@ pub inline fn Spellings.longest_at_start(
     invariant @trie.is_at(node, folded(chars))
       and tail.is_of(chars)
       and has_short_runs(chars)
-      and has_marks == folded(chars).has(folding.any_mark)
+      and has_diacritics == folded(chars).has(folding.any_diacritic)
       and ends_in_letter == matching.last_is_letter(chars)
     invariant match best {
       :found(owner, size) =>
@@ -229,7 +229,7 @@ pub inline fn Spellings.longest_at_start(
     if at == 0 and is_blank(char) { break }
     if not tail.skips(char) {
       node = @follow(node, char) else break
-      has_marks = has_marks or folding.has_mark(char)
+      has_diacritics = has_diacritics or folding.has_diacritic(char)
     }
 
     tail = tail.after(char)
@@ -241,7 +241,7 @@ pub inline fn Spellings.longest_at_start(
     spec chars = chars + [char]
     if is_blank(char) { continue }
     prove matching.key_written_as(text[..at]) == folded_text(text[..at])
-    Entry { owner, is_whole_word } = @entry_of(text[..at], node, has_marks) else continue
+    Entry { owner, is_whole_word } = @entry_of(text[..at], node, has_diacritics) else continue
     if at <= shield or (is_whole_word and is_mid_word) { continue }
 
     // The next visible character is waited for if it could rule this match out, and also after

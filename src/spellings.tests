@@ -62,7 +62,7 @@ test "each accent goes with its letter, inside a name or at its end" {
   }
 }
 
-test "other marks count, and so does an accent that isn't on a letter" {
+test "other diacritics count, and so does an accent that isn't on a letter" {
   (plain, marked) = each(("αβ", "α\u{345}β"), ("ハン", "バン"), ("A=B", "A≠B"), ("7", "7\u{301}"))
   expect not matches_whole(plain, marked) and not matches_whole(marked, plain)
   expect matches_whole(marked, marked)

@@ -1,13 +1,14 @@
-// What a token looks like: STANDIN_, a code of 18 digits and a closing underscore.
+// What a token looks like: the marker, 18 digits and a closing underscore.
 //
 // It's one word, so it passes through grep, awk, CSV and JSON without quoting. The closing
-// underscore keeps the code apart from any digits that follow the name.
+// underscore keeps its digits apart from any that follow the name.
 import sha256
 
 pub const marker = "STANDIN_"
-pub const code_size = 18
+pub const marker_word = "STANDIN"  // What's left of the marker once a text is split into words.
+pub const digit_count = 18
 pub const token_size = 27
-const code_count: u64 = 1_000_000_000_000_000_000
+const possible_tokens: u64 = 1_000_000_000_000_000_000
 
 // The secret behind the tokens. Without one, anybody could work out the token of a guessed name.
 pub type Key = List<u8> where it.size >= 16
@@ -24,7 +25,7 @@ pub spec fn fits_form(bytes: [u8]) -> Bool {
 // A token depends on nothing else, so it stays the same when the list of customers changes.
 pub fn for_name(key: Key, name: Str) -> Token {
   number = sha256.hmac_bytes(key, name).be64(0) else panic("a digest has 32 bytes")
-  "{marker}{Int(number % code_count).zero_pad(code_size)}_"
+  "{marker}{Int(number % possible_tokens).zero_pad(digit_count)}_"
 }
 
 // Whether the bytes could be the start of a token, or all of one.
@@ -35,7 +36,7 @@ pub fn is_prefix(bytes: [u8]) -> Bool {
   for at, byte in bytes {
     fits = if at < marker.size {
       byte == marker[at]
-    } else if at < marker.size + code_size {
+    } else if at < marker.size + digit_count {
       byte.is_digit()
     } else {
       byte == '_'

@@ -20,7 +20,7 @@ test "damaged and invented tokens are listed, and reach the reports as they are"
   })
 }
 
-test "a token that's cut down to its first word is listed" {
+test "a token that's cut down to its marker word is listed" {
   token = token_for("Acme")
   var plan = sample_plan
   plan.customers[0].name = "Acme"
@@ -93,12 +93,12 @@ test "tokens in JSON results are decoded, and listed by their written lines" {
 
 test "bad tokens are found in each field on its own, and a field's lines are counted" {
   with_plan(Plan { ..sample_plan, results: "csv" }, () => {
-    code = digits_of(acme)
-    script("second", [:stdout("\n\"a\nSTANDIN_1\r\n\"\"\",STANDIN,x\n{code}")])
+    digits = digits_of(acme)
+    script("second", [:stdout("\n\"a\nSTANDIN_1\r\n\"\"\",STANDIN,x\n{digits}")])
     listed = """
       results, line 3: damaged token STANDIN_1
       results, line 4: damaged token STANDIN
-      results, line 5: damaged token {code}
+      results, line 5: damaged token {digits}
 
       """
     expect run_command(arguments) == CommandResult { exit_code: 3, stdout: listed }
@@ -167,25 +167,25 @@ test "the list of bad tokens hides a name in an unknown token" {
   })
 }
 
-test "a bad token hides the names in it, except in its first word or a customer's digits" {
-  code = digits_of(globex)
+test "a bad token hides the names in it, except in its marker word or a customer's digits" {
+  digits = digits_of(globex)
   (bad, is_hidden) = each(
-    ("STANDIN_{code.first_bytes(17)}x", true),
-    ("STANDIN_{"7".repeat(9)}{code[..9]}_", true),
-    ("standin_{code}_", false),
-    ("{code}", false),
+    ("STANDIN_{digits.first_bytes(17)}x", true),
+    ("STANDIN_{"7".repeat(9)}{digits[..9]}_", true),
+    ("standin_{digits}_", false),
+    ("{digits}", false),
     ("Standin", false),
-    ("STAN\u{ad}DIN_{code[..9]}\u{ad}{code[9..]}_", false),
+    ("STAN\u{ad}DIN_{digits[..9]}\u{ad}{digits[9..]}_", false),
   )
   var plan = sample_plan
-  plan.customers[0].aliases = ["Tandi", code[2..7]]
+  plan.customers[0].aliases = ["Tandi", digits[2..7]]
   with_plan(plan, () => {
     script("second", [each(ScriptStep.stdout("{bad}\n"), :stderr("{bad}\n"))])
     result = run_command(arguments)
     expect result.exit_code == 3 and result.stdout.count(acme) == if is_hidden { 1 } else { 0 }
-    expect result.stdout.contains(code[2..7]) == (not is_hidden and bad != "Standin")
+    expect result.stdout.contains(digits[2..7]) == (not is_hidden and bad != "Standin")
 
-    shown: Text = if is_hidden { bad.replace(code[2..7], acme) } else { bad }
+    shown: Text = if is_hidden { bad.replace(digits[2..7], acme) } else { bad }
     expect input_of("sales-report") + result.stderr == "{shown}\n"
   })
 }
@@ -193,7 +193,7 @@ test "a bad token hides the names in it, except in its first word or a customer'
 // An alias that's among the digits of Acme's token.
 const account = "561398"
 
-test "no name is found in a bad token's first word or in a customer's digits, except in the input" {
+test "no name is found in a bad token's marker word or a customer's digits, except in the input" {
   plan = Plan {
     customers: [
       Customer { name: "Acme Corp" },
@@ -260,7 +260,7 @@ test "a customer that's called Standin is only hidden in the input, and never wi
   )
 }
 
-test "a bad token in a record of results keeps its first word and its digits" {
+test "a bad token in a record of results keeps its marker word and its digits" {
   plan = Plan {
     customers: [Customer { name: "Acme Corp" }, Customer { name: "Stan", aliases: [account] }],
     records: "jsonl",
@@ -287,7 +287,7 @@ test "whatever part of a token is a name, a damaged one reaches every reader as 
   length: Length,
   cut: Start,
 ) {
-  (word, code) = ("STANDIN", digits_of(acme))
+  (word, digits) = ("STANDIN", digits_of(acme))
   forms = [
     acme.lower_ascii(),
     acme[7..],
@@ -300,7 +300,7 @@ test "whatever part of a token is a name, a damaged one reaches every reader as 
   var plan = sample_plan
   plan.customers[0].aliases = [
     word[start % 7..].first_bytes(length),
-    code[start..].first_bytes(length),
+    digits[start..].first_bytes(length),
   ]
   with_plan(plan, () => {
     printed = forms.map(form => "{form}\n").join("")
