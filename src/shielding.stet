@@ -1,13 +1,13 @@
 // In what a command prints, text that's wholly within a bad token's marker word or a customer's
 // digits is shielded, and isn't a name. Its reader knows what was there, so replacing it would give
 // the name away.
-import ./audit
+import ./bad_tokens { is_alphanumeric, known_part_size }
 import ./decoding { Stream, char_at, is_clean_start, read_char }
 import ./folding { is_invisible }
 import ./matching { Place, name_at_start }
 import ./roster { CustomerId, Roster }
 import ./spellings { Match }
-import ./tokens { digit_count, marker_word }
+import ./tokens { digit_count }
 
 part proofs/shielding
 
@@ -87,46 +87,48 @@ spec fn shield_of_run(roster: Roster, before: [u8], run: [u8], next: u8?) -> Int
 // How far a bad token's marker word or a customer's digits reach from the start of `run`, if that's
 // within either. The run has only characters that may be shielded, and `next` is the byte after it.
 fn shielded_size(roster: Roster, before: [u8], run: [u8], next: u8?) -> Size? {
-  last_break = before.find_last_where(byte => byte < 0x80 and not audit.is_alphanumeric(byte))
-  word = before[last_break else 0..]
+  word = last_word(before)
   text = concat([word, run, [next else ' ']])
+  end = known_parts_end(roster, text, word.size)
+  if end > word.size { end - word.size } else { none }
+}
 
-  // The visible characters' first bytes, and where each is.
-  var visible = List<u8>(), places = List<Size>(), at: Size = 0
+// The word that the text ends in, with the ASCII character that sets it off.
+fn last_word(text: [u8]) -> [u8] {
+  last_break = text.find_last_where(byte => byte < 0x80 and not is_alphanumeric(byte))
+  text[last_break else 0..]
+}
+
+// Where the marker words and the customers' digits that `at` is within end, or else `at` itself.
+fn known_parts_end(roster: Roster, text: [u8], at: Size) -> Int {
+  VisibleChars { first_bytes, places } = visible_chars(text)
+  here = places.partition_point(place => place < at)
+  var end: Int = at
+  for start in max(here - digit_count + 1, 0)..min(here + 1, places.size) {
+    (written, previous) = (text[places[start]..], text.get(places[start] - 1) else ' ')
+    size = known_part_size(roster, first_bytes[start..], written, previous) else continue
+    end = max(end, places[start + size - 1] + 1)
+  }
+
+  end
+}
+
+// The first byte of each character that isn't invisible, and where that is in its text.
+data VisibleChars { first_bytes: List<u8>, places: List<Size> }
+
+fn visible_chars(text: [u8]) -> VisibleChars {
+  var first_bytes = List<u8>(), places = List<Size>(), at: Size = 0
   while at < text.size {
     char = read_char(text, at)
     if not (char is some((found, _)) and is_invisible(found)) {
-      visible.push(text[at])
+      first_bytes.push(text[at])
       places.push(at)
     }
 
     at += char?.1 else 1
   }
 
-  here = places.partition_point(place => place < word.size)
-  var end = word.size
-  for start in max(here - digit_count + 1, 0)..min(here + 1, visible.size) {
-    (written, previous) = (text[places[start]..], text.get(places[start] - 1) else ' ')
-    size = if audit.starts_with_customer_digits(roster, visible[start..]) {
-      digit_count
-    } else if starts_with_joined_marker_word(roster, visible[start..])
-        or audit.starts_with_lone_marker_word(written, previous) {
-      marker_word.size
-    } else {
-      continue
-    }
-
-    end = max(end, places[start + size - 1] + 1)
-  }
-
-  if end > word.size { end - word.size } else { none }
-}
-
-// The marker word is a token's if the rest of the marker or a customer's digits follow it.
-fn starts_with_joined_marker_word(roster: Roster, text: [u8]) -> Bool {
-  text.first_items(marker_word.size).equals_no_case_ascii(marker_word)
-    and (audit.starts_with_marker(text)
-      or audit.starts_with_customer_digits(roster, text[marker_word.size..]))
+  VisibleChars { first_bytes, places }
 }
 
 // Wherever the name stands, it isn't wholly shielded.
