@@ -4,7 +4,7 @@ import ./escapes { Escaping }
 import ./marking { afresh, Mark, marks }
 import ./roster { CustomerId, Roster }
 import ./scanner { Piece, marks_of }
-import ./shielding { Source }
+import ./sources { Source }
 
 // Code names are kept here and not in the roster, so that they play no part in finding names.
 pub data Clearance { sees: Set<CustomerId>, code_names: Map<CustomerId, Text> = Map() }
@@ -194,7 +194,8 @@ pub spec fn is_safe_code_name(sees: Set<CustomerId>, id: CustomerId, all: [Mark]
 pub fn Clearance.allows_code_name(self, roster: Roster, id: CustomerId, code_name: Str) -> Bool {
   claim result == is_safe_code_name(@sees, id, marks(roster, code_name, afresh(:input)))
 
-  scanner.scan_all(roster, code_name).all(piece => match piece.kind {
+  // No command printed this, so a name counts even within what looks like a bad token.
+  scanner.scan_all(roster, code_name, :input).all(piece => match piece.kind {
     :plain => true
     :name(owner) => @sees.has(owner)
     :token(owner) => owner == id
@@ -202,7 +203,7 @@ pub fn Clearance.allows_code_name(self, roster: Roster, id: CustomerId, code_nam
 }
 
 // Replaces every listed name in a whole text.
-pub fn mask(roster: Roster, text: [u8], source: Source = :input) -> List<u8> {
+pub fn mask(roster: Roster, text: [u8], source: Source) -> List<u8> {
   claim result == masked(roster, marks(roster, text, afresh(source)))
 
   Clearance.nobody().render(roster, scanner.scan_all(roster, text, source))

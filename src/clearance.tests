@@ -1,12 +1,12 @@
 import unicode
 import ./samples { Fragment, acme, bank, listed, nestle, sample_roster, text_of }
 
-fn masked(text: Str) -> Text { mask(sample_roster(), text).utf8_lossy() }
+fn masked(text: Str) -> Text { mask(sample_roster(), text, :input).utf8_lossy() }
 
 fn shown_to(sees: [CustomerId], text: Str, code_names: Map<CustomerId, Text> = Map()) -> Text {
   roster = sample_roster()
   clearance = Clearance { sees: Set.of(sees), code_names }
-  clearance.render(roster, scanner.scan_all(roster, text)).utf8_lossy()
+  clearance.render(roster, scanner.scan_all(roster, text, :input)).utf8_lossy()
 }
 
 test "a customer's aliases share a token" {

@@ -6,7 +6,8 @@ import ./matching {
   Place, has_letter_at, is_mid_word_at, spelled_by, splits_word, starts_inside_word,
 }
 import ./roster { CustomerId, Roster }
-import ./shielding { Lookbehind, Source, unshielded_name }
+import ./shielding { Lookbehind, unshielded_name }
+import ./sources { Source }
 import ./tokens { token_size }
 import ./trie { Item }
 

@@ -13,7 +13,7 @@ const sample = """
   """
 
 fn masked(source: Str, text: Str) -> Text {
-  clearance.mask(parse(source, key.bytes).roster, text).utf8_lossy()
+  clearance.mask(parse(source, key.bytes).roster, text, :input).utf8_lossy()
 }
 
 test "an audience sees what the plan gives it, and by default nothing" {
@@ -130,7 +130,7 @@ test "a code name changes no token, and isn't an alias" {
 // What legal, sales and the bank get for Acme and Globex. Sales may see Globex.
 fn views(acme: Str, globex: Str) -> List<Text> {
   plan = parse(code_named(acme, globex), key.bytes)
-  pieces = scanner.scan_all(plan.roster, masked(sample, "Acme/Globex"))
+  pieces = scanner.scan_all(plan.roster, masked(sample, "Acme/Globex"), :input)
   plan.audiences.map(audience => audience.clearance.render(plan.roster, pieces).utf8_lossy())
 }
 

@@ -2,7 +2,7 @@
 // ended and is known to be good.
 import ./json_lines
 import ./rows
-import ./shielding { Source }
+import ./sources { Source }
 import ./values { Value }
 
 pub type Format = delimited(separator: u8) | jsonl

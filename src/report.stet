@@ -40,7 +40,7 @@ pub fn Report.start(roster: Roster, folder: io.Folder, audience: Audience) -> Re
   }
 
   // An audience may be named after a customer. This is all that any message quotes.
-  label = "the report for {clearance.mask(roster, audience.name).utf8_lossy()}"
+  label = "the report for {clearance.mask(roster, audience.name, :input).utf8_lossy()}"
   files = files_of(audience)
   partial = folder.create_new(files.partial, replacing: none) catch e {
     fail save_failure(label, e)

@@ -5,7 +5,7 @@ import ./marking { afresh, Mark, marks, plain_marks }
 import ./records { Record, byte_order_mark }
 import ./roster { Roster }
 import ./scanner { Piece, joined, marks_of }
-import ./shielding { Source }
+import ./sources { Source }
 import ./values { Value, is_special }
 
 part proofs/rewriting

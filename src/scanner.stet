@@ -5,7 +5,8 @@ import ./folding { continues_word }
 import ./overlaps { State }
 import ./marking { Context, Mark, Progress, afresh, marks, plain_marks }
 import ./roster { CustomerId, Roster }
-import ./shielding { Lookbehind, Source }
+import ./shielding { Lookbehind }
+import ./sources { Source }
 import ./spellings { Match }
 import ./tokens { marker, token_size }
 
@@ -44,7 +45,7 @@ pub spec fn Scanner.owes(self, roster: Roster, rest: [u8]) -> [Mark] {
   marks(roster, @held + rest, @state.context(@behind))
 }
 
-pub fn Scanner.new(source: Source = :input) -> Scanner {
+pub fn Scanner.new(source: Source) -> Scanner {
   claim every roster: Roster {
     every rest: Stream {
       result.owes(roster, rest.bytes) == marks(roster, rest.bytes, afresh(source))
@@ -77,7 +78,7 @@ pub fn Scanner.finish(take self, roster: Roster) -> List<Piece> {
   scan(roster, @held, true, edit @behind, edit @state).0
 }
 
-pub fn scan_all(roster: Roster, text: [u8], source: Source = :input) -> List<Piece> {
+pub fn scan_all(roster: Roster, text: [u8], source: Source) -> List<Piece> {
   claim marks_of(result) == marks(roster, text, afresh(source)) and joined(result) == text
 
   Scanner { held: text, behind: Lookbehind.new(source) }.finish(roster)

@@ -14,14 +14,14 @@ fn describe(pieces: [Piece]) -> Text {
   parts.flat_map(part => part).utf8_lossy()
 }
 
-fn pieces_of(roster: Roster, text: [u8], chunk_size: Int, source: Source = :input) -> List<Piece> {
+fn pieces_of(roster: Roster, text: [u8], chunk_size: Int, source: Source) -> List<Piece> {
   var scanner = Scanner.new(source), pieces = List<Piece>()
   for chunk in text.chunks(chunk_size) { pieces.append(scanner.push(roster, chunk)) }
   pieces + scanner.finish(roster)
 }
 
 fn scanned(text: [u8], chunk_size: Int) -> Text {
-  describe(pieces_of(sample_roster(), text, chunk_size))
+  describe(pieces_of(sample_roster(), text, chunk_size, :input))
 }
 
 // Gives the model and a roster the same names. Each spelling is another customer's, and comes with
@@ -65,7 +65,7 @@ test "a whole word isn't found next to a letter" {
 fn scanned_for(names: [Str], text: Str, chunk_size: Int) -> Text {
   var roster = Roster.new()
   for owner, name in names { roster.spellings.add(name, owner) }
-  describe(pieces_of(roster, text, chunk_size))
+  describe(pieces_of(roster, text, chunk_size, :input))
 }
 
 test "of overlapping names, the one that reaches furthest wins, and then the earliest" {
@@ -82,7 +82,7 @@ test "a word goes on where the rest of a name begins" {
 }
 
 test "an endless chain of overlapping names isn't held back" {
-  var roster = Roster.new(), scanner = Scanner.new()
+  var roster = Roster.new(), scanner = Scanner.new(:input)
   roster.spellings.add("77", 0)
   expect scanner.push(roster, "7".repeat(100)).size == 98
 }
@@ -104,7 +104,7 @@ test "bytes that aren't UTF-8 pass through, and don't hide a name" {
 }
 
 test "only what may become a name or a token is held back" {
-  var scanner = Scanner.new()
+  var scanner = Scanner.new(:input)
   expect describe(scanner.push(sample_roster(), "Acme paid.\nAcme C")) == "<0:Acme> paid.\n"
   expect describe(scanner.push(sample_roster(), "an pay.\n")) == "<0:Acme> Can pay.\n"
 }
@@ -135,7 +135,7 @@ test "dividing any bytes changes nothing" (parts: List<(Fragment, u8?)>, chunk_s
     if stray is some(byte) { text.push(byte) }
   }
 
-  expect scanned(text, chunk_size) == describe(scan_all(sample_roster(), text))
+  expect scanned(text, chunk_size) == describe(scan_all(sample_roster(), text, :input))
 }
 
 // A name may have a symbol in its other form.
@@ -194,7 +194,8 @@ test "the scanner agrees with the model on any names" (symbols: Symbols, excerpt
   (names, roster) = names_in(symbols, excerpts)
   text = spelled(symbols)
   for chunk_size in 1..=text.size {
-    expect describe(pieces_of(roster, text, chunk_size)) == model.with_names_marked(names, text)
+    expect describe(pieces_of(roster, text, chunk_size, :input))
+      == model.with_names_marked(names, text)
   }
 }
 
@@ -204,14 +205,14 @@ test "each hyphen, apostrophe or quote matches those of its kind, and no others"
   (listed_with, written_with) = (all[each(0..all.size)], all[each(0..all.size)])
   (names, roster) = enlist([("a{listed_with}b", false)])
   text = "a{written_with}b, a{written_with}\r\n b, a {written_with}b"
-  expect describe(pieces_of(roster, text, 1)) == model.with_names_marked(names, text)
+  expect describe(pieces_of(roster, text, 1, :input)) == model.with_names_marked(names, text)
 }
 
 test "no name is left, or splits a word needlessly" (symbols: Symbols, excerpts: Excerpts) {
   (names, roster) = names_in(symbols, excerpts)
   chars = spelled(symbols).char_list()
   var start = 0
-  for piece in scan_all(roster, spelled(symbols)) {
+  for piece in scan_all(roster, spelled(symbols), :input) {
     end = start + piece.written.utf8_lossy().char_count()
     if piece.kind is :plain {
       for from in start..end {
@@ -261,7 +262,7 @@ test "only whitespace is left of a name that splits no word, whatever overlaps i
 ) {
   (names, roster) = names_cut_from(phrase, cuts)
   chars = spoken(phrase).char_list()
-  is_plain = pieces_of(roster, spoken(phrase), chunk_size)
+  is_plain = pieces_of(roster, spoken(phrase), chunk_size, :input)
     .flat_map(piece => List.filled(piece.written.utf8_lossy().char_count(), piece.kind is :plain))
   for start in 0..chars.size {
     for (end, _) in model.clean_matches_at(names, Passage { chars }, start, 0) {
@@ -275,7 +276,7 @@ test "the scanner agrees with the model on names that overlap" (phrase: Phrase, 
   text = spoken(phrase)
   expected = model.with_names_marked(names, text)
   for chunk_size in 1..=text.size {
-    expect describe(pieces_of(roster, text, chunk_size)) == expected
+    expect describe(pieces_of(roster, text, chunk_size, :input)) == expected
   }
 }
 
@@ -283,8 +284,8 @@ test "whole words are the same however accents are written" (symbols: Symbols, e
   (_, roster) =
     names_in(symbols, excerpts.map(excerpt => Excerpt { ..excerpt, is_whole_word: true }))
   text = spelled(symbols)
-  expect describe(scan_all(roster, unicode.nfd(text)))
-    == unicode.nfd(describe(scan_all(roster, unicode.nfc(text))))
+  expect describe(scan_all(roster, unicode.nfd(text), :input))
+    == unicode.nfd(describe(scan_all(roster, unicode.nfc(text), :input)))
 }
 
 // The joiner has its code among the accents, and the filler is a letter.
@@ -319,7 +320,7 @@ test "invisible characters change no match, and only go with a name that they're
   in_text: Additions,
 ) {
   (names, plain_roster) = names_in(symbols, excerpts)
-  expected = describe(scan_all(plain_roster, spelled(symbols)))
+  expected = describe(scan_all(plain_roster, spelled(symbols), :input))
   var roster = Roster.new()
   for name in names {
     roster.spellings.add(with_added(name.spelling, in_plan), name.owner, name.is_whole_word)
@@ -327,7 +328,7 @@ test "invisible characters change no match, and only go with a name that they're
 
   text = with_added(spelled(symbols), in_text)
   for chunk_size in 1..=text.size {
-    pieces = pieces_of(roster, text, chunk_size)
+    pieces = pieces_of(roster, text, chunk_size, :input)
     expect as_seen(describe(pieces)) == expected
     for piece in pieces.filter(piece => piece.kind is :name(_)) {
       written = piece.written.utf8_lossy()
@@ -341,7 +342,7 @@ test "no default ignorable character hides a name or ends a word" {
   for code in 0..0x11_0000 {
     char = Char.of(u32(code)) else continue
     if not unicode.is_default_ignorable(char) { continue }
-    expect describe(scan_all(roster, "{char}Ac{char}me{char}, intel{char}s, x{char}Intel"))
+    expect describe(scan_all(roster, "{char}Ac{char}me{char}, intel{char}s, x{char}Intel", :input))
       == "{char}<0:Ac{char}me>{char}, intel{char}s, x{char}Intel"
   }
 }

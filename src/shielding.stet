@@ -6,13 +6,11 @@ import ./decoding { Stream, char_at, is_clean_start, read_char }
 import ./folding { is_invisible }
 import ./matching { Place, name_at_start }
 import ./roster { CustomerId, Roster }
+import ./sources { Source }
 import ./spellings { Match }
 import ./tokens { digit_count }
 
 part proofs/shielding
-
-// Error output and the list of bad tokens count as results.
-pub type Source = input | results
 
 // How many bytes back and characters ahead it looks. That leaves room for invisible characters all
 // through a token.
