@@ -2,53 +2,39 @@
 // Bank of America". Only one that neither starts nor ends inside a word counts.
 import ./decoding { read_char }
 import ./folding { continues_word, is_blank }
-import ./marking { Context }
+import ./marking
 import ./matching
-import ./roster { CustomerId, Roster }
-import ./shielding { Lookbehind }
+import ./roster { Roster }
+import ./scan_state { Rest, State }
+import ./shielding { name_at }
 import ./spellings { ends_word }
 
-type RestSize = Size where it > 0
-
-// The part of a name that's left after the name which it overlaps.
-pub data Rest { owner: CustomerId, size: RestSize }
-
-// What a scan has to know about the text before it.
-pub data State { is_mid_word: Bool = false, rest: Rest? = none }
-
-pub spec fn State.context(self, behind: Lookbehind) -> Context {
-  Context {
-    behind,
-    is_mid_word: @is_mid_word,
-    rest: @rest.map(rest => (rest.owner, Int(rest.size))),
-  }
-}
-
-// The state after the name that takes up the text's first `size` bytes. It's none if that depends
-// on text that hasn't arrived.
-pub fn after_name(
+// Moves the state past the name that takes up the text's first `size` bytes. If that depends on
+// text that hasn't arrived, it changes nothing and returns false.
+pub fn move_past_name(
   roster: Roster,
-  behind: Lookbehind,
   text: [u8],
   size: Size,
   is_final: Bool,
-  state: State,
-) -> State? {
-  spec context = state.context(behind)
+  edit state: State,
+) -> Bool {
+  spec context = (old state).context()
   require size <= text.size
   proved require state.rest is not none
-    or (shielding.unshielded_name(roster, behind, text, state.is_mid_word)?.1 == size
+    or (shielding.unshielded_name(roster, state.behind, text, state.is_mid_word)?.1 == size
       and (is_final or marking.has_settled_name(roster, text, context)))
-  claim if is_final { result is not none }
-  claim if result is some(next) {
-    next.context(behind.moved(text[..size])) == marking.after_name(roster, text, size, context)
+  claim if is_final { result }
+  claim if result {
+    state.context() == marking.after_name(roster, text, size, context)
       and (is_final or marking.has_settled_overlap(roster, text, size, size, context))
+  } else {
+    identical(state, old state)
   }
 
   var rest: Rest? = none, is_mid_word = state.is_mid_word
   for at in 0..size {
     invariant is_mid_word == matching.is_mid_word_at(text, at, state.is_mid_word)
-    invariant State { rest }.context(behind).rest
+    invariant State { ..state, rest }.context().rest
       == marking.overlap(roster, text, at, size, context)
     invariant is_final or marking.has_settled_overlap(roster, text, at, size, context)
 
@@ -58,19 +44,23 @@ pub fn after_name(
     is_mid_word = continues_word(char, follows_letter)
     if follows_letter and is_mid_word { continue }
     if at == 0 and state.rest is none { continue }  // That search found this very name.
-    match shielding.name_at(roster, behind, text, at, is_final, follows_letter) {
+    found = name_at(roster, state.behind, text[..at], text[at..], is_final, follows_letter)
+    match found {
       :nothing => {}
-      :undecided => return none
+      :undecided => return false
       :found(owner, other_size) => {
         beyond = at + other_size - size
-        if beyond > (rest?.size else 0) and try ends_word(text[at..], other_size, is_final) {
-          rest = Rest { owner, size: beyond }
-        }
+        if beyond <= (rest?.size else 0) { continue }
+        is_word_end = ends_word(text[at..], other_size, is_final) else return false
+        if is_word_end { rest = Rest { owner, size: beyond } }
       }
     }
   }
 
-  State { is_mid_word: is_mid_word and rest is not none, rest }
+  state.behind.move_past(text[..size])
+  state.is_mid_word = is_mid_word and rest is not none
+  state.rest = rest
+  true
 }
 
 // The size of the whitespace and the invisible characters at the start.

@@ -28,12 +28,13 @@ pub spec fn Lookbehind.moved(self, passed: [u8]) -> Lookbehind {
   Lookbehind { source: @source, bytes: last_bytes(@bytes + passed) }
 }
 
-pub fn Lookbehind.after(self, passed: [u8]) -> Lookbehind {
-  claim result == @moved(passed)
+pub fn Lookbehind.move_past(edit self, passed: [u8]) {
+  claim self == (old self).moved(passed)
 
-  if @source is :input or passed.is_empty() { return self }
-  bytes = @bytes + passed.last_items(reach)
-  Lookbehind { source: @source, bytes: bytes.last_items(reach) }
+  if @source is :input or passed.is_empty() { return }
+  newer = passed.last_items(reach)
+  @bytes.remove_range(0, max(@bytes.size + newer.size - reach, 0))
+  @bytes.extend(newer)
 }
 
 fn may_be_shielded(char: Char) -> Bool {
@@ -174,35 +175,35 @@ pub spec fn is_right(
     })
 }
 
-// Finds that name at `at`. `behind` is what comes before the text.
+// Finds that name at the start of the text. `passed` is what lies between `behind` and there.
 pub inline fn name_at(
   roster: Roster,
   behind: Lookbehind,
+  passed: [u8],
   text: [u8],
-  at: Size,
   is_final: Bool,
   is_mid_word: Bool,
 ) -> Match {
-  spec here = behind.moved(text[..at])
-  spec rest = text[at..]
-  claim if result is :found(_, size) { 0 < size <= text.size - at }
+  spec here = behind.moved(passed)
+  claim if result is :found(_, size) { 0 < size <= text.size }
   claim if is_final { result is not :undecided }
-  claim result is :undecided or is_right(result, roster, here, rest, is_final, is_mid_word)
+  claim result is :undecided or is_right(result, roster, here, text, is_final, is_mid_word)
 
-  found = roster.spellings.longest_at_start(text[at..], is_final, is_mid_word)
-  proof first_search_stands(found, roster, here, rest, is_final, is_mid_word)
+  found = roster.spellings.longest_at_start(text, is_final, is_mid_word)
+  proof first_search_stands(found, roster, here, text, is_final, is_mid_word)
   :found(_, size) = found else return found
   if behind.source is :input { return found }
 
   // Few names could be shielded, so that's only looked into once one is found.
-  run = run_size(text[at..])
-  proof shield_settles(roster, here, rest)
+  run = run_size(text)
+  proof shield_settles(roster, here, text)
   if size > run { return found }
-  if at + run == text.size and not is_final { return :undecided }
-  before = behind.after(text[..at]).bytes
-  shield = min(shielded_size(roster, before, text[at..at + run], text.get(at + run)) else 0, run)
-  prove shield == shield_at_start(roster, here, rest)
-  if size > shield { found } else { name_past(roster, text[at..], is_final, is_mid_word, shield) }
+  if run == text.size and not is_final { return :undecided }
+  var before = copy behind
+  before.move_past(passed)
+  shield = min(shielded_size(roster, before.bytes, text[..run], text.get(run)) else 0, run)
+  prove shield == shield_at_start(roster, here, text)
+  if size > shield { found } else { name_past(roster, text, is_final, is_mid_word, shield) }
 }
 
 // This keeps a second copy of the search out of the callers' loops.

@@ -147,9 +147,10 @@ pub proof fn marks_one_step(roster: Roster, done: Progress, is_final: Bool) {
   }
 }
 
-pub proof fn marks_all_names(roster: Roster, done: Progress) {
+pub proof fn marks_all_names(roster: Roster, done: Progress, any_context: Context) {
   require done.is_right_on_names(roster, true), done.at == done.text.size
   claim done.marks == name_marks(roster, done.text, done.first_context)
+  claim Progress { ..done, context: any_context }.is_right_on_names(roster, true)
 }
 
 pub proof fn tokens_shift(roster: Roster, text: [u8], from: Int) {

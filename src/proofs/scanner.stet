@@ -17,3 +17,7 @@ spec fn progress(
 ) -> Progress {
   Progress { text, first_context, marks: marks_of(pieces), at, context }
 }
+
+spec fn context_after(state: State, plain: [u8]) -> Context {
+  Context { ..state.context(), behind: state.behind.moved(plain) }
+}
