@@ -1,7 +1,5 @@
 // Passes the commands' error output on, under the same rules as the results.
-import semaphore
 import tasks
-import ./error_files { Turns }
 import ./job { Failure, Job }
 import ./listing { Listing }
 import ./marking
@@ -19,14 +17,12 @@ pub fn relay(roster: Roster, chain: [Job], reports: [Report], stderr: StandardEr
     any each in chain { identical(job, each) }
   }
 
-  with Turns = semaphore.Semaphore.new(1) {
-    (has_findings, _) = tasks.all(
-      () => tasks.map(chain, job => relay_from_analysis(roster, job, reports, stderr)),
-      () => tasks.map(reports, report => relay_from_report(roster, report)),
-    )
+  (has_findings, _) = tasks.all(
+    () => tasks.map(chain, job => relay_from_analysis(roster, job, reports, stderr)),
+    () => tasks.map(reports, report => relay_from_report(roster, report)),
+  )
 
-    has_findings.has(true)
-  }
+  has_findings.has(true)
 }
 
 // Every audience gets a copy, and the relay's own error output gets one with no names.

@@ -6,6 +6,7 @@ import net
 import sockets
 import system
 import ./analysis
+import ./audience_files { AudienceFiles }
 import ./error_output
 import ./job { Job }
 import ./listing { Listing }
@@ -99,7 +100,8 @@ claim before io.Folder.lock(_, wait, _) { wait != forever }
 
 // Only `relay.relay` saves a report as complete, and its claim says when.
 claim never uses Report.publish except [relay.relay]
-claim never uses io.Folder.rename except [Report.publish]
+claim never uses AudienceFiles.publish except [Report.publish]
+claim never uses io.Folder.rename except [AudienceFiles.publish]
 claim never uses io.rename
 
 // Runs standard input through a chain of analysis commands, with tokens in place of secret names.

@@ -3,8 +3,8 @@
 import codec
 import io
 import system
+import ./audience_files { FileNames }
 import ./plan { InvalidPlan, Plan }
-import ./report
 import ./tokens
 
 pub data BadSetup { message: Text }
@@ -52,7 +52,7 @@ pub fn claim_folder(path: Path, plan: Plan, inputs: [Path]) -> (io.Folder, io.Lo
       fail BadSetup { message: "another run is using the output folder" }
     }
 
-    names = plan.audiences.flat_map(audience => report.files_of(audience).all())
+    names = plan.audiences.flat_map(audience => FileNames.of(audience).all())
     if names.any(name => inputs.any(input => io.is_same_file("{path}/{name}", input))) {
       fail BadSetup { message: "a report would replace the plan or the key" }
     }
