@@ -133,6 +133,6 @@ fn main() -> u8 {
   system.private_file_modes()
   options = cli.read<Options>("standins") catch e { return cli.report(e) }
   run(options.plan.path(), options.key.path(), options.out.path()) catch e {
-    io.report(2, "standins: {system.unquoted_line(e.message)}")
+    io.report(2, standard_error.log_line(e.message))
   }
 }

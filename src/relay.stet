@@ -1,7 +1,6 @@
 // One run: the analysis, and the reports that its results fan out to.
 import exec
 import io
-import system
 import tasks
 import ./analysis
 import ./clearance
@@ -56,7 +55,7 @@ pub fn run(plan: Plan, folder: io.Folder) -> Outcome {
 }
 
 // No command is running by now, so this may block. Unlike `complain`, it works after a signal.
-fn complain_at_end(message: Str) { Log.line("standins: {system.unquoted_line(message)}") }
+fn complain_at_end(message: Str) { Log.line(standard_error.log_line(message)) }
 
 fn start_and_relay(plan: Plan, folder: io.Folder) -> Outcome {
   // Such a write blocks every task while nobody reads it, and then no command could be stopped.

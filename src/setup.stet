@@ -5,6 +5,7 @@ import io
 import system
 import ./audience_files { FileNames }
 import ./plan { InvalidPlan, Plan }
+import ./standard_error
 import ./tokens
 
 pub data BadSetup { message: Text }
@@ -40,7 +41,7 @@ fn make_key(file: Path) {
     return
   }
 
-  Log.line("standins: made a new key. Keep it to get the same tokens next time")
+  Log.line(standard_error.log_line("made a new key. Keep it to get the same tokens next time"))
 }
 
 // Opens the folder and takes it for this run, and removes the files that it will write, so that an

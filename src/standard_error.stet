@@ -2,10 +2,17 @@
 // reader, so commands can still be stopped.
 import exec
 import net
+import system
 import ./clearance { Clearance, masked }
 import ./job { Failure }
 import ./roster { Roster }
 import ./scanner { Piece, marks_of }
+
+// Each of the relay's own messages starts with this.
+const prefix = "standins: "
+
+// A message as it's logged, which is only done while no command is running.
+pub fn log_line(message: Str) -> LogLine { system.unquoted_line(prefix + message) }
 
 // There's no stream if it's closed, or on the tests' simulated machine.
 pub type StandardError { stream: net.ConnId? }
@@ -24,9 +31,9 @@ pub fn StandardError.print(self, roster: Roster, lines: [Piece]) {
 // A message isn't masked, since a token among words that the reader knows would give its name away.
 // So whatever it quotes has to be masked already.
 pub fn StandardError.complain(self, message: Str) {
-  claim before StandardError.write(_, bytes) { bytes == concat(["standins: ", message, "\n"]) }
+  claim before StandardError.write(_, bytes) { bytes == concat([prefix, message, "\n"]) }
 
-  @write(concat(["standins: ", message, "\n"])) catch _ {}
+  @write(concat([prefix, message, "\n"])) catch _ {}
 }
 
 fn StandardError.write(self, bytes: [u8]) {
