@@ -11,8 +11,7 @@ pub data Clearance { sees: Set<CustomerId>, code_names: Map<CustomerId, Text> = 
 
 // For the analysis commands, and for output that anybody may read.
 pub fn Clearance.nobody() -> Clearance {
-  claim result.sees.is_empty() and identical(result, Clearance { sees: Set() })
-  claim result.code_names.is_empty()
+  claim identical(result, Clearance { sees: Set(), code_names: Map() })
 
   Clearance { sees: Set() }
 }

@@ -59,7 +59,10 @@ claim never uses Job.end_input except [
   Report.end_results,
 ]
 
+// A report's input is only ended within `fan_out`, which claims that the analysis has succeeded.
 claim never uses Report.end_results except [relay.fan_out]
+
+// Within that, only these two end it, and they claim that it was offered all of the results first.
 claim never uses Report.end_results except [relay.fan_out_text, relay.fan_out_records]
 
 // Only these read what a command printed, or write to a file or a standard stream.
