@@ -163,8 +163,13 @@ plan '"cat"'
 relay 1 < .
 test ! -e out/legal.out
 
-echo "a long wait for an error file doesn't print its path"
-plan '"echo first >&2; flock Acme/legal.err sh -c '\''echo second >&2; sleep 11'\''"'
+echo "someone else's lock on an error file isn't waited for, and its path isn't printed"
+cat > lock.sh <<'END'
+written() { timeout 30 sh -c "until grep -qs $1 Acme/legal.err; do sleep 0.1; done"; }
+echo first >&2
+written first && { flock 3 && echo second >&2 && written second; } 3< Acme/legal.err
+END
+plan '"sh lock.sh"'
 "$PROGRAM" --plan plan.json --key key --out Acme < /dev/null 2> stderr
 holds stderr "$(printf 'first\nsecond')"
 holds Acme/legal.err "$(printf 'first\nsecond')"
