@@ -2,13 +2,21 @@
 # Runs the plans in README.md through the built program, $PROGRAM. It runs in an empty folder.
 set -eu
 
-# use_plan N: takes README.md's Nth plan.
-use_plan() {
-  awk -v wanted="$1" '/^```/ { inside = $0 == "```json" && ++seen == wanted; next } inside' \
-    "$(dirname "$0")/../README.md" > plan.json
+# block LANGUAGE N: prints README.md's Nth block of code in that language.
+block() {
+  awk -v language="$1" -v wanted="$2" \
+    '/^```/ { inside = $0 == "```" language && ++seen == wanted; next } inside' \
+    "$(dirname "$0")/../README.md"
 }
 
-use_plan 1
+echo "the first example runs as it's shown"
+block json 1 > plan.json
+mkdir out
+ln -s "$PROGRAM" out/standins
+sh -ec "$(block sh 1)" > printed
+block text 1 | cmp - printed
+rm -r out
+
 echo 0123456789abcdef > key
 
 # relay CODE [NAME=VALUE]: runs the plan on standard input, and checks the exit code.
@@ -66,6 +74,6 @@ while IFS= read -r call; do
 done < distinct_calls
 
 echo "the example with formats gives the rows that README.md describes"
-use_plan 2
+block json 2 > plan.json
 printf '%s\n' '{"customer": "Nestl\u00e9"}' '{"customer": "ACME"}' | relay 0
 printf '%s\n' 'Nestlé,renews' '"Acme, Inc.",renews' | cmp - out/legal.out
