@@ -25,41 +25,39 @@ Those about hiding names hold within the limits that README.md lists.
 8. A run never saves another run's report, or writes into a NAME.err that it didn't make.
 
 ## Other rules
-Names
+These add to what SPEC.md and README.md say.
+
+### Names
 - A match *starts* or *ends inside a word* if the characters on both sides of that place are letters that
-  have a case. Of the matches that start at one place, whoever's they are, the longest that doesn't end
-  inside a word wins. If they all do, the longest wins. This holds in input, results and error output.
-- Of overlapping names, the one that starts first wins. If a name that neither starts nor ends inside a word
-  begins within it and goes on past it, its rest is replaced too, as its own customer, even if that's the
-  same one. Of several, it's the one that reaches furthest, and then the earliest. The same goes for names
-  that begin within that rest. Whitespace and invisible characters before a rest stay.
+  have a case. Which match wins doesn't depend on whose they are, and is the same in input, results and
+  error output.
+- The *rest* of an overlapping name is replaced as its own customer, even if that's the first name's too. Of
+  several such names, the one that reaches furthest wins, and then the earliest. The same goes for names that
+  begin within that rest. Whitespace and invisible characters before a rest stay.
 - An audience that may see a rest's customer gets that rest as it's written, if it turns up in results or
   error output, and the whole name for its token.
-- An accent that's a separate character is part of its letter, for that rule and for `whole_words`.
+- An accent that's a separate character is part of its letter, where a word ends and for `whole_words`.
 - A customer's token is a word of its own, so a name just before one doesn't end inside a word.
 - Invisible characters, which are Unicode's default ignorable ones, don't count in a spelling or in text.
   Those inside a name go with it, and those before or after it stay. They don't end or begin a word.
   A spelling with nothing else but whitespace is blank.
-- Over 1,000 invisible characters or separate accents in a row inside a name stop a match. Over 1,000
-  invisible ones after a letter count as more of its word.
-- A space in a name matches 1 to 1,000 whitespace characters. Tabs, line breaks and page breaks among
-  them are kept after the token. So are those after a hyphen in a name, where up to 1,000 whitespace
-  characters don't count, in a spelling or in text.
+- Over 1,000 invisible characters after a letter count as more of its word.
+- Tabs, line breaks and page breaks in a name are kept after its token or its code name. Whitespace after a
+  hyphen doesn't count in a spelling, just as in text.
 - U+2010 to U+2015, U+2043, U+2212, U+FE58 and U+FE63 match `-`. ’, ‘, ʼ, ´, the backtick, U+02BB, U+201B and
   U+2032 match `'`. “, ”, „, ‟, « and » match `"`. Each full-width form, U+FF01 to U+FF5E, counts in a name as
   its ASCII character. None of these counts as part of a token, or of a format's syntax.
 - Letters match if their capitals do, as with ß and ss, ﬁ and fi, or ı and i. İ matches i too, as in
   Turkish. A Greek iota subscript counts as a letter, as its capital is one.
-- A letter's accents (U+0300 to U+036F) don't count, and those on a name's last letter go with it. Other
-  marks do, such as the one on バ. Each may be part of its letter or a separate character, and several on
+- A letter's accents are U+0300 to U+036F, and those on a name's last letter go with it. Other diacritics
+  count, such as the one on バ. Each may be part of its letter or a separate character, and several on
   one letter may come in any order. An accent that isn't on a letter counts, so ≠ isn't =.
-- A name still matches before a separate mark that counts, which then stays. So トヨタ is found in トヨダ if
+- A name still matches before a separate diacritic that counts, which then stays. So トヨタ is found in トヨダ if
   that's decomposed.
 - Spellings of two customers that differ only by accents need their own. Such a spelling still matches
   before a further, separate accent on its last letter, which then stays.
 - With `whole_words`, a name doesn't match next to a letter that has a case. Digits and `_` don't count. Nor
   does the last letter of a name just before it, so with Target listed too, "targeting" has the whole word ING.
-  Signs that have a case, such as Ⓡ and ᵀ, do count.
 - Text that may be the start of a name or a token waits for more input, or for its end. So does a whole
   name if it ends in a letter, which an accent may follow, if invisible characters follow it, if the
   next character could rule it out, or if another name may have begun within it.
@@ -68,42 +66,35 @@ Names
 - A token depends on the key and on the customer's exact `name`. That name is what's restored, and what
   `sees` has to list.
 - A name that turns up in results or error output is hidden from those who may not see it.
-- The format `text` has no escapes, so with `whole_words` its `\nIntel` has a letter before Intel.
 - Commands are run as they're written, so `grep Acme` in the analysis finds nothing.
 
-Tokens
+### Tokens
 - One with the right form but no customer is listed as `unknown`, even if it's a real one with a
   changed digit. Anything else that has `STANDIN_` in any case, or a customer's 18 digits, is `damaged`.
   So is `STANDIN` in any case with no ASCII letter or digit on either side, unless it's inside something
   that's already listed. A smaller fragment, such as 17 of the digits, isn't noticed.
 - A token whose two halves are both recognized, such as `STANDIN-` and then the digits, is listed twice.
-- If invisible characters leave neither a token's marker nor its digits whole, the list shows its digits.
+- If invisible characters leave neither a token's `STANDIN_` nor its digits whole, the list shows its digits.
 - Only the last command's output and the analysis's error output are checked, so damage that a later
   `wc` hides goes unlisted. Something like a token that was already in the input is treated as if the
   analysis had written it.
 - The list shows up to 40 bytes of each, with `?` for letters after `STANDIN_`, since they may be a name.
   What it shows is searched on its own, so digits that it cuts short aren't a customer's.
-- For rule 6, a `STANDIN` is a bad token's if it's listed, or if `_` or a customer's digits follow it. Invisible
+- For rule 6, a marker word is a bad token's if it's listed, or if `_` or a customer's digits follow it. Invisible
   characters among those don't count, within 256 bytes before a name and 256 characters from its start. A name
   that's only partly within one is still replaced, as is one in any other digits, in the input or in a code name.
 - In results and error output, a name with nothing but digits and the letters of `STANDIN` waits for the next
   character that's neither, or for those 256.
 
-Code names
-- An audience that may not see a customer gets its code name, if it has one, for its token or its name.
-  The tabs and breaks that are kept after a token are kept after a code name.
-- Standard error and the list of bad tokens get tokens. A damaged or unknown token gets no code name.
-- A code name isn't an alias. In input, results and error output it's ordinary text.
-- A plan is refused if a code name is blank, as a spelling can be, or if two are the same byte for byte.
-  So is `null`, as for any other field, and one that's another customer's name or alias, as text would match
-  it, apart from blanks around it. A code name is shown as it's written, with any blanks around it.
-- Names and tokens are looked for in a code name on its own, as in any text. An audience gets the token in
-  its place if it has a name that the audience may not see, or another customer's token (rule 2).
-  Standard error says so, and the run goes on.
-- In a record, a code name is quoted and escaped as a restored name is. A number that gets one becomes a
-  string, even if the code name is all digits.
+### Code names
+- A code name also stands for a name that turns up in results or error output, but never for a bad token.
+- A code name is ordinary text in error output, as it is in input and results.
+- A code name is blank by the same rule as a spelling. `null` is refused for one, as for any other field.
+  A code name is shown as it's written, with any blanks around it.
+- Names and tokens are looked for in a code name on its own, as in input. The run goes on if one is withheld.
+- A JSON number that gets a code name becomes a string, even if the code name is all digits.
 
-Records
+### Records
 - A record may have one byte order mark before it, which doesn't count toward its 16 MiB. A second is part
   of the record. A restored name that would be taken for such a mark puts its field in quotes.
 - A line with only a byte order mark is empty. One with only blanks is a row of one field, or bad JSON.
@@ -114,15 +105,15 @@ Records
 - In a restored name, JSON's control characters are U+0000 to U+001F. They're written as `\b`, `\t`, `\n`,
   `\f` and `\r`, or else as in `\u001f`.
 - A name or a token that isn't replaced for a reader keeps its escapes, and its number stays a number.
-- A record waits for its line end. Those before a bad one are passed on, and their bad tokens are listed.
+- A record waits for its line end, or for the stream's. Those before a bad one are passed on, and their bad
+  tokens are listed.
 - Input isn't checked once the first command has stopped reading. So after `head`, a bad record only fails
   the run if the relay got that far.
 - Two keys of one object that are names of one customer become the same key.
-- A last record needs no line end, so input that was cut short can pass as complete, with half a name.
 - A record isn't checked again after replacing. It's passed on even if that takes it over 16 MiB, or puts a
   NUL from a `name` or a code name in a table.
 
-Commands
+### Commands
 - Any exit code but 0 is a failure, even grep's 1 for no match. SIGPIPE is fine once the next command
   has stopped reading.
 - A command also fails if it uses the terminal, or leaves a process running for 5 s after it exits.
@@ -134,7 +125,7 @@ Commands
 - A report that fails or stops reading doesn't stop the analysis or the other reports. A slow one holds
   them all up.
 
-Files
+### Files
 - What the relay creates is private to its user. One run at a time can use an output folder, and it
   begins by removing its audiences' earlier files. It finishes in that folder, even if the folder is moved or
   a link to it is changed.
@@ -147,5 +138,4 @@ Files
   over 64 KB may be broken in NAME.err, or interrupted on standard error. With `2>&1` into a slow pipe, the
   list of bad tokens can land inside a line.
 - If a command is stopped or killed in the middle of a line of error output, whatever may be half a name
-  or half a token is dropped from the end. An exit code from 129 to 192 counts as killed, as in a shell,
-  but `timeout`'s 124 doesn't. Nothing is dropped just after a line break, even if a name was wrapped there.
+  or half a token is dropped from the end. An exit code from 129 to 192 counts as killed, as in a shell.
