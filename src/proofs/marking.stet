@@ -147,6 +147,7 @@ pub proof fn marks_one_step(roster: Roster, done: Progress, is_final: Bool) {
   }
 }
 
+// Nothing follows the end of a final text, so the context there makes no difference.
 pub proof fn marks_all_names(roster: Roster, done: Progress, any_context: Context) {
   require done.is_right_on_names(roster, true), done.at == done.text.size
   claim done.marks == name_marks(roster, done.text, done.first_context)
